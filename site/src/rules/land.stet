@@ -1,0 +1,37 @@
+// The land as the birds know it: which borders are hedged, and which territories are noisy.
+import ./territories { Border, Territory, adjoining, border_between }
+
+pub data Land { hedges: Set<Border> = Set(), noisy: Set<Territory> = Set() }
+
+pub fn Land.is_hedged(self, one: Territory, other: Territory) -> Bool {
+  @hedges.has(border_between(one, other))
+}
+
+// The territories that can be heard from this one, and flown to. A hedge stops both.
+pub fn Land.neighbors(self, territory: Territory) -> List<Territory> {
+  claim every other: Territory {
+    result.has(other) == (adjoining(territory).has(other) and not @is_hedged(territory, other))
+  }
+
+  adjoining(territory).filter(other => not @is_hedged(territory, other))
+}
+
+// A territory within reach, how many hops away it is, and the first of those hops.
+pub data Reach { territory: Territory, hops: Size, first_hop: Territory }
+
+// Everywhere that's at most `most_hops` from `start`, nearest first, beginning with `start` itself.
+pub fn Land.within_reach(self, start: Territory, most_hops: Size) -> List<Reach> {
+  var found: List<Reach> = [Reach { territory: start, hops: 0, first_hop: start }], next = 0
+  while next < found.size and found[next].hops < most_hops {
+    from = found[next]
+    for territory in @neighbors(from.territory) {
+      if found.any(reach => reach.territory == territory) { continue }
+      first_hop = if from.hops == 0 { territory } else { from.first_hop }
+      found.push(Reach { territory, hops: from.hops + 1, first_hop })
+    }
+
+    next += 1
+  }
+
+  found
+}
