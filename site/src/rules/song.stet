@@ -1,0 +1,45 @@
+// A song is three phrases, each of which may have come from a different tutor.
+import arrays
+import random { Rng }
+import ./phrase { Lesson, Phrase, Syllables, syllables_per_phrase }
+import ./syllable { Syllable }
+
+pub const phrases_per_song = 3
+pub const syllables_per_song = phrases_per_song * syllables_per_phrase
+
+pub type Part = opening | middle | ending
+
+pub data Song { phrases: [Frozen<Phrase>; phrases_per_song] }
+
+// How a song sounds, apart from its history.
+pub type Tune = [Syllables; phrases_per_song]
+
+pub fn Song.made_up(lesson: Lesson, edit rng: Rng) -> Song {
+  Song { phrases: arrays.map(Part.all, _ => Frozen.of(Phrase.made_up(lesson, edit rng))) }
+}
+
+pub fn Song.phrase(self, part: Part) -> Frozen<Phrase> { @phrases[Int(part)] }
+
+pub fn Song.tune(self) -> Tune {
+  [@phrases[0].syllables, @phrases[1].syllables, @phrases[2].syllables]
+}
+
+// How many syllables two songs share in the same places, and can be heard.
+pub fn Song.likeness(self, other: Song, is_noisy: Bool) -> Int {
+  claim 0 <= result <= syllables_per_song
+  claim if not is_noisy { (result == syllables_per_song) == (@tune() == other.tune()) }
+
+  shared_syllables(@phrases[0].syllables, other.phrases[0].syllables, is_noisy)
+    + shared_syllables(@phrases[1].syllables, other.phrases[1].syllables, is_noisy)
+    + shared_syllables(@phrases[2].syllables, other.phrases[2].syllables, is_noisy)
+}
+
+fn shared_syllables(one: Syllables, other: Syllables, is_noisy: Bool) -> Int {
+  credit(one[0], other[0], is_noisy) + credit(one[1], other[1], is_noisy)
+}
+
+fn credit(one: Syllable, other: Syllable, is_noisy: Bool) -> Int {
+  if one == other and one.is_audible(is_noisy) { 1 } else { 0 }
+}
+
+pub fn spell(tune: Tune) -> Text { tune.map(phrase.spell).join(" ") }

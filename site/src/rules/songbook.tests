@@ -1,0 +1,23 @@
+// Songs for tests, written as they're spelled.
+import ./phrase { Lesson, Phrase, Syllables }
+import ./song { Song }
+import ./syllable { Pitch, Shape, Syllable }
+
+fn syllable_spelled(word: Str) -> Syllable {
+  every_one = Shape.all.flat_map(shape => Pitch.all.map(pitch => Syllable { shape, pitch }))
+  every_one.first_where(one => one.spelling() == word) else panic("there's no such syllable")
+}
+
+// For example, "zoo-tree".
+pub fn syllables_spelled(text: Str) -> Syllables {
+  (first, second) = text.cut('-')
+  [syllable_spelled(first), syllable_spelled(second else panic("a phrase has two syllables"))]
+}
+
+// For example, "zoo-tree wa-wa chi-so".
+pub fn song_spelled(text: Str) -> Song {
+  lesson = Lesson { pupil: 0, day: 0, place: 0 }
+  phrases =
+    text.words().list().map(word => Frozen.of(Phrase.taught(syllables_spelled(word), lesson)))
+  Song { phrases: [phrases[0], phrases[1], phrases[2]] }
+}
