@@ -20,6 +20,14 @@ pub fn Song.made_up(lesson: Lesson, edit rng: Rng) -> Song {
 
 pub fn Song.phrase(self, part: Part) -> Frozen<Phrase> { @phrases[Int(part)] }
 
+pub fn Song.with_phrase(take self, part: Part, replacement: Frozen<Phrase>) -> Song {
+  @phrases[Int(part)] = replacement
+  self
+}
+
+// Whether its singer learned one of its phrases straight from the viewer.
+pub fn Song.has_a_gift(self) -> Bool { @phrases.any(one => one.origins.has(:viewer)) }
+
 pub fn Song.tune(self) -> Tune {
   [@phrases[0].syllables, @phrases[1].syllables, @phrases[2].syllables]
 }

@@ -1,0 +1,137 @@
+// A young bird visits a few tutors, practices, and then looks for a territory. It only ever hops to
+// a neighboring territory, so it has to find a gap to get past a hedge.
+import random { Rng }
+import ./calendar { Day }
+import ./flock { Flock, Newcomer }
+import ./land { Land, Reach }
+import ./memory { Memory }
+import ./phrase { Lesson, Phrase, Syllables }
+import ./ring { Ring }
+import ./song { Part }
+import ./territories { Territory }
+
+const tutor_visits = 4
+
+// A bird weighs up the territories within this many hops, and each hop takes this much off a score.
+const search_hops = 2
+const cost_of_a_hop = 3
+
+// A bird that has no territory after this many turns gives up.
+const most_turns = 12
+
+// A turn is one hop, and the stay that follows it.
+pub table Stage | days_per_turn: Size {
+  listening     | 16
+  practicing    | 18
+  searching     | 9
+  leaving       | 16
+}
+
+// The last place in `journey` is where the bird is, or is flying to. It began this turn at `from`.
+pub type Youngster {
+  pub readonly ring: Ring,
+  pub readonly stage: Stage = :listening,
+  pub readonly memory: Memory = Memory(),
+  pub readonly journey: List<Territory>,
+  pub readonly from: Territory,
+  pub readonly turn_began: Day,
+  turns_taken: Size = 0,
+} where journey.size > 0
+
+// What becomes of a young bird at the end of its turn.
+pub type Outcome = carries_on | settles | is_gone
+
+pub fn Youngster.new(ring: Ring, nest: Territory, today: Day) -> Youngster {
+  Youngster { ring, journey: [nest], from: nest, turn_began: today }
+}
+
+pub fn Youngster.place(self) -> Territory { @journey[@journey.size - 1] }
+
+pub fn Youngster.is_due(self, today: Day) -> Bool { today >= @turn_began + @stage.days_per_turn }
+
+pub fn Youngster.as_newcomer(self) -> Newcomer {
+  Newcomer { ring: @ring, practiced: @memory.practiced, journey: @journey }
+}
+
+pub fn Youngster.teach(edit self, part: Part, syllables: Syllables, today: Day) {
+  @memory.accept(part, Frozen.of(Phrase.taught(syllables, @lesson(today))))
+}
+
+pub fn Youngster.is_taught(self) -> Bool { @memory.gifts.size > 0 }
+
+fn Youngster.lesson(self, today: Day) -> Lesson {
+  Lesson { pupil: @ring, day: today, place: @place() }
+}
+
+pub fn Youngster.take_turn(
+  edit self,
+  flock: Flock,
+  land: Land,
+  today: Day,
+  edit rng: Rng,
+) -> Outcome {
+  (@from, @turn_began) = (@place(), today)
+  @turns_taken += 1
+  match @stage {
+    :listening => @listen(flock, land, today, edit rng)
+    :practicing | :searching => return @search(flock, land, today, edit rng)
+    :leaving => return :is_gone
+  }
+
+  :carries_on
+}
+
+fn Youngster.listen(edit self, flock: Flock, land: Land, today: Day, edit rng: Rng) {
+  here = @place()
+  @memory.listen(flock.owners[here], @lesson(today), land.noisy.has(here), edit rng)
+  if @turns_taken < tutor_visits { return @seek_tutor(flock, land, edit rng) }
+  @memory.practice(today, edit rng)
+  @stage = :practicing
+}
+
+// A bird that the viewer taught draws a crowd. Otherwise about one lesson in twelve would die with
+// its pupil, unheard.
+fn Youngster.seek_tutor(edit self, flock: Flock, land: Land, edit rng: Rng) {
+  celebrity = land.neighbors(@place()).first_where(neighbor => {
+    not @journey.has(neighbor) and flock.owners[neighbor].song.has_a_gift()
+  })
+
+  if celebrity is some(territory) { @journey.push(territory) } else { @wander(land, edit rng) }
+}
+
+// The viewer's pupils never give up, so that a lesson isn't wasted.
+fn Youngster.search(edit self, flock: Flock, land: Land, today: Day, edit rng: Rng) -> Outcome {
+  @stage = :searching
+  prospect = @best_prospect(flock, land, today)
+  if prospect is some(best) and best.hops == 0 { return :settles }
+
+  if @turns_taken >= most_turns and not @is_taught() {
+    @stage = :leaving
+  } else if prospect is some(best) {
+    @journey.push(best.first_hop)
+  } else {
+    @wander(land, edit rng)
+  }
+
+  :carries_on
+}
+
+// Of the open territories nearby, the one where a song that it knows would be best understood.
+fn Youngster.best_prospect(self, flock: Flock, land: Land, today: Day) -> Reach? {
+  land.within_reach(@place(), search_hops)
+    .filter(reach => flock.is_open(reach.territory, today))
+    .max_by(reach => @best_score(reach.territory, flock, land) - reach.hops * cost_of_a_hop)
+}
+
+fn Youngster.best_score(self, territory: Territory, flock: Flock, land: Land) -> Int {
+  @memory.practiced.map(song => flock.score(song, territory, land)).max()
+    else panic("a bird practices before it searches")
+}
+
+// Hops to somewhere new if it can. A bird that's hedged in all round stays put.
+fn Youngster.wander(edit self, land: Land, edit rng: Rng) {
+  neighbors = land.neighbors(@place())
+  unvisited = neighbors.filter(neighbor => not @journey.has(neighbor))
+  next = rng.choice(if unvisited.is_empty() { neighbors } else { unvisited }) else return
+  @journey.push(next)
+}
