@@ -7,6 +7,8 @@ pub const count = columns * rows
 
 pub type Territory = Int where 0 <= it < count
 
+pub fn all() -> List<Territory> { List.filled_by(count, k => k) }
+
 // The sides go clockwise. An odd row's diagonal neighbors are one column further right than an even
 // row's.
 pub table Side | down: Int | right_if_even: Int | right_if_odd: Int {

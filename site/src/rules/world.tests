@@ -33,7 +33,7 @@ fn teach_at(edit world: World, territory: Territory) -> Ring {
 }
 
 fn singers_of_the_lesson(world: World) -> List<Territory> {
-  List.filled_by(territories.count, k => k).filter_map(k => Territory.of(k)).filter(territory => {
+  territories.all().filter(territory => {
     sung = world.flock.owners[territory].song.phrase(:middle)
     phrase.source_of(sung, 1).origins[1] == :viewer
   })

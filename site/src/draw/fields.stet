@@ -1,0 +1,74 @@
+// Each territory is a wash of watercolor. Neighbors that sing alike run together, and pigment
+// gathers along the edges where the song changes.
+import arrays
+import shading { Quad, Rgb, Rgba, Vec2, direction, exp, noise, random, sin, smoothstep, vec2 }
+import ../map/atlas
+import ../map/geometry { distance_to_line }
+import ../rules/song { syllables_per_song }
+import ../rules/territories { Side, Territory }
+import ../rules/world { World, farewell_days }
+import ./palette { paper }
+import ./shapes
+
+// `contrasts` say how different the song is across each side, from 0.0 to 1.0. A new owner's color
+// spreads over the old one as `bloom` goes from 0.0 to 1.0.
+pub data Field {
+  home: Vec2,
+  corners: [Vec2; 6],
+  contrasts: [F32; 6],
+  color: Rgb,
+  old_color: Rgb,
+  bloom: F32,
+  furrows: Vec2,
+}
+
+pub fn all(world: World, now: F64) -> List<Field> {
+  territories.all().map(territory => {
+    owner = world.flock.owners[territory]
+    last_song = world.farewells.last_where(it => it.territory == territory)?.adult.song
+    Field {
+      home: atlas.home(territory),
+      corners: atlas.outline(territory),
+      contrasts: arrays.map(Side.all, side => contrast(world, territory, side)),
+      color: palette.wash(owner.song.tune()),
+      old_color: palette.wash((last_song else owner.song).tune()),
+      bloom: F32(min((now - F64(owner.settled_on)) / F64(farewell_days), 1)),
+      furrows: direction(random(territory) * 6) * (5 + random(territory + 500) * 3),
+    }
+  })
+}
+
+fn contrast(world: World, territory: Territory, side: Side) -> F32 {
+  neighbor = territories.neighbor(territory, side) else return 1
+  owners = world.flock.owners
+  shared = owners[territory].song.likeness(owners[neighbor].song, is_noisy: false)
+  (1 - F32(shared) / syllables_per_song).sqrt()
+}
+
+pub fn Field.quad(self) -> Quad { Quad.square(@home, 9.5) }
+
+pub fn Field.color_at(self, place: Vec2, pixel: F32) -> Rgba? {
+  if (place - @home).length() > 9.5 { return none }
+  at = place + (vec2(noise(place * 0.45), noise(place * 0.45 + 30)) - 0.5) * 1.1
+
+  var outside: F32 = -99, rim: F32 = 0
+  for k in 0..6 {
+    (start, end) = (@corners[k], @corners[(k + 1) % 6])
+    beyond = (at - start).cross((end - start).normalize_or_zero())
+    outside = max(outside, beyond + @contrasts[k] * 0.2)
+    rim = max(rim, @contrasts[k] * exp(-distance_to_line(at, start, end) * 1.25))
+  }
+
+  if outside > pixel { return none }
+  blotches = noise(place * 0.13) * 0.6 + noise(place * 0.6) * 0.3 + noise(place * 3.1) * 0.1
+  front = @bloom * 12 - 2 - (at - @home).length() + blotches * 2
+  pigment = @old_color.mix(@color, smoothstep(-1, 1, front))
+  furrow = smoothstep(0.3, 1, sin(at.dot(@furrows))) * smoothstep(0.5, 0.2, pixel) * 0.09
+  density = 0.42 + blotches * 0.5 + rim * 0.95 + furrow
+  on_paper(pigment, density).with_alpha(shapes.coverage(outside, pixel * 1.3))
+}
+
+// Watercolor filters the light that the paper reflects, so thicker paint is deeper and not grayer.
+fn on_paper(pigment: Rgb, density: F32) -> Rgb {
+  paper * (pigment / paper).map(share => max(share, 0.001).pow(density))
+}

@@ -1,0 +1,51 @@
+// Helpers for the tests that open the page and look at its picture.
+import shading { Rgb, Vec2, Vec3, ln, srgb }
+import test_tabs { BrowserTab, TestColor, css, open_blank_tab, wait }
+import ./draw/palette
+import ./map/lens { Lens }
+
+pub const canvas = css("canvas")
+
+// The GPU is slow in a test, so the page only draws when `develop` asks it to.
+pub fn open_map() -> BrowserTab {
+  tab = open_blank_tab()
+  tab.add_gpu()
+  tab.resize(1200, 700)
+  tab.visit("/")
+  tab.set_gpu_drawing(false)
+  tab
+}
+
+pub fn develop(tab: BrowserTab) {
+  tab.set_gpu_drawing(true)
+  wait(34ms)
+  tab.set_gpu_drawing(false)
+}
+
+pub fn on_screen(tab: BrowserTab, place: Vec2) -> (F64, F64) {
+  box = tab.bounding_box(canvas)
+  Lens { width: box.width, height: box.height }.to_screen(place)
+}
+
+pub fn color_at(tab: BrowserTab, place: Vec2) -> TestColor {
+  (x, y) = on_screen(tab, place)
+  tab.color_at(canvas, x, y)
+}
+
+// How far apart two colors are, in the channel where they differ most, from 0 to 255.
+pub fn difference(seen: TestColor, expected: Rgb) -> F32 {
+  bytes = expected.to_srgb() * 255
+  max(
+    (F32(seen.r) - bytes.r).abs(),
+    max((F32(seen.g) - bytes.g).abs(), (F32(seen.b) - bytes.b).abs()),
+  )
+}
+
+// Paint varies in thickness, which changes how much light it absorbs but not which kinds.
+pub fn is_painted(seen: TestColor, pigment: Rgb) -> Bool {
+  color = srgb(u32(seen.r) << 16 | u32(seen.g) << 8 | u32(seen.b))
+  (found, wanted) = (absorbed_by(color), absorbed_by(pigment))
+  found.length() > 0.2 and (found.normalize_or_zero() - wanted.normalize_or_zero()).length() < 0.05
+}
+
+fn absorbed_by(color: Rgb) -> Vec3 { (color / palette.paper).map(ln).opaque().xyz() }

@@ -1,0 +1,73 @@
+// The hedges and roads that have been drawn. Hedges snap to the borders of territories, so that
+// it's plain which birds are on which side.
+import shading { Vec2 }
+import ../rules/land { Land }
+import ../rules/territories { Border }
+import ./atlas
+import ./geometry { distance_to_line, lines_cross }
+import ./roads { Road }
+
+// How far from the pointer a gap is cut.
+pub const gap_radius: F32 = 4
+
+const borders: List<Border> = territories.all_borders()
+
+pub type Landscape { pub readonly hedges: Set<Border> = Set(), pub readonly roads: List<Road> = [] }
+
+pub fn Landscape.new() -> Landscape { Landscape {} }
+
+// What all of this means to a sparrow.
+pub fn Landscape.land(self) -> Land {
+  noisy = territories.all().filter(it => @roads.any(road => road.is_loud_at(atlas.home(it))))
+  Land { hedges: @hedges, noisy: Set.of(noisy) }
+}
+
+// Plants a hedge between each two homes that the stroke parts. Those borders join up into a line,
+// and it leaves a gap wherever there's a road.
+pub fn Landscape.plant_hedge(edit self, from: Vec2, to: Vec2) {
+  for border in borders {
+    homes = (atlas.home(border.first), atlas.home(border.second))
+    if lines_cross((from, to), homes) and not @has_road_over(border) { @hedges.add(border) }
+  }
+}
+
+// Plants just the border that's nearest, which mends a gap.
+pub fn Landscape.plant_near(edit self, place: Vec2) {
+  nearest = borders.min_by(border => distance_to(border, place)) else return
+  if distance_to(nearest, place) < gap_radius and not @has_road_over(nearest) {
+    @hedges.add(nearest)
+  }
+}
+
+pub fn Landscape.begin_road(edit self, place: Vec2) {
+  @roads.retain(road => road.points.size > 1)
+  @roads.push(Road { points: [place] })
+}
+
+// A road breaks through the hedges in its way.
+pub fn Landscape.extend_road(edit self, goal: Vec2) {
+  if @roads.is_empty() { return }
+  edit road = @roads[@roads.size - 1]
+  laid_already = road.points.size - 1
+  road.extend_toward(goal)
+  for stretch in road.stretches()[laid_already..] {
+    @hedges.retain(border => not lines_cross(stretch, atlas.ends_of(border)))
+  }
+}
+
+pub fn Landscape.cut_gap(edit self, from: Vec2, to: Vec2) {
+  @roads = @roads.flat_map(road => road.cut(from, to, gap_radius))
+  @hedges.retain(border => {
+    (start, end) = atlas.ends_of(border)
+    distance_to_line(start.mix(end, 0.5), from, to) > gap_radius
+  })
+}
+
+fn Landscape.has_road_over(self, border: Border) -> Bool {
+  @roads.any(road => road.stretches().any(stretch => lines_cross(stretch, atlas.ends_of(border))))
+}
+
+fn distance_to(border: Border, place: Vec2) -> F32 {
+  (start, end) = atlas.ends_of(border)
+  distance_to_line(place, start, end)
+}

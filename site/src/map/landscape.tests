@@ -1,0 +1,84 @@
+import shading { direction, vec2 }
+
+fn territory_near(x: F32, y: F32) -> territories.Territory {
+  atlas.territory_at(vec2(x, y)) else panic("that's at sea")
+}
+
+fn can_reach(landscape: Landscape, from: Vec2, to: Vec2) -> Bool {
+  goal = territory_near(to.x, to.y)
+  landscape.land()
+    .within_reach(territory_near(from.x, from.y), territories.count)
+    .any(reach => reach.territory == goal)
+}
+
+const west: Vec2 = vec2(25, 70)
+const east: Vec2 = vec2(155, 70)
+
+fn divided() -> Landscape {
+  var landscape = Landscape()
+  landscape.plant_hedge(vec2(90, 0), vec2(90, 138))
+  landscape
+}
+
+fn lay_road(edit landscape: Landscape) {
+  landscape.begin_road(west)
+  landscape.extend_road(east)
+}
+
+test "any stroke from coast to coast makes a hedge with no holes" (bends: [(u8, u8); 4]) {
+  var landscape = Landscape(), from = vec2(90, -5)
+  for (x, y) in bends {
+    to = vec2(50 + F32(x) / 3.2, F32(y) / 2)
+    landscape.plant_hedge(from, to)
+    from = to
+  }
+
+  landscape.plant_hedge(from, vec2(90, 145))
+  expect not can_reach(landscape, west, east)
+  expect can_reach(landscape, west, vec2(30, 110))
+}
+
+test "a ring of hedge shuts birds in" {
+  var landscape = Landscape()
+  around = List.filled_by(23, k => vec2(90, 70) + direction(F32(k) * 0.3) * 20)
+  for k in 1..around.size { landscape.plant_hedge(around[k - 1], around[k]) }
+  expect not can_reach(landscape, vec2(90, 70), west)
+  expect can_reach(landscape, west, east)
+}
+
+test "a gap lets birds through, until it's mended" {
+  var landscape = divided()
+  (start, end) = atlas.ends_of(landscape.hedges.keys()[10])
+  landscape.cut_gap(start.mix(end, 0.5), start.mix(end, 0.5))
+  expect can_reach(landscape, west, east)
+  expect landscape.hedges.size == divided().hedges.size - 1
+
+  landscape.plant_near(start.mix(end, 0.5))
+  expect not can_reach(landscape, west, east)
+}
+
+test "a road makes a gap in a hedge, whichever came first" {
+  var road_last = divided(), road_first = Landscape()
+  lay_road(edit road_last)
+  lay_road(edit road_first)
+  road_first.plant_hedge(vec2(90, 0), vec2(90, 138))
+  expect can_reach(road_last, west, east)
+  expect road_first.hedges == road_last.hedges
+}
+
+test "a road is noisy nearby, and goes quiet where it's dug up" {
+  var landscape = Landscape()
+  lay_road(edit landscape)
+  (middle, side, far) = (territory_near(90, 70), territory_near(40, 70), territory_near(90, 45))
+  expect [middle, side, far].map(it => landscape.land().noisy.has(it)) == [true, true, false]
+
+  landscape.cut_gap(vec2(70, 70), vec2(110, 70))
+  expect [middle, side, far].map(it => landscape.land().noisy.has(it)) == [false, true, false]
+  expect landscape.roads.size == 2
+}
+
+test "a road that goes nowhere makes no noise" {
+  var landscape = Landscape()
+  landscape.begin_road(west)
+  expect landscape.land().noisy.size == 0
+}

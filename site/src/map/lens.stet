@@ -1,0 +1,38 @@
+// Which part of the map the canvas shows.
+import shading { Camera2d, Vec2, vec2 }
+import extra/gestures { Motion }
+import extra/zoomable/zoom { Extent, Zoom }
+import ./atlas
+
+pub const closest = 5.0
+
+// The canvas's width and height are in screen pixels.
+pub data Lens { width: F64, height: F64, zoom: Zoom = Zoom() }
+
+// How many pixels a map unit takes up when the whole map is in view.
+fn Lens.fit(self) -> F64 { min(@width / atlas.size.x, @height / atlas.size.y) }
+
+fn Lens.across(self) -> Extent { Extent(@width, @fit() * atlas.size.x) }
+
+fn Lens.down(self) -> Extent { Extent(@height, @fit() * atlas.size.y) }
+
+pub fn Lens.follow(edit self, motion: Motion) { @zoom.follow(motion, @across(), @down(), closest) }
+
+// The place on the map that's under a pixel.
+pub fn Lens.to_map(self, x: F64, y: F64) -> Vec2 {
+  across = zoom.point_at(x, @zoom.x, @zoom.scale, @across())
+  down = zoom.point_at(y, @zoom.y, @zoom.scale, @down())
+  vec2(F32(across), F32(down)) * atlas.size
+}
+
+pub fn Lens.to_screen(self, place: Vec2) -> (F64, F64) {
+  share = place / atlas.size
+  x = zoom.drawn_at(share.x, @zoom.x, @zoom.scale, @across())
+  y = zoom.drawn_at(share.y, @zoom.y, @zoom.scale, @down())
+  (x, y)
+}
+
+pub fn Lens.camera(self) -> Camera2d {
+  top_left = @to_map(0, 0)
+  Camera2d { top_left, size: @to_map(@width, @height) - top_left }
+}

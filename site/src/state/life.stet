@@ -1,0 +1,27 @@
+// The world that's on the page, and the passing of its time.
+import ../map/opening
+
+pub table Pace | label: Str | days_per_second: F64 {
+  paused       | "Pause"    | 0
+  gentle       | "Play"     | 10
+  brisk        | "Fast"     | 50
+  flying       | "Faster"   | 250
+}
+
+pub var world = opening.world()
+pub var pace = Pace.gentle
+
+// How much of today has gone by, so that birds can be drawn between one day and the next.
+var part_of_day = 0.0
+
+pub fn now() -> F64 { F64(@world.today) + @part_of_day }
+
+pub fn set_pace(chosen: Pace) { @pace = chosen }
+
+pub fn pass_time(seconds: F64) {
+  @part_of_day += seconds * @pace.days_per_second
+  while @part_of_day >= 1 {
+    @world.step()
+    @part_of_day -= 1
+  }
+}
