@@ -1,7 +1,9 @@
 import shading { vec2 }
 import test_tabs { open_tab, wait }
+import ./draw/hedges
 import ./draw/palette
-import ./looking { color_at, develop, difference, is_painted, open_map }
+import ./draw/traffic
+import ./looking { color_at, develop, difference, is_leafy, is_painted, open_map }
 import ./map/atlas
 import ./map/opening
 
@@ -21,6 +23,26 @@ test "each territory is painted in the color of its owner's song" {
   }
 
   expect difference(color_at(tab, vec2(1, 1)), palette.paper) < 3
+}
+
+test "hedges, the road and its cars are drawn where they lie" {
+  set_time_limit(120s)
+  tab = open_map()
+  develop(tab)
+  landscape = opening.landscape()
+  bushes = hedges.bushes(landscape.hedges).filter(bush => bush.vigor < 0.1)
+  expect bushes.size > 10 and bushes.all(bush => is_leafy(color_at(tab, bush.center)))
+
+  points = landscape.roads[0].points
+  lanes = points[10..20].map(point => color_at(tab, point + vec2(0.5, 0.5)))
+  expect lanes.count(seen => difference(seen, traffic.tarmac) < 5) >= 6
+
+  // A car is three strokes, and its roof is the last of them.
+  roofs = traffic.cars(points, 0.02).chunks(3).map(parts => parts[2])
+  expect roofs.size >= 3
+  expect roofs.all(
+    roof => difference(color_at(tab, roof.from.mix(roof.to, 0.5)), roof.color.rgb()) < 60
+  )
 }
 
 test "a browser with no GPU is told so" {

@@ -1,17 +1,21 @@
 // Each territory is a wash of watercolor. Neighbors that sing alike run together, and pigment
 // gathers along the edges where the song changes.
 import arrays
-import shading { Quad, Rgb, Rgba, Vec2, direction, exp, noise, random, sin, smoothstep, vec2 }
+import shading {
+  Quad, Rgb, Rgba, Vec2, abs, direction, exp, fract, noise, random, sin, smoothstep, vec2,
+}
 import ../map/atlas
 import ../map/geometry { distance_to_line }
 import ../rules/song { syllables_per_song }
 import ../rules/territories { Side, Territory }
 import ../rules/world { World, farewell_days }
-import ./palette { paper }
+import ./painting { Painted }
+import ./palette { ink, paper }
 import ./shapes
+import ./timing { Time }
 
 // `contrasts` say how different the song is across each side, from 0.0 to 1.0. A new owner's color
-// spreads over the old one as `bloom` goes from 0.0 to 1.0.
+// spreads over the old one as `bloom` goes from 0.0 to 1.0. `din` is 1.0 beside a road.
 pub data Field {
   home: Vec2,
   corners: [Vec2; 6],
@@ -20,9 +24,10 @@ pub data Field {
   old_color: Rgb,
   bloom: F32,
   furrows: Vec2,
+  din: F32,
 }
 
-pub fn all(world: World, now: F64) -> List<Field> {
+pub fn all(world: World, time: Time) -> List<Field> {
   territories.all().map(territory => {
     owner = world.flock.owners[territory]
     last_song = world.farewells.last_where(it => it.territory == territory)?.adult.song
@@ -32,8 +37,9 @@ pub fn all(world: World, now: F64) -> List<Field> {
       contrasts: arrays.map(Side.all, side => contrast(world, territory, side)),
       color: palette.wash(owner.song.tune()),
       old_color: palette.wash((last_song else owner.song).tune()),
-      bloom: F32(min((now - F64(owner.settled_on)) / F64(farewell_days), 1)),
+      bloom: time.progress(owner.settled_on, farewell_days),
       furrows: direction(random(territory) * 6) * (5 + random(territory + 500) * 3),
+      din: if world.land.noisy.has(territory) { 1 } else { 0 },
     }
   })
 }
@@ -45,30 +51,39 @@ fn contrast(world: World, territory: Territory, side: Side) -> F32 {
   (1 - F32(shared) / syllables_per_song).sqrt()
 }
 
-pub fn Field.quad(self) -> Quad { Quad.square(@home, 9.5) }
+pub Field is Painted {
+  fn quad(self) -> Quad { Quad.square(@home, 9.5) }
 
-pub fn Field.color_at(self, place: Vec2, pixel: F32) -> Rgba? {
-  if (place - @home).length() > 9.5 { return none }
-  at = place + (vec2(noise(place * 0.45), noise(place * 0.45 + 30)) - 0.5) * 1.1
+  fn color_at(self, place: Vec2, pixel: F32) -> Rgba? {
+    if (place - @home).length() > 9.5 { return none }
+    at = place + (vec2(noise(place * 0.45), noise(place * 0.45 + 30)) - 0.5) * 1.1
 
-  var outside: F32 = -99, rim: F32 = 0
-  for k in 0..6 {
-    (start, end) = (@corners[k], @corners[(k + 1) % 6])
-    beyond = (at - start).cross((end - start).normalize_or_zero())
-    outside = max(outside, beyond + @contrasts[k] * 0.2)
-    rim = max(rim, @contrasts[k] * exp(-distance_to_line(at, start, end) * 1.25))
+    var outside: F32 = -99, rim: F32 = 0
+    for k in 0..6 {
+      (start, end) = (@corners[k], @corners[(k + 1) % 6])
+      beyond = (at - start).cross((end - start).normalize_or_zero())
+      outside = max(outside, beyond + @contrasts[k] * 0.2)
+      rim = max(rim, @contrasts[k] * exp(-distance_to_line(at, start, end) * 1.25))
+    }
+
+    if outside > pixel { return none }
+    blotches = noise(place * 0.13) * 0.6 + noise(place * 0.6) * 0.3 + noise(place * 3.1) * 0.1
+    front = @bloom * 12 - 2 - (at - @home).length() + blotches * 2
+    pigment = @old_color.mix(@color, smoothstep(-1, 1, front))
+    furrow = smoothstep(0.3, 1, sin(at.dot(@furrows))) * smoothstep(0.5, 0.2, pixel) * 0.09
+    density = 0.42 + blotches * 0.5 + rim * 0.95 + furrow
+    color = on_paper(pigment, density).mix(ink, @din * zigzags(place, pixel) * 0.3)
+    color.with_alpha(shapes.coverage(outside, pixel * 1.3))
   }
-
-  if outside > pixel { return none }
-  blotches = noise(place * 0.13) * 0.6 + noise(place * 0.6) * 0.3 + noise(place * 3.1) * 0.1
-  front = @bloom * 12 - 2 - (at - @home).length() + blotches * 2
-  pigment = @old_color.mix(@color, smoothstep(-1, 1, front))
-  furrow = smoothstep(0.3, 1, sin(at.dot(@furrows))) * smoothstep(0.5, 0.2, pixel) * 0.09
-  density = 0.42 + blotches * 0.5 + rim * 0.95 + furrow
-  on_paper(pigment, density).with_alpha(shapes.coverage(outside, pixel * 1.3))
 }
 
 // Watercolor filters the light that the paper reflects, so thicker paint is deeper and not grayer.
 fn on_paper(pigment: Rgb, density: F32) -> Rgb {
   paper * (pigment / paper).map(share => max(share, 0.001).pow(density))
+}
+
+// The hatching that marks a noisy territory.
+fn zigzags(place: Vec2, pixel: F32) -> F32 {
+  height = place.y + abs(fract(place.x * 0.9) - 0.5) * 0.9
+  shapes.coverage(abs(fract(height / 1.5) - 0.5) * 1.5 - 0.07, pixel)
 }

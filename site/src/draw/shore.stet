@@ -2,6 +2,7 @@
 import shading { Quad, Rgb, Rgba, Vec2, noise, srgb }
 import ../map/atlas
 import ../rules/territories
+import ./painting { Painted }
 import ./palette { paper }
 import ./shapes
 
@@ -18,9 +19,11 @@ pub fn blobs() -> List<Blob> {
   })
 }
 
-pub fn Blob.quad(self) -> Quad { Quad.square(@center, @radius + 1) }
+pub Blob is Painted {
+  fn quad(self) -> Quad { Quad.square(@center, @radius + 1) }
 
-pub fn Blob.color_at(self, place: Vec2, pixel: F32) -> Rgba {
-  edge = shapes.circle(place, @center, @radius) + (noise(place * 0.3 + @radius) - 0.5) * 1.6
-  @color.with_alpha(shapes.coverage(edge, pixel * 1.5))
+  fn color_at(self, place: Vec2, pixel: F32) -> Rgba? {
+    edge = shapes.circle(place, @center, @radius) + (noise(place * 0.3 + @radius) - 0.5) * 1.6
+    @color.with_alpha(shapes.coverage(edge, pixel * 1.5))
+  }
 }

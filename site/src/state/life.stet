@@ -1,4 +1,5 @@
 // The world that's on the page, and the passing of its time.
+import ../draw/timing { Time }
 import ../map/opening
 
 pub table Pace | label: Str | days_per_second: F64 {
@@ -9,16 +10,22 @@ pub table Pace | label: Str | days_per_second: F64 {
 }
 
 pub var world = opening.world()
+pub var landscape = opening.landscape()
 pub var pace = Pace.gentle
 
 // How much of today has gone by, so that birds can be drawn between one day and the next.
 var part_of_day = 0.0
+var seconds_played = 0.0
 
-pub fn now() -> F64 { F64(@world.today) + @part_of_day }
+pub fn time() -> Time {
+  Time { day: F64(@world.today) + @part_of_day, seconds: @seconds_played }
+}
 
 pub fn set_pace(chosen: Pace) { @pace = chosen }
 
 pub fn pass_time(seconds: F64) {
+  if @pace == :paused { return }
+  @seconds_played += seconds
   @part_of_day += seconds * @pace.days_per_second
   while @part_of_day >= 1 {
     @world.step()

@@ -41,7 +41,7 @@ task play {
       height: F64(max(canvas.client_height, 1)),
     }
 
-    scene.draw(canvas, lens.camera(), life.world, life.now())
+    scene.draw(canvas, lens.camera(), life.world, life.landscape, life.time())
   }
 }
 
