@@ -1,9 +1,11 @@
 import shading { vec2 }
 import test_tabs { open_tab, wait }
+import ./draw/birds
 import ./draw/hedges
 import ./draw/palette
+import ./draw/timing { Time }
 import ./draw/traffic
-import ./looking { color_at, develop, difference, is_leafy, is_painted, open_map }
+import ./looking { color_at, develop, difference, is_leafy, is_painted, is_yellow, open_map }
 import ./map/atlas
 import ./map/opening
 
@@ -18,7 +20,7 @@ test "each territory is painted in the color of its owner's song" {
     // A territory that has just changed hands is still being repainted.
     if world.farewells.any(farewell => farewell.territory == territory) { continue }
     wash = palette.wash(world.flock.owners[territory].song.tune())
-    seen = color_at(tab, atlas.home(territory) + vec2(0, 2.2))
+    seen = color_at(tab, atlas.home(territory) + vec2(0, -2.4))
     expect is_painted(seen, wash)
   }
 
@@ -43,6 +45,28 @@ test "hedges, the road and its cars are drawn where they lie" {
   expect roofs.all(
     roof => difference(color_at(tab, roof.from.mix(roof.to, 0.5)), roof.color.rgb()) < 60
   )
+}
+
+test "an owner is brown, or gray once it's old, and a young bird is yellow" {
+  set_time_limit(120s)
+  tab = open_map()
+  develop(tab)
+  (world, perches) = (opening.world(), opening.landscape().perches)
+  var ages = Set<Bool>()
+  for territory in 0..perches.size by 17 {
+    owner = world.flock.owners[territory]
+    is_alone = not world.youngsters.any(bird => bird.journey.has(territory))
+    if not is_alone or owner.settled_on + 30 > world.today { continue }
+    seen = color_at(tab, perches[territory])
+    is_old = owner.old_from <= world.today
+    expect seen.r < 170 and (seen.r - seen.b < 35) == is_old
+    ages.add(is_old)
+  }
+
+  expect ages.size == 2
+  practicing = world.youngsters.filter(bird => bird.stage == :practicing)
+  chicks = practicing.map(bird => birds.youngster(bird, perches, Time { day: 6000, seconds: 0 }))
+  expect chicks.size > 3 and chicks[..3].all(chick => is_yellow(color_at(tab, chick.at)))
 }
 
 test "a browser with no GPU is told so" {

@@ -51,3 +51,5 @@ pub fn is_painted(seen: TestColor, pigment: Rgb) -> Bool {
 fn absorbed_by(color: Rgb) -> Vec3 { (color / palette.paper).map(ln).opaque().xyz() }
 
 pub fn is_leafy(seen: TestColor) -> Bool { seen.r < seen.g and seen.b < seen.g and seen.r < 125 }
+
+pub fn is_yellow(seen: TestColor) -> Bool { seen.r > 170 and seen.r > seen.g > seen.b + 45 }

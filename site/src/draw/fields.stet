@@ -62,7 +62,7 @@ pub Field is Painted {
     for k in 0..6 {
       (start, end) = (@corners[k], @corners[(k + 1) % 6])
       beyond = (at - start).cross((end - start).normalize_or_zero())
-      outside = max(outside, beyond + @contrasts[k] * 0.2)
+      outside = max(outside, beyond + 0.025 + @contrasts[k] * 0.2)
       rim = max(rim, @contrasts[k] * exp(-distance_to_line(at, start, end) * 1.25))
     }
 
@@ -71,7 +71,7 @@ pub Field is Painted {
     front = @bloom * 12 - 2 - (at - @home).length() + blotches * 2
     pigment = @old_color.mix(@color, smoothstep(-1, 1, front))
     furrow = smoothstep(0.3, 1, sin(at.dot(@furrows))) * smoothstep(0.5, 0.2, pixel) * 0.09
-    density = 0.42 + blotches * 0.5 + rim * 0.95 + furrow
+    density = 0.42 + @furrows.x * 0.009 + blotches * 0.5 + rim * 0.95 + furrow
     color = on_paper(pigment, density).mix(ink, @din * zigzags(place, pixel) * 0.3)
     color.with_alpha(shapes.coverage(outside, pixel * 1.3))
   }

@@ -4,6 +4,7 @@ import graphics { Frame }
 import shading { Camera2d }
 import ../map/landscape { Landscape }
 import ../rules/world { World }
+import ./birds
 import ./fields
 import ./hedges
 import ./painting { paint }
@@ -27,5 +28,6 @@ pub fn draw(
     paint(edit pass, fields.all(world, time), pixel)
     paint(edit pass, traffic.strokes(landscape.roads, time.seconds), pixel)
     paint(edit pass, hedges.bushes(landscape.hedges), pixel)
+    paint(edit pass, birds.all(world, landscape.perches, time), pixel)
   })
 }

@@ -5,14 +5,20 @@ import ../rules/land { Land }
 import ../rules/territories { Border }
 import ./atlas
 import ./geometry { distance_to_line, lines_cross }
-import ./roads { Road }
+import ./roads { Road, verge_near }
 
 // How far from the pointer a gap is cut.
 pub const gap_radius: F32 = 4
 
 const borders: List<Border> = territories.all_borders()
 
-pub type Landscape { pub readonly hedges: Set<Border> = Set(), pub readonly roads: List<Road> = [] }
+// `perches` has the spot where each territory's owner sits, which is its home unless a road is
+// there.
+pub type Landscape {
+  pub readonly hedges: Set<Border> = Set(),
+  pub readonly roads: List<Road> = [],
+  pub readonly perches: List<Vec2> = territories.all().map(atlas.home),
+}
 
 pub fn Landscape.new() -> Landscape { Landscape {} }
 
@@ -53,6 +59,8 @@ pub fn Landscape.extend_road(edit self, goal: Vec2) {
   for stretch in road.stretches()[laid_already..] {
     @hedges.retain(border => not lines_cross(stretch, atlas.ends_of(border)))
   }
+
+  @move_perches()
 }
 
 pub fn Landscape.cut_gap(edit self, from: Vec2, to: Vec2) {
@@ -61,6 +69,13 @@ pub fn Landscape.cut_gap(edit self, from: Vec2, to: Vec2) {
     (start, end) = atlas.ends_of(border)
     distance_to_line(start.mix(end, 0.5), from, to) > gap_radius
   })
+
+  @move_perches()
+}
+
+fn Landscape.move_perches(edit self) {
+  stretches = @roads.flat_map(Road.stretches)
+  @perches = territories.all().map(territory => verge_near(atlas.home(territory), stretches))
 }
 
 fn Landscape.has_road_over(self, border: Border) -> Bool {

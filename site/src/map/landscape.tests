@@ -82,3 +82,13 @@ test "a road that goes nowhere makes no noise" {
   landscape.begin_road(west)
   expect landscape.land().noisy.size == 0
 }
+
+test "birds step aside for a road, and go home when it's gone" {
+  var landscape = Landscape()
+  lay_road(edit landscape)
+  expect landscape.perches != Landscape().perches
+  expect landscape.perches.all(perch => distance_to_line(perch, west, east - vec2(2, 0)) > 3)
+
+  landscape.cut_gap(west, east)
+  expect landscape.perches == Landscape().perches
+}

@@ -1,0 +1,93 @@
+// Where each bird is at a moment, and what it's doing.
+import math { pi, tau }
+import shading { Vec2, direction, random, saturate, sin, smoothstep, vec2 }
+import ../rules/flock { Adult }
+import ../rules/ring { Ring }
+import ../rules/territories { Territory }
+import ../rules/world { Farewell, World, farewell_days }
+import ../rules/youngster { Youngster }
+import ./chorus
+import ./sparrow { Sparrow }
+import ./timing { Time }
+
+const adult_size: F32 = 1.35
+const youngster_size: F32 = 1.0
+const flight_days = 7
+
+pub fn all(world: World, perches: [Vec2], time: Time) -> List<Sparrow> {
+  territories.all()
+      .map(territory => owner(world.flock.owners[territory], territory, perches[territory], time))
+    + world.youngsters.map(bird => youngster(bird, perches, time))
+    + world.farewells.map(farewell => retiring(farewell, perches[farewell.territory], time))
+}
+
+// A new owner hops from its spot to the perch, and grows up as it goes.
+fn owner(adult: Adult, territory: Territory, perch: Vec2, time: Time) -> Sparrow {
+  arrival = smoothstep(0, 1, time.progress(adult.settled_on, flight_days))
+  fidget = time.cycle(9 + F64(random(adult.ring)) * 8, random(adult.ring + 1))
+  Sparrow {
+    at: spot(adult.ring, perch).mix(perch, arrival),
+    size: youngster_size + (adult_size - youngster_size) * arrival,
+    facing: if fidget < 0.5 { 1 } else { -1 },
+    plumage: if time.day >= F64(adult.old_from) { sparrow.elder } else { sparrow.adult },
+    gape: gape(chorus.song_progress(territory, time) else 0),
+    tilt: -0.7 * smoothstep(0.02, 0, (fidget - 0.7).abs()),
+  }
+}
+
+// The beak opens once for each syllable.
+fn gape(progress: F32) -> F32 { sin(saturate(progress / 0.4) * 6 * pi).abs() }
+
+pub fn youngster(bird: Youngster, perches: [Vec2], time: Time) -> Sparrow {
+  (start, end) = (spot(bird.ring, perches[bird.from]), spot(bird.ring, perches[bird.place()]))
+  is_hatching = bird.stage == :listening and bird.memory.heard.is_empty()
+  flight = time.progress(bird.turn_began, flight_days)
+  perched = Sparrow {
+    at: end,
+    size: youngster_size * (if is_hatching { 0.2 + smoothstep(0, 1, flight) * 0.8 } else { 1 }),
+    facing: facing(end, perches[bird.place()]),
+    plumage: sparrow.fledgling,
+    gape: if bird.stage == :practicing { sin(time.cycle(0.3) * pi) } else { 0 },
+  }
+
+  if bird.stage == :leaving {
+    return flying_off(perched, time.progress(bird.turn_began, bird.stage.days_per_turn), time)
+  }
+
+  if bird.from == bird.place() or flight == 1 { return perched }
+  Sparrow {
+    ..perched,
+    at: start.mix(end, smoothstep(0, 1, flight)),
+    facing: facing(start, end),
+    height: 0.01 + flight * (1 - flight) * 8,
+    wingbeat: wingbeat(time, random(bird.ring)),
+  }
+}
+
+fn retiring(farewell: Farewell, perch: Vec2, time: Time) -> Sparrow {
+  last_seen = owner(farewell.adult, farewell.territory, perch, time)
+  flying_off(last_seen, time.progress(farewell.day, farewell_days / 2), time)
+}
+
+fn flying_off(bird: Sparrow, progress: F32, time: Time) -> Sparrow {
+  Sparrow {
+    ..bird,
+    at: bird.at + vec2(bird.facing * progress * progress * 5, 0),
+    height: 0.01 + progress * 6,
+    wingbeat: wingbeat(time, bird.at.x),
+    gape: 0,
+    opacity: smoothstep(1, 0.2, progress),
+  }
+}
+
+fn wingbeat(time: Time, offset: F32) -> F32 { sin(time.cycle(0.17, offset) * tau) }
+
+fn facing(from: Vec2, toward: Vec2) -> F32 {
+  if toward.x < from.x { -1 } else { 1 }
+}
+
+// Each young bird has a spot of its own in a territory, to one side of the owner.
+fn spot(ring: Ring, perch: Vec2) -> Vec2 {
+  side: F32 = if ring % 2 == 0 { 1 } else { -1 }
+  perch + direction(random(ring) * 1.2 - 0.1) * vec2(side * 3.5, 3)
+}
