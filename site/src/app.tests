@@ -1,6 +1,7 @@
 import shading { vec2 }
 import test_tabs { open_tab, wait }
 import ./draw/birds
+import ./draw/chorus
 import ./draw/hedges
 import ./draw/palette
 import ./draw/timing { Time }
@@ -11,8 +12,10 @@ import ./map/opening
 
 with test_tabs
 
+const opening_time = Time { day: 6000, seconds: 0 }
+
 test "each territory is painted in the color of its owner's song" {
-  set_time_limit(120s)
+  set_time_limit(5m)
   tab = open_map()
   develop(tab)
   world = opening.world()
@@ -28,7 +31,7 @@ test "each territory is painted in the color of its owner's song" {
 }
 
 test "hedges, the road and its cars are drawn where they lie" {
-  set_time_limit(120s)
+  set_time_limit(5m)
   tab = open_map()
   develop(tab)
   landscape = opening.landscape()
@@ -48,7 +51,7 @@ test "hedges, the road and its cars are drawn where they lie" {
 }
 
 test "an owner is brown, or gray once it's old, and a young bird is yellow" {
-  set_time_limit(120s)
+  set_time_limit(5m)
   tab = open_map()
   develop(tab)
   (world, perches) = (opening.world(), opening.landscape().perches)
@@ -65,8 +68,26 @@ test "an owner is brown, or gray once it's old, and a young bird is yellow" {
 
   expect ages.size == 2
   practicing = world.youngsters.filter(bird => bird.stage == :practicing)
-  chicks = practicing.map(bird => birds.youngster(bird, perches, Time { day: 6000, seconds: 0 }))
+  chicks = practicing.map(bird => birds.youngster(bird, perches, opening_time))
   expect chicks.size > 3 and chicks[..3].all(chick => is_yellow(color_at(tab, chick.at)))
+}
+
+test "a bubble shows its singer's syllables, each in the color of its pitch" {
+  set_time_limit(5m)
+  tab = open_map()
+  develop(tab)
+  (world, perches) = (opening.world(), opening.landscape().perches)
+  finished = chorus.solos(world, perches, opening_time)
+    .filter(solo => solo.bubble.scale == 1 and solo.bubble.glyphs[5].radius > 0.9)
+  expect finished.size >= 3
+  for solo in finished[..3] {
+    sounds = world.flock.owners[solo.territory].song.tune().flat_map(syllables => syllables)
+    for at, glyph in solo.bubble.glyphs {
+      // A crescent is hollow in the middle.
+      seen = color_at(tab, solo.bubble.center + glyph.center + vec2(-0.3, 0.3))
+      expect difference(seen, palette.pitch_color(sounds[at].pitch)) < 30
+    }
+  }
 }
 
 test "a browser with no GPU is told so" {

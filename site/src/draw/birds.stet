@@ -12,7 +12,7 @@ import ./timing { Time }
 
 const adult_size: F32 = 1.35
 const youngster_size: F32 = 1.0
-const flight_days = 7
+pub const flight_days = 7
 
 pub fn all(world: World, perches: [Vec2], time: Time) -> List<Sparrow> {
   territories.all()

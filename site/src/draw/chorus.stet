@@ -1,6 +1,9 @@
 // Whose turn it is to sing out loud. This is only for the viewer, since a young bird can always
 // hear the adult that it's visiting.
+import shading { Vec2 }
 import ../rules/territories { Territory, cell_of }
+import ../rules/world { World }
+import ./bubbles { Bubble }
 import ./timing { Time }
 
 pub const song_seconds = 4.5
@@ -13,4 +16,14 @@ pub fn song_progress(territory: Territory, time: Time) -> F32? {
   offset = F64(cell.column) * 0.75488 + F64(cell.row) * 0.56984
   progress = time.cycle(song_seconds * turns_in_a_round, offset) * turns_in_a_round
   if progress < 1 { progress } else { none }
+}
+
+pub data Solo { territory: Territory, bubble: Bubble }
+
+pub fn solos(world: World, perches: [Vec2], time: Time) -> List<Solo> {
+  territories.all().filter_map(territory => {
+    progress = try song_progress(territory, time)
+    bubble = Bubble.of(world.flock.owners[territory].song, perches[territory], 1, world.today)
+    Solo { territory, bubble: bubble.while_sung(progress) }
+  })
 }

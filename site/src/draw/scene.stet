@@ -5,8 +5,10 @@ import shading { Camera2d }
 import ../map/landscape { Landscape }
 import ../rules/world { World }
 import ./birds
+import ./chorus
 import ./fields
 import ./hedges
+import ./notes
 import ./painting { paint }
 import ./palette
 import ./shore
@@ -29,5 +31,7 @@ pub fn draw(
     paint(edit pass, traffic.strokes(landscape.roads, time.seconds), pixel)
     paint(edit pass, hedges.bushes(landscape.hedges), pixel)
     paint(edit pass, birds.all(world, landscape.perches, time), pixel)
+    paint(edit pass, notes.in_the_air(world, landscape.perches, time), pixel)
+    paint(edit pass, chorus.solos(world, landscape.perches, time).map(solo => solo.bubble), pixel)
   })
 }

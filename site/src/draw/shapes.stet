@@ -10,6 +10,11 @@ pub fn ellipse(at: Vec2, center: Vec2, radii: Vec2) -> F32 {
   (((at - center) / radii).length() - 1) * min(radii.x, radii.y)
 }
 
+pub fn rounded_box(at: Vec2, half_size: Vec2, radius: F32) -> F32 {
+  past = at.abs() - half_size + radius
+  past.max(Vec2.zero()).length() + min(max(past.x, past.y), 0) - radius
+}
+
 // A line whose radius changes evenly from one end to the other.
 pub fn taper(at: Vec2, start: Vec2, end: Vec2, start_radius: F32, end_radius: F32) -> F32 {
   along = progress(at, start, end)
