@@ -1,8 +1,14 @@
-// The page: a map, with a notebook beside it.
+// The page: a map, with its tools below and a notebook beside it.
+import widgets/tooltips { Tooltips }
 import ./views/map { MapCanvas }
+import ./views/notebook { Notebook }
+import ./views/toolbar { Toolbar }
 
 view Page() {
-  <main>
+  <main class="light">
     <MapCanvas/>
+    <Toolbar/>
+    <Notebook/>
+    <Tooltips/>
   </main>
 }

@@ -10,7 +10,7 @@ pub const canvas = css("canvas")
 pub fn open_map() -> BrowserTab {
   tab = open_blank_tab()
   tab.add_gpu()
-  tab.resize(1200, 700)
+  tab.resize(1200, 720)
   tab.visit("/")
   tab.set_gpu_drawing(false)
   tab
@@ -53,3 +53,24 @@ fn absorbed_by(color: Rgb) -> Vec3 { (color / palette.paper).map(ln).opaque().xy
 pub fn is_leafy(seen: TestColor) -> Bool { seen.r < seen.g and seen.b < seen.g and seen.r < 125 }
 
 pub fn is_yellow(seen: TestColor) -> Bool { seen.r > 170 and seen.r > seen.g > seen.b + 45 }
+
+// Opens the page with its world standing still on the opening day.
+pub fn open_paused() -> BrowserTab {
+  tab = open_map()
+  tab.click("Pause")
+  wait(50ms)
+  tab
+}
+
+pub fn point_at(tab: BrowserTab, place: Vec2) {
+  (x, y) = on_screen(tab, place)
+  tab.point_at(canvas, x, y)
+}
+
+// With one place, this is a tap.
+pub fn drag_through(tab: BrowserTab, places: [Vec2]) {
+  point_at(tab, places[0])
+  tab.pointer_down()
+  for place in places[1..] { point_at(tab, place) }
+  tab.pointer_up()
+}

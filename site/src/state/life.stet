@@ -1,12 +1,14 @@
 // The world that's on the page, and the passing of its time.
 import ../draw/timing { Time }
+import ../map/landscape { Landscape }
 import ../map/opening
+import ../rules/world { World }
 
 pub table Pace | label: Str | days_per_second: F64 {
   paused       | "Pause"    | 0
   gentle       | "Play"     | 10
   brisk        | "Fast"     | 50
-  flying       | "Faster"   | 250
+  flying       | "Faster"   | 160
 }
 
 pub var world = opening.world()
@@ -32,3 +34,12 @@ pub fn pass_time(seconds: F64) {
     @part_of_day -= 1
   }
 }
+
+// Every change to the hedges and roads comes through here, so the birds always know of it.
+pub fn reshape(change: fn(edit Landscape)) {
+  change(edit @landscape)
+  @world.land = @landscape.land()
+}
+
+// A new flock, with no dialects yet, takes over the same hedges and roads.
+pub fn start_over() { @world = World(Random.below(1_000_000), @landscape.land()) }

@@ -2,9 +2,18 @@
 import browser
 import gpu
 import graphics
-import ../draw/scene
-import ../map/lens { Lens }
+import extra/gestures
+import extra/zoomable/buttons { Buttons }
+import ../draw/guides
+import ../draw/palette
+import ../draw/scene { Scene }
+import ../draw/strokes { Stroke }
+import ../map/landscape
+import ../map/lens
+import ../map/roads
 import ../state/life
+import ../state/tools
+import ../state/viewport
 
 // A hidden tab gets no frames, so the gap between two is limited.
 const longest_frame_seconds = 0.25
@@ -36,22 +45,53 @@ task play {
     last_frame = now
 
     graphics.resize_to_display(canvas)
-    lens = Lens {
-      width: F64(max(canvas.client_width, 1)),
-      height: F64(max(canvas.client_height, 1)),
+    viewport.resize(F64(max(canvas.client_width, 1)), F64(max(canvas.client_height, 1)))
+    scene = Scene {
+      world: life.world,
+      landscape: life.landscape,
+      time: life.time(),
+      guides: tool_guides(),
     }
 
-    scene.draw(canvas, lens.camera(), life.world, life.landscape, life.time())
+    scene.draw(canvas, viewport.lens.camera())
+  }
+}
+
+fn tool_guides() -> List<Stroke> {
+  match (tools.tool, tools.stroke.last() else tools.cursor) {
+    (:hedge, _) => guides.line(tools.stroke, palette.paper)
+    (:road, some(place)) => guides.dashed_ring(place, roads.noise_reach, palette.ink)
+    (:gap, some(place)) => guides.dashed_ring(place, landscape.gap_radius, palette.ink)
+    else => []
   }
 }
 
 pub view MapCanvas() {
+  live scale = viewport.lens.zoom.scale
+
   <div class="map">
     <canvas
       role="img"
       aria-label="A map of sparrows' territories, each painted in the color of its owner's song."
+      tabindex="0"
+      class.drawing={tools.tool != :listen}
       on.mount={@screen = element}
+      on.pointerdown={tools.press(event)}
+      on.pointermove={tools.move(event)}
+      on.pointerup={tools.lift(event)}
+      on.pointercancel={tools.cancel(event)}
+      on.pointerleave={tools.leave()}
+      on.wheel.prevent={viewport.follow(gestures.wheel(event, always_zooms: true))}
+      on.keydown={
+        motion = gestures.key(event, viewport.lens.width, viewport.lens.height) else return
+        viewport.follow(motion)
+      }
     ></canvas>
+    <Buttons
+      can_zoom_in={@scale < lens.closest}
+      can_zoom_out={@scale > 1}
+      on.zoom={viewport.zoom_by(value)}
+    />
     if @has_gpu == false {
       <p class="alert">"This map needs a browser that has WebGPU."</p>
     }

@@ -1,0 +1,72 @@
+// What the pointer does to the map.
+import shading { Vec2 }
+import extra/gestures { Motion, Pointers }
+import ./life
+import ./viewport
+
+pub table Tool | label: Str | hint: Str {
+  listen       | "Listen"   | "Touch a bird, or any phrase that it sings, to see the path by which it arrived."
+  hedge        | "Hedge"    | "Drag to plant a hedge. Songs and young birds can't cross it."
+  road         | "Road"     | "Drag to lay a road. Its noise masks the low notes, which are blue and violet."
+  gap          | "Gap"      | "Drag over a hedge or a road to open a gap in it."
+}
+
+pub var tool = Tool.listen
+
+// Where a mouse is on the map, and the points of the stroke that's being drawn.
+pub var cursor: Vec2? = none
+pub var stroke: List<Vec2> = []
+
+var pointers = Pointers()
+
+pub fn choose(chosen: Tool) { (@tool, @stroke) = (chosen, []) }
+
+pub fn press(event: PointerEvent) {
+  if event.button == 0 { @pointers.press(event) }
+}
+
+// Two fingers always move the map, whatever the tool.
+pub fn move(event: PointerEvent) {
+  @cursor = if event.touch { none } else { viewport.lens.to_map(event.x, event.y) }
+  motion = @pointers.move(event) else return
+  if motion.pointer_count == 1 and @tool != :listen { return drag(motion) }
+  @stroke = []
+  viewport.follow(motion)
+}
+
+pub fn lift(event: PointerEvent) {
+  @stroke = []
+  if @pointers.lift(event) { tap(viewport.lens.to_map(event.x, event.y)) }
+}
+
+pub fn cancel(event: PointerEvent) {
+  @stroke = []
+  @pointers.cancel(event)
+}
+
+pub fn leave() { @cursor = none }
+
+fn drag(motion: Motion) {
+  from = @stroke.last() else viewport.lens.to_map(motion.x - motion.dx, motion.y - motion.dy)
+  to = viewport.lens.to_map(motion.x, motion.y)
+  if @stroke.is_empty() {
+    @stroke.push(from)
+    if @tool == :road { life.reshape((edit it) => it.begin_road(from)) }
+  }
+
+  @stroke.push(to)
+  match @tool {
+    :hedge => life.reshape((edit it) => it.plant_hedge(from, to))
+    :road => life.reshape((edit it) => it.extend_road(to))
+    :gap => life.reshape((edit it) => it.cut_gap(from, to))
+    :listen => {}
+  }
+}
+
+fn tap(place: Vec2) {
+  match @tool {
+    :hedge => life.reshape((edit it) => it.plant_near(place))
+    :gap => life.reshape((edit it) => it.cut_gap(place, place))
+    :listen | :road => {}
+  }
+}

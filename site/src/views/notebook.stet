@@ -1,0 +1,28 @@
+// The notebook beside the map.
+import icons { Icon }
+import ../map/landscape { Landscape }
+import ../state/life
+
+pub view Notebook() {
+  <aside class="notebook">
+    <h1>"A Map of Sparrow Songs"</h1>
+    <footer>
+      <button
+        class="ghost small"
+        data-tip="Remove every hedge and road"
+        on.click={life.reshape((edit it) => it = Landscape())}
+      >
+        <Icon name={icons.eraser}/>
+        "Clear the land"
+      </button>
+      <button
+        class="ghost small"
+        data-tip="Begin again with birds that have never heard a song"
+        on.click={life.start_over()}
+      >
+        <Icon name={icons.egg}/>
+        "New flock"
+      </button>
+    </footer>
+  </aside>
+}

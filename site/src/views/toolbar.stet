@@ -1,0 +1,49 @@
+// The tools, and the buttons that set the pace.
+import icons { Drawing, Icon }
+import ../rules/calendar { year_of }
+import ../state/life { Pace }
+import ../state/tools { Tool }
+
+table tool_icon(tool: Tool) -> Drawing {
+  :listen => icons.ear
+  :hedge  => icons.shrub
+  :road   => icons.car
+  :gap    => icons.scissors
+}
+
+table pace_icon(pace: Pace) -> Drawing {
+  :paused => icons.pause
+  :gentle => icons.play
+  :brisk  => icons.fast_forward
+  :flying => icons.rabbit
+}
+
+pub view Toolbar() {
+  live year = year_of(life.world.today)
+
+  <div class="toolbar">
+    <div class="segmented tools" role="group" aria-label="Tools">
+      for tool in Tool.all {
+        <button aria-pressed={tool == tools.tool} on.click={tools.choose(tool)}>
+          <Icon name={tool_icon(tool)}/>
+          {tool.label}
+        </button>
+      }
+    </div>
+    <p class="hint">{tools.tool.hint}</p>
+    <span class="year">"Year {@year}"</span>
+    <div class="segmented" role="group" aria-label="Pace">
+      for pace in Pace.all {
+        <button
+          class="icon"
+          aria-label={pace.label}
+          data-tip={pace.label}
+          aria-pressed={pace == life.pace}
+          on.click={life.set_pace(pace)}
+        >
+          <Icon name={pace_icon(pace)}/>
+        </button>
+      }
+    </div>
+  </div>
+}
