@@ -25,17 +25,6 @@ pub data Adult {
   auditions: List<Audition> = [],
 }
 
-// How the bird got home from a place on its journey, leaving out any loops.
-pub fn Adult.way_home_from(self, start: Territory) -> List<Territory> {
-  var way = List<Territory>()
-  for place in @journey[(@journey.find(start) else panic("the bird has never been there"))..] {
-    if way.find(place) is some(earlier) { way.truncate(earlier) }
-    way.push(place)
-  }
-
-  way
-}
-
 // A young bird that's asking for a territory.
 pub data Newcomer { ring: Ring, practiced: List<Song>, journey: List<Territory> }
 

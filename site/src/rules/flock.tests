@@ -65,10 +65,3 @@ test "a bird can't settle twice, after it has left, or with no song" {
   expect flock.settle(gone, 18, Land {}, ripe_old_age, edit rng) fails Refusal.not_young
   expect flock.settle(silent, 18, Land {}, ripe_old_age, edit rng) fails Refusal.has_no_song
 }
-
-test "the way home leaves out loops" {
-  adult = Adult { ..settler_with([western], Land {}), journey: [0, 1, 2, 18, 2, 1, 17] }
-  expect adult.way_home_from(0) == [0, 1, 17]
-  expect adult.way_home_from(18) == [18, 2, 1, 17]
-  expect adult.way_home_from(17) == [17]
-}

@@ -3,6 +3,7 @@ import arrays
 import random { Rng }
 import ./calendar { Day }
 import ./flock { Adult }
+import ./journey { way_from }
 import ./phrase { Lesson, Phrase }
 import ./ring { Ring }
 import ./song { Part, Song }
@@ -26,7 +27,7 @@ pub fn Memory.has_heard(self, tutor: Ring) -> Bool { @heard.any(known => known.t
 pub fn Memory.listen(edit self, tutor: Adult, lesson: Lesson, is_noisy: Bool, edit rng: Rng) {
   if @has_heard(tutor.ring) { return }
   phrases = arrays.map(tutor.song.phrases, model => {
-    way = tutor.way_home_from(model.lesson.place)
+    way = way_from(model.lesson.place, tutor.journey)
     Frozen.of(Phrase.copied(model, way, lesson, is_noisy, edit rng))
   })
 

@@ -1,0 +1,39 @@
+// The path by which a phrase came to a bird.
+import ./journey { way_from, without_loops }
+import ./phrase { Beat, Phrase, source_of }
+import ./territories { Territory }
+
+// A leg begins with the phrase in which the syllables at `beats` were first sung. `copies` counts
+// the birds who learned them after that, and `way` is where they went, leaving out any loops.
+pub data Leg { source: Frozen<Phrase>, beats: List<Beat>, copies: Size, way: List<Territory> }
+
+// There are two legs if the syllables began at different times, and the older comes first.
+// `journey` is that of the bird who learned the phrase.
+pub fn legs_of(phrase: Frozen<Phrase>, journey: [Territory]) -> List<Leg> {
+  (first, second) = (source_of(phrase, 0), source_of(phrase, 1))
+  onward = way_from(phrase.lesson.place, journey)
+  if first.lesson == second.lesson { return [leg_between(first, phrase, [0, 1], onward)] }
+
+  (older, newer): (Beat, Beat) = if first.lesson.day < second.lesson.day { (0, 1) } else { (1, 0) }
+  sources = [first, second]
+  [
+    leg_between(sources[older], sources[newer], [older], []),
+    leg_between(sources[newer], phrase, [newer], onward),
+  ]
+}
+
+fn leg_between(
+  source: Frozen<Phrase>,
+  end: Frozen<Phrase>,
+  beats: [Beat],
+  onward: [Territory],
+) -> Leg {
+  var backward = onward.reversed(), copies = 0, current = end
+  while current.lesson != source.lesson and current.model is some(model) {
+    backward.append(current.way.reversed())
+    copies += 1
+    current = model
+  }
+
+  Leg { source, beats, copies, way: without_loops(backward.reversed()) }
+}
