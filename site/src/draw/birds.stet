@@ -8,17 +8,36 @@ import ../rules/world { Farewell, World, farewell_days }
 import ../rules/youngster { Youngster }
 import ./chorus
 import ./sparrow { Sparrow }
+import ./spotlight { Spotlight, fading }
 import ./timing { Time }
 
 const adult_size: F32 = 1.35
 const youngster_size: F32 = 1.0
 pub const flight_days = 7
 
-pub fn all(world: World, perches: [Vec2], time: Time) -> List<Sparrow> {
-  territories.all()
-      .map(territory => owner(world.flock.owners[territory], territory, perches[territory], time))
-    + world.youngsters.map(bird => youngster(bird, perches, time))
-    + world.farewells.map(farewell => retiring(farewell, perches[farewell.territory], time))
+pub fn all(world: World, perches: [Vec2], time: Time, spotlight: Spotlight?) -> List<Sparrow> {
+  var found = List<Sparrow>()
+  for territory in territories.all() {
+    bird = owner(world.flock.owners[territory], territory, perches[territory], time)
+    found.push(faded(bird, fading(spotlight, territory)))
+  }
+
+  for farewell in world.farewells {
+    bird = retiring(farewell, perches[farewell.territory], time)
+    found.push(faded(bird, fading(spotlight, farewell.territory)))
+  }
+
+  for bird in world.youngsters {
+    is_followed = spotlight?.trail.phrase.lesson.pupil == bird.ring
+    amount = if is_followed { 0 } else { fading(spotlight, bird.place()) }
+    found.push(faded(youngster(bird, perches, time), amount))
+  }
+
+  found
+}
+
+fn faded(bird: Sparrow, amount: F32) -> Sparrow {
+  Sparrow { ..bird, opacity: bird.opacity * (1 - amount * 0.68) }
 }
 
 // A new owner hops from its spot to the perch, and grows up as it goes.

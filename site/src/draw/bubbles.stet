@@ -17,12 +17,14 @@ const phrase_width: F32 = 5.3
 const half_size: Vec2 = vec2(phrase_width * 1.5 + 0.35, 3.15)
 
 // `speaker` is the point that the tail reaches for, and `tints` are the colors behind the phrases.
+// `highlighted` is the position of the phrase that's outlined, if any is.
 pub data Bubble {
   center: Vec2,
   speaker: Vec2,
   scale: F32,
   glyphs: [Glyph; syllables_per_song],
   tints: [Rgb; 3],
+  highlighted: i32 = -1,
 }
 
 // The bubble is above its bird, or below it at the top of the map.
@@ -64,6 +66,8 @@ pub fn Bubble.while_sung(take self, progress: F32) -> Bubble {
   self
 }
 
+pub fn Bubble.highlight(edit self, part: Part) { @highlighted = i32(Int(part)) }
+
 // The phrase that's at a place on the map, if the bubble is.
 pub fn Bubble.part_at(self, place: Vec2) -> Part? {
   at = (place - @center) / @scale
@@ -90,6 +94,7 @@ pub Bubble is Painted {
     layers.add(rounded_box(at - vec2(0.2, 0.5), half_size, 1.9), ink, opacity: 0.15)
     layers.add(body - 0.13, ink, opacity: 0.75)
     layers.add(body, backing)
+    if part == @highlighted { layers.add(tile - 0.24, ink) }
     layers.add(tile, @tints[part])
     @glyphs[part * 2].add_to(edit layers, at)
     @glyphs[part * 2 + 1].add_to(edit layers, at)

@@ -12,6 +12,7 @@ import ../rules/world { World, farewell_days }
 import ./painting { Painted }
 import ./palette { ink, paper }
 import ./shapes
+import ./spotlight { Spotlight, fading }
 import ./timing { Time }
 
 // `contrasts` say how different the song is across each side, from 0.0 to 1.0. A new owner's color
@@ -25,9 +26,10 @@ pub data Field {
   bloom: F32,
   furrows: Vec2,
   din: F32,
+  fading: F32,
 }
 
-pub fn all(world: World, time: Time) -> List<Field> {
+pub fn all(world: World, time: Time, spotlight: Spotlight?) -> List<Field> {
   territories.all().map(territory => {
     owner = world.flock.owners[territory]
     last_song = world.farewells.last_where(it => it.territory == territory)?.adult.song
@@ -40,6 +42,7 @@ pub fn all(world: World, time: Time) -> List<Field> {
       bloom: time.progress(owner.settled_on, farewell_days),
       furrows: direction(random(territory) * 6) * (5 + random(territory + 500) * 3),
       din: if world.land.noisy.has(territory) { 1 } else { 0 },
+      fading: fading(spotlight, territory),
     }
   })
 }
@@ -73,7 +76,7 @@ pub Field is Painted {
     furrow = smoothstep(0.3, 1, sin(at.dot(@furrows))) * smoothstep(0.5, 0.2, pixel) * 0.09
     density = 0.42 + @furrows.x * 0.009 + blotches * 0.5 + rim * 0.95 + furrow
     color = on_paper(pigment, density).mix(ink, @din * zigzags(place, pixel) * 0.3)
-    color.with_alpha(shapes.coverage(outside, pixel * 1.3))
+    color.mix(paper * 0.93, @fading * 0.8).with_alpha(shapes.coverage(outside, pixel * 1.3))
   }
 }
 

@@ -6,6 +6,8 @@ import ../rules/syllable { Pitch }
 
 pub const paper: Rgb = srgb(0xf6efdf)
 pub const ink: Rgb = srgb(0x3b2f2a)
+pub const crimson: Rgb = srgb(0xb0123c)
+pub const gold: Rgb = srgb(0xffc21f)
 
 pub table pitch_color(pitch: Pitch) -> Rgb {
   :violet => srgb(0x7048c0)

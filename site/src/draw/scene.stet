@@ -1,37 +1,66 @@
 // Paints one frame of the map, from the paper up.
 import browser
-import graphics { Frame }
+import graphics { Frame, RenderPass }
 import shading { Camera2d }
 import ../map/landscape { Landscape }
 import ../rules/world { World }
+import ./badges
 import ./birds
-import ./chorus
+import ./bubbles { Bubble }
 import ./fields
 import ./hedges
 import ./notes
 import ./painting { paint }
 import ./palette
 import ./shore
+import ./spotlight { Spotlight }
 import ./strokes { Stroke }
+import ./threads
 import ./timing { Time }
 import ./traffic
 
+const sea: List<shore.Blob> = shore.blobs()
+
 // `guides` are the marks of the tool that's in hand.
-pub data Scene { world: read World, landscape: read Landscape, time: Time, guides: List<Stroke> }
+pub data Scene {
+  world: read World,
+  landscape: read Landscape,
+  time: Time,
+  spotlight: Spotlight?,
+  bubbles: List<Bubble>,
+  guides: List<Stroke>,
+}
 
 pub fn Scene.draw(self, canvas: HTMLCanvasElement, camera: Camera2d) {
   frame = Frame.new(canvas)
   pixel = camera.size.y / F32(frame.height)
-  perches = @landscape.perches
   frame.render_to_screen(palette.paper, (edit pass) => {
     pass.camera = camera
-    paint(edit pass, shore.blobs(), pixel)
-    paint(edit pass, fields.all(@world, @time), pixel)
-    paint(edit pass, traffic.strokes(@landscape.roads, @time.seconds), pixel)
-    paint(edit pass, hedges.bushes(@landscape.hedges), pixel)
-    paint(edit pass, birds.all(@world, perches, @time), pixel)
-    paint(edit pass, notes.in_the_air(@world, perches, @time), pixel)
-    paint(edit pass, chorus.solos(@world, perches, @time).map(solo => solo.bubble), pixel)
+    @paint_land(edit pass, pixel)
+    @paint_life(edit pass, pixel)
     paint(edit pass, @guides, pixel)
   })
+}
+
+fn Scene.paint_land(self, edit pass: RenderPass, pixel: F32) {
+  paint(edit pass, sea, pixel)
+  paint(edit pass, fields.all(@world, @time, @spotlight), pixel)
+  paint(edit pass, traffic.strokes(@landscape.roads, @time.seconds), pixel)
+  paint(edit pass, hedges.bushes(@landscape.hedges), pixel)
+}
+
+fn Scene.paint_life(self, edit pass: RenderPass, pixel: F32) {
+  perches = @landscape.perches
+  if @spotlight is some(lit) {
+    paint(edit pass, threads.strokes(lit.trail, perches, lit.seconds), pixel)
+  }
+
+  paint(edit pass, birds.all(@world, perches, @time, @spotlight), pixel)
+  if @spotlight is some(lit) {
+    paint(edit pass, badges.along(lit.trail, perches), pixel)
+  } else {
+    paint(edit pass, notes.in_the_air(@world, perches, @time), pixel)
+  }
+
+  paint(edit pass, @bubbles, pixel)
 }

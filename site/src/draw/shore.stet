@@ -1,7 +1,7 @@
 // The sea is painted in bands that grow paler away from the land, as on an old chart.
 import shading { Quad, Rgb, Rgba, Vec2, noise, srgb }
 import ../map/atlas
-import ../rules/territories
+import ../rules/territories { Territory }
 import ./painting { Painted }
 import ./palette { paper }
 import ./shapes
@@ -11,12 +11,14 @@ const shallows: Rgb = srgb(0xbfdcd8)
 // One band is a blob around each home on the coast. The blobs overlap and hide each other's edges.
 pub data Blob { center: Vec2, radius: F32, color: Rgb }
 
+// The last band is bare paper, and reaches inland so that no sea shows between the fields.
 pub fn blobs() -> List<Blob> {
   coast = territories.all().filter(territory => territories.adjoining(territory).size < 6)
-  List.filled_by(4, band => F32(band)).flat_map(band => {
-    color = if band == 3 { paper } else { paper.mix(shallows, 0.2 + band * 0.3) }
-    coast.map(it => Blob { center: atlas.home(it), radius: 15.5 - band * 2.9, color })
-  })
+  band(coast, 15.5, 0.2) + band(coast, 12.6, 0.5) + band(coast, 9.7, 0.8) + band(territories.all(), 6.8, 0)
+}
+
+fn band(around: [Territory], radius: F32, depth: F32) -> List<Blob> {
+  around.map(it => Blob { center: atlas.home(it), radius, color: paper.mix(shallows, depth) })
 }
 
 pub Blob is Painted {

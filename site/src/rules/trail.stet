@@ -1,6 +1,8 @@
 // The path by which a phrase came to a bird.
+import ./flock { Flock }
 import ./journey { way_from, without_loops }
 import ./phrase { Beat, Phrase, source_of }
+import ./song { Part }
 import ./territories { Territory }
 
 // A leg begins with the phrase in which the syllables at `beats` were first sung. `copies` counts
@@ -36,4 +38,25 @@ fn leg_between(
   }
 
   Leg { source, beats, copies, way: without_loops(backward.reversed()) }
+}
+
+// `singers` are the territories where the same phrase is sung today, and `branches` are the ways by
+// which it reached them.
+pub data Trail {
+  part: Part,
+  phrase: Frozen<Phrase>,
+  legs: List<Leg>,
+  singers: Set<Territory>,
+  branches: List<List<Territory>>,
+}
+
+pub fn Trail.of(phrase: Frozen<Phrase>, part: Part, journey: [Territory], flock: Flock) -> Trail {
+  singers = territories.all()
+    .filter(territory => flock.owners[territory].song.phrase(part).syllables == phrase.syllables)
+  branches = singers.filter_map(territory => {
+    owner = flock.owners[territory]
+    legs_of(owner.song.phrase(part), owner.journey).last()?.way
+  })
+
+  Trail { part, phrase, legs: legs_of(phrase, journey), singers: Set.of(singers), branches }
 }

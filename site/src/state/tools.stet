@@ -2,6 +2,8 @@
 import shading { Vec2 }
 import extra/gestures { Motion, Pointers }
 import ./life
+import ./listening
+import ./selection
 import ./viewport
 
 pub table Tool | label: Str | hint: Str {
@@ -19,7 +21,12 @@ pub var stroke: List<Vec2> = []
 
 var pointers = Pointers()
 
-pub fn choose(chosen: Tool) { (@tool, @stroke) = (chosen, []) }
+// A trace fades the map, so it's put away to make room for any other work.
+pub fn choose(chosen: Tool) {
+  (@tool, @stroke) = (chosen, [])
+  listening.hover(none)
+  if chosen != :listen { selection.clear() }
+}
 
 pub fn press(event: PointerEvent) {
   if event.button == 0 { @pointers.press(event) }
@@ -28,6 +35,7 @@ pub fn press(event: PointerEvent) {
 // Two fingers always move the map, whatever the tool.
 pub fn move(event: PointerEvent) {
   @cursor = if event.touch { none } else { viewport.lens.to_map(event.x, event.y) }
+  if @tool == :listen { listening.hover(@cursor) }
   motion = @pointers.move(event) else return
   if motion.pointer_count == 1 and @tool != :listen { return drag(motion) }
   @stroke = []
@@ -44,7 +52,10 @@ pub fn cancel(event: PointerEvent) {
   @pointers.cancel(event)
 }
 
-pub fn leave() { @cursor = none }
+pub fn leave() {
+  @cursor = none
+  listening.hover(none)
+}
 
 fn drag(motion: Motion) {
   from = @stroke.last() else viewport.lens.to_map(motion.x - motion.dx, motion.y - motion.dy)
@@ -67,6 +78,7 @@ fn tap(place: Vec2) {
   match @tool {
     :hedge => life.reshape((edit it) => it.plant_near(place))
     :gap => life.reshape((edit it) => it.cut_gap(place, place))
-    :listen | :road => {}
+    :listen => listening.touch(place)
+    :road => {}
   }
 }

@@ -4,14 +4,10 @@ import gpu
 import graphics
 import extra/gestures
 import extra/zoomable/buttons { Buttons }
-import ../draw/guides
-import ../draw/palette
-import ../draw/scene { Scene }
-import ../draw/strokes { Stroke }
-import ../map/landscape
 import ../map/lens
-import ../map/roads
 import ../state/life
+import ../state/selection
+import ../state/staging
 import ../state/tools
 import ../state/viewport
 
@@ -41,29 +37,20 @@ task play {
   var last_frame = await Window.next_frame()
   loop {
     now = await Window.next_frame()
-    life.pass_time(min((now - last_frame) / 1000, longest_frame_seconds))
+    pass_time(min((now - last_frame) / 1000, longest_frame_seconds))
     last_frame = now
 
     graphics.resize_to_display(canvas)
     viewport.resize(F64(max(canvas.client_width, 1)), F64(max(canvas.client_height, 1)))
-    scene = Scene {
-      world: life.world,
-      landscape: life.landscape,
-      time: life.time(),
-      guides: tool_guides(),
-    }
-
-    scene.draw(canvas, viewport.lens.camera())
+    staging.draw(canvas)
   }
 }
 
-fn tool_guides() -> List<Stroke> {
-  match (tools.tool, tools.stroke.last() else tools.cursor) {
-    (:hedge, _) => guides.line(tools.stroke, palette.paper)
-    (:road, some(place)) => guides.dashed_ring(place, roads.noise_reach, palette.ink)
-    (:gap, some(place)) => guides.dashed_ring(place, landscape.gap_radius, palette.ink)
-    else => []
-  }
+fn pass_time(seconds: F64) {
+  yesterday = life.world.today
+  life.pass_time(seconds)
+  selection.pass_time(seconds)
+  if life.world.today != yesterday { selection.catch_up() }
 }
 
 pub view MapCanvas() {

@@ -2,6 +2,7 @@
 import icons { Icon }
 import ../map/landscape { Landscape }
 import ../state/life
+import ../state/selection
 
 pub view Notebook() {
   <aside class="notebook">
@@ -18,7 +19,10 @@ pub view Notebook() {
       <button
         class="ghost small"
         data-tip="Begin again with birds that have never heard a song"
-        on.click={life.start_over()}
+        on.click={
+          selection.clear()
+          life.start_over()
+        }
       >
         <Icon name={icons.egg}/>
         "New flock"

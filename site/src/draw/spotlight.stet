@@ -1,0 +1,13 @@
+// While a phrase is traced, the territories where it isn't sung fade back.
+import shading { smoothstep }
+import ../rules/territories { Territory }
+import ../rules/trail { Trail }
+
+// `seconds` is how long ago the phrase was touched.
+pub data Spotlight { trail: Trail, seconds: F32 }
+
+// From 0.0 for a territory at full strength, to 1.0.
+pub fn fading(spotlight: Spotlight?, territory: Territory) -> F32 {
+  lit = spotlight else return 0
+  if lit.trail.singers.has(territory) { 0 } else { smoothstep(0, 0.4, lit.seconds) }
+}

@@ -1,0 +1,83 @@
+// Which songs are showing on the map, and what a touch on one of them does.
+import shading { Vec2 }
+import ../draw/birds
+import ../draw/bubbles { Bubble }
+import ../draw/chorus { Solo }
+import ../map/atlas
+import ../rules/song { Part }
+import ../rules/territories { Territory }
+import ../rules/youngster { Youngster }
+import ./life
+import ./selection
+
+// How near a touch has to be to a young bird, in map units.
+const youngster_reach: F32 = 1.6
+
+// The territory whose song is held open by the mouse.
+var hovered: Territory? = none
+
+// Later ones cover earlier ones. The chorus falls silent during a trace, to leave the path clear.
+pub fn solos() -> List<Solo> {
+  var shown = List<Solo>()
+  if selection.trail is none {
+    shown = chorus.solos(life.world, life.landscape.perches, life.time())
+  }
+
+  followed = followed_solo()
+  if followed is some(solo) { shown.push(solo) }
+  if @hovered is some(territory) and territory != followed?.territory {
+    shown.push(solo_at(territory, scale: 1.05))
+  }
+
+  shown
+}
+
+fn followed_solo() -> Solo? {
+  if selection.has_left { return none }
+  followed = try selection.bird
+  :grown(adult) = followed else return none
+  var solo = solo_at(followed.place(), scale: 1.25)
+  if selection.trail is some(trail)
+      and adult.song.phrase(trail.part).syllables == trail.phrase.syllables {
+    solo.bubble.highlight(trail.part)
+  }
+
+  solo
+}
+
+fn solo_at(territory: Territory, scale: F32) -> Solo {
+  (sung, perch) = (life.world.flock.owners[territory].song, life.landscape.perches[territory])
+  Solo { territory, bubble: Bubble.of(sung, perch, scale, life.world.today) }
+}
+
+fn phrase_at(place: Vec2) -> (Territory, Part)? {
+  solos().filter_map(solo => (solo.territory, try solo.bubble.part_at(place))).last()
+}
+
+// A bubble stays open while the mouse is over it, so that its phrases can be reached.
+pub fn hover(place: Vec2?) {
+  at = place else {
+    @hovered = none
+    return
+  }
+
+  @hovered = if phrase_at(at) is some((territory, _)) { territory } else { atlas.territory_at(at) }
+}
+
+pub fn touch(place: Vec2) {
+  if phrase_at(place) is some((territory, part)) { return selection.trace_owner(territory, part) }
+  if nearest_youngster(place, youngster_reach) is some(bird) { return selection.follow(bird.ring) }
+  territory = atlas.territory_at(place) else return selection.clear()
+  selection.trace_owner(territory, :opening)
+}
+
+// One that has given up and is flying away doesn't count.
+pub fn nearest_youngster(place: Vec2, reach: F32) -> Youngster? {
+  staying = life.world.youngsters.filter(bird => bird.stage != :leaving)
+  nearest = try staying.min_by(bird => (where_is(bird) - place).length())
+  if (where_is(nearest) - place).length() < reach { nearest } else { none }
+}
+
+pub fn where_is(bird: Youngster) -> Vec2 {
+  birds.youngster(bird, life.landscape.perches, life.time()).body_center()
+}

@@ -1,0 +1,50 @@
+// The bird that the viewer is following, and the phrase of its that's being traced.
+import ../rules/bird { Bird, find }
+import ../rules/flock { Flock }
+import ../rules/phrase { Phrase }
+import ../rules/ring { Ring }
+import ../rules/song { Part }
+import ../rules/territories { Territory }
+import ../rules/trail { Trail }
+import ./life
+
+data Touched { part: Part, phrase: Frozen<Phrase> }
+
+// A bird that has left the map stays here as it was last seen.
+pub var bird: Bird? = none
+pub var has_left = false
+
+var touched: Touched? = none
+pub var seconds_traced = 0.0
+
+pub live trail = trail_to(@bird, @touched, life.world.flock)
+
+fn trail_to(followed: Bird?, choice: Touched?, flock: Flock) -> Trail? {
+  Touched { part, phrase } = try choice
+  Trail.of(phrase, part, (try followed).journey(), flock)
+}
+
+pub fn clear() { (@bird, @touched) = (none, none) }
+
+pub fn follow(ring: Ring) {
+  (@bird, @has_left, @touched) = (find(life.world, ring), false, none)
+}
+
+// The phrase has to be one that the followed bird learned.
+pub fn trace_phrase(part: Part, phrase: Frozen<Phrase>) {
+  (@touched, @seconds_traced) = (Touched { part, phrase }, 0)
+}
+
+pub fn trace_owner(territory: Territory, part: Part) {
+  owner = life.world.flock.owners[territory]
+  follow(owner.ring)
+  trace_phrase(part, owner.song.phrase(part))
+}
+
+pub fn pass_time(seconds: F64) { @seconds_traced += seconds }
+
+// Brings the followed bird up to date, after the world has moved on.
+pub fn catch_up() {
+  ring = @bird?.ring() else return
+  if find(life.world, ring) is some(latest) { @bird = latest } else { @has_left = true }
+}

@@ -1,0 +1,48 @@
+// Gathers the page's state into a scene to draw.
+import browser
+import ../draw/guides
+import ../draw/palette { ink, paper }
+import ../draw/scene { Scene }
+import ../draw/spotlight { Spotlight }
+import ../draw/strokes { Stroke }
+import ../map/landscape
+import ../map/roads
+import ./life
+import ./listening
+import ./selection
+import ./tools
+import ./viewport
+
+pub fn draw(canvas: HTMLCanvasElement) {
+  seconds = F32(selection.seconds_traced)
+  scene = Scene {
+    world: life.world,
+    landscape: life.landscape,
+    time: life.time(),
+    spotlight: selection.trail.map(trail => Spotlight { trail, seconds }),
+    bubbles: listening.solos().map(solo => solo.bubble),
+    guides: followed_ring() + tool_guides(),
+  }
+
+  scene.draw(canvas, viewport.lens.camera())
+}
+
+// An adult is marked by its bubble. Any other bird gets a ring, even where it was last seen.
+fn followed_ring() -> List<Stroke> {
+  followed = selection.bird else return []
+  if selection.has_left {
+    return guides.dashed_ring(life.landscape.perches[followed.place()], 2.8, ink)
+  }
+
+  :young(youngster) = followed else return []
+  guides.dashed_ring(listening.where_is(youngster), 2.4, ink)
+}
+
+fn tool_guides() -> List<Stroke> {
+  match (tools.tool, tools.stroke.last() else tools.cursor) {
+    (:hedge, _) => guides.line(tools.stroke, paper)
+    (:road, some(place)) => guides.dashed_ring(place, roads.noise_reach, ink)
+    (:gap, some(place)) => guides.dashed_ring(place, landscape.gap_radius, ink)
+    else => []
+  }
+}
