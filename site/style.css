@@ -35,6 +35,48 @@ main {
 .notebook h1 { margin: 0; font: italic 25px/1.15 var(--font-heading); }
 .notebook footer { display: flex; justify-content: space-between; margin: auto -8px 0; }
 
+.notebook h2 { margin: 0; font: 21px var(--font-heading); }
+.notebook h2 small { font: 12px var(--font-sans); letter-spacing: 0; color: var(--muted-foreground); }
+.notebook h3 { margin: 16px 0 7px; font: 600 11px var(--font-sans); letter-spacing: 0.07em; text-transform: uppercase; color: var(--muted-foreground); }
+.notebook p { margin: 0; }
+.notebook .aside { margin-top: 6px; font-size: 12px; color: var(--muted-foreground); }
+
+.bird, .composer { padding-top: 10px; border-top: 1px solid var(--rule); }
+.bird header { display: flex; align-items: center; justify-content: space-between; }
+.doing { color: var(--muted-foreground); }
+
+.tiles { display: flex; gap: 3px; }
+.notebook .tile { width: 38px; height: auto; min-height: 0; padding: 0; border: 2px solid transparent; border-radius: 9px; background: #f3ecdd; cursor: pointer; }
+.notebook .tile:hover { border-color: #cdbf9f; }
+.notebook .tile[aria-pressed=true] { border-color: #b0123c; background: white; }
+.phrase { display: block; width: 100%; height: auto; }
+.syllable { display: inline-block; width: 20px; height: 20px; vertical-align: -5px; }
+.slip { fill: none; stroke: #3b2f2a; stroke-width: 1.6; }
+
+.own-song { display: grid; justify-items: center; gap: 4px; margin-top: 12px; }
+.own-song .tile { width: 70px; border-radius: 14px; }
+.spelling { font: italic 17px var(--font-heading); word-spacing: 0.6em; }
+
+.composer .tiles + .tiles { margin-top: 3px; }
+.composer .tiles .tile { display: grid; place-items: center; width: 46px; height: 38px; }
+.composer .syllable { width: 28px; height: 28px; }
+.composer .own-song .tile { border-color: transparent; background: #ffe9a3; cursor: default; }
+.composer .segmented button { text-transform: capitalize; }
+.notebook .composer .aside { margin-top: 14px; font-size: 13px; }
+
+.songs { display: grid; gap: 4px; margin: 0; padding: 0; list-style: none; }
+.songs li { display: flex; align-items: center; gap: 10px; margin: 0; font-size: 13px; color: var(--muted-foreground); }
+.songs .kept { font-weight: 600; color: var(--foreground); }
+
+.story { margin: 0; padding: 0; list-style: none; font-size: 13px; line-height: 1.4; }
+.story li { display: grid; grid-template-columns: 62px 1fr; margin: 0; }
+.story time { padding-top: 3px; font: italic 14px var(--font-heading); }
+.story p { position: relative; padding: 3px 0 3px 13px; border-left: 2px solid #b0123c; }
+.story p::before { content: ""; position: absolute; top: 7px; left: -6px; width: 10px; height: 10px; border-radius: 50%; background: #b0123c; }
+.story .interval p { border-left-style: dotted; color: var(--muted-foreground); }
+.story .interval p::before { content: none; }
+.notebook .reach { margin-top: 8px; font-weight: 600; font-size: 13px; }
+
 @media (max-width: 1150px) {
   .toolbar { flex-wrap: wrap; justify-content: space-between; gap: 6px 12px; height: auto; padding-block: 8px; }
   .year { margin-left: auto; }

@@ -1,4 +1,5 @@
 // The page: a map, with its tools below and a notebook beside it.
+import widgets/toasts { ToastList }
 import widgets/tooltips { Tooltips }
 import ./views/map { MapCanvas }
 import ./views/notebook { Notebook }
@@ -10,5 +11,6 @@ view Page() {
     <Toolbar/>
     <Notebook/>
     <Tooltips/>
+    <ToastList/>
   </main>
 }

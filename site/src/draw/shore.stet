@@ -14,7 +14,10 @@ pub data Blob { center: Vec2, radius: F32, color: Rgb }
 // The last band is bare paper, and reaches inland so that no sea shows between the fields.
 pub fn blobs() -> List<Blob> {
   coast = territories.all().filter(territory => territories.adjoining(territory).size < 6)
-  band(coast, 15.5, 0.2) + band(coast, 12.6, 0.5) + band(coast, 9.7, 0.8) + band(territories.all(), 6.8, 0)
+  band(coast, 15.5, 0.2)
+    + band(coast, 12.6, 0.5)
+    + band(coast, 9.7, 0.8)
+    + band(territories.all(), 6.8, 0)
 }
 
 fn band(around: [Territory], radius: F32, depth: F32) -> List<Blob> {

@@ -3,7 +3,7 @@ import random { Rng }
 import ./calendar { Day }
 import ./flock { Adult, Flock }
 import ./land { Land }
-import ./phrase { Syllables }
+import ./phrase { Phrase, Syllables }
 import ./ring { Ring }
 import ./song { Part }
 import ./territories { Territory }
@@ -70,10 +70,10 @@ fn World.settle(edit self, at: Size) {
   }
 }
 
-// Only a young bird can learn, and not once it has given up. Returns whether this one did.
-pub fn World.teach(edit self, ring: Ring, part: Part, syllables: Syllables) -> Bool {
-  at = @youngsters.find_where(youngster => youngster.ring == ring) else return false
-  if @youngsters[at].stage == :leaving { return false }
+// Only a young bird can learn, and not once it has given up. Returns the phrase as it learned it.
+pub fn World.teach(edit self, ring: Ring, part: Part, syllables: Syllables) -> Frozen<Phrase>? {
+  at = try @youngsters.find_where(youngster => youngster.ring == ring)
+  if @youngsters[at].stage == :leaving { return none }
   @youngsters[at].teach(part, syllables, @today)
-  true
+  @youngsters[at].memory.gifts.get(part)
 }

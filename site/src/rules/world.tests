@@ -27,7 +27,10 @@ fn world_after(years: Size, land: Land, seed: Int = 1) -> World {
 fn teach_at(edit world: World, territory: Territory) -> Ring {
   loop {
     pupil = world.youngsters.first_where(youngster => youngster.place() == territory)?.ring
-    if pupil is some(ring) and world.teach(ring, :middle, syllables_spelled(lesson)) { return ring }
+    if pupil is some(ring) and world.teach(ring, :middle, syllables_spelled(lesson)) is not none {
+      return ring
+    }
+
     world.step()
   }
 }
@@ -85,7 +88,7 @@ test "a pupil of the viewer's always settles, and sings what it was taught" {
 
 test "an adult can't be taught" {
   var world = world_after(5, Land {})
-  expect not world.teach(world.flock.owners[100].ring, :middle, syllables_spelled(lesson))
+  expect world.teach(world.flock.owners[100].ring, :middle, syllables_spelled(lesson)) is none
 }
 
 test "low notes die out where there's traffic, and live on where there's none" {

@@ -2,6 +2,9 @@
 import ../draw/timing { Time }
 import ../map/landscape { Landscape }
 import ../map/opening
+import ../rules/phrase { Phrase, Syllables }
+import ../rules/ring { Ring }
+import ../rules/song { Part }
 import ../rules/world { World }
 
 pub table Pace | label: Str | days_per_second: F64 {
@@ -39,6 +42,10 @@ pub fn pass_time(seconds: F64) {
 pub fn reshape(change: fn(edit Landscape)) {
   change(edit @landscape)
   @world.land = @landscape.land()
+}
+
+pub fn teach(ring: Ring, part: Part, syllables: Syllables) -> Frozen<Phrase>? {
+  @world.teach(ring, part, syllables)
 }
 
 // A new flock, with no dialects yet, takes over the same hedges and roads.

@@ -66,16 +66,14 @@ pub fn hover(place: Vec2?) {
 
 pub fn touch(place: Vec2) {
   if phrase_at(place) is some((territory, part)) { return selection.trace_owner(territory, part) }
-  if nearest_youngster(place, youngster_reach) is some(bird) { return selection.follow(bird.ring) }
+  if youngster_at(place) is some(bird) { return selection.follow(bird.ring) }
   territory = atlas.territory_at(place) else return selection.clear()
   selection.trace_owner(territory, :opening)
 }
 
-// One that has given up and is flying away doesn't count.
-pub fn nearest_youngster(place: Vec2, reach: F32) -> Youngster? {
-  staying = life.world.youngsters.filter(bird => bird.stage != :leaving)
-  nearest = try staying.min_by(bird => (where_is(bird) - place).length())
-  if (where_is(nearest) - place).length() < reach { nearest } else { none }
+fn youngster_at(place: Vec2) -> Youngster? {
+  nearest = try life.world.youngsters.min_by(bird => (where_is(bird) - place).length())
+  if (where_is(nearest) - place).length() < youngster_reach { nearest } else { none }
 }
 
 pub fn where_is(bird: Youngster) -> Vec2 {

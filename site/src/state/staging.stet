@@ -1,7 +1,8 @@
 // Gathers the page's state into a scene to draw.
 import browser
+import shading { Vec2 }
 import ../draw/guides
-import ../draw/palette { ink, paper }
+import ../draw/palette { crimson, ink, paper }
 import ../draw/scene { Scene }
 import ../draw/spotlight { Spotlight }
 import ../draw/strokes { Stroke }
@@ -10,6 +11,7 @@ import ../map/roads
 import ./life
 import ./listening
 import ./selection
+import ./teaching
 import ./tools
 import ./viewport
 
@@ -43,6 +45,14 @@ fn tool_guides() -> List<Stroke> {
     (:hedge, _) => guides.line(tools.stroke, paper)
     (:road, some(place)) => guides.dashed_ring(place, roads.noise_reach, ink)
     (:gap, some(place)) => guides.dashed_ring(place, landscape.gap_radius, ink)
+    (:teach, some(place)) => pupil_ring(place)
     else => []
   }
+}
+
+// The bird that a touch would teach gets a ring, with a line to it from the pointer.
+fn pupil_ring(place: Vec2) -> List<Stroke> {
+  pupil = listening.where_is(teaching.pupil_near(place) else return [])
+  edge = pupil + (place - pupil).normalize_or_zero() * min((place - pupil).length(), 2.6)
+  guides.dashed_ring(pupil, 2.6, crimson) + guides.line([place, edge], crimson)
 }

@@ -4,6 +4,7 @@ import extra/gestures { Motion, Pointers }
 import ./life
 import ./listening
 import ./selection
+import ./teaching
 import ./viewport
 
 pub table Tool | label: Str | hint: Str {
@@ -11,7 +12,11 @@ pub table Tool | label: Str | hint: Str {
   hedge        | "Hedge"    | "Drag to plant a hedge. Songs and young birds can't cross it."
   road         | "Road"     | "Drag to lay a road. Its noise masks the low notes, which are blue and violet."
   gap          | "Gap"      | "Drag over a hedge or a road to open a gap in it."
+  teach        | "Teach"    | "Compose a phrase, and touch a young bird to teach it. Adults never change their songs."
 }
+
+// With any other tool, a drag moves the map.
+pub fn Tool.draws(self) -> Bool { self is :hedge | :road | :gap }
 
 pub var tool = Tool.listen
 
@@ -37,7 +42,7 @@ pub fn move(event: PointerEvent) {
   @cursor = if event.touch { none } else { viewport.lens.to_map(event.x, event.y) }
   if @tool == :listen { listening.hover(@cursor) }
   motion = @pointers.move(event) else return
-  if motion.pointer_count == 1 and @tool != :listen { return drag(motion) }
+  if motion.pointer_count == 1 and @tool.draws() { return drag(motion) }
   @stroke = []
   viewport.follow(motion)
 }
@@ -70,7 +75,7 @@ fn drag(motion: Motion) {
     :hedge => life.reshape((edit it) => it.plant_hedge(from, to))
     :road => life.reshape((edit it) => it.extend_road(to))
     :gap => life.reshape((edit it) => it.cut_gap(from, to))
-    :listen => {}
+    :listen | :teach => {}
   }
 }
 
@@ -79,6 +84,7 @@ fn tap(place: Vec2) {
     :hedge => life.reshape((edit it) => it.plant_near(place))
     :gap => life.reshape((edit it) => it.cut_gap(place, place))
     :listen => listening.touch(place)
+    :teach => if teaching.teach_near(place) { @tool = :listen }
     :road => {}
   }
 }

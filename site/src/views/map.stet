@@ -61,7 +61,7 @@ pub view MapCanvas() {
       role="img"
       aria-label="A map of sparrows' territories, each painted in the color of its owner's song."
       tabindex="0"
-      class.drawing={tools.tool != :listen}
+      class.drawing={tools.tool.draws()}
       on.mount={@screen = element}
       on.pointerdown={tools.press(event)}
       on.pointermove={tools.move(event)}

@@ -3,10 +3,18 @@ import icons { Icon }
 import ../map/landscape { Landscape }
 import ../state/life
 import ../state/selection
+import ../state/tools
+import ./bird_card { BirdCard }
+import ./composer { Composer }
 
 pub view Notebook() {
   <aside class="notebook">
     <h1>"A Map of Sparrow Songs"</h1>
+    if tools.tool == :teach {
+      <Composer/>
+    } else if selection.bird is some(followed) {
+      <BirdCard followed={followed}/>
+    }
     <footer>
       <button
         class="ghost small"

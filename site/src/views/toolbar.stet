@@ -9,6 +9,7 @@ table tool_icon(tool: Tool) -> Drawing {
   :hedge  => icons.shrub
   :road   => icons.car
   :gap    => icons.scissors
+  :teach  => icons.graduation_cap
 }
 
 table pace_icon(pace: Pace) -> Drawing {
