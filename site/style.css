@@ -68,6 +68,17 @@ main {
 .songs li { display: flex; align-items: center; gap: 10px; margin: 0; font-size: 13px; color: var(--muted-foreground); }
 .songs .kept { font-weight: 600; color: var(--foreground); }
 
+.about { font-size: 13px; color: var(--muted-foreground); }
+.swatch { flex: none; width: 38px; height: 30px; border-radius: 45% 55% 50% 42%; }
+.dialects .tile { width: 42px; }
+.dialects .count { margin-left: auto; font-variant-numeric: tabular-nums; }
+
+.chronicle svg { display: block; width: 100%; height: 84px; border-radius: 8px; }
+.chronicle p { display: flex; justify-content: space-between; font: italic 13px/1.6 var(--font-heading); }
+
+.key p { font-size: 13px; line-height: 1.7; color: var(--muted-foreground); }
+.swatch.catchy { display: inline-block; width: 20px; height: 16px; border-radius: 5px; background: #ffe9a3; vertical-align: -3px; }
+
 .story { margin: 0; padding: 0; list-style: none; font-size: 13px; line-height: 1.4; }
 .story li { display: grid; grid-template-columns: 62px 1fr; margin: 0; }
 .story time { padding-top: 3px; font: italic 14px var(--font-heading); }

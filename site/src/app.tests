@@ -1,4 +1,4 @@
-import shading { vec2 }
+import shading { Vec2, vec2 }
 import test_tabs { open_tab, wait }
 import ./draw/birds
 import ./draw/chorus
@@ -6,25 +6,41 @@ import ./draw/hedges
 import ./draw/palette
 import ./draw/timing { Time }
 import ./draw/traffic
-import ./looking { color_at, develop, difference, is_leafy, is_painted, is_yellow, open_map }
+import ./looking { color_at, develop, difference, is_leafy, is_painted, is_yellow, open_paused }
 import ./map/atlas
 import ./map/opening
+import ./rules/territories
+import ./rules/world { World }
 
 with test_tabs
 
 const opening_time = Time { day: 6000, seconds: 0 }
 
+// Whether no bubble and no young bird is in the way of a place.
+fn is_in_the_open(place: Vec2, world: World) -> Bool {
+  perches = opening.landscape().perches
+  chicks = world.youngsters.map(bird => birds.youngster(bird, perches, opening_time))
+  chorus.solos(world, perches, opening_time).all(solo => (solo.bubble.center - place).length() > 10)
+    and chicks.all(chick => (chick.body_center() - place).length() > 3)
+}
+
 test "each territory is painted in the color of its owner's song" {
   set_time_limit(5m)
-  tab = open_map()
+  tab = open_paused()
   develop(tab)
   world = opening.world()
-  for territory in 0..world.flock.owners.size by 13 {
-    // A territory that has just changed hands is still being repainted.
-    if world.farewells.any(farewell => farewell.territory == territory) { continue }
-    wash = palette.wash(world.flock.owners[territory].song.tune())
-    seen = color_at(tab, atlas.home(territory) + vec2(0, -2.4))
-    expect is_painted(seen, wash)
+
+  // A territory that has just changed hands is still being repainted, and a noisy one is hatched.
+  plain = territories.all().filter(it => {
+    not world.land.noisy.has(it) and not world.farewells.any(farewell => farewell.territory == it)
+  })
+
+  samples = plain
+    .map(it => (it, atlas.home(it) + vec2(0, -2.4)))
+    .filter(((territory, place)) => territory % 7 == 3 and is_in_the_open(place, world))
+  expect samples.size > 12
+  for (territory, place) in samples {
+    expect is_painted(color_at(tab, place), palette.wash(world.flock.owners[territory].song.tune()))
   }
 
   expect difference(color_at(tab, vec2(1, 1)), palette.paper) < 3
@@ -32,10 +48,11 @@ test "each territory is painted in the color of its owner's song" {
 
 test "hedges, the road and its cars are drawn where they lie" {
   set_time_limit(5m)
-  tab = open_map()
+  tab = open_paused()
   develop(tab)
-  landscape = opening.landscape()
-  bushes = hedges.bushes(landscape.hedges).filter(bush => bush.vigor < 0.1)
+  (world, landscape) = (opening.world(), opening.landscape())
+  bushes = hedges.bushes(landscape.hedges)
+    .filter(bush => bush.vigor < 0.1 and is_in_the_open(bush.center, world))
   expect bushes.size > 10 and bushes.all(bush => is_leafy(color_at(tab, bush.center)))
 
   points = landscape.roads[0].points
@@ -43,7 +60,7 @@ test "hedges, the road and its cars are drawn where they lie" {
   expect lanes.count(seen => difference(seen, traffic.tarmac) < 5) >= 6
 
   // A car is three strokes, and its roof is the last of them.
-  roofs = traffic.cars(points, 0.02).chunks(3).map(parts => parts[2])
+  roofs = traffic.cars(points, 0).chunks(3).map(parts => parts[2])
   expect roofs.size >= 3
   expect roofs.all(
     roof => difference(color_at(tab, roof.from.mix(roof.to, 0.5)), roof.color.rgb()) < 60
@@ -52,7 +69,7 @@ test "hedges, the road and its cars are drawn where they lie" {
 
 test "an owner is brown, or gray once it's old, and a young bird is yellow" {
   set_time_limit(5m)
-  tab = open_map()
+  tab = open_paused()
   develop(tab)
   (world, perches) = (opening.world(), opening.landscape().perches)
   var ages = Set<Bool>()
@@ -74,7 +91,7 @@ test "an owner is brown, or gray once it's old, and a young bird is yellow" {
 
 test "a bubble shows its singer's syllables, each in the color of its pitch" {
   set_time_limit(5m)
-  tab = open_map()
+  tab = open_paused()
   develop(tab)
   (world, perches) = (opening.world(), opening.landscape().perches)
   finished = chorus.solos(world, perches, opening_time)

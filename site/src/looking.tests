@@ -6,13 +6,16 @@ import ./map/lens { Lens }
 
 pub const canvas = css("canvas")
 
-// The GPU is slow in a test, so the page only draws when `develop` asks it to.
-pub fn open_map() -> BrowserTab {
+// Opens the page with its world standing still on the opening day. The GPU is slow in a test, so the
+// page only draws when `develop` asks it to.
+pub fn open_paused() -> BrowserTab {
   tab = open_blank_tab()
   tab.add_gpu()
   tab.resize(1200, 720)
   tab.visit("/")
   tab.set_gpu_drawing(false)
+  tab.click("Pause")
+  wait(50ms)
   tab
 }
 
@@ -53,14 +56,6 @@ fn absorbed_by(color: Rgb) -> Vec3 { (color / palette.paper).map(ln).opaque().xy
 pub fn is_leafy(seen: TestColor) -> Bool { seen.r < seen.g and seen.b < seen.g and seen.r < 125 }
 
 pub fn is_yellow(seen: TestColor) -> Bool { seen.r > 170 and seen.r > seen.g > seen.b + 45 }
-
-// Opens the page with its world standing still on the opening day.
-pub fn open_paused() -> BrowserTab {
-  tab = open_map()
-  tab.click("Pause")
-  wait(50ms)
-  tab
-}
 
 pub fn point_at(tab: BrowserTab, place: Vec2) {
   (x, y) = on_screen(tab, place)

@@ -4,7 +4,8 @@ import ../rules/calendar { days_per_year }
 import ../rules/world { World }
 import ./landscape { Landscape }
 
-const seed = 1
+// This seed happens to give each corner of the map a different color.
+const seed = 155
 const years_gone_by = 60
 
 const hedgerows: List<List<Vec2>> = [

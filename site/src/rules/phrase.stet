@@ -11,7 +11,7 @@ pub const syllables_per_phrase = 2
 
 // The chance that a syllable is misheard, and that such a slip turns out to be catchy.
 const slip_chance = 0.004
-const catchy_chance = 0.05
+const catchy_chance = 0.07
 
 const slip_fashion_days = 8 * days_per_year
 const viewer_fashion_days = 10 * days_per_year

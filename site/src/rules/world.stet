@@ -1,6 +1,7 @@
 // All the birds on their land, a day at a time. There's nothing here about how they look.
 import random { Rng }
-import ./calendar { Day }
+import ./calendar { Day, days_per_year, year_of }
+import ./census { Census }
 import ./flock { Adult, Flock }
 import ./land { Land }
 import ./phrase { Phrase, Syllables }
@@ -10,6 +11,7 @@ import ./territories { Territory }
 import ./youngster { Youngster }
 
 const daily_hatching_chance = 0.75
+const censuses_kept = 60
 
 // How long the world remembers a territory's last owner.
 pub const farewell_days = 24
@@ -21,6 +23,7 @@ pub type World {
   pub readonly flock: Flock,
   pub readonly youngsters: List<Youngster> = [],
   pub readonly farewells: List<Farewell> = [],
+  pub readonly censuses: List<Census>,
   pub readonly today: Day = 0,
   rng: Rng,
 }
@@ -28,7 +31,7 @@ pub type World {
 pub fn World.new(seed: Int, land: Land) -> World {
   var rng = random.new(seed)
   flock = Flock.founded(edit rng)
-  World { land, flock, rng }
+  World { land, censuses: [Census.of(flock, 1)], flock, rng }
 }
 
 pub fn World.run(edit self, days: Size) {
@@ -48,6 +51,13 @@ pub fn World.step(edit self) {
   if @rng.chance(daily_hatching_chance) {
     @youngsters.push(Youngster(@flock.hatch(), @rng.below(territories.count), @today))
   }
+
+  if @today % days_per_year == 0 { @take_census() }
+}
+
+fn World.take_census(edit self) {
+  if @censuses.size == censuses_kept { _ = @censuses.remove(0) }
+  @censuses.push(Census.of(@flock, year_of(@today)))
 }
 
 // Returns whether the bird is still young and on the map.

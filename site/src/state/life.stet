@@ -9,9 +9,9 @@ import ../rules/world { World }
 
 pub table Pace | label: Str | days_per_second: F64 {
   paused       | "Pause"    | 0
-  gentle       | "Play"     | 10
+  gentle       | "Play"     | 12.5
   brisk        | "Fast"     | 50
-  flying       | "Faster"   | 160
+  flying       | "Faster"   | 200
 }
 
 pub var world = opening.world()

@@ -52,7 +52,7 @@ test "the years pass at the chosen pace, and a new flock starts from the first" 
   expect tab.texts(css(".year")) == ["Year 62"]
   tab.click("Faster")
   wait(2s)
-  expect tab.texts(css(".year")) == ["Year 65"]
+  expect tab.texts(css(".year")) == ["Year 66"]
   tab.click("New flock")
   expect tab.texts(css(".year")) == ["Year 1"]
 }

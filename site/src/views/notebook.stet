@@ -5,7 +5,10 @@ import ../state/life
 import ../state/selection
 import ../state/tools
 import ./bird_card { BirdCard }
+import ./chronicle { Chronicle }
 import ./composer { Composer }
+import ./dialects { Dialects }
+import ./key { Key }
 
 pub view Notebook() {
   <aside class="notebook">
@@ -14,6 +17,8 @@ pub view Notebook() {
       <Composer/>
     } else if selection.bird is some(followed) {
       <BirdCard followed={followed}/>
+    } else {
+      <Overview/>
     }
     <footer>
       <button
@@ -37,4 +42,17 @@ pub view Notebook() {
       </button>
     </footer>
   </aside>
+}
+
+view Overview() {
+  live censuses = life.world.censuses
+
+  <div>
+    <p class="about">
+      "Young sparrows piece their songs together from their neighbors'. Each territory is painted in the color of its owner's song."
+    </p>
+    if @censuses.last() is some(latest) { <Dialects latest={latest}/> }
+    <Chronicle censuses={@censuses}/>
+    <Key/>
+  </div>
 }

@@ -1,0 +1,19 @@
+// A count of who sings what, which is taken at the start of each year.
+import ./flock { Flock }
+import ./song { Tune }
+import ./territories { Territory }
+
+pub data Dialect { tune: Tune, singers: List<Territory> }
+
+// The dialects are in order of size, with the largest first.
+pub data Census { year: Int, dialects: List<Dialect> }
+
+pub fn Census.of(flock: Flock, year: Int) -> Census {
+  var singers = Map<Tune, List<Territory>>()
+  for territory in territories.all() {
+    singers.get_or_insert(flock.owners[territory].song.tune(), []).push(territory)
+  }
+
+  dialects = singers.map((tune, places) => Dialect { tune, singers: places })
+  Census { year, dialects: dialects.sorted_by(dialect => -dialect.singers.size) }
+}

@@ -1,0 +1,37 @@
+import test_tabs { css, open_tab }
+import ../draw/palette
+import ../map/opening
+import ../rules/phrase { spell }
+import ../rules/song
+
+with test_tabs
+
+test "the commonest songs are listed with their singers, and a touch traces one" {
+  set_time_limit(5m)
+  owners = opening.world().flock.owners
+  tunes = Set.of(owners.map(owner => owner.song.tune())).keys()
+  counted = tunes.map(tune => (owners.count(owner => owner.song.tune() == tune), tune))
+  commonest = counted.sorted_by(((singers, _)) => -singers)[..6]
+
+  tab = open_tab("/")
+  expect tab.texts(css(".dialects h3")) == ["Commonest of {tunes.size} songs in year 61"]
+  expect tab.texts(css(".dialects .count")) == commonest.map(((singers, _)) => "{singers} birds")
+
+  tab.click(css(".dialects li:nth-child(2) .tile:nth-child(2)"))
+  expect tab.texts(css(".spelling")) == [song.spell(commonest[1].1)]
+  expect tab.attribute(css(".own-song [aria-pressed=true]"), "aria-label")
+    == "Trace the middle {spell(commonest[1].1[1])}"
+}
+
+test "the ribbon ends at today's share of each color, and a new flock has none yet" {
+  set_time_limit(5m)
+  cool = opening.world().flock.owners.count(owner => palette.nearest_hue(owner.song.tune()) <= 3)
+  tab = open_tab("/")
+  expect tab.texts(css(".chronicle span")) == ["Year 2", "Year 61"]
+  expect tab.attribute(css("polygon:nth-last-child(4)"), "points")?.ends_with(" 59,{cool} 59,0")
+    == true
+
+  tab.click("New flock")
+  expect tab.count(css(".chronicle")) == 0
+  expect tab.texts(css(".dialects h3")) == ["Commonest of 224 songs in year 1"]
+}
