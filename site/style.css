@@ -33,7 +33,8 @@ main {
 
 .notebook { grid-area: notebook; display: flex; flex-direction: column; gap: 14px; padding: 18px 18px 12px; overflow-y: auto; border-left: 1px solid var(--rule); background: var(--page); }
 .notebook h1 { margin: 0; font: italic 25px/1.15 var(--font-heading); }
-.notebook footer { display: flex; justify-content: space-between; margin: auto -8px 0; }
+.notebook footer { display: flex; justify-content: space-between; margin: auto -10px 0; }
+.notebook footer button { gap: 5px; padding-inline: 8px; }
 
 .notebook h2 { margin: 0; font: 21px var(--font-heading); }
 .notebook h2 small { font: 12px var(--font-sans); letter-spacing: 0; color: var(--muted-foreground); }

@@ -6,7 +6,7 @@ import ../rules/world { World }
 import ./bubbles { Bubble }
 import ./timing { Time }
 
-pub const song_seconds = 4.5
+const song_seconds = 4.5
 const turns_in_a_round = 18
 
 // How far through its song a territory's owner is, from 0.0 to 1.0, if it's singing. The two
@@ -16,6 +16,10 @@ pub fn song_progress(territory: Territory, time: Time) -> F32? {
   offset = F64(cell.column) * 0.75488 + F64(cell.row) * 0.56984
   progress = time.cycle(song_seconds * turns_in_a_round, offset) * turns_in_a_round
   if progress < 1 { progress } else { none }
+}
+
+pub fn has_begun(territory: Territory, earlier: Time, now: Time) -> Bool {
+  song_progress(territory, earlier) is none and song_progress(territory, now) is not none
 }
 
 pub data Solo { territory: Territory, bubble: Bubble }

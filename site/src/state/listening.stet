@@ -3,12 +3,15 @@ import shading { Vec2 }
 import ../draw/birds
 import ../draw/bubbles { Bubble }
 import ../draw/chorus { Solo }
+import ../draw/timing { Time }
 import ../map/atlas
 import ../rules/song { Part }
 import ../rules/territories { Territory }
 import ../rules/youngster { Youngster }
+import ../sound/speaker
 import ./life
 import ./selection
+import ./viewport
 
 // How near a touch has to be to a young bird, in map units.
 const youngster_reach: F32 = 1.6
@@ -78,4 +81,17 @@ fn youngster_at(place: Vec2) -> Youngster? {
 
 pub fn where_is(bird: Youngster) -> Vec2 {
   birds.youngster(bird, life.landscape.perches, life.time()).body_center()
+}
+
+// Plays the songs that have begun in view since an earlier moment. Only some birds are heard, or it
+// would be a din.
+pub fn play_chorus_since(earlier: Time) {
+  if not speaker.is_on or selection.trail is not none { return }
+  for territory in 0..territories.count by 3 {
+    if not chorus.has_begun(territory, earlier, life.time()) { continue }
+    (x, y) = viewport.lens.to_screen(life.landscape.perches[territory])
+    if not (0 < x < viewport.lens.width and 0 < y < viewport.lens.height) { continue }
+    tune = life.world.flock.owners[territory].song.tune()
+    speaker.play(tune, volume: 0.035, side: x / viewport.lens.width * 2 - 1)
+  }
 }

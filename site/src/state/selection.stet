@@ -6,6 +6,7 @@ import ../rules/ring { Ring }
 import ../rules/song { Part }
 import ../rules/territories { Territory }
 import ../rules/trail { Trail }
+import ../sound/speaker
 import ./life
 
 data Touched { part: Part, phrase: Frozen<Phrase> }
@@ -33,6 +34,7 @@ pub fn follow(ring: Ring) {
 // The phrase has to be one that the followed bird learned.
 pub fn trace_phrase(part: Part, phrase: Frozen<Phrase>) {
   (@touched, @seconds_traced) = (Touched { part, phrase }, 0)
+  speaker.play([phrase.syllables])
 }
 
 pub fn trace_owner(territory: Territory, part: Part) {

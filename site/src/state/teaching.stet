@@ -6,6 +6,7 @@ import ../rules/phrase { Beat, Syllables }
 import ../rules/song { Part }
 import ../rules/syllable { Syllable }
 import ../rules/youngster { Youngster }
+import ../sound/speaker
 import ./life
 import ./listening
 import ./selection
@@ -20,7 +21,10 @@ pub var syllables: Syllables = [
 
 pub var part = Part.opening
 
-pub fn set_syllable(beat: Beat, sound: Syllable) { @syllables[beat] = sound }
+pub fn set_syllable(beat: Beat, sound: Syllable) {
+  @syllables[beat] = sound
+  speaker.play([@syllables])
+}
 
 pub fn set_part(chosen: Part) { @part = chosen }
 

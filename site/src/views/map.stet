@@ -6,6 +6,7 @@ import extra/gestures
 import extra/zoomable/buttons { Buttons }
 import ../map/lens
 import ../state/life
+import ../state/listening
 import ../state/selection
 import ../state/staging
 import ../state/tools
@@ -47,10 +48,11 @@ task play {
 }
 
 fn pass_time(seconds: F64) {
-  yesterday = life.world.today
+  (yesterday, earlier) = (life.world.today, life.time())
   life.pass_time(seconds)
   selection.pass_time(seconds)
   if life.world.today != yesterday { selection.catch_up() }
+  listening.play_chorus_since(earlier)
 }
 
 pub view MapCanvas() {

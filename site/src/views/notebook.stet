@@ -1,6 +1,7 @@
 // The notebook beside the map.
 import icons { Icon }
 import ../map/landscape { Landscape }
+import ../sound/speaker
 import ../state/life
 import ../state/selection
 import ../state/tools
@@ -21,6 +22,10 @@ pub view Notebook() {
       <Overview/>
     }
     <footer>
+      <button class="ghost small" aria-pressed={speaker.is_on} on.click={speaker.toggle()}>
+        <Icon name={if speaker.is_on { icons.volume_2 } else { icons.volume_x }}/>
+        "Sound"
+      </button>
       <button
         class="ghost small"
         data-tip="Remove every hedge and road"

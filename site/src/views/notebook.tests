@@ -35,3 +35,13 @@ test "the ribbon ends at today's share of each color, and a new flock has none y
   expect tab.count(css(".chronicle")) == 0
   expect tab.texts(css(".dialects h3")) == ["Commonest of 224 songs in year 1"]
 }
+
+test "sound is off until it's asked for, and a touched phrase then plays without a fault" {
+  set_time_limit(5m)
+  tab = open_tab("/")
+  expect tab.attribute("Sound", "aria-pressed") == "false"
+  tab.click("Sound")
+  expect tab.attribute("Sound", "aria-pressed") == "true"
+  tab.click(css(".dialects li:first-child .tile:first-child"))
+  expect tab.is_visible("How its opening arrived")
+}
