@@ -81,7 +81,7 @@ main {
 .swatch.catchy { display: inline-block; width: 20px; height: 16px; border-radius: 5px; background: #ffe9a3; vertical-align: -3px; }
 
 .story { margin: 0; padding: 0; list-style: none; font-size: 13px; line-height: 1.4; }
-.story li { display: grid; grid-template-columns: 62px 1fr; margin: 0; }
+.story li { display: grid; grid-template-columns: 70px 1fr; margin: 0; }
 .story time { padding-top: 3px; font: italic 14px var(--font-heading); }
 .story p { position: relative; padding: 3px 0 3px 13px; border-left: 2px solid #b0123c; }
 .story p::before { content: ""; position: absolute; top: 7px; left: -6px; width: 10px; height: 10px; border-radius: 50%; background: #b0123c; }
@@ -89,14 +89,18 @@ main {
 .story .interval p::before { content: none; }
 .notebook .reach { margin-top: 8px; font-weight: 600; font-size: 13px; }
 
-@media (max-width: 1150px) {
+@media (max-width: 1320px) {
   .toolbar { flex-wrap: wrap; justify-content: space-between; gap: 6px 12px; height: auto; padding-block: 8px; }
   .year { margin-left: auto; }
-  .hint { order: 1; flex-basis: 100%; }
+  .hint { order: 1; flex-basis: 100%; min-height: 1.25em; }
+}
+
+@media (max-width: 960px) {
+  .hint { min-height: 2.5em; }
 }
 
 @media (max-width: 760px) {
-  main { grid-template: "map" minmax(0, 1fr) "toolbar" auto "notebook" 30% / minmax(0, 1fr); }
+  main { grid-template: "map" minmax(0, 1fr) "toolbar" auto "notebook" 33% / minmax(0, 1fr); }
   .toolbar { padding-inline: 10px; }
   .toolbar .tools { width: 100%; }
   .tools button { flex: 1; gap: 3px; padding-inline: 0; }

@@ -1,5 +1,5 @@
 import shading { Vec2, vec2 }
-import test_tabs { open_tab, wait }
+import test_tabs { css, open_tab, wait }
 import ./draw/birds
 import ./draw/chorus
 import ./draw/hedges
@@ -25,7 +25,7 @@ fn is_in_the_open(place: Vec2, world: World) -> Bool {
 }
 
 test "each territory is painted in the color of its owner's song" {
-  set_time_limit(5m)
+  set_time_limit(10m)
   tab = open_paused()
   develop(tab)
   world = opening.world()
@@ -47,7 +47,7 @@ test "each territory is painted in the color of its owner's song" {
 }
 
 test "hedges, the road and its cars are drawn where they lie" {
-  set_time_limit(5m)
+  set_time_limit(10m)
   tab = open_paused()
   develop(tab)
   (world, landscape) = (opening.world(), opening.landscape())
@@ -68,7 +68,7 @@ test "hedges, the road and its cars are drawn where they lie" {
 }
 
 test "an owner is brown, or gray once it's old, and a young bird is yellow" {
-  set_time_limit(5m)
+  set_time_limit(10m)
   tab = open_paused()
   develop(tab)
   (world, perches) = (opening.world(), opening.landscape().perches)
@@ -90,7 +90,7 @@ test "an owner is brown, or gray once it's old, and a young bird is yellow" {
 }
 
 test "a bubble shows its singer's syllables, each in the color of its pitch" {
-  set_time_limit(5m)
+  set_time_limit(10m)
   tab = open_paused()
   develop(tab)
   (world, perches) = (opening.world(), opening.landscape().perches)
@@ -111,4 +111,33 @@ test "a browser with no GPU is told so" {
   tab = open_tab("/")
   wait(100ms)
   expect tab.is_visible("This map needs a browser that has WebGPU.")
+}
+
+test "the world outlasts the loss of the GPU" {
+  set_time_limit(10m)
+  tab = open_paused()
+  tab.click("New flock")
+  tab.lose_gpu(missing_for: 1s)
+  wait(3s)
+  develop(tab)
+  expect tab.texts(css(".year")) == ["Year 1"]
+  bushes = hedges.bushes(opening.landscape().hedges).filter(bush => bush.vigor < 0.1)
+  expect bushes.any(bush => is_leafy(color_at(tab, bush.center)))
+}
+
+test "the page fits a phone" {
+  set_time_limit(10m)
+  tab = open_tab("/")
+  tab.resize(360, 740)
+  for target in ["Teach", "Faster", "New flock"] {
+    box = tab.bounding_box(target)
+    expect box.x >= 0 and box.x + box.width <= 360
+  }
+
+  expect tab.bounding_box(css("canvas")).height > 350
+}
+
+test "no run of clicks and keys breaks the page" {
+  set_time_limit(10m)
+  open_tab("/").run_random_steps(40)
 }

@@ -6,8 +6,8 @@ import ./map/lens { Lens }
 
 pub const canvas = css("canvas")
 
-// Opens the page with its world standing still on the opening day. The GPU is slow in a test, so the
-// page only draws when `develop` asks it to.
+// Opens the page with its world standing still on the opening day. The GPU is slow in a test, so
+// the page only draws when `develop` asks it to.
 pub fn open_paused() -> BrowserTab {
   tab = open_blank_tab()
   tab.add_gpu()

@@ -1,5 +1,5 @@
 // A hedge is a row of leafy bushes along a border, and some of them are in flower.
-import shading { Quad, Rgb, Rgba, Vec2, noise, random, saturate, smoothstep, srgb, vec2 }
+import shading { Quad, Rgb, Rgba, Vec2, floor, noise, random, saturate, smoothstep, srgb, vec2 }
 import ../map/atlas
 import ../rules/territories { Border }
 import ./painting { Painted }
@@ -44,8 +44,16 @@ pub Bush is Painted {
 
     facing_sun = (@center - place).dot(vec2(0.45, 0.75)) / @radius
     light = saturate(0.2 + facing_sun * 0.45 + (leaves - 0.5) * 0.5 + @vigor * 0.25)
-    flowers = smoothstep(0.82, 0.88, noise(place * 4.5)) * smoothstep(0.7, 0.8, @vigor)
+    flowers = if @vigor > 0.8 { shapes.coverage(distance_to_flower(place), pixel) } else { 0 }
     foliage = shade.mix(sunlit, light).mix(blossom, flowers)
     shade.mix(foliage, body).with_alpha(max(body, shadow))
   }
+}
+
+// The map is divided into small squares, and some have a flower somewhere in them.
+fn distance_to_flower(place: Vec2) -> F32 {
+  square = (place * 1.7).map(floor)
+  seed = (square.x + square.y * 400).to_int_clamped(0, 1_000_000) * 3
+  if random(seed) > 0.3 { return 1 }
+  shapes.circle(place, (square + vec2(random(seed + 1), random(seed + 2)) * 0.5 + 0.25) / 1.7, 0.14)
 }

@@ -24,6 +24,7 @@ pub fn solos() -> List<Solo> {
   var shown = List<Solo>()
   if selection.trail is none {
     shown = chorus.solos(life.world, life.landscape.perches, life.time())
+      .filter(solo => solo.territory != @hovered)
   }
 
   followed = followed_solo()

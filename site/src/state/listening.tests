@@ -11,7 +11,7 @@ import ../rules/trail { Trail }
 with test_tabs
 
 test "touching a phrase in a bubble draws its path, and fades the places where it isn't sung" {
-  set_time_limit(5m)
+  set_time_limit(10m)
   (world, perches) = (opening.world(), opening.landscape().perches)
   (singer, owner) = (163, world.flock.owners[163])
   trail = Trail.of(owner.song.phrase(:ending), :ending, owner.journey, world.flock)

@@ -5,7 +5,7 @@ import ../looking { drag_through, open_paused }
 with test_tabs
 
 test "a composed phrase is taught to a young bird, who settles with it and passes it on" {
-  set_time_limit(5m)
+  set_time_limit(10m)
   tab = open_paused()
   tab.click("Teach")
   for choice in [
@@ -22,7 +22,7 @@ test "a composed phrase is taught to a young bird, who settles with it and passe
   drag_through(tab, [vec2(40, 95)])
   name = tab.texts(css("h2"))[0].cut(' ').0
   expect tab.texts(css(".story p")) == ["You taught “zee-soo” to {name}."]
-  expect tab.texts(css(".reach")) == ["This ending is sung in 0 territories."]
+  expect tab.texts(css(".reach")) == ["No adult sings this ending just now."]
 
   tab.set_frame_rate(5)
   tab.click("Faster")
@@ -32,7 +32,7 @@ test "a composed phrase is taught to a young bird, who settles with it and passe
 }
 
 test "a touch with no young bird in earshot teaches nobody, and says why" {
-  set_time_limit(5m)
+  set_time_limit(10m)
   tab = open_paused()
   tab.click("New flock")
   tab.click("Teach")

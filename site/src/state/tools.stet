@@ -7,12 +7,12 @@ import ./selection
 import ./teaching
 import ./viewport
 
-pub table Tool | label: Str | hint: Str {
-  listen       | "Listen"   | "Touch a bird, or any phrase that it sings, to see the path by which it arrived."
-  hedge        | "Hedge"    | "Drag to plant a hedge. Songs and young birds can't cross it."
-  road         | "Road"     | "Drag to lay a road. Its noise masks the low notes, which are blue and violet."
-  gap          | "Gap"      | "Drag over a hedge or a road to open a gap in it."
-  teach        | "Teach"    | "Compose a phrase, and touch a young bird to teach it. Adults never change their songs."
+pub table Tool | label: Str | key: Str | hint: Str {
+  listen       | "Listen"   | "l"      | "Touch a bird, or any phrase that it sings, to see the path by which it arrived."
+  hedge        | "Hedge"    | "h"      | "Drag to plant a hedge. Songs and young birds can't cross it."
+  road         | "Road"     | "r"      | "Drag to lay a road. Its noise masks the low notes, which are blue and violet."
+  gap          | "Gap"      | "g"      | "Drag over a hedge or a road to open a gap in it."
+  teach        | "Teach"    | "t"      | "Compose a phrase, and touch a young bird to teach it. Adults never change their songs."
 }
 
 // With any other tool, a drag moves the map.

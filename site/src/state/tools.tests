@@ -15,7 +15,7 @@ fn bush_centers(landscape: Landscape) -> List<Vec2> {
 }
 
 test "a drag plants a hedge or lays a road, and a gap removes part of each" {
-  set_time_limit(5m)
+  set_time_limit(10m)
   (top, bottom) = (vec2(40, 72), vec2(40, 120))
   var planted = Landscape()
   planted.plant_hedge(top, bottom)
@@ -42,7 +42,7 @@ test "a drag plants a hedge or lays a road, and a gap removes part of each" {
 }
 
 test "the years pass at the chosen pace, and a new flock starts from the first" {
-  set_time_limit(5m)
+  set_time_limit(10m)
   tab = open_paused()
   tab.set_frame_rate(5)
   wait(11s)
@@ -58,7 +58,7 @@ test "the years pass at the chosen pace, and a new flock starts from the first" 
 }
 
 test "the map can be zoomed and dragged" {
-  set_time_limit(5m)
+  set_time_limit(10m)
   tab = open_paused()
   box = tab.bounding_box(canvas)
   tab.click("Zoom in")

@@ -133,6 +133,10 @@ view Story() {
     }
   </ol>
   <p class="reach">
-    "This {trail.part.name} is sung in {trail.singers.size.with_noun("territory", "territories")}."
+    if trail.singers.size == 0 {
+      "No adult sings this {trail.part.name} just now."
+    } else {
+      "This {trail.part.name} is sung in {trail.singers.size.with_noun("territory", "territories")}."
+    }
   </p>
 }

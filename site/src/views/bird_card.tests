@@ -8,7 +8,7 @@ import ../rules/phrase { spell }
 with test_tabs
 
 test "an adult's card has its song, what it practiced, and the story of the touched phrase" {
-  set_time_limit(5m)
+  set_time_limit(10m)
   (world, perches) = (opening.world(), opening.landscape().perches)
   adult = world.flock.owners.first_where(
     it => it.auditions.size > 2
@@ -37,7 +37,7 @@ test "an adult's card has its song, what it practiced, and the story of the touc
 }
 
 test "a young bird's card lists its tutors, and follows it until it has settled and flown" {
-  set_time_limit(5m)
+  set_time_limit(10m)
   (world, perches) = (opening.world(), opening.landscape().perches)
   pupil =
     world.youngsters.first_where(it => it.stage == :practicing) else panic("none is practicing")

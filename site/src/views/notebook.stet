@@ -12,7 +12,8 @@ import ./dialects { Dialects }
 import ./key { Key }
 
 pub view Notebook() {
-  <aside class="notebook">
+  // Each page begins at its top.
+  <aside class="notebook" key={(tools.tool == :teach, selection.bird?.ring())}>
     <h1>"A Map of Sparrow Songs"</h1>
     if tools.tool == :teach {
       <Composer/>

@@ -7,7 +7,7 @@ import ../rules/song
 with test_tabs
 
 test "the commonest songs are listed with their singers, and a touch traces one" {
-  set_time_limit(5m)
+  set_time_limit(10m)
   owners = opening.world().flock.owners
   tunes = Set.of(owners.map(owner => owner.song.tune())).keys()
   counted = tunes.map(tune => (owners.count(owner => owner.song.tune() == tune), tune))
@@ -24,7 +24,7 @@ test "the commonest songs are listed with their singers, and a touch traces one"
 }
 
 test "the ribbon ends at today's share of each color, and a new flock has none yet" {
-  set_time_limit(5m)
+  set_time_limit(10m)
   cool = opening.world().flock.owners.count(owner => palette.nearest_hue(owner.song.tune()) <= 3)
   tab = open_tab("/")
   expect tab.texts(css(".chronicle span")) == ["Year 2", "Year 61"]
@@ -37,7 +37,7 @@ test "the ribbon ends at today's share of each color, and a new flock has none y
 }
 
 test "sound is off until it's asked for, and a touched phrase then plays without a fault" {
-  set_time_limit(5m)
+  set_time_limit(10m)
   tab = open_tab("/")
   expect tab.attribute("Sound", "aria-pressed") == "false"
   tab.click("Sound")

@@ -2,7 +2,11 @@
 import icons { Drawing, Icon }
 import ../rules/calendar { year_of }
 import ../state/life { Pace }
+import ../state/selection
 import ../state/tools { Tool }
+
+const tracing_hint =
+  "The red thread is its path. Touch the sea, or press Escape, to see the whole map again."
 
 table tool_icon(tool: Tool) -> Drawing {
   :listen => icons.ear
@@ -21,17 +25,23 @@ table pace_icon(pace: Pace) -> Drawing {
 
 pub view Toolbar() {
   live year = year_of(life.world.today)
+  live hint = if selection.trail is none { tools.tool.hint } else { tracing_hint }
 
   <div class="toolbar">
     <div class="segmented tools" role="group" aria-label="Tools">
       for tool in Tool.all {
-        <button aria-pressed={tool == tools.tool} on.click={tools.choose(tool)}>
+        <button
+          data-tip={tool.label}
+          data-tip-keys={tool.key.upper_ascii()}
+          aria-pressed={tool == tools.tool}
+          on.click={tools.choose(tool)}
+        >
           <Icon name={tool_icon(tool)}/>
           {tool.label}
         </button>
       }
     </div>
-    <p class="hint">{tools.tool.hint}</p>
+    <p class="hint">{@hint}</p>
     <span class="year">"Year {@year}"</span>
     <div class="segmented" role="group" aria-label="Pace">
       for pace in Pace.all {
