@@ -1,8 +1,9 @@
-import shading { Vec2, vec2 }
+import shading { Vec2, srgb, vec2 }
 import test_tabs { css, open_tab, wait }
 import ./draw/birds
 import ./draw/chorus
 import ./draw/hedges
+import ./draw/notes
 import ./draw/palette
 import ./draw/timing { Time }
 import ./draw/traffic
@@ -44,6 +45,7 @@ test "each territory is painted in the color of its owner's song" {
   }
 
   expect difference(color_at(tab, vec2(1, 1)), palette.paper) < 3
+  expect is_painted(color_at(tab, atlas.home(96) - vec2(8.4, 0)), srgb(0xbfdcd8))
 }
 
 test "hedges, the road and its cars are drawn where they lie" {
@@ -105,6 +107,33 @@ test "a bubble shows its singer's syllables, each in the color of its pitch" {
       expect difference(seen, palette.pitch_color(sounds[at].pitch)) < 30
     }
   }
+}
+
+test "syllables fly to young birds, and a new owner's color spreads from its perch" {
+  set_time_limit(10m)
+  tab = open_paused()
+  develop(tab)
+  (world, perches) = (opening.world(), opening.landscape().perches)
+  solos = chorus.solos(world, perches, opening_time)
+  flying = notes.in_the_air(world, perches, opening_time)
+    .filter(note => note.radius > 0.55 and note.shape == :buzz)
+    .filter(note => solos.all(solo => (solo.bubble.center - note.center).length() > 10))
+  expect not flying.is_empty()
+  expect flying.all(note => difference(color_at(tab, note.center), note.color) < 10)
+
+  // The southernmost of these has only just begun to change.
+  change = world.farewells
+      .filter(it => it.adult.song.tune() != world.flock.owners[it.territory].song.tune())
+      .max_by(it => it.territory)
+    else panic("no territory is changing color")
+  outskirts = atlas.home(change.territory) + vec2(-3, -2.5)
+  expect is_painted(color_at(tab, outskirts), palette.wash(change.adult.song.tune()))
+
+  tab.click("Play")
+  wait(1500ms)
+  develop(tab)
+  new_owner = world.flock.owners[change.territory]
+  expect is_painted(color_at(tab, outskirts), palette.wash(new_owner.song.tune()))
 }
 
 test "a browser with no GPU is told so" {

@@ -29,9 +29,12 @@ fn layer(stretches: [(Vec2, Vec2)], radius: F32, color: Rgb) -> List<Stroke> {
 pub fn cars(points: [Vec2], seconds: F64) -> List<Stroke> {
   traveled = seconds * points_per_second / gap_between_cars
   launched = traveled.floor().to_int_clamped()
+
+  // Each lane starts somewhere else, and so has traffic of its own.
+  lane = (points.first()?.x else 0).to_int_clamped(-1000, 1000) * 1000
   var parts = List<Stroke>()
   for slot in -1..=points.size / gap_between_cars {
-    car = launched - slot + points.size * 1000
+    car = lane + launched - slot
     along = (F32(slot) + F32(traveled - traveled.floor()) + random(car) * 0.7) * gap_between_cars
     if 0.4 < along < F32(points.size - 1) - 0.4 { parts.append(car_at(points, along, car)) }
   }

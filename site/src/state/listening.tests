@@ -1,4 +1,4 @@
-import shading { vec2 }
+import shading { vec2, white }
 import test_tabs { wait }
 import ../draw/badges
 import ../draw/palette
@@ -32,6 +32,11 @@ test "touching a phrase in a bubble draws its path, and fades the places where i
     .filter(it => it.color.rgb() == palette.crimson and it.radius > 0.4)
   seen = thread[..18].map(it => color_at(tab, it.from))
   expect seen.count(color => difference(color, palette.crimson) < 25) >= 6
+
+  branches = threads.strokes(trail, perches, 2)
+    .filter(it => it.color.rgb() == white and 0.2 < it.radius < 0.5)
+    .filter(it => thread.all(piece => (piece.from - it.from).length() > 4))
+  expect branches[..12].count(it => difference(color_at(tab, it.from), white) < 25) >= 4
 
   for badge in badges.along(trail, perches) {
     expect difference(color_at(tab, badge.glyph.center + vec2(-0.4, 0.4)), badge.glyph.color) < 30

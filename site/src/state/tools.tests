@@ -1,8 +1,10 @@
 import shading { vec2 }
-import test_tabs { css, wait }
+import test_tabs { BrowserTab, css, wait }
 import ../draw/hedges
 import ../draw/traffic
-import ../looking { canvas, color_at, develop, difference, drag_through, is_leafy, open_paused }
+import ../looking {
+  canvas, color_at, develop, difference, drag_through, is_leafy, on_screen, open_paused,
+}
 import ../map/landscape { Landscape }
 import ../map/lens { Lens }
 import ../map/opening
@@ -14,6 +16,19 @@ fn bush_centers(landscape: Landscape) -> List<Vec2> {
   hedges.bushes(landscape.hedges).filter(bush => bush.vigor < 0.3).map(bush => bush.center)
 }
 
+// A car may be in one of the two lanes.
+fn is_paved(tab: BrowserTab, place: Vec2) -> Bool {
+  [vec2(0, -0.6), vec2(0, 0.6)].any(
+    lane => difference(color_at(tab, place + lane), traffic.tarmac) < 5
+  )
+}
+
+// This adds up enough pixels to be sure of crossing a line of hatching.
+fn brightness_down_from(tab: BrowserTab, top: Vec2) -> Int {
+  (x, y) = on_screen(tab, top)
+  List.filled_by(8, k => Int(tab.color_at(canvas, x, y + F64(k)).g)).sum()
+}
+
 test "a drag plants a hedge or lays a road, and a gap removes part of each" {
   set_time_limit(10m)
   (top, bottom) = (vec2(40, 72), vec2(40, 120))
@@ -21,7 +36,7 @@ test "a drag plants a hedge or lays a road, and a gap removes part of each" {
   planted.plant_hedge(top, bottom)
   bushes = bush_centers(planted)
   (first_bush, last_bush) = (bushes[0], bushes[bushes.size - 1])
-  road = [vec2(24, 30.5), vec2(50, 30.5)]
+  (dug_up, kept) = (vec2(24, 30), vec2(50, 30))
 
   tab = open_paused()
   tab.click("Hedge")
@@ -33,12 +48,15 @@ test "a drag plants a hedge or lays a road, and a gap removes part of each" {
   drag_through(tab, [vec2(24, 25), vec2(24, 35)])
   develop(tab)
   expect [first_bush, last_bush].map(bush => is_leafy(color_at(tab, bush))) == [false, true]
-  expect road.map(place => difference(color_at(tab, place), traffic.tarmac) < 5) == [false, true]
+  expect [dug_up, kept].map(place => is_paved(tab, place)) == [false, true]
 
+  // The hatching is drawn from what the birds are told, so it shows that they can hear the road.
+  hatched = brightness_down_from(tab, vec2(47, 25))
   tab.click("Clear the land")
   develop(tab)
+  expect brightness_down_from(tab, vec2(47, 25)) > hatched + 10
   expect not is_leafy(color_at(tab, last_bush))
-  expect difference(color_at(tab, road[1]), traffic.tarmac) > 40
+  expect not is_paved(tab, kept)
 }
 
 test "the years pass at the chosen pace, and a new flock starts from the first" {
