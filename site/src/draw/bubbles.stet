@@ -1,9 +1,9 @@
 // A song in a speech bubble. It's laid out around the bubble's center, and then scaled.
-import arrays
 import shading { Quad, Rgb, Rgba, Vec2, clamp, exp, saturate, smoothstep, srgb, vec2 }
 import ../map/atlas
 import ../rules/calendar { Day }
-import ../rules/song { Part, Song, syllables_per_song }
+import ../rules/phrase { Phrase }
+import ../rules/song { Part, Song, per_part, syllables_per_song }
 import ./glyphs { Glyph }
 import ./painting { Painted }
 import ./palette { ink }
@@ -33,17 +33,14 @@ pub fn Bubble.of(sung: Song, bird: Vec2, scale: F32, today: Day) -> Bubble {
   margin = half_size.x * scale + 1
   speaker = bird + vec2(0, upward * 1.9)
   center = vec2(clamp(bird.x, margin, atlas.size.x - margin), speaker.y + upward * 4.3 * scale)
-  Bubble {
-    center,
-    speaker,
-    scale,
-    glyphs: arrays.map([0, 1, 2, 3, 4, 5], at => glyph_for(sung, at)),
-    tints: arrays.map(sung.phrases, it => if it.catchy_until > today {
-      catchy_tint
-    } else {
-      plain_tint
-    }),
-  }
+  var glyphs = [glyph_for(sung, 0); syllables_per_song]
+  for at in 1..syllables_per_song { glyphs[at] = glyph_for(sung, at) }
+  tints = per_part(part => tint_for(sung.phrase(part), today))
+  Bubble { center, speaker, scale, glyphs, tints }
+}
+
+fn tint_for(phrase: Phrase, today: Day) -> Rgb {
+  if phrase.catchy_until > today { catchy_tint } else { plain_tint }
 }
 
 fn glyph_for(sung: Song, at: Int) -> Glyph {

@@ -1,13 +1,12 @@
 // Each territory is a wash of watercolor. Neighbors that sing alike run together, and pigment
 // gathers along the edges where the song changes.
-import arrays
 import shading {
   Quad, Rgb, Rgba, Vec2, abs, direction, exp, fract, noise, random, sin, smoothstep, vec2,
 }
 import ../map/atlas
 import ../map/geometry { distance_to_line }
 import ../rules/song { syllables_per_song }
-import ../rules/territories { Side, Territory }
+import ../rules/territories { Side, Territory, per_side }
 import ../rules/world { World, farewell_days }
 import ./painting { Painted }
 import ./palette { ink, paper }
@@ -36,7 +35,7 @@ pub fn all(world: World, time: Time, spotlight: Spotlight?) -> List<Field> {
     Field {
       home: atlas.home(territory),
       corners: atlas.outline(territory),
-      contrasts: arrays.map(Side.all, side => contrast(world, territory, side)),
+      contrasts: per_side(side => contrast(world, territory, side)),
       color: palette.wash(owner.song.tune()),
       old_color: palette.wash((last_song else owner.song).tune()),
       bloom: time.progress(owner.settled_on, farewell_days),

@@ -1,8 +1,7 @@
 // Where each territory lies on the map. The honeycomb is bent and shaken so that it looks like old
 // fields. Places are in map units, and homes are about ten apart.
-import arrays
 import shading { Vec2, noise, random, vec2 }
-import ../rules/territories { Border, Cell, Side, Territory, cell_of }
+import ../rules/territories { Border, Cell, Side, Territory, cell_of, per_side }
 
 pub const size: Vec2 = vec2(180, 138)
 
@@ -32,7 +31,7 @@ pub fn territory_at(point: Vec2) -> Territory? {
 
 fn survey(territory: Territory) -> [Vec2; 6] {
   cell = cell_of(territory)
-  arrays.map(Side.all, side => {
+  per_side(side => {
     corner_between(cell, cell.beside(side), cell.beside(Side.all[(Int(side) + 5) % 6]))
   })
 }

@@ -1,12 +1,11 @@
 // What a young bird has heard, and how it joins those fragments into songs of its own.
-import arrays
 import random { Rng }
 import ./calendar { Day }
 import ./flock { Adult }
 import ./journey { way_from }
 import ./phrase { Lesson, Phrase }
 import ./ring { Ring }
-import ./song { Part, Song }
+import ./song { Part, Song, per_part }
 
 const rehearsals = 5
 
@@ -26,7 +25,8 @@ pub fn Memory.has_heard(self, tutor: Ring) -> Bool { @heard.any(known => known.t
 
 pub fn Memory.listen(edit self, tutor: Adult, lesson: Lesson, is_noisy: Bool, edit rng: Rng) {
   if @has_heard(tutor.ring) { return }
-  phrases = arrays.map(tutor.song.phrases, model => {
+  phrases = per_part(part => {
+    model = tutor.song.phrase(part)
     way = way_from(model.lesson.place, tutor.journey)
     Frozen.of(Phrase.copied(model, way, lesson, is_noisy, edit rng))
   })
@@ -42,7 +42,7 @@ pub fn Memory.accept(edit self, part: Part, gift: Frozen<Phrase>) {
 
 pub fn Memory.practice(edit self, today: Day, edit rng: Rng) {
   for _ in 0..rehearsals {
-    @keep(Song { phrases: arrays.map(Part.all, part => @recall(part, today, edit rng)) })
+    @keep(Song { phrases: per_part(part => @recall(part, today, edit rng)) })
   }
 }
 

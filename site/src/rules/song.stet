@@ -1,5 +1,4 @@
 // A song is three phrases, each of which may have come from a different tutor.
-import arrays
 import random { Rng }
 import ./phrase { Lesson, Phrase, Syllables, syllables_per_phrase }
 import ./syllable { Syllable }
@@ -9,13 +8,17 @@ pub const syllables_per_song = phrases_per_song * syllables_per_phrase
 
 pub type Part = opening | middle | ending
 
+pub fn per_part<T>(make: fn(Part) -> T) -> [T; phrases_per_song] {
+  [make(:opening), make(:middle), make(:ending)]
+}
+
 pub data Song { phrases: [Frozen<Phrase>; phrases_per_song] }
 
 // How a song sounds, apart from its history.
 pub type Tune = [Syllables; phrases_per_song]
 
 pub fn Song.made_up(lesson: Lesson, edit rng: Rng) -> Song {
-  Song { phrases: arrays.map(Part.all, _ => Frozen.of(Phrase.made_up(lesson, edit rng))) }
+  Song { phrases: per_part(_ => Frozen.of(Phrase.made_up(lesson, edit rng))) }
 }
 
 pub fn Song.phrase(self, part: Part) -> Frozen<Phrase> { @phrases[Int(part)] }

@@ -20,6 +20,13 @@ pub table Side | down: Int | right_if_even: Int | right_if_odd: Int {
   north_east   | -1        | 0                  | 1
 }
 
+pub fn per_side<T>(make: fn(Side) -> T) -> [T; 6] {
+  [
+    make(:east), make(:south_east), make(:south_west), make(:west), make(:north_west),
+    make(:north_east),
+  ]
+}
+
 // A place in the honeycomb, which may be beyond the edge of the map.
 pub data Cell { column: Int, row: Int }
 
