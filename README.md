@@ -25,7 +25,7 @@ These are proved, in site/src/rules:
 
 These are only tested:
 - The exact score of a song, which is the number of audible syllables that it shares with each neighbor.
-- A phrase was really copied from the adult who owned the place where it was heard, and young birds only hop between neighbors.
+- A phrase was really copied from the adult who owned the place where it was heard, and young birds only hop between neighbors, toward where they'll be understood.
 - A hedge that's drawn from coast to coast has no holes, and a road makes the territories near it noisy.
 - Dialects form and part along hedges, low notes die out in traffic, and a taught phrase spreads and only passes a hedge by a gap.
 - A drawn path is unbroken, and the picture and the notebook show what the world holds. Those tests read the pixels of a software GPU.
@@ -36,7 +36,7 @@ Nobody has listened to the sound or run the page on a real GPU. The tests only c
 - The first birds have no tutors, so their syllables are marked as slips of their own kind: made up.
 - An old bird stays until a young one takes over, so no territory is ever empty. A young bird that finds none flies away, unless you taught it.
 - A young bird makes four visits. If it's hedged in, it may hear fewer than four adults.
-- Your phrases, and a few slips, are catchy for some years. A young bird that hears one puts it in every song that it practices, and your own pupil draws extra listeners. Without that, birds that match their neighbors would stamp out anything new.
+- Your phrases, and a few slips, are catchy for some years. A young bird that hears one puts it in every song that it practices, and your own pupil draws extra listeners. Without that, birds that match their neighbors would tend to stamp out anything new.
 - A territory's color comes from its song's pitches. Unrelated songs can share a color, so a pale border marks every change of song.
 
 ## The code

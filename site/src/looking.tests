@@ -8,9 +8,10 @@ pub const canvas = css("canvas")
 
 // Opens the page with its world standing still on the opening day. The GPU is slow in a test, so
 // the page only draws when `develop` asks it to.
-pub fn open_paused() -> BrowserTab {
+pub fn open_paused(has_touch_screen: Bool = false) -> BrowserTab {
   tab = open_blank_tab()
   tab.add_gpu()
+  if has_touch_screen { tab.add_touch_screen() }
   tab.resize(1200, 720)
   tab.visit("/")
   tab.set_gpu_drawing(false)

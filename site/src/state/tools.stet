@@ -26,6 +26,9 @@ pub var stroke: List<Vec2> = []
 
 var pointers = Pointers()
 
+// The finger that's lifted last from a pinch mustn't start to draw.
+var is_pinching = false
+
 // A trace fades the map, so it's put away to make room for any other work.
 pub fn choose(chosen: Tool) {
   (@tool, @stroke) = (chosen, [])
@@ -35,6 +38,7 @@ pub fn choose(chosen: Tool) {
 
 pub fn press(event: PointerEvent) {
   if event.button == 0 { @pointers.press(event) }
+  @is_pinching = @pointers.count() > 1
 }
 
 // Two fingers always move the map, whatever the tool.
@@ -42,7 +46,7 @@ pub fn move(event: PointerEvent) {
   @cursor = if event.touch { none } else { viewport.lens.to_map(event.x, event.y) }
   if @tool == :listen { listening.hover(@cursor) }
   motion = @pointers.move(event) else return
-  if motion.pointer_count == 1 and @tool.draws() { return drag(motion) }
+  if @tool.draws() and not @is_pinching { return drag(motion) }
   @stroke = []
   viewport.follow(motion)
 }

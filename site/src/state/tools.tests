@@ -94,3 +94,21 @@ test "the map can be zoomed and dragged" {
     .filter(((x, y)) => 0 < x < box.width - 100 and 0 < y < box.height)
   expect in_view.size > 10 and in_view[..10].all(((x, y)) => is_leafy(tab.color_at(canvas, x, y)))
 }
+
+test "a pinch draws nothing, even with the finger that's lifted last" {
+  set_time_limit(10m)
+  tab = open_paused(has_touch_screen: true)
+  tab.click("Clear the land")
+  tab.click("Road")
+  tab.finger_down(canvas, 300, 300)
+  tab.finger_down(canvas, 500, 300, finger: 2)
+  tab.finger_move(canvas, 600, 300, finger: 2)
+  tab.finger_up(finger: 2)
+  tab.finger_move(canvas, 300, 400)
+  tab.finger_up()
+  develop(tab)
+  expect tab.is_enabled("Zoom out")
+  for y in 310..390 by 20 {
+    expect difference(tab.color_at(canvas, 303, F64(y)), traffic.tarmac) > 5
+  }
+}

@@ -21,7 +21,7 @@ table doing(stage: Stage) -> Str {
 
 fn status(followed: Bird) -> Text {
   match followed {
-    :young(youngster) => doing(youngster.stage)
+    :young(youngster) => doing(if selection.has_left { :leaving } else { youngster.stage })
     :grown(adult) => {
       since = "year {year_of(adult.settled_on)}"
       if selection.has_left { return "Sang here from {since}, and has now flown." }

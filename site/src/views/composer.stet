@@ -23,7 +23,7 @@ pub view Composer() {
       }
     </div>
     <p class="aside">
-      "Now touch a young, yellow bird. Your phrase will be catchy for ten years, and then has to hold its own. Blue and violet notes won't get past a road."
+      "Now touch a young, yellow bird. Your phrase will be catchy for ten years, and then has to hold its own. Beside a road, blue and violet notes are lost."
     </p>
   </article>
 }
