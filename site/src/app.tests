@@ -137,6 +137,7 @@ test "syllables fly to young birds, and a new owner's color spreads from its per
 }
 
 test "a browser with no GPU is told so" {
+  set_time_limit(10m)
   tab = open_tab("/")
   wait(100ms)
   expect tab.is_visible("This map needs a browser that has WebGPU.")

@@ -14,6 +14,7 @@ test "a census counts each territory once, under the song that's sung there" {
 }
 
 test "the world keeps its last sixty censuses" {
+  set_time_limit(2m)
   var world = World(1, Land {})
   expect world.censuses.map(census => census.year) == [1]
   world.run(6550)

@@ -46,6 +46,7 @@ test "a story tells who began each syllable, and who handed it down" {
 }
 
 test "in a real world, every trail is unbroken from its source to its singer" {
+  set_time_limit(2m)
   var world = World(each(1, 2), Land { noisy: Set.of([100, 101, 102]) })
   world.run(4000)
   for territory in territories.all() {

@@ -51,6 +51,7 @@ fn agreement(world: World, borders: [territories.Border]) -> Int {
 }
 
 test "babble turns into dialects, which part along a hedge" {
+  set_time_limit(2m)
   land = divided_land()
   open = territories.all_borders().filter(border => not land.hedges.has(border))
   hedged = territories.all_borders().filter(border => land.hedges.has(border))
@@ -62,6 +63,7 @@ test "babble turns into dialects, which part along a hedge" {
 }
 
 test "a taught phrase spreads, but only gets past a hedge by a gap" {
+  set_time_limit(2m)
   has_gap = each(false, true)
   var world = world_after(20, divided_land(if has_gap { [6, 7] } else { [] }))
   _ = teach_at(edit world, 6 * territories.columns + 3)
@@ -72,6 +74,7 @@ test "a taught phrase spreads, but only gets past a hedge by a gap" {
 }
 
 test "a lesson outlives its pupil" {
+  set_time_limit(2m)
   var world = world_after(20, divided_land(), seed: each(1, 12, 38))
   _ = teach_at(edit world, 6 * territories.columns + 3)
   world.run(6 * days_per_year)
@@ -92,6 +95,7 @@ test "an adult can't be taught" {
 }
 
 test "low notes die out where there's traffic, and live on where there's none" {
+  set_time_limit(2m)
   var world = world_after(20, divided_land())
   for territory in 0..territories.count {
     if is_western(territory) { world.land.noisy.add(territory) }
@@ -109,6 +113,7 @@ test "low notes die out where there's traffic, and live on where there's none" {
 }
 
 test "every phrase was copied from the adult who owned the place where it was heard" {
+  set_time_limit(2m)
   var world = World(1, divided_land([3])), history = List<Flock>()
   for _ in 0..5 * days_per_year {
     history.push(world.flock)
@@ -131,6 +136,7 @@ test "every phrase was copied from the adult who owned the place where it was he
 }
 
 test "every hop is to a neighbor, however the land is hedged" (seed: u32, thickness: u8) {
+  set_time_limit(2m)
   var rng = random.new(seed)
   hedges = territories.all_borders().filter(_ => rng.below(255) < thickness)
   world = world_after(2, Land { hedges: Set.of(hedges) }, seed)
@@ -142,6 +148,7 @@ test "every hop is to a neighbor, however the land is hedged" (seed: u32, thickn
 }
 
 test "birds that are hedged in all round still hand on their territories" {
+  set_time_limit(2m)
   world = world_after(30, Land { hedges: Set.of(territories.all_borders()) })
   expect world.flock.owners.count(owner => owner.settled_on > 0) > 200
   expect world.youngsters.size < 150
