@@ -5,7 +5,7 @@ import ./calendar { Day, days_per_year }
 import ./land { Land }
 import ./phrase { Lesson }
 import ./ring { Ring }
-import ./song { Song, syllables_per_song }
+import ./song { Song, in_common, syllables_per_song }
 import ./territories { Territory }
 
 // An adult holds its territory for at least this long, and then until a young bird comes for it.
@@ -100,6 +100,9 @@ pub fn Flock.score(self, song: Song, territory: Territory, land: Land) -> Int {
       == heard.all(neighbor => @owners[neighbor].song.tune() == song.tune())
   }
 
+  claim result
+    == heard.sum(neighbor => in_common(song, @owners[neighbor].song, land.noisy.has(territory)))
+
   is_noisy = land.noisy.has(territory)
   land.neighbors(territory).sum(neighbor => song.likeness(@owners[neighbor].song, is_noisy))
 }
@@ -129,6 +132,14 @@ pub fn Flock.settle(
     every song in newcomer.practiced {
       before.score(song, territory, land) <= before.score(@owners[territory].song, territory, land)
     }
+  }
+
+  // The notebook shows each song that it practiced, with its true score.
+  claim if succeeds {
+    identical(@owners[territory].auditions, newcomer.practiced.map(song => Audition {
+      song,
+      score: before.score(song, territory, land),
+    }))
   }
 
   // No neighbor is ever disturbed.

@@ -4,6 +4,10 @@ import ./territories { Border, Territory, adjoining, border_between }
 pub data Land { hedges: Set<Border> = Set(), noisy: Set<Territory> = Set() }
 
 pub fn Land.is_hedged(self, one: Territory, other: Territory) -> Bool {
+  claim result == any hedge in @hedges {
+    (hedge.first == one and hedge.second == other) or (hedge.first == other and hedge.second == one)
+  }
+
   @hedges.has(border_between(one, other))
 }
 
@@ -12,6 +16,9 @@ pub fn Land.neighbors(self, territory: Territory) -> List<Territory> {
   claim every other: Territory {
     result.has(other) == (adjoining(territory).has(other) and not @is_hedged(territory, other))
   }
+
+  // None counts twice toward a song's score.
+  claim every other: Territory { result.count(it => it == other) <= 1 }
 
   adjoining(territory).filter(other => not @is_hedged(territory, other))
 }

@@ -35,8 +35,24 @@ pub fn Song.tune(self) -> Tune {
   [@phrases[0].syllables, @phrases[1].syllables, @phrases[2].syllables]
 }
 
-// How many syllables two songs share in the same places, and can be heard.
+// How many syllables two songs share in the same places, and can be heard. This is for claims, and
+// shares no helper with `likeness`, so that one slip can't change both.
+pub spec fn in_common(one: Song, other: Song, is_noisy: Bool) -> Int {
+  opaque
+
+  range_list(0, phrases_per_song).sum(part => {
+    phrase_in_common(one.phrases[part].syllables, other.phrases[part].syllables, is_noisy)
+  })
+}
+
+spec fn phrase_in_common(one: Syllables, other: Syllables, is_noisy: Bool) -> Int {
+  range_list(0, syllables_per_phrase).count(
+    beat => one[beat] == other[beat] and not (is_noisy and one[beat].pitch is :violet | :blue)
+  )
+}
+
 pub fn Song.likeness(self, other: Song, is_noisy: Bool) -> Int {
+  claim result == in_common(self, other, is_noisy)
   claim 0 <= result <= syllables_per_song
   claim if not is_noisy { (result == syllables_per_song) == (@tune() == other.tune()) }
 
@@ -46,6 +62,8 @@ pub fn Song.likeness(self, other: Song, is_noisy: Bool) -> Int {
 }
 
 fn shared_syllables(one: Syllables, other: Syllables, is_noisy: Bool) -> Int {
+  claim result == phrase_in_common(one, other, is_noisy)
+
   credit(one[0], other[0], is_noisy) + credit(one[1], other[1], is_noisy)
 }
 

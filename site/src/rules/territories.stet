@@ -47,7 +47,19 @@ pub fn neighbor(territory: Territory, side: Side) -> Territory? {
   cell_of(territory).beside(side).territory()
 }
 
+// Whether two territories share a side, going by where they lie and not by the table of sides.
+// `across` is measured in half territories.
+pub spec fn are_side_by_side(one: Territory, other: Territory) -> Bool {
+  (row, other_row) = (one / columns, other / columns)
+  across = (one % columns * 2 + row % 2 - (other % columns * 2 + other_row % 2)).abs()
+  (row == other_row and across == 2) or ((row - other_row).abs() == 1 and across == 1)
+}
+
 pub fn adjoining(territory: Territory) -> List<Territory> {
+  claim every other: Territory {
+    result.count(it => it == other) == if are_side_by_side(territory, other) { 1 } else { 0 }
+  }
+
   Side.all.filter_map(side => neighbor(territory, side))
 }
 
