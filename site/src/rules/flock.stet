@@ -59,6 +59,18 @@ pub type Flock { pub readonly owners: List<Adult>, young: Set<Ring> = Set(), nex
       and every ring in @young { (old @young).has(ring) or ring >= old @next_ring }
   }
 
+// What those rules add up to over any number of changes: each owner is as it was, or hadn't yet
+// settled, and no adult is ever young again.
+pub spec fn Flock.comes_after(self, earlier: Flock) -> Bool {
+  @next_ring >= earlier.next_ring
+    and (every ring in @young { earlier.has_yet_to_settle(ring) })
+    and every at in 0..territories.count {
+      identical(@owners[at], earlier.owners[at]) or earlier.has_yet_to_settle(@owners[at].ring)
+    }
+}
+
+spec fn Flock.has_yet_to_settle(self, ring: Ring) -> Bool { @young.has(ring) or ring >= @next_ring }
+
 // The first birds have no tutors, so each makes up a song of its own.
 pub fn Flock.founded(edit rng: Rng) -> Flock {
   var owners = List<Adult>()
@@ -132,6 +144,10 @@ pub fn Flock.settle(
     every song in newcomer.practiced {
       before.score(song, territory, land) <= before.score(@owners[territory].song, territory, land)
     }
+  }
+
+  claim if succeeds {
+    @owners[territory].journey == newcomer.journey and @owners[territory].old_from > today
   }
 
   // The notebook shows each song that it practiced, with its true score.

@@ -19,7 +19,7 @@ pub const farewell_days = 24
 pub data Farewell { adult: Adult, territory: Territory, day: Day }
 
 pub type World {
-  pub land: Land,
+  pub readonly land: Land,
   pub readonly flock: Flock,
   pub readonly youngsters: List<Youngster> = [],
   pub readonly farewells: List<Farewell> = [],
@@ -27,6 +27,19 @@ pub type World {
   pub readonly today: Day = 0,
   rng: Rng,
 }
+  // A territory only ever passes to a young bird who's there, and who keeps its best song. Birds
+  // that settle on the same day do so in turn, so each neighbor that it `met` is the one from
+  // before or after. `run` is many days, each of which is a `step`.
+  claim every pub method except [run] { has_settled_fairly(old self, self) }
+  // An adult's song never changes here either, as it could if the whole flock were replaced.
+  claim every method {
+    every before in old @flock.owners {
+      every after in @flock.owners {
+        before.ring != after.ring or identical(before.song, after.song)
+      }
+    }
+  }
+  claim every method { @flock.comes_after(old @flock) }
 
 pub fn World.new(seed: Int, land: Land) -> World {
   var rng = random.new(seed)
@@ -34,8 +47,18 @@ pub fn World.new(seed: Int, land: Land) -> World {
   World { land, censuses: [Census.of(flock, 1)], flock, rng }
 }
 
+pub fn World.set_land(edit self, land: Land) {
+  claim identical(self, World { ..old self, land })
+
+  @land = land
+}
+
 pub fn World.run(edit self, days: Size) {
-  for _ in 0..days { @step() }
+  for _ in 0..days {
+    invariant @flock.comes_after(old @flock)
+
+    @step()
+  }
 }
 
 pub fn World.step(edit self) {
@@ -44,6 +67,19 @@ pub fn World.step(edit self) {
 
   var departed = List<Ring>()
   for at in 0..@youngsters.size {
+    invariant identical(@land, old @land) and @today == old @today + 1
+    invariant @youngsters.size == (old @youngsters).size
+    invariant every later in at..@youngsters.size {
+      identical(@youngsters[later], (old @youngsters)[later])
+    }
+
+    invariant every place in 0..territories.count {
+      identical(@flock.owners[place], old @flock.owners[place])
+        or @flock.owners[place].old_from > @today
+    }
+
+    invariant has_settled_fairly(old self, self) and @flock.comes_after(old @flock)
+
     if @youngsters[at].is_due(@today) and not @give_turn(at) { departed.push(@youngsters[at].ring) }
   }
 
@@ -62,6 +98,23 @@ fn World.take_census(edit self) {
 
 // Returns whether the bird is still young and on the map.
 fn World.give_turn(edit self, at: Size) -> Bool {
+  claim every place in 0..territories.count {
+    identical(@flock.owners[place], old @flock.owners[place])
+      or keeps_its_best((old @youngsters)[at], @flock.owners[place], place, old @flock, old @land)
+  }
+
+  // It takes over from an old bird, and can't be replaced on the same day.
+  claim every place in 0..territories.count {
+    identical(@flock.owners[place], old @flock.owners[place])
+      or (old @flock.owners[place].old_from <= @today < @flock.owners[place].old_from)
+  }
+
+  claim identical(@land, old @land) and @today == old @today
+  claim @youngsters.size == (old @youngsters).size
+  claim every other in 0..@youngsters.size {
+    other == at or identical(@youngsters[other], (old @youngsters)[other])
+  }
+
   outcome = @youngsters[at].take_turn(@flock, @land, @today, edit @rng)
   match outcome {
     :carries_on => {}
@@ -86,4 +139,40 @@ pub fn World.teach(edit self, ring: Ring, part: Part, syllables: Syllables) -> F
   if @youngsters[at].stage == :leaving { return none }
   @youngsters[at].teach(part, syllables, @today)
   @youngsters[at].memory.gifts.get(part)
+}
+
+spec fn has_settled_fairly(before: World, after: World) -> Bool {
+  every place in 0..territories.count {
+    identical(after.flock.owners[place], before.flock.owners[place])
+      or any bird in before.youngsters {
+        any met: Flock {
+          is_between(before.flock, met, after.flock)
+            and keeps_its_best(bird, after.flock.owners[place], place, met, before.land)
+        }
+      }
+  }
+}
+
+spec fn is_between(before: Flock, met: Flock, after: Flock) -> Bool {
+  every place in 0..territories.count {
+    identical(met.owners[place], before.owners[place])
+      or identical(met.owners[place], after.owners[place])
+  }
+}
+
+// Whether a young bird has become this adult, with the best of all the songs that it practiced.
+spec fn keeps_its_best(
+  bird: Youngster,
+  heir: Adult,
+  place: Territory,
+  met: Flock,
+  land: Land,
+) -> Bool {
+  heir.ring == bird.ring
+    and place == bird.place()
+    and heir.journey == bird.journey
+    and (any song in bird.memory.practiced { identical(song, heir.song) })
+    and every song in bird.memory.practiced {
+      met.score(song, place, land) <= met.score(heir.song, place, land)
+    }
 }

@@ -70,6 +70,9 @@ pub fn Youngster.take_turn(
   today: Day,
   edit rng: Rng,
 ) -> Outcome {
+  claim @ring == old @ring
+  claim if result == :settles { identical(@memory, old @memory) and @journey == old @journey }
+
   (@from, @turn_began) = (@place(), today)
   @turns_taken += 1
   match @stage {

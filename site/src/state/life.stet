@@ -41,7 +41,7 @@ pub fn pass_time(seconds: F64) {
 // Every change to the hedges and roads comes through here, so the birds always know of it.
 pub fn reshape(change: fn(edit Landscape)) {
   change(edit @landscape)
-  @world.land = @landscape.land()
+  @world.set_land(@landscape.land())
 }
 
 pub fn teach(ring: Ring, part: Part, syllables: Syllables) -> Frozen<Phrase>? {
