@@ -28,10 +28,21 @@ pub data Reach { territory: Territory, hops: Size, first_hop: Territory }
 
 // Everywhere that's at most `most_hops` from `start`, nearest first, beginning with `start` itself.
 pub fn Land.within_reach(self, start: Territory, most_hops: Size) -> List<Reach> {
+  // No way leads through a hedge: each place is a neighbor of one that's a hop nearer.
+  claim result.size > 0 and result[0] == Reach { territory: start, hops: 0, first_hop: start }
+  claim @are_ways_from(start, result, most_hops)
+
   var found: List<Reach> = [Reach { territory: start, hops: 0, first_hop: start }], next = 0
   while next < found.size and found[next].hops < most_hops {
+    invariant found.size > 0 and found[0] == Reach { territory: start, hops: 0, first_hop: start }
+    invariant @are_ways_from(start, found, most_hops)
+
     from = found[next]
     for territory in @neighbors(from.territory) {
+      invariant next < found.size and found[next] == from
+      invariant found[0] == Reach { territory: start, hops: 0, first_hop: start }
+      invariant @are_ways_from(start, found, most_hops)
+
       if found.any(reach => reach.territory == territory) { continue }
       first_hop = if from.hops == 0 { territory } else { from.first_hop }
       found.push(Reach { territory, hops: from.hops + 1, first_hop })
@@ -41,4 +52,16 @@ pub fn Land.within_reach(self, start: Territory, most_hops: Size) -> List<Reach>
   }
 
   found
+}
+
+spec fn Land.are_ways_from(self, start: Territory, found: [Reach], most_hops: Size) -> Bool {
+  every reach in found {
+    if reach.hops == 0 {
+      reach.territory == start
+    } else {
+      reach.hops <= most_hops and @neighbors(start).has(reach.first_hop) and any nearer in found {
+        nearer.hops == reach.hops - 1 and @neighbors(nearer.territory).has(reach.territory)
+      }
+    }
+  }
 }

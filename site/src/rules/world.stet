@@ -31,6 +31,13 @@ pub type World {
   // that settle on the same day do so in turn, so each neighbor that it `met` is the one from
   // before or after. `run` is many days, each of which is a `step`.
   claim every pub method except [run] { has_settled_fairly(old self, self) }
+  // A young bird only ever hops to a neighbor, so a hedge stops it.
+  claim every pub method except [run] {
+    every bird in @youngsters {
+      bird.journey.size == 1
+        or any was in old @youngsters { was.ring == bird.ring and bird.has_kept_to(old @land, was) }
+    }
+  }
   // An adult's song never changes here either, as it could if the whole flock were replaced.
   claim every method {
     every before in old @flock.owners {
@@ -78,6 +85,11 @@ pub fn World.step(edit self) {
         or @flock.owners[place].old_from > @today
     }
 
+    invariant every done in 0..at {
+      @youngsters[done].ring == (old @youngsters)[done].ring
+        and @youngsters[done].has_kept_to(@land, (old @youngsters)[done])
+    }
+
     invariant has_settled_fairly(old self, self) and @flock.comes_after(old @flock)
 
     if @youngsters[at].is_due(@today) and not @give_turn(at) { departed.push(@youngsters[at].ring) }
@@ -109,6 +121,8 @@ fn World.give_turn(edit self, at: Size) -> Bool {
       or (old @flock.owners[place].old_from <= @today < @flock.owners[place].old_from)
   }
 
+  claim @youngsters[at].ring == (old @youngsters)[at].ring
+  claim @youngsters[at].has_kept_to(@land, (old @youngsters)[at])
   claim identical(@land, old @land) and @today == old @today
   claim @youngsters.size == (old @youngsters).size
   claim every other in 0..@youngsters.size {

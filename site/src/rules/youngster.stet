@@ -72,6 +72,7 @@ pub fn Youngster.take_turn(
 ) -> Outcome {
   claim @ring == old @ring
   claim if result == :settles { identical(@memory, old @memory) and @journey == old @journey }
+  claim @has_kept_to(land, old self)
 
   (@from, @turn_began) = (@place(), today)
   @turns_taken += 1
@@ -137,4 +138,10 @@ fn Youngster.wander(edit self, land: Land, edit rng: Rng) {
   unvisited = neighbors.filter(neighbor => not @journey.has(neighbor))
   next = rng.choice(if unvisited.is_empty() { neighbors } else { unvisited }) else return
   @journey.push(next)
+}
+
+// Whether it has stayed where it was, or made one hop that no hedge is in the way of.
+pub spec fn Youngster.has_kept_to(self, land: Land, was: Youngster) -> Bool {
+  @journey == was.journey
+    or (@journey == was.journey + [@place()] and land.neighbors(was.place()).has(@place()))
 }
