@@ -1,10 +1,17 @@
 // The page: a map, with its tools below and a notebook beside it.
 import widgets/toasts { ToastList }
 import widgets/tooltips { Tooltips }
+import ./rules/phrase
+import ./rules/world
 import ./state/keys
+import ./state/teaching
 import ./views/map { MapCanvas }
 import ./views/notebook { Notebook }
 import ./views/toolbar { Toolbar }
+
+// Nothing is marked as the viewer's unless they taught it, and only a new flock makes up its songs.
+claim never uses phrase.Phrase.taught except [teaching.teach_near]
+claim never uses phrase.Phrase.made_up except [world.World.new]
 
 view Page() {
   <main class="light" on.keydown={keys.press(event)}>

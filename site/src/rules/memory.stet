@@ -3,7 +3,7 @@ import random { Rng }
 import ./calendar { Day }
 import ./flock { Adult }
 import ./journey { way_from }
-import ./phrase { Lesson, Phrase }
+import ./phrase { Lesson, Phrase, syllables_per_phrase }
 import ./ring { Ring }
 import ./song { Part, Song, per_part }
 
@@ -12,11 +12,43 @@ const rehearsals = 5
 // A tutor's song as the young bird remembers it, slips and all.
 pub data Recollection { tutor: Ring, song: Song }
 
+// Whether this is what came of hearing a tutor in a lesson.
+pub spec fn Recollection.is_of(self, tutor: Adult, lesson: Lesson, is_noisy: Bool) -> Bool {
+  @tutor == tutor.ring and every part: Part {
+    learned = @song.phrase(part)
+    (learned.model is some(model) and identical(model, tutor.song.phrase(part)))
+      and learned.lesson == lesson
+      and every beat in 0..syllables_per_phrase {
+        sung = tutor.song.phrase(part).syllables[beat]
+        (learned.origins[beat] == :slip(:masked)) == (is_noisy and sung.pitch is :violet | :blue)
+          and not (is_noisy and learned.syllables[beat].pitch is :violet | :blue)
+          and learned.origins[beat] is not :viewer | :slip(:made_up)
+      }
+  }
+}
+
 // `gifts` are the phrases that the viewer has taught it.
 pub type Memory {
   pub readonly heard: List<Recollection> = [],
   pub readonly gifts: Map<Part, Frozen<Phrase>> = Map(),
   pub readonly practiced: List<Song> = [],
+}
+  // Each phrase that it practices is the viewer's gift for that part of the song, or if there's
+  // none, one that it heard in that part.
+  claim every song in @practiced { is_pieced_from(song, @heard, @gifts) }
+
+spec fn is_pieced_from(
+  song: Song,
+  heard: [Recollection],
+  gifts: Map<Part, Frozen<Phrase>>,
+) -> Bool {
+  every part: Part {
+    if gifts.get(part) is some(gift) {
+      identical(song.phrase(part), gift)
+    } else {
+      any known in heard { identical(song.phrase(part), known.song.phrase(part)) }
+    }
+  }
 }
 
 pub fn Memory.new() -> Memory { Memory {} }
@@ -24,6 +56,16 @@ pub fn Memory.new() -> Memory { Memory {} }
 pub fn Memory.has_heard(self, tutor: Ring) -> Bool { @heard.any(known => known.tutor == tutor) }
 
 pub fn Memory.listen(edit self, tutor: Adult, lesson: Lesson, is_noisy: Bool, edit rng: Rng) {
+  claim if (old @heard).any(known => known.tutor == tutor.ring) {
+    identical(@heard, old @heard)
+  } else {
+    @heard.size == (old @heard).size + 1
+      and identical(@heard[..@heard.size - 1], old @heard)
+      and @heard[@heard.size - 1].is_of(tutor, lesson, is_noisy)
+  }
+
+  claim identical(@gifts, old @gifts) and identical(@practiced, old @practiced)
+
   if @has_heard(tutor.ring) { return }
   phrases = per_part(part => {
     model = tutor.song.phrase(part)
@@ -36,17 +78,34 @@ pub fn Memory.listen(edit self, tutor: Adult, lesson: Lesson, is_noisy: Bool, ed
 
 // A gift goes into every song that the bird practices, so it's sure to be in the one that's kept.
 pub fn Memory.accept(edit self, part: Part, gift: Frozen<Phrase>) {
+  claim identical(@gifts.get(part), some(gift)) and identical(@heard, old @heard)
+
   @gifts[part] = gift
-  for song in replace(edit @practiced, []) { @keep(song.with_phrase(part, gift)) }
+  for song in replace(edit @practiced, []) {
+    invariant identical(@gifts.get(part), some(gift)) and identical(@heard, old @heard)
+    invariant every other: Part {
+      other == part or identical(@gifts.get(other), (old @gifts).get(other))
+    }
+
+    @keep(song.with_phrase(part, gift))
+  }
 }
 
 pub fn Memory.practice(edit self, today: Day, edit rng: Rng) {
-  for _ in 0..rehearsals {
+  claim @practiced.size > 0
+  claim identical(@heard, old @heard) and identical(@gifts, old @gifts)
+
+  for rehearsal in 0..rehearsals {
+    invariant rehearsal == 0 or @practiced.size > 0
+    invariant identical(@heard, old @heard) and identical(@gifts, old @gifts)
+
     @keep(Song { phrases: per_part(part => @recall(part, today, edit rng)) })
   }
 }
 
 fn Memory.keep(edit self, take song: Song) {
+  proved require is_pieced_from(song, @heard, @gifts)
+
   if not @practiced.any(known => known.tune() == song.tune()) { @practiced.push(song) }
 }
 

@@ -71,8 +71,16 @@ pub fn Phrase.copied(
   edit rng: Rng,
 ) -> Phrase {
   claim result.model is some(kept) and identical(kept, model)
+  claim result.lesson == lesson and result.way == way
   claim not result.origins.has(:viewer)
   claim if is_noisy { result.syllables.all(syllable => not syllable.pitch.is_low) }
+
+  // The traffic is blamed for just the notes that it masked, and no copy counts as made up.
+  claim every beat in 0..syllables_per_phrase {
+    result.origins[beat] != :slip(:made_up)
+      and (result.origins[beat] == :slip(:masked))
+        == (is_noisy and model.syllables[beat].pitch is :violet | :blue)
+  }
 
   first = hear(model.syllables[0], is_noisy, edit rng)
   second = hear(model.syllables[1], is_noisy, edit rng)

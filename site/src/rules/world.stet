@@ -4,6 +4,7 @@ import ./calendar { Day, days_per_year, year_of }
 import ./census { Census }
 import ./flock { Adult, Flock }
 import ./land { Land }
+import ./memory { Memory }
 import ./phrase { Phrase, Syllables }
 import ./ring { Ring }
 import ./song { Part }
@@ -36,6 +37,13 @@ pub type World {
     every bird in @youngsters {
       bird.journey.size == 1
         or any was in old @youngsters { was.ring == bird.ring and bird.has_kept_to(old @land, was) }
+    }
+  }
+  // Unless the viewer teaches it, it only learns from the adult who owns the place where it is.
+  claim every pub method except [run, teach] {
+    every bird in @youngsters {
+      identical(bird.memory, Memory())
+        or any was in old @youngsters { has_learned_fairly(was, bird, old self, self) }
     }
   }
   // An adult's song never changes here either, as it could if the whole flock were replaced.
@@ -86,7 +94,7 @@ pub fn World.step(edit self) {
     }
 
     invariant every done in 0..at {
-      @youngsters[done].ring == (old @youngsters)[done].ring
+      has_learned_fairly((old @youngsters)[done], @youngsters[done], old self, self)
         and @youngsters[done].has_kept_to(@land, (old @youngsters)[done])
     }
 
@@ -123,6 +131,12 @@ fn World.give_turn(edit self, at: Size) -> Bool {
 
   claim @youngsters[at].ring == (old @youngsters)[at].ring
   claim @youngsters[at].has_kept_to(@land, (old @youngsters)[at])
+  claim @youngsters[at].has_learned_only_from(
+    (old @flock).owners[(old @youngsters)[at].place()],
+    @land,
+    @today,
+    (old @youngsters)[at],
+  )
   claim identical(@land, old @land) and @today == old @today
   claim @youngsters.size == (old @youngsters).size
   claim every other in 0..@youngsters.size {
@@ -149,6 +163,22 @@ fn World.settle(edit self, at: Size) {
 
 // Only a young bird can learn, and not once it has given up. Returns the phrase as it learned it.
 pub fn World.teach(edit self, ring: Ring, part: Part, syllables: Syllables) -> Frozen<Phrase>? {
+  spec pupil = (old @youngsters).first_where(youngster => youngster.ring == ring)
+
+  claim (result is not none) == (pupil is some(bird) and bird.stage != :leaving)
+  claim if result is some(gift) {
+    gift.syllables == syllables
+      and gift.origins.all(origin => origin == :viewer)
+      and any bird in @youngsters {
+        bird.ring == ring and identical(bird.memory.gifts.get(part), some(gift))
+      }
+  }
+
+  // Nobody else learns anything.
+  claim identical(self, World { ..old self, youngsters: @youngsters })
+  claim @youngsters.size == (old @youngsters).size
+  claim every at, was in old @youngsters { was.ring == ring or identical(@youngsters[at], was) }
+
   at = try @youngsters.find_where(youngster => youngster.ring == ring)
   if @youngsters[at].stage == :leaving { return none }
   @youngsters[at].teach(part, syllables, @today)
@@ -189,4 +219,12 @@ spec fn keeps_its_best(
     and every song in bird.memory.practiced {
       met.score(song, place, land) <= met.score(heir.song, place, land)
     }
+}
+
+// The place may have changed hands that day, before the bird's turn or after it.
+spec fn has_learned_fairly(was: Youngster, bird: Youngster, before: World, after: World) -> Bool {
+  (earlier, later) = (before.flock.owners[was.place()], after.flock.owners[was.place()])
+  bird.ring == was.ring
+    and (bird.has_learned_only_from(earlier, before.land, after.today, was)
+      or bird.has_learned_only_from(later, before.land, after.today, was))
 }

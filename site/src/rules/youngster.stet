@@ -2,7 +2,7 @@
 // a neighboring territory, so it has to find a gap to get past a hedge.
 import random { Rng }
 import ./calendar { Day }
-import ./flock { Flock, Newcomer }
+import ./flock { Adult, Flock, Newcomer }
 import ./land { Land, Reach }
 import ./memory { Memory }
 import ./phrase { Lesson, Phrase, Syllables }
@@ -73,6 +73,7 @@ pub fn Youngster.take_turn(
   claim @ring == old @ring
   claim if result == :settles { identical(@memory, old @memory) and @journey == old @journey }
   claim @has_kept_to(land, old self)
+  claim @has_learned_only_from(flock.owners[(old self).place()], land, today, old self)
 
   (@from, @turn_began) = (@place(), today)
   @turns_taken += 1
@@ -144,4 +145,25 @@ fn Youngster.wander(edit self, land: Land, edit rng: Rng) {
 pub spec fn Youngster.has_kept_to(self, land: Land, was: Youngster) -> Bool {
   @journey == was.journey
     or (@journey == was.journey + [@place()] and land.neighbors(was.place()).has(@place()))
+}
+
+// Whether all that's new in what it has heard is this tutor's song, as it sounded where the bird
+// was.
+pub spec fn Youngster.has_learned_only_from(
+  self,
+  tutor: Adult,
+  land: Land,
+  today: Day,
+  was: Youngster,
+) -> Bool {
+  (heard, place) = (@memory.heard, was.place())
+  identical(@memory.gifts, was.memory.gifts)
+    and (identical(heard, was.memory.heard)
+      or (heard.size == was.memory.heard.size + 1
+        and identical(heard[..heard.size - 1], was.memory.heard)
+        and heard[heard.size - 1].is_of(
+          tutor,
+          Lesson { pupil: was.ring, day: today, place },
+          land.noisy.has(place),
+        )))
 }
