@@ -1,9 +1,11 @@
-// Watches a running world, and works out by hand which song each settling bird should keep.
+// Watches a running world, and works out by hand where each bird should look for a territory, and
+// which song it should keep.
 import random { Rng }
-import ./land { Land }
+import ./land { Land, Reach }
 import ./song { Tune }
 import ./territories { Border, Territory }
 import ./world { World }
+import ./youngster { Youngster }
 
 fn patchy_land(edit rng: Rng) -> Land {
   hedges = territories.all_borders().filter(_ => rng.chance(0.3))
@@ -75,4 +77,35 @@ test "each bird keeps its best song for the land and the neighbors that it finds
   set_time_limit(2m)
   seen = [1, 2, 3, 4].flat_map(watch_settlers)
   for kind in Telling.all { expect seen.count(it => it == kind) > 12 }
+}
+
+// Each open territory within two hops, with its best score there, less three for each hop.
+fn prospects(bird: Youngster, world: World) -> List<(Reach, Int)> {
+  sung = world.flock.owners.map(owner => owner.song.tune())
+  world.land.within_reach(bird.place(), 2).filter_map(reach => {
+    if world.flock.owners[reach.territory].old_from > world.today { return none }
+    scores =
+      bird.memory.practiced.map(it => plain_score(it.tune(), reach.territory, sung, world.land))
+    (reach, (try scores.max()) - 3 * reach.hops)
+  })
+}
+
+test "a searching bird makes for the open territory where it will be best understood" {
+  set_time_limit(2m)
+  var rng = random.new(1), world = World(1, patchy_land(edit rng)), hops_made = List<Size>()
+  for _ in 0..40 {
+    world.run(30)
+    for bird in world.youngsters.filter(it => it.stage is :practicing | :searching) {
+      var searcher = copy bird
+      outcome = searcher.take_turn(world.flock, world.land, world.today, edit rng)
+      best = prospects(bird, world).max_by(((_, worth)) => worth).map(((reach, _)) => reach)
+      expect (outcome == :settles) == (best?.hops == 0)
+      if best is some(goal) and searcher.stage != :leaving {
+        expect searcher.place() == goal.first_hop
+        hops_made.push(goal.hops)
+      }
+    }
+  }
+
+  for hops in 0..=2 { expect hops_made.count(it => it == hops) > 30 }
 }
