@@ -1,6 +1,7 @@
 // Where each bird is at a moment, and what it's doing.
 import math { pi, tau }
 import shading { Vec2, direction, random, saturate, sin, smoothstep, vec2 }
+import ../map/atlas
 import ../rules/flock { Adult }
 import ../rules/ring { Ring }
 import ../rules/territories { Territory }
@@ -45,7 +46,7 @@ fn owner(adult: Adult, territory: Territory, perch: Vec2, time: Time) -> Sparrow
   arrival = smoothstep(0, 1, time.progress(adult.settled_on, flight_days))
   fidget = time.cycle(9 + F64(random(adult.ring)) * 8, random(adult.ring + 1))
   Sparrow {
-    at: spot(adult.ring, perch).mix(perch, arrival),
+    at: if arrival < 1 { spot(adult.ring, territory, perch).mix(perch, arrival) } else { perch },
     size: youngster_size + (adult_size - youngster_size) * arrival,
     facing: if fidget < 0.5 { 1 } else { -1 },
     plumage: if time.day >= F64(adult.old_from) { sparrow.elder } else { sparrow.adult },
@@ -58,7 +59,8 @@ fn owner(adult: Adult, territory: Territory, perch: Vec2, time: Time) -> Sparrow
 fn gape(progress: F32) -> F32 { sin(saturate(progress / 0.4) * 6 * pi).abs() }
 
 pub fn youngster(bird: Youngster, perches: [Vec2], time: Time) -> Sparrow {
-  (start, end) = (spot(bird.ring, perches[bird.from]), spot(bird.ring, perches[bird.place()]))
+  start = spot(bird.ring, bird.from, perches[bird.from])
+  end = spot(bird.ring, bird.place(), perches[bird.place()])
   is_hatching = bird.stage == :listening and bird.memory.heard.is_empty()
   flight = time.progress(bird.turn_began, flight_days)
   perched = Sparrow {
@@ -105,8 +107,10 @@ fn facing(from: Vec2, toward: Vec2) -> F32 {
   if toward.x < from.x { -1 } else { 1 }
 }
 
-// Each young bird has a spot of its own in a territory, to one side of the owner.
-fn spot(ring: Ring, perch: Vec2) -> Vec2 {
+// Each young bird has a spot of its own in a territory, to one side of the owner. It's never over
+// the border, where the bird would seem to have crossed a hedge.
+fn spot(ring: Ring, territory: Territory, perch: Vec2) -> Vec2 {
   side: F32 = if ring % 2 == 0 { 1 } else { -1 }
-  perch + direction(random(ring) * 1.2 - 0.1) * vec2(side * 3.5, 3)
+  beside = perch + direction(random(ring) * 1.2 - 0.1) * vec2(side * 3.5, 3)
+  atlas.kept_inside(territory, beside, margin: youngster_size)
 }

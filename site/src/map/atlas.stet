@@ -7,6 +7,9 @@ pub const size: Vec2 = vec2(180, 138)
 
 const spacing: Vec2 = vec2(10, 8.8)
 
+// How far out to sea a touch still counts as being on land.
+const shallows: F32 = 2.5
+
 const homes: List<Vec2> = territories.all().map(territory => center_of(cell_of(territory)))
 const outlines: List<[Vec2; 6]> = territories.all().map(survey)
 
@@ -24,9 +27,44 @@ pub fn ends_of(border: Border) -> (Vec2, Vec2) {
 }
 
 // The territory whose home is nearest, unless the point is off the edge of the land.
-pub fn territory_at(point: Vec2) -> Territory? {
+pub fn nearest_home(point: Vec2) -> Territory? {
   nearest = try territories.all().min_by(territory => (home(territory) - point).length())
   if (home(nearest) - point).length() < spacing.x * 0.8 { nearest } else { none }
+}
+
+// The territory that a point is in, or is just off the shore of. Near a border this needn't be the
+// one with the nearest home, which may be on the far side of a hedge.
+pub fn territory_at(point: Vec2) -> Territory? {
+  deepest = try territories.all().max_by(territory => depth_in(territory, point))
+  if depth_in(deepest, point) > -shallows { deepest } else { none }
+}
+
+// Moves a point, if need be, until it's at least `margin` inside a territory's borders.
+pub fn kept_inside(territory: Territory, point: Vec2, margin: F32) -> Vec2 {
+  var kept = point
+  for side in 0..6 {
+    (corner, inward) = side_of(territory, side)
+    kept += inward * max(margin - inward.dot(kept - corner), 0)
+  }
+
+  kept
+}
+
+// This is negative for a point that's outside.
+fn depth_in(territory: Territory, point: Vec2) -> F32 {
+  var depth = size.x
+  for side in 0..6 {
+    (corner, inward) = side_of(territory, side)
+    depth = min(depth, inward.dot(point - corner))
+  }
+
+  depth
+}
+
+// Where a side begins, and the direction that leads from it into the territory.
+fn side_of(territory: Territory, side: Int) -> (Vec2, Vec2) {
+  corners = outline(territory)
+  (corners[side], (corners[(side + 1) % 6] - corners[side]).normalize_or_zero().perpendicular())
 }
 
 fn survey(territory: Territory) -> [Vec2; 6] {

@@ -17,5 +17,15 @@ test "a border's ends are corners of both its territories" {
   }
 }
 
+test "a point is in the territory whose outline is around it, right up to the corners" {
+  for territory in territories.all() {
+    for corner in outline(territory) {
+      expect territory_at(corner.mix(home(territory), 0.02)) == territory
+    }
+  }
+}
+
+expect nearest_home(home(77) + vec2(1, -1)) == 77
+expect nearest_home(vec2(0, 0)) is none
 expect territory_at(home(77) + vec2(1, -1)) == 77
 expect territory_at(vec2(0, 0)) is none

@@ -31,17 +31,18 @@ pub fn Land.within_reach(self, start: Territory, most_hops: Size) -> List<Reach>
   // No way leads through a hedge: each place is a neighbor of one that's a hop nearer.
   claim result.size > 0 and result[0] == Reach { territory: start, hops: 0, first_hop: start }
   claim @are_ways_from(start, result, most_hops)
+  claim @are_on_the_side_of(start, result)
 
   var found: List<Reach> = [Reach { territory: start, hops: 0, first_hop: start }], next = 0
   while next < found.size and found[next].hops < most_hops {
     invariant found.size > 0 and found[0] == Reach { territory: start, hops: 0, first_hop: start }
-    invariant @are_ways_from(start, found, most_hops)
+    invariant @are_ways_from(start, found, most_hops) and @are_on_the_side_of(start, found)
 
     from = found[next]
     for territory in @neighbors(from.territory) {
       invariant next < found.size and found[next] == from
       invariant found[0] == Reach { territory: start, hops: 0, first_hop: start }
-      invariant @are_ways_from(start, found, most_hops)
+      invariant @are_ways_from(start, found, most_hops) and @are_on_the_side_of(start, found)
 
       if found.any(reach => reach.territory == territory) { continue }
       first_hop = if from.hops == 0 { territory } else { from.first_hop }
@@ -63,5 +64,18 @@ spec fn Land.are_ways_from(self, start: Territory, found: [Reach], most_hops: Si
         nearer.hops == reach.hops - 1 and @neighbors(nearer.territory).has(reach.territory)
       }
     }
+  }
+}
+
+// Whether hedges and the sea shut these territories off from all the others.
+pub spec fn Land.encloses(self, side: Set<Territory>) -> Bool {
+  every inside in side {
+    every other in adjoining(inside) { side.has(other) or @is_hedged(inside, other) }
+  }
+}
+
+spec fn Land.are_on_the_side_of(self, start: Territory, found: [Reach]) -> Bool {
+  every side: Set<Territory> {
+    if side.has(start) and @encloses(side) { every reach in found { side.has(reach.territory) } }
   }
 }

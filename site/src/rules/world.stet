@@ -14,6 +14,9 @@ import ./youngster { Youngster }
 const daily_hatching_chance = 0.75
 const censuses_kept = 60
 
+// The viewer's lessons carry for this many hops, so they only get past a hedge by going around it.
+const earshot = 3
+
 // How long the world remembers a territory's last owner.
 pub const farewell_days = 24
 
@@ -159,6 +162,16 @@ fn World.settle(edit self, at: Size) {
   @flock.settle(@youngsters[at].as_newcomer(), territory, @land, @today, edit @rng) catch _ {
     panic("a bird asked for a territory that it couldn't have")
   }
+}
+
+pub fn World.pupils_in_earshot(self, territory: Territory) -> List<Youngster> {
+  claim every side: Set<Territory> {
+    if side.has(territory) and @land.encloses(side) { result.all(bird => side.has(bird.place())) }
+  }
+
+  nearby = @land.within_reach(territory, earshot)
+  @youngsters
+    .filter(bird => bird.stage != :leaving and nearby.any(reach => reach.territory == bird.place()))
 }
 
 // Only a young bird can learn, and not once it has given up. Returns the phrase as it learned it.

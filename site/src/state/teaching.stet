@@ -1,18 +1,14 @@
 // The phrase that the viewer is composing, and who it's taught to.
 import shading { Vec2 }
 import widgets/toasts
-import ../map/atlas
 import ../rules/phrase { Beat, Syllables }
 import ../rules/song { Part }
 import ../rules/syllable { Syllable }
 import ../rules/youngster { Youngster }
 import ../sound/speaker
 import ./life
-import ./listening
+import ./pupils
 import ./selection
-
-// A lesson goes to a bird within this many hops of the touch, so never to one behind a hedge.
-const earshot = 3
 
 pub var syllables: Syllables = [
   Syllable { shape: :trill, pitch: :blue },
@@ -29,10 +25,7 @@ pub fn set_syllable(beat: Beat, sound: Syllable) {
 pub fn set_part(chosen: Part) { @part = chosen }
 
 pub fn pupil_near(place: Vec2) -> Youngster? {
-  nearby = life.world.land.within_reach(try atlas.territory_at(place), earshot)
-  life.world.youngsters
-    .filter(bird => bird.stage != :leaving and nearby.any(reach => reach.territory == bird.place()))
-    .min_by(bird => (listening.where_is(bird) - place).length())
+  pupils.nearest_to(place, life.world, life.landscape.perches, life.time())
 }
 
 // The pupil is then followed, to show what comes of the lesson. Returns whether there was one.
