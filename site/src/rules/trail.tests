@@ -63,3 +63,23 @@ test "in a real world, every trail is unbroken from its source to its singer" {
     }
   }
 }
+
+test "a trail branches to everyone who sings the same phrase in that part, and to nobody else" {
+  set_time_limit(2m)
+  var world = World(1, Land {})
+  world.run(1500)
+  owners = world.flock.owners
+  for territory in 0..territories.count by 9 {
+    part = Part.all[territory / 9 % 3]
+    sung = owners[territory].song.phrase(part)
+    trail = Trail.of(sung, part, owners[territory].journey, world.flock)
+    singers = territories.all().filter(it => owners[it].song.tune()[Int(part)] == sung.syllables)
+    expect trail.singers.keys().sorted() == singers
+    expect trail.branches.filter_map(way => way.last()).sorted() == singers
+    for way in trail.branches {
+      theirs = owners[way[way.size - 1]].song.phrase(part)
+      newer = [source_of(theirs, 0).lesson, source_of(theirs, 1).lesson].max_by(it => it.day)
+      expect way[0] == newer?.place
+    }
+  }
+}

@@ -1,12 +1,13 @@
 import shading { vec2, white }
-import test_tabs { wait }
+import test_tabs { TestColor, css, wait }
 import ../draw/badges
 import ../draw/palette
 import ../draw/threads
 import ../looking { color_at, develop, difference, drag_through, is_painted, open_paused, point_at }
 import ../map/opening
 import ../rules/territories
-import ../rules/trail { Trail }
+import ../rules/trail { Leg, Trail, legs_of }
+import ../rules/world { World }
 
 with test_tabs
 
@@ -54,4 +55,57 @@ test "touching a phrase in a bubble draws its path, and fades the places where i
     color_at(tab, atlas.home(39) + vec2(0, -2.4)),
     palette.wash(world.flock.owners[39].song.tune()),
   )
+}
+
+// An owner whose ending came up from the south, clear of its bubble, and whose two syllables began
+// in different places.
+fn well_traveled(world: World) -> (Territory, List<Leg>) {
+  for singer in territories.all() {
+    owner = world.flock.owners[singer]
+    legs = legs_of(owner.song.phrase(:ending), owner.journey)
+    [older, newer] = legs else continue
+    is_southern = (older.way + newer.way).all(
+      it => it == singer or it / territories.columns > singer / territories.columns
+    )
+    if singer > 32 and is_southern and older.way.size > 2 and newer.way.size > 3 {
+      return (singer, legs)
+    }
+  }
+
+  panic("no ending has come so far")
+}
+
+fn is_thread(seen: TestColor) -> Bool { difference(seen, palette.crimson) < 40 }
+
+// This goes by the rules alone, and doesn't ask the drawing code where to look.
+test "the thread crosses every border on a phrase's way, and a badge is where each syllable began" {
+  set_time_limit(10m)
+  (world, perches) = (opening.world(), opening.landscape().perches)
+  (singer, legs) = well_traveled(world)
+
+  tab = open_paused()
+  tab.set_frame_rate(10)
+  drag_through(tab, [perches[singer]])
+  tab.click(css(".own-song .tile:last-child"))
+  expect tab.texts(css("h2 small")) == ["ring {world.flock.owners[singer].ring}"]
+  wait(2s)
+  tab.set_frame_rate(60)
+  wait(100ms)
+  develop(tab)
+
+  for leg in legs {
+    for hop in 1..leg.way.size {
+      (from, to) = (perches[leg.way[hop - 1]], perches[leg.way[hop]])
+
+      // A bead or a young bird may be on the border itself.
+      expect [0.5, 0.45, 0.55].any(along => is_thread(color_at(tab, from.mix(to, F32(along)))))
+    }
+
+    // A badge is just below the perch, on the left for a phrase's first syllable.
+    beat = leg.beats[0]
+    badge = perches[leg.way[0]] + vec2(if beat == 0 { -2.1 } else { 2.1 }, 2.4)
+    pitch = world.flock.owners[singer].song.phrase(:ending).syllables[beat].pitch
+    expect difference(color_at(tab, badge + vec2(-0.4, 0.4)), palette.pitch_color(pitch)) < 30
+    expect difference(color_at(tab, badge + vec2(0, 1.6)), white) < 30
+  }
 }

@@ -1,0 +1,48 @@
+import random
+import ../map/atlas
+import ../rules/flock { Flock }
+import ../rules/phrase { Lesson, Phrase }
+import ../rules/songbook { syllables_spelled }
+import ../rules/territories
+import ./easel { is_about, painted_at }
+
+test "each syllable's badge is where it began, with a gold rim if it's the viewer's" {
+  // The viewer teaches a bird in 100. One in 103 loses the low note, and another carries it to 106.
+  var rng = random.new(1)
+  gift =
+    Frozen.of(Phrase.taught(syllables_spelled("zoo-tree"), Lesson { pupil: 0, day: 0, place: 100 }))
+  slipped = Frozen.of(
+    Phrase.copied(
+      gift,
+      [100, 101, 102, 103],
+      Lesson { pupil: 1, day: 100, place: 103 },
+      true,
+      edit rng,
+    )
+  )
+  sung = Frozen.of(
+    Phrase.copied(slipped, [103, 104], Lesson { pupil: 2, day: 200, place: 104 }, false, edit rng)
+  )
+  trail = Trail.of(sung, :opening, [104, 105, 106], Flock.founded(edit rng))
+  shown = along(trail, territories.all().map(atlas.home))
+
+  expect shown.map(badge => atlas.territory_at(badge.glyph.center)) == [some(100), some(103)]
+  expect shown.map(badge => badge.glyph.shape) == [:trill, :buzz]
+  for at, (pitch, rim) in [(sung.syllables[1].pitch, gold), (sung.syllables[0].pitch, ink)] {
+    center = shown[at].glyph.center
+    expect is_about(painted_at(shown, center), palette.pitch_color(pitch))
+    expect is_about(painted_at(shown, center + vec2(0, 2.1)), rim)
+  }
+}
+
+test "two syllables that began together have their badges side by side, in order" {
+  var rng = random.new(1)
+  (flock, perches) = (Flock.founded(edit rng), territories.all().map(atlas.home))
+  for place in territories.all() {
+    sung = flock.owners[place].song.phrase(:middle)
+    shown = along(Trail.of(sung, :middle, [place], flock), perches).map(badge => badge.glyph)
+    expect shown.map(glyph => glyph.shape) == sung.syllables.map(sound => sound.shape)
+    expect shown[0].center.x + 4 < shown[1].center.x
+    expect shown.all(glyph => (glyph.center - perches[place]).length() < 3.5)
+  }
+}
