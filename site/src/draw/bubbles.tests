@@ -1,5 +1,8 @@
+import random
+import ../rules/phrase { Lesson, Origin }
 import ../rules/songbook { song_spelled }
 import ../rules/territories
+import ./easel { is_about, painted_at }
 
 fn bubble_at(x: F32, y: F32, today: Day = 0) -> Bubble {
   Bubble.of(song_spelled("zoo-tree wa-we chi-so"), vec2(x, y), 1, today)
@@ -25,6 +28,29 @@ test "a bubble stays on the map" {
     center = bubble_at(home.x, home.y).center
     expect center.y > half_size.y and half_size.x < center.x < atlas.size.x - half_size.x
   }
+}
+
+// Whether each syllable has ink both above and below it.
+fn rings_in(sung: Song) -> List<Bool> {
+  bubble = Bubble.of(sung, vec2(90, 70), 1, 0)
+  bubble.glyphs.map(glyph => [vec2(0, -1.3), vec2(0, 1.3)].all(offset => {
+    is_about(painted_at([bubble], bubble.center + glyph.center + offset), ink)
+  }))
+}
+
+test "every kind of slip is ringed, and what came from a tutor or the viewer isn't" {
+  var rng = random.new(1)
+  (taught, lesson) = (song_spelled("zoo-tree wa-we chi-so"), Lesson { pupil: 1, day: 1, place: 0 })
+  masked = Phrase.copied(taught.phrase(:opening), [], lesson, true, edit rng)
+  misheard = List
+      .filled_by(2000, _ => Phrase.copied(taught.phrase(:middle), [], lesson, false, edit rng))
+      .first_where(it => it.origins == [Origin.tutor, :slip(:misheard)])
+    else panic("none slipped")
+  expect masked.origins == [Origin.slip(:masked), :tutor]
+
+  mixed = taught.with_phrase(:opening, Frozen.of(masked)).with_phrase(:middle, Frozen.of(misheard))
+  expect rings_in(mixed) == [true, false, false, true, false, false]
+  expect rings_in(Song.made_up(lesson, edit rng)) == [true, true, true, true, true, true]
 }
 
 expect bubble_at(90, 70, today: 0).tints[0] == catchy_tint

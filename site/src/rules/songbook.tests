@@ -21,3 +21,8 @@ pub fn song_spelled(text: Str) -> Song {
     text.words().list().map(word => Frozen.of(Phrase.taught(syllables_spelled(word), lesson)))
   Song { phrases: [phrases[0], phrases[1], phrases[2]] }
 }
+
+// For each of a song's six syllables, whether its singer slipped on it.
+pub fn slips_in(sung: Song) -> List<Bool> {
+  sung.phrases.flat_map(one => one.origins.map(origin => origin != :tutor and origin != :viewer))
+}

@@ -1,10 +1,11 @@
 import shading { vec2, white }
-import test_tabs { TestColor, css, wait }
+import test_tabs { BrowserTab, TestColor, css, wait }
 import ../draw/badges
 import ../draw/palette
 import ../draw/threads
 import ../looking { color_at, develop, difference, drag_through, is_painted, open_paused, point_at }
 import ../map/opening
+import ../rules/songbook { song_spelled }
 import ../rules/territories
 import ../rules/trail { Leg, Trail, legs_of }
 import ../rules/world { World }
@@ -108,4 +109,28 @@ test "the thread crosses every border on a phrase's way, and a badge is where ea
     expect difference(color_at(tab, badge + vec2(-0.4, 0.4)), palette.pitch_color(pitch)) < 30
     expect difference(color_at(tab, badge + vec2(0, 1.6)), white) < 30
   }
+}
+
+// Touches the owner of a perch, and says which of the syllables in its bubble are ringed.
+fn rings_over(tab: BrowserTab, perch: Vec2) -> List<Bool> {
+  drag_through(tab, [perch])
+  develop(tab)
+  bubble = Bubble.of(song_spelled(tab.texts(css(".spelling"))[0]), perch, 1.25, 0)
+  bubble.glyphs.map(glyph => {
+    // A ring is only a pixel wide, so this looks across it, on the side that has more room.
+    inward: F32 = if glyph.center.y > 0 { -1 } else { 1 }
+    [1.22, 1.32, 1.42].any(radius => {
+      seen = color_at(tab, bubble.center + (glyph.center + vec2(0, inward * F32(radius))) * 1.25)
+      max(seen.r, max(seen.g, seen.b)) < 205 and (seen.r - seen.b).abs() < 40
+    })
+  })
+}
+
+test "a faithful copy has no rings in its bubble, and a song that was made up has six" {
+  set_time_limit(10m)
+  perch = opening.landscape().perches[85]
+  tab = open_paused()
+  expect rings_over(tab, perch) == [false, false, false, false, false, false]
+  tab.click("New flock")
+  expect rings_over(tab, perch) == [true, true, true, true, true, true]
 }

@@ -1,0 +1,56 @@
+import shading { vec2 }
+import test_tabs { BrowserTab, css }
+import ../draw/birds
+import ../draw/timing { Time }
+import ../looking { drag_through, open_paused }
+import ../map/opening
+import ../rules/song { Song }
+import ../rules/songbook { slips_in }
+
+with test_tabs
+
+// The selectors of the six syllables in a row of tiles.
+fn figures(row: Str) -> List<Text> {
+  List.filled_by(6, at => "{row} .tile:nth-child({at / 2 + 1}) g:nth-child({at % 2 + 1})")
+}
+
+fn rings_in(tab: BrowserTab, row: Str) -> List<Bool> {
+  figures(row).map(figure => tab.count(css("{figure} .slip")) == 1)
+}
+
+fn expect_written(tab: BrowserTab, row: Str, sung: Song) {
+  expect rings_in(tab, row) == slips_in(sung)
+  for at, figure in figures(row) {
+    sound = sung.tune()[at / 2][at % 2]
+    (red, green, blue) = channels(pitch_color(sound.pitch))
+    expect tab.attribute(css("{figure} path"), "fill") == "rgb({red} {green} {blue})"
+    expect tab.attribute(css("{figure} path"), "d") == "{outline(sound.shape)}"
+  }
+}
+
+test "the notebook has each syllable's shape and color, and rings just the slips" {
+  set_time_limit(10m)
+  (world, perches) = (opening.world(), opening.landscape().perches)
+  pupil = world.youngsters.first_where(bird => {
+    bird.stage == :practicing and bird.memory.heard.any(known => slips_in(known.song).has(true))
+  }) else panic("no young bird has slipped")
+
+  touch = birds.youngster(pupil, perches, Time { day: 6000, seconds: 0 }).at
+
+  tab = open_paused()
+  tab.click("Teach")
+  drag_through(tab, [touch])
+  expect tab.texts(css("h2 small")) == ["ring {pupil.ring}"]
+
+  // The viewer's phrase is listed first.
+  expect tab.count(css(".heard li:first-child path")) == 2
+  expect tab.count(css(".heard li:first-child .slip")) == 0
+  for at, known in pupil.memory.heard {
+    expect_written(tab, ".heard li:nth-child({at + 2})", known.song)
+  }
+
+  // The first birds made up all that they sing.
+  tab.click("New flock")
+  drag_through(tab, [vec2(90, 70)])
+  expect rings_in(tab, ".own-song") == [true, true, true, true, true, true]
+}
