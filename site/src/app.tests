@@ -1,5 +1,5 @@
 import shading { Vec2, srgb, vec2 }
-import test_tabs { css, open_tab, wait }
+import test_tabs { BrowserTab, css, open_tab, wait }
 import ./draw/birds
 import ./draw/chorus
 import ./draw/hedges
@@ -10,7 +10,7 @@ import ./draw/traffic
 import ./looking { color_at, develop, difference, is_leafy, is_painted, is_yellow, open_paused }
 import ./map/atlas
 import ./map/opening
-import ./rules/territories
+import ./rules/territories { Border }
 import ./rules/world { World }
 
 with test_tabs
@@ -46,6 +46,35 @@ test "each territory is painted in the color of its owner's song" {
 
   expect difference(color_at(tab, vec2(1, 1)), palette.paper) < 3
   expect is_painted(color_at(tab, atlas.home(96) - vec2(8.4, 0)), srgb(0xbfdcd8))
+}
+
+// Whether any pixel across a border is as pale as the paper. The strip is under two pixels wide, so
+// a single crossing may only meet blended ones.
+fn shows_paper(tab: BrowserTab, border: Border) -> Bool {
+  (start, end) = atlas.ends_of(border)
+  across = (end - start).normalize_or_zero().perpendicular()
+  List
+    .filled_by(21, k => start.mix(end, 0.4 + F32(k / 7) * 0.1) + across * F32(k % 7 - 3) * 0.2)
+    .any(place => difference(color_at(tab, place), palette.paper) < 15)
+}
+
+test "the paper shows between two dialects, and not within one" {
+  set_time_limit(10m)
+  tab = open_paused()
+  develop(tab)
+  world = opening.world()
+  owners = world.flock.owners
+  in_view = territories.all_borders().filter(border => {
+    (start, end) = atlas.ends_of(border)
+    is_by_a_road = world.land.noisy.has(border.first) or world.land.noisy.has(border.second)
+    not (world.land.hedges.has(border) or is_by_a_road)
+      and is_in_the_open(start.mix(end, 0.5), world)
+  })
+
+  between = in_view.filter(it => owners[it.first].song.likeness(owners[it.second].song, false) <= 2)
+  within = in_view.filter(it => owners[it.first].song.tune() == owners[it.second].song.tune())
+  for border in between[..5] { expect shows_paper(tab, border) }
+  for border in within[within.size - 5..] { expect not shows_paper(tab, border) }
 }
 
 test "hedges, the road and its cars are drawn where they lie" {
