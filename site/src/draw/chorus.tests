@@ -1,3 +1,17 @@
+import ../map/atlas
+import ../rules/land { Land }
+
+test "each bubble has its own singer's song, and points at that bird" (milliseconds: u32) {
+  (world, perches) = (World(1, Land {}), territories.all().map(atlas.home))
+  shown = solos(world, perches, Time { day: 0, seconds: F64(milliseconds) / 1000 })
+  expect shown.size >= 9
+  for solo in shown {
+    sounds = world.flock.owners[solo.territory].song.tune().flat_map(syllables => syllables)
+    expect solo.bubble.glyphs.map(glyph => glyph.shape) == sounds.map(sound => sound.shape)
+    expect atlas.nearest_home(solo.bubble.speaker) == solo.territory
+  }
+}
+
 test "about a dozen birds sing at a time, and never two neighbors" (milliseconds: u32) {
   time = Time { day: 0, seconds: F64(milliseconds) / 1000 }
   singers = territories.all().filter(territory => song_progress(territory, time) is not none)

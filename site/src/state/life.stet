@@ -18,6 +18,9 @@ pub var world = opening.world()
 pub var landscape = opening.landscape()
 pub var pace = Pace.gentle
 
+// The birds live with the same hedges and roads that the viewer sees.
+tested claim @world.land == @landscape.land()
+
 // How much of today has gone by, so that birds can be drawn between one day and the next.
 var part_of_day = 0.0
 var seconds_played = 0.0

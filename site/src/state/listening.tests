@@ -5,6 +5,7 @@ import ../draw/palette
 import ../draw/threads
 import ../looking { color_at, develop, difference, drag_through, is_painted, open_paused, point_at }
 import ../map/opening
+import ../rules/phrase { spell }
 import ../rules/songbook { song_spelled }
 import ../rules/territories
 import ../rules/trail { Leg, Trail, legs_of }
@@ -133,4 +134,19 @@ test "a faithful copy has no rings in its bubble, and a song that was made up ha
   expect rings_over(tab, perch) == [false, false, false, false, false, false]
   tab.click("New flock")
   expect rings_over(tab, perch) == [true, true, true, true, true, true]
+}
+
+test "each phrase in a bubble can be touched, and the notebook then tells of that one" {
+  set_time_limit(10m)
+  (world, perches) = (opening.world(), opening.landscape().perches)
+  owner = world.flock.owners[85]
+  bubble = Bubble.of(owner.song, perches[85], 1.25, world.today)
+  tab = open_paused()
+  drag_through(tab, [perches[85]])
+  for part in [Part.ending, :opening, :middle] {
+    drag_through(tab, [bubble.center + bubble.glyphs[Int(part) * 2].center * 1.25])
+    expect tab.texts(css("h2 small")) == ["ring {owner.ring}"]
+    expect tab.attribute(css(".own-song [aria-pressed=true]"), "aria-label")
+      == "Trace the {part.name} {spell(owner.song.phrase(part).syllables)}"
+  }
 }
