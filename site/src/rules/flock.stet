@@ -69,7 +69,11 @@ pub spec fn Flock.comes_after(self, earlier: Flock) -> Bool {
     }
 }
 
-spec fn Flock.has_yet_to_settle(self, ring: Ring) -> Bool { @young.has(ring) or ring >= @next_ring }
+pub spec fn Flock.has_yet_to_hatch(self, ring: Ring) -> Bool { ring >= @next_ring }
+
+spec fn Flock.has_yet_to_settle(self, ring: Ring) -> Bool {
+  @young.has(ring) or @has_yet_to_hatch(ring)
+}
 
 // The first birds have no tutors, so each makes up a song of its own.
 pub fn Flock.founded(edit rng: Rng) -> Flock {

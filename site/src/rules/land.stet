@@ -76,6 +76,8 @@ pub spec fn Land.encloses(self, side: Set<Territory>) -> Bool {
 
 spec fn Land.are_on_the_side_of(self, start: Territory, found: [Reach]) -> Bool {
   every side: Set<Territory> {
-    if side.has(start) and @encloses(side) { every reach in found { side.has(reach.territory) } }
+    if side.has(start) and @encloses(side) {
+      every reach in found { side.has(reach.territory) }
+    }
   }
 }

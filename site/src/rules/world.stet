@@ -38,7 +38,7 @@ pub type World {
   // A young bird only ever hops to a neighbor, so a hedge stops it.
   claim every pub method except [run] {
     every bird in @youngsters {
-      bird.journey.size == 1
+      (bird.journey.size == 1 and (old @flock).has_yet_to_hatch(bird.ring))
         or any was in old @youngsters { was.ring == bird.ring and bird.has_kept_to(old @land, was) }
     }
   }
@@ -170,8 +170,9 @@ pub fn World.pupils_in_earshot(self, territory: Territory) -> List<Youngster> {
   }
 
   nearby = @land.within_reach(territory, earshot)
-  @youngsters
-    .filter(bird => bird.stage != :leaving and nearby.any(reach => reach.territory == bird.place()))
+  @youngsters.filter(
+    bird => bird.stage != :leaving and nearby.any(reach => reach.territory == bird.place())
+  )
 }
 
 // Only a young bird can learn, and not once it has given up. Returns the phrase as it learned it.
