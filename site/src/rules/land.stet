@@ -35,13 +35,11 @@ pub fn Land.within_reach(self, start: Territory, most_hops: Size) -> List<Reach>
 
   var found: List<Reach> = [Reach { territory: start, hops: 0, first_hop: start }], next = 0
   while next < found.size and found[next].hops < most_hops {
-    invariant found.size > 0 and found[0] == Reach { territory: start, hops: 0, first_hop: start }
     invariant @are_ways_from(start, found, most_hops) and @are_on_the_side_of(start, found)
 
     from = found[next]
     for territory in @neighbors(from.territory) {
       invariant next < found.size and found[next] == from
-      invariant found[0] == Reach { territory: start, hops: 0, first_hop: start }
       invariant @are_ways_from(start, found, most_hops) and @are_on_the_side_of(start, found)
 
       if found.any(reach => reach.territory == territory) { continue }

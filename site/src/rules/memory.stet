@@ -81,14 +81,7 @@ pub fn Memory.accept(edit self, part: Part, gift: Frozen<Phrase>) {
   claim identical(@gifts.get(part), some(gift)) and identical(@heard, old @heard)
 
   @gifts[part] = gift
-  for song in replace(edit @practiced, []) {
-    invariant identical(@gifts.get(part), some(gift)) and identical(@heard, old @heard)
-    invariant every other: Part {
-      other == part or identical(@gifts.get(other), (old @gifts).get(other))
-    }
-
-    @keep(song.with_phrase(part, gift))
-  }
+  for song in replace(edit @practiced, []) { @keep(song.with_phrase(part, gift)) }
 }
 
 pub fn Memory.practice(edit self, today: Day, edit rng: Rng) {

@@ -114,6 +114,7 @@ pub fn source_of(phrase: Frozen<Phrase>, beat: Beat) -> Frozen<Phrase> {
 
   var source = phrase
   while source.origins[beat] == :tutor and source.model is some(model) {
+    // Each tutor along the way sang the same syllable.
     invariant source.syllables[beat] == phrase.syllables[beat]
 
     source = model

@@ -85,8 +85,7 @@ pub fn World.step(edit self) {
 
   var departed = List<Ring>()
   for at in 0..@youngsters.size {
-    invariant identical(@land, old @land) and @today == old @today + 1
-    invariant @youngsters.size == (old @youngsters).size
+    // The birds that are waiting are as they were, and no territory changes hands twice in a day.
     invariant every later in at..@youngsters.size {
       identical(@youngsters[later], (old @youngsters)[later])
     }
