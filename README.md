@@ -15,20 +15,32 @@ An island of 224 territories, each painted in the color of its owner's song. A s
 You can also zoom, pause (P), hurry the years along, turn on the sound, clear the land, or start a new flock and watch dialects form out of babble.
 
 ## Its rules
-These are proved, in site/src/rules:
+These are proved, in site/src/rules. They're about the running `World`, with its own land and birds, and cover any method that's added to it.
 - Each territory has exactly one owner, and no bird owns two.
-- An adult's song never changes. Only a young bird can settle, and only in place of an old one.
-- A settling bird keeps one of the songs that it practiced, and none of the others scores higher with its new neighbors. In a quiet place, a song gets full marks just when every neighbor sings it.
-- A syllable is put down to a tutor exactly when the phrase that it was copied from has the same syllable there. Following tutors back always ends at that syllable, marked as a slip or as the viewer's. Copying never marks one as the viewer's.
-- A phrase that's copied in a noisy place has no low notes.
-- A territory's neighbors are exactly those beside it that have no hedge between.
+- An adult's song never changes. Only a young bird can settle, where it is, and only in place of an old one.
+- A settling bird keeps one of the songs that it practiced, and none of the others scores higher with its new neighbors. A score is the number of syllables that a song shares with each neighbor, in the same places, leaving out the low notes if the territory is noisy.
+- A territory's neighbors are exactly those beside it that have no hedge between. A young bird only ever hops to a neighbor.
+- A young bird only copies from the adult who owns the place where it is. Each phrase that it practices is one that it heard in that part of a song, or else the viewer's gift.
+- A syllable is put down to a tutor exactly when the phrase that it was copied from has the same syllable there. Following tutors back always ends at that syllable, marked as a slip or as the viewer's.
+- A phrase that's copied in a noisy place has no low notes, and the traffic is blamed for just the notes that it masked.
+- No bird is in earshot of a territory that hedges shut it off from. A lesson changes no bird but its pupil.
+
+The compiler also checks that only the Teach tool makes a phrase of the viewer's, and that only a new flock makes up its songs.
+
+Where the proofs stop:
+- Settling, hopping and copying are proved a day at a time. If two neighbors change hands on one day, the day's claim allows either owner as the neighbor. Each bird's own turn is proved against the owners at that moment.
+- They'd all hold in a world where no bird ever moved or settled. That birds do is only tested.
+- They end at the `World`. "New flock" replaces it, and nothing is proved of the map's geometry, a traced path or the picture.
 
 These are only tested:
-- The exact score of a song, which is the number of audible syllables that it shares with each neighbor.
-- A phrase was really copied from the adult who owned the place where it was heard, and young birds only hop between neighbors, toward where they'll be understood.
-- A hedge that's drawn from coast to coast has no holes, and a road makes the territories near it noisy.
 - Dialects form and part along hedges, low notes die out in traffic, and a taught phrase spreads and only passes a hedge by a gap.
-- A drawn path is unbroken, and the picture and the notebook show what the world holds. Those tests read the pixels of a software GPU.
+- A searching bird makes for the open territory where it will be best understood, and of songs that tie it keeps the first. Both are compared with a plain model, on hedged and noisy land.
+- A hedge that's drawn from coast to coast has no holes, and a road makes the territories near it noisy. After each event in a page test, the birds' land is checked against what has been drawn.
+- A touch to teach counts as being in the territory whose outline is around it, and a young bird stands inside its own. So a lesson stays on the side of the hedge that you touched.
+- The red thread runs unbroken from where a phrase began to its singer, white ones reach everyone else who sings it, and each badge is where its syllable began.
+- Just the slips are ringed, on the map and in the notebook. A pale border marks every change of song, and the colors, shapes, hedges and hatching are those of the world. Some of those tests run the shaders on the CPU, and the rest read the notebook or the pixels of a software GPU.
+
+These are checked as it runs, and would be a panic: that a bird only asks for a territory that it can have, that it has heard and practiced something before it searches, and that it has been to the place where it learned a phrase.
 
 Nobody has listened to the sound or run the page on a real GPU. The tests only check a syllable's pitch and swell, and that playing it doesn't fail.
 
@@ -36,6 +48,7 @@ Nobody has listened to the sound or run the page on a real GPU. The tests only c
 - The first birds have no tutors, so their syllables are marked as slips of their own kind: made up.
 - An old bird stays until a young one takes over, so no territory is ever empty. A young bird that finds none flies away, unless you taught it.
 - A young bird makes four visits. If it's hedged in, it may hear fewer than four adults.
+- A lesson goes to the nearest young bird within three hops of your touch. Like a song, it can go through a gap or around the end of a hedge.
 - Your phrases, and a few slips, are catchy for some years. A young bird that hears one puts it in every song that it practices, and your own pupil draws extra listeners. Without that, birds that match their neighbors would tend to stamp out anything new.
 - A territory's color comes from its song's pitches. Unrelated songs can share a color, so a pale border marks every change of song.
 
