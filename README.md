@@ -15,7 +15,7 @@ An island of 224 territories, each painted in the color of its owner's song. A s
 You can also zoom, pause (P), hurry the years along, turn on the sound, clear the land, or start a new flock and watch dialects form out of babble.
 
 ## Its rules
-These are proved, in site/src/rules. They're about the running `World`, with its own land and birds, and cover any method that's added to it.
+These are proved, in site/src/rules. They're about the running `World`, with its own land and birds.
 - Each territory has exactly one owner, and no bird owns two.
 - An adult's song never changes. Only a young bird can settle, where it is, and only in place of an old one.
 - A settling bird keeps one of the songs that it practiced, and none of the others scores higher with its new neighbors. A score is the number of syllables that a song shares with each neighbor, in the same places, leaving out the low notes if the territory is noisy.
@@ -35,8 +35,8 @@ Where the proofs stop:
 These are only tested:
 - Dialects form and part along hedges, low notes die out in traffic, and a taught phrase spreads and only passes a hedge by a gap.
 - A searching bird makes for the open territory where it will be best understood, and of songs that tie it keeps the first. Both are compared with a plain model, on hedged and noisy land.
-- A hedge that's drawn from coast to coast has no holes, and a road makes the territories near it noisy. After each event in a page test, the birds' land is checked against what has been drawn.
-- A touch to teach counts as being in the territory whose outline is around it, and a young bird stands inside its own. So a lesson stays on the side of the hedge that you touched.
+- A hedge that's drawn from coast to coast has no holes, and a road makes the territories near it noisy. The page tests also check, as they go, that the birds' land is the one that has been drawn.
+- A touch to teach counts as being in the territory whose outline is around it, and a young bird stands inside its own. So a lesson stays on the side of the hedge that you touched, unless there's a short way around.
 - The red thread runs unbroken from where a phrase began to its singer, white ones reach everyone else who sings it, and each badge is where its syllable began.
 - Just the slips are ringed, on the map and in the notebook. A pale border marks every change of song, and the colors, shapes, hedges and hatching are those of the world. Some of those tests run the shaders on the CPU, and the rest read the notebook or the pixels of a software GPU.
 
