@@ -5,25 +5,16 @@ import ./draw/chorus
 import ./draw/hedges
 import ./draw/notes
 import ./draw/palette
-import ./draw/timing { Time }
 import ./draw/traffic
-import ./looking { color_at, develop, difference, is_leafy, is_painted, is_yellow, open_paused }
+import ./looking {
+  color_at, develop, difference, is_in_the_open, is_leafy, is_painted, is_yellow, open_paused,
+  opening_time,
+}
 import ./map/atlas
 import ./map/opening
 import ./rules/territories { Border }
-import ./rules/world { World }
 
 with test_tabs
-
-const opening_time = Time { day: 6000, seconds: 0 }
-
-// Whether no bubble and no young bird is in the way of a place.
-fn is_in_the_open(place: Vec2, world: World) -> Bool {
-  perches = opening.landscape().perches
-  chicks = world.youngsters.map(bird => birds.youngster(bird, perches, opening_time))
-  chorus.solos(world, perches, opening_time).all(solo => (solo.bubble.center - place).length() > 10)
-    and chicks.all(chick => (chick.body_center() - place).length() > 3)
-}
 
 test "each territory is painted in the color of its owner's song" {
   set_time_limit(10m)

@@ -1,10 +1,25 @@
 // Helpers for the tests that open the page and look at its picture.
 import shading { Rgb, Vec2, Vec3, ln, srgb }
 import test_tabs { BrowserTab, TestColor, css, open_blank_tab, wait }
+import ./draw/birds
+import ./draw/chorus
 import ./draw/palette
+import ./draw/timing { Time }
 import ./map/lens { Lens }
+import ./map/opening
+import ./rules/world { World }
 
 pub const canvas = css("canvas")
+
+pub const opening_time = Time { day: 6000, seconds: 0 }
+
+// Whether no bubble and no young bird is in the way of a place.
+pub fn is_in_the_open(place: Vec2, world: World) -> Bool {
+  perches = opening.landscape().perches
+  chicks = world.youngsters.map(bird => birds.youngster(bird, perches, opening_time))
+  chorus.solos(world, perches, opening_time).all(solo => (solo.bubble.center - place).length() > 10)
+    and chicks.all(chick => (chick.body_center() - place).length() > 3)
+}
 
 // Opens the page with its world standing still on the opening day. The GPU is slow in a test, so
 // the page only draws when `develop` asks it to.

@@ -3,7 +3,9 @@ import test_tabs { BrowserTab, TestColor, css, wait }
 import ../draw/badges
 import ../draw/palette
 import ../draw/threads
-import ../looking { color_at, develop, difference, drag_through, is_painted, open_paused, point_at }
+import ../looking {
+  color_at, develop, difference, drag_through, is_in_the_open, is_painted, open_paused, point_at,
+}
 import ../map/opening
 import ../rules/phrase { spell }
 import ../rules/songbook { song_spelled }
@@ -149,4 +151,25 @@ test "each phrase in a bubble can be touched, and the notebook then tells of tha
     expect tab.attribute(css(".own-song [aria-pressed=true]"), "aria-label")
       == "Trace the {part.name} {spell(owner.song.phrase(part).syllables)}"
   }
+}
+
+test "a touch just inside a hedge is about the bird on that side of it" {
+  set_time_limit(10m)
+  (world, landscape) = (opening.world(), opening.landscape())
+
+  // The home across the hedge is nearer to this place than the territory's own.
+  (territory, place) = landscape.hedges.keys()
+      .filter_map(hedge => {
+        (start, end) = atlas.ends_of(hedge)
+        (own, other) = (atlas.home(hedge.first), atlas.home(hedge.second))
+        inside = start.mix(end, 0.3).mix(own, 0.1)
+        is_telling = (other - inside).length() < (own - inside).length()
+        if is_telling and is_in_the_open(inside, world) { (hedge.first, inside) } else { none }
+      })
+      .first()
+    else panic("every hedge is midway between its homes")
+
+  tab = open_paused()
+  drag_through(tab, [place])
+  expect tab.texts(css("h2 small")) == ["ring {world.flock.owners[territory].ring}"]
 }
