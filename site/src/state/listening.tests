@@ -173,3 +173,32 @@ test "a touch just inside a hedge is about the bird on that side of it" {
   drag_through(tab, [place])
   expect tab.texts(css("h2 small")) == ["ring {world.flock.owners[territory].ring}"]
 }
+
+// Places just inside the corners of the territories, where their outlines matter most.
+fn far_corners(world: World) -> List<(Territory, Vec2)> {
+  territories.all()
+    .map(it => (it, atlas.outline(it)[it % 6].mix(atlas.home(it), 0.05)))
+    .filter(((territory, place)) => territory % 5 == 0 and is_in_the_open(place, world))
+}
+
+test "anywhere in a territory, a touch follows its owner, and the mouse opens its song" {
+  set_time_limit(10m)
+  (world, perches) = (opening.world(), opening.landscape().perches)
+  places = far_corners(world)
+  expect places.size > 20
+
+  tab = open_paused()
+  for (territory, place) in places {
+    owner = world.flock.owners[territory]
+    bubble = Bubble.of(owner.song, perches[territory], 1.05, world.today)
+
+    // The bubble is over a neighbor's land, so a touch there only finds this owner if it's open.
+    for touch in [place, bubble.center] {
+      point_at(tab, vec2(1, 1))
+      point_at(tab, place)
+      drag_through(tab, [touch])
+      expect tab.texts(css("h2 small")) == ["ring {owner.ring}"]
+      tab.press("escape")
+    }
+  }
+}
