@@ -8,7 +8,7 @@ test "each bubble has its own singer's song, and points at that bird" (milliseco
   for solo in shown {
     sounds = world.flock.owners[solo.territory].song.tune().flat_map(syllables => syllables)
     expect solo.bubble.glyphs.map(glyph => glyph.shape) == sounds.map(sound => sound.shape)
-    expect atlas.nearest_home(solo.bubble.speaker) == solo.territory
+    expect atlas.territory_at(solo.bubble.speaker) == solo.territory
   }
 }
 

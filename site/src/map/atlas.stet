@@ -26,12 +26,6 @@ pub fn ends_of(border: Border) -> (Vec2, Vec2) {
   (corners[side], corners[(side + 1) % 6])
 }
 
-// The territory whose home is nearest, unless the point is off the edge of the land.
-pub fn nearest_home(point: Vec2) -> Territory? {
-  nearest = try territories.all().min_by(territory => (home(territory) - point).length())
-  if (home(nearest) - point).length() < spacing.x * 0.8 { nearest } else { none }
-}
-
 // The territory that a point is in, or is just off the shore of. Near a border this needn't be the
 // one with the nearest home, which may be on the far side of a hedge.
 pub fn territory_at(point: Vec2) -> Territory? {

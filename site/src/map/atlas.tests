@@ -25,7 +25,5 @@ test "a point is in the territory whose outline is around it, right up to the co
   }
 }
 
-expect nearest_home(home(77) + vec2(1, -1)) == 77
-expect nearest_home(vec2(0, 0)) is none
 expect territory_at(home(77) + vec2(1, -1)) == 77
 expect territory_at(vec2(0, 0)) is none

@@ -65,13 +65,13 @@ pub fn hover(place: Vec2?) {
     return
   }
 
-  @hovered = if phrase_at(at) is some((territory, _)) { territory } else { atlas.nearest_home(at) }
+  @hovered = if phrase_at(at) is some((territory, _)) { territory } else { atlas.territory_at(at) }
 }
 
 pub fn touch(place: Vec2) {
   if phrase_at(place) is some((territory, part)) { return selection.trace_owner(territory, part) }
   if youngster_at(place) is some(bird) { return selection.follow(bird.ring) }
-  territory = atlas.nearest_home(place) else return selection.clear()
+  territory = atlas.territory_at(place) else return selection.clear()
   selection.trace_owner(territory, :opening)
 }
 
