@@ -92,3 +92,10 @@ test "birds step aside for a road, and go home when it's gone" {
   landscape.cut_gap(west, east)
   expect landscape.perches == Landscape().perches
 }
+
+test "a road doesn't push an owner out of its territory" {
+  var landscape = Landscape()
+  landscape.begin_road(vec2(0, 85))
+  landscape.extend_road(vec2(180, 85))
+  expect atlas.territory_at(landscape.perches[144]) == 144
+}
