@@ -99,3 +99,41 @@ test "a road doesn't push an owner out of its territory" {
   landscape.extend_road(vec2(180, 85))
   expect atlas.territory_at(landscape.perches[144]) == 144
 }
+
+fn roads_through(ends: [((u8, u8), (u8, u8))]) -> Landscape {
+  var landscape = Landscape()
+  for (from, to) in ends {
+    landscape.begin_road(vec2(F32(from.0), F32(from.1)) / 255 * atlas.size)
+    landscape.extend_road(vec2(F32(to.0), F32(to.1)) / 255 * atlas.size)
+  }
+
+  landscape
+}
+
+test "however the roads run, an owner sits well inside its own borders" (
+  ends: [((u8, u8), (u8, u8)); 3],
+) {
+  for territory, perch in roads_through(ends).perches {
+    corners = atlas.outline(territory)
+    for k in 0..6 {
+      expect (corners[(k + 1) % 6] - corners[k]).normalize_or_zero().cross(perch - corners[k]) > 1
+    }
+  }
+}
+
+// The tarmac reaches 1.35 from the middle of a road.
+test "an owner only sits on a road if its territory has no room anywhere else" (
+  ends: [((u8, u8), (u8, u8)); 3],
+) {
+  landscape = roads_through(ends)
+  points = landscape.roads.filter(road => road.points.size > 1).flat_map(road => road.points)
+  for territory, perch in landscape.perches {
+    if points.all(point => (point - perch).length() > 1.35) { continue }
+    for corner in atlas.outline(territory) {
+      for tenths in 0..=6 {
+        spot = atlas.home(territory).mix(corner, F32(tenths) / 10)
+        expect points.any(point => (point - spot).length() < 3)
+      }
+    }
+  }
+}
