@@ -33,12 +33,16 @@ pub fn territory_at(point: Vec2) -> Territory? {
   if depth_in(deepest, point) > -shallows { deepest } else { none }
 }
 
-// Moves a point, if need be, until it's at least `margin` inside a territory's borders.
+// Draws a point toward a territory's home, if need be, until it's at least `margin` inside the
+// borders. Every home is at least 2.0 inside.
 pub fn kept_inside(territory: Territory, point: Vec2, margin: F32) -> Vec2 {
   var kept = point
   for side in 0..6 {
     (corner, inward) = side_of(territory, side)
-    kept += inward * max(margin - inward.dot(kept - corner), 0)
+    (depth, home_depth) = (inward.dot(kept - corner), inward.dot(home(territory) - corner))
+    if depth < margin {
+      kept = kept.mix(home(territory), (margin - depth) / (home_depth - depth))
+    }
   }
 
   kept

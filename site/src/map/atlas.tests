@@ -25,5 +25,14 @@ test "a point is in the territory whose outline is around it, right up to the co
   }
 }
 
+test "a point from anywhere on the map can be kept inside a territory" (x: u8, y: u8) {
+  point = vec2(F32(x), F32(y)) / 255 * size
+  for territory in territories.all() {
+    kept = kept_inside(territory, point, margin: 1)
+    expect depth_in(territory, kept) > 0.999
+    expect kept == point or depth_in(territory, point) < 1
+  }
+}
+
 expect territory_at(home(77) + vec2(1, -1)) == 77
 expect territory_at(vec2(0, 0)) is none

@@ -5,7 +5,8 @@ import ../rules/land { Land }
 import ../rules/territories { Border }
 import ./atlas
 import ./geometry { distance_to_line, lines_cross }
-import ./roads { Road, verge_near }
+import ./perching { perch_in }
+import ./roads { Road }
 
 // How far from the pointer a gap is cut.
 pub const gap_radius: F32 = 4
@@ -75,7 +76,7 @@ pub fn Landscape.cut_gap(edit self, from: Vec2, to: Vec2) {
 
 fn Landscape.move_perches(edit self) {
   stretches = @roads.flat_map(Road.stretches)
-  @perches = territories.all().map(territory => verge_near(atlas.home(territory), stretches))
+  @perches = territories.all().map(territory => perch_in(territory, stretches))
 }
 
 fn Landscape.has_road_over(self, border: Border) -> Bool {

@@ -128,12 +128,11 @@ test "an owner only sits on a road if its territory has no room anywhere else" (
   landscape = roads_through(ends)
   points = landscape.roads.filter(road => road.points.size > 1).flat_map(road => road.points)
   for territory, perch in landscape.perches {
-    if points.all(point => (point - perch).length() > 1.35) { continue }
-    for corner in atlas.outline(territory) {
-      for tenths in 0..=6 {
-        spot = atlas.home(territory).mix(corner, F32(tenths) / 10)
-        expect points.any(point => (point - spot).length() < 3)
-      }
-    }
+    spots = atlas.outline(territory).flat_map(corner => {
+      List.filled_by(7, tenths => atlas.home(territory).mix(corner, F32(tenths) / 10))
+    })
+
+    expect points.all(point => (point - perch).length() > 1.35)
+      or spots.all(spot => points.any(point => (point - spot).length() < 3))
   }
 }

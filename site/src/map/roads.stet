@@ -8,9 +8,6 @@ pub const noise_reach: F32 = 10
 // A stroke adds a point each time that it has gone this far.
 pub const point_spacing: F32 = 2
 
-// How far from the middle of a road a bird is safe.
-const verge: F32 = 3.2
-
 pub data Road { points: List<Vec2> }
 
 pub fn Road.stretches(self) -> List<(Vec2, Vec2)> {
@@ -41,12 +38,4 @@ pub fn Road.cut(self, from: Vec2, to: Vec2, radius: F32) -> List<Road> {
 
   pieces.push(Road { points })
   pieces.filter(piece => piece.points.size > 1)
-}
-
-// The place itself if it's clear of the traffic, and otherwise the nearest bit of verge.
-pub fn verge_near(place: Vec2, stretches: [(Vec2, Vec2)]) -> Vec2 {
-  on_roads = stretches.map(((from, to)) => from.mix(to, geometry.progress(place, from, to)))
-  nearest = on_roads.min_by(point => (point - place).length()) else return place
-  if (place - nearest).length() >= verge { return place }
-  nearest + (place - nearest).normalize_or_zero() * verge
 }
