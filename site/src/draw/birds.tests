@@ -1,4 +1,6 @@
+import ../map/geometry { lines_cross }
 import ../map/landscape { Landscape }
+import ../map/opening
 
 test "a young bird stands inside its own territory, even if a road has moved the perch" (
   from: (u8, u8),
@@ -14,6 +16,29 @@ test "a young bird stands inside its own territory, even if a road has moved the
     corners = atlas.outline(territory)
     for k in 0..6 {
       expect (corners[(k + 1) % 6] - corners[k]).normalize_or_zero().cross(at - corners[k]) > 0.8
+    }
+  }
+}
+
+// The ground that a young bird passes over in its latest hop.
+fn track_of(bird: Youngster, perches: [Vec2]) -> List<Vec2> {
+  List.filled_by(flight_days * 4 + 1, k => {
+    youngster(bird, perches, Time { day: F64(bird.turn_began) + F64(k) / 4, seconds: 0 }).at
+  })
+}
+
+test "in the first five years on the opening land, no young bird flies through a hedge" {
+  set_time_limit(2m)
+  landscape = opening.landscape()
+  hedges = landscape.hedges.keys().map(atlas.ends_of)
+  var world = World(1, landscape.land())
+  for _ in 0..50 {
+    world.run(10)
+    for bird in world.youngsters.filter(it => it.from != it.place()) {
+      track = track_of(bird, landscape.perches)
+      for k in 1..track.size {
+        expect not hedges.any(hedge => lines_cross(hedge, (track[k - 1], track[k])))
+      }
     }
   }
 }
