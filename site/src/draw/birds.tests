@@ -42,3 +42,26 @@ test "in the first five years on the opening land, no young bird flies through a
     }
   }
 }
+
+test "a hop runs smoothly from one territory into the next, and over no other" (seed: u8) {
+  set_time_limit(2m)
+  landscape = opening.landscape()
+  var world = World(seed, landscape.land())
+  world.run(60)
+  hopping = world.youngsters.filter(bird => bird.from != bird.place())
+  expect hopping.size > 10
+  for bird in hopping {
+    track = track_of(bird, landscape.perches)
+    expect without_repeats(track.map(atlas.territory_at)) == [some(bird.from), some(bird.place())]
+    for k in 1..track.size { expect (track[k] - track[k - 1]).length() < 1.5 }
+  }
+}
+
+fn without_repeats(places: [Territory?]) -> List<Territory?> {
+  var kept = List<Territory?>()
+  for place in places {
+    if kept.is_empty() or kept[kept.size - 1] != place { kept.push(place) }
+  }
+
+  kept
+}
