@@ -2,9 +2,10 @@
 import math { pi, tau }
 import shading { Vec2, direction, random, saturate, sin, smoothstep, vec2 }
 import ../map/atlas
+import ../map/geometry
 import ../rules/flock { Adult }
 import ../rules/ring { Ring }
-import ../rules/territories { Territory }
+import ../rules/territories { Border, Territory, border_between }
 import ../rules/world { Farewell, World, farewell_days }
 import ../rules/youngster { Youngster }
 import ./chorus
@@ -78,10 +79,24 @@ pub fn youngster(bird: Youngster, perches: [Vec2], time: Time) -> Sparrow {
   if bird.from == bird.place() or flight == 1 { return perched }
   Sparrow {
     ..perched,
-    at: start.mix(end, smoothstep(0, 1, flight)),
+    at: along_hop(start, end, border_between(bird.from, bird.place()), smoothstep(0, 1, flight)),
     facing: facing(start, end),
     height: 0.01 + flight * (1 - flight) * 8,
     wingbeat: wingbeat(time, random(bird.ring)),
+  }
+}
+
+// A straight line could cut a third territory's corner, and seem to go through a hedge. So a hop
+// bends if need be, to cross near the middle of its own border.
+fn along_hop(start: Vec2, end: Vec2, border: Border, share: F32) -> Vec2 {
+  (left, right) = atlas.ends_of(border)
+  gate = left.mix(right, geometry.progress(start.mix(end, 0.5), left, right).clamp(0.3, 0.7))
+  (before, after) = ((gate - start).length(), (end - gate).length())
+  flown = share * (before + after)
+  if flown < before {
+    start.mix(gate, flown / before)
+  } else {
+    gate.mix(end, (flown - before) / after)
   }
 }
 
