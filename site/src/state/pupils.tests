@@ -64,3 +64,13 @@ test "a lesson carries for three hops, to any young bird that hasn't given up" {
 
   expect nearest_to(vec2(1, 1), world, landscape.perches, now(world)) is none
 }
+
+test "a touch on a young bird that has just set off teaches it, though a new hedge is in its way" {
+  (landscape, world, _) = divided(90)
+  bird = world.youngsters.first_where(it => it.turn_began == world.today and it.from != it.place())
+    else panic("none is setting off")
+  var penned = copy world
+  penned.set_land(Land { hedges: Set.of(territories.all_borders()) })
+  touch = birds.youngster(bird, landscape.perches, now(world)).body_center()
+  expect nearest_to(touch, penned, landscape.perches, now(world))?.ring == bird.ring
+}
