@@ -1,3 +1,4 @@
+import random
 import shading { vec2 }
 import ../map/landscape { Landscape }
 import ../rules/land { Land }
@@ -73,4 +74,20 @@ test "a touch on a young bird that has just set off teaches it, though a new hed
   penned.set_land(Land { hedges: Set.of(territories.all_borders()) })
   touch = birds.youngster(bird, landscape.perches, now(world)).body_center()
   expect nearest_to(touch, penned, landscape.perches, now(world))?.ring == bird.ring
+}
+
+test "a touch on any young bird that can learn teaches it, wherever it's drawn" (
+  seed: u8,
+  thickness: u8,
+) {
+  set_time_limit(2m)
+  var rng = random.new(seed)
+  hedges = territories.all_borders().filter(_ => rng.below(255) < thickness)
+  var world = World(seed, Land { hedges: Set.of(hedges) })
+  world.run(60)
+  (perches, time) = (Landscape().perches, Time { ..now(world), day: 60 + rng.float() })
+  for bird in world.youngsters.filter(it => it.stage != :leaving) {
+    touch = birds.youngster(bird, perches, time).body_center()
+    expect nearest_to(touch, world, perches, time)?.ring == bird.ring
+  }
 }
