@@ -1,5 +1,7 @@
+import shading { vec2 }
 import test_tabs { css, open_tab }
 import ../draw/palette
+import ../looking { drag_through, open_paused }
 import ../map/opening
 import ../rules/phrase { spell }
 import ../rules/song
@@ -44,4 +46,14 @@ test "sound is off until it's asked for, and a touched phrase then plays without
   expect tab.attribute("Sound", "aria-pressed") == "true"
   tab.click(css(".dialects li:first-child .tile:first-child"))
   expect tab.is_visible("How its opening arrived")
+}
+
+test "a touch on the sea puts away a trace that was begun with the Hedge tool in hand" {
+  set_time_limit(10m)
+  tab = open_paused()
+  tab.click("Hedge")
+  tab.click(css(".dialects li:first-child .tile:first-child"))
+  expect tab.count(css(".story")) == 1 and tab.has_text(css(".hint"), "Touch the sea")
+  drag_through(tab, [vec2(1, 1)])
+  expect tab.count(css(".story")) == 0
 }
