@@ -20,6 +20,9 @@ pub fn Tool.draws(self) -> Bool { self is :hedge | :road | :gap }
 
 pub var tool = Tool.listen
 
+// A trace invites touches on the map, which with another tool would change the land.
+tested claim @tool == :listen or selection.bird is none
+
 // Where a mouse is on the map, and the points of the stroke that's being drawn.
 pub var cursor: Vec2? = none
 pub var stroke: List<Vec2> = []
