@@ -6,6 +6,7 @@ import ../rules/phrase { spell }
 import ../rules/song { Part }
 import ../state/life
 import ../state/selection
+import ../state/tools
 import ./notation { PhraseMark, channels }
 
 const dialects_listed = 6
@@ -49,5 +50,6 @@ fn trace_in(dialect: Dialect, part: Part) {
       .filter(territory => owners[territory].song.tune() == dialect.tune)
       .max_by(territory => owners[territory].settled_on)
     else return toasts.show("Its last singer has just flown.")
+  tools.choose(:listen)
   selection.trace_owner(singer, part)
 }
