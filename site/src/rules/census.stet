@@ -17,3 +17,10 @@ pub fn Census.of(flock: Flock, year: Int) -> Census {
   dialects = singers.map((tune, places) => Dialect { tune, singers: places })
   Census { year, dialects: dialects.sorted_by(dialect => -dialect.singers.size) }
 }
+
+// Birds come and go between censuses, so this picks the newest of the singers who are left.
+pub fn Dialect.newest_singer(self, flock: Flock) -> Territory? {
+  @singers
+    .filter(territory => flock.owners[territory].song.tune() == @tune)
+    .max_by(territory => flock.owners[territory].settled_on)
+}

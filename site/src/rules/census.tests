@@ -20,3 +20,18 @@ test "the world keeps its last sixty censuses" {
   world.run(6550)
   expect world.censuses.map(census => census.year) == List.filled_by(60, k => k + 7)
 }
+
+test "a listed song can still be traced once it has passed to birds that the census didn't count" {
+  var world = World(3, Land {}), handed_on = 0
+  for _ in 0..500 {
+    world.step()
+    for dialect in world.censuses[world.censuses.size - 1].dialects[..6] {
+      singers = territories.all().filter(it => world.flock.owners[it].song.tune() == dialect.tune)
+      if singers.is_empty() or singers.any(it => dialect.singers.has(it)) { continue }
+      expect dialect.newest_singer(world.flock) is some(found) and singers.has(found)
+      handed_on += 1
+    }
+  }
+
+  expect handed_on > 0
+}

@@ -43,13 +43,8 @@ view Row(dialect: Dialect) {
   </li>
 }
 
-// Birds come and go between censuses, so this picks the newest of the singers who are left.
 fn trace_in(dialect: Dialect, part: Part) {
-  owners = life.world.flock.owners
-  singer = dialect.singers
-      .filter(territory => owners[territory].song.tune() == dialect.tune)
-      .max_by(territory => owners[territory].settled_on)
-    else return toasts.show("Its last singer has just flown.")
+  singer = dialect.newest_singer(life.world.flock) else return toasts.show("Its last singer has just flown.")
   tools.choose(:listen)
   selection.trace_owner(singer, part)
 }
