@@ -20,6 +20,9 @@ pub fn Census.of(flock: Flock, year: Int) -> Census {
 
 // Birds come and go between censuses, so this picks the newest of the singers who are left.
 pub fn Dialect.newest_singer(self, flock: Flock) -> Territory? {
+  claim (result is none) == not flock.owners.any(owner => owner.song.tune() == @tune)
+  claim if result is some(territory) { flock.owners[territory].song.tune() == @tune }
+
   @singers
     .filter(territory => flock.owners[territory].song.tune() == @tune)
     .max_by(territory => flock.owners[territory].settled_on)
