@@ -18,12 +18,12 @@ pub fn Census.of(flock: Flock, year: Int) -> Census {
   Census { year, dialects: dialects.sorted_by(dialect => -dialect.singers.size) }
 }
 
-// Birds come and go between censuses, so this picks the newest of the singers who are left.
+// Birds come and go between censuses, so this picks the newest of those who sing it today.
 pub fn Dialect.newest_singer(self, flock: Flock) -> Territory? {
   claim (result is none) == not flock.owners.any(owner => owner.song.tune() == @tune)
   claim if result is some(territory) { flock.owners[territory].song.tune() == @tune }
 
-  @singers
+  territories.all()
     .filter(territory => flock.owners[territory].song.tune() == @tune)
     .max_by(territory => flock.owners[territory].settled_on)
 }
