@@ -56,3 +56,16 @@ test "a young bird's card lists its tutors, and follows it until it has settled 
   expect becomes_true(60s, () => tab.is_visible("Has sung here since year 61, and is now old."))
   expect becomes_true(60s, () => tab.is_visible("Sang here from year 61, and has now flown."))
 }
+
+test "a lesson on the day of a bird's last visit marks just the viewer's phrase as traced" {
+  set_time_limit(10m)
+  (world, perches) = (opening.world(), opening.landscape().perches)
+  pupil = world.youngsters.first_where(
+    it => it.stage == :practicing and it.turn_began == world.today
+  ) else panic("none has just finished listening")
+  tab = open_paused()
+  tab.click("Teach")
+  drag_through(tab, [birds.youngster(pupil, perches, Time { day: 6000, seconds: 0 }).at])
+  expect tab.texts(css("h2 small")) == ["ring {pupil.ring}"]
+  expect tab.count(css(".heard [aria-pressed=true]")) == 1
+}
