@@ -69,3 +69,28 @@ test "a lesson on the day of a bird's last visit marks just the viewer's phrase 
   expect tab.texts(css("h2 small")) == ["ring {pupil.ring}"]
   expect tab.count(css(".heard [aria-pressed=true]")) == 1
 }
+
+test "whichever phrase is touched, of all that a bird has heard or been taught, it alone is marked" {
+  set_time_limit(10m)
+  (world, perches) = (opening.world(), opening.landscape().perches)
+  tab = open_paused()
+  for pupil in world.youngsters
+      .filter(it => it.stage == :practicing)
+      .sorted_by(it => -it.turn_began)[..2] {
+    for part in Part.all {
+      tab.click("Teach")
+      tab.click(part.name)
+      drag_through(tab, [birds.youngster(pupil, perches, Time { day: 6000, seconds: 0 }).at])
+    }
+
+    // Each gift has a row to itself, and each tutor's song has three phrases.
+    for row in 1..=3 + pupil.memory.heard.size {
+      for column in 1..=if row <= 3 { 1 } else { 3 } {
+        tile = css(".heard li:nth-child({row}) .tile:nth-child({column})")
+        tab.click(tile)
+        expect tab.attribute(tile, "aria-pressed") == "true"
+        expect tab.count(css(".heard [aria-pressed=true]")) == 1
+      }
+    }
+  }
+}
