@@ -106,6 +106,12 @@ fn origin_of(heard: Syllable, sung: Syllable, is_noisy: Bool) -> Origin {
   if sung.is_audible(is_noisy) { :slip(:misheard) } else { :slip(:masked) }
 }
 
+// Whether two phrases for one part of a song are the very same, without comparing their histories.
+// The viewer may teach a bird on the day that it hears a tutor, so the lesson alone doesn't say.
+pub fn Phrase.is_same_as(self, other: Phrase) -> Bool {
+  @lesson == other.lesson and @origins == other.origins
+}
+
 // Follows one syllable back from tutor to tutor, to the phrase in which it was first sung.
 pub fn source_of(phrase: Frozen<Phrase>, beat: Beat) -> Frozen<Phrase> {
   claim terminates

@@ -105,7 +105,7 @@ view SongTiles(sung: Song) {
 
 view Tile(phrase: Frozen<Phrase>, part: Part) {
   is_traced =
-    selection.trail is some(trail) and trail.part == part and trail.phrase.lesson == phrase.lesson
+    selection.trail is some(trail) and trail.part == part and trail.phrase.is_same_as(phrase)
 
   <PhraseButton
     phrase={phrase}
