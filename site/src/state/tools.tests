@@ -1,5 +1,5 @@
 import shading { vec2 }
-import test_tabs { BrowserTab, css, wait }
+import test_tabs { BrowserTab, css, open_tab, wait }
 import ../draw/hedges
 import ../draw/traffic
 import ../looking {
@@ -111,4 +111,19 @@ test "a pinch draws nothing, even with the finger that's lifted last" {
   for y in 310..390 by 20 {
     expect difference(tab.color_at(canvas, 303, F64(y)), traffic.tarmac) > 5
   }
+}
+
+test "with no GPU, a scribble with the Road tool doesn't freeze the page" {
+  set_time_limit(2m)
+  tab = open_tab("/")
+  tab.resize(1200, 720)
+  tab.click("Road")
+  tab.point_at(canvas, 20, 300)
+  tab.pointer_down()
+  for k in 1..=40 {
+    tab.point_at(canvas, if k % 2 == 0 { 20 } else { 800 }, 300)
+  }
+
+  tab.pointer_up()
+  expect tab.is_visible("This map needs a browser that has WebGPU.")
 }
