@@ -27,6 +27,9 @@ tested claim @tool == :listen or selection.bird is none
 pub var cursor: Vec2? = none
 pub var stroke: List<Vec2> = []
 
+// No pixel stands for a place on the map until the map has been drawn.
+tested claim viewport.is_measured or (@cursor is none and @stroke.is_empty())
+
 var pointers = Pointers()
 
 // The finger that's lifted last from a pinch mustn't start to draw.
