@@ -43,12 +43,13 @@ pub fn choose(chosen: Tool) {
 }
 
 pub fn press(event: PointerEvent) {
-  if event.button == 0 { @pointers.press(event) }
+  if event.button == 0 and viewport.is_measured { @pointers.press(event) }
   @is_pinching = @pointers.count() > 1
 }
 
 // Two fingers always move the map, whatever the tool.
 pub fn move(event: PointerEvent) {
+  if not viewport.is_measured { return }
   @cursor = if event.touch { none } else { viewport.lens.to_map(event.x, event.y) }
   if @tool == :listen { listening.hover(@cursor) }
   motion = @pointers.move(event) else return
