@@ -1,4 +1,5 @@
 import test_tabs { css, open_tab }
+import ../looking { canvas, open_paused }
 
 with test_tabs
 
@@ -18,4 +19,12 @@ test "keys choose a tool, pause, and put a trace away" {
   expect tab.count(css(".story")) == 1
   tab.press("escape")
   expect tab.count(css(".story")) == 0
+}
+
+test "a bird on the map can be touched with the keyboard" {
+  set_time_limit(10m)
+  tab = open_paused()
+  tab.press_in(canvas, "right")
+  tab.press("enter")
+  expect tab.count(css(".bird")) == 1
 }
