@@ -1,5 +1,15 @@
-import test_tabs { css, open_tab }
-import ../looking { canvas, open_paused }
+import shading { Vec2, vec2 }
+import test_tabs { BrowserTab, css, open_tab }
+import ../draw/birds
+import ../draw/hedges
+import ../draw/palette
+import ../draw/traffic
+import ../looking {
+  canvas, color_at, develop, difference, is_leafy, open_paused, opening_time, point_at,
+}
+import ../map/atlas
+import ../map/landscape { Landscape }
+import ../map/opening
 
 with test_tabs
 
@@ -27,4 +37,93 @@ test "a bird on the map can be touched with the keyboard" {
   tab.press_in(canvas, "right")
   tab.press("enter")
   expect tab.count(css(".bird")) == 1
+}
+
+// The marker begins in the middle of the map, and an arrow moves it by two units.
+const middle: Vec2 = vec2(90, 69)
+
+// Goes across and then down, as near to a place as the steps allow, and returns where it got to.
+fn steer(tab: BrowserTab, from: Vec2, to: Vec2, held: Str = "") -> Vec2 {
+  steps = ((to - from) / 2).map(it => it.round())
+  for _ in 0..steps.x.abs().to_int_clamped() {
+    tab.press_in(canvas, held + if steps.x < 0 { "left" } else { "right" })
+  }
+
+  for _ in 0..steps.y.abs().to_int_clamped() {
+    tab.press_in(canvas, held + if steps.y < 0 { "up" } else { "down" })
+  }
+
+  from + steps * 2
+}
+
+test "the keyboard alone can plant a hedge, lay a road, and cut a gap in each" {
+  set_time_limit(10m)
+  (top, bottom) = (vec2(100, 75), vec2(100, 105))
+  (start, end) = (vec2(94, 41), vec2(74, 41))
+  var planted = Landscape()
+  planted.plant_hedge(top, bottom)
+  bushes = hedges.bushes(planted.hedges).filter(bush => bush.vigor < 0.3).map(bush => bush.center)
+  (first_bush, last_bush) = (bushes[0], bushes[bushes.size - 1])
+
+  tab = open_paused()
+  tab.press("r")
+  var at = steer(tab, steer(tab, middle, start), end, held: "shift+")
+  tab.press("g")
+  at = steer(tab, steer(tab, at, vec2(90, 47)), vec2(90, 35), held: "shift+")
+  tab.press("h")
+  at = steer(tab, steer(tab, at, top), bottom, held: "shift+")
+  tab.press("g")
+  _ = steer(tab, at, first_bush)
+  tab.press("enter")
+  develop(tab)
+
+  expect [first_bush, last_bush].map(bush => is_leafy(color_at(tab, bush))) == [false, true]
+  expect [vec2(90, 41), vec2(79, 41), vec2(94, 55)].map(place => {
+    [vec2(0, -0.6), vec2(0, 0.6)].any(
+      lane => difference(color_at(tab, place + lane), traffic.tarmac) < 5
+    )
+  }) == [false, true, false]
+}
+
+test "the keyboard alone can follow a young bird or an owner, and teach" {
+  set_time_limit(10m)
+  (world, perches) = (opening.world(), opening.landscape().perches)
+  (pupil, spot) = world.youngsters
+      .filter(bird => bird.stage == :practicing)
+      .map(bird => (bird, birds.youngster(bird, perches, opening_time).at))
+      .min_by(((_, place)) => (place - middle).length())
+    else panic("none is practicing")
+
+  tab = open_paused()
+  at = steer(tab, middle, spot)
+  tab.press("t")
+  tab.press("enter")
+  expect tab.texts(css("h2 small")) == ["ring {pupil.ring}"]
+  expect tab.texts(css(".heard span"))[0] == "from you"
+
+  tab.press("escape")
+  tab.press("enter")
+  expect tab.texts(css("h2 small")) == ["ring {pupil.ring}"]
+
+  _ = steer(tab, at, atlas.home(85))
+  tab.press("enter")
+  expect tab.texts(css("h2 small")) == ["ring {world.flock.owners[85].ring}"]
+}
+
+// Whether the keyboard's marker is in the middle of the canvas's height, this far from its left.
+fn is_marked(tab: BrowserTab, x: F64) -> Bool {
+  difference(tab.color_at(canvas, x, tab.bounding_box(canvas).height / 2), palette.crimson) < 25
+}
+
+test "the marker stays in view on a zoomed map, and goes when the mouse takes over" {
+  set_time_limit(10m)
+  tab = open_paused()
+  tab.press_in(canvas, "+")
+  _ = steer(tab, middle, vec2(10, 69))
+  develop(tab)
+  expect is_marked(tab, 40)
+
+  point_at(tab, vec2(170, 130))
+  develop(tab)
+  expect not is_marked(tab, 40)
 }
