@@ -12,6 +12,8 @@ An island of 224 territories, each painted in the color of its owner's song. A s
 - **Gap** (G). Drag to cut through a hedge or dig up a road.
 - **Teach** (T). Compose a phrase, give it to one young bird, and watch how far it goes.
 
+With a keyboard, Tab to the map. The arrows move a marker, Enter touches the map there, and Shift with an arrow drags.
+
 You can also zoom, pause (P), hurry the years along, turn on the sound, clear the land, or start a new flock and watch dialects form out of babble.
 
 ## Its rules

@@ -1,12 +1,21 @@
 // Marks that show what a tool is about to do.
 import math { tau }
-import shading { Rgb, Vec2, direction }
+import shading { Rgb, Vec2, direction, vec2, white }
+import ./palette { crimson }
 import ./strokes { Stroke }
 
 pub fn line(points: [Vec2], color: Rgb) -> List<Stroke> {
   List.filled_by(max(points.size - 1, 0), k => {
     Stroke { from: points[k], to: points[k + 1], radius: 0.22, color: color.opaque() }
   })
+}
+
+// It has a white edge, so that it shows up on anything.
+pub fn cross(center: Vec2) -> List<Stroke> {
+  arms = [vec2(1.3, 0), vec2(0, 1.3)].map(
+    arm => Stroke { from: center - arm, to: center + arm, radius: 0.25, color: crimson.opaque() }
+  )
+  arms.map(arm => Stroke { ..arm, radius: 0.5, color: white.opaque() }) + arms
 }
 
 pub fn dashed_ring(center: Vec2, radius: F32, color: Rgb) -> List<Stroke> {

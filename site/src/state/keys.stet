@@ -1,8 +1,11 @@
-// The keyboard's shortcuts.
+// The keyboard's shortcuts, and the keys that work on the map.
+import shading { Vec2, vec2 }
+import extra/gestures
 import widgets/shortcuts { Command, Listener }
 import ./life
 import ./selection
 import ./tools { Tool }
+import ./viewport
 
 type Action = choose(Tool) | pause | close
 
@@ -24,5 +27,33 @@ pub fn press(event: KeyEvent) {
     :choose(tool) => tools.choose(tool)
     :pause => life.set_pace(if life.pace == :paused { :gentle } else { :paused })
     :close => selection.clear()
+  }
+}
+
+// In map units. That's fine enough to reach any young bird.
+const marker_step: F32 = 2
+
+table arrow(key: Str) -> Vec2? {
+  "ArrowLeft"  => vec2(-1, 0)
+  "ArrowRight" => vec2(1, 0)
+  "ArrowUp"    => vec2(0, -1)
+  "ArrowDown"  => vec2(0, 1)
+  else         => none
+}
+
+// The arrows move a marker, and drag with it while Shift is held. Enter or Space touches the map.
+pub fn press_on_map(event: KeyEvent) {
+  if event.ctrl or event.alt or event.meta { return }
+  if arrow(event.key) is some(way) {
+    event.prevent_default()
+    return tools.steer(way * marker_step, is_dragging: event.shift)
+  }
+
+  tools.end_key_stroke()
+  if event.key is "Enter" | " " {
+    event.prevent_default()
+    if not event.repeat { tools.tap_marker() }
+  } else if gestures.key(event, viewport.lens.width, viewport.lens.height) is some(motion) {
+    viewport.follow(motion)
   }
 }

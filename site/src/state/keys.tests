@@ -123,7 +123,7 @@ test "the marker stays in view on a zoomed map, and goes when the mouse takes ov
   develop(tab)
   expect is_marked(tab, 40)
 
-  point_at(tab, vec2(170, 130))
+  point_at(tab, vec2(150, 30))
   develop(tab)
   expect not is_marked(tab, 40)
 }

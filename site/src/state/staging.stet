@@ -23,7 +23,7 @@ pub fn draw(canvas: HTMLCanvasElement) {
     time: life.time(),
     spotlight: selection.trail.map(trail => Spotlight { trail, seconds }),
     bubbles: listening.solos().map(solo => solo.bubble),
-    guides: followed_ring() + tool_guides(),
+    guides: followed_ring() + tool_guides() + key_marker(),
   }
 
   scene.draw(canvas, viewport.lens.camera())
@@ -48,6 +48,10 @@ fn tool_guides() -> List<Stroke> {
     (:teach, some(place)) => pupil_ring(place)
     else => []
   }
+}
+
+fn key_marker() -> List<Stroke> {
+  if tools.is_on_keys and tools.cursor is some(place) { guides.cross(place) } else { [] }
 }
 
 // The bird that a touch would teach gets a ring, with a line to it from the pointer.

@@ -1,6 +1,7 @@
 // What the pointer does to the map.
 import shading { Vec2 }
 import extra/gestures { Motion, Pointers }
+import ../map/atlas
 import ./life
 import ./listening
 import ./selection
@@ -23,9 +24,11 @@ pub var tool = Tool.listen
 // A trace invites touches on the map, which with another tool would change the land.
 tested claim @tool == :listen or selection.bird is none
 
-// Where a mouse is on the map, and the points of the stroke that's being drawn.
+// Where a mouse or the keyboard's marker is on the map, and the points of the stroke that's being
+// drawn.
 pub var cursor: Vec2? = none
 pub var stroke: List<Vec2> = []
+pub var is_on_keys = false
 
 // No pixel stands for a place on the map until the map has been drawn.
 tested claim viewport.is_measured or (@cursor is none and @stroke.is_empty())
@@ -50,8 +53,9 @@ pub fn press(event: PointerEvent) {
 // Two fingers always move the map, whatever the tool.
 pub fn move(event: PointerEvent) {
   if not viewport.is_measured { return }
-  @cursor = if event.touch { none } else { viewport.lens.to_map(event.x, event.y) }
-  if @tool == :listen { listening.hover(@cursor) }
+  end_key_stroke()
+  @is_on_keys = false
+  aim_at(if event.touch { none } else { viewport.lens.to_map(event.x, event.y) })
   motion = @pointers.move(event) else return
   if @tool.draws() and not @is_pinching { return drag(motion) }
   @stroke = []
@@ -69,13 +73,40 @@ pub fn cancel(event: PointerEvent) {
 }
 
 pub fn leave() {
-  @cursor = none
-  listening.hover(none)
+  if not @is_on_keys { aim_at(none) }
+}
+
+// Moves the keyboard's marker, which begins in the middle of the view. The map follows it.
+pub fn steer(step: Vec2, is_dragging: Bool) {
+  if not viewport.is_measured or @pointers.count() > 0 { return }
+  from = @cursor else viewport.middle()
+  to = (from + step).max(Vec2.zero()).min(atlas.size)
+  @is_on_keys = true
+  aim_at(to)
+  viewport.bring_into_view(to)
+  if is_dragging and @tool.draws() { draw(from, to) } else { end_key_stroke() }
+}
+
+pub fn end_key_stroke() {
+  if @is_on_keys { @stroke = [] }
+}
+
+// If the marker isn't showing, this just shows it.
+pub fn tap_marker() {
+  if @is_on_keys and @cursor is some(place) { tap(place) } else { steer(Vec2.zero(), is_dragging: false) }
+}
+
+fn aim_at(place: Vec2?) {
+  @cursor = place
+  if @tool == :listen { listening.hover(place) }
 }
 
 fn drag(motion: Motion) {
   from = @stroke.last() else viewport.lens.to_map(motion.x - motion.dx, motion.y - motion.dy)
-  to = viewport.lens.to_map(motion.x, motion.y)
+  draw(from, viewport.lens.to_map(motion.x, motion.y))
+}
+
+fn draw(from: Vec2, to: Vec2) {
   if @stroke.is_empty() {
     @stroke.push(from)
     if @tool == :road { life.reshape((edit it) => it.begin_road(from)) }

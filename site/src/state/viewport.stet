@@ -1,4 +1,5 @@
 // How the map is panned and zoomed.
+import shading { Vec2 }
 import extra/gestures { Motion }
 import ../map/lens { Lens }
 
@@ -10,6 +11,8 @@ pub live is_measured = @lens.width > 1
 // A canvas that's too narrow to make out a song begins zoomed in.
 const fewest_pixels_per_unit = 4.0
 
+const edge_pixels = 40.0
+
 pub fn resize(width: F64, height: F64) {
   if width == @lens.width and height == @lens.height { return }
   is_first = not @is_measured
@@ -20,6 +23,20 @@ pub fn resize(width: F64, height: F64) {
 }
 
 pub fn follow(motion: Motion) { @lens.follow(motion) }
+
+pub fn middle() -> Vec2 { @lens.to_map(@lens.width / 2, @lens.height / 2) }
+
+// Moves the map no further than it takes to have a place clear of the canvas's edges.
+pub fn bring_into_view(place: Vec2) {
+  (x, y) = @lens.to_screen(place)
+  (to_x, to_y) = (clear_of_edges(x, @lens.width), clear_of_edges(y, @lens.height))
+  follow(Motion { x: to_x, y: to_y, dx: to_x - x, dy: to_y - y })
+}
+
+fn clear_of_edges(pixel: F64, size: F64) -> F64 {
+  margin = min(edge_pixels, size / 2)
+  pixel.clamp(margin, size - margin)
+}
 
 pub fn zoom_by(scale: F64) {
   follow(Motion { x: @lens.width / 2, y: @lens.height / 2, scale })

@@ -5,6 +5,7 @@ import graphics
 import extra/gestures
 import extra/zoomable/buttons { Buttons }
 import ../map/lens
+import ../state/keys
 import ../state/life
 import ../state/listening
 import ../state/selection
@@ -62,6 +63,7 @@ pub view MapCanvas() {
     <canvas
       role="img"
       aria-label="A map of sparrows' territories, each painted in the color of its owner's song."
+      aria-describedby="key-help"
       tabindex="0"
       class.drawing={tools.tool.draws()}
       on.mount={@screen = element}
@@ -71,11 +73,9 @@ pub view MapCanvas() {
       on.pointercancel={tools.cancel(event)}
       on.pointerleave={tools.leave()}
       on.wheel.prevent={viewport.follow(gestures.wheel(event, always_zooms: true))}
-      on.keydown={
-        motion = gestures.key(event, viewport.lens.width, viewport.lens.height) else return
-        viewport.follow(motion)
-      }
+      on.keydown={keys.press_on_map(event)}
     ></canvas>
+    <p class="key-help" id="key-help">"Arrows move the marker. Enter touches the map, and Shift with an arrow drags."</p>
     <Buttons
       can_zoom_in={@scale < lens.closest}
       can_zoom_out={@scale > 1}
