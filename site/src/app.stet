@@ -5,12 +5,14 @@ import ./rules/phrase
 import ./rules/world
 import ./state/keys
 import ./state/teaching
+import ./state/tools
 import ./views/map { MapCanvas }
 import ./views/notebook { Notebook }
 import ./views/toolbar { Toolbar }
 
 // Nothing is marked as the viewer's unless they taught it, and only a new flock makes up its songs.
 claim never uses phrase.Phrase.taught except [teaching.teach_near]
+claim before teaching.teach_near(_) { tools.tool == :teach }
 claim never uses phrase.Phrase.made_up except [world.World.new]
 
 view Page() {

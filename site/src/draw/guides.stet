@@ -12,9 +12,13 @@ pub fn line(points: [Vec2], color: Rgb) -> List<Stroke> {
 
 // It has a white edge, so that it shows up on anything.
 pub fn cross(center: Vec2) -> List<Stroke> {
-  arms = [vec2(1.3, 0), vec2(0, 1.3)].map(
-    arm => Stroke { from: center - arm, to: center + arm, radius: 0.25, color: crimson.opaque() }
-  )
+  arms = [vec2(1.3, 0), vec2(0, 1.3)].map(arm => Stroke {
+    from: center - arm,
+    to: center + arm,
+    radius: 0.25,
+    color: crimson.opaque(),
+  })
+
   arms.map(arm => Stroke { ..arm, radius: 0.5, color: white.opaque() }) + arms
 }
 

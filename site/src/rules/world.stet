@@ -5,7 +5,7 @@ import ./census { Census }
 import ./flock { Adult, Flock }
 import ./land { Land }
 import ./memory { Memory }
-import ./phrase { Phrase, Syllables }
+import ./phrase { Lesson, Phrase, Syllables }
 import ./ring { Ring }
 import ./song { Part }
 import ./territories { Territory }
@@ -31,9 +31,9 @@ pub type World {
   pub readonly today: Day = 0,
   rng: Rng,
 }
-  // A territory only ever passes to a young bird who's there, and who keeps its best song. Birds
-  // that settle on the same day do so in turn, so each neighbor that it `met` is the one from
-  // before or after. `run` is many days, each of which is a `step`.
+  // A territory only ever passes from an old bird to a young one who's there, and who keeps its
+  // best song. Birds that settle on the same day do so in turn, so each neighbor that it `met` is
+  // the one from before or after. `run` is many days, each of which is a `step`.
   claim every pub method except [run] { has_settled_fairly(old self, self) }
   // A young bird only ever hops to a neighbor, so a hedge stops it.
   claim every pub method except [run] {
@@ -45,7 +45,7 @@ pub type World {
   // Unless the viewer teaches it, it only learns from the adult who owns the place where it is.
   claim every pub method except [run, teach] {
     every bird in @youngsters {
-      identical(bird.memory, Memory())
+      (identical(bird.memory, Memory()) and (old @flock).has_yet_to_hatch(bird.ring))
         or any was in old @youngsters { has_learned_fairly(was, bird, old self, self) }
     }
   }
@@ -58,6 +58,8 @@ pub type World {
     }
   }
   claim every method { @flock.comes_after(old @flock) }
+  // Hedges and roads stay as they were drawn.
+  claim every method except [set_land] { identical(@land, old @land) }
 
 pub fn World.new(seed: Int, land: Land) -> World {
   var rng = random.new(seed)
@@ -73,7 +75,7 @@ pub fn World.set_land(edit self, land: Land) {
 
 pub fn World.run(edit self, days: Size) {
   for _ in 0..days {
-    invariant @flock.comes_after(old @flock)
+    invariant @flock.comes_after(old @flock) and identical(@land, old @land)
 
     @step()
   }
@@ -187,6 +189,12 @@ pub fn World.teach(edit self, ring: Ring, part: Part, syllables: Syllables) -> F
       }
   }
 
+  // The lesson is put down to today and to where the pupil is, and the pupil forgets nothing else.
+  claim if result is some(gift) and pupil is some(was) {
+    gift.lesson == Lesson { pupil: ring, day: @today, place: was.place() }
+      and any bird in @youngsters { bird.ring == ring and bird.remembers_all_but(part, was) }
+  }
+
   // Nobody else learns anything.
   claim identical(self, World { ..old self, youngsters: @youngsters })
   claim @youngsters.size == (old @youngsters).size
@@ -201,7 +209,7 @@ pub fn World.teach(edit self, ring: Ring, part: Part, syllables: Syllables) -> F
 spec fn has_settled_fairly(before: World, after: World) -> Bool {
   every place in 0..territories.count {
     identical(after.flock.owners[place], before.flock.owners[place])
-      or any bird in before.youngsters {
+      or before.flock.owners[place].old_from <= after.today and any bird in before.youngsters {
         any met: Flock {
           is_between(before.flock, met, after.flock)
             and keeps_its_best(bird, after.flock.owners[place], place, met, before.land)

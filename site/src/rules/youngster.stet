@@ -167,3 +167,10 @@ pub spec fn Youngster.has_learned_only_from(
           land.noisy.has(place),
         )))
 }
+
+// Whether it has all that it had heard, and the viewer's gifts for the other parts of its song.
+pub spec fn Youngster.remembers_all_but(self, part: Part, was: Youngster) -> Bool {
+  identical(@memory.heard, was.memory.heard) and every other: Part {
+    other == part or identical(@memory.gifts.get(other), was.memory.gifts.get(other))
+  }
+}

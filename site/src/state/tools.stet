@@ -93,7 +93,11 @@ pub fn end_key_stroke() {
 
 // If the marker isn't showing, this just shows it.
 pub fn tap_marker() {
-  if @is_on_keys and @cursor is some(place) { tap(place) } else { steer(Vec2.zero(), is_dragging: false) }
+  if @is_on_keys and @cursor is some(place) {
+    tap(place)
+  } else {
+    steer(Vec2.zero(), is_dragging: false)
+  }
 }
 
 fn aim_at(place: Vec2?) {

@@ -75,7 +75,9 @@ pub view MapCanvas() {
       on.wheel.prevent={viewport.follow(gestures.wheel(event, always_zooms: true))}
       on.keydown={keys.press_on_map(event)}
     ></canvas>
-    <p class="key-help" id="key-help">"Arrows move the marker. Enter touches the map, and Shift with an arrow drags."</p>
+    <p class="key-help" id="key-help">
+      "Arrows move the marker. Enter touches the map, and Shift with an arrow drags."
+    </p>
     <Buttons
       can_zoom_in={@scale < lens.closest}
       can_zoom_out={@scale > 1}
