@@ -49,6 +49,19 @@ pub type World {
         or any was in old @youngsters { has_learned_fairly(was, bird, old self, self) }
     }
   }
+  // No two young birds share a ring.
+  claim every at, bird in @youngsters {
+    not @flock.has_yet_to_hatch(bird.ring)
+      and every earlier in 0..at { @youngsters[earlier].ring != bird.ring }
+  }
+  // A lesson is never wasted: its pupil stays on the map until it has settled.
+  claim every pub method except [run] {
+    every was in old @youngsters {
+      not was.is_taught()
+        or (any bird in @youngsters { bird.ring == was.ring })
+        or @flock.owners[was.place()].ring == was.ring
+    }
+  }
   // An adult's song never changes here either, as it could if the whole flock were replaced.
   claim every method {
     every before in old @flock.owners {
@@ -102,6 +115,14 @@ pub fn World.step(edit self) {
         and @youngsters[done].has_kept_to(@land, (old @youngsters)[done])
     }
 
+    invariant every ring in departed {
+      any done in 0..at {
+        was = (old @youngsters)[done]
+        heir = @flock.owners[was.place()]
+        was.ring == ring and (not was.is_taught() or (heir.ring == ring and heir.old_from > @today))
+      }
+    }
+
     invariant has_settled_fairly(old self, self) and @flock.comes_after(old @flock)
 
     if @youngsters[at].is_due(@today) and not @give_turn(at) { departed.push(@youngsters[at].ring) }
@@ -131,6 +152,11 @@ fn World.give_turn(edit self, at: Size) -> Bool {
   claim every place in 0..territories.count {
     identical(@flock.owners[place], old @flock.owners[place])
       or (old @flock.owners[place].old_from <= @today < @flock.owners[place].old_from)
+  }
+
+  claim if not result and (old @youngsters)[at].is_taught() {
+    heir = @flock.owners[(old @youngsters)[at].place()]
+    heir.ring == (old @youngsters)[at].ring and heir.old_from > @today
   }
 
   claim @youngsters[at].ring == (old @youngsters)[at].ring

@@ -37,6 +37,8 @@ pub type Youngster {
   pub readonly turn_began: Day,
   turns_taken: Size = 0,
 } where journey.size > 0
+  // The viewer's pupils never give up.
+  claim @stage != :leaving or @memory.gifts.size == 0
 
 // What becomes of a young bird at the end of its turn.
 pub type Outcome = carries_on | settles | is_gone
@@ -54,6 +56,8 @@ pub fn Youngster.as_newcomer(self) -> Newcomer {
 }
 
 pub fn Youngster.teach(edit self, part: Part, syllables: Syllables, today: Day) {
+  proved require @stage != :leaving
+
   @memory.accept(part, Frozen.of(Phrase.taught(syllables, @lesson(today))))
 }
 
@@ -72,6 +76,7 @@ pub fn Youngster.take_turn(
 ) -> Outcome {
   claim @ring == old @ring
   claim if result == :settles { identical(@memory, old @memory) and @journey == old @journey }
+  claim if result == :is_gone { not @is_taught() }
   claim @has_kept_to(land, old self)
   claim @has_learned_only_from(flock.owners[(old self).place()], land, today, old self)
 
