@@ -161,3 +161,13 @@ test "a young bird listens to four different adults" {
   expect practiced.all(youngster => youngster.memory.heard.size >= 3)
   expect practiced.count(youngster => youngster.memory.heard.size == 4) * 10 >= practiced.size * 9
 }
+
+// The claims about settling, hopping and copying leave `run` out.
+test "a run of days is just that many steps" (seed: u8, days: u8) {
+  set_time_limit(2m)
+  var hurried = World(seed, divided_land([3])), stepped = copy hurried
+  hurried.run(days)
+  for _ in 0..days { stepped.step() }
+  expect hurried.today == days
+  expect hurried.flock == stepped.flock and hurried.youngsters == stepped.youngsters
+}
