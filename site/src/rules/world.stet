@@ -57,7 +57,7 @@ pub type World {
   // A lesson is never wasted: its pupil stays on the map until it has settled.
   claim every pub method except [run] {
     every was in old @youngsters {
-      not was.is_taught()
+      was.memory.gifts.size == 0
         or (any bird in @youngsters { bird.ring == was.ring })
         or @flock.owners[was.place()].ring == was.ring
     }
