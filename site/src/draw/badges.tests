@@ -44,5 +44,6 @@ test "two syllables that began together have their badges side by side, in order
     expect shown.map(glyph => glyph.shape) == sung.syllables.map(sound => sound.shape)
     expect shown[0].center.x + 4 < shown[1].center.x
     expect shown.all(glyph => (glyph.center - perches[place]).length() < 3.5)
+    expect shown.all(glyph => atlas.territory_at(glyph.center) == place)
   }
 }
