@@ -1,5 +1,6 @@
 import random
 import ../map/atlas
+import ../map/landscape { Landscape }
 import ../rules/flock { Flock }
 import ../rules/phrase { Lesson, Phrase }
 import ../rules/songbook { syllables_spelled }
@@ -45,5 +46,20 @@ test "two syllables that began together have their badges side by side, in order
     expect shown[0].center.x + 4 < shown[1].center.x
     expect shown.all(glyph => (glyph.center - perches[place]).length() < 3.5)
     expect shown.all(glyph => atlas.territory_at(glyph.center) == place)
+  }
+}
+
+test "both badges are in their own territory, even if a road has moved the perch" (
+  from: (u8, u8),
+  to: (u8, u8),
+) {
+  var rng = random.new(1), landscape = Landscape()
+  landscape.begin_road(vec2(F32(from.0), F32(from.1)) / 255 * atlas.size)
+  landscape.extend_road(vec2(F32(to.0), F32(to.1)) / 255 * atlas.size)
+  flock = Flock.founded(edit rng)
+  for place in territories.all().filter(it => landscape.perches[it] != atlas.home(it)) {
+    trail = Trail.of(flock.owners[place].song.phrase(:middle), :middle, [place], flock)
+    shown = along(trail, landscape.perches)
+    expect shown.map(badge => atlas.territory_at(badge.glyph.center)) == [some(place), some(place)]
   }
 }
