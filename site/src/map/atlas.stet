@@ -48,8 +48,8 @@ pub fn kept_inside(territory: Territory, point: Vec2, margin: F32) -> Vec2 {
   kept
 }
 
-// This is negative for a point that's outside.
-fn depth_in(territory: Territory, point: Vec2) -> F32 {
+// How far a point is inside a territory's borders. It's negative for one that's outside.
+pub fn depth_in(territory: Territory, point: Vec2) -> F32 {
   var depth = size.x
   for side in 0..6 {
     (corner, inward) = side_of(territory, side)
