@@ -5,6 +5,15 @@ An island of 224 territories, each painted in the color of its owner's song. A s
     stet run     # serves it at http://127.0.0.1:8080, for a browser that has WebGPU
     stet test    # runs the tests, some of which need Chromium
 
+## Questions for the owner
+The brief doesn't settle these, so each is as it was built.
+- **Should what a viewer makes be kept?** A reload loses every hedge, road and lesson, and "Clear the land" and "New flock" act at once, with no undo. The page could save the land, and ask first.
+- **Do the first birds' syllables count as slips?** They have no tutor, so they're marked as slips of their own kind: made up. At the opening, over half of all syllables trace back to one, and the key calls every ring a copying slip. They could have a mark of their own.
+- **Should a lesson need a touch on the bird?** A touch on the ground or on an adult teaches the nearest young bird within three hops, which may be through a gap or around a hedge's end. It could be refused.
+- **Should a second lesson replace the first?** It does, with no warning, if it's for the same bird and the same part of its song. It could go to another bird.
+- **Is one tutor enough for a bird that's hedged in?** The brief says several, but it hears only those that it can reach. It could fly away instead.
+- **Whose noise counts in a score?** Only that of the territory being settled, so a bird in a quiet place gets credit for low notes that its noisy neighbor couldn't hear. Both could count.
+
 ## What you can do
 - **Listen** (L). Touch a bird, or any phrase on the map or in the notebook. A red thread shows the path by which the phrase arrived, with its loops left out, and white ones lead to everyone else who sings it. Touch a young, yellow bird to watch it learn.
 - **Hedge** (H). Drag to plant one. It snaps to the borders, and stops both songs and young birds.
@@ -21,25 +30,28 @@ These are proved, in site/src/rules. They're about the running `World`, with its
 - Each territory has exactly one owner, and no bird owns two.
 - An adult's song never changes. Only a young bird can settle, where it is, and only in place of an old one.
 - A settling bird keeps one of the songs that it practiced, and none of the others scores higher with its new neighbors. A score is the number of syllables that a song shares with each neighbor, in the same places, leaving out the low notes if the territory is noisy.
-- A territory's neighbors are exactly those beside it that have no hedge between. A young bird only ever hops to a neighbor.
+- A territory's neighbors are exactly those beside it that have no hedge between. A young bird only ever hops to a neighbor, and the passing days change no hedge and no noise.
 - A young bird only copies from the adult who owns the place where it is. Each phrase that it practices is one that it heard in that part of a song, or else the viewer's gift.
 - A syllable is put down to a tutor exactly when the phrase that it was copied from has the same syllable there. Following tutors back always ends at that syllable, marked as a slip or as the viewer's.
 - A phrase that's copied in a noisy place has no low notes, and the traffic is blamed for just the notes that it masked.
-- No bird is in earshot of a territory that hedges shut it off from. A lesson changes no bird but its pupil.
+- No bird is in earshot of a territory that hedges shut it off from. A lesson changes no bird but its pupil, who forgets nothing but an earlier gift for that part.
+- A bird that you've taught stays on the map until it has settled.
 
-The compiler also checks that only the Teach tool makes a phrase of the viewer's, and that only a new flock makes up its songs.
+It's also proved that the page only teaches with the Teach tool in hand, that only a new flock makes up its songs, and that a song in the notebook's list has a singer to trace exactly when some owner sings it.
 
 Where the proofs stop:
-- Settling, hopping and copying are proved a day at a time. If two neighbors change hands on one day, the day's claim allows either owner as the neighbor. Each bird's own turn is proved against the owners at that moment.
-- They'd all hold in a world where no bird ever moved or settled. That birds do is only tested.
+- Settling, hopping, copying and a pupil's staying are proved a day at a time. That the sixty years before the opening are just such days is only tested. If two neighbors change hands on one day, the day's claim allows either owner as the neighbor. Each bird's own turn is proved against the owners at that moment.
+- They'd all hold in a world where no bird ever moved or settled. That birds do is only tested, as is that they hear several adults and practice several songs.
 - They end at the `World`. "New flock" replaces it, and nothing is proved of the map's geometry, a traced path or the picture.
 
 These are only tested:
 - Dialects form and part along hedges, low notes die out in traffic, and a taught phrase spreads and only passes a hedge by a gap.
 - A searching bird makes for the open territory where it will be best understood, and of songs that tie it keeps the first. Both are compared with a plain model, on hedged and noisy land.
 - A hedge that's drawn from coast to coast has no holes, and a road makes the territories near it noisy. The page tests also check, as they go, that the birds' land is the one that has been drawn.
-- A touch to teach counts as being in the territory whose outline is around it, and a young bird stands inside its own. So a lesson stays on the side of the hedge that you touched, unless there's a short way around.
-- The red thread runs unbroken from where a phrase began to its singer, white ones reach everyone else who sings it, and each badge is where its syllable began.
+- A touch counts as being in the territory whose outline is around it. A touch on a young bird teaches that bird, and any other lesson stays on the side of the hedge that you touched, unless there's a short way around.
+- Owners and young birds stand inside their own borders, wherever the roads run, and a hop passes over no third territory.
+- Every tool works by the keyboard alone.
+- The red thread runs unbroken from where a phrase began to its singer, white ones reach everyone else who sings it, and each badge is in the territory where its syllable began.
 - Just the slips are ringed, on the map and in the notebook. A pale border marks every change of song, and the colors, shapes, hedges and hatching are those of the world. Some of those tests run the shaders on the CPU, and the rest read the notebook or the pixels of a software GPU.
 
 These are checked as it runs, and would be a panic: that a bird only asks for a territory that it can have, that it has heard and practiced something before it searches, and that it has been to the place where it learned a phrase.
@@ -47,10 +59,9 @@ These are checked as it runs, and would be a panic: that a bird only asks for a 
 Nobody has listened to the sound or run the page on a real GPU. The tests only check a syllable's pitch and swell, and that playing it doesn't fail.
 
 ## Where the brief is silent
-- The first birds have no tutors, so their syllables are marked as slips of their own kind: made up.
 - An old bird stays until a young one takes over, so no territory is ever empty. A young bird that finds none flies away, unless you taught it.
-- A young bird makes four visits. If it's hedged in, it may hear fewer than four adults.
-- A lesson goes to the nearest young bird within three hops of your touch. Like a song, it can go through a gap or around the end of a hedge.
+- A young bird makes four visits. If it's hedged in or in a corner, it may hear fewer than four adults.
+- Tracing a song from the notebook takes up the Listen tool.
 - Your phrases, and a few slips, are catchy for some years. A young bird that hears one puts it in every song that it practices, and your own pupil draws extra listeners. Without that, birds that match their neighbors would tend to stamp out anything new.
 - A territory's color comes from its song's pitches. Unrelated songs can share a color, so a pale border marks every change of song.
 
@@ -60,7 +71,7 @@ It's all in site/src. Start with rules/world.stet.
 | Folder | What it has |
 |-|-|
 | rules | The birds and their songs, a day at a time, with nothing about how they look |
-| map | Where the territories lie, and how a stroke becomes a hedge or a road |
+| map | Where the territories lie, where their owners sit, and how a stroke becomes a hedge or a road |
 | draw | The shaders, and what they're given for each frame |
 | sound | How a syllable sounds |
 | state | What the page remembers, and what each touch does |

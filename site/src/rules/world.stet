@@ -54,7 +54,7 @@ pub type World {
     not @flock.has_yet_to_hatch(bird.ring)
       and every earlier in 0..at { @youngsters[earlier].ring != bird.ring }
   }
-  // A lesson is never wasted: its pupil stays on the map until it has settled.
+  // A pupil of the viewer's stays on the map until it has settled.
   claim every pub method except [run] {
     every was in old @youngsters {
       was.memory.gifts.size == 0

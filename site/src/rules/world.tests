@@ -162,7 +162,7 @@ test "a young bird listens to four different adults" {
   expect practiced.count(youngster => youngster.memory.heard.size == 4) * 10 >= practiced.size * 9
 }
 
-// The claims about settling, hopping and copying leave `run` out.
+// The claims about settling, hopping, copying and pupils leave `run` out.
 test "a run of days is just that many steps" (seed: u8, days: u8) {
   set_time_limit(2m)
   var hurried = World(seed, divided_land([3])), stepped = copy hurried
