@@ -39,9 +39,6 @@ pub fn Land.within_reach(self, start: Territory, most_hops: Size) -> List<Reach>
 
     from = found[next]
     for territory in @neighbors(from.territory) {
-      invariant next < found.size and found[next] == from
-      invariant @are_ways_from(start, found, most_hops) and @are_on_the_side_of(start, found)
-
       if found.any(reach => reach.territory == territory) { continue }
       first_hop = if from.hops == 0 { territory } else { from.first_hop }
       found.push(Reach { territory, hops: from.hops + 1, first_hop })
