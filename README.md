@@ -5,14 +5,15 @@ An island of 224 territories, each painted in the color of its owner's song. A s
     stet run     # serves it at http://127.0.0.1:8080, for a browser that has WebGPU
     stet test    # runs the tests, some of which need Chromium
 
-## Questions for the owner
-The brief doesn't settle these, so each is as it was built.
-- **Should what a viewer makes be kept?** A reload loses every hedge, road and lesson, and "Clear the land" and "New flock" act at once, with no undo. The page could save the land, and ask first.
-- **Do the first birds' syllables count as slips?** They have no tutor, so they're marked as slips of their own kind: made up. At the opening, over half of all syllables trace back to one, and the key calls every ring a copying slip. They could have a mark of their own.
-- **Should a lesson need a touch on the bird?** A touch on the ground or on an adult teaches the nearest young bird within three hops, which may be through a gap or around a hedge's end. It could be refused.
-- **Should a second lesson replace the first?** It does, with no warning, if it's for the same bird and the same part of its song. It could go to another bird.
-- **Is one tutor enough for a bird that's hedged in?** The brief says several, but it hears only those that it can reach. It could fly away instead.
-- **Whose noise counts in a score?** Only that of the territory being settled, so a bird in a quiet place gets credit for low notes that its noisy neighbor couldn't hear. Both could count.
+## What the owner has decided
+- **A second lesson never replaces the first.** A bird takes one lesson for each of the three parts of its song. A touch on the ground or on an adult goes to the nearest young bird in earshot that has none for that part. A touch on a young bird that has one is refused, and so is a touch with no other kind in earshot. A refusal says why, changes no bird, and leaves Teach in hand with your phrase.
+- **The first birds' syllables aren't copying slips.** They're a beginning of their own, which only a new flock has, and they have their own mark. A syllable is marked as a slip only if a bird miscopied it from a tutor.
+- **"Clear the land" and "New flock" ask first,** and say what will go and what will stay. With no hedge and no road, "Clear the land" is disabled.
+- **A lesson may go three hops,** through a gap or around a hedge's end, as songs do.
+- **One tutor is enough** for a bird that's hedged in.
+- **Only the noise of the territory being settled counts** in a score.
+
+One limit remains: nothing is saved, so a reload starts afresh, without your hedges, roads and lessons.
 
 ## What you can do
 - **Listen** (L). Touch a bird, or any phrase on the map or in the notebook. A red thread shows the path by which the phrase arrived, with its loops left out, and white ones lead to everyone else who sings it. Touch a young, yellow bird to watch it learn.
@@ -21,7 +22,7 @@ The brief doesn't settle these, so each is as it was built.
 - **Gap** (G). Drag to cut through a hedge or dig up a road.
 - **Teach** (T). Compose a phrase, give it to one young bird, and watch how far it goes.
 
-With a keyboard, Tab to the map. The arrows move a marker, Enter touches the map there, and Shift with an arrow drags.
+With a keyboard, Tab to the map. The arrows move a marker, Enter touches the map there, and Shift with an arrow drags. Zooming by a key or a button keeps the marker in view. If anything else has put it out of view, Enter or Space only brings it back.
 
 You can also zoom, pause (P), hurry the years along, turn on the sound, clear the land, or start a new flock and watch dialects form out of babble.
 
