@@ -5,7 +5,7 @@ import ../draw/hedges
 import ../draw/palette
 import ../draw/traffic
 import ../looking {
-  canvas, color_at, develop, difference, is_leafy, open_paused, opening_time, point_at,
+  canvas, color_at, develop, difference, is_leafy, on_screen, open_paused, opening_time, point_at,
 }
 import ../map/atlas
 import ../map/landscape { Landscape }
@@ -110,9 +110,13 @@ test "the keyboard alone can follow a young bird or an owner, and teach" {
   expect tab.texts(css("h2 small")) == ["ring {world.flock.owners[85].ring}"]
 }
 
+fn is_marked_at(tab: BrowserTab, pixel: (F64, F64)) -> Bool {
+  difference(tab.color_at(canvas, pixel.0, pixel.1), palette.crimson) < 25
+}
+
 // Whether the keyboard's marker is in the middle of the canvas's height, this far from its left.
 fn is_marked(tab: BrowserTab, x: F64) -> Bool {
-  difference(tab.color_at(canvas, x, tab.bounding_box(canvas).height / 2), palette.crimson) < 25
+  is_marked_at(tab, (x, tab.bounding_box(canvas).height / 2))
 }
 
 test "the marker stays in view on a zoomed map, and goes when the mouse takes over" {
@@ -126,4 +130,55 @@ test "the marker stays in view on a zoomed map, and goes when the mouse takes ov
   point_at(tab, vec2(150, 30))
   develop(tab)
   expect not is_marked(tab, 40)
+}
+
+const on_a_hedge: Vec2 = vec2(30, 61)
+
+// Zooms all the way out, and looks at the bush that's nearest, of those that the marker can't hide.
+fn is_hedge_whole(tab: BrowserTab) -> Bool {
+  bush = hedges.bushes(opening.landscape().hedges)
+      .filter(it => it.vigor < 0.3 and (it.center - on_a_hedge).length() > 2)
+      .min_by(it => (it.center - on_a_hedge).length())
+    else panic("there's no hedge")
+  tab.press("0")
+  develop(tab)
+  is_leafy(color_at(tab, bush.center))
+}
+
+test "zooming by a key keeps the marker in view, and Enter then cuts the hedge that it's on" {
+  set_time_limit(10m)
+  tab = open_paused()
+  tab.click("Gap")
+  expect steer(tab, middle, on_a_hedge) == on_a_hedge
+  tab.press("+")
+  tab.press("+")
+  develop(tab)
+  expect tab.is_enabled("Zoom out") and is_marked_at(tab, on_screen(tab, on_a_hedge))
+  tab.press("enter")
+  expect not is_hedge_whole(tab)
+}
+
+// The wheel turns over the middle of the canvas, so a mouse that's already there doesn't move.
+fn open_with_the_mouse_at_rest() -> BrowserTab {
+  tab = open_paused()
+  tab.hover(canvas)
+  tab
+}
+
+test "once the wheel has taken the marker out of view, Enter only brings it back" {
+  set_time_limit(10m)
+  tab = open_with_the_mouse_at_rest()
+  tab.press("g")
+  _ = steer(tab, middle, on_a_hedge)
+  tab.scroll_by(canvas, 0, -100)
+  tab.scroll_by(canvas, 0, -100)
+  tab.press("enter")
+  develop(tab)
+
+  // It comes back at the left edge, as far above the middle as the zoom has put it.
+  above = on_screen(tab, on_a_hedge).1
+  expect List.filled_by(6, k => above - F64(k) * 8).any(y => is_marked_at(tab, (40, y)))
+  expect is_hedge_whole(tab)
+  tab.press("enter")
+  expect not is_hedge_whole(tab)
 }
