@@ -15,6 +15,9 @@ claim never uses phrase.Phrase.taught except [teaching.teach_near]
 claim before teaching.teach_near(_) { tools.tool == :teach }
 claim never uses phrase.Phrase.made_up except [world.World.new]
 
+// Only the pointer and the marker touch the map, and the marker only where it's in view.
+claim never uses tools.tap except [tools.lift, tools.tap_marker]
+
 view Page() {
   <main class="light" on.keydown={keys.press(event)}>
     <MapCanvas/>

@@ -6,6 +6,10 @@ import ./atlas
 
 pub const closest = 5.0
 
+// The zoom buttons cover this many pixels of the canvas's bottom right corner.
+const buttons_width = 112.0
+const buttons_height = 40.0
+
 // The canvas's width and height are in screen pixels.
 pub data Lens { width: F64, height: F64, zoom: Zoom = Zoom() }
 
@@ -30,6 +34,13 @@ pub fn Lens.to_screen(self, place: Vec2) -> (F64, F64) {
   x = zoom.drawn_at(share.x, @zoom.x, @zoom.scale, @across())
   y = zoom.drawn_at(share.y, @zoom.y, @zoom.scale, @down())
   (x, y)
+}
+
+// Whether the viewer can see a place. A place at the very edge gets half a pixel for rounding.
+pub fn Lens.shows(self, place: Vec2) -> Bool {
+  (x, y) = @to_screen(place)
+  is_covered = x > @width - buttons_width and y > @height - buttons_height + 0.5
+  -0.5 <= x <= @width + 0.5 and -0.5 <= y <= @height + 0.5 and not is_covered
 }
 
 pub fn Lens.camera(self) -> Camera2d {

@@ -1,5 +1,5 @@
 import shading { Vec2, vec2 }
-import test_tabs { BrowserTab, css, open_tab }
+import test_tabs { BrowserTab, css, open_tab, wait }
 import ../draw/birds
 import ../draw/hedges
 import ../draw/palette
@@ -181,4 +181,45 @@ test "once the wheel has taken the marker out of view, Enter only brings it back
   expect is_hedge_whole(tab)
   tab.press("enter")
   expect not is_hedge_whole(tab)
+}
+
+// With Listen in hand, this is the ring of the owner that Enter touches, if it touches any.
+fn touched_by(tab: BrowserTab, key: Str) -> List<Text> {
+  tab.press_in(canvas, key)
+  rings = tab.texts(css("h2 small"))
+  tab.press("escape")
+  rings
+}
+
+test "however keys and buttons zoom, and wherever the marker is, Enter touches its place at once" {
+  set_time_limit(10m)
+  tab = open_paused()
+  var at = middle
+  for territory in [17, 206] {
+    at = steer(tab, at, atlas.home(territory))
+    owner = touched_by(tab, "enter")
+    expect owner.size == 1
+    for zoom in ["+", "Zoom in", "+", "-", "0", "Zoom in", "Zoom in", "Zoom out", "Show all"] {
+      if zoom.size == 1 { tab.press(zoom) } else { tab.press_in(zoom, "enter") }
+      expect touched_by(tab, "enter") == owner
+    }
+  }
+}
+
+test "whatever else hides the marker, the first Enter or Space touches nothing, and the next does" {
+  set_time_limit(10m)
+  tab = open_with_the_mouse_at_rest()
+  _ = steer(tab, middle, vec2(146, 115))
+  owner = touched_by(tab, "enter")
+  expect owner.size == 1
+
+  // The wheel's first turn leaves the marker under the zoom buttons, and its second off the canvas.
+  for key in ["enter", "space"] {
+    tab.scroll_by(canvas, 0, -100)
+    expect [touched_by(tab, key), touched_by(tab, key)] == [[], owner]
+  }
+
+  tab.resize(800, 400)
+  wait(50ms)
+  expect [touched_by(tab, "enter"), touched_by(tab, "enter")] == [[], owner]
 }

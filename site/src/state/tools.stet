@@ -93,6 +93,8 @@ pub fn end_key_stroke() {
 
 // If the marker isn't showing, this just shows it.
 pub fn tap_marker() {
+  claim before tap(place) { viewport.lens.shows(place) }
+
   if @is_on_keys and @cursor is some(place) {
     tap(place)
   } else {
@@ -125,7 +127,7 @@ fn draw(from: Vec2, to: Vec2) {
   }
 }
 
-fn tap(place: Vec2) {
+pub fn tap(place: Vec2) {
   match @tool {
     :hedge => life.reshape((edit it) => it.plant_near(place))
     :gap => life.reshape((edit it) => it.cut_gap(place, place))
