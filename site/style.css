@@ -24,7 +24,7 @@ main {
 .map canvas { position: absolute; inset: 0; width: 100%; height: 100%; touch-action: none; cursor: pointer; outline-offset: -3px; }
 .map canvas.drawing { cursor: crosshair; }
 .key-help { display: none; position: absolute; top: 10px; left: 10px; margin: 0 10px 0 0; padding: 4px 10px; border-radius: 8px; font-size: 13px; background: var(--page); pointer-events: none; }
-.map canvas:focus-visible + .key-help { display: block; }
+.map canvas:focus-visible + .key-help:not(.away) { display: block; }
 .map .alert { position: absolute; inset: 40% 1rem auto; margin: auto; width: fit-content; }
 
 .toolbar { grid-area: toolbar; display: flex; align-items: center; gap: 14px; height: 60px; padding: 0 16px; border-top: 1px solid var(--rule); background: var(--page); }

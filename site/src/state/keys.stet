@@ -54,6 +54,6 @@ pub fn press_on_map(event: KeyEvent) {
     event.prevent_default()
     if not event.repeat { tools.tap_marker() }
   } else if gestures.key(event, viewport.lens.width, viewport.lens.height) is some(motion) {
-    viewport.follow(motion)
+    tools.zoom_by(motion.scale)
   }
 }

@@ -9,6 +9,7 @@ import ../looking {
 }
 import ../map/atlas
 import ../map/landscape { Landscape }
+import ../map/lens { Lens }
 import ../map/opening
 
 with test_tabs
@@ -222,4 +223,20 @@ test "whatever else hides the marker, the first Enter or Space touches nothing, 
   tab.resize(800, 400)
   wait(50ms)
   expect [touched_by(tab, "enter"), touched_by(tab, "enter")] == [[], owner]
+}
+
+test "the keys' help makes way for the marker, and a place under a zoom button is out of view" {
+  set_time_limit(10m)
+  tab = open_paused()
+  at = steer(tab, middle, vec2(90, 15))
+  expect tab.is_visible(css(".key-help"))
+  _ = steer(tab, at, vec2(90, 7))
+  expect not tab.is_visible(css(".key-help"))
+
+  map = tab.bounding_box(canvas)
+  lens = Lens { width: map.width, height: map.height }
+  for button in ["Zoom in", "Zoom out", "Show all"] {
+    box = tab.bounding_box(button)
+    expect not lens.shows(lens.to_map(box.x + 1, box.y + 1))
+  }
 }

@@ -51,7 +51,7 @@ fn tool_guides() -> List<Stroke> {
 }
 
 fn key_marker() -> List<Stroke> {
-  if tools.is_on_keys and tools.cursor is some(place) { guides.cross(place) } else { [] }
+  if tools.marker is some(place) { guides.cross(place) } else { [] }
 }
 
 // The bird that a touch would teach gets a ring, with a line to it from the pointer.

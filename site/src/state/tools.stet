@@ -28,7 +28,10 @@ tested claim @tool == :listen or selection.bird is none
 // drawn.
 pub var cursor: Vec2? = none
 pub var stroke: List<Vec2> = []
-pub var is_on_keys = false
+var is_on_keys = false
+
+// The keyboard's marker is put away when the pointer moves.
+pub live marker: Vec2? = if @is_on_keys { @cursor } else { none }
 
 // No pixel stands for a place on the map until the map has been drawn.
 tested claim viewport.is_measured or (@cursor is none and @stroke.is_empty())
@@ -91,15 +94,20 @@ pub fn end_key_stroke() {
   if @is_on_keys { @stroke = [] }
 }
 
-// If the marker isn't showing, this just shows it.
+// If the marker is put away or out of view, this just shows it.
 pub fn tap_marker() {
   claim before tap(place) { viewport.lens.shows(place) }
 
-  if @is_on_keys and @cursor is some(place) {
+  if @marker is some(place) and viewport.lens.shows(place) {
     tap(place)
   } else {
     steer(Vec2.zero(), is_dragging: false)
   }
+}
+
+// A key or a button zooms about the marker, if there is one, so that it stays in view.
+pub fn zoom_by(scale: F64) {
+  if @marker is some(place) { viewport.zoom_about(place, scale) } else { viewport.zoom_by(scale) }
 }
 
 fn aim_at(place: Vec2?) {

@@ -41,3 +41,11 @@ fn clear_of_edges(pixel: F64, size: F64) -> F64 {
 pub fn zoom_by(scale: F64) {
   follow(Motion { x: @lens.width / 2, y: @lens.height / 2, scale })
 }
+
+// Near the map's edge a zoom has to shift the place, and it may not have been in view to begin
+// with.
+pub fn zoom_about(place: Vec2, scale: F64) {
+  (x, y) = @lens.to_screen(place)
+  follow(Motion { x, y, scale })
+  bring_into_view(place)
+}

@@ -16,6 +16,9 @@ import ../state/viewport
 // A hidden tab gets no frames, so the gap between two is limited.
 const longest_frame_seconds = 0.25
 
+// The keys' help lies over this many pixels at the top of the canvas, and makes way for the marker.
+const help_pixels = 64.0
+
 var screen: HTMLCanvasElement? = none
 var has_gpu: Bool? = none
 
@@ -58,6 +61,8 @@ fn pass_time(seconds: F64) {
 
 pub view MapCanvas() {
   live scale = viewport.lens.zoom.scale
+  live is_marker_high =
+    tools.marker is some(place) and viewport.lens.to_screen(place).1 < help_pixels
 
   <div class="map">
     <canvas
@@ -75,13 +80,13 @@ pub view MapCanvas() {
       on.wheel.prevent={viewport.follow(gestures.wheel(event, always_zooms: true))}
       on.keydown={keys.press_on_map(event)}
     ></canvas>
-    <p class="key-help" id="key-help">
+    <p class="key-help" class.away={@is_marker_high} id="key-help">
       "Arrows move the marker. Enter touches the map, and Shift with an arrow drags."
     </p>
     <Buttons
       can_zoom_in={@scale < lens.closest}
       can_zoom_out={@scale > 1}
-      on.zoom={viewport.zoom_by(value)}
+      on.zoom={tools.zoom_by(value)}
     />
     if @has_gpu == false {
       <p class="alert">"This map needs a browser that has WebGPU."</p>
