@@ -1,10 +1,11 @@
 // Helpers for the tests that open the page and look at its picture.
-import shading { Rgb, Vec2, Vec3, ln, srgb }
+import shading { Rgb, Vec2, Vec3, ln, srgb, vec2 }
 import test_tabs { BrowserTab, TestColor, css, open_blank_tab, wait }
 import ./draw/birds
 import ./draw/chorus
 import ./draw/palette
 import ./draw/timing { Time }
+import ./draw/traffic
 import ./map/lens { Lens }
 import ./map/opening
 import ./rules/world { World }
@@ -72,6 +73,13 @@ fn absorbed_by(color: Rgb) -> Vec3 { (color / palette.paper).map(ln).opaque().xy
 pub fn is_leafy(seen: TestColor) -> Bool { seen.r < seen.g and seen.b < seen.g and seen.r < 125 }
 
 pub fn is_yellow(seen: TestColor) -> Bool { seen.r > 170 and seen.r > seen.g > seen.b + 45 }
+
+// A car may be in one of the two lanes.
+pub fn is_paved(tab: BrowserTab, place: Vec2) -> Bool {
+  [vec2(0, -0.6), vec2(0, 0.6)].any(
+    lane => difference(color_at(tab, place + lane), traffic.tarmac) < 5
+  )
+}
 
 pub fn point_at(tab: BrowserTab, place: Vec2) {
   (x, y) = on_screen(tab, place)

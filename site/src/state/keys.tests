@@ -3,9 +3,9 @@ import test_tabs { BrowserTab, css, open_tab, wait }
 import ../draw/birds
 import ../draw/hedges
 import ../draw/palette
-import ../draw/traffic
 import ../looking {
-  canvas, color_at, develop, difference, is_leafy, on_screen, open_paused, opening_time, point_at,
+  canvas, color_at, develop, difference, drag_through, is_leafy, is_paved, on_screen, open_paused,
+  opening_time, point_at,
 }
 import ../map/atlas
 import ../map/landscape { Landscape }
@@ -79,11 +79,8 @@ test "the keyboard alone can plant a hedge, lay a road, and cut a gap in each" {
   develop(tab)
 
   expect [first_bush, last_bush].map(bush => is_leafy(color_at(tab, bush))) == [false, true]
-  expect [vec2(90, 41), vec2(79, 41), vec2(94, 55)].map(place => {
-    [vec2(0, -0.6), vec2(0, 0.6)].any(
-      lane => difference(color_at(tab, place + lane), traffic.tarmac) < 5
-    )
-  }) == [false, true, false]
+  expect [vec2(90, 41), vec2(79, 41), vec2(94, 55)].map(place => is_paved(tab, place))
+    == [false, true, false]
 }
 
 test "the keyboard alone can follow a young bird or an owner, and teach" {
@@ -239,4 +236,27 @@ test "the keys' help makes way for the marker, and a place under a zoom button i
     box = tab.bounding_box(button)
     expect not lens.shows(lens.to_map(box.x + 1, box.y + 1))
   }
+}
+
+test "a drag draws only where it goes, when keys, a mouse and a finger take turns" {
+  set_time_limit(10m)
+  tab = open_paused()
+  tab.click("Road")
+  _ = steer(tab, steer(tab, middle, vec2(90, 49)), vec2(80, 49), held: "shift+")
+  drag_through(tab, [vec2(80, 115), vec2(80, 125)])
+  develop(tab)
+
+  // The second road runs along a hedge, which hides all but its ends.
+  expect [vec2(85, 49), vec2(80, 115), vec2(80, 90)].map(place => is_paved(tab, place))
+    == [true, true, false]
+
+  // The marker sets off from where the mouse was left. A finger doesn't hover before it drags.
+  _ = steer(tab, vec2(80, 125), vec2(70, 125), held: "shift+")
+  (x, y) = on_screen(tab, vec2(30, 125))
+  tab.finger_down(canvas, x, y)
+  tab.finger_move(canvas, x + 50, y)
+  tab.finger_up()
+  develop(tab)
+  expect [vec2(74, 125), vec2(35, 125), vec2(55, 125)].map(place => is_paved(tab, place))
+    == [true, true, false]
 }

@@ -38,6 +38,9 @@ tested claim viewport.is_measured or (@cursor is none and @stroke.is_empty())
 
 var pointers = Pointers()
 
+// A stroke ends with its drag, or the next drag would draw all the way from there.
+tested claim @stroke.is_empty() or @is_on_keys or @pointers.count() > 0
+
 // The finger that's lifted last from a pinch mustn't start to draw.
 var is_pinching = false
 

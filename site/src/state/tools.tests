@@ -3,7 +3,7 @@ import test_tabs { BrowserTab, css, open_tab, wait }
 import ../draw/hedges
 import ../draw/traffic
 import ../looking {
-  canvas, color_at, develop, difference, drag_through, is_leafy, on_screen, open_paused,
+  canvas, color_at, develop, difference, drag_through, is_leafy, is_paved, on_screen, open_paused,
 }
 import ../map/landscape { Landscape }
 import ../map/lens { Lens }
@@ -14,13 +14,6 @@ with test_tabs
 // The middles of the darker bushes, which are never in flower.
 fn bush_centers(landscape: Landscape) -> List<Vec2> {
   hedges.bushes(landscape.hedges).filter(bush => bush.vigor < 0.3).map(bush => bush.center)
-}
-
-// A car may be in one of the two lanes.
-fn is_paved(tab: BrowserTab, place: Vec2) -> Bool {
-  [vec2(0, -0.6), vec2(0, 0.6)].any(
-    lane => difference(color_at(tab, place + lane), traffic.tarmac) < 5
-  )
 }
 
 // This adds up enough pixels to be sure of crossing a line of hatching.
