@@ -14,6 +14,11 @@ pub const canvas = css("canvas")
 
 pub const opening_time = Time { day: 6000, seconds: 0 }
 
+// Where Holly, ring 4733, is on the opening day, and some ground that it's the nearest young bird
+// to.
+pub const holly: Vec2 = vec2(138.4, 33.3)
+pub const near_holly: Vec2 = vec2(135, 40)
+
 // Whether no bubble and no young bird is in the way of a place.
 pub fn is_in_the_open(place: Vec2, world: World) -> Bool {
   perches = opening.landscape().perches
@@ -92,4 +97,11 @@ pub fn drag_through(tab: BrowserTab, places: [Vec2]) {
   tab.pointer_down()
   for place in places[1..] { point_at(tab, place) }
   tab.pointer_up()
+}
+
+// The lessons on the card that's open, as their buttons are labeled.
+pub fn lessons_shown(tab: BrowserTab) -> List<Text> {
+  List.filled_by(tab.count(css(".heard > li > .tile")), row => {
+    tab.name_of(css(".heard > li:nth-child({row + 1}) > .tile"))
+  })
 }

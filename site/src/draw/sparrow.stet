@@ -40,6 +40,11 @@ pub data Sparrow {
 
 pub fn Sparrow.body_center(self) -> Vec2 { @at - vec2(0, @height) }
 
+// Whether the bird itself is drawn at a place, and not just its shadow.
+pub fn Sparrow.covers(self, place: Vec2) -> Bool {
+  @color_at(place, 0.01) is some(color) and color.a > 0.5
+}
+
 pub Sparrow is Painted {
   fn quad(self) -> Quad {
     size = vec2(@size * 4.2, @size * 3.8 + @height)

@@ -3,25 +3,41 @@ import shading { Vec2 }
 import ../draw/birds
 import ../draw/timing { Time }
 import ../map/atlas
+import ../rules/phrase { Syllables }
+import ../rules/ring { Ring }
+import ../rules/song { Part }
 import ../rules/world { World }
 import ../rules/youngster { Youngster }
 
 // The radius of a young bird's body, in map units.
 const body_radius: F32 = 0.9
 
-// A bird that's touched is taught, even if it's in the air over a hedge. Otherwise it's the nearest
-// in earshot of the ground that was touched.
-pub fn nearest_to(place: Vec2, world: World, perches: [Vec2], time: Time) -> Youngster? {
+// `has_one` is a bird that was touched, with the lesson that it already has for that part.
+pub type Choice = pupil(Youngster) | has_one(Ring, Syllables) | all_have_one | none_in_earshot
+
+// A bird that's touched is the only candidate, even if it's in the air over a hedge. Otherwise it's
+// the nearest in earshot of the ground that was touched, of those with no lesson for this part.
+pub fn choose(place: Vec2, part: Part, world: World, perches: [Vec2], time: Time) -> Choice {
+  claim if result is :pupil(bird) { bird.stage != :leaving and not bird.memory.gifts.has(part) }
+
   touched = world.youngsters.filter(
-    bird => bird.stage != :leaving and distance_to(bird, place, perches, time) < body_radius
+    bird => bird.stage != :leaving and is_touched(bird, part, place, perches, time)
   )
-  pupils = if touched.is_empty() {
-    world.pupils_in_earshot(try atlas.territory_at(place))
-  } else {
-    touched
+  if touched.min_by(bird => distance_to(bird, place, perches, time)) is some(bird) {
+    gift = bird.memory.gifts.get(part) else return :pupil(bird)
+    return :has_one(bird.ring, gift.syllables)
   }
 
-  pupils.min_by(bird => distance_to(bird, place, perches, time))
+  in_earshot = world.pupils_in_earshot(atlas.territory_at(place) else return :none_in_earshot)
+  if in_earshot.is_empty() { return :none_in_earshot }
+  untaught = in_earshot.filter(bird => not bird.memory.gifts.has(part))
+  :pupil(untaught.min_by(bird => distance_to(bird, place, perches, time)) else return :all_have_one)
+}
+
+// If a bird has a lesson, its head and tail count too, or a touch there would teach another bird.
+fn is_touched(bird: Youngster, part: Part, place: Vec2, perches: [Vec2], time: Time) -> Bool {
+  distance_to(bird, place, perches, time) < body_radius
+    or (bird.memory.gifts.has(part) and birds.youngster(bird, perches, time).covers(place))
 }
 
 fn distance_to(bird: Youngster, place: Vec2, perches: [Vec2], time: Time) -> F32 {

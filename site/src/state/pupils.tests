@@ -1,7 +1,9 @@
 import random
 import shading { vec2 }
 import ../map/landscape { Landscape }
+import ../map/opening
 import ../rules/land { Land }
+import ../rules/songbook { syllables_spelled }
 import ../rules/territories { Territory }
 
 // A hedge from coast to coast parts these birds into west and east.
@@ -14,6 +16,12 @@ fn divided(x: F32) -> (Landscape, World, Set<Territory>) {
 }
 
 fn now(world: World) -> Time { Time { day: F64(world.today), seconds: 0 } }
+
+// The bird that a touch would teach an opening to.
+fn nearest_to(place: Vec2, world: World, perches: [Vec2], time: Time) -> Youngster? {
+  :pupil(bird) = choose(place, :opening, world, perches, time) else return none
+  bird
+}
 
 test "a touch right beside a hedge only teaches a bird on its own side" {
   (landscape, world, west) = divided(F32(each(40, 65, 90, 115, 140)))
@@ -89,5 +97,50 @@ test "a touch on any young bird that can learn teaches it, wherever it's drawn" 
   for bird in world.youngsters.filter(it => it.stage != :leaving) {
     touch = birds.youngster(bird, perches, time).body_center()
     expect nearest_to(touch, world, perches, time)?.ring == bird.ring
+  }
+}
+
+const tro_wa: Syllables = syllables_spelled("tro-wa")
+
+test "touches on the ground go to each bird in earshot, nearest first, and are then refused" {
+  set_time_limit(2m)
+  var world = opening.world()
+  (perches, place) = (opening.landscape().perches, vec2(135, 40))
+  in_earshot = world.pupils_in_earshot(atlas.territory_at(place) else panic("that's at sea"))
+    .sorted_by(bird => (birds.youngster(bird, perches, now(world)).body_center() - place).length())
+  expect in_earshot.size == 11 and in_earshot[..2].map(bird => bird.ring) == [4733, 4721]
+
+  // Lessons for one part don't get in the way of those for the next.
+  for part in Part.all {
+    for expected in in_earshot {
+      :pupil(bird) = choose(place, part, world, perches, now(world)) else panic("it was refused")
+      expect bird.ring == expected.ring and world.teach(bird.ring, part, tro_wa) is not none
+    }
+
+    expect choose(place, part, world, perches, now(world)) is :all_have_one
+  }
+
+  expect choose(vec2(1, 1), :opening, world, perches, now(world)) is :none_in_earshot
+}
+
+test "a touch on the body, head or tail of a bird that has a lesson never goes to another bird" (
+  seed: u8,
+  part: Part,
+) {
+  set_time_limit(2m)
+  var world = World(seed, Land {})
+  world.run(60)
+  (perches, time) = (Landscape().perches, now(world))
+  drawn = world.youngsters.map(bird => birds.youngster(bird, perches, time))
+  for at, ring in world.youngsters.map(bird => bird.ring) {
+    center = drawn[at].body_center()
+    if drawn.count(other => (other.body_center() - center).length() < 3) > 1 { continue }
+    _ = world.teach(ring, part, tro_wa)
+    for offset in [vec2(0, 0), vec2(0.8, -0.8), vec2(-1.15, -0.27)] {
+      touch = center + offset * vec2(drawn[at].facing, 1) * drawn[at].size
+      expect choose(touch, part, world, perches, time) == :has_one(ring, tro_wa)
+    }
+
+    expect choose(center + vec2(0, 1.2), part, world, perches, time) is not :has_one(_, _)
   }
 }

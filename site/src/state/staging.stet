@@ -56,7 +56,8 @@ fn key_marker() -> List<Stroke> {
 
 // The bird that a touch would teach gets a ring, with a line to it from the pointer.
 fn pupil_ring(place: Vec2) -> List<Stroke> {
-  pupil = listening.where_is(teaching.pupil_near(place) else return [])
+  :pupil(bird) = teaching.choice_at(place) else return []
+  pupil = listening.where_is(bird)
   edge = pupil + (place - pupil).normalize_or_zero() * min((place - pupil).length(), 2.6)
   guides.dashed_ring(pupil, 2.6, crimson) + guides.line([place, edge], crimson)
 }

@@ -1,13 +1,13 @@
 // The phrase that the viewer is composing, and who it's taught to.
 import shading { Vec2 }
 import widgets/toasts
-import ../rules/phrase { Beat, Syllables }
+import ../rules/phrase { Beat, Syllables, spell }
+import ../rules/ring { Ring, name_of }
 import ../rules/song { Part }
 import ../rules/syllable { Syllable }
-import ../rules/youngster { Youngster }
 import ../sound/speaker
 import ./life
-import ./pupils
+import ./pupils { Choice }
 import ./selection
 
 pub var syllables: Syllables = [
@@ -24,19 +24,29 @@ pub fn set_syllable(beat: Beat, sound: Syllable) {
 
 pub fn set_part(chosen: Part) { @part = chosen }
 
-pub fn pupil_near(place: Vec2) -> Youngster? {
-  pupils.nearest_to(place, life.world, life.landscape.perches, life.time())
+pub fn choice_at(place: Vec2) -> Choice {
+  pupils.choose(place, @part, life.world, life.landscape.perches, life.time())
 }
 
 // The pupil is then followed, to show what comes of the lesson. Returns whether there was one.
 pub fn teach_near(place: Vec2) -> Bool {
-  pupil = pupil_near(place) else {
-    toasts.show("Only a young bird can learn, and there's none in earshot just now.")
-    return false
+  match choice_at(place) {
+    :pupil(bird) => return teach(bird.ring)
+    :has_one(ring, held) => toasts.show(
+      "{name_of(ring)}, ring {ring}, already has your {@part.name} “{spell(held)}”, and keeps it."
+    )
+    :all_have_one =>
+      toasts.show("Every young bird in earshot already has one of your {@part.name}s.")
+    :none_in_earshot =>
+      toasts.show("Only a young bird can learn, and there's none in earshot just now.")
   }
 
-  gift = life.teach(pupil.ring, @part, @syllables) else return false
-  selection.follow(pupil.ring)
+  false
+}
+
+fn teach(ring: Ring) -> Bool {
+  gift = life.teach(ring, @part, @syllables) else return false
+  selection.follow(ring)
   selection.trace_phrase(@part, gift)
   true
 }

@@ -1,8 +1,14 @@
 import shading { vec2 }
-import test_tabs { css, wait }
-import ../looking { drag_through, open_paused }
+import test_tabs { BrowserTab, becomes_true, css, wait }
+import ../draw/birds
+import ../draw/palette
+import ../looking {
+  color_at, develop, difference, drag_through, holly, lessons_shown, near_holly, open_paused,
+  opening_time, point_at,
+}
 import ../map/atlas
 import ../map/opening
+import ../rules/youngster { Youngster }
 
 with test_tabs
 
@@ -78,4 +84,93 @@ test "a touch with no young bird in earshot teaches nobody, and says why" {
   drag_through(tab, [vec2(40, 95)])
   expect tab.is_visible("Only a young bird can learn, and there's none in earshot just now.")
   expect tab.is_visible("Compose a phrase")
+}
+
+// Teaches Holly the opening "tro-wa", and then composes "zo-wa".
+fn open_with_holly_taught() -> BrowserTab {
+  tab = open_paused()
+  tab.click("Teach")
+  drag_through(tab, [near_holly])
+  expect tab.texts(css("h2")) == ["Holly ring 4733"]
+  tab.click("Teach")
+  tab.click("First shape: buzz")
+  tab
+}
+
+test "a second opening goes to the next bird, and each pupil settles with its own" {
+  set_time_limit(10m)
+  (ring, sung) = each((4733, "tro-wa"), (4721, "zo-wa"))
+  tab = open_with_holly_taught()
+  drag_through(tab, [near_holly])
+  expect tab.texts(css("h2")) == ["Burdock ring 4721"]
+  if ring == 4733 {
+    tab.press("escape")
+    drag_through(tab, [holly])
+  }
+
+  expect tab.texts(css("h2 small")) == ["ring {ring}"]
+  expect lessons_shown(tab) == ["Trace the opening {sung}"]
+  tab.set_frame_rate(5)
+  tab.click("Fast")
+  expect becomes_true(20s, () => tab.count(css(".own-song")) == 1)
+  expect tab.texts(css(".spelling"))[0].starts_with("{sung} ")
+}
+
+test "a touch on a bird that has an opening is refused, and it can still take a middle" {
+  set_time_limit(10m)
+  tab = open_with_holly_taught()
+  drag_through(tab, [holly])
+  expect tab.is_visible("Holly, ring 4733, already has your opening “tro-wa”, and keeps it.")
+  expect tab.texts(css(".tools [aria-pressed=true]")) == ["Teach"]
+  expect tab.texts(css(".spelling")) == ["zo-wa"]
+
+  tab.click("middle")
+  drag_through(tab, [holly])
+  expect tab.texts(css("h2")) == ["Holly ring 4733"]
+  expect lessons_shown(tab) == ["Trace the opening tro-wa", "Trace the middle zo-wa"]
+}
+
+test "eleven openings in one place go to eleven birds, and the twelfth is refused" {
+  set_time_limit(10m)
+  tab = open_paused()
+  var taught = Set<Text>()
+  for _ in 0..11 {
+    tab.click("Teach")
+    drag_through(tab, [near_holly])
+    taught.add(tab.texts(css("h2 small"))[0])
+  }
+
+  expect taught.size == 11
+  tab.click("Teach")
+  tab.click("First shape: buzz")
+  drag_through(tab, [near_holly])
+  expect tab.is_visible("Every young bird in earshot already has one of your openings.")
+  expect tab.texts(css(".tools [aria-pressed=true]")) == ["Teach"]
+  expect tab.texts(css(".spelling")) == ["zo-wa"]
+
+  tab.click("Listen")
+  drag_through(tab, [holly])
+  expect lessons_shown(tab) == ["Trace the opening tro-wa"]
+}
+
+// Whether the line from the pointer leads toward a bird.
+fn leads_to(tab: BrowserTab, from: Vec2, bird: Vec2) -> Bool {
+  [1.0, 1.5, 2.0].any(far => {
+    seen = color_at(tab, from + (bird - from).normalize_or_zero() * F32(far))
+    difference(seen, palette.crimson) < 40
+  })
+}
+
+test "the line from the pointer leads to the bird that would be taught the chosen part" {
+  set_time_limit(10m)
+  (world, perches) = (opening.world(), opening.landscape().perches)
+  bird = world.youngsters.first_where(it => it.ring == 4721) else panic("there's no Burdock")
+  burdock = birds.youngster(bird, perches, opening_time).body_center()
+  tab = open_with_holly_taught()
+  for (part, expected) in [("opening", [false, true]), ("middle", [true, false])] {
+    tab.click(part)
+    point_at(tab, near_holly)
+    develop(tab)
+    expect [holly, burdock].map(it => leads_to(tab, near_holly, it)) == expected
+  }
 }
