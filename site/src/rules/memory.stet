@@ -36,6 +36,10 @@ pub type Memory {
   // Each phrase that it practices is the viewer's gift for that part of the song, or if there's
   // none, one that it heard in that part.
   claim every song in @practiced { is_pieced_from(song, @heard, @gifts) }
+  // A gift is never lost or replaced.
+  claim every method {
+    every part, gift in old @gifts { identical(@gifts.get(part), some(gift)) }
+  }
 
 spec fn is_pieced_from(
   song: Song,
@@ -78,6 +82,7 @@ pub fn Memory.listen(edit self, tutor: Adult, lesson: Lesson, is_noisy: Bool, ed
 
 // A gift goes into every song that the bird practices, so it's sure to be in the one that's kept.
 pub fn Memory.accept(edit self, part: Part, gift: Frozen<Phrase>) {
+  proved require not @gifts.has(part)
   claim identical(@gifts.get(part), some(gift)) and identical(@heard, old @heard)
 
   @gifts[part] = gift

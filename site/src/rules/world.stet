@@ -54,12 +54,13 @@ pub type World {
     not @flock.has_yet_to_hatch(bird.ring)
       and every earlier in 0..at { @youngsters[earlier].ring != bird.ring }
   }
-  // A pupil of the viewer's stays on the map until it has settled.
+  // A pupil of the viewer's stays on the map, with every phrase that it was taught, until it has
+  // settled with them all in its song.
   claim every pub method except [run] {
     every was in old @youngsters {
       was.memory.gifts.size == 0
-        or (any bird in @youngsters { bird.ring == was.ring })
-        or @flock.owners[was.place()].ring == was.ring
+        or (any bird in @youngsters { still_has_its_gifts(bird, was) })
+        or sings_its_gifts(@flock.owners[was.place()], was)
     }
   }
   // An adult's song never changes here either, as it could if the whole flock were replaced.
@@ -119,7 +120,8 @@ pub fn World.step(edit self) {
       any done in 0..at {
         was = (old @youngsters)[done]
         heir = @flock.owners[was.place()]
-        was.ring == ring and (not was.is_taught() or (heir.ring == ring and heir.old_from > @today))
+        was.ring == ring
+          and (not was.is_taught() or (sings_its_gifts(heir, was) and heir.old_from > @today))
       }
     }
 
@@ -156,7 +158,7 @@ fn World.give_turn(edit self, at: Size) -> Bool {
 
   claim if not result and (old @youngsters)[at].is_taught() {
     heir = @flock.owners[(old @youngsters)[at].place()]
-    heir.ring == (old @youngsters)[at].ring and heir.old_from > @today
+    sings_its_gifts(heir, (old @youngsters)[at]) and heir.old_from > @today
   }
 
   claim @youngsters[at].ring == (old @youngsters)[at].ring
@@ -202,11 +204,14 @@ pub fn World.pupils_in_earshot(self, territory: Territory) -> List<Youngster> {
   )
 }
 
-// Only a young bird can learn, and not once it has given up. Returns the phrase as it learned it.
+// Only a young bird can learn, once for each part of its song, and not after it has given up.
+// Returns the phrase as it learned it.
 pub fn World.teach(edit self, ring: Ring, part: Part, syllables: Syllables) -> Frozen<Phrase>? {
   spec pupil = (old @youngsters).first_where(youngster => youngster.ring == ring)
 
-  claim (result is not none) == (pupil is some(bird) and bird.stage != :leaving)
+  claim (result is not none)
+    == (pupil is some(bird) and bird.stage != :leaving and not bird.memory.gifts.has(part))
+  claim if result is none { identical(self, old self) }
   claim if result is some(gift) {
     gift.syllables == syllables
       and gift.origins.all(origin => origin == :viewer)
@@ -227,7 +232,7 @@ pub fn World.teach(edit self, ring: Ring, part: Part, syllables: Syllables) -> F
   claim every at, was in old @youngsters { was.ring == ring or identical(@youngsters[at], was) }
 
   at = try @youngsters.find_where(youngster => youngster.ring == ring)
-  if @youngsters[at].stage == :leaving { return none }
+  if @youngsters[at].stage == :leaving or @youngsters[at].memory.gifts.has(part) { return none }
   @youngsters[at].teach(part, syllables, @today)
   @youngsters[at].memory.gifts.get(part)
 }
@@ -274,4 +279,14 @@ spec fn has_learned_fairly(was: Youngster, bird: Youngster, before: World, after
   bird.ring == was.ring
     and (bird.has_learned_only_from(earlier, before.land, after.today, was)
       or bird.has_learned_only_from(later, before.land, after.today, was))
+}
+
+spec fn still_has_its_gifts(bird: Youngster, was: Youngster) -> Bool {
+  bird.ring == was.ring
+    and every part, gift in was.memory.gifts { identical(bird.memory.gifts.get(part), some(gift)) }
+}
+
+spec fn sings_its_gifts(heir: Adult, was: Youngster) -> Bool {
+  heir.ring == was.ring
+    and every part, gift in was.memory.gifts { identical(heir.song.phrase(part), gift) }
 }

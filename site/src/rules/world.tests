@@ -89,6 +89,33 @@ test "a pupil of the viewer's always settles, and sings what it was taught" {
   expect phrase.spell(adult.song.phrase(:middle).syllables) == lesson
 }
 
+test "each pupil settles with the first phrase that it was taught for a part, whatever follows" (
+  seed: u8,
+  lessons: [(u8, Part, phrase.Syllables); 30],
+) {
+  set_time_limit(2m)
+  var world = world_after(1, divided_land([3]), seed)
+  var first = Map<(Ring, Part), phrase.Syllables>(), settled = Map<Ring, song.Song>()
+  for day in 0..5 * days_per_year {
+    if day % 4 == 0 and lessons.get(day / 4) is some((pick, part, syllables)) {
+      // They're all among a few birds, so that most of those are taught several times.
+      bird = copy world.youngsters[pick % 5]
+      is_free = bird.stage != :leaving and not first.has((bird.ring, part))
+      expect (world.teach(bird.ring, part, syllables) is not none) == is_free
+      if is_free { first[(bird.ring, part)] = syllables }
+    }
+
+    world.step()
+    for owner in world.flock.owners {
+      if owner.settled_on == world.today { settled[owner.ring] = owner.song }
+    }
+  }
+
+  for (ring, part), syllables in first {
+    expect settled.get(ring)?.phrase(part).syllables == syllables
+  }
+}
+
 test "an adult can't be taught" {
   var world = world_after(5, Land {})
   expect world.teach(world.flock.owners[100].ring, :middle, syllables_spelled(lesson)) is none

@@ -56,7 +56,7 @@ pub fn Youngster.as_newcomer(self) -> Newcomer {
 }
 
 pub fn Youngster.teach(edit self, part: Part, syllables: Syllables, today: Day) {
-  proved require @stage != :leaving
+  proved require @stage != :leaving and not @memory.gifts.has(part)
 
   @memory.accept(part, Frozen.of(Phrase.taught(syllables, @lesson(today))))
 }
