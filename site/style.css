@@ -55,6 +55,7 @@ main {
 .phrase { display: block; width: 100%; height: auto; }
 .syllable { display: inline-block; width: 20px; height: 20px; vertical-align: -5px; }
 .slip { fill: none; stroke: #3b2f2a; stroke-width: 1.6; }
+.made-up { fill: #3b2f2a; }
 
 .own-song { display: grid; justify-items: center; gap: 4px; margin-top: 12px; }
 .own-song .tile { width: 70px; border-radius: 14px; }
@@ -76,10 +77,10 @@ main {
 .dialects .tile { width: 42px; }
 .dialects .count { margin-left: auto; font-variant-numeric: tabular-nums; }
 
-.chronicle svg { display: block; width: 100%; height: 84px; border-radius: 8px; }
+.chronicle svg { display: block; width: 100%; height: 76px; border-radius: 8px; }
 .chronicle p { display: flex; justify-content: space-between; font: italic 13px/1.6 var(--font-heading); }
 
-.key p { font-size: 13px; line-height: 1.7; color: var(--muted-foreground); }
+.key p { font-size: 13px; line-height: 1.6; color: var(--muted-foreground); }
 .swatch.catchy { display: inline-block; width: 20px; height: 16px; border-radius: 5px; background: #ffe9a3; vertical-align: -3px; }
 
 .story { margin: 0; padding: 0; list-style: none; font-size: 13px; line-height: 1.4; }
@@ -87,6 +88,7 @@ main {
 .story time { padding-top: 3px; font: italic 14px var(--font-heading); }
 .story p { position: relative; padding: 3px 0 3px 13px; border-left: 2px solid #b0123c; }
 .story p::before { content: ""; position: absolute; top: 7px; left: -6px; width: 10px; height: 10px; border-radius: 50%; background: #b0123c; }
+.story .syllable { margin-left: 3px; }
 .story .interval p { border-left-style: dotted; color: var(--muted-foreground); }
 .story .interval p::before { content: none; }
 .notebook .reach { margin-top: 8px; font-weight: 600; font-size: 13px; }

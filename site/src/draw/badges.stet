@@ -6,17 +6,24 @@ import ../rules/trail { Trail }
 import ./glyphs { Glyph }
 import ./painting { Painted }
 import ./palette { gold, ink }
-import ./shapes { Layers, circle }
+import ./shapes { Layers, circle, rounded_box }
 
 // How far each badge of a pair is from their middle.
 const spread: Vec2 = vec2(2.1, 0)
 
-// The rim is gold for a syllable of the viewer's, and dark for a slip.
+// A slip's badge has a dark ring for its rim, and the viewer's a gold one. A first bird's is
+// square, with its syllable underlined.
 pub fn along(trail: Trail, perches: [Vec2]) -> List<Badge> {
   trail.legs.flat_map(leg => leg.beats.map(beat => {
     center = middle_of_pair(leg.source.lesson.place, perches) + spread * (F32(beat) * 2 - 1)
-    rim = if leg.source.origins[beat] == :viewer { gold } else { ink }
-    Badge { glyph: Glyph.of(leg.source.syllables[beat], center, 1.25), rim }
+    (sound, origin) = (leg.source.syllables[beat], leg.source.origins[beat])
+    glyph = if origin == :made_up {
+      Glyph { ..Glyph.of(sound, center, 1.1), mark: :underlined }
+    } else {
+      Glyph.of(sound, center, 1.25)
+    }
+
+    Badge { glyph, rim: if origin == :viewer { gold } else { ink } }
   }))
 }
 
@@ -36,8 +43,15 @@ pub Badge is Painted {
 
   fn color_at(self, place: Vec2, pixel: F32) -> Rgba? {
     var layers = Layers(pixel)
-    layers.add(circle(place, @glyph.center, 2.25), @rim)
-    layers.add(circle(place, @glyph.center, 1.9), white)
+    if @glyph.mark == :underlined {
+      square = rounded_box(place - @glyph.center, vec2(2.05, 2.05), 0.2)
+      layers.add(square, @rim)
+      layers.add(square + 0.14, white)
+    } else {
+      layers.add(circle(place, @glyph.center, 2.25), @rim)
+      layers.add(circle(place, @glyph.center, 1.9), white)
+    }
+
     @glyph.add_to(edit layers, place)
     layers.finish(1)
   }

@@ -1,11 +1,45 @@
 import random
 import ../map/atlas
 import ../map/landscape { Landscape }
+import ../map/opening
 import ../rules/flock { Flock }
-import ../rules/phrase { Lesson, Phrase }
+import ../rules/phrase { Lesson, Phrase, source_of }
+import ../rules/song { Part }
 import ../rules/songbook { syllables_spelled }
 import ../rules/territories
 import ./easel { is_about, painted_at }
+
+fn is_ink(badge: Badge, offset: Vec2) -> Bool {
+  is_about(painted_at([badge], badge.glyph.center + offset), ink)
+}
+
+fn is_ringed(badge: Badge) -> Bool {
+  [vec2(1.47, 1.47), vec2(0, -2.15)].all(it => is_ink(badge, it))
+}
+
+fn is_underlined(badge: Badge) -> Bool {
+  [vec2(-0.7, 1.45), vec2(0.7, 1.45)].all(it => is_ink(badge, it))
+}
+
+test "a badge is ringed if a bird miscopied its syllable, and underlined if a first bird began it" {
+  set_time_limit(2m)
+  (flock, perches) = (opening.world().flock, opening.landscape().perches)
+  var made_up = 0
+  for owner in flock.owners {
+    for part in Part.all {
+      sung = owner.song.phrase(part)
+      trail = Trail.of(sung, part, owner.journey, flock)
+      beats = trail.legs.flat_map(leg => leg.beats)
+      for at, badge in along(trail, perches) {
+        had_a_tutor = source_of(sung, beats[at]).model is not none
+        expect (is_ringed(badge), is_underlined(badge)) == (had_a_tutor, not had_a_tutor)
+        if not had_a_tutor { made_up += 1 }
+      }
+    }
+  }
+
+  expect made_up == 714
+}
 
 test "each syllable's badge is where it began, with a gold rim if it's the viewer's" {
   // The viewer teaches a bird in 100. One in 103 loses the low note, and another carries it to 106.
@@ -33,6 +67,7 @@ test "each syllable's badge is where it began, with a gold rim if it's the viewe
     center = shown[at].glyph.center
     expect is_about(painted_at(shown, center), palette.pitch_color(pitch))
     expect is_about(painted_at(shown, center + vec2(0, 2.1)), rim)
+    expect not is_underlined(shown[at])
   }
 }
 

@@ -4,7 +4,7 @@ import ../map/atlas
 import ../rules/calendar { Day }
 import ../rules/phrase { Phrase }
 import ../rules/song { Part, Song, per_part, syllables_per_song }
-import ./glyphs { Glyph }
+import ./glyphs { Glyph, mark_of }
 import ./painting { Painted }
 import ./palette { ink }
 import ./shapes { Layers, rounded_box, taper }
@@ -48,7 +48,7 @@ fn glyph_for(sung: Song, at: Int) -> Glyph {
   sound = phrase.syllables[beat]
   x = F32(at / 2 - 1) * phrase_width + (F32(beat) - 0.5) * 2.25
   glyph = Glyph.of(sound, vec2(x, (2.5 - F32(Int(sound.pitch))) * 0.56), 1)
-  Glyph { ..glyph, is_ringed: phrase.origins[beat] is :slip(_) }
+  Glyph { ..glyph, mark: mark_of(phrase.origins[beat]) }
 }
 
 // The bubble pops up, its syllables spring out one by one, and in the end it shrinks away.

@@ -38,7 +38,15 @@ fn rings_in(sung: Song) -> List<Bool> {
   }))
 }
 
-test "every kind of slip is ringed, and what came from a tutor or the viewer isn't" {
+// Whether each syllable has a straight line of ink below it.
+fn underlines_in(sung: Song) -> List<Bool> {
+  bubble = Bubble.of(sung, vec2(90, 70), 1, 0)
+  bubble.glyphs.map(glyph => [vec2(-0.7, 1.4), vec2(0.7, 1.4)].all(offset => {
+    is_about(painted_at([bubble], bubble.center + glyph.center + offset), ink)
+  }))
+}
+
+test "every kind of slip is ringed, a first bird's syllable is underlined, and no other is either" {
   var rng = random.new(1)
   (taught, lesson) = (song_spelled("zoo-tree wa-we chi-so"), Lesson { pupil: 1, day: 1, place: 0 })
   masked = Phrase.copied(taught.phrase(:opening), [], lesson, true, edit rng)
@@ -50,7 +58,11 @@ test "every kind of slip is ringed, and what came from a tutor or the viewer isn
 
   mixed = taught.with_phrase(:opening, Frozen.of(masked)).with_phrase(:middle, Frozen.of(misheard))
   expect rings_in(mixed) == [true, false, false, true, false, false]
-  expect rings_in(Song.made_up(lesson, edit rng)) == [true, true, true, true, true, true]
+  expect not underlines_in(mixed).has(true)
+
+  first = Song.made_up(lesson, edit rng)
+  expect not rings_in(first).has(true)
+  expect underlines_in(first) == [true, true, true, true, true, true]
 }
 
 expect bubble_at(90, 70, today: 0).tints[0] == catchy_tint

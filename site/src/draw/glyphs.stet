@@ -1,12 +1,21 @@
 // The colored shape that stands for a syllable.
 import shading { Quad, Rgb, Rgba, Vec2, abs, vec2, white }
+import ../rules/phrase { Origin }
 import ../rules/syllable { Shape, Syllable }
 import ./painting { Painted }
 import ./palette { ink }
-import ./shapes { Layers, circle }
+import ./shapes { Layers, circle, rounded_box }
 
-// A ring around a glyph marks a copying slip.
-pub data Glyph { center: Vec2, radius: F32, shape: Shape, color: Rgb, is_ringed: Bool = false }
+// What's drawn with a syllable to show how it began, on the map and in the notebook alike.
+pub type Mark = plain | circled | underlined
+
+pub table mark_of(origin: Origin) -> Mark {
+  :slip(_)          => :circled
+  :made_up          => :underlined
+  :tutor or :viewer => :plain
+}
+
+pub data Glyph { center: Vec2, radius: F32, shape: Shape, color: Rgb, mark: Mark = :plain }
 
 pub fn Glyph.of(sound: Syllable, center: Vec2, radius: F32) -> Glyph {
   Glyph { center, radius, shape: sound.shape, color: palette.pitch_color(sound.pitch) }
@@ -19,8 +28,13 @@ pub fn Glyph.distance(self, place: Vec2) -> F32 {
 
 pub inline fn Glyph.add_to(self, edit layers: Layers, place: Vec2) {
   if @radius < 0.05 { return }
-  if @is_ringed {
-    layers.add(abs(circle(place, @center, @radius * 1.32)) - @radius * 0.08, ink)
+  match @mark {
+    :plain => {}
+    :circled => layers.add(abs(circle(place, @center, @radius * 1.32)) - @radius * 0.08, ink)
+    :underlined => {
+      under = place - @center - vec2(0, @radius * 1.32)
+      layers.add(rounded_box(under, vec2(0.85, 0.15) * @radius, @radius * 0.1), ink)
+    }
   }
 
   layers.add(@distance(place), @color)

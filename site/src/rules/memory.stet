@@ -22,7 +22,7 @@ pub spec fn Recollection.is_of(self, tutor: Adult, lesson: Lesson, is_noisy: Boo
         sung = tutor.song.phrase(part).syllables[beat]
         (learned.origins[beat] == :slip(:masked)) == (is_noisy and sung.pitch is :violet | :blue)
           and not (is_noisy and learned.syllables[beat].pitch is :violet | :blue)
-          and learned.origins[beat] is not :viewer | :slip(:made_up)
+          and learned.origins[beat] is not :viewer | :made_up
       }
   }
 }

@@ -19,10 +19,11 @@ const viewer_fashion_days = 10 * days_per_year
 pub type Beat = Int where 0 <= it < syllables_per_phrase
 pub type Syllables = [Syllable; syllables_per_phrase]
 
-// A masked syllable was too low to hear over traffic. One that's made up had nothing to copy, as
-// happened to the very first birds.
-pub type Slip = misheard | masked | made_up
-pub type Origin = tutor | slip(Slip) | viewer
+// A masked syllable was too low to hear over traffic.
+pub type Slip = misheard | masked
+
+// The very first birds had nothing to copy, so their syllables are made up.
+pub type Origin = tutor | slip(Slip) | viewer | made_up
 
 // Who learned a phrase, and when and where.
 pub data Lesson { pupil: Ring, day: Day, place: Territory }
@@ -42,13 +43,18 @@ pub type Phrase {
     (@origins[beat] == :tutor)
       == (@model is some(model) and model.syllables[beat] == @syllables[beat])
   }
+  // It's put down to a slip exactly when there was a tutor, who sang something else.
+  claim every beat in 0..syllables_per_phrase {
+    (@origins[beat] is :slip(_))
+      == (@model is some(model) and model.syllables[beat] != @syllables[beat])
+  }
 
 pub fn Phrase.made_up(lesson: Lesson, edit rng: Rng) -> Phrase {
-  claim result.origins.all(origin => origin == :slip(:made_up))
+  claim result.origins.all(origin => origin == :made_up)
 
   first = Syllable { shape: any_shape(edit rng), pitch: any_pitch(false, edit rng) }
   second = Syllable { shape: any_shape(edit rng), pitch: any_pitch(false, edit rng) }
-  Phrase { syllables: [first, second], origins: [:slip(:made_up); syllables_per_phrase], lesson }
+  Phrase { syllables: [first, second], origins: [:made_up; syllables_per_phrase], lesson }
 }
 
 pub fn Phrase.taught(syllables: Syllables, lesson: Lesson) -> Phrase {
@@ -77,7 +83,7 @@ pub fn Phrase.copied(
 
   // The traffic is blamed for just the notes that it masked, and no copy counts as made up.
   claim every beat in 0..syllables_per_phrase {
-    result.origins[beat] != :slip(:made_up)
+    result.origins[beat] != :made_up
       and (result.origins[beat] == :slip(:masked))
         == (is_noisy and model.syllables[beat].pitch is :violet | :blue)
   }
@@ -116,7 +122,7 @@ pub fn Phrase.is_same_as(self, other: Phrase) -> Bool {
 pub fn source_of(phrase: Frozen<Phrase>, beat: Beat) -> Frozen<Phrase> {
   claim terminates
   claim result.syllables[beat] == phrase.syllables[beat]
-  claim result.origins[beat] is :slip(_) | :viewer
+  claim result.origins[beat] is :slip(_) | :viewer | :made_up
 
   var source = phrase
   while source.origins[beat] == :tutor and source.model is some(model) {

@@ -22,7 +22,12 @@ pub fn song_spelled(text: Str) -> Song {
   Song { phrases: [phrases[0], phrases[1], phrases[2]] }
 }
 
-// For each of a song's six syllables, whether its singer slipped on it.
+// For each of a song's six syllables, whether its singer miscopied it from a tutor.
 pub fn slips_in(sung: Song) -> List<Bool> {
-  sung.phrases.flat_map(one => one.origins.map(origin => origin != :tutor and origin != :viewer))
+  sung.phrases.flat_map(
+    one => List.filled_by(
+      2,
+      beat => one.model is some(model) and model.syllables[beat] != one.syllables[beat],
+    )
+  )
 }

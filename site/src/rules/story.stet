@@ -1,12 +1,12 @@
 // A trail in words.
 import ./calendar { year_of }
-import ./phrase { Beat, Phrase }
+import ./phrase { Beat, Origin, Phrase }
 import ./ring { name_of }
 import ./syllable { Syllable }
 import ./trail { Leg }
 
 // A line that has syllables tells how they began.
-pub data Line { year: Int?, syllables: List<Syllable> = [], text: Text }
+pub data Line { year: Int?, syllables: List<(Syllable, Origin)> = [], text: Text }
 
 pub fn tell(legs: [Leg], phrase: Phrase) -> List<Line> {
   var lines = List<Line>()
@@ -41,7 +41,7 @@ fn beginnings(leg: Leg) -> List<Line> {
 
   groups.map(beats => Line {
     year: year_of(leg.source.lesson.day),
-    syllables: beats.map(beat => leg.source.syllables[beat]),
+    syllables: beats.map(beat => (leg.source.syllables[beat], origins[beat])),
     text: beginning(leg.source, beats),
   })
 }
@@ -51,7 +51,7 @@ fn beginning(source: Phrase, beats: [Beat]) -> Text {
   heard = source.model.map(model => quote(model, beats)) else ""
   match source.origins[beats[0]] {
     :viewer => "You taught {sung} to {name}."
-    :slip(:made_up) => "{name} had no tutor, and made up {sung}."
+    :made_up => "{name} had no tutor, and made up {sung}."
     :slip(:misheard) => "{name} slipped, and copied {heard} as {sung}."
     :slip(:masked) => "{name} lost {heard} in the traffic, and sang {sung}."
     :tutor => panic("a leg doesn't begin with a copy")

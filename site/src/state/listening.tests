@@ -110,32 +110,79 @@ test "the thread crosses every border on a phrase's way, and a badge is where ea
     badge = perches[leg.way[0]] + vec2(if beat == 0 { -2.1 } else { 2.1 }, 2.4)
     pitch = world.flock.owners[singer].song.phrase(:ending).syllables[beat].pitch
     expect difference(color_at(tab, badge + vec2(-0.4, 0.4)), palette.pitch_color(pitch)) < 30
-    expect difference(color_at(tab, badge + vec2(0, 1.6)), white) < 30
+    expect difference(color_at(tab, badge + vec2(1.6, 0)), white) < 30
   }
 }
 
-// Touches the owner of a perch, and says which of the syllables in its bubble are ringed.
-fn rings_over(tab: BrowserTab, perch: Vec2) -> List<Bool> {
-  drag_through(tab, [perch])
-  develop(tab)
-  bubble = Bubble.of(song_spelled(tab.texts(css(".spelling"))[0]), perch, 1.25, 0)
-  bubble.glyphs.map(glyph => {
-    // A ring is only a pixel wide, so this looks across it, on the side that has more room.
-    inward: F32 = if glyph.center.y > 0 { -1 } else { 1 }
-    [1.22, 1.32, 1.42].any(radius => {
-      seen = color_at(tab, bubble.center + (glyph.center + vec2(0, inward * F32(radius))) * 1.25)
-      max(seen.r, max(seen.g, seen.b)) < 205 and (seen.r - seen.b).abs() < 40
-    })
+// A mark is only a pixel wide, so this looks across it.
+fn is_inked(tab: BrowserTab, center: Vec2, offset: Vec2) -> Bool {
+  [0.92, 1.0, 1.08].any(share => {
+    seen = color_at(tab, center + offset * F32(share))
+    max(seen.r, max(seen.g, seen.b)) < 205 and (seen.r - seen.b).abs() < 40
   })
 }
 
-test "a faithful copy has no rings in its bubble, and a song that was made up has six" {
+// Touches the owner of a perch, and says which of the syllables in its bubble have ink above them,
+// as only a ring does, and which have it below.
+fn ink_over(tab: BrowserTab, perch: Vec2) -> (List<Bool>, List<Bool>) {
+  drag_through(tab, [perch])
+  develop(tab)
+  bubble = Bubble.of(song_spelled(tab.texts(css(".spelling"))[0]), perch, 1.25, 0)
+  centers = bubble.glyphs.map(glyph => bubble.center + glyph.center * 1.25)
+
+  // The traced phrase's outline is just over a high note, so this looks up toward its middle. One
+  // slanting look could pass between a ring's pixels.
+  above = List.filled_by(6, at => [vec2(1.17, -1.17), vec2(1.05, -1.28)].any(offset => {
+    is_inked(tab, centers[at], offset * vec2(if at % 2 == 0 { 1 } else { -1 }, 1))
+  }))
+
+  (above, centers.map(it => is_inked(tab, it, vec2(0, 1.65))))
+}
+
+test "a bubble has no marks for a faithful copy, rings for slips, and a first bird's six underlines" {
   set_time_limit(10m)
-  perch = opening.landscape().perches[85]
+  landscape = opening.landscape()
+  perch = landscape.perches[85]
+  (on_none, on_all) = (List.filled(6, false), List.filled(6, true))
   tab = open_paused()
-  expect rings_over(tab, perch) == [false, false, false, false, false, false]
+  expect ink_over(tab, perch) == (on_none, on_none)
   tab.click("New flock")
-  expect rings_over(tab, perch) == [true, true, true, true, true, true]
+  expect ink_over(tab, perch) == (on_none, on_all)
+
+  // Those who follow the first birds beside the road lose their low notes.
+  tab.set_frame_rate(5)
+  tab.click("Faster")
+  wait(1500ms)
+  tab.click("Pause")
+  tab.set_frame_rate(60)
+  wait(200ms)
+  by_the_road = landscape.land().noisy.keys().map(it => landscape.perches[it])
+  slipped = by_the_road.first_where(it => {
+    tab.press("escape")
+    drag_through(tab, [it])
+    tab.count(css(".own-song .slip")) > 0
+  }) else panic("no owner has slipped")
+
+  expect ink_over(tab, slipped).0 == List.filled_by(6, at => {
+    tab.count(css(".own-song .tile:nth-child({at / 2 + 1}) g:nth-child({at % 2 + 1}) .slip")) == 1
+  })
+}
+
+test "of Tansy's opening, “wee” has the first birds' mark and “tree” has a slip's" {
+  set_time_limit(10m)
+  (world, perches) = (opening.world(), opening.landscape().perches)
+  tansy = world.flock.owners.first_where(it => it.ring == 4627) else panic("there's no Tansy")
+  trail = Trail.of(tansy.song.phrase(:opening), :opening, tansy.journey, world.flock)
+  centers = badges.along(trail, perches).map(badge => badge.glyph.center)
+
+  tab = open_paused()
+  drag_through(tab, [vec2(38, 109)])
+  develop(tab)
+  expect tab.texts(css("h2")) == ["Tansy ring 4627"]
+  expect tab.texts(css(".story p:has(.made-up)")) == ["Sloe had no tutor, and made up “wee”."]
+  expect tab.texts(css(".story p:has(.slip)")) == ["Moss slipped, and copied “zee” as “tree”."]
+  expect centers.map(it => is_inked(tab, it, vec2(0, 1.45))) == [true, false]
+  expect centers.map(it => is_inked(tab, it, vec2(1.47, -1.47))) == [false, true]
 }
 
 test "each phrase in a bubble can be touched, and the notebook then tells of that one" {

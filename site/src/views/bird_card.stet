@@ -1,5 +1,6 @@
 // The notebook's page for the bird that's being followed.
 import icons { Icon }
+import ../draw/glyphs { mark_of }
 import ../rules/bird { Bird }
 import ../rules/calendar { year_of }
 import ../rules/flock { Adult }
@@ -127,7 +128,9 @@ view Story() {
         </time>
         <p>
           {line.text}
-          for beat, sound in line.syllables key beat { <SyllableMark sound={sound}/> }
+          for beat, (sound, origin) in line.syllables key beat {
+            <SyllableMark sound={sound} mark={mark_of(origin)}/>
+          }
         </p>
       </li>
     }

@@ -1,4 +1,5 @@
 // How to read a song.
+import ../draw/glyphs { mark_of }
 import ../rules/syllable { Pitch, Syllable }
 import ./notation { SyllableMark }
 
@@ -13,8 +14,15 @@ pub view Key() {
       " high"
     </p>
     <p>
-      <SyllableMark sound={Syllable { shape: :chirp, pitch: :green }} is_slip={true}/>
+      <SyllableMark
+        sound={Syllable { shape: :chirp, pitch: :green }}
+        mark={mark_of(:slip(:misheard))}
+      />
       " A circled syllable is a copying slip."
+    </p>
+    <p>
+      <SyllableMark sound={Syllable { shape: :chirp, pitch: :green }} mark={mark_of(:made_up)}/>
+      " The first birds' syllables are underlined."
     </p>
     <p><span class="swatch catchy"></span>" A phrase on gold is catchy, and spreading."</p>
   </section>

@@ -1,5 +1,6 @@
 // Songs as they're written in the notebook, in the same shapes and colors as on the map.
 import shading { Rgb }
+import ../draw/glyphs { Mark, mark_of }
 import ../draw/palette { pitch_color }
 import ../rules/phrase { Phrase, Syllables, spell }
 import ../rules/song { Part }
@@ -19,26 +20,29 @@ pub fn channels(color: Rgb) -> (Int, Int, Int) {
   (bytes.r.to_int_clamped(0, 255), bytes.g.to_int_clamped(0, 255), bytes.b.to_int_clamped(0, 255))
 }
 
-view Figure(sound: Syllable, x: Int, y: Int, is_slip: Bool = false) {
+view Figure(sound: Syllable, x: Int, y: Int, mark: Mark) {
   (red, green, blue) = channels(pitch_color(sound.pitch))
 
   <g transform="translate({x} {y})">
-    if is_slip { <circle class="slip" r="13"/> }
+    match mark {
+      :plain => {}
+      :circled => <circle class="slip" r="13"/>
+      :underlined => <rect class="made-up" x="-9" y="12" width="18" height="3" rx="1"/>
+    }
     <path d={outline(sound.shape)} fill="rgb({red} {green} {blue})"/>
   </g>
 }
 
-pub view SyllableMark(sound: Syllable, is_slip: Bool = false) {
+pub view SyllableMark(sound: Syllable, mark: Mark = :plain) {
   <svg class="syllable" viewBox="-15 -15 30 30" aria-hidden="true">
-    <Figure sound={sound} x={0} y={0} is_slip={is_slip}/>
+    <Figure sound={sound} x={0} y={0} mark={mark}/>
   </svg>
 }
 
-// `slips` says which syllables are ringed.
-pub view PhraseMark(syllables: Syllables, slips: [Bool] = [false, false]) {
+pub view PhraseMark(syllables: Syllables, marks: [Mark] = [:plain, :plain]) {
   <svg class="phrase" viewBox="0 0 56 54" aria-hidden="true">
     for beat, sound in syllables key beat {
-      <Figure sound={sound} x={16 + beat * 24} y={39 - Int(sound.pitch) * 5} is_slip={slips[beat]}/>
+      <Figure sound={sound} x={16 + beat * 24} y={39 - Int(sound.pitch) * 5} mark={marks[beat]}/>
     }
   </svg>
 }
@@ -50,9 +54,6 @@ pub view PhraseButton(phrase: Phrase, part: Part, is_traced: Bool, on.click) {
     aria-pressed={is_traced}
     on.click={on.click()}
   >
-    <PhraseMark
-      syllables={phrase.syllables}
-      slips={phrase.origins.map(origin => origin is :slip(_))}
-    />
+    <PhraseMark syllables={phrase.syllables} marks={phrase.origins.map(mark_of)}/>
   </button>
 }

@@ -1,5 +1,5 @@
 import shading { vec2 }
-import test_tabs { BrowserTab, css }
+import test_tabs { BrowserTab, css, open_tab }
 import ../draw/birds
 import ../draw/timing { Time }
 import ../looking { drag_through, open_paused }
@@ -18,8 +18,13 @@ fn rings_in(tab: BrowserTab, row: Str) -> List<Bool> {
   figures(row).map(figure => tab.count(css("{figure} .slip")) == 1)
 }
 
+fn underlines_in(tab: BrowserTab, row: Str) -> List<Bool> {
+  figures(row).map(figure => tab.count(css("{figure} .made-up")) == 1)
+}
+
 fn expect_written(tab: BrowserTab, row: Str, sung: Song) {
   expect rings_in(tab, row) == slips_in(sung)
+  expect not underlines_in(tab, row).has(true)
   for at, figure in figures(row) {
     sound = sung.tune()[at / 2][at % 2]
     (red, green, blue) = channels(pitch_color(sound.pitch))
@@ -44,7 +49,7 @@ test "the notebook has each syllable's shape and color, and rings just the slips
 
   // The viewer's phrase is listed first.
   expect tab.count(css(".heard li:first-child path")) == 2
-  expect tab.count(css(".heard li:first-child .slip")) == 0
+  expect tab.count(css(".heard li:first-child :is(.slip, .made-up)")) == 0
   for at, known in pupil.memory.heard {
     expect_written(tab, ".heard li:nth-child({at + 2})", known.song)
   }
@@ -52,5 +57,14 @@ test "the notebook has each syllable's shape and color, and rings just the slips
   // The first birds made up all that they sing.
   tab.click("New flock")
   drag_through(tab, [vec2(90, 70)])
-  expect rings_in(tab, ".own-song") == [true, true, true, true, true, true]
+  expect underlines_in(tab, ".own-song") == [true, true, true, true, true, true]
+  expect tab.count(css(".bird .slip")) == 0
+}
+
+test "the key explains both marks, with or without a bird's card above it" {
+  set_time_limit(10m)
+  tab = open_tab("/")
+  if each(false, true) { tab.click(css(".dialects li:first-child .tile:first-child")) }
+  expect tab.texts(css(".key p:has(.slip)")) == ["A circled syllable is a copying slip."]
+  expect tab.texts(css(".key p:has(.made-up)")) == ["The first birds' syllables are underlined."]
 }

@@ -18,7 +18,7 @@ pub view Notebook() {
     if tools.tool == :teach {
       <Composer/>
     } else if selection.bird is some(followed) {
-      <BirdCard followed={followed}/>
+      <div><BirdCard followed={followed}/><Key/></div>
     } else {
       <Overview/>
     }
