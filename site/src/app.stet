@@ -1,9 +1,11 @@
 // The page: a map, with its tools below and a notebook beside it.
+import widgets/dialog { ConfirmDialog }
 import widgets/toasts { ToastList }
 import widgets/tooltips { Tooltips }
 import ./rules/phrase
 import ./rules/world
 import ./state/keys
+import ./state/life
 import ./state/teaching
 import ./state/tools
 import ./views/map { MapCanvas }
@@ -18,11 +20,16 @@ claim never uses phrase.Phrase.made_up except [world.World.new]
 // Only the pointer and the marker touch the map, and the marker only where it's in view.
 claim never uses tools.tap except [tools.lift, tools.tap_marker]
 
+// The land is only cleared, and the flock only replaced, once the viewer has agreed.
+claim before life.clear_land() { dialog.confirm returned true }
+claim before life.start_over() { dialog.confirm returned true }
+
 view Page() {
   <main class="light" on.keydown={keys.press(event)}>
     <MapCanvas/>
     <Toolbar/>
     <Notebook/>
+    <ConfirmDialog/>
     <Tooltips/>
     <ToastList/>
   </main>

@@ -8,7 +8,7 @@ import ./draw/palette
 import ./draw/traffic
 import ./looking {
   color_at, develop, difference, is_in_the_open, is_leafy, is_painted, is_yellow, open_paused,
-  opening_time,
+  opening_time, start_a_new_flock,
 }
 import ./map/atlas
 import ./map/opening
@@ -166,7 +166,7 @@ test "a browser with no GPU is told so" {
 test "the world outlasts the loss of the GPU" {
   set_time_limit(10m)
   tab = open_paused()
-  tab.click("New flock")
+  start_a_new_flock(tab)
   tab.lose_gpu(missing_for: 1s)
   wait(3s)
   develop(tab)

@@ -105,3 +105,13 @@ pub fn lessons_shown(tab: BrowserTab) -> List<Text> {
     tab.name_of(css(".heard > li:nth-child({row + 1}) > .tile"))
   })
 }
+
+pub fn clear_the_land(tab: BrowserTab) {
+  tab.click("Clear the land")
+  tab.click("Clear it")
+}
+
+pub fn start_a_new_flock(tab: BrowserTab) {
+  tab.click("New flock")
+  tab.click("Start again")
+}

@@ -23,6 +23,11 @@ pub type Landscape {
 
 pub fn Landscape.new() -> Landscape { Landscape {} }
 
+// A drag that's too short to lay any tarmac leaves a road of one point, which doesn't count.
+pub fn Landscape.is_bare(self) -> Bool {
+  @hedges.size == 0 and @roads.all(road => road.points.size < 2)
+}
+
 // What all of this means to a sparrow.
 pub fn Landscape.land(self) -> Land {
   noisy = territories.all().filter(it => @roads.any(road => road.is_loud_at(atlas.home(it))))

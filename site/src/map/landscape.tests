@@ -136,3 +136,14 @@ test "an owner only sits on a road if its territory has no room anywhere else" (
       or spots.all(spot => points.any(point => (point - spot).length() < 3))
   }
 }
+
+test "the land is bare until it has a hedge or some tarmac" {
+  var landscape = Landscape()
+  landscape.begin_road(west)
+  landscape.extend_road(west + vec2(1, 0))
+  expect landscape.is_bare() and not divided().is_bare()
+  landscape.extend_road(east)
+  expect not landscape.is_bare()
+  landscape.cut_gap(west, east)
+  expect landscape.is_bare()
+}

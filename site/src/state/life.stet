@@ -47,6 +47,8 @@ pub fn reshape(change: fn(edit Landscape)) {
   @world.set_land(@landscape.land())
 }
 
+pub fn clear_land() { reshape((edit it) => it = Landscape()) }
+
 pub fn teach(ring: Ring, part: Part, syllables: Syllables) -> Frozen<Phrase>? {
   @world.teach(ring, part, syllables)
 }

@@ -5,6 +5,7 @@ import ../draw/palette
 import ../draw/threads
 import ../looking {
   color_at, develop, difference, drag_through, is_in_the_open, is_painted, open_paused, point_at,
+  start_a_new_flock,
 }
 import ../map/opening
 import ../rules/phrase { spell }
@@ -146,7 +147,7 @@ test "a bubble has no marks for a faithful copy, rings for slips, and a first bi
   (on_none, on_all) = (List.filled(6, false), List.filled(6, true))
   tab = open_paused()
   expect ink_over(tab, perch) == (on_none, on_none)
-  tab.click("New flock")
+  start_a_new_flock(tab)
   expect ink_over(tab, perch) == (on_none, on_all)
 
   // Those who follow the first birds beside the road lose their low notes.

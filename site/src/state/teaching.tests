@@ -3,8 +3,8 @@ import test_tabs { BrowserTab, becomes_true, css, wait }
 import ../draw/birds
 import ../draw/palette
 import ../looking {
-  color_at, develop, difference, drag_through, holly, lessons_shown, near_holly, open_paused,
-  opening_time, point_at,
+  clear_the_land, color_at, develop, difference, drag_through, holly, lessons_shown, near_holly,
+  open_paused, opening_time, point_at, start_a_new_flock,
 }
 import ../map/atlas
 import ../map/opening
@@ -59,7 +59,7 @@ test "a young bird that's just across a hedge isn't taught, until a gap is cut" 
   (touch, border) = east_of(pupil)
 
   tab = open_paused()
-  tab.click("Clear the land")
+  clear_the_land(tab)
   tab.click("Hedge")
   drag_through(tab, [vec2(border.x, 1), vec2(border.x, 137)])
   tab.click("Teach")
@@ -79,7 +79,7 @@ test "a young bird that's just across a hedge isn't taught, until a gap is cut" 
 test "a touch with no young bird in earshot teaches nobody, and says why" {
   set_time_limit(10m)
   tab = open_paused()
-  tab.click("New flock")
+  start_a_new_flock(tab)
   tab.click("Teach")
   drag_through(tab, [vec2(40, 95)])
   expect tab.is_visible("Only a young bird can learn, and there's none in earshot just now.")

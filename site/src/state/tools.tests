@@ -3,7 +3,8 @@ import test_tabs { BrowserTab, css, open_tab, wait }
 import ../draw/hedges
 import ../draw/traffic
 import ../looking {
-  canvas, color_at, develop, difference, drag_through, is_leafy, is_paved, on_screen, open_paused,
+  canvas, clear_the_land, color_at, develop, difference, drag_through, is_leafy, is_paved,
+  on_screen, open_paused, start_a_new_flock,
 }
 import ../map/landscape { Landscape }
 import ../map/lens { Lens }
@@ -45,7 +46,7 @@ test "a drag plants a hedge or lays a road, and a gap removes part of each" {
 
   // The hatching is drawn from what the birds are told, so it shows that they can hear the road.
   hatched = brightness_down_from(tab, vec2(47, 25))
-  tab.click("Clear the land")
+  clear_the_land(tab)
   develop(tab)
   expect brightness_down_from(tab, vec2(47, 25)) > hatched + 10
   expect not is_leafy(color_at(tab, last_bush))
@@ -64,7 +65,7 @@ test "the years pass at the chosen pace, and a new flock starts from the first" 
   tab.click("Faster")
   wait(2s)
   expect tab.texts(css(".year")) == ["Year 66"]
-  tab.click("New flock")
+  start_a_new_flock(tab)
   expect tab.texts(css(".year")) == ["Year 1"]
 }
 
@@ -91,7 +92,7 @@ test "the map can be zoomed and dragged" {
 test "a pinch draws nothing, even with the finger that's lifted last" {
   set_time_limit(10m)
   tab = open_paused(has_touch_screen: true)
-  tab.click("Clear the land")
+  clear_the_land(tab)
   tab.click("Road")
   tab.finger_down(canvas, 300, 300)
   tab.finger_down(canvas, 500, 300, finger: 2)

@@ -2,7 +2,7 @@ import shading { vec2 }
 import test_tabs { BrowserTab, css, open_tab }
 import ../draw/birds
 import ../draw/timing { Time }
-import ../looking { drag_through, open_paused }
+import ../looking { drag_through, open_paused, start_a_new_flock }
 import ../map/opening
 import ../rules/song { Song }
 import ../rules/songbook { slips_in }
@@ -55,7 +55,7 @@ test "the notebook has each syllable's shape and color, and rings just the slips
   }
 
   // The first birds made up all that they sing.
-  tab.click("New flock")
+  start_a_new_flock(tab)
   drag_through(tab, [vec2(90, 70)])
   expect underlines_in(tab, ".own-song") == [true, true, true, true, true, true]
   expect tab.count(css(".bird .slip")) == 0

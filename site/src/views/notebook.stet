@@ -1,7 +1,7 @@
 // The notebook beside the map.
 import icons { Icon }
-import ../map/landscape { Landscape }
 import ../sound/speaker
+import ../state/clearing
 import ../state/life
 import ../state/selection
 import ../state/tools
@@ -30,7 +30,8 @@ pub view Notebook() {
       <button
         class="ghost small"
         data-tip="Remove every hedge and road"
-        on.click={life.reshape((edit it) => it = Landscape())}
+        disabled={life.landscape.is_bare()}
+        on.click={clearing.ask_to_clear_land()}
       >
         <Icon name={icons.eraser}/>
         "Clear the land"
@@ -38,10 +39,7 @@ pub view Notebook() {
       <button
         class="ghost small"
         data-tip="Begin again with birds that have never heard a song"
-        on.click={
-          selection.clear()
-          life.start_over()
-        }
+        on.click={clearing.ask_for_new_flock()}
       >
         <Icon name={icons.egg}/>
         "New flock"

@@ -1,7 +1,7 @@
 import shading { vec2 }
 import test_tabs { css, open_tab }
 import ../draw/palette
-import ../looking { drag_through, open_paused }
+import ../looking { drag_through, open_paused, start_a_new_flock }
 import ../map/opening
 import ../rules/phrase { spell }
 import ../rules/song
@@ -33,7 +33,7 @@ test "the ribbon ends at today's share of each color, and a new flock has none y
   expect tab.attribute(css("polygon:nth-last-child(4)"), "points")?.ends_with(" 59,{cool} 59,0")
     == true
 
-  tab.click("New flock")
+  start_a_new_flock(tab)
   expect tab.count(css(".chronicle")) == 0
   expect tab.texts(css(".dialects h3")) == ["Commonest of 224 songs in year 1"]
 }

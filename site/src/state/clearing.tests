@@ -1,0 +1,102 @@
+import shading { vec2 }
+import test_tabs { BrowserTab, css, open_blank_tab, open_tab }
+import ../draw/hedges
+import ../looking {
+  clear_the_land, color_at, develop, drag_through, is_in_the_open, is_leafy, is_paved,
+  lessons_shown, near_holly, open_paused, start_a_new_flock,
+}
+import ../map/opening
+
+with test_tabs
+
+const question = css("dialog")
+
+// Whether each of some bushes, from all over the opening land, and its road are there to be seen.
+fn land_shown(tab: BrowserTab) -> Set<Bool> {
+  (world, landscape) = (opening.world(), opening.landscape())
+  bushes = hedges.bushes(landscape.hedges)
+    .filter(bush => bush.vigor < 0.1 and is_in_the_open(bush.center, world))
+  develop(tab)
+  leafy = List.filled_by(6, k => is_leafy(color_at(tab, bushes[k * bushes.size / 6].center)))
+  Set.of(leafy + [is_paved(tab, landscape.roads[0].points[3])])
+}
+
+test "Escape and Cancel change nothing, and clearing the land keeps the lessons" {
+  set_time_limit(10m)
+  tab = open_paused()
+  tab.click("Teach")
+  drag_through(tab, [near_holly])
+  before = tab.screen()
+  for button in ["New flock", "Clear the land"] {
+    for key in ["escape", "enter"] {
+      tab.click(button)
+      expect tab.is_visible(question) and tab.is_focused("Cancel")
+      tab.press(key)
+      expect not tab.is_visible(question) and tab.is_focused(button)
+    }
+  }
+
+  tab.hover(css("h1"))
+  expect tab.screen() == before and tab.texts(css(".year")) == ["Year 61"]
+  expect land_shown(tab) == Set.of([true])
+
+  clear_the_land(tab)
+  expect land_shown(tab) == Set.of([false])
+  expect tab.texts(css("h2")) == ["Holly ring 4733"]
+  expect lessons_shown(tab) == ["Trace the opening tro-wa"]
+  for tool in ["Hedge", "Road"] {
+    expect tab.is_disabled("Clear the land")
+    tab.click(tool)
+    drag_through(tab, [vec2(40, 72), vec2(40, 100)])
+    expect tab.is_enabled("Clear the land")
+    clear_the_land(tab)
+  }
+}
+
+test "a new flock begins in year 1, on the same hedges and road" {
+  set_time_limit(10m)
+  tab = open_paused()
+  start_a_new_flock(tab)
+  expect tab.texts(css(".year")) == ["Year 1"]
+  expect land_shown(tab) == Set.of([true])
+}
+
+test "each question says what will go and what will stay, and the keyboard alone can agree" {
+  set_time_limit(10m)
+  tab = open_tab("/")
+  tab.press_in("Clear the land", "enter")
+  expect tab.has_text(question, "Every hedge and road will go")
+  expect tab.has_text(question, "the phrases that you've taught will stay")
+  tab.press("tab")
+  tab.press("enter")
+  expect tab.is_disabled("Clear the land") and tab.texts(css(".year")) == ["Year 61"]
+
+  // The page's shortcuts wait until the question has been answered.
+  tab.press_in("New flock", "enter")
+  expect tab.has_text(question, "Every bird will go")
+  expect tab.has_text(question, "The hedges and roads will stay")
+  tab.press("r")
+  tab.press("tab")
+  tab.press("enter")
+  expect tab.texts(css(".year")) == ["Year 1"]
+  expect tab.texts(css(".tools [aria-pressed=true]")) == ["Listen"]
+}
+
+test "each question fits a phone, and a finger can answer it" {
+  set_time_limit(10m)
+  tab = open_blank_tab()
+  tab.add_touch_screen()
+  tab.resize(360, 740)
+  tab.visit("/")
+  for (button, agree) in [("Clear the land", "Clear it"), ("New flock", "Start again")] {
+    for answer in ["Cancel", agree] {
+      expect tab.is_enabled(button) and tab.texts(css(".year")) == ["Year 61"]
+      tab.tap(button)
+      box = tab.bounding_box(question)
+      expect box.x >= 0 and box.x + box.width <= 360 and box.y >= 0 and box.y + box.height <= 740
+      tab.tap(answer)
+    }
+  }
+
+  expect tab.is_disabled("Clear the land") and tab.texts(css(".year")) == ["Year 1"]
+}
