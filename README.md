@@ -6,8 +6,8 @@ An island of 224 territories, each painted in the color of its owner's song. A s
     stet test    # runs the tests, some of which need Chromium
 
 ## What the owner has decided
-- **A second lesson never replaces the first.** A bird takes one lesson for each of the three parts of its song. A touch on the ground or on an adult goes to the nearest young bird in earshot that has none for that part. A touch on a young bird that has one is refused, and so is a touch with no other kind in earshot. A refusal says why, changes no bird, and leaves Teach in hand with your phrase.
-- **The first birds' syllables aren't copying slips.** They're a beginning of their own, which only a new flock has, and they have their own mark. A syllable is marked as a slip only if a bird miscopied it from a tutor.
+- **A second lesson never replaces the first.** A bird takes one lesson for each of the three parts of its song. A touch on the ground or on an adult goes to the nearest young bird in earshot that has none for that part. A touch on a young bird that has one is refused, and so is a touch where all in earshot have one. A refusal says why, changes no bird, and leaves Teach in hand with your phrase.
+- **The first birds' syllables aren't copying slips.** They're a beginning of their own, which only a new flock has, and they're underlined, on a square badge where they began. A syllable is circled as a slip only if a bird miscopied it from a tutor.
 - **"Clear the land" and "New flock" ask first,** and say what will go and what will stay. With no hedge and no road, "Clear the land" is disabled.
 - **A lesson may go three hops,** through a gap or around a hedge's end, as songs do.
 - **One tutor is enough** for a bird that's hedged in.
@@ -22,7 +22,7 @@ One limit remains: nothing is saved, so a reload starts afresh, without your hed
 - **Gap** (G). Drag to cut through a hedge or dig up a road.
 - **Teach** (T). Compose a phrase, give it to one young bird, and watch how far it goes.
 
-With a keyboard, Tab to the map. The arrows move a marker, Enter touches the map there, and Shift with an arrow drags. Zooming by a key or a button keeps the marker in view. If anything else has put it out of view, Enter or Space only brings it back.
+With a keyboard, Tab to the map. The arrows move a marker, Enter touches the map there, and Shift with an arrow drags. A key or a button zooms about the marker, and keeps it in view. If anything else has put it out of view, Enter or Space only brings it back. Moving the mouse over the map puts the marker away.
 
 You can also zoom, pause (P), hurry the years along, turn on the sound, clear the land, or start a new flock and watch dialects form out of babble.
 
@@ -33,15 +33,15 @@ These are proved, in site/src/rules. They're about the running `World`, with its
 - A settling bird keeps one of the songs that it practiced, and none of the others scores higher with its new neighbors. A score is the number of syllables that a song shares with each neighbor, in the same places, leaving out the low notes if the territory is noisy.
 - A territory's neighbors are exactly those beside it that have no hedge between. A young bird only ever hops to a neighbor, and the passing days change no hedge and no noise.
 - A young bird only copies from the adult who owns the place where it is. Each phrase that it practices is one that it heard in that part of a song, or else the viewer's gift.
-- A syllable is put down to a tutor exactly when the phrase that it was copied from has the same syllable there. Following tutors back always ends at that syllable, marked as a slip or as the viewer's.
+- A syllable is put down to a tutor exactly when the phrase that it was copied from has the same syllable there, and to a slip exactly when that phrase has a different one. Following tutors back always ends at that syllable, as a slip, the viewer's or a first bird's.
 - A phrase that's copied in a noisy place has no low notes, and the traffic is blamed for just the notes that it masked.
-- No bird is in earshot of a territory that hedges shut it off from. A lesson changes no bird but its pupil, who forgets nothing but an earlier gift for that part.
-- A bird that you've taught stays on the map until it has settled.
+- No bird is in earshot of a territory that hedges shut it off from. A lesson changes no bird but its pupil, who forgets nothing that it has heard or been taught. It's refused, and changes nothing, exactly when the bird isn't young, has given up, or already has one for that part.
+- A bird that you've taught stays on the map until it has settled, and each phrase that you taught it is then in its song, whatever you taught afterward.
 
-It's also proved that the page only teaches with the Teach tool in hand, that only a new flock makes up its songs, and that a song in the notebook's list has a singer to trace exactly when some owner sings it.
+It's also proved that the page only teaches with the Teach tool in hand, that a touch never picks a pupil who has a lesson for that part, that only a new flock makes up its songs, and that a song in the notebook's list has a singer to trace exactly when some owner sings it. The code behind "Clear the land" and "New flock" only runs after a yes. Enter and Space only touch a place that the page reckons to be in view, which is on the canvas and not under the zoom buttons. That reckoning is only tested.
 
 Where the proofs stop:
-- Settling, hopping, copying and a pupil's staying are proved a day at a time. That the sixty years before the opening are just such days is only tested. If two neighbors change hands on one day, the day's claim allows either owner as the neighbor. Each bird's own turn is proved against the owners at that moment.
+- Settling, hopping, copying and a pupil's keeping its lessons are proved a day at a time. That the sixty years before the opening are just such days is only tested. If two neighbors change hands on one day, the day's claim allows either owner as the neighbor. Each bird's own turn is proved against the owners at that moment.
 - They'd all hold in a world where no bird ever moved or settled. That birds do is only tested, as is that they hear several adults and practice several songs.
 - They end at the `World`. "New flock" replaces it, and nothing is proved of the map's geometry, a traced path or the picture.
 
@@ -49,11 +49,13 @@ These are only tested:
 - Dialects form and part along hedges, low notes die out in traffic, and a taught phrase spreads and only passes a hedge by a gap.
 - A searching bird makes for the open territory where it will be best understood, and of songs that tie it keeps the first. Both are compared with a plain model, on hedged and noisy land.
 - A hedge that's drawn from coast to coast has no holes, and a road makes the territories near it noisy. The page tests also check, as they go, that the birds' land is the one that has been drawn.
-- A touch counts as being in the territory whose outline is around it. A touch on a young bird teaches that bird, and any other lesson stays on the side of the hedge that you touched, unless there's a short way around.
+- A touch counts as being in the territory whose outline is around it. A touch on a young bird teaches that bird or nobody. Any other lesson goes to the nearest bird that can take it, which is the one that the pointer's line leads to, and stays on the side of the hedge that you touched, unless there's a short way around.
 - Owners and young birds stand inside their own borders, wherever the roads run, and a hop passes over no third territory.
-- Every tool works by the keyboard alone.
+- Every tool works by the keyboard alone, and a key or a button that zooms keeps the marker in view.
+- A drag draws only where it goes, whether the one before was made with keys, a mouse or a finger.
+- Cancel and Escape change nothing, and each question can be answered by keyboard and on a phone.
 - The red thread runs unbroken from where a phrase began to its singer, white ones reach everyone else who sings it, and each badge is in the territory where its syllable began.
-- Just the slips are ringed, on the map and in the notebook. A pale border marks every change of song, and the colors, shapes, hedges and hatching are those of the world. Some of those tests run the shaders on the CPU, and the rest read the notebook or the pixels of a software GPU.
+- Just the slips are circled, and just the first birds' syllables underlined, on the map and in the notebook. Your own badges have a gold rim. A pale border marks every change of song, and the colors, shapes, hedges and hatching are those of the world. Some of those tests run the shaders on the CPU, and the rest read the notebook or the pixels of a software GPU.
 
 These are checked as it runs, and would be a panic: that a bird only asks for a territory that it can have, that it has heard and practiced something before it searches, and that it has been to the place where it learned a phrase.
 
@@ -62,6 +64,8 @@ Nobody has listened to the sound or run the page on a real GPU. The tests only c
 ## Where the brief is silent
 - An old bird stays until a young one takes over, so no territory is ever empty. A young bird that finds none flies away, unless you taught it.
 - A young bird makes four visits. If it's hedged in or in a corner, it may hear fewer than four adults.
+- A marker under the zoom buttons counts as out of view. In the map's bottom right corner it can't be brought out, so Enter does nothing there.
+- The notebook's list of the commonest songs has no marks, since its songs are no one bird's.
 - Tracing a song from the notebook takes up the Listen tool.
 - Your phrases, and a few slips, are catchy for some years. A young bird that hears one puts it in every song that it practices, and your own pupil draws extra listeners. Without that, birds that match their neighbors would tend to stamp out anything new.
 - A territory's color comes from its song's pitches. Unrelated songs can share a color, so a pale border marks every change of song.
@@ -78,4 +82,4 @@ It's all in site/src. Start with rules/world.stet.
 | state | What the page remembers, and what each touch does |
 | views | The canvas, the toolbar and the notebook |
 
-The page uses Stet's look, icons, tooltips, toasts, shortcuts and gestures, and extra/zoomable's rules and buttons. It leaves out the `Zoomable` view, which enlarges markup and takes every drag, where this canvas has to be redrawn at each zoom and drawn on. It also leaves out extra/data_table and extra/panes, since the notebook has only short lists with nothing to sort, and a fixed width.
+The page uses Stet's look, icons, dialog, tooltips, toasts, shortcuts and gestures, and extra/zoomable's rules and buttons. It leaves out the `Zoomable` view, which enlarges markup and takes every drag, where this canvas has to be redrawn at each zoom and drawn on. It also leaves out extra/data_table and extra/panes, since the notebook has only short lists with nothing to sort, and a fixed width.
