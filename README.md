@@ -9,11 +9,14 @@ An island of 224 territories, each painted in the color of its owner's song. A s
 - **A second lesson never replaces the first.** A bird takes one lesson for each of the three parts of its song. A touch on the ground or on an adult goes to the nearest young bird in earshot that has none for that part. A touch on a young bird that has one is refused, and so is a touch where all in earshot have one. A refusal says why, changes no bird, and leaves Teach in hand with your phrase.
 - **The first birds' syllables aren't copying slips.** They're a beginning of their own, which only a new flock has, and they're underlined, on a square badge where they began. A syllable is circled as a slip only if a bird miscopied it from a tutor.
 - **"Clear the land" and "New flock" ask first,** and say what will go and what will stay. With no hedge and no road, "Clear the land" is disabled.
+- **An earlier year is shown exactly as it was,** whatever you've done since. That's its first day, before anything that you did in it.
+- **Looking back changes nothing.** The island goes on as if you'd never looked.
+- **A lesson is only credited with syllables that trace back to it,** through tutors. Sounding the same isn't enough.
 - **A lesson may go three hops,** through a gap or around a hedge's end, as songs do.
 - **One tutor is enough** for a bird that's hedged in.
 - **Only the noise of the territory being settled counts** in a score.
 
-One limit remains: nothing is saved, so a reload starts afresh, without your hedges, roads and lessons.
+One limit remains: nothing is saved, so a reload starts afresh, without your hedges, roads, lessons and diary.
 
 ## What you can do
 - **Listen** (L). Touch a bird, or any phrase on the map or in the notebook. A red thread shows the path by which the phrase arrived, with its loops left out, and white ones lead to everyone else who sings it. Touch a young, yellow bird to watch it learn.
@@ -21,6 +24,9 @@ One limit remains: nothing is saved, so a reload starts afresh, without your hed
 - **Road** (R). Drag to lay one. It breaks through hedges, and masks the low notes in the hatched territories beside it.
 - **Gap** (G). Drag to cut through a hedge or dig up a road.
 - **Teach** (T). Compose a phrase, give it to one young bird, and watch how far it goes.
+- **Look back.** The timeline under the map has the last 200 years, and then Today. Choosing a year pauses the world, and only Listen works there. Play, Fast and Faster step through the past at 1, 4 and 10 years a second, and pause at Today. "Back to today" returns to the day that you left.
+- **Read your diary.** The notebook lists your work, newest first, and the timeline marks its years. A lesson's line counts the owners who sing it whole and in part, on the day shown. Touch the line to light their territories, until you press Escape, touch the map or take another tool.
+- **Try again.** In the past, "Go on from here" asks, and then makes that day today. The later years go, and so does your work from that year on.
 
 With a keyboard, Tab to the map. The arrows move a marker, Enter touches the map there, and Shift with an arrow drags. A key or a button zooms about the marker, and keeps it in view. If anything else has put it out of view, Enter or Space only brings it back. Moving the mouse over the map puts the marker away.
 
