@@ -1,7 +1,7 @@
 // The world that a visitor first sees. It has already run for long enough to have dialects.
 import shading { Vec2, vec2 }
+import ../history/history { History }
 import ../rules/calendar { days_per_year }
-import ../rules/world { World }
 import ./landscape { Landscape }
 
 // This seed happens to give each corner of the map a different color.
@@ -34,8 +34,8 @@ fn highway(along: F32) -> Vec2 {
   vec2(116, 129).mix(vec2(170, 62), along) + vec2(-7, -6) * (along * 5).sin()
 }
 
-pub fn world() -> World {
-  var opening = World(seed, landscape().land())
-  opening.run(years_gone_by * days_per_year)
+pub fn history() -> History {
+  var opening = History(seed, landscape())
+  for _ in 0..years_gone_by * days_per_year { opening.step() }
   opening
 }

@@ -13,19 +13,21 @@ test "a census counts each territory once, under the song that's sung there" {
   }
 }
 
-test "the world keeps its last sixty censuses" {
+test "the world takes a census as each year begins" {
   set_time_limit(2m)
   var world = World(1, Land {})
-  expect world.censuses.map(census => census.year) == [1]
-  world.run(6550)
-  expect world.censuses.map(census => census.year) == List.filled_by(60, k => k + 7)
+  expect world.census.year == 1
+  world.run(6500)
+  taken = Census.of(world.flock, 66)
+  world.run(99)
+  expect world.census == taken
 }
 
 test "a listed song can still be traced once it has passed to birds that the census didn't count" {
   var world = World(3, Land {}), handed_on = 0
   for _ in 0..500 {
     world.step()
-    for dialect in world.censuses[world.censuses.size - 1].dialects[..6] {
+    for dialect in world.census.dialects[..6] {
       singers = territories.all().filter(it => world.flock.owners[it].song.tune() == dialect.tune)
       if singers.is_empty() or singers.any(it => dialect.singers.has(it)) { continue }
       expect dialect.newest_singer(world.flock) is some(found) and singers.has(found)

@@ -12,7 +12,6 @@ import ./territories { Territory }
 import ./youngster { Youngster }
 
 const daily_hatching_chance = 0.75
-const censuses_kept = 60
 
 // The viewer's lessons carry for this many hops, so they only get past a hedge by going around it.
 const earshot = 3
@@ -27,7 +26,7 @@ pub type World {
   pub readonly flock: Flock,
   pub readonly youngsters: List<Youngster> = [],
   pub readonly farewells: List<Farewell> = [],
-  pub readonly censuses: List<Census>,
+  pub readonly census: Census,
   pub readonly today: Day = 0,
   rng: Rng,
 }
@@ -78,7 +77,7 @@ pub type World {
 pub fn World.new(seed: Int, land: Land) -> World {
   var rng = random.new(seed)
   flock = Flock.founded(edit rng)
-  World { land, censuses: [Census.of(flock, 1)], flock, rng }
+  World { land, census: Census.of(flock, 1), flock, rng }
 }
 
 pub fn World.set_land(edit self, land: Land) {
@@ -135,12 +134,7 @@ pub fn World.step(edit self) {
     @youngsters.push(Youngster(@flock.hatch(), @rng.below(territories.count), @today))
   }
 
-  if @today % days_per_year == 0 { @take_census() }
-}
-
-fn World.take_census(edit self) {
-  if @censuses.size == censuses_kept { _ = @censuses.remove(0) }
-  @censuses.push(Census.of(@flock, year_of(@today)))
+  if @today % days_per_year == 0 { @census = Census.of(@flock, year_of(@today)) }
 }
 
 // Returns whether the bird is still young and on the map.

@@ -1,5 +1,6 @@
 // The world that's on the page, and the passing of its time.
 import ../draw/timing { Time }
+import ../history/history { History }
 import ../map/landscape { Landscape }
 import ../map/opening
 import ../rules/phrase { Phrase, Syllables }
@@ -14,19 +15,23 @@ pub table Pace | label: Str | days_per_second: F64 {
   flying       | "Faster"   | 200
 }
 
-pub var world = opening.world()
-pub var landscape = opening.landscape()
+pub var history = opening.history()
 pub var pace = Pace.gentle
 
+pub live landscape = @history.today.landscape
+
+// This isn't a live value, which would be compared with the last one at every frame.
+pub fn world() -> World { @history.today.world }
+
 // The birds live with the same hedges and roads that the viewer sees.
-tested claim @world.land == @landscape.land()
+tested claim world().land == @landscape.land()
 
 // How much of today has gone by, so that birds can be drawn between one day and the next.
 var part_of_day = 0.0
 var seconds_played = 0.0
 
 pub fn time() -> Time {
-  Time { day: F64(@world.today) + @part_of_day, seconds: @seconds_played }
+  Time { day: F64(world().today) + @part_of_day, seconds: @seconds_played }
 }
 
 pub fn set_pace(chosen: Pace) { @pace = chosen }
@@ -36,22 +41,22 @@ pub fn pass_time(seconds: F64) {
   @seconds_played += seconds
   @part_of_day += seconds * @pace.days_per_second
   while @part_of_day >= 1 {
-    @world.step()
+    @history.step()
     @part_of_day -= 1
   }
 }
 
-// Every change to the hedges and roads comes through here, so the birds always know of it.
 pub fn reshape(change: fn(edit Landscape)) {
-  change(edit @landscape)
-  @world.set_land(@landscape.land())
+  var reshaped = @landscape
+  change(edit reshaped)
+  @history.reshape(reshaped)
 }
 
 pub fn clear_land() { reshape((edit it) => it = Landscape()) }
 
 pub fn teach(ring: Ring, part: Part, syllables: Syllables) -> Frozen<Phrase>? {
-  @world.teach(ring, part, syllables)
+  @history.teach(ring, part, syllables)
 }
 
 // A new flock, with no dialects yet, takes over the same hedges and roads.
-pub fn start_over() { @world = World(Random.below(1_000_000), @landscape.land()) }
+pub fn start_over() { @history = History(Random.below(1_000_000), @landscape) }

@@ -23,7 +23,7 @@ var hovered: Territory? = none
 pub fn solos() -> List<Solo> {
   var shown = List<Solo>()
   if selection.trail is none {
-    shown = chorus.solos(life.world, life.landscape.perches, life.time())
+    shown = chorus.solos(life.world(), life.landscape.perches, life.time())
       .filter(solo => solo.territory != @hovered)
   }
 
@@ -50,8 +50,8 @@ fn followed_solo() -> Solo? {
 }
 
 fn solo_at(territory: Territory, scale: F32) -> Solo {
-  (sung, perch) = (life.world.flock.owners[territory].song, life.landscape.perches[territory])
-  Solo { territory, bubble: Bubble.of(sung, perch, scale, life.world.today) }
+  (sung, perch) = (life.world().flock.owners[territory].song, life.landscape.perches[territory])
+  Solo { territory, bubble: Bubble.of(sung, perch, scale, life.world().today) }
 }
 
 fn phrase_at(place: Vec2) -> (Territory, Part)? {
@@ -76,7 +76,7 @@ pub fn touch(place: Vec2) {
 }
 
 fn youngster_at(place: Vec2) -> Youngster? {
-  nearest = try life.world.youngsters.min_by(bird => (where_is(bird) - place).length())
+  nearest = try life.world().youngsters.min_by(bird => (where_is(bird) - place).length())
   if (where_is(nearest) - place).length() < youngster_reach { nearest } else { none }
 }
 
@@ -92,7 +92,7 @@ pub fn play_chorus_since(earlier: Time) {
     if not chorus.has_begun(territory, earlier, life.time()) { continue }
     (x, y) = viewport.lens.to_screen(life.landscape.perches[territory])
     if not (0 < x < viewport.lens.width and 0 < y < viewport.lens.height) { continue }
-    tune = life.world.flock.owners[territory].song.tune()
+    tune = life.world().flock.owners[territory].song.tune()
     speaker.play(tune, volume: 0.035, side: x / viewport.lens.width * 2 - 1)
   }
 }

@@ -18,7 +18,7 @@ pub var has_left = false
 var touched: Touched? = none
 pub var seconds_traced = 0.0
 
-pub live trail = trail_to(@bird, @touched, life.world.flock)
+pub live trail = trail_to(@bird, @touched, life.world().flock)
 
 fn trail_to(followed: Bird?, choice: Touched?, flock: Flock) -> Trail? {
   Touched { part, phrase } = try choice
@@ -28,7 +28,7 @@ fn trail_to(followed: Bird?, choice: Touched?, flock: Flock) -> Trail? {
 pub fn clear() { (@bird, @touched) = (none, none) }
 
 pub fn follow(ring: Ring) {
-  (@bird, @has_left, @touched) = (find(life.world, ring), false, none)
+  (@bird, @has_left, @touched) = (find(life.world(), ring), false, none)
 }
 
 // The phrase has to be one that the followed bird learned.
@@ -38,7 +38,7 @@ pub fn trace_phrase(part: Part, phrase: Frozen<Phrase>) {
 }
 
 pub fn trace_owner(territory: Territory, part: Part) {
-  owner = life.world.flock.owners[territory]
+  owner = life.world().flock.owners[territory]
   follow(owner.ring)
   trace_phrase(part, owner.song.phrase(part))
 }
@@ -48,5 +48,5 @@ pub fn pass_time(seconds: F64) { @seconds_traced += seconds }
 // Brings the followed bird up to date, after the world has moved on.
 pub fn catch_up() {
   ring = @bird?.ring() else return
-  if find(life.world, ring) is some(latest) { @bird = latest } else { @has_left = true }
+  if find(life.world(), ring) is some(latest) { @bird = latest } else { @has_left = true }
 }

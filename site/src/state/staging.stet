@@ -18,7 +18,7 @@ import ./viewport
 pub fn draw(canvas: HTMLCanvasElement) {
   seconds = F32(selection.seconds_traced)
   scene = Scene {
-    world: life.world,
+    world: life.world(),
     landscape: life.landscape,
     time: life.time(),
     spotlight: selection.trail.map(trail => Spotlight { trail, seconds }),

@@ -25,7 +25,7 @@ pub fn set_syllable(beat: Beat, sound: Syllable) {
 pub fn set_part(chosen: Part) { @part = chosen }
 
 pub fn choice_at(place: Vec2) -> Choice {
-  pupils.choose(place, @part, life.world, life.landscape.perches, life.time())
+  pupils.choose(place, @part, life.world(), life.landscape.perches, life.time())
 }
 
 // The pupil is then followed, to show what comes of the lesson. Returns whether there was one.

@@ -26,7 +26,7 @@ fn status(followed: Bird) -> Text {
     :grown(adult) => {
       since = "year {year_of(adult.settled_on)}"
       if selection.has_left { return "Sang here from {since}, and has now flown." }
-      if life.world.today >= adult.old_from {
+      if life.world().today >= adult.old_from {
         return "Has sung here since {since}, and is now old."
       }
 

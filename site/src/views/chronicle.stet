@@ -1,5 +1,6 @@
-// The last few decades as a ribbon, in which each of the map's colors swells and dwindles.
+// The timeline's years as a ribbon, in which each of the map's colors swells and dwindles.
 import ../draw/palette { hue_count }
+import ../history/island { Island }
 import ../rules/census { Census }
 import ../rules/territories
 import ./notation { channels }
@@ -20,24 +21,24 @@ fn area_above(hue: Int, totals: [List<Int>]) -> Text {
   "0,0 {edge.join(" ")} {totals.size - 1},0"
 }
 
-pub view Chronicle(censuses: [Census]) {
-  totals = censuses.map(running_totals)
-  [first, .., last] = censuses else return
+pub view Chronicle(first_days: [Frozen<Island>]) {
+  totals = first_days.map(day => running_totals(day.world.census))
+  [first, .., last] = first_days else return
 
   <section class="chronicle">
     <h3>"The map's colors over the years"</h3>
     <svg
-      viewBox="0 0 {censuses.size - 1} {territories.count}"
+      viewBox="0 0 {first_days.size - 1} {territories.count}"
       preserveAspectRatio="none"
       role="img"
-      aria-label="How much of the map was each color, from year {first.year} to year {last.year}"
+      aria-label="How much of the map was each color, from year {first.year()} to year {last.year()}"
     >
       for hue in reverse 0..hue_count {
         (red, green, blue) = channels(palette.hue_color(hue))
         <polygon points={area_above(hue, totals)} fill="rgb({red} {green} {blue})"/>
       }
     </svg>
-    <p><span>"Year {first.year}"</span><span>"Year {last.year}"</span></p>
+    <p><span>"Year {first.year()}"</span><span>"Year {last.year()}"</span></p>
   </section>
 }
 

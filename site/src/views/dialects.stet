@@ -44,7 +44,7 @@ view Row(dialect: Dialect) {
 }
 
 fn trace_in(dialect: Dialect, part: Part) {
-  singer = dialect.newest_singer(life.world.flock)
+  singer = dialect.newest_singer(life.world().flock)
     else return toasts.show("Its last singer has just flown.")
   tools.choose(:listen)
   selection.trace_owner(singer, part)

@@ -52,10 +52,10 @@ task play {
 }
 
 fn pass_time(seconds: F64) {
-  (yesterday, earlier) = (life.world.today, life.time())
+  (yesterday, earlier) = (life.world().today, life.time())
   life.pass_time(seconds)
   selection.pass_time(seconds)
-  if life.world.today != yesterday { selection.catch_up() }
+  if life.world().today != yesterday { selection.catch_up() }
   listening.play_chorus_since(earlier)
 }
 

@@ -49,14 +49,15 @@ pub view Notebook() {
 }
 
 view Overview() {
-  live censuses = life.world.censuses
+  live census = life.world().census
+  live first_days = life.history.first_days
 
   <div>
     <p class="about">
       "Young sparrows piece their songs together from their neighbors'. Each territory is painted in the color of its owner's song."
     </p>
-    if @censuses.last() is some(latest) { <Dialects latest={latest}/> }
-    <Chronicle censuses={@censuses}/>
+    <Dialects latest={@census}/>
+    <Chronicle first_days={@first_days}/>
     <Key/>
   </div>
 }

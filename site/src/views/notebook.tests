@@ -29,8 +29,8 @@ test "the ribbon ends at today's share of each color, and a new flock has none y
   set_time_limit(10m)
   cool = opening.world().flock.owners.count(owner => palette.nearest_hue(owner.song.tune()) <= 3)
   tab = open_tab("/")
-  expect tab.texts(css(".chronicle span")) == ["Year 2", "Year 61"]
-  expect tab.attribute(css("polygon:nth-last-child(4)"), "points")?.ends_with(" 59,{cool} 59,0")
+  expect tab.texts(css(".chronicle span")) == ["Year 1", "Year 61"]
+  expect tab.attribute(css("polygon:nth-last-child(4)"), "points")?.ends_with(" 60,{cool} 60,0")
     == true
 
   start_a_new_flock(tab)

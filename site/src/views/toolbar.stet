@@ -24,7 +24,7 @@ table pace_icon(pace: Pace) -> Drawing {
 }
 
 pub view Toolbar() {
-  live year = year_of(life.world.today)
+  live year = year_of(life.world().today)
   live hint = if selection.trail is none { tools.tool.hint } else { tracing_hint }
 
   <div class="toolbar">

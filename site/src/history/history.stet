@@ -1,0 +1,38 @@
+// The island as it is today, and as it was when each of the last years began.
+import ../map/landscape { Landscape }
+import ../rules/calendar { days_per_year }
+import ../rules/phrase { Phrase, Syllables }
+import ../rules/ring { Ring }
+import ../rules/song { Part }
+import ./island { Island }
+
+const years_kept = 200
+
+// `first_days` has the oldest year first, and this one last. They share their phrases' histories,
+// so each costs little more than its birds.
+pub type History { pub readonly today: Island, pub readonly first_days: List<Frozen<Island>> }
+
+pub fn History.new(seed: Int, landscape: Landscape) -> History {
+  today = Island(seed, landscape)
+  History { first_days: [Frozen.of(today)], today }
+}
+
+pub fn History.first_year(self) -> Int { @today.year() - @first_days.size + 1 }
+
+// This is none for a year that isn't on the timeline.
+pub fn History.first_day_of(self, year: Int) -> Frozen<Island>? {
+  if @first_year() <= year <= @today.year() { @first_days[year - @first_year()] } else { none }
+}
+
+pub fn History.step(edit self) {
+  @today.step()
+  if @today.world.today % days_per_year != 0 { return }
+  if @first_days.size == years_kept { _ = @first_days.remove(0) }
+  @first_days.push(Frozen.of(@today))
+}
+
+pub fn History.reshape(edit self, take landscape: Landscape) { @today.reshape(landscape) }
+
+pub fn History.teach(edit self, ring: Ring, part: Part, syllables: Syllables) -> Frozen<Phrase>? {
+  @today.teach(ring, part, syllables)
+}
