@@ -5,6 +5,7 @@
   --paper: #f6efdf;
   --page: #fdf9ef;
   --rule: #e0d5bc;
+  --sepia: #7a4e24;
   --radius: 10px;
   --font-size: 14px;
   --font-heading: "Iowan Old Style", "Palatino Linotype", Palatino, Georgia, serif;
@@ -16,7 +17,7 @@ main {
   position: fixed;
   inset: 0;
   display: grid;
-  grid-template: "map notebook" minmax(0, 1fr) "toolbar notebook" auto / minmax(0, 1fr) 330px;
+  grid-template: "map notebook" minmax(0, 1fr) "timeline notebook" auto "toolbar notebook" auto / minmax(0, 1fr) 330px;
   background: var(--paper);
 }
 
@@ -26,6 +27,16 @@ main {
 .key-help { display: none; position: absolute; top: 10px; left: 10px; margin: 0 10px 0 0; padding: 4px 10px; border-radius: 8px; font-size: 13px; background: var(--page); pointer-events: none; }
 .map canvas:focus-visible + .key-help:not(.away) { display: block; }
 .map .alert { position: absolute; inset: 40% 1rem auto; margin: auto; width: fit-content; }
+.map.past::after { content: ""; position: absolute; inset: 0; border: 5px solid var(--sepia); box-shadow: inset 0 0 28px #8a5a2b99; pointer-events: none; }
+.map.past canvas { outline-offset: -9px; }
+.past-label { position: absolute; z-index: 1; bottom: 0; left: 0; margin: 0; padding: 4px 14px 4px 12px; border-top-right-radius: 10px; font: italic 18px/1.3 var(--font-heading); color: var(--page); background: var(--sepia); pointer-events: none; }
+
+.timeline { grid-area: timeline; display: flex; align-items: center; gap: 2px 6px; padding: 4px 16px 2px; border-top: 1px solid var(--rule); background: var(--page); }
+.timeline.past { --primary: var(--sepia); accent-color: var(--sepia); background: #f1e2c4; }
+.timeline button { flex: none; }
+.years { flex: 1; position: relative; min-width: 0; margin-right: 6px; }
+.years input { display: block; width: 100%; height: 26px; margin: 0; touch-action: none; }
+.years p { display: flex; justify-content: space-between; margin: -3px 0 0; font: italic 13px/1.2 var(--font-heading); pointer-events: none; }
 
 .toolbar { grid-area: toolbar; display: flex; align-items: center; gap: 14px; height: 60px; padding: 0 16px; border-top: 1px solid var(--rule); background: var(--page); }
 .toolbar .segmented { flex: none; }
@@ -104,7 +115,10 @@ main {
 }
 
 @media (max-width: 760px) {
-  main { grid-template: "map" minmax(0, 1fr) "toolbar" auto "notebook" 33% / minmax(0, 1fr); }
+  main { grid-template: "map" minmax(0, 1fr) "timeline" auto "toolbar" auto "notebook" 28% / minmax(0, 1fr); }
+  .timeline { flex-wrap: wrap; padding: 0 10px 4px; }
+  .years { flex-basis: 100%; margin: 0; }
+  .timeline .later { margin-right: auto; }
   .toolbar { padding-inline: 10px; }
   .toolbar .tools { width: 100%; }
   .tools button { flex: 1; gap: 3px; padding-inline: 0; }

@@ -1,4 +1,4 @@
-// The page: a map, with its tools below and a notebook beside it.
+// The page: a map, with its timeline and tools below and a notebook beside it.
 import widgets/dialog { ConfirmDialog }
 import widgets/toasts { ToastList }
 import widgets/tooltips { Tooltips }
@@ -10,6 +10,7 @@ import ./state/teaching
 import ./state/tools
 import ./views/map { MapCanvas }
 import ./views/notebook { Notebook }
+import ./views/timeline { Timeline }
 import ./views/toolbar { Toolbar }
 
 // Nothing is marked as the viewer's unless they taught it, and only a new flock makes up its songs.
@@ -27,6 +28,7 @@ claim before life.start_over() { dialog.confirm returned true }
 view Page() {
   <main class="light" on.keydown={keys.press(event)}>
     <MapCanvas/>
+    <Timeline/>
     <Toolbar/>
     <Notebook/>
     <ConfirmDialog/>

@@ -3,6 +3,7 @@ import shading { Rgb, Vec2, Vec3, ln, srgb, vec2 }
 import test_tabs { BrowserTab, TestColor, css, open_blank_tab, wait }
 import ./draw/birds
 import ./draw/chorus
+import ./draw/hedges
 import ./draw/palette
 import ./draw/timing { Time }
 import ./draw/traffic
@@ -11,6 +12,7 @@ import ./map/opening
 import ./rules/world { World }
 
 pub const canvas = css("canvas")
+pub const slider = "Year shown"
 
 pub const opening_time = Time { day: 6000, seconds: 0 }
 
@@ -114,4 +116,40 @@ pub fn clear_the_land(tab: BrowserTab) {
 pub fn start_a_new_flock(tab: BrowserTab) {
   tab.click("New flock")
   tab.click("Start again")
+}
+
+pub fn choose_year(tab: BrowserTab, year: Int) { tab.type(slider, "{year}") }
+
+// The timeline's first and last years. Today is one stop further on.
+pub fn timeline_years(tab: BrowserTab) -> (Int, Int) {
+  (first, today) = (tab.attribute(slider, "min")?.to_int(), tab.attribute(slider, "max")?.to_int())
+  (first else panic("it has no first year"), (today else panic("it has no last")) - 1)
+}
+
+// What the timeline is set to, such as "Year 30" or "Today".
+pub fn timeline_stop(tab: BrowserTab) -> Text? { tab.attribute(slider, "aria-valuetext") }
+
+// Hurries on, at half a year a frame, and pauses in that year.
+pub fn run_into(tab: BrowserTab, year: Int) {
+  tab.set_frame_rate(4)
+  tab.press_in("Faster", "enter")
+  wait(500ms * max(year - timeline_years(tab).1 - 2, 0))
+  for _ in 0..12 {
+    if timeline_years(tab).1 < year { wait(250ms) }
+  }
+
+  tab.press_in("Pause", "enter")
+  tab.set_frame_rate(60)
+  wait(250ms)
+  expect tab.texts(css(".year")) == ["Year {year}"]
+}
+
+// Whether each of some bushes, from all over the opening land, and its road are there to be seen.
+pub fn land_shown(tab: BrowserTab) -> Set<Bool> {
+  (world, landscape) = (opening.world(), opening.landscape())
+  bushes = hedges.bushes(landscape.hedges)
+    .filter(bush => bush.vigor < 0.1 and is_in_the_open(bush.center, world))
+  develop(tab)
+  leafy = List.filled_by(6, k => is_leafy(color_at(tab, bushes[k * bushes.size / 6].center)))
+  Set.of(leafy + [is_paved(tab, landscape.roads[0].points[3])])
 }

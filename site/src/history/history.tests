@@ -1,8 +1,20 @@
 import ../map/opening
+import ../rules/songbook { syllables_spelled }
 import ../rules/world { World }
 
-pub fn run_into(edit history: History, year: Int) {
+fn run_into(edit history: History, year: Int) {
   while history.today.year() < year { history.step() }
+}
+
+// A World's random numbers can't be compared, but the days that follow from them can.
+fn is_same(one: Island, other: Island) -> Bool {
+  var (first, second) = (one.world, other.world)
+  first.run(20)
+  second.run(20)
+  one.landscape == other.landscape
+    and first.today == second.today
+    and first.flock == second.flock
+    and first.youngsters == second.youngsters
 }
 
 fn years_of(history: History) -> List<Int> { history.first_days.map(day => day.world.census.year) }
@@ -32,4 +44,19 @@ test "each year before the opening is kept as a world that simply ran would have
   }
 
   expect history.first_days.size == 61
+}
+
+test "nothing can be done in the past, and today waits" {
+  var history = History(1, opening.landscape())
+  for _ in 0..250 { history.step() }
+  left = copy history
+  history.look_at(2)
+  expect history.shown().world.today == 100
+
+  history.step()
+  history.reshape(Landscape())
+  pupil = history.today.world.youngsters[0].ring
+  expect history.teach(pupil, :opening, syllables_spelled("tro-wa")) is none
+  history.look_at(4)
+  expect is_same(history.shown(), left.today)
 }

@@ -3,23 +3,13 @@ import test_tabs { BrowserTab, css, open_blank_tab, open_tab }
 import ../draw/hedges
 import ../looking {
   clear_the_land, color_at, develop, drag_through, is_in_the_open, is_leafy, is_paved,
-  lessons_shown, near_holly, open_paused, start_a_new_flock,
+  land_shown, lessons_shown, near_holly, open_paused, start_a_new_flock,
 }
 import ../map/opening
 
 with test_tabs
 
 const question = css("dialog")
-
-// Whether each of some bushes, from all over the opening land, and its road are there to be seen.
-fn land_shown(tab: BrowserTab) -> Set<Bool> {
-  (world, landscape) = (opening.world(), opening.landscape())
-  bushes = hedges.bushes(landscape.hedges)
-    .filter(bush => bush.vigor < 0.1 and is_in_the_open(bush.center, world))
-  develop(tab)
-  leafy = List.filled_by(6, k => is_leafy(color_at(tab, bushes[k * bushes.size / 6].center)))
-  Set.of(leafy + [is_paved(tab, landscape.roads[0].points[3])])
-}
 
 test "Escape and Cancel change nothing, and clearing the land keeps the lessons" {
   set_time_limit(10m)

@@ -18,10 +18,14 @@ pub table Pace | label: Str | days_per_second: F64 {
 pub var history = opening.history()
 pub var pace = Pace.gentle
 
-pub live landscape = @history.today.landscape
+pub live year_shown = @history.year_shown
+pub live is_past = @year_shown is not none
+
+// The land and the birds are those of the day that's shown.
+pub live landscape = @history.shown().landscape
 
 // This isn't a live value, which would be compared with the last one at every frame.
-pub fn world() -> World { @history.today.world }
+pub fn world() -> World { @history.shown().world }
 
 // The birds live with the same hedges and roads that the viewer sees.
 tested claim world().land == @landscape.land()
@@ -30,14 +34,21 @@ tested claim world().land == @landscape.land()
 var part_of_day = 0.0
 var seconds_played = 0.0
 
+// A year gone by is a still picture, which is the same at every visit.
 pub fn time() -> Time {
+  if @is_past { return Time { day: F64(world().today), seconds: 0 } }
   Time { day: F64(world().today) + @part_of_day, seconds: @seconds_played }
 }
 
 pub fn set_pace(chosen: Pace) { @pace = chosen }
 
+pub fn look_at(year: Int) {
+  @history.look_at(year)
+  @pace = :paused
+}
+
 pub fn pass_time(seconds: F64) {
-  if @pace == :paused { return }
+  if @pace == :paused or @is_past { return }
   @seconds_played += seconds
   @part_of_day += seconds * @pace.days_per_second
   while @part_of_day >= 1 {

@@ -19,7 +19,12 @@ pub table Tool | label: Str | key: Str | hint: Str {
 // With any other tool, a drag moves the map.
 pub fn Tool.draws(self) -> Bool { self is :hedge | :road | :gap }
 
+// The past can only be listened to.
+pub fn is_available(wanted: Tool) -> Bool { wanted == :listen or not life.is_past }
+
 pub var tool = Tool.listen
+
+tested claim is_available(@tool)
 
 // A trace invites touches on the map, which with another tool would change the land.
 tested claim @tool == :listen or selection.bird is none
@@ -46,6 +51,7 @@ var is_pinching = false
 
 // A trace fades the map, so it's put away to make room for any other work.
 pub fn choose(chosen: Tool) {
+  if not is_available(chosen) { return }
   (@tool, @stroke) = (chosen, [])
   listening.hover(none)
   if chosen != :listen { selection.clear() }

@@ -64,7 +64,7 @@ pub view MapCanvas() {
   live is_marker_high =
     tools.marker is some(place) and viewport.lens.to_screen(place).1 < help_pixels
 
-  <div class="map">
+  <div class="map" class.past={life.is_past}>
     <canvas
       role="img"
       aria-label="A map of sparrows' territories, each painted in the color of its owner's song."
@@ -83,6 +83,7 @@ pub view MapCanvas() {
     <p class="key-help" class.away={@is_marker_high} id="key-help">
       "Arrows move the marker. Enter touches the map, and Shift with an arrow drags."
     </p>
+    if life.year_shown is some(year) { <p class="past-label">"Looking back at year {year}"</p> }
     <Buttons
       can_zoom_in={@scale < lens.closest}
       can_zoom_out={@scale > 1}

@@ -30,7 +30,7 @@ pub view Notebook() {
       <button
         class="ghost small"
         data-tip="Remove every hedge and road"
-        disabled={life.landscape.is_bare()}
+        disabled={life.is_past or life.landscape.is_bare()}
         on.click={clearing.ask_to_clear_land()}
       >
         <Icon name={icons.eraser}/>
@@ -39,6 +39,7 @@ pub view Notebook() {
       <button
         class="ghost small"
         data-tip="Begin again with birds that have never heard a song"
+        disabled={life.is_past}
         on.click={clearing.ask_for_new_flock()}
       >
         <Icon name={icons.egg}/>

@@ -34,6 +34,7 @@ pub view Toolbar() {
           data-tip={tool.label}
           data-tip-keys={tool.key.upper_ascii()}
           aria-pressed={tool == tools.tool}
+          disabled={not tools.is_available(tool)}
           on.click={tools.choose(tool)}
         >
           <Icon name={tool_icon(tool)}/>
