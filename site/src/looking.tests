@@ -153,3 +153,9 @@ pub fn land_shown(tab: BrowserTab) -> Set<Bool> {
   leafy = List.filled_by(6, k => is_leafy(color_at(tab, bushes[k * bushes.size / 6].center)))
   Set.of(leafy + [is_paved(tab, landscape.roads[0].points[3])])
 }
+
+// Whether the commonest songs are those of an island that has been left alone.
+pub fn is_untouched_year_71(tab: BrowserTab) -> Bool {
+  tab.texts(css(".dialects h3")) == ["Commonest of 19 songs in year 71"]
+    and tab.texts(css(".dialects .count")) == [37, 36, 34, 28, 17, 16].map(birds => "{birds} birds")
+}

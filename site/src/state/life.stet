@@ -8,11 +8,11 @@ import ../rules/ring { Ring }
 import ../rules/song { Part }
 import ../rules/world { World }
 
-pub table Pace | label: Str | days_per_second: F64 {
-  paused       | "Pause"    | 0
-  gentle       | "Play"     | 12.5
-  brisk        | "Fast"     | 50
-  flying       | "Faster"   | 200
+pub table Pace | label: Str | days_per_second: F64 | past_years_per_second: F64 {
+  paused       | "Pause"    | 0 | 0
+  gentle       | "Play"     | 12.5 | 1
+  brisk        | "Fast"     | 50 | 4
+  flying       | "Faster"   | 200 | 10
 }
 
 pub var history = opening.history()
@@ -34,6 +34,9 @@ tested claim world().land == @landscape.land()
 var part_of_day = 0.0
 var seconds_played = 0.0
 
+// How near it is to the next year's turn, while the past is played.
+var part_of_year = 0.0
+
 // A year gone by is a still picture, which is the same at every visit.
 pub fn time() -> Time {
   if @is_past { return Time { day: F64(world().today), seconds: 0 } }
@@ -44,17 +47,29 @@ pub fn set_pace(chosen: Pace) { @pace = chosen }
 
 pub fn look_at(year: Int) {
   @history.look_at(year)
-  @pace = :paused
+  (@pace, @part_of_year) = (:paused, 0)
 }
 
 pub fn pass_time(seconds: F64) {
-  if @pace == :paused or @is_past { return }
+  if @pace == :paused { return }
+  if @is_past { return play_past(seconds) }
   @seconds_played += seconds
   @part_of_day += seconds * @pace.days_per_second
   while @part_of_day >= 1 {
     @history.step()
     @part_of_day -= 1
   }
+}
+
+// Any time that's left over on reaching today is dropped, so that today is as it was left.
+fn play_past(seconds: F64) {
+  @part_of_year += seconds * @pace.past_years_per_second
+  while @part_of_year >= 1 and @year_shown is some(year) {
+    @history.look_at(year + 1)
+    @part_of_year -= 1
+  }
+
+  if not @is_past { @pace = :paused }
 }
 
 pub fn reshape(change: fn(edit Landscape)) {

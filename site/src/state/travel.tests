@@ -2,8 +2,8 @@ import shading { srgb, vec2 }
 import test_tabs { BrowserTab, css, open_tab, wait }
 import ../draw/bubbles { Bubble }
 import ../looking {
-  canvas, choose_year, color_at, develop, difference, drag_through, is_leafy, land_shown,
-  open_paused, run_into, slider, timeline_stop, timeline_years,
+  canvas, choose_year, color_at, develop, difference, drag_through, is_leafy, is_untouched_year_71,
+  land_shown, open_paused, run_into, slider, timeline_stop, timeline_years,
 }
 import ../map/atlas
 import ../map/opening
@@ -145,4 +145,44 @@ test "keys and buttons move a year at a time, and the focus is never left on a d
   // The page's shortcuts work from the slider.
   tab.press("h")
   expect tab.texts(css(".tools [aria-pressed=true]")) == ["Hedge"]
+}
+
+test "Play steps through the past and pauses at Today, and the island then goes on as ever" {
+  set_time_limit(10m)
+  tab = open_paused()
+  tab.set_frame_rate(4)
+  choose_year(tab, 58)
+  tab.click(css(".dialects li:first-child .tile:first-child"))
+  tab.click("Play")
+  wait(500ms)
+  for stop in ["Year 58", "Year 59", "Year 60", "Year 61", "Today", "Today"] {
+    expect timeline_stop(tab) == stop
+    expect tab.count(css(".bird")) == if stop == "Year 58" { 1 } else { 0 }
+    wait(1s)
+  }
+
+  expect tab.attribute("Pause", "aria-pressed") == "true"
+  expect tab.texts(css(".dialects h3")) == ["Commonest of 15 songs in year 61"]
+  run_into(tab, 71)
+  expect is_untouched_year_71(tab)
+}
+
+test "Fast and Faster step through 4 and 10 years a second, and stop at the very day that was left" {
+  set_time_limit(10m)
+  tab = open_paused()
+  left = picture(tab)
+  tab.set_frame_rate(4)
+  wait(250ms)
+  for (pace, reached) in [("Fast", "Year 9"), ("Faster", "Year 21")] {
+    choose_year(tab, 1)
+    tab.click(pace)
+    wait(2s)
+    expect timeline_stop(tab) == reached
+  }
+
+  wait(6s)
+  expect timeline_stop(tab) == "Today" and tab.attribute("Pause", "aria-pressed") == "true"
+  tab.set_frame_rate(60)
+  wait(250ms)
+  expect picture(tab) == left
 }

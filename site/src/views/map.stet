@@ -52,9 +52,10 @@ task play {
 }
 
 fn pass_time(seconds: F64) {
-  (yesterday, earlier) = (life.world().today, life.time())
+  (yesterday, earlier, year_shown) = (life.world().today, life.time(), life.year_shown)
   life.pass_time(seconds)
   selection.pass_time(seconds)
+  if life.year_shown != year_shown { return selection.clear() }
   if life.world().today != yesterday { selection.catch_up() }
   listening.play_chorus_since(earlier)
 }
