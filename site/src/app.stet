@@ -21,9 +21,10 @@ claim never uses phrase.Phrase.made_up except [world.World.new]
 // Only the pointer and the marker touch the map, and the marker only where it's in view.
 claim never uses tools.tap except [tools.lift, tools.tap_marker]
 
-// The land is only cleared, and the flock only replaced, once the viewer has agreed.
+// The land is only cleared, the flock replaced or the later years dropped once the viewer agrees.
 claim before life.clear_land() { dialog.confirm returned true }
 claim before life.start_over() { dialog.confirm returned true }
+claim before life.go_on() { dialog.confirm returned true }
 
 view Page() {
   <main class="light" on.keydown={keys.press(event)}>

@@ -159,3 +159,15 @@ pub fn is_untouched_year_71(tab: BrowserTab) -> Bool {
   tab.texts(css(".dialects h3")) == ["Commonest of 19 songs in year 71"]
     and tab.texts(css(".dialects .count")) == [37, 36, 34, 28, 17, 16].map(birds => "{birds} birds")
 }
+
+pub fn go_on_from(tab: BrowserTab, year: Int) {
+  choose_year(tab, year)
+  tab.click("Go on from here")
+  tab.click("Go on")
+}
+
+// Teaches the phrase that's composed, which is at first the opening "tro-wa".
+pub fn teach_at(tab: BrowserTab, place: Vec2) {
+  tab.click("Teach")
+  drag_through(tab, [place])
+}

@@ -38,6 +38,13 @@ pub fn History.look_at(edit self, year: Int) {
   @year_shown = if @first_year() <= year <= @today.year() { year } else { none }
 }
 
+// Makes the day that's shown today. The island's own random numbers come back with it.
+pub fn History.go_on(edit self) {
+  year = @year_shown else return
+  @first_days.truncate(year - @first_year() + 1)
+  (@today, @year_shown) = (@first_days[@first_days.size - 1].value, none)
+}
+
 // Today waits, just as it was left, while the viewer looks back.
 pub fn History.step(edit self) {
   if @year_shown is not none { return }

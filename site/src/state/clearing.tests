@@ -1,9 +1,10 @@
 import shading { vec2 }
-import test_tabs { BrowserTab, css, open_blank_tab, open_tab }
+import test_tabs { BrowserTab, css, open_blank_tab, open_tab, wait }
 import ../draw/hedges
 import ../looking {
-  clear_the_land, color_at, develop, drag_through, is_in_the_open, is_leafy, is_paved,
-  land_shown, lessons_shown, near_holly, open_paused, start_a_new_flock,
+  choose_year, is_untouched_year_71, run_into, slider, teach_at, timeline_stop, timeline_years,
+  clear_the_land, color_at, develop, drag_through, is_in_the_open, is_leafy, is_paved, land_shown,
+  lessons_shown, near_holly, open_paused, start_a_new_flock,
 }
 import ../map/opening
 
@@ -47,7 +48,7 @@ test "a new flock begins in year 1, on the same hedges and road" {
   set_time_limit(10m)
   tab = open_paused()
   start_a_new_flock(tab)
-  expect tab.texts(css(".year")) == ["Year 1"]
+  expect tab.texts(css(".year")) == ["Year 1"] and timeline_years(tab) == (1, 1)
   expect land_shown(tab) == Set.of([true])
 }
 
@@ -55,7 +56,7 @@ test "each question says what will go and what will stay, and the keyboard alone
   set_time_limit(10m)
   tab = open_tab("/")
   tab.press_in("Clear the land", "enter")
-  expect tab.has_text(question, "Every hedge and road will go")
+  expect tab.has_text(question, "Every hedge and road will go, from today on")
   expect tab.has_text(question, "the phrases that you've taught will stay")
   tab.press("tab")
   tab.press("enter")
@@ -64,6 +65,7 @@ test "each question says what will go and what will stay, and the keyboard alone
   // The page's shortcuts wait until the question has been answered.
   tab.press_in("New flock", "enter")
   expect tab.has_text(question, "Every bird will go")
+  expect tab.has_text(question, "So will your diary and the timeline's years")
   expect tab.has_text(question, "The hedges and roads will stay")
   tab.press("r")
   tab.press("tab")
@@ -89,4 +91,48 @@ test "each question fits a phone, and a finger can answer it" {
   }
 
   expect tab.is_disabled("Clear the land") and tab.texts(css(".year")) == ["Year 1"]
+}
+
+test "going on from year 61 asks first, and then takes back a lesson and a clearing" {
+  set_time_limit(10m)
+  tab = open_paused()
+  teach_at(tab, near_holly)
+  clear_the_land(tab)
+  run_into(tab, 72)
+  for answer in ["escape", "Go on"] {
+    choose_year(tab, 71)
+    expect tab.texts(css(".dialects h3")) == ["Commonest of 47 songs in year 71"]
+    choose_year(tab, 61)
+    tab.click("Go on from here")
+    expect tab.has_text(question, "The later years will go, for good")
+    expect tab.has_text(question, "your work from year 61 on")
+    if answer == "escape" { tab.press(answer) } else { tab.click(answer) }
+  }
+
+  expect timeline_stop(tab) == "Today" and timeline_years(tab) == (1, 61)
+  expect tab.attribute("Pause", "aria-pressed") == "true" and tab.is_focused(slider)
+  expect tab.is_disabled("Go on from here") and tab.is_enabled("Hedge")
+  expect land_shown(tab) == Set.of([true])
+  run_into(tab, 71)
+  expect is_untouched_year_71(tab)
+}
+
+test "the past waits while the question is open, and plays on if the answer is no" {
+  set_time_limit(10m)
+  tab = open_paused()
+  tab.set_frame_rate(4)
+  choose_year(tab, 50)
+  tab.click("Faster")
+  for answer in ["Cancel", "Go on"] {
+    wait(500ms)
+    year = tab.texts(css(".year"))
+    tab.click("Go on from here")
+    wait(3s)
+    tab.click(answer)
+    expect tab.texts(css(".year")) == year
+    expect tab.attribute(if answer == "Cancel" { "Faster" } else { "Pause" }, "aria-pressed")
+      == "true"
+  }
+
+  expect timeline_years(tab) == (1, 60)
 }

@@ -50,6 +50,12 @@ pub fn look_at(year: Int) {
   (@pace, @part_of_year) = (:paused, 0)
 }
 
+// Today takes up the still picture where it stands.
+pub fn go_on() {
+  @history.go_on()
+  (@part_of_day, @seconds_played) = (0, 0)
+}
+
 pub fn pass_time(seconds: F64) {
   if @pace == :paused { return }
   if @is_past { return play_past(seconds) }

@@ -15,3 +15,6 @@ pub fn go_to(year: Int) {
 }
 
 pub fn back_to_today() { go_to(@today_stop) }
+
+// A button that disables itself hands the focus to the slider, so the keyboard keeps its place.
+pub fn focus_timeline() { Window.focus("years") }

@@ -1,17 +1,15 @@
 // The years that can be looked back on, and then Today.
 import icons { Icon }
+import ../state/clearing
 import ../state/life
 import ../state/travel
-
-// A button that disables itself hands the focus to the slider, so the keyboard keeps its place.
-fn leave_button() { Window.focus("years") }
 
 pub view Timeline() {
   live first_year = life.history.first_year()
 
   fn step_by(years: Int) {
     travel.go_to(travel.stop + years)
-    if travel.stop == @first_year or not life.is_past { leave_button() }
+    if travel.stop == @first_year or not life.is_past { travel.focus_timeline() }
   }
 
   <section class="timeline" class.past={life.is_past} aria-label="Timeline">
@@ -46,12 +44,15 @@ pub view Timeline() {
     >
       <Icon name={icons.chevron_right}/>
     </button>
+    <button class="small" disabled={not life.is_past} on.click={clearing.ask_to_go_on()}>
+      "Go on from here"
+    </button>
     <button
       class="primary small"
       disabled={not life.is_past}
       on.click={
         travel.back_to_today()
-        leave_button()
+        travel.focus_timeline()
       }
     >
       "Back to today"
