@@ -1,0 +1,76 @@
+import ../map/opening
+import ./calendar { days_per_year }
+import ./ring { Ring }
+import ./songbook { syllables_spelled }
+import ./world { World }
+
+const holly = 4733
+const burdock = 4721
+
+fn teach(edit world: World, ring: Ring, spelled: Str, part: Part = :opening) -> Gift {
+  phrase = world.teach(ring, part, syllables_spelled(spelled)) else panic("it was refused")
+  Gift { part, syllables: phrase.syllables, lesson: phrase.lesson }
+}
+
+fn run_to(edit world: World, year: Int) { world.run((year - 1) * days_per_year - world.today) }
+
+fn counts(world: World, gift: Gift) -> (Int, Int) {
+  singers = singers_by_gift(world.flock).get(gift) else return (0, 0)
+  (singers.whole.size, singers.in_part.size)
+}
+
+fn sounding_like(world: World, gift: Gift) -> Int {
+  world.flock.owners.count(owner => owner.song.phrase(gift.part).syllables == gift.syllables)
+}
+
+test "two lessons that sound the same each have their own singers" {
+  var world = opening.world()
+  (first, second) = (teach(edit world, holly, "tro-wa"), teach(edit world, burdock, "tro-wa"))
+  expect singers_by_gift(world.flock).size == 0
+  run_to(edit world, 71)
+  expect counts(world, first) == (6, 37) and counts(world, second) == (19, 1)
+  expect sounding_like(world, first) == 25
+}
+
+test "a lesson isn't credited with birds that sang its phrase already" {
+  var world = opening.world()
+  gift = teach(edit world, holly, "wee-tree")
+  run_to(edit world, 62)
+  expect counts(world, gift) == (1, 0) and sounding_like(world, gift) == 49
+}
+
+// This goes by the syllables themselves, and not by their marks: every bird since the pupil has to
+// have sung it.
+fn has_come_down(sung: Phrase, beat: Beat, gift: Gift) -> Bool {
+  if sung.syllables[beat] != gift.syllables[beat] { return false }
+  model = sung.model else return sung.lesson == gift.lesson
+  has_come_down(model, beat, gift)
+}
+
+test "each owner is credited as a plain walk back through its tutors would have it" (
+  lessons: [(u8, Part, Bool); 6],
+  years: u8,
+) {
+  set_time_limit(5m)
+  var world = World(5, opening.landscape().land()), gifts = List<Gift>()
+  world.run(days_per_year)
+  for (pick, part, is_low) in lessons {
+    // They're among a few birds, so that one may be taught the same phrase for two parts.
+    bird = copy world.youngsters[pick % 4]
+    if bird.stage == :leaving or bird.memory.gifts.has(part) { continue }
+    gifts.push(teach(edit world, bird.ring, if is_low { "tro-wa" } else { "wee-tree" }, part))
+  }
+
+  world.run((years % 10 + 2) * days_per_year)
+  credited = singers_by_gift(world.flock)
+  expect credited.all((gift, _) => gifts.has(gift))
+  for gift in gifts {
+    singers = credited.get(gift) else Singers {}
+    for territory in territories.all() {
+      sung = world.flock.owners[territory].song.phrase(gift.part)
+      shared = [0, 1].count(beat => has_come_down(sung, beat, gift))
+      expect singers.whole.has(territory) == (shared == 2)
+      expect singers.in_part.has(territory) == (shared == 1)
+    }
+  }
+}
