@@ -1,9 +1,9 @@
 // The island as it is today, and as it was when each of the last years began.
 import ../map/landscape { Landscape }
-import ../rules/calendar { days_per_year }
 import ../rules/phrase { Phrase, Syllables }
 import ../rules/ring { Ring }
 import ../rules/song { Part }
+import ./diary { Groundwork }
 import ./island { Island }
 
 const years_kept = 200
@@ -49,13 +49,13 @@ pub fn History.go_on(edit self) {
 pub fn History.step(edit self) {
   if @year_shown is not none { return }
   @today.step()
-  if @today.world.today % days_per_year != 0 { return }
+  if not @today.is_new_year() { return }
   if @first_days.size == years_kept { _ = @first_days.remove(0) }
   @first_days.push(Frozen.of(@today))
 }
 
-pub fn History.reshape(edit self, take landscape: Landscape) {
-  if @year_shown is none { @today.reshape(landscape) }
+pub fn History.reshape(edit self, kind: Groundwork, take landscape: Landscape) {
+  if @year_shown is none { @today.reshape(kind, landscape) }
 }
 
 pub fn History.teach(edit self, ring: Ring, part: Part, syllables: Syllables) -> Frozen<Phrase>? {

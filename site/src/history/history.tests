@@ -1,9 +1,10 @@
 import shading { vec2 }
 import ../map/opening
+import ../rules/calendar { days_per_year }
 import ../rules/songbook { syllables_spelled }
 import ../rules/world { World }
 
-fn run_into(edit history: History, year: Int) {
+pub fn run_into(edit history: History, year: Int) {
   while history.today.year() < year { history.step() }
 }
 
@@ -59,7 +60,7 @@ test "nothing can be done in the past, and today waits" {
   expect history.shown().world.today == 100
 
   history.step()
-  history.reshape(Landscape())
+  history.reshape(:clearing, Landscape())
   pupil = history.today.world.youngsters[0].ring
   expect history.teach(pupil, :opening, syllables_spelled("tro-wa")) is none
   history.look_at(4)
@@ -117,7 +118,10 @@ test "whatever is done, seen and taken back, each day is what the work before it
         if deed is :teach(pick, part) {
           _ = history.teach(pupil_in(history.today.world, pick), part, syllables_spelled("tro-wa"))
         } else {
-          history.reshape(reshaped(history.today.landscape, deed))
+          history.reshape(
+            if deed == :clear { :clearing } else { :hedges },
+            reshaped(history.today.landscape, deed),
+          )
         }
 
         deeds.push((today, deed))

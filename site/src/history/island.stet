@@ -1,12 +1,14 @@
 // All that there is to see on one day, and all that the days after it depend on.
 import ../map/landscape { Landscape }
-import ../rules/calendar { year_of }
+import ../rules/calendar { days_per_year, year_of }
+import ../rules/credit { Gift }
 import ../rules/phrase { Phrase, Syllables }
 import ../rules/ring { Ring }
 import ../rules/song { Part }
 import ../rules/world { World }
+import ./diary { Diary, Entry, Groundwork }
 
-pub type Island { pub readonly world: World, pub readonly landscape: Landscape }
+pub type Island { pub readonly world: World, pub readonly landscape: Landscape, pub readonly diary: Diary = Diary() }
 
 pub fn Island.new(seed: Int, landscape: Landscape) -> Island {
   Island { world: World(seed, landscape.land()), landscape }
@@ -14,14 +16,22 @@ pub fn Island.new(seed: Int, landscape: Landscape) -> Island {
 
 pub fn Island.year(self) -> Int { year_of(@world.today) }
 
-pub fn Island.step(edit self) { @world.step() }
+pub fn Island.is_new_year(self) -> Bool { @world.today % days_per_year == 0 }
+
+pub fn Island.step(edit self) {
+  @world.step()
+  if @is_new_year() { @diary.begin_year(@year(), @world.flock) }
+}
 
 // Every change to the hedges and roads comes through here, so the birds always know of it.
-pub fn Island.reshape(edit self, take landscape: Landscape) {
+pub fn Island.reshape(edit self, kind: Groundwork, take landscape: Landscape) {
+  if not landscape.looks_like(@landscape) { @diary.note(Entry { year: @year(), work: :land(kind) }) }
   @world.set_land(landscape.land())
   @landscape = landscape
 }
 
 pub fn Island.teach(edit self, ring: Ring, part: Part, syllables: Syllables) -> Frozen<Phrase>? {
-  @world.teach(ring, part, syllables)
+  taught = try @world.teach(ring, part, syllables)
+  @diary.note(Entry { year: @year(), work: :lesson(Gift { part, syllables, lesson: taught.lesson }) })
+  taught
 }

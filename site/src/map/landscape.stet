@@ -28,6 +28,11 @@ pub fn Landscape.is_bare(self) -> Bool {
   @hedges.size == 0 and @roads.all(road => road.points.size < 2)
 }
 
+// Nor does such a road make any difference here.
+pub fn Landscape.looks_like(self, other: Landscape) -> Bool {
+  @hedges == other.hedges and @roads.flat_map(Road.stretches) == other.roads.flat_map(Road.stretches)
+}
+
 // What all of this means to a sparrow.
 pub fn Landscape.land(self) -> Land {
   noisy = territories.all().filter(it => @roads.any(road => road.is_loud_at(atlas.home(it))))

@@ -1,5 +1,6 @@
 // The world that's on the page, and the passing of its time.
 import ../draw/timing { Time }
+import ../history/diary { Groundwork }
 import ../history/history { History }
 import ../map/landscape { Landscape }
 import ../map/opening
@@ -78,13 +79,13 @@ fn play_past(seconds: F64) {
   if not @is_past { @pace = :paused }
 }
 
-pub fn reshape(change: fn(edit Landscape)) {
+pub fn reshape(kind: Groundwork, change: fn(edit Landscape)) {
   var reshaped = @landscape
   change(edit reshaped)
-  @history.reshape(reshaped)
+  @history.reshape(kind, reshaped)
 }
 
-pub fn clear_land() { reshape((edit it) => it = Landscape()) }
+pub fn clear_land() { reshape(:clearing, (edit it) => it = Landscape()) }
 
 pub fn teach(ring: Ring, part: Part, syllables: Syllables) -> Frozen<Phrase>? {
   @history.teach(ring, part, syllables)

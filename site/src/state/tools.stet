@@ -132,22 +132,22 @@ fn drag(motion: Motion) {
 fn draw(from: Vec2, to: Vec2) {
   if @stroke.is_empty() {
     @stroke.push(from)
-    if @tool == :road { life.reshape((edit it) => it.begin_road(from)) }
+    if @tool == :road { life.reshape(:roads, (edit it) => it.begin_road(from)) }
   }
 
   @stroke.push(to)
   match @tool {
-    :hedge => life.reshape((edit it) => it.plant_hedge(from, to))
-    :road => life.reshape((edit it) => it.extend_road(to))
-    :gap => life.reshape((edit it) => it.cut_gap(from, to))
+    :hedge => life.reshape(:hedges, (edit it) => it.plant_hedge(from, to))
+    :road => life.reshape(:roads, (edit it) => it.extend_road(to))
+    :gap => life.reshape(:gaps, (edit it) => it.cut_gap(from, to))
     :listen | :teach => {}
   }
 }
 
 pub fn tap(place: Vec2) {
   match @tool {
-    :hedge => life.reshape((edit it) => it.plant_near(place))
-    :gap => life.reshape((edit it) => it.cut_gap(place, place))
+    :hedge => life.reshape(:hedges, (edit it) => it.plant_near(place))
+    :gap => life.reshape(:gaps, (edit it) => it.cut_gap(place, place))
     :listen => listening.touch(place)
     :teach => if teaching.teach_near(place) { @tool = :listen }
     :road => {}

@@ -1,0 +1,35 @@
+// The diary as it reads on the day that's shown.
+import ../rules/credit { Gift, Singers }
+import ./diary { Entry }
+import ./history { History }
+import ./island { Island }
+
+// `later` is work that hadn't been done by that day, and `done` is any other work on the land.
+pub type Standing =
+  | later
+  | done
+  | sung(whole: Size, in_part: Size)
+  | pupil_is_young
+  | last_sung(year: Int)
+
+pub data Line { key entry: Entry, standing: Standing }
+
+pub fn all(history: History) -> List<Line> {
+  shown = history.shown()
+  singers = shown.diary.singers_in(shown.world.flock)
+  history.today.diary.entries.map(entry => {
+    if history.year_shown is some(year) and entry.year >= year {
+      return Line { entry, standing: :later }
+    }
+
+    :lesson(gift) = entry.work else return Line { entry, standing: :done }
+    Line { entry, standing: standing_of(gift, singers, shown) }
+  })
+}
+
+// A pupil always settles, and then holds its territory for over a year.
+fn standing_of(gift: Gift, singers: Map<Gift, Singers>, shown: Island) -> Standing {
+  if singers.get(gift) is some(found) { return :sung(found.whole.size, found.in_part.size) }
+  if shown.world.youngsters.any(bird => bird.ring == gift.lesson.pupil) { return :pupil_is_young }
+  :last_sung(shown.diary.last_sung.get(gift) else panic("no year began with its pupil singing"))
+}
