@@ -32,10 +32,13 @@ main {
 .past-label { position: absolute; z-index: 1; bottom: 0; left: 0; margin: 0; padding: 4px 14px 4px 12px; border-top-right-radius: 10px; font: italic 18px/1.3 var(--font-heading); color: var(--page); background: var(--sepia); pointer-events: none; }
 
 .timeline { grid-area: timeline; display: flex; align-items: center; gap: 2px 6px; padding: 4px 16px 2px; border-top: 1px solid var(--rule); background: var(--page); }
-.timeline.past { --primary: var(--sepia); accent-color: var(--sepia); background: #f1e2c4; }
+.timeline.past { --primary: var(--sepia); background: #f1e2c4; }
 .timeline button { flex: none; }
 .years { flex: 1; position: relative; min-width: 0; margin-right: 6px; }
-.years input { display: block; width: 100%; height: 26px; margin: 0; touch-action: none; }
+.years input { display: block; width: 100%; height: 26px; margin: 0; accent-color: var(--primary); touch-action: none; }
+/* The slider's thumb is 16px wide, and its middle stops short of each end. */
+.marks { position: absolute; inset: 0 8px auto; pointer-events: none; }
+.marks span { position: absolute; top: -2px; margin-left: -4px; border: 4px solid transparent; border-top: 8px solid #b0123c; border-bottom: 0; }
 .years p { display: flex; justify-content: space-between; margin: -3px 0 0; font: italic 13px/1.2 var(--font-heading); pointer-events: none; }
 
 .toolbar { grid-area: toolbar; display: flex; align-items: center; gap: 14px; height: 60px; padding: 0 16px; border-top: 1px solid var(--rule); background: var(--page); }
@@ -44,14 +47,15 @@ main {
 .hint { flex: 1; margin: 0; font-size: 13px; line-height: 1.25; color: var(--muted-foreground); }
 .year { font: italic 18px var(--font-heading); font-variant-numeric: tabular-nums; white-space: nowrap; }
 
-.notebook { grid-area: notebook; display: flex; flex-direction: column; gap: 14px; padding: 18px 18px 12px; overflow-y: auto; border-left: 1px solid var(--rule); background: var(--page); }
+.notebook { grid-area: notebook; display: flex; flex-direction: column; gap: 8px; padding: 12px 18px 8px; overflow-y: auto; border-left: 1px solid var(--rule); background: var(--page); }
 .notebook h1 { margin: 0; font: italic 25px/1.15 var(--font-heading); }
+.notebook .page { flex: 1; min-height: 160px; margin-inline: -18px; padding-inline: 18px; overflow-y: auto; }
 .notebook footer { display: flex; justify-content: space-between; margin: auto -10px 0; }
 .notebook footer button { gap: 5px; padding-inline: 8px; }
 
 .notebook h2 { margin: 0; font: 21px var(--font-heading); }
 .notebook h2 small { font: 12px var(--font-sans); letter-spacing: 0; color: var(--muted-foreground); }
-.notebook h3 { margin: 16px 0 7px; font: 600 11px var(--font-sans); letter-spacing: 0.07em; text-transform: uppercase; color: var(--muted-foreground); }
+.notebook h3 { margin: 12px 0 5px; font: 600 11px var(--font-sans); letter-spacing: 0.07em; text-transform: uppercase; color: var(--muted-foreground); }
 .notebook p { margin: 0; }
 .notebook .aside { margin-top: 6px; font-size: 12px; color: var(--muted-foreground); }
 
@@ -85,14 +89,29 @@ main {
 
 .about { font-size: 13px; color: var(--muted-foreground); }
 .swatch { flex: none; width: 38px; height: 30px; border-radius: 45% 55% 50% 42%; }
-.dialects .tile { width: 42px; }
+.dialects .songs { gap: 2px; }
+.dialects .tile { width: 36px; }
 .dialects .count { margin-left: auto; font-variant-numeric: tabular-nums; }
 
-.chronicle svg { display: block; width: 100%; height: 76px; border-radius: 8px; }
+.chronicle svg { display: block; width: 100%; height: 44px; border-radius: 8px; }
 .chronicle p { display: flex; justify-content: space-between; font: italic 13px/1.6 var(--font-heading); }
 
 .key p { font-size: 13px; line-height: 1.6; color: var(--muted-foreground); }
 .swatch.catchy { display: inline-block; width: 20px; height: 16px; border-radius: 5px; background: #ffe9a3; vertical-align: -3px; }
+
+.diary { margin-inline: -18px; padding-inline: 18px; border-top: 1px solid var(--rule); }
+.notebook .diary h3 { margin: 8px 0 2px; }
+.notebook .diary .aside { margin: 0; }
+.diary ol { max-height: 21vh; margin: 0 -10px; padding: 0; overflow-y: auto; list-style: none; font-size: 13px; line-height: 1.35; outline-offset: -2px; }
+.diary li { position: relative; display: grid; grid-template-columns: minmax(50px, max-content) 1fr; column-gap: 6px; align-items: baseline; margin: 0; padding: 3px 10px; }
+.diary li.later { opacity: 0.5; }
+.diary time { font: italic 14px var(--font-heading); white-space: nowrap; }
+.diary small { font-size: 11px; white-space: nowrap; color: var(--muted-foreground); }
+.diary .phrase { grid-column: 1; align-self: center; width: 24px; }
+.diary .standing { align-self: center; font-variant-numeric: tabular-nums; color: var(--muted-foreground); }
+.diary .swatch { display: inline-block; width: 14px; height: 12px; margin-right: 4px; border: 1px solid #8a5a00; border-radius: 4px; vertical-align: -1px; }
+.swatch.whole { background: #ffc21f; }
+.swatch.in-part { background: repeating-linear-gradient(135deg, #ffc21f 0 2.5px, white 2.5px 5px); }
 
 .story { margin: 0; padding: 0; list-style: none; font-size: 13px; line-height: 1.4; }
 .story li { display: grid; grid-template-columns: 70px 1fr; margin: 0; }
@@ -125,4 +144,6 @@ main {
   .hint { flex: 1 1 0; order: 0; min-height: 3.75em; display: flex; align-items: center; font-size: 11px; }
   .year { font-size: 14px; }
   .notebook { border-left: 0; border-top: 1px solid var(--rule); }
+  .notebook .page { flex: none; min-height: 0; overflow-y: visible; }
+  .notebook .page:has(.overview), .notebook footer { order: 1; }
 }

@@ -171,3 +171,17 @@ pub fn teach_at(tab: BrowserTab, place: Vec2) {
   tab.click("Teach")
   drag_through(tab, [place])
 }
+
+// The diary's lines, each as its year, its work and any counts.
+pub fn diary_lines(tab: BrowserTab) -> List<Text> {
+  List.filled_by(tab.count(css(".diary li")), row => {
+    tab.texts(css(".diary li:nth-child({row + 1}) :is(time, .work, .standing)")).join(" | ")
+  })
+}
+
+pub fn marked_years(tab: BrowserTab) -> List<Int> {
+  List.filled_by(tab.count(css(".marks span")), k => {
+    label = tab.name_of(css(".marks span:nth-child({k + 1})"))
+    label.strip_prefix("Your work in year ")?.to_int() else panic("a mark has no year")
+  })
+}

@@ -7,7 +7,10 @@ pub type Work = lesson(Gift) | land(Groundwork)
 pub data Entry { year: Int, work: Work }
 
 // The newest entry is first. `last_sung` has the last year that began with a singer of each lesson.
-pub type Diary { pub readonly entries: List<Entry> = [], pub readonly last_sung: Map<Gift, Int> = Map() }
+pub type Diary {
+  pub readonly entries: List<Entry> = [],
+  pub readonly last_sung: Map<Gift, Int> = Map(),
+}
 
 pub fn Diary.new() -> Diary { Diary {} }
 

@@ -8,7 +8,11 @@ import ../rules/song { Part }
 import ../rules/world { World }
 import ./diary { Diary, Entry, Groundwork }
 
-pub type Island { pub readonly world: World, pub readonly landscape: Landscape, pub readonly diary: Diary = Diary() }
+pub type Island {
+  pub readonly world: World,
+  pub readonly landscape: Landscape,
+  pub readonly diary: Diary = Diary(),
+}
 
 pub fn Island.new(seed: Int, landscape: Landscape) -> Island {
   Island { world: World(seed, landscape.land()), landscape }
@@ -25,13 +29,20 @@ pub fn Island.step(edit self) {
 
 // Every change to the hedges and roads comes through here, so the birds always know of it.
 pub fn Island.reshape(edit self, kind: Groundwork, take landscape: Landscape) {
-  if not landscape.looks_like(@landscape) { @diary.note(Entry { year: @year(), work: :land(kind) }) }
+  if not landscape.looks_like(@landscape) {
+    @diary.note(Entry { year: @year(), work: :land(kind) })
+  }
+
   @world.set_land(landscape.land())
   @landscape = landscape
 }
 
 pub fn Island.teach(edit self, ring: Ring, part: Part, syllables: Syllables) -> Frozen<Phrase>? {
   taught = try @world.teach(ring, part, syllables)
-  @diary.note(Entry { year: @year(), work: :lesson(Gift { part, syllables, lesson: taught.lesson }) })
+  @diary.note(Entry {
+    year: @year(),
+    work: :lesson(Gift { part, syllables, lesson: taught.lesson }),
+  })
+
   taught
 }

@@ -30,7 +30,8 @@ pub fn Landscape.is_bare(self) -> Bool {
 
 // Nor does such a road make any difference here.
 pub fn Landscape.looks_like(self, other: Landscape) -> Bool {
-  @hedges == other.hedges and @roads.flat_map(Road.stretches) == other.roads.flat_map(Road.stretches)
+  @hedges == other.hedges
+    and @roads.flat_map(Road.stretches) == other.roads.flat_map(Road.stretches)
 }
 
 // What all of this means to a sparrow.

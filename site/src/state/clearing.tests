@@ -1,12 +1,10 @@
 import shading { vec2 }
 import test_tabs { BrowserTab, css, open_blank_tab, open_tab, wait }
-import ../draw/hedges
 import ../looking {
-  choose_year, is_untouched_year_71, run_into, slider, teach_at, timeline_stop, timeline_years,
-  clear_the_land, color_at, develop, drag_through, is_in_the_open, is_leafy, is_paved, land_shown,
-  lessons_shown, near_holly, open_paused, start_a_new_flock,
+  diary_lines, choose_year, is_untouched_year_71, run_into, slider, teach_at, timeline_stop,
+  timeline_years, clear_the_land, color_at, develop, drag_through, is_in_the_open, is_leafy,
+  is_paved, land_shown, lessons_shown, near_holly, open_paused, start_a_new_flock,
 }
-import ../map/opening
 
 with test_tabs
 
@@ -102,6 +100,7 @@ test "going on from year 61 asks first, and then takes back a lesson and a clear
   for answer in ["escape", "Go on"] {
     choose_year(tab, 71)
     expect tab.texts(css(".dialects h3")) == ["Commonest of 47 songs in year 71"]
+    expect diary_lines(tab)[1].ends_with("| 90 whole, 0 in part")
     choose_year(tab, 61)
     tab.click("Go on from here")
     expect tab.has_text(question, "The later years will go, for good")
@@ -111,6 +110,7 @@ test "going on from year 61 asks first, and then takes back a lesson and a clear
 
   expect timeline_stop(tab) == "Today" and timeline_years(tab) == (1, 61)
   expect tab.attribute("Pause", "aria-pressed") == "true" and tab.is_focused(slider)
+  expect diary_lines(tab).is_empty()
   expect tab.is_disabled("Go on from here") and tab.is_enabled("Hedge")
   expect land_shown(tab) == Set.of([true])
   run_into(tab, 71)

@@ -10,10 +10,10 @@ import ../rules/song { Part }
 import ../rules/world { World }
 
 pub table Pace | label: Str | days_per_second: F64 | past_years_per_second: F64 {
-  paused       | "Pause"    | 0 | 0
-  gentle       | "Play"     | 12.5 | 1
-  brisk        | "Fast"     | 50 | 4
-  flying       | "Faster"   | 200 | 10
+  paused       | "Pause"    | 0                    | 0
+  gentle       | "Play"     | 12.5                 | 1
+  brisk        | "Fast"     | 50                   | 4
+  flying       | "Faster"   | 200                  | 10
 }
 
 pub var history = opening.history()

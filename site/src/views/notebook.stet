@@ -9,19 +9,28 @@ import ./bird_card { BirdCard }
 import ./chronicle { Chronicle }
 import ./composer { Composer }
 import ./dialects { Dialects }
+import ./diary { Diary }
 import ./key { Key }
 
 pub view Notebook() {
-  // Each page begins at its top.
-  <aside class="notebook" key={(tools.tool == :teach, selection.bird?.ring())}>
+  <aside class="notebook" id="notebook">
     <h1>"A Map of Sparrow Songs"</h1>
-    if tools.tool == :teach {
-      <Composer/>
-    } else if selection.bird is some(followed) {
-      <div><BirdCard followed={followed}/><Key/></div>
-    } else {
-      <Overview/>
-    }
+    // Each page begins at its top. On a phone, it's the whole notebook that scrolls.
+    <div
+      class="page"
+      key={(tools.tool == :teach, selection.bird?.ring())}
+      on.mount={Window.scroll("notebook", 0, 0)}
+    >
+      if tools.tool == :teach {
+        <Composer/>
+      } else if selection.bird is some(followed) {
+        <BirdCard followed={followed}/>
+        <Key/>
+      } else {
+        <Overview/>
+      }
+    </div>
+    <Diary/>
     <footer>
       <button class="ghost small" aria-pressed={speaker.is_on} on.click={speaker.toggle()}>
         <Icon name={if speaker.is_on { icons.volume_2 } else { icons.volume_x }}/>
@@ -53,7 +62,7 @@ view Overview() {
   live census = life.world().census
   live first_days = life.history.first_days
 
-  <div>
+  <div class="overview">
     <p class="about">
       "Young sparrows piece their songs together from their neighbors'. Each territory is painted in the color of its owner's song."
     </p>

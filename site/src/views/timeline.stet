@@ -6,6 +6,7 @@ import ../state/travel
 
 pub view Timeline() {
   live first_year = life.history.first_year()
+  live worked_in = Set.of(life.history.today.diary.entries.map(entry => entry.year)).keys()
 
   fn step_by(years: Int) {
     travel.go_to(travel.stop + years)
@@ -24,6 +25,12 @@ pub view Timeline() {
         value={travel.stop}
         on.input={travel.go_to(value)}
       />
+      <div class="marks">
+        for year in @worked_in.filter(it => it >= @first_year) {
+          share = F64(year - @first_year) / F64(travel.today_stop - @first_year)
+          <span role="img" aria-label="Your work in year {year}" style.left="{share * 100}%"></span>
+        }
+      </div>
       <p aria-hidden="true"><span>"Year {@first_year}"</span><span>"Today"</span></p>
     </div>
     <button
