@@ -103,8 +103,11 @@ main {
 .notebook .diary h3 { margin: 8px 0 2px; }
 .notebook .diary .aside { margin: 0; }
 .diary ol { max-height: 21vh; margin: 0 -10px; padding: 0; overflow-y: auto; list-style: none; font-size: 13px; line-height: 1.35; outline-offset: -2px; }
-.diary li { position: relative; display: grid; grid-template-columns: minmax(50px, max-content) 1fr; column-gap: 6px; align-items: baseline; margin: 0; padding: 3px 10px; }
-.diary li.later { opacity: 0.5; }
+.diary li { margin: 0; }
+.diary .line { display: grid; gap: 0; justify-items: start; width: 100%; height: auto; min-height: 0; border-radius: 8px; font: inherit; text-align: left; white-space: normal; outline-offset: -2px; grid-template-columns: minmax(50px, max-content) 1fr; column-gap: 6px; align-items: baseline; padding: 3px 10px; }
+.diary button:hover { background: #f3ecdd; }
+.diary button[aria-pressed=true] { background: #ffe9a3; }
+.diary .later .line > * { opacity: 0.5; }
 .diary time { font: italic 14px var(--font-heading); white-space: nowrap; }
 .diary small { font-size: 11px; white-space: nowrap; color: var(--muted-foreground); }
 .diary .phrase { grid-column: 1; align-self: center; width: 24px; }

@@ -1,5 +1,7 @@
 import ../map/opening
+import ../rules/credit { singers_by_gift }
 import ../rules/land { Land }
+import ../rules/songbook { syllables_spelled }
 import ../rules/territories { Border }
 import ./easel { is_about, painted_at }
 
@@ -41,5 +43,25 @@ test "just the noisy territories are hatched" {
 
     sharpest = List.filled_by(39, k => (column[k + 1] - column[k]).abs()).max() else 0
     expect (sharpest > 0.05) == world.land.noisy.has(territory)
+  }
+}
+
+test "a lesson's singers are gilded, solidly or in stripes, and no other territory is" {
+  set_time_limit(2m)
+  var world = opening.world()
+  _ = world.teach(4733, :opening, syllables_spelled("tro-wa"))
+  for (year, whole, in_part) in [(61, 0, 0), (62, 1, 0), (69, 32, 0), (72, 40, 3), (112, 0, 44)] {
+    world.run((year - 1) * 100 - world.today)
+    lit = singers_by_gift(world.flock).values().first() else Singers {}
+    painted = all(world, Time { day: F64(world.today), seconds: 0 }, none, lit: lit)
+    golden = painted.map(field => {
+      List
+        .filled_by(20, k => painted_at([field], field.home + vec2(1, 1) * (F32(k) * 0.075 - 0.75)))
+        .count(seen => is_about(seen, gold))
+    })
+
+    expect territories.all().filter(it => golden[it] == 20) == lit.whole.keys()
+    expect territories.all().filter(it => 0 < golden[it] < 20) == lit.in_part.keys()
+    expect (lit.whole.size, lit.in_part.size) == (whole, in_part)
   }
 }

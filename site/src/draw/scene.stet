@@ -3,6 +3,7 @@ import browser
 import graphics { Frame, RenderPass }
 import shading { Camera2d }
 import ../map/landscape { Landscape }
+import ../rules/credit { Singers }
 import ../rules/world { World }
 import ./badges
 import ./birds
@@ -21,12 +22,14 @@ import ./traffic
 
 const sea: List<shore.Blob> = shore.blobs()
 
-// `guides` are the marks of the tool that's in hand.
+// `lit` has the singers of the lesson that's chosen, and `guides` are the marks of the tool that's
+// in hand.
 pub data Scene {
   world: read World,
   landscape: read Landscape,
   time: Time,
   spotlight: Spotlight?,
+  lit: Singers?,
   bubbles: List<Bubble>,
   guides: List<Stroke>,
 }
@@ -44,20 +47,20 @@ pub fn Scene.draw(self, canvas: HTMLCanvasElement, camera: Camera2d) {
 
 fn Scene.paint_land(self, edit pass: RenderPass, pixel: F32) {
   paint(edit pass, sea, pixel)
-  paint(edit pass, fields.all(@world, @time, @spotlight), pixel)
+  paint(edit pass, fields.all(@world, @time, @spotlight, lit: @lit), pixel)
   paint(edit pass, traffic.strokes(@landscape.roads, @time.seconds), pixel)
   paint(edit pass, hedges.bushes(@landscape.hedges), pixel)
 }
 
 fn Scene.paint_life(self, edit pass: RenderPass, pixel: F32) {
   perches = @landscape.perches
-  if @spotlight is some(lit) {
-    paint(edit pass, threads.strokes(lit.trail, perches, lit.seconds), pixel)
+  if @spotlight is some(traced) {
+    paint(edit pass, threads.strokes(traced.trail, perches, traced.seconds), pixel)
   }
 
   paint(edit pass, birds.all(@world, perches, @time, @spotlight), pixel)
-  if @spotlight is some(lit) {
-    paint(edit pass, badges.along(lit.trail, perches), pixel)
+  if @spotlight is some(traced) {
+    paint(edit pass, badges.along(traced.trail, perches), pixel)
   } else {
     paint(edit pass, notes.in_the_air(@world, perches, @time), pixel)
   }

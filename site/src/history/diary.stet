@@ -14,6 +14,8 @@ pub type Diary {
 
 pub fn Diary.new() -> Diary { Diary {} }
 
+pub fn Diary.has(self, gift: Gift) -> Bool { @entries.any(entry => entry.work == :lesson(gift)) }
+
 // More of the same work in a year shares its entry, and brings that to the top.
 pub fn Diary.note(edit self, entry: Entry) {
   @entries.retain(other => other != entry)

@@ -45,5 +45,9 @@ pub action ask_to_go_on() {
   )
   if not agrees { return life.set_pace(pace) }
   life.go_on()
+  if selection.lesson is some(gift) and not life.history.today.diary.has(gift) {
+    selection.drop_lesson()
+  }
+
   travel.focus_timeline()
 }

@@ -19,10 +19,11 @@ const youngster_reach: F32 = 1.6
 // The territory whose song is held open by the mouse.
 var hovered: Territory? = none
 
-// Later ones cover earlier ones. The chorus falls silent during a trace, to leave the path clear.
+// Later ones cover earlier ones. The chorus falls silent to leave a path or a lesson's singers
+// clear.
 pub fn solos() -> List<Solo> {
   var shown = List<Solo>()
-  if selection.trail is none {
+  if not selection.is_highlighting {
     shown = chorus.solos(life.world(), life.landscape.perches, life.time())
       .filter(solo => solo.territory != @hovered)
   }
@@ -87,7 +88,7 @@ pub fn where_is(bird: Youngster) -> Vec2 {
 // Plays the songs that have begun in view since an earlier moment. Only some birds are heard, or it
 // would be a din.
 pub fn play_chorus_since(earlier: Time) {
-  if not speaker.is_on or selection.trail is not none { return }
+  if not speaker.is_on or selection.is_highlighting { return }
   for territory in 0..territories.count by 3 {
     if not chorus.has_begun(territory, earlier, life.time()) { continue }
     (x, y) = viewport.lens.to_screen(life.landscape.perches[territory])

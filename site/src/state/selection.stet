@@ -1,5 +1,7 @@
-// The bird that the viewer is following, and the phrase of its that's being traced.
+// The bird that the viewer is following, the phrase of its that's being traced, and the lesson
+// whose singers are lit.
 import ../rules/bird { Bird, find }
+import ../rules/credit { Gift, Singers, singers_by_gift }
 import ../rules/flock { Flock }
 import ../rules/phrase { Phrase }
 import ../rules/ring { Ring }
@@ -25,7 +27,28 @@ fn trail_to(followed: Bird?, choice: Touched?, flock: Flock) -> Trail? {
   Trail.of(phrase, part, (try followed).journey(), flock)
 }
 
-pub fn clear() { (@bird, @touched) = (none, none) }
+// A lesson stays chosen from one year to another, and its singers are those of the day that's
+// shown.
+pub var lesson: Gift? = none
+pub live lit = @lesson.map(gift => singers_by_gift(life.world().flock).get(gift) else Singers {})
+
+tested claim if @lesson is some(gift) { life.history.today.diary.has(gift) }
+
+pub live is_highlighting = @trail is not none or @lesson is not none
+
+pub fn close_card() { (@bird, @touched) = (none, none) }
+
+pub fn drop_lesson() { @lesson = none }
+
+pub fn clear() {
+  close_card()
+  drop_lesson()
+}
+
+pub fn choose_lesson(gift: Gift) {
+  close_card()
+  @lesson = gift
+}
 
 pub fn follow(ring: Ring) {
   (@bird, @has_left, @touched) = (find(life.world(), ring), false, none)

@@ -22,6 +22,7 @@ pub fn draw(canvas: HTMLCanvasElement) {
     landscape: life.landscape,
     time: life.time(),
     spotlight: selection.trail.map(trail => Spotlight { trail, seconds }),
+    lit: selection.lit,
     bubbles: listening.solos().map(solo => solo.bubble),
     guides: followed_ring() + tool_guides() + key_marker(),
   }

@@ -27,7 +27,7 @@ pub var tool = Tool.listen
 tested claim is_available(@tool)
 
 // A trace invites touches on the map, which with another tool would change the land.
-tested claim @tool == :listen or selection.bird is none
+tested claim @tool == :listen or (selection.bird is none and selection.lesson is none)
 
 // Where a mouse or the keyboard's marker is on the map, and the points of the stroke that's being
 // drawn.
@@ -148,7 +148,10 @@ pub fn tap(place: Vec2) {
   match @tool {
     :hedge => life.reshape(:hedges, (edit it) => it.plant_near(place))
     :gap => life.reshape(:gaps, (edit it) => it.cut_gap(place, place))
-    :listen => listening.touch(place)
+    :listen => {
+      listening.touch(place)
+      selection.drop_lesson()
+    }
     :teach => if teaching.teach_near(place) { @tool = :listen }
     :road => {}
   }

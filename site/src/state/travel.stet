@@ -9,7 +9,7 @@ pub live stop = life.year_shown else @today_stop
 
 // A card is about a bird on one day, so it doesn't come along to another year.
 pub fn go_to(year: Int) {
-  if year != @stop { selection.clear() }
+  if year != @stop { selection.close_card() }
   life.look_at(year)
   if life.is_past { tools.choose(:listen) }
 }

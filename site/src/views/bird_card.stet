@@ -39,7 +39,7 @@ pub view BirdCard(followed: Bird) {
   <article class="bird">
     <header>
       <h2>{name_of(followed.ring())} <small>" ring {followed.ring()}"</small></h2>
-      <button class="ghost icon small" aria-label="Close" on.click={selection.clear()}>
+      <button class="ghost icon small" aria-label="Close" on.click={selection.close_card()}>
         <Icon name={icons.x}/>
       </button>
     </header>

@@ -5,6 +5,8 @@ import ../rules/credit { Gift }
 import ../rules/phrase { spell }
 import ../rules/ring { name_of }
 import ../state/life
+import ../state/selection
+import ../state/tools
 import ./notation { PhraseMark }
 
 table summary(kind: Groundwork) -> Str {
@@ -31,12 +33,26 @@ pub view Diary() {
 
 view Row(line: Line) {
   <li class.later={line.standing == :later}>
-    <time>"Year {line.entry.year}"</time>
     match line.entry.work {
-      :land(kind) => <span class="work">{summary(kind)}</span>
-      :lesson(gift) => <Lesson gift={gift} standing={line.standing}/>
+      :land(kind) => <div class="line">
+        <time>"Year {line.entry.year}"</time>
+        <span class="work">{summary(kind)}</span>
+      </div>
+      :lesson(gift) => <button
+        class="plain line"
+        aria-pressed={selection.lesson == gift}
+        on.click={light(gift)}
+      >
+        <time>"Year {line.entry.year}"</time>
+        <Lesson gift={gift} standing={line.standing}/>
+      </button>
     }
   </li>
+}
+
+fn light(gift: Gift) {
+  tools.choose(:listen)
+  selection.choose_lesson(gift)
 }
 
 view Lesson(gift: Gift, standing: Standing) {

@@ -55,7 +55,7 @@ fn pass_time(seconds: F64) {
   (yesterday, earlier, year_shown) = (life.world().today, life.time(), life.year_shown)
   life.pass_time(seconds)
   selection.pass_time(seconds)
-  if life.year_shown != year_shown { return selection.clear() }
+  if life.year_shown != year_shown { return selection.close_card() }
   if life.world().today != yesterday { selection.catch_up() }
   listening.play_chorus_since(earlier)
 }

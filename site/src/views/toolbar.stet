@@ -8,6 +8,9 @@ import ../state/tools { Tool }
 const tracing_hint =
   "The red thread is its path. Touch the sea, or press Escape, to see the whole map again."
 
+const lesson_hint =
+  "Gold sings it whole, and stripes in part. Touch the sea, or press Escape, to see the whole map."
+
 table tool_icon(tool: Tool) -> Drawing {
   :listen => icons.ear
   :hedge  => icons.shrub
@@ -25,7 +28,13 @@ table pace_icon(pace: Pace) -> Drawing {
 
 pub view Toolbar() {
   live year = year_of(life.world().today)
-  live hint = if selection.trail is none { tools.tool.hint } else { tracing_hint }
+  live hint = if selection.trail is not none {
+    tracing_hint
+  } else if selection.lesson is not none {
+    lesson_hint
+  } else {
+    tools.tool.hint
+  }
 
   <div class="toolbar">
     <div class="segmented tools" role="group" aria-label="Tools">
