@@ -6,6 +6,7 @@
   --page: #fdf9ef;
   --rule: #e0d5bc;
   --sepia: #7a4e24;
+  --notebook-width: 330px;
   --radius: 10px;
   --font-size: 14px;
   --font-heading: "Iowan Old Style", "Palatino Linotype", Palatino, Georgia, serif;
@@ -17,7 +18,7 @@ main {
   position: fixed;
   inset: 0;
   display: grid;
-  grid-template: "map notebook" minmax(0, 1fr) "timeline notebook" auto "toolbar notebook" auto / minmax(0, 1fr) 330px;
+  grid-template: "map notebook" minmax(0, 1fr) "timeline notebook" auto "toolbar notebook" auto / minmax(0, 1fr) var(--notebook-width);
   background: var(--paper);
 }
 
@@ -30,6 +31,9 @@ main {
 .map.past::after { content: ""; position: absolute; inset: 0; border: 5px solid var(--sepia); box-shadow: inset 0 0 28px #8a5a2b99; pointer-events: none; }
 .map.past canvas { outline-offset: -9px; }
 .past-label { position: absolute; z-index: 1; bottom: 0; left: 0; margin: 0; padding: 4px 14px 4px 12px; border-top-right-radius: 10px; font: italic 18px/1.3 var(--font-heading); color: var(--page); background: var(--sepia); pointer-events: none; }
+
+/* Messages hang from the top of the map, and stop short of the column that has the zoom buttons. */
+.toasts { --toasts-inset: 12px auto auto 12px; width: min(24rem, 100vw - var(--notebook-width) - 132px); min-width: 0; }
 
 .timeline { grid-area: timeline; display: flex; align-items: center; gap: 2px 6px; padding: 4px 16px 2px; border-top: 1px solid var(--rule); background: var(--page); }
 .timeline.past { --primary: var(--sepia); background: #f1e2c4; }
@@ -97,6 +101,8 @@ main {
 .chronicle p { display: flex; justify-content: space-between; font: italic 13px/1.6 var(--font-heading); }
 
 .key p { font-size: 13px; line-height: 1.6; color: var(--muted-foreground); }
+.hatching, .sparrow { fill: none; stroke: #3b2f2a; stroke-linecap: round; stroke-linejoin: round; }
+.hatching { stroke-width: 1.4; }
 .swatch.catchy { display: inline-block; width: 20px; height: 16px; border-radius: 5px; background: #ffe9a3; vertical-align: -3px; }
 
 .diary { margin-inline: -18px; padding-inline: 18px; border-top: 1px solid var(--rule); }
@@ -137,6 +143,7 @@ main {
 }
 
 @media (max-width: 760px) {
+  :root { --notebook-width: 0px; }
   main { grid-template: "map" minmax(0, 1fr) "timeline" auto "toolbar" auto "notebook" 28% / minmax(0, 1fr); }
   .timeline { flex-wrap: wrap; padding: 0 10px 4px; }
   .years { flex-basis: 100%; margin: 0; }

@@ -94,7 +94,7 @@ pub Field is Painted {
     density = 0.42 + @furrows.x * 0.009 + blotches * 0.5 + rim * 0.95 + furrow
     color = if @gilded_syllables == 0 {
       on_paper(pigment, density)
-        .mix(ink, @din * zigzags(place, pixel) * 0.3)
+        .mix(ink, @din * zigzags(place, pixel) * 0.68)
         .mix(paper * 0.93, @fading * 0.8)
     } else {
       gilding(@gilded_syllables == 2, place, outside, pixel)
@@ -119,6 +119,6 @@ fn gilding(is_whole: Bool, place: Vec2, outside: F32, pixel: F32) -> Rgb {
 
 // The hatching that marks a noisy territory.
 fn zigzags(place: Vec2, pixel: F32) -> F32 {
-  height = place.y + abs(fract(place.x * 0.9) - 0.5) * 0.9
-  shapes.coverage(abs(fract(height / 1.5) - 0.5) * 1.5 - 0.07, pixel)
+  height = place.y + abs(fract(place.x * 0.55) - 0.5) * 1.3
+  shapes.coverage(abs(fract(height / 1.5) - 0.5) * 1.5 - 0.16, pixel)
 }

@@ -43,6 +43,10 @@ test "just the noisy territories are hatched" {
 
     sharpest = List.filled_by(39, k => (column[k + 1] - column[k]).abs()).max() else 0
     expect (sharpest > 0.05) == world.land.noisy.has(territory)
+
+    // To be plain, its lines are under half as bright as the paint between them.
+    is_plain = (column.min() else 0) * 2 < (column.max() else 0)
+    expect is_plain == world.land.noisy.has(territory)
   }
 }
 

@@ -11,7 +11,6 @@ import ../looking {
   timeline_stop, timeline_years,
 }
 import ../map/atlas
-import ../map/geometry { distance_to_line }
 import ../map/opening
 import ../rules/songbook { syllables_spelled }
 import ../rules/world { World }

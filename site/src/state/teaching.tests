@@ -174,3 +174,21 @@ test "the line from the pointer leads to the bird that would be taught the chose
     expect [holly, burdock].map(it => leads_to(tab, near_holly, it)) == expected
   }
 }
+
+test "messages are over the map, and clear of the zoom buttons" {
+  set_time_limit(10m)
+  tab = open_paused()
+  start_a_new_flock(tab)
+  tab.click("Teach")
+  for _ in 0..3 { drag_through(tab, [vec2(120, 95)]) }
+  for (width, height) in [(1200, 720), (800, 600), (390, 800), (360, 740)] {
+    tab.resize(width, height)
+    (map, messages) = (tab.bounding_box(looking.canvas), tab.bounding_boxes(css(".toast")))
+    expect messages.size == 3
+    for box in messages {
+      expect box.x >= 0 and box.x + box.width <= map.width
+      expect box.y >= 0 and box.y + box.height <= map.height
+      expect ["Zoom in", "Zoom out", "Show all"].all(it => not box.overlaps(tab.bounding_box(it)))
+    }
+  }
+}

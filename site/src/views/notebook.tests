@@ -57,3 +57,13 @@ test "a touch on the sea puts away a trace that was begun with the Hedge tool in
   drag_through(tab, [vec2(1, 1)])
   expect tab.count(css(".story")) == 0
 }
+
+test "the key explains the hatching, and the yellow and the gray birds" {
+  set_time_limit(10m)
+  tab = open_tab("/")
+  expect tab.texts(css(".key p:has(.hatching, .sparrow)")) == [
+    "Hatching is road noise, masking low notes.",
+    "A yellow bird is young, and still learning.",
+    "A gray bird is old, and can be replaced.",
+  ]
+}

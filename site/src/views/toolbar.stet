@@ -9,7 +9,7 @@ const tracing_hint =
   "The red thread is its path. Touch the sea, or press Escape, to see the whole map again."
 
 const lesson_hint =
-  "Gold sings it whole, and stripes in part. Touch the sea, or press Escape, to see the whole map."
+  "Gold sings it whole, and stripes in part. Touch the map, or press Escape, to stop."
 
 table tool_icon(tool: Tool) -> Drawing {
   :listen => icons.ear
