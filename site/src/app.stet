@@ -2,6 +2,8 @@
 import widgets/dialog { ConfirmDialog }
 import widgets/toasts { ToastList }
 import widgets/tooltips { Tooltips }
+import ./history/history
+import ./map/opening
 import ./rules/phrase
 import ./rules/world
 import ./state/keys
@@ -25,6 +27,8 @@ claim never uses tools.tap except [tools.lift, tools.tap_marker]
 claim before life.clear_land() { dialog.confirm returned true }
 claim before life.start_over() { dialog.confirm returned true }
 claim before life.go_on() { dialog.confirm returned true }
+claim never uses history.History.go_on except [life.go_on]
+claim never uses history.History.new except [opening.history, life.start_over]
 
 view Page() {
   <main class="light" on.keydown={keys.press(event)}>

@@ -18,6 +18,11 @@ pub fn Diary.has(self, gift: Gift) -> Bool { @entries.any(entry => entry.work ==
 
 // More of the same work in a year shares its entry, and brings that to the top.
 pub fn Diary.note(edit self, entry: Entry) {
+  claim @entries.first() == entry and @entries.count(it => it == entry) == 1
+  claim every other: Entry {
+    @entries.has(other) == (other == entry or (old @entries).has(other))
+  }
+
   @entries.retain(other => other != entry)
   @entries.insert(0, entry)
 }

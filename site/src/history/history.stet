@@ -3,7 +3,7 @@ import ../map/landscape { Landscape }
 import ../rules/phrase { Phrase, Syllables }
 import ../rules/ring { Ring }
 import ../rules/song { Part }
-import ./diary { Groundwork }
+import ./diary { Entry, Groundwork }
 import ./island { Island }
 
 const years_kept = 200
@@ -15,6 +15,29 @@ pub type History {
   pub readonly first_days: List<Frozen<Island>>,
   pub readonly year_shown: Int? = none,
 }
+  // The timeline has each year's first day, up to this year's, and 200 of them at most.
+  claim 1 <= @first_days.size <= 200
+  claim every at, day in @first_days { day.world.today == (@first_year() + at - 1) * 100 }
+  claim if @year_shown is some(year) { @first_year() <= year <= @today.year() }
+  // A year is never changed while it's on the timeline. The oldest only leaves to make room, and
+  // never comes back.
+  claim every method {
+    every at, day in @first_days {
+      every was in old @first_days { was.world.today != day.world.today or identical(was, day) }
+    }
+  }
+  claim every method {
+    @first_year() == max((old self).first_year(), @today.year() - 199)
+  }
+  // While the viewer looks back, nothing but going on from there changes today or any year.
+  claim every method except [go_on] {
+    if old @year_shown is not none {
+      identical(self, History { ..old self, year_shown: @year_shown })
+    }
+  }
+  // A first day has all the work of earlier years, and none of its own year's or later ones'.
+  claim every entry in @today.diary.entries { entry.year <= @today.year() }
+  claim every day in @first_days { has_just_the_work_before(day.year(), day, @today) }
 
 pub fn History.new(seed: Int, landscape: Landscape) -> History {
   today = Island(seed, landscape)
@@ -29,17 +52,34 @@ pub fn History.first_day_of(self, year: Int) -> Frozen<Island>? {
 }
 
 pub fn History.shown(self) -> read Island {
+  claim if @year_shown is some(year) {
+    result.world.today == (year - 1) * 100
+      and any day in @first_days { identical(day.value, result) }
+  } else {
+    identical(result, @today)
+  }
+
   year = @year_shown else return @today
   @first_days[year - @first_year()].value
 }
 
 // Any year that isn't on the timeline, such as the next one, stands for today.
 pub fn History.look_at(edit self, year: Int) {
+  claim identical(self, History { ..old self, year_shown: @year_shown })
+  claim @year_shown == if @first_days.any(day => day.year() == year) { some(year) } else { none }
+
+  prove if @first_year() <= year <= @today.year() {
+    @first_days[year - @first_year()].year() == year
+  }
+
   @year_shown = if @first_year() <= year <= @today.year() { year } else { none }
 }
 
 // Makes the day that's shown today. The island's own random numbers come back with it.
 pub fn History.go_on(edit self) {
+  claim identical(@today, (old self).shown()) and @year_shown is none
+  claim if old @year_shown is some(year) { has_just_the_work_before(year, @today, old @today) }
+
   year = @year_shown else return
   @first_days.truncate(year - @first_year() + 1)
   (@today, @year_shown) = (@first_days[@first_days.size - 1].value, none)
@@ -47,6 +87,11 @@ pub fn History.go_on(edit self) {
 
 // Today waits, just as it was left, while the viewer looks back.
 pub fn History.step(edit self) {
+  claim if old @year_shown is none { @today.world.today == old @today.world.today + 1 }
+  claim if @today.year() != (old @today).year() {
+    identical(@first_days[@first_days.size - 1].value, @today)
+  }
+
   if @year_shown is not none { return }
   @today.step()
   if not @today.is_new_year() { return }
@@ -60,4 +105,10 @@ pub fn History.reshape(edit self, kind: Groundwork, take landscape: Landscape) {
 
 pub fn History.teach(edit self, ring: Ring, part: Part, syllables: Syllables) -> Frozen<Phrase>? {
   if @year_shown is none { @today.teach(ring, part, syllables) } else { none }
+}
+
+spec fn has_just_the_work_before(year: Int, earlier: Island, later: Island) -> Bool {
+  every entry: Entry {
+    earlier.diary.entries.has(entry) == (later.diary.entries.has(entry) and entry.year < year)
+  }
 }

@@ -38,6 +38,20 @@ pub fn Island.reshape(edit self, kind: Groundwork, take landscape: Landscape) {
 }
 
 pub fn Island.teach(edit self, ring: Ring, part: Part, syllables: Syllables) -> Frozen<Phrase>? {
+  claim @world.today == old @world.today
+  claim if result is some(phrase) {
+    noted = Entry {
+      year: @year(),
+      work: :lesson(Gift { part, syllables: phrase.syllables, lesson: phrase.lesson }),
+    }
+
+    every entry: Entry {
+      @diary.entries.has(entry) == (entry == noted or (old @diary).entries.has(entry))
+    }
+  } else {
+    identical(self, old self)
+  }
+
   taught = try @world.teach(ring, part, syllables)
   @diary.note(Entry {
     year: @year(),

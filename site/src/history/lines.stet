@@ -1,5 +1,6 @@
 // The diary as it reads on the day that's shown.
-import ../rules/credit { Gift, Singers }
+import ../rules/credit { Gift, Singers, owners_with, syllables_from }
+import ../rules/territories { Territory }
 import ./diary { Entry }
 import ./history { History }
 import ./island { Island }
@@ -15,6 +16,23 @@ pub type Standing =
 pub data Line { key entry: Entry, standing: Standing }
 
 pub fn all(history: History) -> List<Line> {
+  spec day = history.shown()
+  claim result.map(line => line.entry) == history.today.diary.entries
+  claim every line in result {
+    (line.standing == :later) == not day.diary.entries.has(line.entry)
+  }
+
+  claim every line in result {
+    if line.entry.work is :lesson(gift) and line.standing != :later {
+      if line.standing is :sung(whole, in_part) {
+        whole == owners_with(2, gift, day.world.flock, territories.count)
+          and in_part == owners_with(1, gift, day.world.flock, territories.count)
+      } else {
+        every territory: Territory { syllables_from(gift, day.world.flock, territory) == 0 }
+      }
+    }
+  }
+
   shown = history.shown()
   singers = shown.diary.singers_in(shown.world.flock)
   history.today.diary.entries.map(entry => {

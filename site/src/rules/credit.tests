@@ -41,10 +41,10 @@ test "a lesson isn't credited with birds that sang its phrase already" {
 
 // This goes by the syllables themselves, and not by their marks: every bird since the pupil has to
 // have sung it.
-fn has_come_down(sung: Phrase, beat: Beat, gift: Gift) -> Bool {
+fn is_sung_all_the_way(sung: Phrase, beat: Beat, gift: Gift) -> Bool {
   if sung.syllables[beat] != gift.syllables[beat] { return false }
   model = sung.model else return sung.lesson == gift.lesson
-  has_come_down(model, beat, gift)
+  is_sung_all_the_way(model, beat, gift)
 }
 
 test "each owner is credited as a plain walk back through its tutors would have it" (
@@ -68,7 +68,7 @@ test "each owner is credited as a plain walk back through its tutors would have 
     singers = credited.get(gift) else Singers {}
     for territory in territories.all() {
       sung = world.flock.owners[territory].song.phrase(gift.part)
-      shared = [0, 1].count(beat => has_come_down(sung, beat, gift))
+      shared = [0, 1].count(beat => is_sung_all_the_way(sung, beat, gift))
       expect singers.whole.has(territory) == (shared == 2)
       expect singers.in_part.has(territory) == (shared == 1)
     }

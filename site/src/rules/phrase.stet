@@ -123,16 +123,38 @@ pub fn source_of(phrase: Frozen<Phrase>, beat: Beat) -> Frozen<Phrase> {
   claim terminates
   claim result.syllables[beat] == phrase.syllables[beat]
   claim result.origins[beat] is :slip(_) | :viewer | :made_up
+  claim every lesson: Lesson {
+    every taught: Syllables {
+      has_come_down(phrase, beat, lesson, taught)
+        == (result.origins[beat] == :viewer
+          and result.lesson == lesson
+          and result.syllables == taught)
+    }
+  }
 
   var source = phrase
   while source.origins[beat] == :tutor and source.model is some(model) {
     // Each tutor along the way sang the same syllable.
     invariant source.syllables[beat] == phrase.syllables[beat]
+    invariant every lesson: Lesson {
+      every taught: Syllables {
+        has_come_down(source, beat, lesson, taught) == has_come_down(phrase, beat, lesson, taught)
+      }
+    }
 
     source = model
   }
 
   source
+}
+
+// Whether every tutor sang this syllable, all the way back to the viewer's phrase in that lesson.
+pub spec fn has_come_down(phrase: Phrase, beat: Beat, lesson: Lesson, taught: Syllables) -> Bool {
+  if phrase.model is some(model) {
+    model.syllables[beat] == phrase.syllables[beat] and has_come_down(model, beat, lesson, taught)
+  } else {
+    phrase.origins[beat] == :viewer and phrase.lesson == lesson and phrase.syllables == taught
+  }
 }
 
 pub fn spell(syllables: Syllables) -> Text { syllables.map(Syllable.spelling).join("-") }
