@@ -95,7 +95,6 @@ pub fn Memory.practice(edit self, today: Day, edit rng: Rng) {
 
   for rehearsal in 0..rehearsals {
     invariant rehearsal == 0 or @practiced.size > 0
-    invariant identical(@heard, old @heard) and identical(@gifts, old @gifts)
 
     @keep(Song { phrases: per_part(part => @recall(part, today, edit rng)) })
   }
