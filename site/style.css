@@ -39,7 +39,7 @@ main {
 .timeline.past { --primary: var(--sepia); background: #f1e2c4; }
 .timeline button { flex: none; }
 .years { flex: 1; position: relative; min-width: 0; margin-right: 6px; }
-.years input { display: block; width: 100%; height: 26px; margin: 0; accent-color: var(--primary); touch-action: none; }
+.years input { display: block; width: 100%; height: 26px; margin: 0; touch-action: none; }
 /* The slider's thumb is 16px wide, and its middle stops short of each end. */
 .marks { position: absolute; inset: 0 8px auto; pointer-events: none; }
 .marks span { position: absolute; top: -2px; margin-left: -4px; border: 4px solid transparent; border-top: 8px solid #b0123c; border-bottom: 0; }
@@ -142,12 +142,16 @@ main {
   .hint { min-height: 2.5em; }
 }
 
+/* The slider gets a row to itself, unless the window is too low to spare one. */
+@media (max-width: 560px), (max-width: 960px) and (min-height: 500px) {
+  .timeline { flex-wrap: wrap; padding: 2px 10px 4px; }
+  .years { flex-basis: 100%; margin: 0; }
+  .timeline .later { margin-right: auto; }
+}
+
 @media (max-width: 760px) {
   :root { --notebook-width: 0px; }
   main { grid-template: "map" minmax(0, 1fr) "timeline" auto "toolbar" auto "notebook" 28% / minmax(0, 1fr); }
-  .timeline { flex-wrap: wrap; padding: 0 10px 4px; }
-  .years { flex-basis: 100%; margin: 0; }
-  .timeline .later { margin-right: auto; }
   .toolbar { padding-inline: 10px; }
   .toolbar .tools { width: 100%; }
   .tools button { flex: 1; gap: 3px; padding-inline: 0; }
