@@ -44,12 +44,19 @@ These are proved, in site/src/rules. They're about the running `World`, with its
 - No bird is in earshot of a territory that hedges shut it off from. A lesson changes no bird but its pupil, who forgets nothing that it has heard or been taught. It's refused, and changes nothing, exactly when the bird isn't young, has given up, or already has one for that part.
 - A bird that you've taught stays on the map until it has settled, and each phrase that you taught it is then in its song, whatever you taught afterward.
 
-It's also proved that the page only teaches with the Teach tool in hand, that a touch never picks a pupil who has a lesson for that part, that only a new flock makes up its songs, and that a song in the notebook's list has a singer to trace exactly when some owner sings it. The code behind "Clear the land" and "New flock" only runs after a yes. Enter and Space only touch a place that the page reckons to be in view, which is on the canvas and not under the zoom buttons. That reckoning is only tested.
+These are proved in site/src/history, about the years that are kept and the diary.
+- The timeline has the first day of each of the last 200 years, or of as many as are left. Each is the island as it was when that year began, and never changes while it's there. Choosing a year shows that day, and a year that has left never comes back.
+- Choosing a year changes nothing but which day is shown. While it's the past, no day passes and no hedge, road or lesson takes effect, so today is as you left it.
+- "Go on from here" makes today exactly the day that's shown, with its birds, land and random numbers. The diary then has just the work of earlier years.
+- A lesson's counts are exactly the owners, on the day shown, who have both of its syllables or just one by an unbroken line of tutors from that very lesson. A line with no counts is either later than that day or has no singer.
+- Each lesson that's taken goes in the diary, and a refused one doesn't. A line is marked as later exactly when that day's diary doesn't have it yet.
+
+It's also proved that the page only teaches with the Teach tool in hand, that a touch never picks a pupil who has a lesson for that part, that only a new flock makes up its songs, and that a song in the notebook's list has a singer to trace exactly when some owner sings it. The code behind "Clear the land", "New flock" and "Go on from here" only runs after a yes. Enter and Space only touch a place that the page reckons to be in view, which is on the canvas and not under the zoom buttons. That reckoning is only tested.
 
 Where the proofs stop:
 - Settling, hopping, copying and a pupil's keeping its lessons are proved a day at a time. That the sixty years before the opening are just such days is only tested. If two neighbors change hands on one day, the day's claim allows either owner as the neighbor. Each bird's own turn is proved against the owners at that moment.
 - They'd all hold in a world where no bird ever moved or settled. That birds do is only tested, as is that they hear several adults and practice several songs.
-- They end at the `World`. "New flock" replaces it, and nothing is proved of the map's geometry, a traced path or the picture.
+- The birds' rules end at the `World`, and the timeline's at the `History`. "Go on from here" puts back an earlier world, and "New flock" replaces both. Nothing is proved of the map's geometry, a traced path or the picture.
 
 These are only tested:
 - Dialects form and part along hedges, low notes die out in traffic, and a taught phrase spreads and only passes a hedge by a gap.
@@ -59,11 +66,15 @@ These are only tested:
 - Owners and young birds stand inside their own borders, wherever the roads run, and a hop passes over no third territory.
 - Every tool works by the keyboard alone, and a key or a button that zooms keeps the marker in view.
 - A drag draws only where it goes, whether the one before was made with keys, a mouse or a finger.
+- After any run of hedges, clearings, lessons, looks back and fresh tries, each day is the one that a plain model reaches by living it again from year 1.
+- A year's work of one kind on the land shares a line, and what changed nothing leaves none. A lesson with no singer says that its pupil is young, or the last year that began with one.
+- The page shows the chosen year, the same at every visit, and steps through the past at the stated paces. Just a chosen lesson's singers are lit, and the timeline marks the diary's years. Looking back and going on work by keyboard, and by finger on a phone.
+- Messages are over the map, and clear of the zoom buttons.
 - Cancel and Escape change nothing, and each question can be answered by keyboard and on a phone.
 - The red thread runs unbroken from where a phrase began to its singer, white ones reach everyone else who sings it, and each badge is in the territory where its syllable began.
 - Just the slips are circled, and just the first birds' syllables underlined, on the map and in the notebook. Your own badges have a gold rim. A pale border marks every change of song, and the colors, shapes, hedges and hatching are those of the world. Some of those tests run the shaders on the CPU, and the rest read the notebook or the pixels of a software GPU.
 
-These are checked as it runs, and would be a panic: that a bird only asks for a territory that it can have, that it has heard and practiced something before it searches, and that it has been to the place where it learned a phrase.
+These are checked as it runs, and would be a panic: that a bird only asks for a territory that it can have, that it has heard and practiced something before it searches, that it has been to the place where it learned a phrase, and that a lesson whose pupil has gone was sung when some year began.
 
 Nobody has listened to the sound or run the page on a real GPU. The tests only check a syllable's pitch and swell, and that playing it doesn't fail.
 
@@ -73,6 +84,12 @@ Nobody has listened to the sound or run the page on a real GPU. The tests only c
 - A marker under the zoom buttons counts as out of view. In the map's bottom right corner it can't be brought out, so Enter does nothing there.
 - The notebook's list of the commonest songs has no marks, since its songs are no one bird's.
 - Tracing a song from the notebook takes up the Listen tool.
+- A past year is a still picture, in a brown frame. Listen stays in hand when you come back from it.
+- The past stands still while "Go on from here" is asking, and plays on if you say no.
+- More work of one kind in a year brings its line back to the top of the diary. A road that breaks a hedge is only a road there.
+- A lesson's "last sung" is the last year up to the day shown.
+- A lesson's singers are solid gold if they sing it whole and striped if in part, which hides any hatching there. Choosing a lesson closes a bird's card. Dragging the map, or tracing a song from the notebook, leaves it chosen.
+- The diary is on every page of the notebook. On a desktop it stays in view, and the page above it scrolls.
 - Your phrases, and a few slips, are catchy for some years. A young bird that hears one puts it in every song that it practices, and your own pupil draws extra listeners. Without that, birds that match their neighbors would tend to stamp out anything new.
 - A territory's color comes from its song's pitches. Unrelated songs can share a color, so a pale border marks every change of song.
 
@@ -83,9 +100,10 @@ It's all in site/src. Start with rules/world.stet.
 |-|-|
 | rules | The birds and their songs, a day at a time, with nothing about how they look |
 | map | Where the territories lie, where their owners sit, and how a stroke becomes a hedge or a road |
+| history | The years that are kept, which of them is shown, and the diary |
 | draw | The shaders, and what they're given for each frame |
 | sound | How a syllable sounds |
 | state | What the page remembers, and what each touch does |
-| views | The canvas, the toolbar and the notebook |
+| views | The canvas, the timeline, the toolbar and the notebook |
 
-The page uses Stet's look, icons, dialog, tooltips, toasts, shortcuts and gestures, and extra/zoomable's rules and buttons. It leaves out the `Zoomable` view, which enlarges markup and takes every drag, where this canvas has to be redrawn at each zoom and drawn on. It also leaves out extra/data_table and extra/panes, since the notebook has only short lists with nothing to sort, and a fixed width.
+The page uses Stet's look, icons, dialog, tooltips, toasts, shortcuts and gestures, and extra/zoomable's rules and buttons. It leaves out the `Zoomable` view, which enlarges markup and takes every drag, where this canvas has to be redrawn at each zoom and drawn on. It also leaves out extra/data_table and extra/panes, since the notebook has only short lists with nothing to sort, and a fixed width. The timeline is the browser's own slider, since widgets/range_slider has two thumbs. It doesn't use extra/undo, which steps through changes one at a time, where any year has to be seen without leaving today.
