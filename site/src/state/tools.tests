@@ -3,8 +3,8 @@ import test_tabs { BrowserTab, css, open_tab, wait }
 import ../draw/hedges
 import ../draw/traffic
 import ../looking {
-  canvas, clear_the_land, color_at, develop, difference, drag_through, is_leafy, is_paved,
-  on_screen, open_paused, start_a_new_flock,
+  canvas, clear_the_land, color_at, develop, difference, drag_through, is_in_the_open, is_leafy,
+  is_paved, on_screen, open_paused, start_a_new_flock,
 }
 import ../map/landscape { Landscape }
 import ../map/lens { Lens }
@@ -83,7 +83,9 @@ test "the map can be zoomed and dragged" {
   var expected = Lens { width: box.width, height: box.height }
   expected.follow(Motion { x: box.width / 2, y: box.height / 2, dx: 0, dy: 0, scale: 2 })
   expected.follow(Motion { x: 400, y: 360, dx: 100, dy: 60 })
+  world = opening.world()
   in_view = bush_centers(opening.landscape())
+    .filter(bush => is_in_the_open(bush, world))
     .map(bush => expected.to_screen(bush))
     .filter(((x, y)) => 0 < x < box.width - 100 and 0 < y < box.height)
   expect in_view.size > 10 and in_view[..10].all(((x, y)) => is_leafy(tab.color_at(canvas, x, y)))
