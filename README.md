@@ -46,9 +46,9 @@ These are proved, in site/src/rules. They're about the running `World`, with its
 
 These are proved in site/src/history, about the years that are kept and the diary.
 - The timeline has the first day of each of the last 200 years, or of as many as are left. Each is the island as it was when that year began, and never changes while it's there. Choosing a year shows that day, and a year that has left never comes back.
-- Choosing a year changes nothing but which day is shown. While it's the past, no day passes and no hedge, road or lesson takes effect, so today is as you left it.
+- Choosing a year changes nothing on the island or in the diary. While it's the past, no day passes and no hedge, road or lesson takes effect, so today is as you left it.
 - "Go on from here" makes today exactly the day that's shown, with its birds, land and random numbers. The diary then has just the work of earlier years.
-- A lesson's counts are exactly the owners, on the day shown, who have both of its syllables or just one by an unbroken line of tutors from that very lesson. A line with no counts is either later than that day or has no singer.
+- A lesson's counts are exactly the owners, on the day shown, who have both of its syllables or just one by an unbroken line of tutors from that very lesson. If it has no counts, it's later than that day or has no singer.
 - Each lesson that's taken goes in the diary, and a refused one doesn't. A line is marked as later exactly when that day's diary doesn't have it yet.
 
 It's also proved that the page only teaches with the Teach tool in hand, that a touch never picks a pupil who has a lesson for that part, that only a new flock makes up its songs, and that a song in the notebook's list has a singer to trace exactly when some owner sings it. The code behind "Clear the land", "New flock" and "Go on from here" only runs after a yes. Enter and Space only touch a place that the page reckons to be in view, which is on the canvas and not under the zoom buttons. That reckoning is only tested.

@@ -72,7 +72,7 @@ pub fn History.look_at(edit self, year: Int) {
     @first_days[year - @first_year()].year() == year
   }
 
-  @year_shown = if @first_year() <= year <= @today.year() { year } else { none }
+  @year_shown = if @first_day_of(year) is none { none } else { year }
 }
 
 // Makes the day that's shown today. The island's own random numbers come back with it.
