@@ -11,6 +11,8 @@ An island of 224 territories, each painted in the color of its owner's song. A s
 - **"Clear the land" and "New flock" ask first,** and say what will go and what will stay. With no hedge and no road, "Clear the land" is disabled.
 - **An earlier year is shown exactly as it was,** whatever you've done since. That's its first day, before anything that you did in it.
 - **Looking back changes nothing.** The island goes on as if you'd never looked.
+- **Undo takes back the whole of one piece of your work, and none of the rest.** If you undo it on the same day, the island goes on as if you'd never done it.
+- **Nothing but Undo makes a pupil forget.** It forgets that phrase and nothing else, and can be taught another for that part.
 - **A lesson is only credited with syllables that trace back to it,** through tutors. Sounding the same isn't enough.
 - **A lesson may go three hops,** through a gap or around a hedge's end, as songs do.
 - **One tutor is enough** for a bird that's hedged in.
@@ -24,6 +26,7 @@ One limit remains: nothing is saved, so a reload starts afresh, without your hed
 - **Road** (R). Drag to lay one. It breaks through hedges, and masks the low notes in the hatched territories beside it.
 - **Gap** (G). Drag to cut through a hedge or dig up a road.
 - **Teach** (T). Compose a phrase, give it to one young bird, and watch how far it goes.
+- **Undo** (Ctrl+Z or Cmd+Z) takes back your latest stroke, lesson or clearing, without asking, and its tip says which. A stroke is one tap or one whole drag, and what changed nothing doesn't count. There's one step, and no redo. The diary and the timeline's marks follow, and the day, the pace and the tool stay as they are. It's disabled in the past, and just after "New flock" or "Go on from here".
 - **Look back.** The timeline under the map has the last 200 years, and then Today. Choosing a year pauses the world, and only Listen works there. Play, Fast and Faster step through the past at 1, 4 and 10 years a second, and pause at Today. "Back to today" returns to the day that you left.
 - **Read your diary.** The notebook lists your work, newest first, and the timeline marks its years. A lesson's line counts the owners who sing it whole and in part, on the day shown. Touch the line to light their territories, until you press Escape, touch the map or take another tool.
 - **Try again.** In the past, "Go on from here" asks, and then makes that day today. The later years go, and so does your work from that year on.
@@ -89,6 +92,12 @@ Nobody has listened to the sound or run the page on a real GPU. The tests only c
 - More work of one kind in a year brings its line back to the top of the diary. A road that breaks a hedge is only a road there.
 - A lesson's "last sung" is the last year up to the day shown.
 - A lesson's singers are solid gold if they sing it whole and striped if in part, which hides any hatching there. Choosing a lesson closes a bird's card. Dragging the map, or tracing a song from the notebook, leaves it chosen.
+- A lesson can't be undone once its pupil has settled, since an adult's song never changes. Undo is then disabled, and doesn't reach back to earlier work.
+- Work can be undone in a later year. Its line and mark go, but the years that began in between still show it, as they were. Going on from one of those brings the work back, with its line.
+- A pupil that forgets goes back to the songs that it was practicing before. If it only began to practice after the lesson, it fills that part with the catchiest version that it heard.
+- Undo in the middle of a drag takes back what has been drawn, and the rest of that drag draws nothing. A drag by keys lasts while Shift is held.
+- Only the newest message shows.
+- The first birds begin on their perches. Every later owner hops there as it settles.
 - The diary is on every page of the notebook. On a desktop it stays in view, and the page above it scrolls.
 - Your phrases, and a few slips, are catchy for some years. A young bird that hears one puts it in every song that it practices, and your own pupil draws extra listeners. Without that, birds that match their neighbors would tend to stamp out anything new.
 - A territory's color comes from its song's pitches. Unrelated songs can share a color, so a pale border marks every change of song.
