@@ -42,9 +42,11 @@ fn faded(bird: Sparrow, amount: F32) -> Sparrow {
   Sparrow { ..bird, opacity: bird.opacity * (1 - amount * 0.68) }
 }
 
-// A new owner hops from its spot to the perch, and grows up as it goes.
+// A new owner hops from its spot to the perch, and grows up as it goes. The first birds, who
+// alone are there from day 0, were never young.
 fn owner(adult: Adult, territory: Territory, perch: Vec2, time: Time) -> Sparrow {
-  arrival = smoothstep(0, 1, time.progress(adult.settled_on, flight_days))
+  flight: F32 = if adult.settled_on == 0 { 1 } else { time.progress(adult.settled_on, flight_days) }
+  arrival = smoothstep(0, 1, flight)
   fidget = time.cycle(9 + F64(random(adult.ring)) * 8, random(adult.ring + 1))
   Sparrow {
     at: if arrival < 1 { spot(adult.ring, territory, perch).mix(perch, arrival) } else { perch },

@@ -65,3 +65,24 @@ fn without_repeats(places: [Territory?]) -> List<Territory?> {
 
   kept
 }
+
+test "the first birds are full-grown and on their perches from the start" (seed: u8) {
+  landscape = opening.landscape()
+  world = World(seed, landscape.land())
+  drawn = all(world, landscape.perches, Time { day: each(0.0, 3.5), seconds: 0 }, none)
+  expect drawn.map(bird => bird.at) == landscape.perches
+  expect drawn.all(bird => bird.size == adult_size)
+}
+
+test "a later owner still hops to its perch as it settles" {
+  landscape = opening.landscape()
+  var world = World(1, landscape.land())
+  while world.farewells.is_empty() { world.step() }
+  territory = world.farewells[0].territory
+  (heir, perch) = (world.flock.owners[territory], landscape.perches[territory])
+  is_perched = [0, flight_days].map(days => {
+    owner(heir, territory, perch, Time { day: F64(world.today + days), seconds: 0 }).at == perch
+  })
+
+  expect is_perched == [false, true]
+}
