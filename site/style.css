@@ -34,6 +34,7 @@ main {
 
 /* Messages hang from the top of the map, and stop short of the column that has the zoom buttons. */
 .toasts { --toasts-inset: 12px auto auto 12px; width: min(24rem, 100vw - var(--notebook-width) - 132px); min-width: 0; }
+.toast button:empty { display: none; }
 
 .timeline { grid-area: timeline; display: flex; align-items: center; gap: 2px 6px; padding: 4px 16px 2px; border-top: 1px solid var(--rule); background: var(--page); }
 .timeline.past { --primary: var(--sepia); background: #f1e2c4; }

@@ -32,16 +32,22 @@ pub fn choice_at(place: Vec2) -> Choice {
 pub fn teach_near(place: Vec2) -> Bool {
   match choice_at(place) {
     :pupil(bird) => return teach(bird.ring)
-    :has_one(ring, held) => toasts.show(
+    :has_one(ring, held) => say(
       "{name_of(ring)}, ring {ring}, already has your {@part.name} “{spell(held)}”, and keeps it."
     )
-    :all_have_one =>
-      toasts.show("Every young bird in earshot already has one of your {@part.name}s.")
-    :none_in_earshot =>
-      toasts.show("Only a young bird can learn, and there's none in earshot just now.")
+    :all_have_one => say("Every young bird in earshot already has one of your {@part.name}s.")
+    :none_in_earshot => say("Only a young bird can learn, and there's none in earshot just now.")
   }
 
   false
+}
+
+// A new message replaces the last. Only a toast that has a button goes when its caller is stopped,
+// so this one has a blank button, which the styles leave out.
+action say(message: Text) {
+  restart if running
+
+  _ = await toasts.show_with_button(message, "", duration: 5s)
 }
 
 fn teach(ring: Ring) -> Bool {

@@ -184,11 +184,32 @@ test "messages are over the map, and clear of the zoom buttons" {
   for (width, height) in [(1200, 720), (800, 600), (390, 800), (360, 740)] {
     tab.resize(width, height)
     (map, messages) = (tab.bounding_box(looking.canvas), tab.bounding_boxes(css(".toast")))
-    expect messages.size == 3
+    expect messages.size == 1
     for box in messages {
       expect box.x >= 0 and box.x + box.width <= map.width
       expect box.y >= 0 and box.y + box.height <= map.height
       expect ["Zoom in", "Zoom out", "Show all"].all(it => not box.overlaps(tab.bounding_box(it)))
     }
   }
+}
+
+test "only the newest message shows, for its full time, and no older one is waiting behind it" {
+  set_time_limit(10m)
+  (message, sea) = (css(".toast"), vec2(178, 2))
+  tab = open_with_holly_taught()
+  tab.set_frame_rate(4)
+  for _ in 0..3 { drag_through(tab, [sea]) }
+  expect tab.count(message) == 1 and tab.has_text(message, "there's none in earshot")
+  expect not tab.is_visible(css(".toast button:empty"))
+
+  wait(3s)
+  drag_through(tab, [holly])
+  wait(4s)
+  expect tab.count(message) == 1 and tab.has_text(message, "already has your opening")
+  wait(2s)
+  expect tab.count(message) == 0
+
+  for place in [holly, sea] { drag_through(tab, [place]) }
+  tab.click("Dismiss")
+  expect tab.count(message) == 0
 }
