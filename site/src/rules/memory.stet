@@ -27,17 +27,21 @@ pub spec fn Recollection.is_of(self, tutor: Adult, lesson: Lesson, is_noisy: Boo
   }
 }
 
-// `gifts` are the phrases that the viewer has taught it.
+// `gifts` are the phrases that the viewer has taught it. They only cover parts of the songs in
+// `unaided`, so that a gift can be taken out again and leave no mark.
 pub type Memory {
   pub readonly heard: List<Recollection> = [],
   pub readonly gifts: Map<Part, Frozen<Phrase>> = Map(),
   pub readonly practiced: List<Song> = [],
+  unaided: List<Song> = [],
 }
   // Each phrase that it practices is the viewer's gift for that part of the song, or if there's
   // none, one that it heard in that part.
   claim every song in @practiced { is_pieced_from(song, @heard, @gifts) }
-  // A gift is never lost or replaced.
-  claim every method {
+  claim every song in @unaided { is_pieced_from(song, @heard, Map()) }
+  claim identical(@practiced, with_gifts(@unaided, @gifts))
+  // A gift is never replaced, and only lost by being taken back.
+  claim every method except [forget] {
     every part, gift in old @gifts { identical(@gifts.get(part), some(gift)) }
   }
 
@@ -86,30 +90,45 @@ pub fn Memory.accept(edit self, part: Part, gift: Frozen<Phrase>) {
   claim identical(@gifts.get(part), some(gift)) and identical(@heard, old @heard)
 
   @gifts[part] = gift
-  for song in replace(edit @practiced, []) { @keep(song.with_phrase(part, gift)) }
+  @practiced = with_gifts(@unaided, @gifts)
+}
+
+pub fn Memory.forget(edit self, part: Part) {
+  claim not @gifts.has(part)
+
+  @gifts.swap_remove(part)
+  @practiced = with_gifts(@unaided, @gifts)
 }
 
 pub fn Memory.practice(edit self, today: Day, edit rng: Rng) {
   claim @practiced.size > 0
   claim identical(@heard, old @heard) and identical(@gifts, old @gifts)
 
-  for rehearsal in 0..rehearsals {
-    invariant rehearsal == 0 or @practiced.size > 0
-
-    @keep(Song { phrases: per_part(part => @recall(part, today, edit rng)) })
+  var songs = List<Song>()
+  for _ in 0..rehearsals {
+    songs.push(Song { phrases: per_part(part => @recall(part, today, edit rng)) })
   }
+
+  (@practiced, @unaided) = (with_gifts(songs, @gifts), songs)
 }
 
-fn Memory.keep(edit self, take song: Song) {
-  proved require is_pieced_from(song, @heard, @gifts)
+// Of songs that then sound the same, only the first is kept.
+fn with_gifts(songs: [Song], gifts: Map<Part, Frozen<Phrase>>) -> List<Song> {
+  var kept = List<Song>()
+  for unaided in songs {
+    var song = unaided
+    for part, gift in gifts { song = song.with_phrase(part, gift) }
+    if not kept.any(known => known.tune() == song.tune()) { kept.push(song) }
+  }
 
-  if not @practiced.any(known => known.tune() == song.tune()) { @practiced.push(song) }
+  kept
 }
 
-// The newest fashion drowns out the rest. Otherwise any tutor's version may come to mind.
+// The newest fashion drowns out the rest. Otherwise any tutor's version may come to mind, unless
+// a gift will cover it anyway.
 fn Memory.recall(self, part: Part, today: Day, edit rng: Rng) -> Frozen<Phrase> {
-  if @gifts.get(part) is some(gift) { return gift }
   versions = @heard.map(known => known.song.phrase(part))
   catchiest = versions.max_by(version => version.catchy_until) else panic("it has heard nothing")
-  if catchiest.catchy_until > today { catchiest } else { versions[rng.below(versions.size)] }
+  if catchiest.catchy_until > today or @gifts.has(part) { return catchiest }
+  versions[rng.below(versions.size)]
 }

@@ -73,3 +73,29 @@ test "a gift is in every song, whether it comes before practice or after" (
   expect not memory.practiced.is_empty()
   expect memory.practiced.all(attempt => song.spell(attempt.tune()).starts_with("troo-tree "))
 }
+
+test "forgetting a gift brings back the songs that it had made the same" (seed: u32, part: Part) {
+  var rng = random.new(seed), memory = memory_of(three_songs(), edit rng)
+  memory.practice(much_later, edit rng)
+  memory.accept(if part == :middle { :ending } else { :middle }, fresh_phrase("chee-chee"))
+  before = copy memory
+  memory.accept(part, fresh_phrase("troo-tree"))
+  memory.forget(part)
+  expect memory == before
+}
+
+test "a bird that only ever practiced with a gift fills its place with a phrase that it heard" (
+  seed: u32,
+) {
+  var rng = random.new(seed), songs = three_songs()
+  songs[1] = songs[1].with_phrase(:opening, fresh_phrase("chee-chee"))
+  var memory = memory_of(songs, edit rng)
+  memory.accept(:opening, fresh_phrase("troo-tree"))
+  memory.accept(:ending, fresh_phrase("zoo-zoo"))
+  memory.practice(each(much_later, 2 * much_later), edit rng)
+  before = copy memory
+  memory.forget(:opening)
+  catchiest = memory.heard[1].song.phrase(:opening)
+  expect memory.practiced == before.practiced.map(it => it.with_phrase(:opening, catchiest))
+  expect memory.heard == before.heard and memory.gifts.keys() == [:ending]
+}

@@ -41,8 +41,8 @@ pub type World {
         or any was in old @youngsters { was.ring == bird.ring and bird.has_kept_to(old @land, was) }
     }
   }
-  // Unless the viewer teaches it, it only learns from the adult who owns the place where it is.
-  claim every pub method except [run, teach] {
+  // Apart from the viewer's lessons, it only learns from the adult who owns the place where it is.
+  claim every pub method except [run, teach, forget] {
     every bird in @youngsters {
       (identical(bird.memory, Memory()) and (old @flock).has_yet_to_hatch(bird.ring))
         or any was in old @youngsters { has_learned_fairly(was, bird, old self, self) }
@@ -54,8 +54,8 @@ pub type World {
       and every earlier in 0..at { @youngsters[earlier].ring != bird.ring }
   }
   // A pupil of the viewer's stays on the map, with every phrase that it was taught, until it has
-  // settled with them all in its song.
-  claim every pub method except [run] {
+  // settled with them all in its song, unless the viewer takes one back.
+  claim every pub method except [run, forget] {
     every was in old @youngsters {
       was.memory.gifts.size == 0
         or (any bird in @youngsters { still_has_its_gifts(bird, was) })
@@ -229,6 +229,22 @@ pub fn World.teach(edit self, ring: Ring, part: Part, syllables: Syllables) -> F
   if @youngsters[at].stage == :leaving or @youngsters[at].memory.gifts.has(part) { return none }
   @youngsters[at].teach(part, syllables, @today)
   @youngsters[at].memory.gifts.get(part)
+}
+
+// Takes back a lesson. That's too late once the pupil has settled, and then nothing changes.
+pub fn World.forget(edit self, ring: Ring, part: Part) {
+  claim identical(self, World { ..old self, youngsters: @youngsters })
+  claim @youngsters.size == (old @youngsters).size
+  claim every at, was in old @youngsters {
+    if was.ring == ring {
+      @youngsters[at].has_forgotten_just(part, was)
+    } else {
+      identical(@youngsters[at], was)
+    }
+  }
+
+  at = @youngsters.find_where(youngster => youngster.ring == ring) else return
+  @youngsters[at].forget(part)
 }
 
 spec fn has_settled_fairly(before: World, after: World) -> Bool {

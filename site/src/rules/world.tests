@@ -1,4 +1,5 @@
 import ./calendar { days_per_year }
+import ./credit
 import ./phrase
 import ./songbook { syllables_spelled }
 import ./territories { cell_of }
@@ -114,6 +115,34 @@ test "each pupil settles with the first phrase that it was taught for a part, wh
   for (ring, part), syllables in first {
     expect settled.get(ring)?.phrase(part).syllables == syllables
   }
+}
+
+test "a pupil that forgets, however late, can take another lesson, and no bird sings the first" {
+  set_time_limit(2m)
+  var world = world_after(5, Land {})
+  pupil = world.youngsters.last()?.ring else panic("no bird is young")
+  expect world.teach(pupil, :middle, syllables_spelled(lesson)) is not none
+  world.run(each(0, 20, 70))
+  world.forget(pupil, :middle)
+  if each(false, true) {
+    expect world.teach(pupil, :middle, syllables_spelled("zo-wa")) is not none
+  }
+
+  for _ in 0..30 {
+    world.run(10)
+    expect credit.singers_by_gift(world.flock)
+      .keys()
+      .all(it => phrase.spell(it.syllables) == "zo-wa")
+  }
+}
+
+test "an adult can't forget" {
+  var world = world_after(5, Land {})
+  ring = teach_at(edit world, 100)
+  while world.youngsters.any(youngster => youngster.ring == ring) { world.step() }
+  before = copy world
+  world.forget(ring, :middle)
+  expect world.flock == before.flock and world.youngsters == before.youngsters
 }
 
 test "an adult can't be taught" {

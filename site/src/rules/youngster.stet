@@ -61,6 +61,8 @@ pub fn Youngster.teach(edit self, part: Part, syllables: Syllables, today: Day) 
   @memory.accept(part, Frozen.of(Phrase.taught(syllables, @lesson(today))))
 }
 
+pub fn Youngster.forget(edit self, part: Part) { @memory.forget(part) }
+
 pub fn Youngster.is_taught(self) -> Bool { @memory.gifts.size > 0 }
 
 fn Youngster.lesson(self, today: Day) -> Lesson {
@@ -178,4 +180,19 @@ pub spec fn Youngster.remembers_all_but(self, part: Part, was: Youngster) -> Boo
   identical(@memory.heard, was.memory.heard) and every other: Part {
     other == part or identical(@memory.gifts.get(other), was.memory.gifts.get(other))
   }
+}
+
+// Whether it's as it was, but for having no gift for this part. It still practices each of its
+// songs, with something else there.
+pub spec fn Youngster.has_forgotten_just(self, part: Part, was: Youngster) -> Bool {
+  identical(self, Youngster { ..was, memory: @memory })
+    and not @memory.gifts.has(part)
+    and @remembers_all_but(part, was)
+    and every before in was.memory.practiced {
+      any song in @memory.practiced {
+        every other: Part {
+          other == part or song.phrase(other).syllables == before.phrase(other).syllables
+        }
+      }
+    }
 }
