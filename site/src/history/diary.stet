@@ -27,6 +27,9 @@ pub fn Diary.note(edit self, entry: Entry) {
   @entries.insert(0, entry)
 }
 
+// Takes out all that has been noted since, and puts the lines back in their order.
+pub fn Diary.go_back_to(edit self, earlier: Diary) { @entries = earlier.entries }
+
 pub fn Diary.begin_year(edit self, year: Int, flock: Flock) {
   for gift, _ in @singers_in(flock) { @last_sung[gift] = year }
 }

@@ -1,19 +1,22 @@
 // The island as it is today, and as it was when each of the last years began.
 import ../map/landscape { Landscape }
+import ../rules/credit { Gift }
 import ../rules/phrase { Phrase, Syllables }
 import ../rules/ring { Ring }
 import ../rules/song { Part }
-import ./diary { Entry, Groundwork }
-import ./island { Island }
+import ./diary { Entry, Groundwork, Work }
+import ./island { Change, Island }
 
 const years_kept = 200
 
 // `first_days` has the oldest year first, and this one last. They share their phrases' histories,
 // so each costs little more than its birds. `year_shown` is none unless the viewer is looking back.
+// `latest` is the viewer's last piece of work, until that's undone or they go on from another day.
 pub type History {
   pub readonly today: Island,
   pub readonly first_days: List<Frozen<Island>>,
   pub readonly year_shown: Int? = none,
+  latest: Change? = none,
 }
   // The timeline has each year's first day, up to this year's, and 200 of them at most.
   claim 1 <= @first_days.size <= 200
@@ -35,9 +38,10 @@ pub type History {
       identical(self, History { ..old self, year_shown: @year_shown })
     }
   }
-  // A first day has all the work of earlier years, and none of its own year's or later ones'.
+  // A first day has all the work of earlier years, and none of its own year's or later ones'. It
+  // also keeps any that has been undone since.
   claim every entry in @today.diary.entries { entry.year <= @today.year() }
-  claim every day in @first_days { has_just_the_work_before(day.year(), day, @today) }
+  claim every day in @first_days { has_the_work_before(day.year(), day, @today) }
 
 pub fn History.new(seed: Int, landscape: Landscape) -> History {
   today = Island(seed, landscape)
@@ -78,11 +82,11 @@ pub fn History.look_at(edit self, year: Int) {
 // Makes the day that's shown today. The island's own random numbers come back with it.
 pub fn History.go_on(edit self) {
   claim identical(@today, (old self).shown()) and @year_shown is none
-  claim if old @year_shown is some(year) { has_just_the_work_before(year, @today, old @today) }
+  claim if old @year_shown is some(year) { has_the_work_before(year, @today, old @today) }
 
   year = @year_shown else return
   @first_days.truncate(year - @first_year() + 1)
-  (@today, @year_shown) = (@first_days[@first_days.size - 1].value, none)
+  (@today, @year_shown, @latest) = (@first_days[@first_days.size - 1].value, none, none)
 }
 
 // Today waits, just as it was left, while the viewer looks back.
@@ -99,16 +103,49 @@ pub fn History.step(edit self) {
   @first_days.push(Frozen.of(@today))
 }
 
-pub fn History.reshape(edit self, kind: Groundwork, take landscape: Landscape) {
-  if @year_shown is none { @today.reshape(kind, landscape) }
+// Returns whether that changed anything. The later moves of a drag are undone with its first.
+pub fn History.reshape(
+  edit self,
+  kind: Groundwork,
+  take landscape: Landscape,
+  is_same_stroke: Bool = false,
+) -> ignorable Bool {
+  if @year_shown is not none or landscape.looks_like(@today.landscape) { return false }
+  if not (is_same_stroke and @latest?.work == :land(kind)) {
+    @latest = Change { work: :land(kind), before: Frozen.of(@today) }
+  }
+
+  @today.reshape(kind, landscape)
+  true
 }
 
 pub fn History.teach(edit self, ring: Ring, part: Part, syllables: Syllables) -> Frozen<Phrase>? {
-  if @year_shown is none { @today.teach(ring, part, syllables) } else { none }
+  if @year_shown is not none { return none }
+  before = Frozen.of(@today)
+  taught = try @today.teach(ring, part, syllables)
+  @latest = Change { work: :lesson(Gift { part, syllables, lesson: taught.lesson }), before }
+  taught
 }
 
-spec fn has_just_the_work_before(year: Int, earlier: Island, later: Island) -> Bool {
-  every entry: Entry {
-    earlier.diary.entries.has(entry) == (later.diary.entries.has(entry) and entry.year < year)
+// What Undo would take back. An adult's song never changes, so a lesson is there for good once its
+// pupil has settled.
+pub fn History.undoable(self) -> Work? {
+  if @year_shown is not none { return none }
+  work = try @latest?.work
+  :lesson(gift) = work else return work
+  if @today.world.youngsters.any(bird => bird.ring == gift.lesson.pupil) { work } else { none }
+}
+
+// Only today changes. Any year that has begun since the change stays as it was.
+pub fn History.undo(edit self) {
+  if @undoable() is not none and @latest is some(change) {
+    (@today, @latest) = (@today.without(change), none)
   }
+}
+
+spec fn has_the_work_before(year: Int, earlier: Island, later: Island) -> Bool {
+  (every entry in earlier.diary.entries { entry.year < year })
+    and every entry in later.diary.entries {
+      entry.year >= year or earlier.diary.entries.has(entry)
+    }
 }

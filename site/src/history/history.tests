@@ -64,15 +64,22 @@ test "nothing can be done in the past, and today waits" {
   pupil = history.today.world.youngsters[0].ring
   expect history.teach(pupil, :opening, syllables_spelled("tro-wa")) is none
   history.look_at(4)
-  expect matches(history.shown(), (left.today.world, left.today.landscape))
+  expect matches(history.shown(), Model {
+    world: left.today.world,
+    landscape: left.today.landscape,
+  })
 }
 
-type Deed = hedge(u8) | clear | teach(u8, Part)
-type Move = pass(u8) | do(Deed) | look(u8) | go_on(u8)
+// `drag_on` is more of the last hedge's stroke, if that's the latest work.
+type Deed = hedge(u8) | drag_on(u8) | clear | teach(u8, Part)
+type Move = pass(u8) | do(Deed) | do_and_undo(Deed, u8?) | undo | look(u8) | go_on(u8)
 type Moves = List<Move> where it.size <= 12
 
+// `undone_on` is a later day, since a deed that's undone on its own day is struck out.
+data Done { day: Int, deed: Deed, undone_on: Int? = none }
+
 fn reshaped(landscape: Landscape, deed: Deed) -> Landscape {
-  :hedge(x) = deed else return Landscape()
+  (:hedge(x) | :drag_on(x)) = deed else return Landscape()
   var planted = landscape
   planted.plant_hedge(vec2(F32(x % 180), 0), vec2(90, 138))
   planted
@@ -82,65 +89,155 @@ fn pupil_in(world: World, pick: u8) -> Ring {
   if world.youngsters.is_empty() { 0 } else { world.youngsters[pick % world.youngsters.size].ring }
 }
 
+fn kind_of(deed: Deed) -> Groundwork {
+  if deed == :clear { :clearing } else { :hedges }
+}
+
+// `work` has an entry for each deed that stands, with the newest first.
+data Model { world: World, landscape: Landscape, work: List<Entry> = [] }
+
+// Returns whether that changed anything.
+fn Model.do(edit self, deed: Deed) -> Bool {
+  year = @world.today / 100 + 1
+  if deed is :teach(pick, part) {
+    syllables = syllables_spelled("tro-wa")
+    taught = @world.teach(pupil_in(@world, pick), part, syllables) else return false
+    @work.insert(0, Entry { year, work: :lesson(Gift { part, syllables, lesson: taught.lesson }) })
+  } else {
+    if reshaped(@landscape, deed) == @landscape { return false }
+    @landscape = reshaped(@landscape, deed)
+    @world.set_land(@landscape.land())
+    @work.insert(0, Entry { year, work: :land(kind_of(deed)) })
+  }
+
+  true
+}
+
 // The model keeps no years. It lives a day again from the start, with the deeds of earlier days.
-fn relived(deeds: [(Int, Deed)], day: Int) -> (World, Landscape) {
-  var world = World(7, Landscape().land()), landscape = Landscape()
-  for (done_on, deed) in deeds {
-    world.run(done_on - world.today)
-    if deed is :teach(pick, part) {
-      _ = world.teach(pupil_in(world, pick), part, syllables_spelled("tro-wa"))
-    } else {
-      landscape = reshaped(landscape, deed)
-      world.set_land(landscape.land())
+fn relived(deeds: [Done], day: Int) -> Model {
+  var model = Model { world: World(7, Landscape().land()), landscape: Landscape() }
+  var standing = List<Deed>()
+  for at, done in deeds {
+    model.world.run(done.day - model.world.today)
+    expect model.do(done.deed)
+    if done.undone_on is none { standing.push(done.deed) }
+    undone_on = done.undone_on else continue
+    if deeds.get(at + 1) is some(next) and next.deed is :drag_on(_) { continue }
+
+    model.world.run(undone_on - model.world.today)
+    if model.work[0].work is :lesson(gift) { model.world.forget(gift.lesson.pupil, gift.part) }
+    model.work.remove_range(0, model.work.size - standing.size)
+    model.landscape = Landscape()
+    for deed in standing.filter(it => it is not :teach(_, _)) {
+      model.landscape = reshaped(model.landscape, deed)
+    }
+
+    model.world.set_land(model.landscape.land())
+  }
+
+  model.world.run(day - model.world.today)
+  model
+}
+
+fn matches(island: Island, model: Model) -> Bool {
+  is_same(island.world, model.world)
+    and island.landscape == model.landscape
+    and island.diary.entries == Set.of(model.work).keys()
+}
+
+// A history, beside the deeds that should have led to it. `latest` is where the last piece of work
+// begins among them.
+data Trial { history: History, deeds: List<Done> = [], latest: Int? = none, today: Int = 0 }
+
+fn Trial.pass(edit self, days: u8) {
+  for _ in 0..days { @history.step() }
+  @today += days
+}
+
+fn Trial.do(edit self, deed: Deed) {
+  if deed is :teach(pick, part) {
+    _ = @history.teach(pupil_in(@history.today.world, pick), part, syllables_spelled("tro-wa"))
+  } else {
+    landscape = reshaped(@history.today.landscape, deed)
+    @history.reshape(kind_of(deed), landscape, is_same_stroke: deed is :drag_on(_))
+  }
+
+  var model = relived(@deeds, @today)
+  if not model.do(deed) { return }
+  is_mid_stroke = @latest is some(at) and @deeds[at].deed is :hedge(_)
+  logged: Deed = if deed is :drag_on(x) and not is_mid_stroke { :hedge(x) } else { deed }
+  if logged is not :drag_on(_) { @latest = @deeds.size }
+  @deeds.push(Done { day: @today, deed: logged })
+}
+
+fn Trial.undo(edit self) {
+  model = relived(@deeds, @today)
+  is_too_late = model.work.first()?.work is some(:lesson(gift))
+    and not model.world.youngsters.any(bird => bird.ring == gift.lesson.pupil)
+  expect @history.undoable()
+    == if @latest is none or is_too_late { none } else { model.work[0].work }
+  @history.undo()
+  at = @latest.take() else return
+  if is_too_late { return }
+  if @deeds[at].day == @today { @deeds.truncate(at) }
+  for edit done in @deeds[at..] { done.undone_on = @today }
+}
+
+fn Trial.look(edit self, pick: u8, goes_on: Bool) {
+  first_day = pick % (@today / 100 + 1) * 100
+  var earlier = @deeds.filter(done => done.day < first_day)
+  for edit done in earlier {
+    if done.undone_on is some(day) and day >= first_day { done.undone_on = none }
+  }
+
+  @history.look_at(first_day / 100 + 1)
+  @history.undo()
+  expect matches(@history.shown(), relived(earlier, first_day))
+  if goes_on {
+    @history.go_on()
+    (@deeds, @latest, @today) = (earlier, none, first_day)
+  } else {
+    @history.look_at(@today / 100 + 2)
+  }
+}
+
+fn try_out(moves: [Move]) {
+  var trial = Trial { history: History(7, Landscape()) }
+  for move in [Move.pass(130)] + moves {
+    match move {
+      :pass(days) => trial.pass(days)
+      :do(deed) => trial.do(deed)
+      :do_and_undo(deed, days) => {
+        trial.do(deed)
+        trial.pass(days else 0)
+        trial.undo()
+      }
+      :undo => trial.undo()
+      :look(pick) => trial.look(pick, goes_on: false)
+      :go_on(pick) => trial.look(pick, goes_on: true)
     }
   }
 
-  world.run(day - world.today)
-  (world, landscape)
-}
-
-fn matches(island: Island, model: (World, Landscape)) -> Bool {
-  is_same(island.world, model.0) and island.landscape == model.1
+  expect matches(trial.history.shown(), relived(trial.deeds, trial.today))
+  expect years_of(trial.history) == List.filled_by(trial.today / 100 + 1, k => k + 1)
 }
 
 test "whatever is done, seen and taken back, each day is what the work before it led to" (
   moves: Moves,
 ) {
   set_time_limit(5m)
-  var history = History(7, Landscape()), deeds = List<(Int, Deed)>(), today = 0
-  for move in [Move.pass(130)] + moves {
-    match move {
-      :pass(days) => {
-        for _ in 0..days { history.step() }
-        today += days
-      }
-      :do(deed) => {
-        if deed is :teach(pick, part) {
-          _ = history.teach(pupil_in(history.today.world, pick), part, syllables_spelled("tro-wa"))
-        } else {
-          history.reshape(
-            if deed == :clear { :clearing } else { :hedges },
-            reshaped(history.today.landscape, deed),
-          )
-        }
+  try_out(moves)
+}
 
-        deeds.push((today, deed))
-      }
-      :look(pick) | :go_on(pick) => {
-        first_day = pick % (today / 100 + 1) * 100
-        earlier = deeds.filter(((day, _)) => day < first_day)
-        history.look_at(first_day / 100 + 1)
-        expect matches(history.shown(), relived(earlier, first_day))
-        if move is :go_on(_) {
-          history.go_on()
-          (deeds, today) = (earlier, first_day)
-        } else {
-          history.look_at(today / 100 + 2)
-        }
-      }
-    }
-  }
+test "a drag through the new year is undone whole, and that year's first day keeps its part" {
+  drag: List<Move> = [:do(:hedge(20)), :do(:hedge(60)), :pass(80), :do(:drag_on(150)), :undo]
+  try_out(drag + each([], [Move.look(2)], [Move.go_on(2), :undo], [Move.go_on(1)]))
+}
 
-  expect matches(history.shown(), relived(deeds, today))
-  expect years_of(history) == List.filled_by(today / 100 + 1, k => k + 1)
+test "a lesson is undone in the next year, unless its pupil has settled" {
+  try_out([
+    :pass(65),
+    :do(:hedge(20)),
+    :do_and_undo(:teach(each(0, 20, 40), :middle), each(10, 200)),
+  ])
 }

@@ -6,13 +6,16 @@ import ../rules/phrase { Phrase, Syllables }
 import ../rules/ring { Ring }
 import ../rules/song { Part }
 import ../rules/world { World }
-import ./diary { Diary, Entry, Groundwork }
+import ./diary { Diary, Entry, Groundwork, Work }
 
 pub type Island {
   pub readonly world: World,
   pub readonly landscape: Landscape,
   pub readonly diary: Diary = Diary(),
 }
+
+// One stroke, lesson or clearing, and the island as it was just before.
+pub data Change { work: Work, before: Frozen<Island> }
 
 pub fn Island.new(seed: Int, landscape: Landscape) -> Island {
   Island { world: World(seed, landscape.land()), landscape }
@@ -27,12 +30,9 @@ pub fn Island.step(edit self) {
   if @is_new_year() { @diary.begin_year(@year(), @world.flock) }
 }
 
-// Every change to the hedges and roads comes through here, so the birds always know of it.
+// The birds are told of every change to the hedges and roads.
 pub fn Island.reshape(edit self, kind: Groundwork, take landscape: Landscape) {
-  if not landscape.looks_like(@landscape) {
-    @diary.note(Entry { year: @year(), work: :land(kind) })
-  }
-
+  @diary.note(Entry { year: @year(), work: :land(kind) })
   @world.set_land(landscape.land())
   @landscape = landscape
 }
@@ -59,4 +59,13 @@ pub fn Island.teach(edit self, ring: Ring, part: Part, syllables: Syllables) -> 
   })
 
   taught
+}
+
+// The change has to be the latest. What the birds have done since then stays done.
+pub fn Island.without(take self, change: Change) -> Island {
+  if change.work is :lesson(gift) { @world.forget(gift.lesson.pupil, gift.part) }
+  @world.set_land(change.before.world.land)
+  @landscape = change.before.landscape
+  @diary.go_back_to(change.before.diary)
+  self
 }

@@ -1,4 +1,4 @@
-import shading { vec2 }
+import shading { Vec2, vec2 }
 import ../map/landscape { Landscape }
 import ../map/opening
 import ../rules/ring { Ring }
@@ -55,6 +55,13 @@ fn work(edit history: History, kind: Groundwork, change: fn(edit Landscape)) {
   history.reshape(kind, reshaped)
 }
 
+fn lay_road(edit history: History, from: Vec2, to: Vec2) {
+  work(edit history, :roads, (edit it) => {
+    it.begin_road(from)
+    it.extend_road(to)
+  })
+}
+
 fn entries(history: History) -> List<(Int, Groundwork)> {
   all(history).filter_map(line => {
     :land(kind) = line.entry.work else return none
@@ -89,13 +96,11 @@ test "what changed nothing leaves no line" {
   ) is none
 
   // A road that's too short for any tarmac can't be seen, and so neither can its digging up.
-  work(edit history, :roads, (edit it) => it.begin_road(vec2(30, 30)))
-  work(edit history, :roads, (edit it) => it.extend_road(vec2(31, 30)))
+  lay_road(edit history, vec2(30, 30), vec2(31, 30))
   work(edit history, :gaps, (edit it) => it.cut_gap(vec2(30, 30), vec2(30, 30)))
   expect all(history).is_empty()
 
-  work(edit history, :roads, (edit it) => it.begin_road(vec2(30, 30)))
-  work(edit history, :roads, (edit it) => it.extend_road(vec2(33, 30)))
+  lay_road(edit history, vec2(30, 30), vec2(33, 30))
   expect entries(history) == [(61, :roads)]
 }
 

@@ -79,10 +79,15 @@ fn play_past(seconds: F64) {
   if not @is_past { @pace = :paused }
 }
 
-pub fn reshape(kind: Groundwork, change: fn(edit Landscape)) {
+// Returns whether that changed anything.
+pub fn reshape(
+  kind: Groundwork,
+  change: fn(edit Landscape),
+  is_same_stroke: Bool = false,
+) -> ignorable Bool {
   var reshaped = @landscape
   change(edit reshaped)
-  @history.reshape(kind, reshaped)
+  @history.reshape(kind, reshaped, is_same_stroke)
 }
 
 pub fn clear_land() { reshape(:clearing, (edit it) => it = Landscape()) }

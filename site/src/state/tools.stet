@@ -1,7 +1,9 @@
 // What the pointer does to the map.
 import shading { Vec2 }
 import extra/gestures { Motion, Pointers }
+import ../history/diary { Groundwork }
 import ../map/atlas
+import ../map/landscape { Landscape }
 import ./life
 import ./listening
 import ./selection
@@ -34,6 +36,9 @@ tested claim @tool == :listen or (selection.bird is none and selection.lesson is
 pub var cursor: Vec2? = none
 pub var stroke: List<Vec2> = []
 var is_on_keys = false
+
+// Whether that stroke has changed anything yet.
+var has_drawn = false
 
 // The keyboard's marker is put away when the pointer moves.
 pub live marker: Vec2? = if @is_on_keys { @cursor } else { none }
@@ -130,18 +135,23 @@ fn drag(motion: Motion) {
 }
 
 fn draw(from: Vec2, to: Vec2) {
-  if @stroke.is_empty() {
-    @stroke.push(from)
-    if @tool == :road { life.reshape(:roads, (edit it) => it.begin_road(from)) }
-  }
+  if @stroke.is_empty() { (@stroke, @has_drawn) = ([from], false) }
 
   @stroke.push(to)
   match @tool {
-    :hedge => life.reshape(:hedges, (edit it) => it.plant_hedge(from, to))
-    :road => life.reshape(:roads, (edit it) => it.extend_road(to))
-    :gap => life.reshape(:gaps, (edit it) => it.cut_gap(from, to))
+    :hedge => add_to_stroke(:hedges, (edit it) => it.plant_hedge(from, to))
+    :road => add_to_stroke(:roads, (edit it) => {
+      // The island doesn't keep a road until it has some tarmac.
+      if not @has_drawn { it.begin_road(@stroke[0]) }
+      it.extend_road(to)
+    })
+    :gap => add_to_stroke(:gaps, (edit it) => it.cut_gap(from, to))
     :listen | :teach => {}
   }
+}
+
+fn add_to_stroke(kind: Groundwork, change: fn(edit Landscape)) {
+  if life.reshape(kind, change, is_same_stroke: @has_drawn) { @has_drawn = true }
 }
 
 pub fn tap(place: Vec2) {
