@@ -47,7 +47,7 @@ main {
 .years p { display: flex; justify-content: space-between; margin: -3px 0 0; font: italic 13px/1.2 var(--font-heading); pointer-events: none; }
 
 .toolbar { grid-area: toolbar; display: flex; align-items: center; gap: 14px; height: 60px; padding: 0 16px; border-top: 1px solid var(--rule); background: var(--page); }
-.toolbar .segmented { flex: none; }
+.toolbar .segmented, .undo { flex: none; }
 .toolbar [aria-pressed=true] { background: var(--primary); color: var(--primary-foreground); }
 .hint { flex: 1; margin: 0; font-size: 13px; line-height: 1.25; color: var(--muted-foreground); }
 .year { font: italic 18px var(--font-heading); font-variant-numeric: tabular-nums; white-space: nowrap; }
@@ -139,6 +139,11 @@ main {
   .hint { order: 1; flex-basis: 100%; min-height: 1.25em; }
 }
 
+@media (max-width: 1100px) {
+  .undo { width: 34px; margin-left: -6px; padding: 0; }
+  .undo span { display: none; }
+}
+
 @media (max-width: 960px) {
   .hint { min-height: 2.5em; }
 }
@@ -154,8 +159,8 @@ main {
   :root { --notebook-width: 0px; }
   main { grid-template: "map" minmax(0, 1fr) "timeline" auto "toolbar" auto "notebook" 28% / minmax(0, 1fr); }
   .toolbar { padding-inline: 10px; }
-  .toolbar .tools { width: 100%; }
-  .tools button { flex: 1; gap: 3px; padding-inline: 0; }
+  .toolbar .tools { width: calc(100% - 40px); }
+  .tools button { flex: 1; gap: 2px; padding-inline: 0; font-size: clamp(11px, 3.4vw, 14px); }
   .hint { flex: 1 1 0; order: 0; min-height: 3.75em; display: flex; align-items: center; font-size: 11px; }
   .year { font-size: 14px; }
   .notebook { border-left: 0; border-top: 1px solid var(--rule); }

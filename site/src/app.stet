@@ -4,12 +4,14 @@ import widgets/toasts { ToastList }
 import widgets/tooltips { Tooltips }
 import ./history/history
 import ./map/opening
+import ./rules/memory
 import ./rules/phrase
 import ./rules/world
 import ./state/keys
 import ./state/life
 import ./state/teaching
 import ./state/tools
+import ./state/undoing
 import ./views/map { MapCanvas }
 import ./views/notebook { Notebook }
 import ./views/timeline { Timeline }
@@ -29,6 +31,9 @@ claim before life.start_over() { dialog.confirm returned true }
 claim before life.go_on() { dialog.confirm returned true }
 claim never uses history.History.go_on except [life.go_on]
 claim never uses history.History.new except [opening.history, life.start_over]
+
+// Nothing but Undo makes a pupil forget.
+claim never uses memory.Memory.forget except [undoing.undo]
 
 view Page() {
   <main class="light" on.keydown={keys.press(event)}>

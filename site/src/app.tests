@@ -179,7 +179,7 @@ test "the page fits a phone" {
   set_time_limit(10m)
   tab = open_tab("/")
   tab.resize(360, 740)
-  for target in ["Teach", "Faster", "Year shown", "Back to today", "New flock"] {
+  for target in ["Teach", "Undo", "Faster", "Year shown", "Back to today", "New flock"] {
     box = tab.bounding_box(target)
     expect box.x >= 0 and box.x + box.width <= 360
   }

@@ -7,6 +7,7 @@ import ./draw/hedges
 import ./draw/palette
 import ./draw/timing { Time }
 import ./draw/traffic
+import ./map/landscape { Landscape }
 import ./map/lens { Lens }
 import ./map/opening
 import ./rules/world { World }
@@ -80,6 +81,19 @@ fn absorbed_by(color: Rgb) -> Vec3 { (color / palette.paper).map(ln).opaque().xy
 pub fn is_leafy(seen: TestColor) -> Bool { seen.r < seen.g and seen.b < seen.g and seen.r < 125 }
 
 pub fn is_yellow(seen: TestColor) -> Bool { seen.r > 170 and seen.r > seen.g > seen.b + 45 }
+
+pub fn dark_bush_near(place: Vec2, landscape: Landscape) -> Vec2 {
+  hedges.bushes(landscape.hedges)
+      .filter(it => it.vigor < 0.3)
+      .min_by(it => (it.center - place).length())?.center
+    else panic("there's no hedge")
+}
+
+// This adds up enough pixels to be sure of crossing a line of hatching.
+pub fn brightness_down_from(tab: BrowserTab, top: Vec2) -> Int {
+  (x, y) = on_screen(tab, top)
+  List.filled_by(8, k => Int(tab.color_at(canvas, x, y + F64(k)).g)).sum()
+}
 
 // A car may be in one of the two lanes.
 pub fn is_paved(tab: BrowserTab, place: Vec2) -> Bool {
@@ -156,8 +170,12 @@ pub fn land_shown(tab: BrowserTab) -> Set<Bool> {
 
 // Whether the commonest songs are those of an island that has been left alone.
 pub fn is_untouched_year_71(tab: BrowserTab) -> Bool {
-  tab.texts(css(".dialects h3")) == ["Commonest of 19 songs in year 71"]
-    and tab.texts(css(".dialects .count")) == [37, 36, 34, 28, 17, 16].map(birds => "{birds} birds")
+  is_year_71_with(tab, 19, [37, 36, 34, 28, 17, 16])
+}
+
+pub fn is_year_71_with(tab: BrowserTab, songs: Int, commonest: [Int]) -> Bool {
+  tab.texts(css(".dialects h3")) == ["Commonest of {songs} songs in year 71"]
+    and tab.texts(css(".dialects .count")) == commonest.map(birds => "{birds} birds")
 }
 
 pub fn go_on_from(tab: BrowserTab, year: Int) {

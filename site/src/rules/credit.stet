@@ -7,6 +7,12 @@ import ./territories { Territory }
 // One of the viewer's lessons. No bird takes two for a part, so no two are equal.
 pub data Gift { part: Part, syllables: Syllables, lesson: Lesson }
 
+// Whether this is the pupil's own phrase from the lesson. It may have heard a tutor on the same
+// day.
+pub fn Gift.is_taught_in(self, phrase: Phrase, part: Part) -> Bool {
+  part == @part and phrase.lesson == @lesson and phrase.origins.has(:viewer)
+}
+
 // The owners who have both of a lesson's syllables, and those who have just one.
 pub data Singers { whole: Set<Territory> = Set(), in_part: Set<Territory> = Set() }
 

@@ -5,9 +5,10 @@ import widgets/shortcuts { Command, Listener }
 import ./life
 import ./selection
 import ./tools { Tool }
+import ./undoing
 import ./viewport
 
-type Action = choose(Tool) | pause | close
+type Action = choose(Tool) | undo | pause | close
 
 var listener = Listener()
 
@@ -17,6 +18,7 @@ live commands = Tool.all.map(tool => Command {
   keys: tool.key,
 })
   + [
+    Command { id: Action.undo, label: "Undo", keys: "mod+z" },
     Command { id: Action.pause, label: "Pause or play", keys: "p" },
     Command { id: Action.close, label: "Put the trace away", keys: "escape" },
   ]
@@ -25,6 +27,7 @@ pub fn press(event: KeyEvent) {
   chosen = @listener.press(event, @commands) else return
   match chosen {
     :choose(tool) => tools.choose(tool)
+    :undo => undoing.undo()
     :pause => life.set_pace(if life.pace == :paused { :gentle } else { :paused })
     :close => selection.clear()
   }

@@ -22,6 +22,8 @@ pub var pace = Pace.gentle
 pub live year_shown = @history.year_shown
 pub live is_past = @year_shown is not none
 
+pub live undoable = @history.undoable()
+
 // The land and the birds are those of the day that's shown.
 pub live landscape = @history.shown().landscape
 
@@ -95,6 +97,8 @@ pub fn clear_land() { reshape(:clearing, (edit it) => it = Landscape()) }
 pub fn teach(ring: Ring, part: Part, syllables: Syllables) -> Frozen<Phrase>? {
   @history.teach(ring, part, syllables)
 }
+
+pub fn undo() { @history.undo() }
 
 // A new flock, with no dialects yet, takes over the same hedges and roads.
 pub fn start_over() { @history = History(Random.below(1_000_000), @landscape) }

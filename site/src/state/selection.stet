@@ -45,6 +45,16 @@ pub fn clear() {
   drop_lesson()
 }
 
+// The pupil's card stays open, without the lesson that it has forgotten.
+pub fn put_away(forgotten: Gift) {
+  if @lesson == forgotten { drop_lesson() }
+  if @touched is some(Touched { part, phrase }) and forgotten.is_taught_in(phrase, part) {
+    @touched = none
+  }
+
+  catch_up()
+}
+
 pub fn choose_lesson(gift: Gift) {
   close_card()
   @lesson = gift

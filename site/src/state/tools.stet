@@ -57,7 +57,7 @@ var is_pinching = false
 // A trace fades the map, so it's put away to make room for any other work.
 pub fn choose(chosen: Tool) {
   if not is_available(chosen) { return }
-  (@tool, @stroke) = (chosen, [])
+  if chosen != @tool { (@tool, @stroke) = (chosen, []) }
   listening.hover(none)
   if chosen != :listen { selection.clear() }
 }
@@ -106,6 +106,11 @@ pub fn steer(step: Vec2, is_dragging: Bool) {
 
 pub fn end_key_stroke() {
   if @is_on_keys { @stroke = [] }
+}
+
+// What's left of a drag that's under way then draws nothing.
+pub fn drop_stroke() {
+  if not @stroke.is_empty() { (@stroke, @pointers) = ([], Pointers()) }
 }
 
 // If the marker is put away or out of view, this just shows it.

@@ -1,10 +1,10 @@
 import shading { vec2 }
-import test_tabs { BrowserTab, css, open_tab, wait }
+import test_tabs { css, open_tab, wait }
 import ../draw/hedges
 import ../draw/traffic
 import ../looking {
-  canvas, clear_the_land, color_at, develop, difference, drag_through, is_in_the_open, is_leafy,
-  is_paved, on_screen, open_paused, start_a_new_flock,
+  brightness_down_from, canvas, clear_the_land, color_at, develop, difference, drag_through,
+  is_in_the_open, is_leafy, is_paved, open_paused, start_a_new_flock,
 }
 import ../map/landscape { Landscape }
 import ../map/lens { Lens }
@@ -15,12 +15,6 @@ with test_tabs
 // The middles of the darker bushes, which are never in flower.
 fn bush_centers(landscape: Landscape) -> List<Vec2> {
   hedges.bushes(landscape.hedges).filter(bush => bush.vigor < 0.3).map(bush => bush.center)
-}
-
-// This adds up enough pixels to be sure of crossing a line of hatching.
-fn brightness_down_from(tab: BrowserTab, top: Vec2) -> Int {
-  (x, y) = on_screen(tab, top)
-  List.filled_by(8, k => Int(tab.color_at(canvas, x, y + F64(k)).g)).sum()
 }
 
 test "a drag plants a hedge or lays a road, and a gap removes part of each" {

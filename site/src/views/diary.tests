@@ -1,10 +1,9 @@
-import shading { Vec2, vec2 }
+import shading { vec2 }
 import test_tabs { BrowserTab, role, css, wait }
-import ../draw/hedges
 import ../looking {
-  choose_year, clear_the_land, color_at, develop, diary_lines, drag_through, go_on_from, is_leafy,
-  is_paved, marked_years, near_holly, open_paused, run_into, start_a_new_flock, teach_at,
-  timeline_stop, timeline_years,
+  choose_year, clear_the_land, color_at, dark_bush_near, develop, diary_lines, drag_through,
+  go_on_from, is_leafy, is_paved, marked_years, near_holly, open_paused, run_into,
+  start_a_new_flock, teach_at, timeline_stop, timeline_years,
 }
 import ../map/landscape { Landscape }
 import ../map/opening
@@ -49,13 +48,6 @@ test "a lesson's line leaves out the birds that sang its phrase already" {
   tab.click(css(".dialects li:nth-child(3) .tile:first-child"))
   expect tab.texts(css(".spelling"))[0].starts_with("wee-tree ")
   expect tab.texts(css(".reach")) == ["This opening is sung in 49 territories."]
-}
-
-fn dark_bush_near(place: Vec2, landscape: Landscape) -> Vec2 {
-  hedges.bushes(landscape.hedges)
-      .filter(it => it.vigor < 0.3)
-      .min_by(it => (it.center - place).length())?.center
-    else panic("there's no hedge")
 }
 
 test "a year's hedges share a line, and each year shows the land that it began with" {

@@ -1,9 +1,10 @@
-// The tools, and the buttons that set the pace.
+// The tools, Undo, and the buttons that set the pace.
 import icons { Drawing, Icon }
 import ../rules/calendar { year_of }
 import ../state/life { Pace }
 import ../state/selection
 import ../state/tools { Tool }
+import ../state/undoing
 
 const tracing_hint =
   "The red thread is its path. Touch the sea, or press Escape, to see the whole map again."
@@ -40,6 +41,7 @@ pub view Toolbar() {
     <div class="segmented tools" role="group" aria-label="Tools">
       for tool in Tool.all {
         <button
+          id="tool-{tool.name}"
           data-tip={tool.label}
           data-tip-keys={tool.key.upper_ascii()}
           aria-pressed={tool == tools.tool}
@@ -51,6 +53,21 @@ pub view Toolbar() {
         </button>
       }
     </div>
+    // The button disables itself, so it hands the focus to the tool in hand.
+    <button
+      class="undo"
+      aria-label="Undo"
+      data-tip={undoing.tip}
+      data-tip-keys="Ctrl/⌘ Z"
+      disabled={life.undoable is none}
+      on.click={
+        undoing.undo()
+        Window.focus("tool-{tools.tool.name}")
+      }
+    >
+      <Icon name={icons.undo_2}/>
+      <span>"Undo"</span>
+    </button>
     <p class="hint">{@hint}</p>
     <span class="year">"Year {@year}"</span>
     <div class="segmented" role="group" aria-label="Pace">

@@ -1,0 +1,31 @@
+// Taking back the viewer's latest piece of work.
+import ../history/diary { Work }
+import ../rules/phrase { spell }
+import ../rules/ring { name_of }
+import ./life
+import ./selection
+import ./tools
+
+pub live tip = if life.undoable is some(work) {
+  "Take back {described(work)}"
+} else {
+  "There's nothing to take back"
+}
+
+fn described(work: Work) -> Text {
+  match work {
+    :land(:hedges) => "the hedge that you planted"
+    :land(:roads) => "the road that you laid"
+    :land(:gaps) => "the gap that you cut"
+    :land(:clearing) => "your clearing of the land"
+    :lesson(gift) =>
+      "the {gift.part.name} “{spell(gift.syllables)}” that you taught {name_of(gift.lesson.pupil)}"
+  }
+}
+
+pub fn undo() {
+  work = life.undoable else return
+  tools.drop_stroke()
+  life.undo()
+  if work is :lesson(gift) { selection.put_away(gift) }
+}
