@@ -42,6 +42,21 @@ pub type History {
   // also keeps any that has been undone since.
   claim every entry in @today.diary.entries { entry.year <= @today.year() }
   claim every day in @first_days { has_the_work_before(day.year(), day, @today) }
+  claim every at, day in @first_days {
+    every earlier in 0..at {
+      has_the_work_before(@first_days[earlier].year(), @first_days[earlier], day)
+    }
+  }
+  // Only undoing and going on take a line out of the diary.
+  claim every method except [undo, go_on] {
+    every entry in old @today.diary.entries { @today.diary.entries.has(entry) }
+  }
+  // The latest piece of work is all that the viewer has done since the island was as `before`.
+  claim if @latest is some(change) { is_all_that_was_done(change, @today) }
+  claim if @latest is some(change) and is_todays_groundwork(change, @today) {
+    identical(@today.without(change), change.before.value)
+  }
+  claim every method except [reshape, teach, undo, go_on] { identical(@latest, old @latest) }
 
 pub fn History.new(seed: Int, landscape: Landscape) -> History {
   today = Island(seed, landscape)
@@ -82,7 +97,9 @@ pub fn History.look_at(edit self, year: Int) {
 // Makes the day that's shown today. The island's own random numbers come back with it.
 pub fn History.go_on(edit self) {
   claim identical(@today, (old self).shown()) and @year_shown is none
-  claim if old @year_shown is some(year) { has_the_work_before(year, @today, old @today) }
+  claim if old @year_shown is some(year) {
+    has_the_work_before(year, @today, old @today) and @undoable() is none
+  }
 
   year = @year_shown else return
   @first_days.truncate(year - @first_year() + 1)
@@ -110,6 +127,20 @@ pub fn History.reshape(
   take landscape: Landscape,
   is_same_stroke: Bool = false,
 ) -> ignorable Bool {
+  claim result == (old @year_shown is none and not landscape.looks_like(old @today.landscape))
+  claim if not result { identical(self, old self) }
+  claim if result {
+    @undoable() == :land(kind) and identical(@today.landscape, landscape)
+  }
+
+  claim if result and @latest is some(change) {
+    if is_same_stroke and (old self).undoable() == :land(kind) {
+      identical(@latest, old @latest)
+    } else {
+      identical(change.before.value, old @today)
+    }
+  }
+
   if @year_shown is not none or landscape.looks_like(@today.landscape) { return false }
   if not (is_same_stroke and @latest?.work == :land(kind)) {
     @latest = Change { work: :land(kind), before: Frozen.of(@today) }
@@ -120,6 +151,13 @@ pub fn History.reshape(
 }
 
 pub fn History.teach(edit self, ring: Ring, part: Part, syllables: Syllables) -> Frozen<Phrase>? {
+  claim if result is some(phrase) {
+    @undoable() == :lesson(Gift { part, syllables, lesson: phrase.lesson })
+      and (@latest is some(change) and identical(change.before.value, old @today))
+  } else {
+    identical(self, old self)
+  }
+
   if @year_shown is not none { return none }
   before = Frozen.of(@today)
   taught = try @today.teach(ring, part, syllables)
@@ -130,6 +168,14 @@ pub fn History.teach(edit self, ring: Ring, part: Part, syllables: Syllables) ->
 // What Undo would take back. An adult's song never changes, so a lesson is there for good once its
 // pupil has settled.
 pub fn History.undoable(self) -> Work? {
+  claim if @year_shown is none and @latest is some(change) {
+    is_too_late = change.work is :lesson(gift)
+      and every bird in @today.world.youngsters { bird.ring != gift.lesson.pupil }
+    result == if is_too_late { none } else { some(change.work) }
+  } else {
+    result is none
+  }
+
   if @year_shown is not none { return none }
   work = try @latest?.work
   :lesson(gift) = work else return work
@@ -138,14 +184,99 @@ pub fn History.undoable(self) -> Work? {
 
 // Only today changes. Any year that has begun since the change stays as it was.
 pub fn History.undo(edit self) {
+  claim @undoable() is none and identical(@first_days, old @first_days)
+  claim if (old self).undoable() is none { identical(self, old self) }
+  claim if (old self).undoable() is not none and old @latest is some(change) {
+    is_taken_back(change, old @today, @today)
+  }
+
+  // A stroke or a clearing that's undone on its own day leaves no mark, even on the random numbers.
+  claim if old @year_shown is none
+      and old @latest is some(change)
+      and is_todays_groundwork(change, old @today) {
+    identical(@today, change.before.value)
+  }
+
   if @undoable() is not none and @latest is some(change) {
     (@today, @latest) = (@today.without(change), none)
   }
+}
+
+// A lesson that's undone on its own day leaves no mark either. That has to leave out the hash table
+// of the pupil's gifts, which no code can see, so it can't be a claim of `undo`'s.
+pub proof fn an_undone_lesson_leaves_no_mark(
+  history: History,
+  ring: Ring,
+  part: Part,
+  syllables: Syllables,
+) {
+  claim if taught_and_undone(history, ring, part, syllables) is some(after) {
+    identical(after, history.today)
+  }
+
+  maps_go_by_entries()
+  if taught_and_undone(history, ring, part, syllables) is some(after) {
+    (was, now) = (history.today.world.youngsters, after.world.youngsters)
+    prove was.size == now.size
+    if was.find_where(bird => bird.ring == ring) is some(at) {
+      prove identical(now[at].memory.gifts, was[at].memory.gifts)
+      prove identical(now[at].memory, was[at].memory)
+      prove identical(now[at], was[at])
+      prove every other in 0..was.size { identical(now[other], was[other]) }
+    }
+
+    prove identical(now, was)
+  }
+}
+
+// This is none if the lesson is refused.
+fn taught_and_undone(history: History, ring: Ring, part: Part, syllables: Syllables) -> Island? {
+  var later = history
+  if later.teach(ring, part, syllables) is none { return none }
+  later.undo()
+  later.today
+}
+
+spec fn is_todays_groundwork(change: Change, today: Island) -> Bool {
+  change.work is :land(_) and change.before.world.today == today.world.today
 }
 
 spec fn has_the_work_before(year: Int, earlier: Island, later: Island) -> Bool {
   (every entry in earlier.diary.entries { entry.year < year })
     and every entry in later.diary.entries {
       entry.year >= year or earlier.diary.entries.has(entry)
+    }
+}
+
+// Whether the diary has gained only this work's lines, and the land is changed only if it's a
+// stroke or a clearing.
+spec fn is_all_that_was_done(change: Change, today: Island) -> Bool {
+  before = change.before.value
+  before.world.today <= today.world.today
+    and (every entry in before.diary.entries { today.diary.entries.has(entry) })
+    and (every entry in today.diary.entries {
+      before.diary.entries.has(entry) or entry.work == change.work
+    })
+    and if change.work is :lesson(_) {
+      identical(today.landscape, before.landscape)
+        and identical(today.world.land, before.world.land)
+    }
+}
+
+// Whether the land and the diary's lines are as they were before this work, while the day and the
+// birds stay as they are, but for a pupil's forgetting this lesson.
+spec fn is_taken_back(change: Change, was: Island, now: Island) -> Bool {
+  identical(now.landscape, change.before.landscape)
+    and identical(now.world.land, change.before.world.land)
+    and identical(now.diary.entries, change.before.diary.entries)
+    and now.world.today == was.world.today
+    and identical(now.world.flock, was.world.flock)
+    and now.world.youngsters.size == was.world.youngsters.size
+    and every at, bird in was.world.youngsters {
+      if change.work is :lesson(gift) and gift.lesson.pupil == bird.ring {
+        now.world.youngsters[at].has_forgotten_just(gift.part, bird)
+      } else {
+        identical(now.world.youngsters[at], bird)
+      }
     }
 }

@@ -59,6 +59,24 @@ spec fn is_pieced_from(
   }
 }
 
+// Whether each of these is one of the songs with the gifts put in, and no song is left out.
+spec fn are_fitted(fitted: [Song], songs: [Song], gifts: Map<Part, Frozen<Phrase>>) -> Bool {
+  (every song in fitted {
+    any unaided in songs {
+      every part: Part {
+        identical(song.phrase(part), gifts.get(part) else unaided.phrase(part))
+      }
+    }
+  })
+    and every unaided in songs {
+      any song in fitted {
+        every part: Part {
+          gifts.has(part) or song.phrase(part).syllables == unaided.phrase(part).syllables
+        }
+      }
+    }
+}
+
 pub fn Memory.new() -> Memory { Memory {} }
 
 pub fn Memory.has_heard(self, tutor: Ring) -> Bool { @heard.any(known => known.tutor == tutor) }
@@ -105,7 +123,10 @@ pub fn Memory.practice(edit self, today: Day, edit rng: Rng) {
   claim identical(@heard, old @heard) and identical(@gifts, old @gifts)
 
   var songs = List<Song>()
-  for _ in 0..rehearsals {
+  for rehearsal in 0..rehearsals {
+    invariant songs.size == rehearsal
+      and every song in songs { is_pieced_from(song, @heard, Map()) }
+
     songs.push(Song { phrases: per_part(part => @recall(part, today, edit rng)) })
   }
 
@@ -114,10 +135,28 @@ pub fn Memory.practice(edit self, today: Day, edit rng: Rng) {
 
 // Of songs that then sound the same, only the first is kept.
 fn with_gifts(songs: [Song], gifts: Map<Part, Frozen<Phrase>>) -> List<Song> {
+  claim are_fitted(result, songs, gifts)
+
   var kept = List<Song>()
-  for unaided in songs {
+  for at, unaided in songs {
+    invariant are_fitted(kept, songs[..at], gifts)
+
     var song = unaided
-    for part, gift in gifts { song = song.with_phrase(part, gift) }
+    for covered, gift in gifts {
+      invariant every part: Part {
+        identical(
+          song.phrase(part),
+          if _rest.has(part) {
+            unaided.phrase(part)
+          } else {
+            gifts.get(part) else unaided.phrase(part)
+          },
+        )
+      }
+
+      song = song.with_phrase(covered, gift)
+    }
+
     if not kept.any(known => known.tune() == song.tune()) { kept.push(song) }
   }
 

@@ -17,6 +17,10 @@ pub var syllables: Syllables = [
 
 pub var part = Part.opening
 
+// The count tells one refusal from the next, if they say the same.
+var refusal = ""
+var refusals = 0
+
 pub fn set_syllable(beat: Beat, sound: Syllable) {
   @syllables[beat] = sound
   speaker.play([@syllables])
@@ -44,11 +48,14 @@ pub fn teach_near(place: Vec2) -> Bool {
 
 // A new message replaces the last. Only a toast that has a button goes when its caller is stopped,
 // so this one has a blank button, which the styles leave out.
-action say(message: Text) {
-  restart if running
+task show_refusal {
+  run while @refusals > 0
+  restart on @refusals
 
-  _ = await toasts.show_with_button(message, "", duration: 5s)
+  _ = await toasts.show_with_button(@refusal, "", duration: 5s)
 }
+
+fn say(text: Str) { (@refusal, @refusals) = (text, @refusals + 1) }
 
 fn teach(ring: Ring) -> Bool {
   gift = life.teach(ring, @part, @syllables) else return false
