@@ -87,10 +87,6 @@ pub fn History.look_at(edit self, year: Int) {
   claim identical(self, History { ..old self, year_shown: @year_shown })
   claim @year_shown == if @first_days.any(day => day.year() == year) { some(year) } else { none }
 
-  prove if @first_year() <= year <= @today.year() {
-    @first_days[year - @first_year()].year() == year
-  }
-
   @year_shown = if @first_day_of(year) is none { none } else { year }
 }
 
@@ -219,6 +215,9 @@ pub proof fn an_undone_lesson_leaves_no_mark(
     (was, now) = (history.today.world.youngsters, after.world.youngsters)
     prove was.size == now.size
     if was.find_where(bird => bird.ring == ring) is some(at) {
+      // It's the same bird that was taught and that forgot.
+      prove now[at].ring == ring and not now[at].memory.gifts.has(part)
+      prove every other in 0..was.size { other == at or was[other].ring != ring }
       prove identical(now[at].memory.gifts, was[at].memory.gifts)
       prove identical(now[at].memory, was[at].memory)
       prove identical(now[at], was[at])
