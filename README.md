@@ -45,20 +45,26 @@ These are proved, in site/src/rules. They're about the running `World`, with its
 - A syllable is put down to a tutor exactly when the phrase that it was copied from has the same syllable there, and to a slip exactly when that phrase has a different one. Following tutors back always ends at that syllable, as a slip, the viewer's or a first bird's.
 - A phrase that's copied in a noisy place has no low notes, and the traffic is blamed for just the notes that it masked.
 - No bird is in earshot of a territory that hedges shut it off from. A lesson changes no bird but its pupil, who forgets nothing that it has heard or been taught. It's refused, and changes nothing, exactly when the bird isn't young, has given up, or already has one for that part.
-- A bird that you've taught stays on the map until it has settled, and each phrase that you taught it is then in its song, whatever you taught afterward.
+- A bird that you've taught stays on the map until it has settled, and each phrase that you taught it is then in its song, whatever you taught afterward, unless you undo that lesson.
+- A pupil that forgets a lesson keeps all that it has heard, its other lessons, and the other parts of each song that it practices. No other bird changes.
 
-These are proved in site/src/history, about the years that are kept and the diary.
+These are proved in site/src/history, about the years that are kept, the diary and Undo.
 - The timeline has the first day of each of the last 200 years, or of as many as are left. Each is the island as it was when that year began, and never changes while it's there. Choosing a year shows that day, and a year that has left never comes back.
 - Choosing a year changes nothing on the island or in the diary. While it's the past, no day passes and no hedge, road or lesson takes effect, so today is as you left it.
-- "Go on from here" makes today exactly the day that's shown, with its birds, land and random numbers. The diary then has just the work of earlier years.
+- "Go on from here" makes today exactly the day that's shown, with its birds, land and random numbers. The diary is then that day's own, with all the work of earlier years and none that's later.
 - A lesson's counts are exactly the owners, on the day shown, who have both of its syllables or just one by an unbroken line of tutors from that very lesson. If it has no counts, it's later than that day or has no singer.
-- Each lesson that's taken goes in the diary, and a refused one doesn't. A line is marked as later exactly when that day's diary doesn't have it yet.
+- Each lesson that's taken goes in the diary, and a refused one doesn't. A line is marked as later exactly when that day's diary doesn't have it yet. Only Undo and "Go on from here" take a line out.
+- Undo puts the hedges, roads, noise and diary lines back as they were just before your latest piece of work. The day, the kept years and the birds stay as they are, but for a pupil's forgetting that lesson. Work that changed nothing doesn't count.
+- If no day has passed, the island after Undo is exactly the one from before that work, with the same random numbers.
+- There's something to undo after each piece of work, until it's undone, you go on from another day, or its pupil is no longer young. There's nothing in the past, and Undo then changes nothing.
 
-It's also proved that the page only teaches with the Teach tool in hand, that a touch never picks a pupil who has a lesson for that part, that only a new flock makes up its songs, and that a song in the notebook's list has a singer to trace exactly when some owner sings it. The code behind "Clear the land", "New flock" and "Go on from here" only runs after a yes. Enter and Space only touch a place that the page reckons to be in view, which is on the canvas and not under the zoom buttons. That reckoning is only tested.
+It's also proved that the page only teaches with the Teach tool in hand, that a touch never picks a pupil who has a lesson for that part, that only a new flock makes up its songs, that only Undo makes a pupil forget, and that a song in the notebook's list has a singer to trace exactly when some owner sings it. The code behind "Clear the land", "New flock" and "Go on from here" only runs after a yes. Enter and Space only touch a place that the page reckons to be in view, which is on the canvas and not under the zoom buttons. That reckoning is only tested.
 
 Where the proofs stop:
 - Settling, hopping, copying and a pupil's keeping its lessons are proved a day at a time. That the sixty years before the opening are just such days is only tested. If two neighbors change hands on one day, the day's claim allows either owner as the neighbor. Each bird's own turn is proved against the owners at that moment.
 - They'd all hold in a world where no bird ever moved or settled. That birds do is only tested, as is that they hear several adults and practice several songs.
+- The page tells the `History` which moves belong to one drag. That it's right about that is only tested.
+- The island after an undone lesson is the same but for the layout of one hash table, which no code can see.
 - The birds' rules end at the `World`, and the timeline's at the `History`. "Go on from here" puts back an earlier world, and "New flock" replaces both. Nothing is proved of the map's geometry, a traced path or the picture.
 
 These are only tested:
@@ -69,10 +75,11 @@ These are only tested:
 - Owners and young birds stand inside their own borders, wherever the roads run, and a hop passes over no third territory.
 - Every tool works by the keyboard alone, and a key or a button that zooms keeps the marker in view.
 - A drag draws only where it goes, whether the one before was made with keys, a mouse or a finger.
-- After any run of hedges, clearings, lessons, looks back and fresh tries, each day is the one that a plain model reaches by living it again from year 1.
+- After any run of hedges, clearings, lessons, undoings, looks back and fresh tries, each day and its diary are the ones that a plain model reaches by living it again from year 1.
+- One Undo takes a whole drag and no more, by mouse or keys, and a finger can undo its tap on a phone. The tip names the work, the pace and the tool stay, and just the undone lesson's trace or lighting is put away.
 - A year's work of one kind on the land shares a line, and what changed nothing leaves none. A lesson with no singer says that its pupil is young, or the last year that began with one.
 - The page shows the chosen year, the same at every visit, and steps through the past at the stated paces. Just a chosen lesson's singers are lit, and the timeline marks the diary's years. Looking back and going on work by keyboard, and by finger on a phone.
-- Messages are over the map, and clear of the zoom buttons.
+- Only the newest message shows, over the map and clear of the zoom buttons. The first birds begin on their perches.
 - Cancel and Escape change nothing, and each question can be answered by keyboard and on a phone.
 - The red thread runs unbroken from where a phrase began to its singer, white ones reach everyone else who sings it, and each badge is in the territory where its syllable began.
 - Just the slips are circled, and just the first birds' syllables underlined, on the map and in the notebook. Your own badges have a gold rim. A pale border marks every change of song, and the colors, shapes, hedges and hatching are those of the world. Some of those tests run the shaders on the CPU, and the rest read the notebook or the pixels of a software GPU.
@@ -96,7 +103,8 @@ Nobody has listened to the sound or run the page on a real GPU. The tests only c
 - Work can be undone in a later year. Its line and mark go, but the years that began in between still show it, as they were. Going on from one of those brings the work back, with its line.
 - A pupil that forgets goes back to the songs that it was practicing before. If it only began to practice after the lesson, it fills that part with the catchiest version that it heard.
 - Undo in the middle of a drag takes back what has been drawn, and the rest of that drag draws nothing. A drag by keys lasts while Shift is held.
-- Only the newest message shows.
+- In a narrow window, Undo is just its arrow. Once pressed, it hands the focus to the tool in hand.
+- A new message replaces the last one.
 - The first birds begin on their perches. Every later owner hops there as it settles.
 - The diary is on every page of the notebook. On a desktop it stays in view, and the page above it scrolls.
 - Your phrases, and a few slips, are catchy for some years. A young bird that hears one puts it in every song that it practices, and your own pupil draws extra listeners. Without that, birds that match their neighbors would tend to stamp out anything new.
@@ -109,10 +117,10 @@ It's all in site/src. Start with rules/world.stet.
 |-|-|
 | rules | The birds and their songs, a day at a time, with nothing about how they look |
 | map | Where the territories lie, where their owners sit, and how a stroke becomes a hedge or a road |
-| history | The years that are kept, which of them is shown, and the diary |
+| history | The years that are kept, which of them is shown, the diary, and what Undo takes back |
 | draw | The shaders, and what they're given for each frame |
 | sound | How a syllable sounds |
 | state | What the page remembers, and what each touch does |
 | views | The canvas, the timeline, the toolbar and the notebook |
 
-The page uses Stet's look, icons, dialog, tooltips, toasts, shortcuts and gestures, and extra/zoomable's rules and buttons. It leaves out the `Zoomable` view, which enlarges markup and takes every drag, where this canvas has to be redrawn at each zoom and drawn on. It also leaves out extra/data_table and extra/panes, since the notebook has only short lists with nothing to sort, and a fixed width. The timeline is the browser's own slider, since widgets/range_slider has two thumbs. It doesn't use extra/undo, which steps through changes one at a time, where any year has to be seen without leaving today.
+The page uses Stet's look, icons, dialog, tooltips, toasts, shortcuts and gestures, and extra/zoomable's rules and buttons. It leaves out the `Zoomable` view, which enlarges markup and takes every drag, where this canvas has to be redrawn at each zoom and drawn on. It also leaves out extra/data_table and extra/panes, since the notebook has only short lists with nothing to sort, and a fixed width. The timeline is the browser's own slider, since widgets/range_slider has two thumbs. It doesn't use extra/undo, which puts back a whole earlier copy. Undo here has to keep the days that have passed since, and any year has to be seen without leaving today.
