@@ -5,6 +5,7 @@ import ../looking {
   timeline_years, clear_the_land, color_at, develop, drag_through, is_in_the_open, is_leafy,
   is_paved, land_shown, lessons_shown, near_holly, open_paused, start_a_new_flock,
 }
+import ../map/opening
 
 with test_tabs
 
@@ -48,6 +49,20 @@ test "a new flock begins in year 1, on the same hedges and road" {
   start_a_new_flock(tab)
   expect tab.texts(css(".year")) == ["Year 1"] and timeline_years(tab) == (1, 1)
   expect land_shown(tab) == Set.of([true])
+}
+
+test "a new flock's owners are on their perches" {
+  set_time_limit(10m)
+  tab = open_paused()
+  start_a_new_flock(tab)
+  develop(tab)
+  (world, perches) = (opening.world(), opening.landscape().perches)
+  seen = List.filled_by(14, k => perches[k * 17]).filter(perch => is_in_the_open(perch, world))
+  expect seen.size > 8
+  for perch in seen {
+    color = color_at(tab, perch)
+    expect color.b < color.g < color.r < 170
+  }
 }
 
 test "each question says what will go and what will stay, and the keyboard alone can agree" {

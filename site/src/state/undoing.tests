@@ -148,17 +148,18 @@ test "on a phone, Undo is in view with the map, and closes a gap that a finger c
 
 test "Undo in the middle of a drag takes all of it, even if the tool's key was held down" {
   set_time_limit(10m)
+  (key, line) = each(("r", "You laid roads."), ("h", "You planted hedges."))
   tab = open_paused()
   point_at(tab, vec2(20, 30))
-  tab.key_down("r")
+  tab.key_down(key)
   tab.pointer_down()
   for x in [30, 40, 50] {
-    tab.key_repeat("r")
+    tab.key_repeat(key)
     point_at(tab, vec2(F32(x), 30))
   }
 
-  tab.key_up("r")
-  expect diary_lines(tab) == ["Year 61 | You laid roads."]
+  tab.key_up(key)
+  expect diary_lines(tab) == ["Year 61 | {line}"]
   tab.press("ctrl+z")
   point_at(tab, vec2(60, 30))
   tab.pointer_up()
