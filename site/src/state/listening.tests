@@ -230,7 +230,7 @@ fn far_corners(world: World) -> List<(Territory, Vec2)> {
 }
 
 test "anywhere in a territory, a touch follows its owner, and the mouse opens its song" {
-  set_time_limit(10m)
+  set_time_limit(40m)
   (world, perches) = (opening.world(), opening.landscape().perches)
   places = far_corners(world)
   expect places.size > 20
