@@ -36,36 +36,42 @@ With a keyboard, Tab to the map. The arrows move a marker, Enter touches the map
 You can also zoom, pause (P), hurry the years along, turn on the sound, clear the land, or start a new flock and watch dialects form out of babble.
 
 ## Its rules
-These are proved, in site/src/rules. They're about the running `World`, with its own land and birds.
+These are proved about the birds, in site/src/rules:
 - Each territory has exactly one owner, and no bird owns two.
-- An adult's song never changes. Only a young bird can settle, where it is, and only in place of an old one.
-- A settling bird keeps one of the songs that it practiced, and none of the others scores higher with its new neighbors. A score is the number of syllables that a song shares with each neighbor, in the same places, leaving out the low notes if the territory is noisy.
+- An adult's song never changes. Only a young bird can settle, and only in the territory where it is, in place of an old owner.
+- A settling bird keeps one of the songs that it practiced, and none of the others scores higher with its new neighbors. A song scores a point for each syllable that a neighbor sings in the same position. In a noisy territory, low notes score nothing.
 - A territory's neighbors are exactly those beside it that have no hedge between. A young bird only ever hops to a neighbor, and the passing days change no hedge and no noise.
-- A young bird only copies from the adult who owns the place where it is. Each phrase that it practices is one that it heard in that part of a song, or else the viewer's gift.
-- A syllable is put down to a tutor exactly when the phrase that it was copied from has the same syllable there, and to a slip exactly when that phrase has a different one. Following tutors back always ends at that syllable, as a slip, the viewer's or a first bird's.
+- A young bird only copies from the owner of the territory where it is. Each phrase that it practices is one that you taught it, or one that it heard in that part of a song.
+- A copied syllable is credited to the tutor if the tutor sang the same one, and is a slip if not. Following a syllable back from tutor to tutor always ends at a slip, at you or at one of the first birds.
 - A phrase that's copied in a noisy place has no low notes, and the traffic is blamed for just the notes that it masked.
-- No bird is in earshot of a territory that hedges shut it off from. A lesson changes no bird but its pupil, who forgets nothing that it has heard or been taught. It's refused, and changes nothing, exactly when the bird isn't young, has given up, or already has one for that part.
-- A bird that you've taught stays on the map until it has settled, and each phrase that you taught it is then in its song, whatever you taught afterward, unless you undo that lesson.
+- No bird is in earshot of a territory that hedges shut it off from.
+- A lesson changes no bird but its pupil, who forgets nothing. Any young bird will take one, unless it has given up looking for a territory or already has one for that part. A refused lesson changes nothing.
+- A bird that you've taught stays on the map until it settles. Each phrase that you taught it, and didn't undo, is then in its song.
 - A pupil that forgets a lesson keeps all that it has heard, its other lessons, and the other parts of each song that it practices. No other bird changes.
 
-These are proved in site/src/history, about the years that are kept, the diary and Undo.
-- The timeline has the first day of each of the last 200 years, or of as many as are left. Each is the island as it was when that year began, and never changes while it's there. Choosing a year shows that day, and a year that has left never comes back.
-- Choosing a year changes nothing on the island or in the diary. While it's the past, no day passes and no hedge, road or lesson takes effect, so today is as you left it.
-- "Go on from here" makes today exactly the day that's shown, with its birds, land and random numbers. The diary is then that day's own, with all the work of earlier years and none that's later.
-- A lesson's counts are exactly the owners, on the day shown, who have both of its syllables or just one by an unbroken line of tutors from that very lesson. If it has no counts, it's later than that day or has no singer.
-- Each lesson that's taken goes in the diary, and a refused one doesn't. A line is marked as later exactly when that day's diary doesn't have it yet. Only Undo and "Go on from here" take a line out.
-- Undo puts the hedges, roads, noise and diary lines back as they were just before your latest piece of work. The day, the kept years and the birds stay as they are, but for a pupil's forgetting that lesson. Work that changed nothing doesn't count.
+These are proved about the timeline, the diary and Undo, in site/src/history:
+- The timeline has the first day of each of the last 200 years, or of as many as are left. Each is the island as it was when that year began, and never changes. Choosing a year shows that day. A year that has dropped off the start never comes back.
+- Choosing a year changes nothing on the island or in the diary. While you look at the past, no day passes and no hedge, road or lesson takes effect, so today is as you left it.
+- "Go on from here" makes today exactly the day that's shown, with its birds, land, diary and random numbers. That diary has all your work from earlier years, and none from that year on. It also has any work that you undid after that day, so that work comes back.
+- A lesson's line counts the owners, on the day shown, who have both of its syllables ("whole") or just one ("in part"). A syllable only counts if it came from that very lesson, through an unbroken line of tutors. A line with no counts has no singer that day, or hadn't been taught yet.
+- Each lesson that's taken goes in the diary, and a refused one doesn't. In the past, the faded lines are just those for work that you hadn't done yet. Only Undo and "Go on from here" take a line out.
+- Undo puts the hedges, roads, noise and diary back as they were just before your latest piece of work. If that was a lesson, its pupil forgets it. The day, the timeline's years and all else about the birds stay as they are.
 - If no day has passed, the island after Undo is exactly the one from before that work, with the same random numbers.
-- There's something to undo after each piece of work, until it's undone, you go on from another day, or its pupil is no longer young. There's nothing in the past, and Undo then changes nothing.
+- Your latest piece of work can be undone, once, until you go on from another day or, for a lesson, its pupil settles. While you look at the past, Undo changes nothing.
 
-It's also proved that the page only teaches with the Teach tool in hand, that a touch never picks a pupil who has a lesson for that part, that only a new flock makes up its songs, that only Undo makes a pupil forget, and that a song in the notebook's list has a singer to trace exactly when some owner sings it. The code behind "Clear the land", "New flock" and "Go on from here" only runs after a yes. Enter and Space only touch a place that the page reckons to be in view, which is on the canvas and not under the zoom buttons. That reckoning is only tested.
+These are proved about the page:
+- A bird is only taught with the Teach tool in hand, and a touch never picks a pupil who has a lesson for that part.
+- Only a new flock makes up its songs, and only Undo makes a pupil forget.
+- A song in the notebook's list can be traced exactly when some owner still sings it.
+- "Clear the land", "New flock" and "Go on from here" only go ahead after a yes.
+- Enter and Space only touch a place that the page reckons to be in view.
 
 Where the proofs stop:
-- Settling, hopping, copying and a pupil's keeping its lessons are proved a day at a time. That the sixty years before the opening are just such days is only tested. If two neighbors change hands on one day, the day's claim allows either owner as the neighbor. Each bird's own turn is proved against the owners at that moment.
-- They'd all hold in a world where no bird ever moved or settled. That birds do is only tested, as is that they hear several adults and practice several songs.
-- The page tells the `History` which moves belong to one drag. That it's right about that is only tested.
-- The island after an undone lesson is the same but for the layout of one hash table, which no code can see.
-- The birds' rules end at the `World`, and the timeline's at the `History`. "Go on from here" puts back an earlier world, and "New flock" replaces both. Nothing is proved of the map's geometry, a traced path or the picture.
+- **What your touch means is only tested.** That includes which bird a touch teaches, which hedges and noise a stroke makes, whether it changed anything, and whether the marker is in view. It also includes where one drag ends and the next begins, and so whether Undo takes back a whole drag.
+- **What you see is only tested.** Nothing is proved of the picture, a traced path, or how the notebook shows these facts.
+- **That the birds do anything is only tested.** Their rules would all hold if none ever moved or settled, or if each heard one adult and practiced one song.
+- The birds' rules are proved a day at a time. That the sixty years before the opening are made of such days is only tested.
+- "New flock" starts the birds, the timeline and the diary afresh, so none of their rules reaches across it.
 
 These are only tested:
 - Dialects form and part along hedges, low notes die out in traffic, and a taught phrase spreads and only passes a hedge by a gap.
