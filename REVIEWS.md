@@ -1,5 +1,49 @@
 # Reviews
 
+## 2027-01-09, second review, at ccd4ed3
+This looks where the review below didn't. The code hasn't changed since, so that one's bugs still stand. Cases begin as they do there.
+
+### Bugs, worst first
+1. **A double click on a question's answer also uses the tool on the map behind it, and a clearing is then past undoing.**
+   - Input: take Hedge, and plant one from (10, 90) to (50, 90). Press "Clear the land", and double-click "Clear it". Press Ctrl+Z twice.
+   - Right: the land is bare, and Undo then brings back every hedge and the road. The viewer never meant to touch the map, and the ticket says that Undo takes back a clearing.
+   - Seen: the second click plants a piece of hedge where the button was. Undo takes back only that, and is then disabled, so the hedges and the road stay gone. It's the same with 50, 150 or 300 ms between the clicks, and with a test's `double_click`.
+   - Cancel does it too, though README.md says that Cancel changes nothing. Press "New flock", and double-click Cancel. With Teach in hand, that teaches Thistle, ring 4711. With Gap, it cuts a gap.
+2. **The singer's own bubble hides where a phrase began, and sometimes its whole path.**
+   - Input: touch Moss, ring 4329, at (71.2, 28.9), and then its ending, "wa-soo", on its card.
+   - Right: a red thread that leads from two badges to Moss. SPEC.md says that touching any phrase reveals the path by which it arrived.
+   - Seen: no badge, and a stub of red a few pixels long. The rest is under Moss's bubble, which stays for as long as the trace does. By the drawing code's own places, the bubble covers a badge in 37 of the opening day's 672 traces, and every badge in 7. In year 5, it's 88 and 76.
+3. **Zooming by a key in the middle of a mouse's drag draws where the mouse never went.**
+   - Input: take Road, press at (30, 110), and drag 20 pixels to the right. With the button still down, press + twice. Move one more pixel, and let go.
+   - Right: a road about 5 units long. README.md says that a drag draws only where it goes.
+   - Seen: the road runs on for 50 units, to about (76, 79), and breaks the hedge there.
+   - The pointer's guide is also left behind. Take Teach, focus the map, rest the mouse at (135, 40), and press +. The line still leads to Holly, but a click teaches Bramble, ring 4678. README.md says that a lesson goes to the bird that the line leads to.
+4. **Enter works on a place that a message hides.**
+   - Input: press T, and focus the map. Press Left 13 times, Up 34 times and Enter, which is refused. Within 5 seconds, press G, Down 5 times and Enter.
+   - Right: the marker can be seen, or Enter only brings it back, as it does under the zoom buttons. The owner's rule, from an earlier ticket, is that Enter never touches a place that's out of view.
+   - Seen: the message covers the marker, its ring and the hedge at (64, 11), and Enter cuts that hedge.
+5. **On an upright tablet, the notebook cuts off the Teach button.**
+   - Input: open the page on a touch screen of 768 by 1024.
+   - Right: all five tools are whole.
+   - Seen: the button reads "Teac", with 22 of its 90 pixels under the notebook. It's cut at widths of 761 and 780 too, and fits at 800.
+
+### For the owner to decide
+- **A drag works where you can't see.** At 390 by 800, slide Gap down the southern hedge and on over the timeline. It cuts the hedge below the map's edge, and nothing shows that until you zoom out. Shift with an arrow also cuts at once where the wheel has left the marker out of view. Should the rule for Enter hold for these too?
+- **A lesson's badges hide its pupil.** Teach Holly, and a badge covers the bird that you're meant to watch. That's so for 26 of the opening day's 70 possible pupils.
+- **A taught middle or ending looks like an opening on the card.** Teach Holly an ending. Under "What it has heard", it stands in the openings' column, labeled only "from you".
+- **On a phone, a trace from the notebook can be off the screen.** At 390 by 800, touch the opening "cha-se" in the commonest songs. The map fades but doesn't move, and the singer and most of its path are out of view. The hint says to touch the sea or press Escape, and no sea is in view.
+
+### Tried, and found nothing
+- About 21,000 random steps by mouse, two fingers, keys and buttons, with lessons, new flocks and looks back among them. Nothing panicked.
+- The sound, measured in the browser but not heard. Two phrases had their right pitches, and the chorus was silent when paused, in the past and with Sound off.
+- P, H and Escape behind a question. In ten sizes of touch screen, no question's yes lies over the button that asks it.
+- The slider by click, drag, keys and finger, and then playing on. Its thumb kept to the year shown.
+- Every owner's three red threads, on the opening day and on a more hedged island. None crosses a hedge.
+- Forty roads across the island, after which a move of a drag took 26 ms, up from 19.
+- Dark mode, forced colors, turning a phone, Ctrl+Z on a Russian layout, capital letters as keys, a right click during a press, and the names that a screen reader is given.
+
+I didn't try a real GPU, a real screen reader or any browser but Chromium.
+
 ## 2027-01-09, at 48db4c1
 Unless it says otherwise, each case begins paused on the opening day, in Chromium with a software GPU, in a window of 1200 by 720. Places are in map units.
 
