@@ -89,6 +89,18 @@ pub fn dark_bush_near(place: Vec2, landscape: Landscape) -> Vec2 {
     else panic("there's no hedge")
 }
 
+// A bush of the hedge that this stroke would plant, near its end.
+pub fn bush_of(stroke: [Vec2]) -> Vec2 {
+  var planted = Landscape()
+  planted.plant_hedge(stroke[0], stroke[1])
+  dark_bush_near(stroke[1], planted)
+}
+
+pub fn are_leafy(tab: BrowserTab, bushes: [Vec2]) -> List<Bool> {
+  develop(tab)
+  bushes.map(bush => is_leafy(color_at(tab, bush)))
+}
+
 // This adds up enough pixels to be sure of crossing a line of hatching.
 pub fn brightness_down_from(tab: BrowserTab, top: Vec2) -> Int {
   (x, y) = on_screen(tab, top)
@@ -114,6 +126,10 @@ pub fn drag_through(tab: BrowserTab, places: [Vec2]) {
   for place in places[1..] { point_at(tab, place) }
   tab.pointer_up()
 }
+
+pub fn tool_in_hand(tab: BrowserTab) -> List<Text> { tab.texts(css(".tools [aria-pressed=true]")) }
+
+pub fn tip_of_undo(tab: BrowserTab) -> Text? { tab.attribute("Undo", "data-tip") }
 
 // The lessons on the card that's open, as their buttons are labeled.
 pub fn lessons_shown(tab: BrowserTab) -> List<Text> {

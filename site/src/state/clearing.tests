@@ -3,7 +3,8 @@ import test_tabs { BrowserTab, css, open_blank_tab, open_tab, wait }
 import ../looking {
   diary_lines, choose_year, is_untouched_year_71, run_into, slider, teach_at, timeline_stop,
   timeline_years, clear_the_land, color_at, develop, drag_through, is_in_the_open, is_leafy,
-  is_paved, land_shown, lessons_shown, near_holly, open_paused, start_a_new_flock,
+  is_paved, land_shown, lessons_shown, near_holly, open_paused, start_a_new_flock, are_leafy,
+  bush_of, tip_of_undo, tool_in_hand,
 }
 import ../map/opening
 
@@ -150,4 +151,76 @@ test "the past waits while the question is open, and plays on if the answer is n
   }
 
   expect timeline_years(tab) == (1, 60)
+}
+
+fn middle_of(tab: BrowserTab, target: Str) -> (F64, F64) {
+  box = tab.bounding_box(target)
+  (box.x + box.width / 2, box.y + box.height / 2)
+}
+
+// Clicks or taps whatever is at a pixel of the window.
+fn press_at(tab: BrowserTab, pixel: (F64, F64), by_finger: Bool = false) {
+  if by_finger {
+    tab.finger_down(css("main"), pixel.0, pixel.1)
+    tab.finger_up()
+  } else {
+    tab.point_at(css("main"), pixel.0, pixel.1)
+    tab.pointer_down()
+    tab.pointer_up()
+  }
+}
+
+// A finger never lands on quite the same spot again.
+fn press_twice(tab: BrowserTab, answer: Str, gap: Duration = 150ms, by_finger: Bool = false) {
+  (x, y) = middle_of(tab, answer)
+  if by_finger { tab.tap(answer) } else { tab.click(answer) }
+  wait(gap)
+  press_at(tab, if by_finger { (x - 12, y + 12) } else { (x, y) }, by_finger: by_finger)
+}
+
+test "a double click on “Clear it” can be undone, and a click there a second later plants a hedge" {
+  set_time_limit(10m)
+  stroke = [vec2(10, 90), vec2(50, 90)]
+  tab = open_paused()
+  tab.click("Hedge")
+  drag_through(tab, stroke)
+  tab.set_frame_rate(10)
+  for gap in [50ms, 150ms, 300ms] {
+    tab.click("Clear the land")
+    press_twice(tab, "Clear it", gap: gap)
+    expect tab.is_disabled("Clear the land")
+    expect tip_of_undo(tab) == "Take back your clearing of the land"
+    tab.click("Undo")
+  }
+
+  tab.set_frame_rate(60)
+  wait(100ms)
+  expect land_shown(tab) == Set.of([true]) and are_leafy(tab, [bush_of(stroke)]) == [true]
+
+  tab.click("Clear the land")
+  button = middle_of(tab, "Clear it")
+  tab.click("Clear it")
+  wait(1s)
+  press_at(tab, button)
+  expect tip_of_undo(tab) == "Take back the hedge that you planted"
+}
+
+test "a double click or tap on Cancel changes nothing, and one on “Start again” plants nothing" {
+  set_time_limit(10m)
+  tab = open_paused()
+  tab.set_frame_rate(10)
+  for tool in ["Teach", "Gap"] {
+    for by_finger in [false, true] {
+      tab.click(tool)
+      tab.click("New flock")
+      press_twice(tab, "Cancel", by_finger: by_finger)
+      expect diary_lines(tab).is_empty() and tab.is_disabled("Undo") and tool_in_hand(tab) == [tool]
+    }
+  }
+
+  tab.click("Hedge")
+  tab.click("New flock")
+  press_twice(tab, "Start again")
+  expect tab.texts(css(".year")) == ["Year 1"]
+  expect diary_lines(tab).is_empty() and tab.is_disabled("Undo")
 }

@@ -2,30 +2,13 @@ import shading { Vec2, vec2 }
 import test_tabs { BrowserTab, css, wait }
 import ../looking {
   brightness_down_from, canvas, choose_year, clear_the_land, color_at, dark_bush_near, develop,
-  diary_lines, drag_through, go_on_from, is_leafy, is_paved, is_untouched_year_71, is_year_71_with,
+  diary_lines, drag_through, go_on_from, is_paved, is_untouched_year_71, is_year_71_with,
   land_shown, lessons_shown, marked_years, near_holly, on_screen, open_paused, point_at, run_into,
-  start_a_new_flock, teach_at,
+  start_a_new_flock, teach_at, are_leafy, bush_of, tip_of_undo, tool_in_hand,
 }
-import ../map/landscape { Landscape }
 import ../map/opening
 
 with test_tabs
-
-fn tip_of_undo(tab: BrowserTab) -> Text? { tab.attribute("Undo", "data-tip") }
-
-fn tool_in_hand(tab: BrowserTab) -> List<Text> { tab.texts(css(".tools [aria-pressed=true]")) }
-
-fn are_leafy(tab: BrowserTab, bushes: [Vec2]) -> List<Bool> {
-  develop(tab)
-  bushes.map(bush => is_leafy(color_at(tab, bush)))
-}
-
-// A bush of the hedge that this stroke would plant, near its end.
-fn bush_of(stroke: [Vec2]) -> Vec2 {
-  var planted = Landscape()
-  planted.plant_hedge(stroke[0], stroke[1])
-  dark_bush_near(stroke[1], planted)
-}
 
 const upper: List<Vec2> = [vec2(10, 90), vec2(50, 90)]
 const lower: List<Vec2> = [vec2(10, 110), vec2(50, 110)]
