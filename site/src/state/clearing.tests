@@ -170,12 +170,20 @@ fn press_at(tab: BrowserTab, pixel: (F64, F64), by_finger: Bool = false) {
   }
 }
 
-// A finger never lands on quite the same spot again.
-fn press_twice(tab: BrowserTab, answer: Str, gap: Duration = 150ms, by_finger: Bool = false) {
+// Returns whether the second press left the page as the first had. A finger never lands on quite
+// the same spot again.
+fn press_twice(
+  tab: BrowserTab,
+  answer: Str,
+  gap: Duration = 150ms,
+  by_finger: Bool = false,
+) -> ignorable Bool {
   (x, y) = middle_of(tab, answer)
   if by_finger { tab.tap(answer) } else { tab.click(answer) }
   wait(gap)
+  (screen, focused) = (tab.screen(), tab.texts(css(":focus")))
   press_at(tab, if by_finger { (x - 12, y + 12) } else { (x, y) }, by_finger: by_finger)
+  tab.screen() == screen and tab.texts(css(":focus")) == focused
 }
 
 test "a double click on “Clear it” can be undone, and a click there a second later plants a hedge" {
@@ -223,4 +231,27 @@ test "a double click or tap on Cancel changes nothing, and one on “Start again
   press_twice(tab, "Start again")
   expect tab.texts(css(".year")) == ["Year 1"]
   expect diary_lines(tab).is_empty() and tab.is_disabled("Undo")
+}
+
+// With Listen in hand, a touch on the map would open a card. In the smaller windows, the answers
+// lie over the timeline and the tools.
+test "whatever lies behind any answer to any question, a second click or tap there does nothing" {
+  set_time_limit(20m)
+  (width, height, by_finger) = each((1200, 720, false), (320, 568, true), (667, 375, true))
+  tab = open_paused(has_touch_screen: by_finger)
+  tab.resize(width, height)
+  tab.set_frame_rate(4)
+  for (button, agree) in [
+    ("Go on from here", "Go on"),
+    ("Clear the land", "Clear it"),
+    ("New flock", "Start again"),
+  ] {
+    if agree == "Go on" { choose_year(tab, 60) }
+    for answer in ["Cancel", agree] {
+      tab.press_in(button, "enter")
+      expect press_twice(tab, answer, by_finger: by_finger)
+    }
+  }
+
+  expect tab.is_disabled("Clear the land") and tab.texts(css(".year")) == ["Year 1"]
 }
