@@ -9,6 +9,7 @@ An island of 224 territories, each painted in the color of its owner's song. A s
 - **A second lesson never replaces the first.** A bird takes one lesson for each of the three parts of its song. A touch on the ground or on an adult goes to the nearest young bird in earshot that has none for that part. A touch on a young bird that has one is refused, and so is a touch where all in earshot have one. A refusal says why, changes no bird, and leaves Teach in hand with your phrase.
 - **The first birds' syllables aren't copying slips.** They're a beginning of their own, which only a new flock has, and they're underlined, on a square badge where they began. A syllable is circled as a slip only if a bird miscopied it from a tutor.
 - **"Clear the land" and "New flock" ask first,** and say what will go and what will stay. With no hedge and no road, "Clear the land" is disabled.
+- **Answering a question is never a touch.** After you click or tap an answer, a press within 40 pixels of that spot does nothing, on the map or on any control, until half a second has passed without one.
 - **An earlier year is shown exactly as it was,** whatever you've done since. That's its first day, before anything that you did in it.
 - **Looking back changes nothing.** The island goes on as if you'd never looked.
 - **Undo takes back the whole of one piece of your work, and none of the rest.** If you undo it on the same day, the island goes on as if you'd never done it.
@@ -86,7 +87,7 @@ These are only tested:
 - A year's work of one kind on the land shares a line, and what changed nothing leaves none. A lesson with no singer says that its pupil is young, or the last year that began with one.
 - The page shows the chosen year, the same at every visit, and steps through the past at the stated paces. Just a chosen lesson's singers are lit, and the timeline marks the diary's years. Looking back and going on work by keyboard, and by finger on a phone.
 - Only the newest message shows, over the map and clear of the zoom buttons. The first birds begin on their perches.
-- Cancel and Escape change nothing, and each question can be answered by keyboard and on a phone.
+- Cancel and Escape change nothing, and each question can be answered by keyboard and on a phone. A double click or tap on any answer only answers it.
 - The red thread runs unbroken from where a phrase began to its singer, white ones reach everyone else who sings it, and each badge is in the territory where its syllable began.
 - Just the slips are circled, and just the first birds' syllables underlined, on the map and in the notebook. Your own badges have a gold rim. A pale border marks every change of song, and the colors, shapes, hedges and hatching are those of the world. Some of those tests run the shaders on the CPU, and the rest read the notebook or the pixels of a software GPU.
 

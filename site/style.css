@@ -36,6 +36,9 @@ main {
 .toasts { --toasts-inset: 12px auto auto 12px; width: min(24rem, 100vw - var(--notebook-width) - 132px); min-width: 0; }
 .toast button:empty { display: none; }
 
+.questions { display: contents; }
+.shield { position: fixed; z-index: 100; width: 80px; height: 80px; translate: -50% -50%; touch-action: none; }
+
 .timeline { grid-area: timeline; display: flex; align-items: center; gap: 2px 6px; padding: 4px 16px 2px; border-top: 1px solid var(--rule); background: var(--page); }
 .timeline.past { --primary: var(--sepia); background: #f1e2c4; }
 .timeline button { flex: none; }

@@ -1,5 +1,5 @@
 // The page: a map, with its timeline and tools below and a notebook beside it.
-import widgets/dialog { ConfirmDialog }
+import widgets/dialog
 import widgets/toasts { ToastList }
 import widgets/tooltips { Tooltips }
 import ./history/history
@@ -14,6 +14,7 @@ import ./state/tools
 import ./state/undoing
 import ./views/map { MapCanvas }
 import ./views/notebook { Notebook }
+import ./views/questions { Questions }
 import ./views/timeline { Timeline }
 import ./views/toolbar { Toolbar }
 
@@ -41,7 +42,7 @@ view Page() {
     <Timeline/>
     <Toolbar/>
     <Notebook/>
-    <ConfirmDialog/>
+    <Questions/>
     <Tooltips/>
     <ToastList/>
   </main>

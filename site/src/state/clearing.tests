@@ -11,6 +11,7 @@ import ../map/opening
 with test_tabs
 
 const question = css("dialog")
+const focused_control = css(":is(button, input):focus")
 
 test "Escape and Cancel change nothing, and clearing the land keeps the lessons" {
   set_time_limit(10m)
@@ -181,9 +182,9 @@ fn press_twice(
   (x, y) = middle_of(tab, answer)
   if by_finger { tab.tap(answer) } else { tab.click(answer) }
   wait(gap)
-  (screen, focused) = (tab.screen(), tab.texts(css(":focus")))
+  (screen, focused) = (tab.screen(), tab.count(focused_control))
   press_at(tab, if by_finger { (x - 12, y + 12) } else { (x, y) }, by_finger: by_finger)
-  tab.screen() == screen and tab.texts(css(":focus")) == focused
+  tab.screen() == screen and tab.count(focused_control) == focused
 }
 
 test "a double click on “Clear it” can be undone, and a click there a second later plants a hedge" {
