@@ -186,6 +186,40 @@ test "of Tansy's opening, “wee” has the first birds' mark and “tree” has
   expect centers.map(it => is_inked(tab, it, vec2(1.47, -1.47))) == [false, true]
 }
 
+test "Moss's bubble leaves its ending's badges and thread in view, and can still be touched" {
+  set_time_limit(10m)
+  (world, perches) = (opening.world(), opening.landscape().perches)
+  moss = world.flock.owners.first_where(it => it.ring == 4329) else panic("there's no Moss")
+  trail = Trail.of(moss.song.phrase(:ending), :ending, moss.journey, world.flock)
+
+  tab = open_paused()
+  tab.set_frame_rate(10)
+  drag_through(tab, [vec2(71.2, 28.9)])
+  tab.click(css(".own-song .tile:last-child"))
+  wait(2s)
+  tab.set_frame_rate(60)
+  wait(100ms)
+  develop(tab)
+
+  shown = badges.along(trail, perches).map(badge => badge.glyph)
+  expect shown.size == 2
+  for glyph in shown {
+    expect difference(color_at(tab, glyph.center + vec2(-0.4, 0.4)), glyph.color) < 30
+    for corner in [vec2(-1, -1), vec2(1, -1), vec2(-1, 1), vec2(1, 1)] {
+      expect difference(color_at(tab, glyph.center + corner * 1.65), white) < 30
+    }
+  }
+
+  // It's a single hop, part of which is under a badge or a bead.
+  [from, to] = trail.legs[0].way.map(it => perches[it]) else panic("it came by a longer way")
+  expect [0.6, 0.65, 0.7, 0.75].count(along => is_thread(color_at(tab, from.mix(to, F32(along)))))
+    >= 2
+
+  drag_through(tab, [Bubble.of(moss.song, to, 1.25, world.today).center])
+  expect tab.texts(css("h2")) == ["Moss ring 4329"]
+  expect tab.name_of(css(".own-song [aria-pressed=true]")) == "Trace the middle si-tre"
+}
+
 test "each phrase in a bubble can be touched, and the notebook then tells of that one" {
   set_time_limit(10m)
   (world, perches) = (opening.world(), opening.landscape().perches)
