@@ -3,6 +3,7 @@ import shading { Vec2 }
 import ../draw/birds
 import ../draw/bubbles { Bubble }
 import ../draw/chorus { Solo }
+import ../draw/singer
 import ../draw/timing { Time }
 import ../map/atlas
 import ../rules/song { Part }
@@ -31,7 +32,7 @@ pub fn solos() -> List<Solo> {
   followed = followed_solo()
   if followed is some(solo) { shown.push(solo) }
   if @hovered is some(territory) and territory != followed?.territory {
-    shown.push(solo_at(territory, scale: 1.05))
+    shown.push(hovered_solo(territory))
   }
 
   shown
@@ -41,18 +42,14 @@ fn followed_solo() -> Solo? {
   if selection.has_left { return none }
   followed = try selection.bird
   :grown(adult) = followed else return none
-  var solo = solo_at(followed.place(), scale: 1.25)
-  if selection.trail is some(trail)
-      and adult.song.phrase(trail.part).syllables == trail.phrase.syllables {
-    solo.bubble.highlight(trail.part)
-  }
-
-  solo
+  (territory, perches) = (followed.place(), life.landscape.perches)
+  bubble = singer.bubble_of(adult, territory, selection.trail, perches, life.world().today)
+  Solo { territory, bubble }
 }
 
-fn solo_at(territory: Territory, scale: F32) -> Solo {
+fn hovered_solo(territory: Territory) -> Solo {
   (sung, perch) = (life.world().flock.owners[territory].song, life.landscape.perches[territory])
-  Solo { territory, bubble: Bubble.of(sung, perch, scale, life.world().today) }
+  Solo { territory, bubble: Bubble.of(sung, perch, 1.05, life.world().today) }
 }
 
 fn phrase_at(place: Vec2) -> (Territory, Part)? {
