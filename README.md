@@ -10,6 +10,7 @@ An island of 224 territories, each painted in the color of its owner's song. A s
 - **The first birds' syllables aren't copying slips.** They're a beginning of their own, which only a new flock has, and they're underlined, on a square badge where they began. A syllable is circled as a slip only if a bird miscopied it from a tutor.
 - **"Clear the land" and "New flock" ask first,** and say what will go and what will stay. With no hedge and no road, "Clear the land" is disabled.
 - **Answering a question is never a touch.** After you click or tap an answer, a press within 40 pixels of that spot does nothing, on the map or on any control, until half a second has passed without one.
+- **A singer's bubble never hides where its traced phrase began.** It moves aside from the badges and the red thread. A bubble that only opens under the mouse may cover them.
 - **An earlier year is shown exactly as it was,** whatever you've done since. That's its first day, before anything that you did in it.
 - **Looking back changes nothing.** The island goes on as if you'd never looked.
 - **Undo takes back the whole of one piece of your work, and none of the rest.** If you undo it on the same day, the island goes on as if you'd never done it.
@@ -89,9 +90,10 @@ These are only tested:
 - Only the newest message shows, over the map and clear of the zoom buttons. The first birds begin on their perches.
 - Cancel and Escape change nothing, and each question can be answered by keyboard and on a phone. A double click or tap on any answer only answers it.
 - The red thread runs unbroken from where a phrase began to its singer, white ones reach everyone else who sings it, and each badge is in the territory where its syllable began.
+- A singer's bubble touches no badge and no red thread, and its phrases can be touched. That's tried for every owner's traces, in three of the opening years and on four other islands.
 - Just the slips are circled, and just the first birds' syllables underlined, on the map and in the notebook. Your own badges have a gold rim. A pale border marks every change of song, and the colors, shapes, hedges and hatching are those of the world. Some of those tests run the shaders on the CPU, and the rest read the notebook or the pixels of a software GPU.
 
-These are checked as it runs, and would be a panic: that a bird only asks for a territory that it can have, that it has heard and practiced something before it searches, that it has been to the place where it learned a phrase, and that a lesson whose pupil has gone was sung when some year began.
+These are checked as it runs, and would be a panic: that a bird only asks for a territory that it can have, that it has heard and practiced something before it searches, that it has been to the place where it learned a phrase, that a singer's bubble finds a place clear of the badges, and that a lesson whose pupil has gone was sung when some year began.
 
 Nobody has listened to the sound or run the page on a real GPU. The tests only check a syllable's pitch and swell, and that playing it doesn't fail.
 
@@ -101,6 +103,7 @@ Nobody has listened to the sound or run the page on a real GPU. The tests only c
 - A marker under the zoom buttons counts as out of view. In the map's bottom right corner it can't be brought out, so Enter does nothing there.
 - The notebook's list of the commonest songs has no marks, since its songs are no one bird's.
 - Tracing a song from the notebook takes up the Listen tool.
+- A singer's bubble takes the nearest place that's clear of all three of its phrases' paths, so that it stays still while you touch them. Failing that it clears just the traced one, or if the thread leaves no room, just the badges. If its tail can't reach the singer, a thin line does. The mouse on it closes any other bubble.
 - A past year is a still picture, in a brown frame. Listen stays in hand when you come back from it.
 - The past stands still while "Go on from here" is asking, and plays on if you say no.
 - More work of one kind in a year brings its line back to the top of the diary. A road that breaks a hedge is only a road there.

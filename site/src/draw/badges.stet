@@ -2,7 +2,7 @@
 import shading { Quad, Rgb, Rgba, Vec2, vec2, white }
 import ../map/atlas
 import ../rules/territories { Territory }
-import ../rules/trail { Trail }
+import ../rules/trail { Leg, Trail }
 import ./glyphs { Glyph }
 import ./painting { Painted }
 import ./palette { gold, ink }
@@ -11,10 +11,14 @@ import ./shapes { Layers, circle, rounded_box }
 // How far each badge of a pair is from their middle.
 const spread: Vec2 = vec2(2.1, 0)
 
+pub fn along(trail: Trail, perches: [Vec2]) -> List<Badge> {
+  trail.legs.flat_map(leg => at_start_of(leg, perches))
+}
+
 // A slip's badge has a dark ring for its rim, and the viewer's a gold one. A first bird's is
 // square, with its syllable underlined.
-pub fn along(trail: Trail, perches: [Vec2]) -> List<Badge> {
-  trail.legs.flat_map(leg => leg.beats.map(beat => {
+pub fn at_start_of(leg: Leg, perches: [Vec2]) -> List<Badge> {
+  leg.beats.map(beat => {
     center = middle_of_pair(leg.source.lesson.place, perches) + spread * (F32(beat) * 2 - 1)
     (sound, origin) = (leg.source.syllables[beat], leg.source.origins[beat])
     glyph = if origin == :made_up {
@@ -24,7 +28,7 @@ pub fn along(trail: Trail, perches: [Vec2]) -> List<Badge> {
     }
 
     Badge { glyph, rim: if origin == :viewer { gold } else { ink } }
-  }))
+  })
 }
 
 // It's below the perch, or as much nearer the home as it takes to have both badges in the

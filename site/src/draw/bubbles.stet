@@ -5,9 +5,11 @@ import ../rules/calendar { Day }
 import ../rules/phrase { Phrase }
 import ../rules/song { Part, Song, per_part, syllables_per_song }
 import ./glyphs { Glyph, mark_of }
+import ./guides
 import ./painting { Painted }
 import ./palette { ink }
 import ./shapes { Layers, rounded_box, taper }
+import ./strokes { Stroke }
 
 const backing: Rgb = srgb(0xfffdf7)
 const plain_tint: Rgb = srgb(0xf3ecdd)
@@ -15,11 +17,17 @@ const catchy_tint: Rgb = srgb(0xffe9a3)
 
 const phrase_width: F32 = 5.3
 const half_size: Vec2 = vec2(phrase_width * 1.5 + 0.35, 3.15)
+const shadow_offset: Vec2 = vec2(0.2, 0.5)
 
-// `speaker` is the point that the tail reaches for, and `tints` are the colors behind the phrases.
-// `highlighted` is the position of the phrase that's outlined, if any is.
+// In map units. A tail stops short of its bird, and only stretches a little way to reach it.
+const tail_gap: F32 = 1.9
+const longest_tail: F32 = 3.5
+
+// `speaker` is the tip of the tail that points at `bird`, and `tints` are the colors behind the
+// phrases. `highlighted` is the position of the phrase that's outlined, if any is.
 pub data Bubble {
   center: Vec2,
+  bird: Vec2,
   speaker: Vec2,
   scale: F32,
   glyphs: [Glyph; syllables_per_song],
@@ -31,13 +39,32 @@ pub data Bubble {
 pub fn Bubble.of(sung: Song, bird: Vec2, scale: F32, today: Day) -> Bubble {
   upward: F32 = if bird.y < 14 { 1 } else { -1 }
   margin = half_size.x * scale + 1
-  speaker = bird + vec2(0, upward * 1.9)
+  speaker = bird + vec2(0, upward * tail_gap)
   center = vec2(clamp(bird.x, margin, atlas.size.x - margin), speaker.y + upward * 4.3 * scale)
   var glyphs = [glyph_for(sung, 0); syllables_per_song]
   for at in 1..syllables_per_song { glyphs[at] = glyph_for(sung, at) }
   tints = per_part(part => tint_for(sung.phrase(part), today))
-  Bubble { center, speaker, scale, glyphs, tints }
+  Bubble { center, bird, speaker, scale, glyphs, tints }
 }
+
+// The same bubble in another place, with its tail turned toward its bird.
+pub fn Bubble.moved_to(self, center: Vec2) -> Bubble {
+  root = center + root_toward((@bird - center) / @scale) * @scale
+  length = min((@bird - root).length() - tail_gap, longest_tail)
+  Bubble { ..self, center, speaker: root + (@bird - root).normalize_or_zero() * length }
+}
+
+// If the tail doesn't reach its bird, a line goes the rest of the way.
+pub fn Bubble.leader(self) -> List<Stroke> {
+  if (@bird - @speaker).length() < tail_gap + 0.1 {
+    []
+  } else {
+    guides.line([@speaker, @bird], ink)
+  }
+}
+
+// A tail begins just inside the bubble, as near as it can to where it's going.
+fn root_toward(tip: Vec2) -> Vec2 { tip.min(half_size - 0.785).max(-(half_size - 0.785)) }
 
 fn tint_for(phrase: Phrase, today: Day) -> Rgb {
   if phrase.catchy_until > today { catchy_tint } else { plain_tint }
@@ -71,6 +98,29 @@ pub fn Bubble.part_at(self, place: Vec2) -> Part? {
   if rounded_box(at, half_size, 1.9) > 0.3 { none } else { Part.all[column_at(at.x, 3)] }
 }
 
+pub fn Bubble.is_on_the_map(self) -> Bool {
+  room = @center.min(atlas.size - @center) - half_size * @scale
+  room.x > 0 and room.y > 0
+}
+
+// How far a place is from the box that has the phrases, given its offset from the box's center.
+pub fn distance_to_box(offset: Vec2, scale: F32) -> F32 {
+  rounded_box(offset / scale, half_size, 1.9) * scale
+}
+
+// How far a place is from anything that's painted, which includes the tail and the shadow.
+pub fn Bubble.distance_to(self, place: Vec2) -> F32 {
+  at = (place - @center) / @scale
+  min(@body_at(at) - 0.13, shadow_at(at)) * @scale
+}
+
+fn Bubble.body_at(self, at: Vec2) -> F32 {
+  tip = (@speaker - @center) / @scale
+  min(rounded_box(at, half_size, 1.9), taper(at, root_toward(tip), tip, 0.9, 0.05))
+}
+
+fn shadow_at(at: Vec2) -> F32 { rounded_box(at - shadow_offset, half_size, 1.9) }
+
 // Which of so many equal columns a point is in.
 fn column_at(x: F32, columns: Int) -> Int {
   ((x / (phrase_width * 3) + 0.5) * F32(columns)).floor().to_int_clamped(0, columns - 1)
@@ -78,17 +128,18 @@ fn column_at(x: F32, columns: Int) -> Int {
 
 pub Bubble is Painted {
   fn quad(self) -> Quad {
-    Quad.rectangle(@center, (half_size + vec2(1, 2)) * 2 * @scale, 0)
+    reach = ((half_size + 1) * @scale).max((@speaker - @center).abs() + @scale)
+    Quad.rectangle(@center, reach * 2, 0)
   }
 
   fn color_at(self, place: Vec2, pixel: F32) -> Rgba? {
-    (at, tip) = ((place - @center) / @scale, (@speaker - @center) / @scale)
-    body = min(rounded_box(at, half_size, 1.9), taper(at, tip * 0.55, tip, 0.9, 0.05))
+    at = (place - @center) / @scale
+    body = @body_at(at)
     part = column_at(at.x, 3)
     tile = rounded_box(at - vec2(F32(part - 1) * phrase_width, 0), vec2(2.48, 2.65), 1.5)
 
     var layers = Layers(pixel / @scale)
-    layers.add(rounded_box(at - vec2(0.2, 0.5), half_size, 1.9), ink, opacity: 0.15)
+    layers.add(shadow_at(at), ink, opacity: 0.15)
     layers.add(body - 0.13, ink, opacity: 0.75)
     layers.add(body, backing)
     if part == @highlighted { layers.add(tile - 0.24, ink) }

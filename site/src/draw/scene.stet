@@ -55,6 +55,7 @@ fn Scene.paint_land(self, edit pass: RenderPass, pixel: F32) {
 fn Scene.paint_life(self, edit pass: RenderPass, pixel: F32) {
   perches = @landscape.perches
   if @spotlight is some(traced) {
+    paint(edit pass, @bubbles.flat_map(Bubble.leader), pixel)
     paint(edit pass, threads.strokes(traced.trail, perches, traced.seconds), pixel)
   }
 

@@ -1,10 +1,9 @@
 import random
 import shading { vec2 }
-import ../history/history { History }
 import ../map/atlas
 import ../map/landscape { Landscape }
+import ../map/lens { Lens }
 import ../map/opening
-import ../rules/land { Land }
 import ../rules/song { Part }
 import ../rules/world { World }
 import ./badges
@@ -35,14 +34,16 @@ fn hides_the_thread(bubble: Bubble, trail: Trail, perches: [Vec2]) -> Bool {
     .any(piece => [piece.from, piece.from.mix(piece.to, 0.5)].any(place => touches(bubble, place)))
 }
 
-// It's on the map, at its full size, and points at its singer from nearby without covering it.
+// It's on the map, at its full size, clear of a desktop's zoom buttons, and points at its singer
+// from nearby without covering it.
 fn is_easy_to_use(bubble: Bubble, perch: Vec2) -> Bool {
   centers = bubble.glyphs.map(glyph => bubble.center + glyph.center * bubble.scale)
   bubble.scale == 1.25
     and centers.all(it => 2 < it.x < atlas.size.x - 2 and 2 < it.y < atlas.size.y - 2)
+    and centers.all(it => Lens { width: 870, height: 603 }.shows(it))
     and centers.any(it => (it - perch).length() < 24)
     and centers.filter_map(it => bubble.part_at(it)).size == 6
-    and (bubble.speaker - perch).length() < 2
+    and ((bubble.leader().last()?.to else bubble.speaker) - perch).length() < 2
     and not all_over(perch, 1.2).any(place => touches(bubble, place))
 }
 
@@ -89,4 +90,24 @@ test "nor does it for a phrase that was only practiced, wherever the hedges and 
   var world = World(seed, landscape.land())
   world.run(seed * seed * 400)
   expect faults_in(world, landscape.perches, with_practice: true) == (0, 0, 0)
+}
+
+test "a bubble stays where it was unless it's in the way, and seldom moves between its phrases" {
+  set_time_limit(5m)
+  (world, perches) = (opening.world(), opening.landscape().perches)
+  var restless = 0
+  for home, owner in world.flock.owners {
+    usual = Bubble.of(owner.song, perches[home], 1.25, world.today)
+    expect bubble_of(owner, home, none, perches, world.today) == usual
+
+    trails = Part.all.map(it => Trail.of(owner.song.phrase(it), it, owner.journey, world.flock))
+    centers = trails.map(trail => bubble_of(owner, home, trail, perches, world.today).center)
+    is_from_the_south = trails
+      .flat_map(it => it.legs)
+      .all(leg => leg.way.all(it => it == home or perches[it].y > perches[home].y + 4))
+    if is_from_the_south and perches[home].y > 14 { expect centers.all(it => it == usual.center) }
+    if centers.any(it => it != centers[0]) { restless += 1 }
+  }
+
+  expect restless < world.flock.owners.size / 8
 }

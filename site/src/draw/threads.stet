@@ -2,7 +2,7 @@
 // light run along it. Finer threads branch off to every other bird that sings the same phrase.
 import shading { Rgb, Vec2, fract, saturate, smoothstep, white }
 import ../rules/territories { Territory }
-import ../rules/trail { Trail }
+import ../rules/trail { Leg, Trail }
 import ./palette { crimson, gold }
 import ./strokes { Stroke }
 
@@ -34,15 +34,21 @@ fn Bend.strokes(self, perches: [Vec2], radius: F32, color: Rgb) -> List<Stroke> 
   })
 }
 
-// `seconds` is how long ago the phrase was touched.
-pub fn strokes(trail: Trail, perches: [Vec2], seconds: F32) -> List<Stroke> {
+// The whole of the red thread.
+pub fn along(legs: [Leg], perches: [Vec2]) -> List<Stroke> {
   var thread = List<Stroke>()
-  for at, leg in trail.legs {
+  for at, leg in legs {
     // Only one of the syllables came by the older leg, so it's thinner.
-    radius: F32 = if at == trail.legs.size - 1 { 0.5 } else { 0.26 }
+    radius: F32 = if at == legs.size - 1 { 0.5 } else { 0.26 }
     thread.append(bends_of(leg.way).flat_map(bend => bend.strokes(perches, radius, crimson)))
   }
 
+  thread
+}
+
+// `seconds` is how long ago the phrase was touched.
+pub fn strokes(trail: Trail, perches: [Vec2], seconds: F32) -> List<Stroke> {
+  var thread = along(trail.legs, perches)
   thread.truncate(
     (saturate(seconds / unwinding_seconds) * F32(thread.size)).to_int_clamped(0, thread.size)
   )

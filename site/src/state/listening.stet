@@ -20,6 +20,9 @@ const youngster_reach: F32 = 1.6
 // The territory whose song is held open by the mouse.
 var hovered: Territory? = none
 
+// Finding a place for its bubble takes a search, so that isn't done again at every frame.
+live singers_solo = followed_solo()
+
 // Later ones cover earlier ones. The chorus falls silent to leave a path or a lesson's singers
 // clear.
 pub fn solos() -> List<Solo> {
@@ -29,9 +32,8 @@ pub fn solos() -> List<Solo> {
       .filter(solo => solo.territory != @hovered)
   }
 
-  followed = followed_solo()
-  if followed is some(solo) { shown.push(solo) }
-  if @hovered is some(territory) and territory != followed?.territory {
+  if @singers_solo is some(solo) { shown.push(solo) }
+  if @hovered is some(territory) and territory != @singers_solo?.territory {
     shown.push(hovered_solo(territory))
   }
 
@@ -56,14 +58,18 @@ fn phrase_at(place: Vec2) -> (Territory, Part)? {
   solos().filter_map(solo => (solo.territory, try solo.bubble.part_at(place))).last()
 }
 
-// A bubble stays open while the mouse is over it, so that its phrases can be reached.
+// A bubble stays open while the mouse is over it, so that its phrases can be reached. The
+// singer's comes first, since the way to it may lead under other birds' bubbles.
 pub fn hover(place: Vec2?) {
-  at = place else {
-    @hovered = none
-    return
+  @hovered = if place is some(at) { song_held_at(at) } else { none }
+}
+
+fn song_held_at(place: Vec2) -> Territory? {
+  if @singers_solo is some(solo) and solo.bubble.part_at(place) is not none {
+    return solo.territory
   }
 
-  @hovered = if phrase_at(at) is some((territory, _)) { territory } else { atlas.territory_at(at) }
+  if phrase_at(place) is some((territory, _)) { territory } else { atlas.territory_at(place) }
 }
 
 pub fn touch(place: Vec2) {

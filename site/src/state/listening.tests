@@ -5,11 +5,11 @@ import ../draw/palette
 import ../draw/threads
 import ../looking {
   color_at, develop, difference, drag_through, is_in_the_open, is_painted, open_paused, point_at,
-  start_a_new_flock,
+  choose_year,
 }
+import ../history/island { Island }
 import ../map/opening
 import ../rules/phrase { spell }
-import ../rules/songbook { song_spelled }
 import ../rules/territories
 import ../rules/trail { Leg, Trail, legs_of }
 import ../rules/world { World }
@@ -123,12 +123,19 @@ fn is_inked(tab: BrowserTab, center: Vec2, offset: Vec2) -> Bool {
   })
 }
 
-// Touches the owner of a perch, and says which of the syllables in its bubble have ink above them,
-// as only a ring does, and which have it below.
-fn ink_over(tab: BrowserTab, perch: Vec2) -> (List<Bool>, List<Bool>) {
-  drag_through(tab, [perch])
+fn singers_bubble(world: World, perches: [Vec2], home: Territory, traced: Part) -> Bubble {
+  owner = world.flock.owners[home]
+  trail = Trail.of(owner.song.phrase(traced), traced, owner.journey, world.flock)
+  singer.bubble_of(owner, home, trail, perches, world.today)
+}
+
+// Touches an owner in one of the opening years, and says which of the syllables in its bubble have
+// ink above them, as only a ring does, and which have it below.
+fn ink_over(tab: BrowserTab, island: Island, home: Territory) -> (List<Bool>, List<Bool>) {
+  choose_year(tab, island.year())
+  drag_through(tab, [island.landscape.perches[home]])
   develop(tab)
-  bubble = Bubble.of(song_spelled(tab.texts(css(".spelling"))[0]), perch, 1.25, 0)
+  bubble = singers_bubble(island.world, island.landscape.perches, home, :opening)
   centers = bubble.glyphs.map(glyph => bubble.center + glyph.center * 1.25)
 
   // The traced phrase's outline is just over a high note, so this looks up toward its middle. One
@@ -142,29 +149,23 @@ fn ink_over(tab: BrowserTab, perch: Vec2) -> (List<Bool>, List<Bool>) {
 
 test "a bubble has no marks for a faithful copy, rings for slips, and a first bird's six underlines" {
   set_time_limit(10m)
-  landscape = opening.landscape()
-  perch = landscape.perches[85]
+  years = opening.history().first_days
   (on_none, on_all) = (List.filled(6, false), List.filled(6, true))
   tab = open_paused()
-  expect ink_over(tab, perch) == (on_none, on_none)
-  start_a_new_flock(tab)
-  expect ink_over(tab, perch) == (on_none, on_all)
+  expect ink_over(tab, years[60].value, 85) == (on_none, on_none)
+  expect ink_over(tab, years[0].value, 85) == (on_none, on_all)
 
   // Those who follow the first birds beside the road lose their low notes.
-  tab.set_frame_rate(5)
-  tab.click("Faster")
-  wait(1500ms)
-  tab.click("Pause")
-  tab.set_frame_rate(60)
-  wait(200ms)
-  by_the_road = landscape.land().noisy.keys().map(it => landscape.perches[it])
-  slipped = by_the_road.first_where(it => {
+  choose_year(tab, 4)
+  landscape = years[3].landscape
+  slipped = landscape.land().noisy.keys().first_where(it => {
     tab.press("escape")
-    drag_through(tab, [it])
+    drag_through(tab, [landscape.perches[it]])
     tab.count(css(".own-song .slip")) > 0
   }) else panic("no owner has slipped")
 
-  expect ink_over(tab, slipped).0 == List.filled_by(6, at => {
+  tab.press("escape")
+  expect ink_over(tab, years[3].value, slipped).0 == List.filled_by(6, at => {
     tab.count(css(".own-song .tile:nth-child({at / 2 + 1}) g:nth-child({at % 2 + 1}) .slip")) == 1
   })
 }
@@ -215,7 +216,12 @@ test "Moss's bubble leaves its ending's badges and thread in view, and can still
   expect [0.6, 0.65, 0.7, 0.75].count(along => is_thread(color_at(tab, from.mix(to, F32(along)))))
     >= 2
 
-  drag_through(tab, [Bubble.of(moss.song, to, 1.25, world.today).center])
+  // On its way there, the mouse opens a neighbor's bubble over the middle of Moss's.
+  middle = singers_bubble(world, perches, trail.legs[0].way[1], :ending).center + vec2(0, 2.5)
+  neighbor =
+    perches.first_where(it => Bubble.of(moss.song, it, 1.05, 0).part_at(middle) is not none)
+  point_at(tab, neighbor else panic("no other bubble opens there"))
+  drag_through(tab, [middle])
   expect tab.texts(css("h2")) == ["Moss ring 4329"]
   expect tab.name_of(css(".own-song [aria-pressed=true]")) == "Trace the middle si-tre"
 }
@@ -224,7 +230,7 @@ test "each phrase in a bubble can be touched, and the notebook then tells of tha
   set_time_limit(10m)
   (world, perches) = (opening.world(), opening.landscape().perches)
   owner = world.flock.owners[85]
-  bubble = Bubble.of(owner.song, perches[85], 1.25, world.today)
+  bubble = singers_bubble(world, perches, 85, :opening)
   tab = open_paused()
   drag_through(tab, [perches[85]])
   for part in [Part.ending, :opening, :middle] {
