@@ -109,6 +109,34 @@ test "a drag by keys is one stroke for as long as Shift is held" {
   expect [vec2(65, 69), vec2(52, 69)].map(place => is_paved(tab, place)) == [true, false]
 }
 
+test "a drag by keys outlasts the mouse, P and +, and one Undo takes all of it" {
+  set_time_limit(10m)
+  (by_keys, by_the_mouse) = ([vec2(90, 69), vec2(58, 69)], [vec2(50, 110), vec2(34, 110)])
+  tab = open_paused()
+  tab.press("h")
+  tab.focus(canvas)
+  for between in ["mouse", "p", "+"] {
+    tab.key_down("shift")
+    for _ in 0..8 { tab.press("left") }
+    if between == "mouse" { point_at(tab, by_the_mouse[0]) } else { tab.press(between) }
+    for _ in 0..8 { tab.press("left") }
+    tab.key_up("shift")
+    for _ in 0..16 { tab.press("right") }
+    tab.press("0")
+    expect are_leafy(tab, [bush_of(by_keys), bush_of(by_the_mouse)]) == [true, false]
+    tab.press("ctrl+z")
+    expect diary_lines(tab).is_empty()
+  }
+
+  expect land_shown(tab) == Set.of([true]) and are_leafy(tab, [bush_of(by_keys)]) == [false]
+
+  // Letting go of Shift makes two drags of it.
+  for _ in 0..2 { drag_left_by_keys(tab, 8) }
+  tab.press("ctrl+z")
+  expect diary_lines(tab) == ["Year 61 | You planted hedges."]
+  expect are_leafy(tab, [bush_of(by_keys)]) == [false]
+}
+
 test "on a phone, Undo is in view with the map, and closes a gap that a finger cut" {
   set_time_limit(10m)
   bush = dark_bush_near(vec2(30, 61), opening.landscape())
