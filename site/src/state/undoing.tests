@@ -137,6 +137,69 @@ test "a drag by keys outlasts the mouse, P and +, and one Undo takes all of it" 
   expect are_leafy(tab, [bush_of(by_keys)]) == [false]
 }
 
+type Hand = keys | mouse | finger
+
+// Drags to the right in two halves, and does something else in between.
+fn drag_around(tab: BrowserTab, hand: Hand, between: fn()) {
+  (x, y) = on_screen(tab, vec2(20, 30))
+  tab.point_at(canvas, x, y)
+  tab.focus(canvas)
+  match hand {
+    :keys => tab.key_down("shift")
+    :mouse => tab.pointer_down()
+    :finger => tab.finger_down(canvas, x, y)
+  }
+
+  for half in 1..=2 {
+    if half == 2 { between() }
+    match hand {
+      :keys => for _ in 0..3 { tab.press("right") }
+      :mouse => tab.point_at(canvas, x + F64(half) * 30, y)
+      :finger => tab.finger_move(canvas, x + F64(half) * 30, y)
+    }
+  }
+
+  match hand {
+    :keys => tab.key_up("shift")
+    :mouse => tab.pointer_up()
+    :finger => tab.finger_up()
+  }
+}
+
+fn interrupt(tab: BrowserTab, hand: Hand, how: Str) {
+  match how {
+    "wheel" => tab.scroll_by(canvas, 0, -100)
+    "move" => if hand != :mouse { tab.point_at(canvas, 200, 400) }
+    "click" => if hand != :mouse { drag_through(tab, [vec2(30, 100)]) }
+    "drag" => if hand != :mouse { drag_through(tab, upper) }
+    "finger" => {
+      tab.finger_down(canvas, 200, 400, finger: 2)
+      tab.finger_move(canvas, 260, 400, finger: 2)
+      tab.finger_up(finger: 2)
+    }
+    else => for key in how.split(' ') { tab.press(key) }
+  }
+}
+
+// The road is earlier work, which has to stay. Each half of the drag digs some of it up.
+test "whatever happens in the middle of a drag, one Undo takes back all of it and nothing else" {
+  set_time_limit(20m)
+  hand = each(Hand.keys, Hand.mouse, Hand.finger)
+  tab = open_paused()
+  tab.set_frame_rate(4)
+  tab.press("r")
+  drag_through(tab, [vec2(14, 30), vec2(60, 30)])
+  keys = ["+", "-", "0", "p p", "x", "escape", "enter", "space", "up", "g", "r", "l g"]
+  for how in keys[..] + ["wheel", "move", "click", "drag", "finger"] {
+    tab.press("0")
+    tab.press("g")
+    drag_around(tab, hand, () => interrupt(tab, hand, how))
+    expect (how, tip_of_undo(tab)) == (how, "Take back the gap that you cut")
+    tab.press("ctrl+z")
+    expect (how, diary_lines(tab)) == (how, ["Year 61 | You laid roads."])
+  }
+}
+
 test "on a phone, Undo is in view with the map, and closes a gap that a finger cut" {
   set_time_limit(10m)
   bush = dark_bush_near(vec2(30, 61), opening.landscape())
