@@ -14,6 +14,7 @@ An island of 224 territories, each painted in the color of its owner's song. A s
 - **An earlier year is shown exactly as it was,** whatever you've done since. That's its first day, before anything that you did in it.
 - **Looking back changes nothing.** The island goes on as if you'd never looked.
 - **Undo takes back the whole of one piece of your work, and none of the rest.** If you undo it on the same day, the island goes on as if you'd never done it.
+- **A drag by keys lasts while Shift is held.** A zoom, P and the mouse don't end it, and the mouse doesn't move its marker.
 - **Nothing but Undo makes a pupil forget.** It forgets that phrase and nothing else, and can be taught another for that part.
 - **A lesson is only credited with syllables that trace back to it,** through tutors. Sounding the same isn't enough.
 - **A lesson may go three hops,** through a gap or around a hedge's end, as songs do.
@@ -33,7 +34,7 @@ One limit remains: nothing is saved, so a reload starts afresh, without your hed
 - **Read your diary.** The notebook lists your work, newest first, and the timeline marks its years. A lesson's line counts the owners who sing it whole and in part, on the day shown. Touch the line to light their territories, until you press Escape, touch the map or take another tool.
 - **Try again.** In the past, "Go on from here" asks, and then makes that day today. The later years go, and so does your work from that year on.
 
-With a keyboard, Tab to the map. The arrows move a marker, Enter touches the map there, and Shift with an arrow drags. A key or a button zooms about the marker, and keeps it in view. If anything else has put it out of view, Enter or Space only brings it back. Moving the mouse over the map puts the marker away.
+With a keyboard, Tab to the map. The arrows move a marker, Enter touches the map there, and Shift with an arrow drags. A key or a button zooms about the marker, and keeps it in view. If anything else has put it out of view, Enter or Space only brings it back. Moving the mouse over the map puts the marker away, unless you're holding Shift to drag.
 
 You can also zoom, pause (P), hurry the years along, turn on the sound, clear the land, or start a new flock and watch dialects form out of babble.
 
@@ -84,7 +85,7 @@ These are only tested:
 - Every tool works by the keyboard alone, and a key or a button that zooms keeps the marker in view.
 - A drag draws only where it goes, whether the one before was made with keys, a mouse or a finger.
 - After any run of hedges, clearings, lessons, undoings, looks back and fresh tries, each day and its diary are the ones that a plain model reaches by living it again from year 1.
-- One Undo takes a whole drag and no more, by mouse or keys, and a finger can undo its tap on a phone. The tip names the work, the pace and the tool stay, and just the undone lesson's trace or lighting is put away.
+- One Undo takes a whole drag and no more, by mouse, finger or keys, whatever is pressed in the middle of it, and a finger can undo its tap on a phone. The tip names the work, the pace and the tool stay, and just the undone lesson's trace or lighting is put away.
 - A year's work of one kind on the land shares a line, and what changed nothing leaves none. A lesson with no singer says that its pupil is young, or the last year that began with one.
 - The page shows the chosen year, the same at every visit, and steps through the past at the stated paces. Just a chosen lesson's singers are lit, and the timeline marks the diary's years. Looking back and going on work by keyboard, and by finger on a phone.
 - Only the newest message shows, over the map and clear of the zoom buttons. The first birds begin on their perches.
@@ -112,7 +113,8 @@ Nobody has listened to the sound or run the page on a real GPU. The tests only c
 - A lesson can't be undone once its pupil has settled, since an adult's song never changes. Undo is then disabled, and doesn't reach back to earlier work.
 - Work can be undone in a later year. Its line and mark go, but the years that began in between still show it, as they were. Going on from one of those brings the work back, with its line.
 - A pupil that forgets goes back to the songs that it was practicing before. If it only began to practice after the lesson, it fills that part with the catchiest version that it heard.
-- Undo in the middle of a drag takes back what has been drawn, and the rest of that drag draws nothing. A drag by keys lasts while Shift is held.
+- Undo in the middle of a drag takes back what has been drawn, and the rest of that drag draws nothing. Nor does it once you've taken another tool.
+- During a drag by keys, Enter, a click and a finger do nothing to the map, and the letters' shortcuts don't work, since Shift is held. Moving the focus off the map ends the drag.
 - In a narrow window, Undo is just its arrow. Once pressed, it hands the focus to the tool in hand.
 - A new message replaces the last one.
 - The first birds begin on their perches. Every later owner hops there as it settles.

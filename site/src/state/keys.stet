@@ -52,11 +52,14 @@ pub fn press_on_map(event: KeyEvent) {
     return tools.steer(way * marker_step, is_dragging: event.shift)
   }
 
-  tools.end_key_stroke()
   if event.key is "Enter" | " " {
     event.prevent_default()
     if not event.repeat { tools.tap_marker() }
   } else if gestures.key(event, viewport.lens.width, viewport.lens.height) is some(motion) {
     tools.zoom_by(motion.scale)
   }
+}
+
+pub fn lift_on_map(event: KeyEvent) {
+  if not event.shift { tools.end_key_stroke() }
 }

@@ -130,6 +130,23 @@ test "the marker stays in view on a zoomed map, and goes when the mouse takes ov
   expect not is_marked(tab, 40)
 }
 
+test "the mouse leaves the marker alone from when Shift is pressed for a drag until it's let go" {
+  set_time_limit(10m)
+  tab = open_paused()
+  tab.press("r")
+  at = steer(tab, middle, vec2(30, 69))
+  tab.key_down("shift")
+  point_at(tab, vec2(50, 110))
+  tab.press("left")
+  tab.key_up("shift")
+  develop(tab)
+  expect is_marked_at(tab, on_screen(tab, at - vec2(2, 0)))
+
+  point_at(tab, vec2(50, 112))
+  develop(tab)
+  expect not is_marked_at(tab, on_screen(tab, at - vec2(2, 0)))
+}
+
 const on_a_hedge: Vec2 = vec2(30, 61)
 
 // Zooms all the way out, and looks at the bush that's nearest, of those that the marker can't hide.

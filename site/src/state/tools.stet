@@ -40,8 +40,11 @@ var is_on_keys = false
 // Whether that stroke has changed anything yet.
 var has_drawn = false
 
-// The keyboard's marker is put away when the pointer moves.
+// The keyboard's marker is put away when the pointer moves, unless Shift is held to drag with it.
 pub live marker: Vec2? = if @is_on_keys { @cursor } else { none }
+
+// Until Shift is let go, nothing else may work on the map, or Undo would find that drag in halves.
+live is_dragging_by_keys = @is_on_keys and not @stroke.is_empty()
 
 // No pixel stands for a place on the map until the map has been drawn.
 tested claim viewport.is_measured or (@cursor is none and @stroke.is_empty())
@@ -57,20 +60,22 @@ var is_pinching = false
 // A trace fades the map, so it's put away to make room for any other work.
 pub fn choose(chosen: Tool) {
   if not is_available(chosen) { return }
-  if chosen != @tool { (@tool, @stroke) = (chosen, []) }
+  if chosen != @tool { drop_stroke() }
+  @tool = chosen
   listening.hover(none)
   if chosen != :listen { selection.clear() }
 }
 
 pub fn press(event: PointerEvent) {
-  if event.button == 0 and viewport.is_measured { @pointers.press(event) }
+  if event.button != 0 or not viewport.is_measured or @is_dragging_by_keys { return }
+  @pointers.press(event)
   @is_pinching = @pointers.count() > 1
 }
 
 // Two fingers always move the map, whatever the tool.
 pub fn move(event: PointerEvent) {
-  if not viewport.is_measured { return }
-  end_key_stroke()
+  is_about_to_drag = @is_on_keys and event.shift and @tool.draws() and @pointers.count() == 0
+  if not viewport.is_measured or @is_dragging_by_keys or is_about_to_drag { return }
   @is_on_keys = false
   aim_at(if event.touch { none } else { viewport.lens.to_map(event.x, event.y) })
   motion = @pointers.move(event) else return
@@ -80,13 +85,18 @@ pub fn move(event: PointerEvent) {
 }
 
 pub fn lift(event: PointerEvent) {
-  @stroke = []
-  if @pointers.lift(event) { tap(viewport.lens.to_map(event.x, event.y)) }
+  is_tap = @pointers.lift(event)
+  end_pointer_stroke()
+  if is_tap { tap(viewport.lens.to_map(event.x, event.y)) }
 }
 
 pub fn cancel(event: PointerEvent) {
-  @stroke = []
   @pointers.cancel(event)
+  end_pointer_stroke()
+}
+
+fn end_pointer_stroke() {
+  if not @is_on_keys and @pointers.count() == 0 { @stroke = [] }
 }
 
 pub fn leave() {
@@ -117,6 +127,7 @@ pub fn drop_stroke() {
 pub fn tap_marker() {
   claim before tap(place) { viewport.lens.shows(place) }
 
+  if @is_dragging_by_keys { return }
   if @marker is some(place) and viewport.lens.shows(place) {
     tap(place)
   } else {

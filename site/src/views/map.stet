@@ -80,6 +80,7 @@ pub view MapCanvas() {
       on.pointerleave={tools.leave()}
       on.wheel.prevent={viewport.follow(gestures.wheel(event, always_zooms: true))}
       on.keydown={keys.press_on_map(event)}
+      on.keyup={keys.lift_on_map(event)}
       on.blur={tools.end_key_stroke()}
     ></canvas>
     <p class="key-help" class.away={@is_marker_high} id="key-help">
