@@ -4,7 +4,7 @@ import ../draw/birds
 import ../draw/palette
 import ../looking {
   clear_the_land, color_at, develop, difference, drag_through, holly, lessons_shown, near_holly,
-  open_paused, opening_time, point_at, start_a_new_flock,
+  open_paused, opening_time, point_at, start_a_new_flock, diary_lines, teach_at, tool_in_hand,
 }
 import ../map/atlas
 import ../map/opening
@@ -151,6 +151,34 @@ test "eleven openings in one place go to eleven birds, and the twelfth is refuse
   tab.click("Listen")
   drag_through(tab, [holly])
   expect lessons_shown(tab) == ["Trace the opening tro-wa"]
+}
+
+test "a touch on Tansy's tail is about Tansy, though Sorrel's middle is nearer" {
+  set_time_limit(10m)
+  tail = vec2(150.1, 23.05)
+  tab = open_paused()
+  drag_through(tab, [tail])
+  expect tab.texts(css("h2")) == ["Tansy ring 4709"]
+  for (place, pupil) in [(tail, "Tansy ring 4709"), (near_holly, "Holly ring 4733")] {
+    teach_at(tab, place)
+    expect tab.texts(css("h2")) == [pupil] and lessons_shown(tab) == ["Trace the opening tro-wa"]
+  }
+}
+
+test "a touch on a bird that has given up is refused, and Listen there opens its card" {
+  set_time_limit(10m)
+  larch = vec2(114.45, 117.4)
+  tab = open_paused()
+  tab.click("Play")
+  wait(420ms)
+  tab.click("Pause")
+  teach_at(tab, larch)
+  expect diary_lines(tab).is_empty() and tool_in_hand(tab) == ["Teach"]
+  expect tab.is_visible("Larch, ring 4654, has given up on finding a territory, and won't learn.")
+
+  tab.click("Listen")
+  drag_through(tab, [larch])
+  expect tab.texts(css("h2")) == ["Larch ring 4654"]
 }
 
 // Whether the line from the pointer leads toward a bird.
