@@ -1,5 +1,6 @@
 import random
 import shading { vec2 }
+import ../draw/sparrow { Sparrow }
 import ../map/landscape { Landscape }
 import ../map/opening
 import ../rules/land { Land }
@@ -143,4 +144,45 @@ test "a touch on the body, head or tail of a bird that has a lesson never goes t
 
     expect choose(center + vec2(0, 1.2), part, world, perches, time) is not :has_one(_, _)
   }
+}
+
+// The shader says where a bird is drawn. One that's flying off counts however far it has faded.
+fn is_drawn_at(bird: Sparrow, place: Vec2) -> Bool {
+  Sparrow { ..bird, opacity: 1 }.color_at(place, 0.01) is some(color) and color.a > 0.5
+}
+
+// The ring of the bird that a choice is about, whether it's taught or it refuses.
+fn ring_in(choice: Choice) -> Ring? {
+  match choice {
+    :pupil(bird) => bird.ring
+    :has_one(ring, _) => ring
+    :all_have_one | :none_in_earshot => none
+  }
+}
+
+test "a touch on any part of any young bird means it, or a nearer one that's drawn there too" {
+  set_time_limit(5m)
+  var world = opening.world(), overlaps = 0, on_leavers = 0
+  perches = opening.landscape().perches
+  for day in 0..12 {
+    world.run(5)
+    _ = world.teach(world.youngsters[day].ring, :opening, tro_wa)
+    time = Time { day: F64(world.today) + F64(day) / 12, seconds: F64(day) }
+    drawn = world.youngsters.map(bird => (bird, birds.youngster(bird, perches, time)))
+    for (_, picture) in drawn {
+      nearby = drawn.filter(((_, it)) => (it.body_center() - picture.body_center()).length() < 5)
+      for k in 0..81 {
+        touch = picture.body_center() + vec2(F32(k % 9 - 4), F32(k / 9 - 4)) * 0.31
+        under = nearby.filter(((_, it)) => is_drawn_at(it, touch))
+        (meant, _) = under.min_by(((_, it)) => (it.body_center() - touch).length()) else continue
+        choice = choose(touch, :opening, world, perches, time)
+        expect ring_in(choice) == meant.ring
+        expect (choice is :pupil(_)) == (meant.stage != :leaving and meant.memory.gifts.size == 0)
+        if under.size > 1 { overlaps += 1 }
+        if meant.stage == :leaving { on_leavers += 1 }
+      }
+    }
+  }
+
+  expect overlaps > 100 and on_leavers > 20
 }
