@@ -7,6 +7,7 @@ An island of 224 territories, each painted in the color of its owner's song. A s
 
 ## What the owner has decided
 - **A second lesson never replaces the first.** A bird takes one lesson for each of the three parts of its song. A touch on the ground or on an adult goes to the nearest young bird in earshot that has none for that part. A touch on a young bird that has one is refused, and so is a touch where all in earshot have one. A refusal says why, changes no bird, and leaves Teach in hand with your phrase.
+- **A touch on any part of a young bird means that bird.** Where two overlap, it's the one whose middle is nearer. One that has given up refuses a lesson, and says why. Listen opens that same bird's card, unless you touch a bubble.
 - **The first birds' syllables aren't copying slips.** They're a beginning of their own, which only a new flock has, and they're underlined, on a square badge where they began. A syllable is circled as a slip only if a bird miscopied it from a tutor.
 - **"Clear the land" and "New flock" ask first,** and say what will go and what will stay. With no hedge and no road, "Clear the land" is disabled.
 - **Answering a question is never a touch.** After you click or tap an answer, a press within 40 pixels of that spot does nothing, on the map or on any control, until half a second has passed without one.
@@ -80,7 +81,7 @@ These are only tested:
 - Dialects form and part along hedges, low notes die out in traffic, and a taught phrase spreads and only passes a hedge by a gap.
 - A searching bird makes for the open territory where it will be best understood, and of songs that tie it keeps the first. Both are compared with a plain model, on hedged and noisy land.
 - A hedge that's drawn from coast to coast has no holes, and a road makes the territories near it noisy. The page tests also check, as they go, that the birds' land is the one that has been drawn.
-- A touch counts as being in the territory whose outline is around it. A touch on a young bird teaches that bird or nobody. Any other lesson goes to the nearest bird that can take it, which is the one that the pointer's line leads to, and stays on the side of the hedge that you touched, unless there's a short way around.
+- A touch counts as being in the territory whose outline is around it. A touch on any part of a young bird teaches that bird or nobody. Any other lesson goes to the nearest bird that can take it, which is the one that the pointer's line leads to, and stays on the side of the hedge that you touched, unless there's a short way around.
 - Owners and young birds stand inside their own borders, wherever the roads run, and a hop passes over no third territory.
 - Every tool works by the keyboard alone, and a key or a button that zooms keeps the marker in view.
 - A drag draws only where it goes, whether the one before was made with keys, a mouse or a finger.

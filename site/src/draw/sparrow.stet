@@ -40,9 +40,9 @@ pub data Sparrow {
 
 pub fn Sparrow.body_center(self) -> Vec2 { @at - vec2(0, @height) }
 
-// Whether the bird itself is drawn at a place, and not just its shadow.
+// Whether the bird itself is drawn at a place, and not just its shadow, however faded it is.
 pub fn Sparrow.covers(self, place: Vec2) -> Bool {
-  @color_at(place, 0.01) is some(color) and color.a > 0.5
+  Sparrow { ..self, opacity: 1 }.color_at(place, 0.01) is some(color) and color.a > 0.5
 }
 
 pub Sparrow is Painted {

@@ -11,10 +11,11 @@ import ../rules/territories { Territory }
 import ../rules/youngster { Youngster }
 import ../sound/speaker
 import ./life
+import ./pupils
 import ./selection
 import ./viewport
 
-// How near a touch has to be to a young bird, in map units.
+// How near to a young bird's middle a touch has to be if it misses, in map units.
 const youngster_reach: F32 = 1.6
 
 // The territory whose song is held open by the mouse.
@@ -80,8 +81,7 @@ pub fn touch(place: Vec2) {
 }
 
 fn youngster_at(place: Vec2) -> Youngster? {
-  nearest = try life.world().youngsters.min_by(bird => (where_is(bird) - place).length())
-  if (where_is(nearest) - place).length() < youngster_reach { nearest } else { none }
+  pupils.touched(place, youngster_reach, life.world(), life.landscape.perches, life.time())
 }
 
 pub fn where_is(bird: Youngster) -> Vec2 {

@@ -1,4 +1,4 @@
-// Which young bird a touch would teach.
+// Which young bird a touch means, and which it would teach.
 import shading { Vec2 }
 import ../draw/birds
 import ../draw/timing { Time }
@@ -13,17 +13,20 @@ import ../rules/youngster { Youngster }
 const body_radius: F32 = 0.9
 
 // `has_one` is a bird that was touched, with the lesson that it already has for that part.
-pub type Choice = pupil(Youngster) | has_one(Ring, Syllables) | all_have_one | none_in_earshot
+pub type Choice =
+  | pupil(Youngster)
+  | has_one(Ring, Syllables)
+  | has_given_up(Ring)
+  | all_have_one
+  | none_in_earshot
 
 // A bird that's touched is the only candidate, even if it's in the air over a hedge. Otherwise it's
 // the nearest in earshot of the ground that was touched, of those with no lesson for this part.
 pub fn choose(place: Vec2, part: Part, world: World, perches: [Vec2], time: Time) -> Choice {
   claim if result is :pupil(bird) { bird.stage != :leaving and not bird.memory.gifts.has(part) }
 
-  touched = world.youngsters.filter(
-    bird => bird.stage != :leaving and is_touched(bird, part, place, perches, time)
-  )
-  if touched.min_by(bird => distance_to(bird, place, perches, time)) is some(bird) {
+  if touched(place, body_radius, world, perches, time) is some(bird) {
+    if bird.stage == :leaving { return :has_given_up(bird.ring) }
     gift = bird.memory.gifts.get(part) else return :pupil(bird)
     return :has_one(bird.ring, gift.syllables)
   }
@@ -34,10 +37,15 @@ pub fn choose(place: Vec2, part: Part, world: World, perches: [Vec2], time: Time
   :pupil(untaught.min_by(bird => distance_to(bird, place, perches, time)) else return :all_have_one)
 }
 
-// If a bird has a lesson, its head and tail count too, or a touch there would teach another bird.
-fn is_touched(bird: Youngster, part: Part, place: Vec2, perches: [Vec2], time: Time) -> Bool {
-  distance_to(bird, place, perches, time) < body_radius
-    or (bird.memory.gifts.has(part) and birds.youngster(bird, perches, time).covers(place))
+// Of the young birds that are drawn at a place, this is the one whose middle is nearest. If there's
+// none, a bird whose middle is within `reach` will do.
+pub fn touched(place: Vec2, reach: F32, world: World, perches: [Vec2], time: Time) -> Youngster? {
+  var found = world.youngsters.filter(bird => birds.youngster(bird, perches, time).covers(place))
+  if found.is_empty() {
+    found = world.youngsters.filter(bird => distance_to(bird, place, perches, time) < reach)
+  }
+
+  found.min_by(bird => distance_to(bird, place, perches, time))
 }
 
 fn distance_to(bird: Youngster, place: Vec2, perches: [Vec2], time: Time) -> F32 {

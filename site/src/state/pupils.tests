@@ -24,7 +24,7 @@ fn nearest_to(place: Vec2, world: World, perches: [Vec2], time: Time) -> Youngst
   bird
 }
 
-test "a touch right beside a hedge only teaches a bird on its own side" {
+test "a touch right beside a hedge only teaches a bird on its own side, or one that it's on" {
   (landscape, world, west) = divided(F32(each(40, 65, 90, 115, 140)))
   var lessons = 0
   for hedge in landscape.hedges {
@@ -34,7 +34,8 @@ test "a touch right beside a hedge only teaches a bird on its own side" {
         foot = start.mix(end, F32(tenths) / 10)
         touch = foot.mix(atlas.home(side), 0.1)
         pupil = nearest_to(touch, world, landscape.perches, now(world)) else continue
-        expect west.has(pupil.place()) == west.has(side)
+        is_on_it = is_drawn_at(birds.youngster(pupil, landscape.perches, now(world)), touch)
+        expect west.has(pupil.place()) == west.has(side) or is_on_it
         lessons += 1
       }
     }
@@ -155,7 +156,7 @@ fn is_drawn_at(bird: Sparrow, place: Vec2) -> Bool {
 fn ring_in(choice: Choice) -> Ring? {
   match choice {
     :pupil(bird) => bird.ring
-    :has_one(ring, _) => ring
+    :has_one(ring, _) | :has_given_up(ring) => ring
     :all_have_one | :none_in_earshot => none
   }
 }

@@ -39,6 +39,8 @@ pub fn teach_near(place: Vec2) -> Bool {
     :has_one(ring, held) => say(
       "{name_of(ring)}, ring {ring}, already has your {@part.name} “{spell(held)}”, and keeps it."
     )
+    :has_given_up(ring) =>
+      say("{name_of(ring)}, ring {ring}, has given up on finding a territory, and won't learn.")
     :all_have_one => say("Every young bird in earshot already has one of your {@part.name}s.")
     :none_in_earshot => say("Only a young bird can learn, and there's none in earshot just now.")
   }
