@@ -1,12 +1,15 @@
 import shading { vec2 }
 import test_tabs { BrowserTab, becomes_true, css, wait }
+import extra/gestures { Motion }
 import ../draw/birds
 import ../draw/palette
 import ../looking {
-  clear_the_land, color_at, develop, difference, drag_through, holly, lessons_shown, near_holly,
-  open_paused, opening_time, point_at, start_a_new_flock, diary_lines, teach_at, tool_in_hand,
+  canvas, clear_the_land, color_at, develop, difference, drag_through, holly, lessons_shown,
+  near_holly, open_paused, opening_time, point_at, start_a_new_flock, diary_lines, teach_at,
+  tool_in_hand,
 }
 import ../map/atlas
+import ../map/lens { Lens }
 import ../map/opening
 import ../rules/youngster { Youngster }
 
@@ -203,6 +206,30 @@ test "the line from the pointer leads to the bird that would be taught the chose
   }
 }
 
+test "after a zoom, the line leads to the bird that a click then teaches" {
+  set_time_limit(10m)
+  (world, perches) = (opening.world(), opening.landscape().perches)
+  bramble = world.youngsters.first_where(it => it.ring == 4678) else panic("there's no Bramble")
+  tab = open_paused()
+  tab.click("Teach")
+  tab.focus(canvas)
+  point_at(tab, near_holly)
+  tab.press("+")
+  develop(tab)
+
+  box = tab.bounding_box(canvas)
+  var lens = Lens { width: box.width, height: box.height }
+  (x, y) = lens.to_screen(near_holly)
+  lens.follow(Motion { x: box.width / 2, y: box.height / 2, scale: 2 })
+  (from, to) = (lens.to_map(x, y), birds.youngster(bramble, perches, opening_time).body_center())
+  (line_x, line_y) = lens.to_screen(from + (to - from).normalize_or_zero())
+  expect difference(tab.color_at(canvas, line_x, line_y), palette.crimson) < 40
+
+  tab.pointer_down()
+  tab.pointer_up()
+  expect tab.texts(css("h2")) == ["Bramble ring 4678"]
+}
+
 test "messages are over the map, and clear of the zoom buttons" {
   set_time_limit(10m)
   tab = open_paused()
@@ -211,7 +238,7 @@ test "messages are over the map, and clear of the zoom buttons" {
   for _ in 0..3 { drag_through(tab, [vec2(120, 95)]) }
   for (width, height) in [(1200, 720), (800, 600), (390, 800), (360, 740)] {
     tab.resize(width, height)
-    (map, messages) = (tab.bounding_box(looking.canvas), tab.bounding_boxes(css(".toast")))
+    (map, messages) = (tab.bounding_box(canvas), tab.bounding_boxes(css(".toast")))
     expect messages.size == 1
     for box in messages {
       expect box.x >= 0 and box.x + box.width <= map.width

@@ -4,7 +4,8 @@ import ../draw/hedges
 import ../draw/traffic
 import ../looking {
   brightness_down_from, canvas, clear_the_land, color_at, develop, difference, drag_through,
-  is_in_the_open, is_leafy, is_paved, open_paused, start_a_new_flock,
+  is_in_the_open, is_leafy, is_paved, open_paused, start_a_new_flock, are_leafy, dark_bush_near,
+  diary_lines, on_screen,
 }
 import ../map/landscape { Landscape }
 import ../map/lens { Lens }
@@ -83,6 +84,27 @@ test "the map can be zoomed and dragged" {
     .map(bush => expected.to_screen(bush))
     .filter(((x, y)) => 0 < x < box.width - 100 and 0 < y < box.height)
   expect in_view.size > 10 and in_view[..10].all(((x, y)) => is_leafy(tab.color_at(canvas, x, y)))
+}
+
+test "a zoom in the middle of a drag lays no more road, and one Undo takes what there is" {
+  set_time_limit(10m)
+  tab = open_paused()
+  tab.click("Road")
+  (x, y) = on_screen(tab, vec2(30, 110))
+  tab.point_at(canvas, x, y)
+  tab.pointer_down()
+  tab.point_at(canvas, x + 20, y)
+  for _ in 0..2 { tab.press("+") }
+  tab.point_at(canvas, x + 21, y)
+  tab.pointer_up()
+  expect tab.is_enabled("Zoom out")
+
+  tab.press("0")
+  expect are_leafy(tab, [dark_bush_near(vec2(76, 79), opening.landscape())]) == [true]
+  expect [vec2(32, 110), vec2(39, 107), vec2(55, 95)].map(place => is_paved(tab, place))
+    == [true, false, false]
+  tab.click("Undo")
+  expect diary_lines(tab).is_empty()
 }
 
 test "a pinch draws nothing, even with the finger that's lifted last" {
