@@ -1,6 +1,7 @@
 import shading { vec2 }
-import test_tabs { css, open_tab, wait }
+import test_tabs { BrowserTab, css, open_tab, wait }
 import ../draw/hedges
+import ../draw/palette
 import ../draw/traffic
 import ../looking {
   brightness_down_from, canvas, clear_the_land, color_at, develop, difference, drag_through,
@@ -105,6 +106,71 @@ test "a zoom in the middle of a drag lays no more road, and one Undo takes what 
     == [true, false, false]
   tab.click("Undo")
   expect diary_lines(tab).is_empty()
+}
+
+const changes_of_view: List<Text> = ["+", "-", "0", "+ + 0", "- +", "Zoom in", "Show all", "window"]
+
+// None of these moves the mouse, but for the wheel.
+fn change_view(tab: BrowserTab, how: Str) {
+  match how {
+    "wheel" => tab.scroll_by(canvas, 0, 100)
+    "window" => {
+      tab.resize(1100, 640)
+      wait(50ms)
+    }
+    "Zoom in" | "Show all" => tab.press_in(how, "enter")
+    else => for key in how.split(' ') { tab.press_in(canvas, key) }
+  }
+}
+
+// Returns a pixel that's over open ground, but over a hedge once the whole map is shown.
+fn zoom_in_afresh(tab: BrowserTab) -> (F64, F64) {
+  tab.resize(1200, 720)
+  wait(50ms)
+  for key in ["0", "+"] { tab.press_in(canvas, key) }
+  on_screen(tab, vec2(30, 61))
+}
+
+test "a drag that's too short to change the land doesn't, however the view changes during it" {
+  set_time_limit(20m)
+  by_finger = each(false, true)
+  ways: List<Text> = if by_finger { ["wheel", "+"] } else { changes_of_view }
+  tab = open_paused()
+  for tool in ["Road", "Gap"] {
+    tab.click(tool)
+    for how in ways {
+      (x, y) = zoom_in_afresh(tab)
+      if by_finger {
+        tab.finger_down(canvas, x - 14, y)
+        tab.finger_move(canvas, x, y)
+        change_view(tab, how)
+        tab.finger_move(canvas, x + 1, y)
+        tab.finger_up()
+      } else {
+        tab.point_at(canvas, x - 14, y)
+        tab.pointer_down()
+        tab.point_at(canvas, x, y)
+        change_view(tab, how)
+        tab.point_at(canvas, x + 1, y)
+        tab.pointer_up()
+      }
+
+      expect (how, diary_lines(tab)) == (how, [])
+    }
+  }
+}
+
+test "however the view changes, Teach's line begins where a click would land" {
+  set_time_limit(20m)
+  tab = open_paused()
+  tab.click("Teach")
+  for how in changes_of_view {
+    _ = zoom_in_afresh(tab)
+    tab.point_at(canvas, 600.5, 180.5)
+    change_view(tab, how)
+    develop(tab)
+    expect (how, difference(tab.color_at(canvas, 600, 180), palette.crimson) < 40) == (how, true)
+  }
 }
 
 test "a pinch draws nothing, even with the finger that's lifted last" {
