@@ -16,6 +16,7 @@ An island of 224 territories, each painted in the color of its owner's song. A s
 - **Looking back changes nothing.** The island goes on as if you'd never looked.
 - **Undo takes back the whole of one piece of your work, and none of the rest.** If you undo it on the same day, the island goes on as if you'd never done it.
 - **A drag by keys lasts while Shift is held.** A zoom, P and the mouse don't end it, and the mouse doesn't move its marker.
+- **No zoom adds to a stroke,** and Teach's line always leads to the bird that a click would teach. While the marker shows, that's the one that Enter would.
 - **Nothing but Undo makes a pupil forget.** It forgets that phrase and nothing else, and can be taught another for that part.
 - **A lesson is only credited with syllables that trace back to it,** through tutors. Sounding the same isn't enough.
 - **A lesson may go three hops,** through a gap or around a hedge's end, as songs do.
@@ -84,7 +85,7 @@ These are only tested:
 - A touch counts as being in the territory whose outline is around it. A touch on any part of a young bird teaches that bird or nobody. Any other lesson goes to the nearest bird that can take it, which is the one that the pointer's line leads to, and stays on the side of the hedge that you touched, unless there's a short way around.
 - Owners and young birds stand inside their own borders, wherever the roads run, and a hop passes over no third territory.
 - Every tool works by the keyboard alone, and a key or a button that zooms keeps the marker in view.
-- A drag draws only where it goes, whether the one before was made with keys, a mouse or a finger.
+- A drag draws only where it goes, whether the one before was made with keys, a mouse or a finger, and however the view changes during it. Teach's line stays with the mouse through a zoom.
 - After any run of hedges, clearings, lessons, undoings, looks back and fresh tries, each day and its diary are the ones that a plain model reaches by living it again from year 1.
 - One Undo takes a whole drag and no more, by mouse, finger or keys, whatever is pressed in the middle of it, and a finger can undo its tap on a phone. The tip names the work, the pace and the tool stay, and just the undone lesson's trace or lighting is put away.
 - A year's work of one kind on the land shares a line, and what changed nothing leaves none. A lesson with no singer says that its pupil is young, or the last year that began with one.
@@ -116,6 +117,7 @@ Nobody has listened to the sound or run the page on a real GPU. The tests only c
 - A pupil that forgets goes back to the songs that it was practicing before. If it only began to practice after the lesson, it fills that part with the catchiest version that it heard.
 - Undo in the middle of a drag takes back what has been drawn, and the rest of that drag draws nothing. Nor does it once you've taken another tool.
 - During a drag by keys, Enter, a click and a finger do nothing to the map, and the letters' shortcuts don't work, since Shift is held. Moving the focus off the map ends the drag.
+- During a drag by mouse or finger, a key or a button zooms about the pointer. If the map has to move under it even so, the drag picks up from there once the pointer has gone 6 pixels, and draws nothing in between. It's still one stroke.
 - In a narrow window, Undo is just its arrow. Once pressed, it hands the focus to the tool in hand.
 - A new message replaces the last one.
 - The first birds begin on their perches. Every later owner hops there as it settles.

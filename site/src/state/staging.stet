@@ -42,7 +42,7 @@ fn followed_ring() -> List<Stroke> {
 }
 
 fn tool_guides() -> List<Stroke> {
-  match (tools.tool, tools.stroke.last() else tools.cursor) {
+  match (tools.tool, tools.cursor else tools.stroke.last()) {
     (:hedge, _) => guides.line(tools.stroke, paper)
     (:road, some(place)) => guides.dashed_ring(place, roads.noise_reach, ink)
     (:gap, some(place)) => guides.dashed_ring(place, landscape.gap_radius, ink)

@@ -2,6 +2,7 @@ import shading { vec2 }
 import test_tabs { BrowserTab, becomes_true, css, wait }
 import extra/gestures { Motion }
 import ../draw/birds
+import ../draw/guides
 import ../draw/palette
 import ../looking {
   canvas, clear_the_land, color_at, develop, difference, drag_through, holly, lessons_shown,
@@ -219,11 +220,14 @@ test "after a zoom, the line leads to the bird that a click then teaches" {
 
   box = tab.bounding_box(canvas)
   var lens = Lens { width: box.width, height: box.height }
-  (x, y) = lens.to_screen(near_holly)
   lens.follow(Motion { x: box.width / 2, y: box.height / 2, scale: 2 })
-  (from, to) = (lens.to_map(x, y), birds.youngster(bramble, perches, opening_time).body_center())
-  (line_x, line_y) = lens.to_screen(from + (to - from).normalize_or_zero())
-  expect difference(tab.color_at(canvas, line_x, line_y), palette.crimson) < 40
+
+  // The mouse is now inside the ring at the line's end, so that's all there is to see.
+  center = birds.youngster(bramble, perches, opening_time).body_center()
+  for dash in guides.dashed_ring(center, 2.6, palette.crimson)[..3] {
+    (x, y) = lens.to_screen(dash.from.mix(dash.to, 0.5))
+    expect difference(tab.color_at(canvas, x, y), palette.crimson) < 40
+  }
 
   tab.pointer_down()
   tab.pointer_up()

@@ -31,17 +31,33 @@ tested claim is_available(@tool)
 // A trace invites touches on the map, which with another tool would change the land.
 tested claim @tool == :listen or (selection.bird is none and selection.lesson is none)
 
-// Where a mouse or the keyboard's marker is on the map, and the points of the stroke that's being
-// drawn.
-pub var cursor: Vec2? = none
-pub var stroke: List<Vec2> = []
-var is_on_keys = false
-
-// Whether that stroke has changed anything yet.
-var has_drawn = false
-
 // The keyboard's marker is put away when the pointer moves, unless Shift is held to drag with it.
-pub live marker: Vec2? = if @is_on_keys { @cursor } else { none }
+pub var marker: Vec2? = none
+live is_on_keys = @marker is not none
+
+// These are pixels, since the map can be zoomed under a pointer that stays still. `held` is where
+// the pointer that's down last touched or dragged.
+var mouse: (F64, F64)? = none
+var held = (0.0, 0.0)
+
+// Where the marker, or else a mouse, is on the map.
+pub live cursor: Vec2? = if @is_on_keys {
+  @marker
+} else {
+  @mouse.map(((x, y)) => viewport.lens.to_map(x, y))
+}
+
+// The line that's being drawn. A drag has more than one if the map slips under its pointer.
+pub var stroke: List<Vec2> = []
+
+// Whether that drag, and that line of it, have changed anything yet.
+var has_drawn = false
+var has_line_drawn = false
+
+// The map has slipped if it moves by more than this many of its units, and the pointer then has to
+// move this many pixels to draw again.
+const slip: F32 = 0.1
+const tremor = 6.0
 
 // Until Shift is let go, nothing else may work on the map, or Undo would find that drag in halves.
 live is_dragging_by_keys = @is_on_keys and not @stroke.is_empty()
@@ -69,19 +85,25 @@ pub fn choose(chosen: Tool) {
 pub fn press(event: PointerEvent) {
   if event.button != 0 or not viewport.is_measured or @is_dragging_by_keys { return }
   @pointers.press(event)
-  @is_pinching = @pointers.count() > 1
+  (@held, @is_pinching) = ((event.x, event.y), @pointers.count() > 1)
 }
 
 // Two fingers always move the map, whatever the tool.
 pub fn move(event: PointerEvent) {
   is_about_to_drag = @is_on_keys and event.shift and @tool.draws() and @pointers.count() == 0
   if not viewport.is_measured or @is_dragging_by_keys or is_about_to_drag { return }
-  @is_on_keys = false
-  aim_at(if event.touch { none } else { viewport.lens.to_map(event.x, event.y) })
+  @marker = none
+  @mouse = if event.touch { none } else { (event.x, event.y) }
+  aim()
   motion = @pointers.move(event) else return
   if @tool.draws() and not @is_pinching { return drag(motion) }
-  @stroke = []
+  (@stroke, @held) = ([], (motion.x, motion.y))
+  follow(motion)
+}
+
+pub fn follow(motion: Motion) {
   viewport.follow(motion)
+  aim()
 }
 
 pub fn lift(event: PointerEvent) {
@@ -100,7 +122,8 @@ fn end_pointer_stroke() {
 }
 
 pub fn leave() {
-  if not @is_on_keys { aim_at(none) }
+  @mouse = none
+  aim()
 }
 
 // Moves the keyboard's marker, which begins in the middle of the view. The map follows it.
@@ -108,8 +131,8 @@ pub fn steer(step: Vec2, is_dragging: Bool) {
   if not viewport.is_measured or @pointers.count() > 0 { return }
   from = @cursor else viewport.middle()
   to = (from + step).max(Vec2.zero()).min(atlas.size)
-  @is_on_keys = true
-  aim_at(to)
+  @marker = to
+  aim()
   viewport.bring_into_view(to)
   if is_dragging and @tool.draws() { draw(from, to) } else { end_key_stroke() }
 }
@@ -135,30 +158,47 @@ pub fn tap_marker() {
   }
 }
 
-// A key or a button zooms about the marker, if there is one, so that it stays in view.
+// A key or a button zooms about a pointer that's drawing, so that it can carry on, or about the
+// marker, so that it stays in view.
 pub fn zoom_by(scale: F64) {
-  if @marker is some(place) { viewport.zoom_about(place, scale) } else { viewport.zoom_by(scale) }
+  if @tool.draws() and @pointers.count() > 0 {
+    viewport.follow(Motion { x: @held.0, y: @held.1, scale })
+  } else if @marker is some(place) {
+    viewport.zoom_about(place, scale)
+  } else {
+    viewport.zoom_by(scale)
+  }
+
+  aim()
 }
 
-fn aim_at(place: Vec2?) {
-  @cursor = place
-  if @tool == :listen { listening.hover(place) }
+fn aim() {
+  if @tool == :listen { listening.hover(@cursor) }
 }
 
+// Only the pointer's own motion draws. At the map's edge, even a zoom about it has to move the map.
 fn drag(motion: Motion) {
-  from = @stroke.last() else viewport.lens.to_map(motion.x - motion.dx, motion.y - motion.dy)
-  draw(from, viewport.lens.to_map(motion.x, motion.y))
+  under = viewport.lens.to_map(@held.0, @held.1)
+  if @stroke.last() is some(end) and (end - under).length() > slip {
+    if (motion.x - @held.0).hypot(motion.y - @held.1) < tremor { return }
+    (@stroke, @has_line_drawn) = ([under], false)
+  }
+
+  @held = (motion.x, motion.y)
+  draw(@stroke.last() else under, viewport.lens.to_map(motion.x, motion.y))
 }
 
 fn draw(from: Vec2, to: Vec2) {
-  if @stroke.is_empty() { (@stroke, @has_drawn) = ([from], false) }
+  if @stroke.is_empty() {
+    (@stroke, @has_drawn, @has_line_drawn) = ([from], false, false)
+  }
 
   @stroke.push(to)
   match @tool {
     :hedge => add_to_stroke(:hedges, (edit it) => it.plant_hedge(from, to))
     :road => add_to_stroke(:roads, (edit it) => {
       // The island doesn't keep a road until it has some tarmac.
-      if not @has_drawn { it.begin_road(@stroke[0]) }
+      if not @has_line_drawn { it.begin_road(@stroke[0]) }
       it.extend_road(to)
     })
     :gap => add_to_stroke(:gaps, (edit it) => it.cut_gap(from, to))
@@ -167,7 +207,9 @@ fn draw(from: Vec2, to: Vec2) {
 }
 
 fn add_to_stroke(kind: Groundwork, change: fn(edit Landscape)) {
-  if life.reshape(kind, change, is_same_stroke: @has_drawn) { @has_drawn = true }
+  if life.reshape(kind, change, is_same_stroke: @has_drawn) {
+    (@has_drawn, @has_line_drawn) = (true, true)
+  }
 }
 
 pub fn tap(place: Vec2) {

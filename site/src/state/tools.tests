@@ -160,16 +160,43 @@ test "a drag that's too short to change the land doesn't, however the view chang
   }
 }
 
+test "a drag carries on from under the pointer after a zoom, and is still one piece of work" {
+  set_time_limit(10m)
+  tab = open_paused()
+  tab.click("Road")
+  (x, y) = on_screen(tab, vec2(20, 110))
+  tab.point_at(canvas, x, y)
+  tab.pointer_down()
+
+  // The first zoom keeps the road's end under the mouse. The last can't, and puts it at (57, 110).
+  for (key, pixels) in [("+", 40.0), ("+", 120.0), ("0", 160.0), ("x", 200.0)] {
+    tab.point_at(canvas, x + pixels, y)
+    tab.press(key)
+  }
+
+  tab.pointer_up()
+  develop(tab)
+  along = [24, 29, 36, 48, 61].map(it => vec2(F32(it), 110))
+  expect along.map(place => is_paved(tab, place)) == [true, true, true, false, true]
+  tab.click("Undo")
+  expect diary_lines(tab).is_empty()
+}
+
 test "however the view changes, Teach's line begins where a click would land" {
   set_time_limit(20m)
   tab = open_paused()
   tab.click("Teach")
   for how in changes_of_view {
     _ = zoom_in_afresh(tab)
-    tab.point_at(canvas, 600.5, 180.5)
+    tab.point_at(canvas, 600, 180)
     change_view(tab, how)
     develop(tab)
-    expect (how, difference(tab.color_at(canvas, 600, 180), palette.crimson) < 40) == (how, true)
+
+    // The line may be under two pixels wide, so this looks at the four that meet there.
+    seen = [(599, 179), (600, 179), (599, 180), (600, 180)].map(
+      ((x, y)) => tab.color_at(canvas, F64(x), F64(y))
+    )
+    expect (how, seen.any(color => difference(color, palette.crimson) < 40)) == (how, true)
   }
 }
 

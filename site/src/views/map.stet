@@ -78,7 +78,7 @@ pub view MapCanvas() {
       on.pointerup={tools.lift(event)}
       on.pointercancel={tools.cancel(event)}
       on.pointerleave={tools.leave()}
-      on.wheel.prevent={viewport.follow(gestures.wheel(event, always_zooms: true))}
+      on.wheel.prevent={tools.follow(gestures.wheel(event, always_zooms: true))}
       on.keydown={keys.press_on_map(event)}
       on.keyup={keys.lift_on_map(event)}
       on.blur={tools.end_key_stroke()}
