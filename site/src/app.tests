@@ -1,5 +1,5 @@
 import shading { Vec2, srgb, vec2 }
-import test_tabs { BrowserTab, css, open_tab, wait }
+import test_tabs { BrowserTab, css, open_blank_tab, open_tab, wait }
 import ./draw/birds
 import ./draw/chorus
 import ./draw/hedges
@@ -7,12 +7,13 @@ import ./draw/notes
 import ./draw/palette
 import ./draw/traffic
 import ./looking {
-  color_at, develop, difference, is_in_the_open, is_leafy, is_painted, is_yellow, open_paused,
-  opening_time, start_a_new_flock,
+  canvas, color_at, develop, difference, is_in_the_open, is_leafy, is_painted, is_yellow,
+  open_paused, opening_time, start_a_new_flock,
 }
 import ./map/atlas
 import ./map/opening
 import ./rules/territories { Border }
+import ./state/tools { Tool }
 
 with test_tabs
 
@@ -185,6 +186,28 @@ test "the page fits a phone" {
   }
 
   expect tab.bounding_box(css("canvas")).height > 350
+}
+
+fn open_on_a_phone(width: Int, height: Int) -> BrowserTab {
+  tab = open_blank_tab()
+  tab.add_touch_screen()
+  tab.resize(width, height)
+  tab.visit("/")
+  tab
+}
+
+test "a small phone has 200 pixels of map with any tool, and a larger one still has 370" {
+  set_time_limit(10m)
+  tab = open_on_a_phone(320, 568)
+  for (width, height, least) in [
+    (320, 568, 200), (320, 640, 200), (375, 553, 200), (390, 800, 370),
+  ] {
+    tab.resize(width, height)
+    for tool in Tool.all {
+      tab.tap(tool.label)
+      expect tab.bounding_box(canvas).height >= F64(least)
+    }
+  }
 }
 
 test "no run of clicks and keys breaks the page" {
