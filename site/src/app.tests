@@ -1,5 +1,5 @@
 import shading { Vec2, srgb, vec2 }
-import test_tabs { BrowserTab, css, open_blank_tab, open_tab, wait }
+import test_tabs { BoundingBox, BrowserTab, css, open_blank_tab, open_tab, wait }
 import ./draw/birds
 import ./draw/chorus
 import ./draw/hedges
@@ -207,6 +207,55 @@ test "a small phone has 200 pixels of map with any tool, and a larger one still 
       tab.tap(tool.label)
       expect tab.bounding_box(canvas).height >= F64(least)
     }
+  }
+}
+
+fn is_inside(box: BoundingBox, frame: BoundingBox) -> Bool {
+  box.x >= frame.x - 0.5
+    and box.y >= frame.y - 0.5
+    and box.x + box.width <= frame.x + frame.width + 0.5
+    and box.y + box.height <= frame.y + frame.height + 0.5
+}
+
+// The map has its 200 pixels, and all that's under it is whole, with nothing on top of anything
+// else.
+fn fits_a_phone(tab: BrowserTab) -> Bool {
+  (window, notebook) = (tab.bounding_box(css("main")), tab.bounding_box(css(".notebook")))
+  controls = css(".toolbar button, .timeline button, .timeline input, .hint, .year")
+  boxes = tab.bounding_boxes(controls) + [tab.bounding_box(canvas), notebook]
+  tab.bounding_box(canvas).height >= 200
+    and notebook.height >= 100
+    and tab.bounding_box(css(".hint")).height < 60
+    and boxes.all(box => is_inside(box, window) and boxes.count(other => box.overlaps(other)) == 1)
+    and not tab.overflows_horizontally(controls)
+    and not tab.overflows_horizontally(css(".notebook"))
+}
+
+test "on any upright phone, with any hint, the map has room and no control is cut off" {
+  set_time_limit(20m)
+  tab = open_on_a_phone(320, 553)
+  for (width, height) in [
+    (320, 553), (320, 568), (320, 640), (344, 553), (360, 600), (375, 553), (389, 553), (390, 553),
+    (430, 553),
+  ] {
+    tab.resize(width, height)
+    for tool in Tool.all {
+      tab.tap(tool.label)
+      expect (width, height, tool, fits_a_phone(tab)) == (width, height, tool, true)
+    }
+
+    // The notebook scrolls to the end of the composer, and on to the diary.
+    for target in ["ending", "New flock"] {
+      tab.focus(target)
+      expect is_inside(tab.bounding_box(target), tab.bounding_box(css(".notebook")))
+    }
+
+    tab.tap("Listen")
+    tab.tap("A year earlier")
+    tab.press_in(css(".dialects li:first-child .tile:first-child"), "enter")
+    expect tab.has_text(css(".hint"), "The red thread") and fits_a_phone(tab)
+    tab.press("escape")
+    tab.tap("Back to today")
   }
 }
 
