@@ -17,6 +17,7 @@ An island of 224 territories, each painted in the color of its owner's song. A s
 - **Undo takes back the whole of one piece of your work, and none of the rest.** If you undo it on the same day, the island goes on as if you'd never done it.
 - **A drag by keys lasts while Shift is held.** A zoom, P and the mouse don't end it, and the mouse doesn't move its marker.
 - **No zoom adds to a stroke,** and Teach's line always leads to the bird that a click would teach. While the marker shows, that's the one that Enter would.
+- **An upright phone has at least 200 pixels of map,** with any tool, down to 320 by 553. The tools, Undo, the pace and the timeline stay whole and in view, and the notebook scrolls in what's left.
 - **Nothing but Undo makes a pupil forget.** It forgets that phrase and nothing else, and can be taught another for that part.
 - **A lesson is only credited with syllables that trace back to it,** through tutors. Sounding the same isn't enough.
 - **A lesson may go three hops,** through a gap or around a hedge's end, as songs do.
@@ -90,6 +91,7 @@ These are only tested:
 - One Undo takes a whole drag and no more, by mouse, finger or keys, whatever is pressed in the middle of it, and a finger can undo its tap on a phone. The tip names the work, the pace and the tool stay, and just the undone lesson's trace or lighting is put away.
 - A year's work of one kind on the land shares a line, and what changed nothing leaves none. A lesson with no singer says that its pupil is young, or the last year that began with one.
 - The page shows the chosen year, the same at every visit, and steps through the past at the stated paces. Just a chosen lesson's singers are lit, and the timeline marks the diary's years. Looking back and going on work by keyboard, and by finger on a phone.
+- On nine sizes of upright phone, the map has its 200 pixels, the hint takes a few lines, and no control is cut off.
 - Only the newest message shows, over the map and clear of the zoom buttons. The first birds begin on their perches.
 - Cancel and Escape change nothing, and each question can be answered by keyboard and on a phone. A double click or tap on any answer only answers it.
 - The red thread runs unbroken from where a phrase began to its singer, white ones reach everyone else who sings it, and each badge is in the territory where its syllable began.

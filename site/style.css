@@ -170,3 +170,23 @@ main {
   .notebook .page { flex: none; min-height: 0; overflow-y: visible; }
   .notebook .page:has(.overview), .notebook footer { order: 1; }
 }
+
+/* On an upright phone, the notebook gives up some of its share before the map gets too low. */
+@media (max-width: 760px) and (min-height: 500px) {
+  main { grid-template-rows: minmax(200px, 1fr) auto auto minmax(0, 28%); }
+}
+
+/* There's no room for the hint beside the pace, so it gets a row to itself. */
+@media (max-width: 389px) {
+  .toolbar { row-gap: 3px; padding-block: 3px; }
+  .year { margin-left: 0; }
+  .hint { flex-basis: 100%; order: 1; min-height: 2.5em; }
+}
+
+/* The timeline's buttons still share a row, and the notebook's still fit. */
+@media (max-width: 359px) {
+  .timeline { column-gap: 4px; }
+  .timeline button:not(.icon) { padding-inline: 6px; font-size: 13px; }
+  .notebook { padding-inline: 12px; }
+  .notebook .page, .diary { margin-inline: -12px; padding-inline: 12px; }
+}
