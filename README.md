@@ -23,8 +23,20 @@ An island of 224 territories, each painted in the color of its owner's song. A s
 - **A lesson may go three hops,** through a gap or around a hedge's end, as songs do.
 - **One tutor is enough** for a bird that's hedged in.
 - **Only the noise of the territory being settled counts** in a score.
+- **Teaching doesn't pause the world.**
+- **"Go on from here" brings back work that was undone after that day,** with its line in the diary.
+- **A drag may go on past the edge of the view.**
+- **A trace doesn't move the map.**
+- **A lesson's badges, and its place on the card, stay as they are,** though a badge may hide its pupil, and a taught middle or ending stands in the openings' column.
 
 One limit remains: nothing is saved, so a reload starts afresh, without your hedges, roads, lessons and diary.
+
+## Known faults
+REVIEWS.md has the steps for these. Its other bugs are mended, and its questions are settled above.
+- Enter works on a place that a message is hiding.
+- "Its last singer has just flown." doesn't replace the last message, so up to four can pile up over the map.
+- If Undo's tip is open when a pupil settles, it goes on offering that lesson.
+- On an upright tablet, from 761 to about 800 pixels wide, the notebook cuts off the Teach button.
 
 ## What you can do
 - **Listen** (L). Touch a bird, or any phrase on the map or in the notebook. A red thread shows the path by which the phrase arrived, with its loops left out, and white ones lead to everyone else who sings it. Touch a young, yellow bird to watch it learn.
@@ -73,8 +85,8 @@ These are proved about the page:
 - Enter and Space only touch a place that the page reckons to be in view.
 
 Where the proofs stop:
-- **What your touch means is only tested.** That includes which bird a touch teaches, which hedges and noise a stroke makes, whether it changed anything, and whether the marker is in view. It also includes where one drag ends and the next begins, and so whether Undo takes back a whole drag.
-- **What you see is only tested.** Nothing is proved of the picture, a traced path, or how the notebook shows these facts.
+- **What your touch means is only tested.** That includes which bird a touch teaches, which hedges and noise a stroke makes, whether it changed anything, and whether the marker is in view. It also includes where one drag ends and the next begins, and so whether Undo takes back a whole drag, and whether a press is just the rest of a double click.
+- **What you see is only tested.** Nothing is proved of the picture, a traced path, what a bubble hides, or how the notebook shows these facts.
 - **That the birds do anything is only tested.** Their rules would all hold if none ever moved or settled, or if each heard one adult and practiced one song.
 - The birds' rules are proved a day at a time. That the sixty years before the opening are made of such days is only tested.
 - "New flock" starts the birds, the timeline and the diary afresh, so none of their rules reaches across it.
@@ -92,7 +104,7 @@ These are only tested:
 - A year's work of one kind on the land shares a line, and what changed nothing leaves none. A lesson with no singer says that its pupil is young, or the last year that began with one.
 - The page shows the chosen year, the same at every visit, and steps through the past at the stated paces. Just a chosen lesson's singers are lit, and the timeline marks the diary's years. Looking back and going on work by keyboard, and by finger on a phone.
 - On nine sizes of upright phone, the map has its 200 pixels, the hint takes a few lines, and no control is cut off.
-- Only the newest message shows, over the map and clear of the zoom buttons. The first birds begin on their perches.
+- Only Teach's newest refusal shows, over the map and clear of the zoom buttons. The first birds begin on their perches.
 - Cancel and Escape change nothing, and each question can be answered by keyboard and on a phone. A double click or tap on any answer only answers it.
 - The red thread runs unbroken from where a phrase began to its singer, white ones reach everyone else who sings it, and each badge is in the territory where its syllable began.
 - A singer's bubble touches no badge and no red thread, and its phrases can be touched. That's tried for every owner's traces, in three of the opening years and on four other islands.
@@ -115,13 +127,13 @@ Nobody has listened to the sound or run the page on a real GPU. The tests only c
 - A lesson's "last sung" is the last year up to the day shown.
 - A lesson's singers are solid gold if they sing it whole and striped if in part, which hides any hatching there. Choosing a lesson closes a bird's card. Dragging the map, or tracing a song from the notebook, leaves it chosen.
 - A lesson can't be undone once its pupil has settled, since an adult's song never changes. Undo is then disabled, and doesn't reach back to earlier work.
-- Work can be undone in a later year. Its line and mark go, but the years that began in between still show it, as they were. Going on from one of those brings the work back, with its line.
+- Work can be undone in a later year. Its line and mark go, but the years that began in between still show it, as they were.
 - A pupil that forgets goes back to the songs that it was practicing before. If it only began to practice after the lesson, it fills that part with the catchiest version that it heard.
 - Undo in the middle of a drag takes back what has been drawn, and the rest of that drag draws nothing. Nor does it once you've taken another tool.
 - During a drag by keys, Enter, a click and a finger do nothing to the map, and the letters' shortcuts don't work, since Shift is held. Moving the focus off the map ends the drag.
 - During a drag by mouse or finger, a key or a button zooms about the pointer. If the map has to move under it even so, the drag picks up from there once the pointer has gone 6 pixels, and draws nothing in between. It's still one stroke.
 - In a narrow window, Undo is just its arrow. Once pressed, it hands the focus to the tool in hand.
-- A new message replaces the last one.
+- A new refusal replaces the last one.
 - The first birds begin on their perches. Every later owner hops there as it settles.
 - The diary is on every page of the notebook. On a desktop it stays in view, and the page above it scrolls.
 - Your phrases, and a few slips, are catchy for some years. A young bird that hears one puts it in every song that it practices, and your own pupil draws extra listeners. Without that, birds that match their neighbors would tend to stamp out anything new.
@@ -138,6 +150,6 @@ It's all in site/src. Start with rules/world.stet.
 | draw | The shaders, and what they're given for each frame |
 | sound | How a syllable sounds |
 | state | What the page remembers, and what each touch does |
-| views | The canvas, the timeline, the toolbar and the notebook |
+| views | The canvas, the timeline, the toolbar, the notebook and the questions |
 
 The page uses Stet's look, icons, dialog, tooltips, toasts, shortcuts and gestures, and extra/zoomable's rules and buttons. It leaves out the `Zoomable` view, which enlarges markup and takes every drag, where this canvas has to be redrawn at each zoom and drawn on. It also leaves out extra/data_table and extra/panes, since the notebook has only short lists with nothing to sort, and a fixed width. The timeline is the browser's own slider, since widgets/range_slider has two thumbs. It doesn't use extra/undo, which puts back a whole earlier copy. Undo here has to keep the days that have passed since, and any year has to be seen without leaving today.
