@@ -16,7 +16,7 @@ An island of 224 territories, each painted in the color of its owner's song. A s
 - **Looking back changes nothing.** The island goes on as if you'd never looked.
 - **Undo takes back the whole of one piece of your work, and none of the rest.** If you undo it on the same day, the island goes on as if you'd never done it.
 - **A drag by keys lasts while Shift is held.** A zoom, P and the mouse don't end it, and the mouse doesn't move its marker.
-- **No zoom adds to a stroke,** and Teach's line always leads to the bird that a click would teach. While the marker shows, that's the one that Enter would.
+- **No zoom adds to a stroke,** and Teach's line leads to the bird that a click would teach. While the keyboard's marker shows, the line is the marker's, and leads to the bird that Enter would teach.
 - **An upright phone has at least 200 pixels of map,** with any tool, down to 320 by 553. The tools, Undo, the pace and the timeline stay whole and in view, and the notebook scrolls in what's left.
 - **Nothing but Undo makes a pupil forget.** It forgets that phrase and nothing else, and can be taught another for that part.
 - **A lesson is only credited with syllables that trace back to it,** through tutors. Sounding the same isn't enough.

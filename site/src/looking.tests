@@ -2,14 +2,19 @@
 import shading { Rgb, Vec2, Vec3, ln, srgb, vec2 }
 import test_tabs { BrowserTab, TestColor, css, open_blank_tab, wait }
 import ./draw/birds
+import ./draw/bubbles { Bubble }
 import ./draw/chorus
 import ./draw/hedges
 import ./draw/palette
+import ./draw/singer
 import ./draw/timing { Time }
 import ./draw/traffic
 import ./map/landscape { Landscape }
 import ./map/lens { Lens }
 import ./map/opening
+import ./rules/song { Part }
+import ./rules/territories { Territory }
+import ./rules/trail { Trail }
 import ./rules/world { World }
 
 pub const canvas = css("canvas")
@@ -99,6 +104,12 @@ pub fn bush_of(stroke: [Vec2]) -> Vec2 {
 pub fn are_leafy(tab: BrowserTab, bushes: [Vec2]) -> List<Bool> {
   develop(tab)
   bushes.map(bush => is_leafy(color_at(tab, bush)))
+}
+
+pub fn singers_bubble(world: World, perches: [Vec2], home: Territory, traced: Part) -> Bubble {
+  owner = world.flock.owners[home]
+  trail = Trail.of(owner.song.phrase(traced), traced, owner.journey, world.flock)
+  singer.bubble_of(owner, home, trail, perches, world.today)
 }
 
 // This adds up enough pixels to be sure of crossing a line of hatching.

@@ -5,7 +5,7 @@ import ../draw/palette
 import ../draw/threads
 import ../looking {
   color_at, develop, difference, drag_through, is_in_the_open, is_painted, open_paused, point_at,
-  choose_year,
+  choose_year, singers_bubble,
 }
 import ../history/island { Island }
 import ../map/opening
@@ -121,12 +121,6 @@ fn is_inked(tab: BrowserTab, center: Vec2, offset: Vec2) -> Bool {
     seen = color_at(tab, center + offset * F32(share))
     max(seen.r, max(seen.g, seen.b)) < 205 and (seen.r - seen.b).abs() < 40
   })
-}
-
-fn singers_bubble(world: World, perches: [Vec2], home: Territory, traced: Part) -> Bubble {
-  owner = world.flock.owners[home]
-  trail = Trail.of(owner.song.phrase(traced), traced, owner.journey, world.flock)
-  singer.bubble_of(owner, home, trail, perches, world.today)
 }
 
 // Touches an owner in one of the opening years, and says which of the syllables in its bubble have

@@ -1,9 +1,8 @@
 import shading { srgb, vec2 }
 import test_tabs { BrowserTab, css, open_tab, wait }
-import ../draw/bubbles { Bubble }
 import ../looking {
   canvas, choose_year, color_at, develop, difference, drag_through, is_leafy, is_untouched_year_71,
-  land_shown, open_paused, run_into, slider, timeline_stop, timeline_years,
+  land_shown, open_paused, run_into, singers_bubble, slider, timeline_stop, timeline_years,
 }
 import ../map/atlas
 import ../map/opening
@@ -80,7 +79,7 @@ test "a bird of year 24 has that day's card and bubble, until another year is ch
   // The syllables are high, so the foot of their tile is clear.
   then = opening.history().first_day_of(24) else panic("year 24 isn't kept")
   territory = atlas.territory_at(place) else panic("it's at sea")
-  bubble = Bubble.of(then.world.flock.owners[territory].song, atlas.home(territory), 1.25, 2300)
+  bubble = singers_bubble(then.world, then.landscape.perches, territory, :opening)
   develop(tab)
   expect difference(color_at(tab, bubble.center + vec2(-6.6, 1.8)), srgb(0xffe9a3)) < 5
 
