@@ -32,11 +32,11 @@ An island of 224 territories, each painted in the color of its owner's song. A s
 One limit remains: nothing is saved, so a reload starts afresh, without your hedges, roads, lessons and diary.
 
 ## Known faults
-REVIEWS.md has the steps for these. Its other bugs are mended, and its questions are settled above.
-- Enter works on a place that a message is hiding.
-- "Its last singer has just flown." doesn't replace the last message, so up to four can pile up over the map.
-- If Undo's tip is open when a pupil settles, it goes on offering that lesson.
-- On an upright tablet, from 761 to about 800 pixels wide, the notebook cuts off the Teach button.
+Each begins paused on the opening day, in a window of 1200 by 720.
+- **Enter works on a place that a message hides.** Press T, and Tab to the map. Press Left 13 times, Up 34 times and Enter, which is refused. Within 5 seconds, press G, Down 5 times and Enter. That cuts a hedge under the message.
+- **"Its last singer has just flown." piles up,** where it should replace the last message. Go on from year 1, play for 7.75 seconds, and pause. Touch each phrase in the third row of the commonest songs, and three messages cover the map.
+- **Undo's tip goes on offering a lesson that it can't take back.** Teach Larch, ring 4695, at (109.4, 48.4). Press Play, and rest the mouse on Undo until Larch settles, about 2 seconds later.
+- **The notebook cuts off the Teach button on an upright tablet,** from 761 to about 800 pixels wide. Open the page on a touch screen of 768 by 1024.
 
 ## What you can do
 - **Listen** (L). Touch a bird, or any phrase on the map or in the notebook. A red thread shows the path by which the phrase arrived, with its loops left out, and white ones lead to everyone else who sings it. Touch a young, yellow bird to watch it learn.
@@ -120,7 +120,7 @@ Nobody has listened to the sound or run the page on a real GPU. The tests only c
 - A marker under the zoom buttons counts as out of view. In the map's bottom right corner it can't be brought out, so Enter does nothing there.
 - The notebook's list of the commonest songs has no marks, since its songs are no one bird's.
 - Tracing a song from the notebook takes up the Listen tool.
-- A singer's bubble takes the nearest place that's clear of all three of its phrases' paths, so that it stays still while you touch them. Failing that it clears just the traced one, or if the thread leaves no room, just the badges. If its tail can't reach the singer, a thin line does. The mouse on it closes any other bubble.
+- A singer's bubble takes the nearest place that's clear of all three of its phrases' paths, so that it stays still while you touch them. Failing that it clears just the traced one, or if the thread leaves no room, just the badges. If its tail can't reach the singer, a thin line does. The mouse on it closes any other bubble. It takes no account of the view, so on a zoomed map it may be partly off the screen.
 - A past year is a still picture, in a brown frame. Listen stays in hand when you come back from it.
 - The past stands still while "Go on from here" is asking, and plays on if you say no.
 - More work of one kind in a year brings its line back to the top of the diary. A road that breaks a hedge is only a road there.
@@ -130,7 +130,7 @@ Nobody has listened to the sound or run the page on a real GPU. The tests only c
 - Work can be undone in a later year. Its line and mark go, but the years that began in between still show it, as they were.
 - A pupil that forgets goes back to the songs that it was practicing before. If it only began to practice after the lesson, it fills that part with the catchiest version that it heard.
 - Undo in the middle of a drag takes back what has been drawn, and the rest of that drag draws nothing. Nor does it once you've taken another tool.
-- During a drag by keys, Enter, a click and a finger do nothing to the map, and the letters' shortcuts don't work, since Shift is held. Moving the focus off the map ends the drag.
+- During a drag by keys, Enter, a click and a finger do nothing to the map, and the letters' shortcuts don't work, since Shift is held. So P doesn't pause. Moving the focus off the map ends the drag.
 - During a drag by mouse or finger, a key or a button zooms about the pointer. If the map has to move under it even so, the drag picks up from there once the pointer has gone 6 pixels, and draws nothing in between. It's still one stroke.
 - In a narrow window, Undo is just its arrow. Once pressed, it hands the focus to the tool in hand.
 - A new refusal replaces the last one.
