@@ -6,14 +6,15 @@ import ./draw/hedges
 import ./draw/notes
 import ./draw/palette
 import ./draw/traffic
-import ./looking {
-  canvas, color_at, develop, difference, is_in_the_open, is_leafy, is_painted, is_yellow,
-  open_paused, opening_time, start_a_new_flock,
-}
 import ./map/atlas
-import ./map/opening
+import ./map/opening { opening_time }
 import ./rules/territories { Border }
 import ./state/tools { Tool }
+import ./testing/acting { start_a_new_flock }
+import ./testing/looking {
+  color_at, develop, difference, is_in_the_open, is_leafy, is_painted, is_yellow,
+}
+import ./testing/page { canvas, open_paused }
 
 with test_tabs
 

@@ -1,12 +1,15 @@
 import shading { vec2 }
 import test_tabs { BrowserTab, css, open_blank_tab, open_tab, wait }
-import ../looking {
-  diary_lines, choose_year, is_untouched_year_71, run_into, slider, teach_at, timeline_stop,
-  timeline_years, clear_the_land, color_at, develop, drag_through, is_in_the_open, is_leafy,
-  is_paved, land_shown, lessons_shown, near_holly, open_paused, start_a_new_flock, are_leafy,
-  bush_of, tip_of_undo, tool_in_hand,
+import ../map/opening { near_holly }
+import ../testing/acting {
+  choose_year, clear_the_land, drag_through, run_into, start_a_new_flock, teach_at,
 }
-import ../map/opening
+import ../testing/looking { are_leafy, bush_of, color_at, develop, is_in_the_open, land_shown }
+import ../testing/page { open_paused, slider }
+import ../testing/reading {
+  diary_lines, is_untouched_year_71, lessons_shown, timeline_stop, timeline_years, tip_of_undo,
+  tool_in_hand,
+}
 
 with test_tabs
 

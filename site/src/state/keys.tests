@@ -3,14 +3,13 @@ import test_tabs { BrowserTab, css, open_tab, wait }
 import ../draw/birds
 import ../draw/hedges
 import ../draw/palette
-import ../looking {
-  canvas, color_at, develop, difference, drag_through, is_leafy, is_paved, on_screen, open_paused,
-  opening_time, point_at,
-}
 import ../map/atlas
 import ../map/landscape { Landscape }
 import ../map/lens { Lens }
-import ../map/opening
+import ../map/opening { opening_time }
+import ../testing/acting { drag_through, point_at }
+import ../testing/looking { color_at, develop, difference, is_leafy, is_paved }
+import ../testing/page { canvas, on_screen, open_paused }
 
 with test_tabs
 

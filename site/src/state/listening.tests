@@ -3,16 +3,17 @@ import test_tabs { BrowserTab, TestColor, css, wait }
 import ../draw/badges
 import ../draw/palette
 import ../draw/threads
-import ../looking {
-  color_at, develop, difference, drag_through, is_in_the_open, is_painted, open_paused, point_at,
-  choose_year, singers_bubble,
-}
 import ../history/island { Island }
 import ../map/opening
 import ../rules/phrase { spell }
 import ../rules/territories
 import ../rules/trail { Leg, Trail, legs_of }
 import ../rules/world { World }
+import ../testing/acting { choose_year, drag_through, point_at }
+import ../testing/looking {
+  color_at, develop, difference, is_in_the_open, is_painted, singers_bubble,
+}
+import ../testing/page { open_paused }
 
 with test_tabs
 

@@ -5,15 +5,16 @@ import ../draw/hedges
 import ../draw/notes
 import ../draw/palette
 import ../draw/timing { Time }
-import ../looking {
-  canvas, choose_year, color_at, develop, diary_lines, difference, drag_through, go_on_from, holly,
-  lessons_shown, near_holly, open_paused, run_into, slider, start_a_new_flock, teach_at,
-  timeline_stop, timeline_years,
-}
 import ../map/atlas
-import ../map/opening
+import ../map/opening { holly, near_holly }
 import ../rules/songbook { syllables_spelled }
 import ../rules/world { World }
+import ../testing/acting {
+  choose_year, drag_through, go_on_from, run_into, start_a_new_flock, teach_at,
+}
+import ../testing/looking { color_at, develop, difference }
+import ../testing/page { canvas, on_screen, open_paused, slider }
+import ../testing/reading { diary_lines, lessons_shown, timeline_stop, timeline_years }
 
 with test_tabs
 
@@ -173,7 +174,7 @@ test "a finger can do the same on a phone, with the timeline and the map in view
   tab.resize(390, 800)
   wait(50ms)
   tab.tap("Teach")
-  (x, y) = looking.on_screen(tab, near_holly)
+  (x, y) = on_screen(tab, near_holly)
   tab.finger_down(canvas, x, y)
   tab.finger_up()
   hurry_into(tab, 73, target => tab.tap(target))

@@ -4,15 +4,14 @@ import extra/gestures { Motion }
 import ../draw/birds
 import ../draw/guides
 import ../draw/palette
-import ../looking {
-  canvas, clear_the_land, color_at, develop, difference, drag_through, holly, lessons_shown,
-  near_holly, open_paused, opening_time, point_at, start_a_new_flock, diary_lines, teach_at,
-  tool_in_hand,
-}
 import ../map/atlas
 import ../map/lens { Lens }
-import ../map/opening
+import ../map/opening { holly, near_holly, opening_time }
 import ../rules/youngster { Youngster }
+import ../testing/acting { clear_the_land, drag_through, point_at, start_a_new_flock, teach_at }
+import ../testing/looking { color_at, develop, difference }
+import ../testing/page { canvas, open_paused }
+import ../testing/reading { diary_lines, lessons_shown, tool_in_hand }
 
 with test_tabs
 

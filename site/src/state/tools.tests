@@ -3,14 +3,16 @@ import test_tabs { BrowserTab, css, open_tab, wait }
 import ../draw/hedges
 import ../draw/palette
 import ../draw/traffic
-import ../looking {
-  brightness_down_from, canvas, clear_the_land, color_at, develop, difference, drag_through,
-  is_in_the_open, is_leafy, is_paved, open_paused, start_a_new_flock, are_leafy, dark_bush_near,
-  diary_lines, on_screen,
-}
 import ../map/landscape { Landscape }
 import ../map/lens { Lens }
 import ../map/opening
+import ../testing/acting { clear_the_land, drag_through, start_a_new_flock }
+import ../testing/looking {
+  are_leafy, brightness_down_from, color_at, dark_bush_near, develop, difference, is_in_the_open,
+  is_leafy, is_paved,
+}
+import ../testing/page { canvas, on_screen, open_paused }
+import ../testing/reading { diary_lines }
 
 with test_tabs
 

@@ -1,12 +1,12 @@
 import shading { srgb, vec2 }
 import test_tabs { BrowserTab, css, open_tab, wait }
-import ../looking {
-  canvas, choose_year, color_at, develop, difference, drag_through, is_leafy, is_untouched_year_71,
-  land_shown, open_paused, run_into, singers_bubble, slider, timeline_stop, timeline_years,
-}
 import ../map/atlas
 import ../map/opening
 import ../rules/territories
+import ../testing/acting { choose_year, clear_the_land, drag_through, run_into }
+import ../testing/looking { color_at, develop, difference, is_leafy, land_shown, singers_bubble }
+import ../testing/page { canvas, open_paused, slider }
+import ../testing/reading { is_untouched_year_71, timeline_stop, timeline_years }
 
 with test_tabs
 
@@ -112,7 +112,7 @@ test "a year looks the same whatever has been done since, and today is as it was
   set_time_limit(10m)
   tab = open_paused()
   opening_day = picture(tab)
-  looking.clear_the_land(tab)
+  clear_the_land(tab)
   run_into(tab, 63)
   left = picture(tab)
   expect left != opening_day

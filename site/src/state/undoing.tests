@@ -1,12 +1,18 @@
 import shading { Vec2, vec2 }
 import test_tabs { BrowserTab, css, wait }
-import ../looking {
-  brightness_down_from, canvas, choose_year, clear_the_land, color_at, dark_bush_near, develop,
-  diary_lines, drag_through, go_on_from, is_paved, is_untouched_year_71, is_year_71_with,
-  land_shown, lessons_shown, marked_years, near_holly, on_screen, open_paused, point_at, run_into,
-  start_a_new_flock, teach_at, are_leafy, bush_of, tip_of_undo, tool_in_hand,
+import ../map/opening { near_holly }
+import ../testing/acting {
+  choose_year, clear_the_land, drag_through, go_on_from, point_at, run_into, start_a_new_flock,
+  teach_at,
 }
-import ../map/opening
+import ../testing/looking {
+  are_leafy, brightness_down_from, bush_of, color_at, dark_bush_near, develop, is_paved, land_shown,
+}
+import ../testing/page { canvas, on_screen, open_paused }
+import ../testing/reading {
+  diary_lines, is_untouched_year_71, is_year_71_with, lessons_shown, marked_years, tip_of_undo,
+  tool_in_hand,
+}
 
 with test_tabs
 

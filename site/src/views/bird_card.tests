@@ -1,9 +1,10 @@
 import test_tabs { becomes_true, css, wait }
 import ../draw/birds
 import ../draw/timing { Time }
-import ../looking { drag_through, open_paused }
 import ../map/opening
 import ../rules/phrase { spell }
+import ../testing/acting { drag_through }
+import ../testing/page { open_paused }
 
 with test_tabs
 

@@ -1,12 +1,13 @@
 import shading { vec2 }
 import test_tabs { BrowserTab, role, css, wait }
-import ../looking {
-  choose_year, clear_the_land, color_at, dark_bush_near, develop, diary_lines, drag_through,
-  go_on_from, is_leafy, is_paved, marked_years, near_holly, open_paused, run_into,
-  start_a_new_flock, teach_at, timeline_stop, timeline_years,
-}
 import ../map/landscape { Landscape }
-import ../map/opening
+import ../map/opening { near_holly }
+import ../testing/acting {
+  choose_year, clear_the_land, drag_through, go_on_from, run_into, start_a_new_flock, teach_at,
+}
+import ../testing/looking { color_at, dark_bush_near, develop, is_leafy, is_paved }
+import ../testing/page { open_paused, slider }
+import ../testing/reading { diary_lines, marked_years, timeline_stop, timeline_years }
 
 with test_tabs
 
@@ -94,8 +95,8 @@ test "a year's hedges share a line, and each year shows the land that it began w
 
   // A mark is where the slider's thumb stands in its year.
   mark = tab.bounding_box(role(:img, "Your work in year 61"))
-  track = tab.bounding_box(looking.slider)
-  tab.point_at(looking.slider, mark.x + mark.width / 2 - track.x, track.height / 2)
+  track = tab.bounding_box(slider)
+  tab.point_at(slider, mark.x + mark.width / 2 - track.x, track.height / 2)
   tab.pointer_down()
   tab.pointer_up()
   expect timeline_stop(tab) == "Year 61"

@@ -2,10 +2,11 @@ import shading { vec2 }
 import test_tabs { BrowserTab, css, open_tab }
 import ../draw/birds
 import ../draw/timing { Time }
-import ../looking { drag_through, open_paused, start_a_new_flock }
 import ../map/opening
 import ../rules/song { Song }
 import ../rules/songbook { slips_in }
+import ../testing/acting { drag_through, start_a_new_flock }
+import ../testing/page { open_paused }
 
 with test_tabs
 

@@ -1,10 +1,11 @@
 import shading { vec2 }
 import test_tabs { css, open_tab }
 import ../draw/palette
-import ../looking { drag_through, open_paused, start_a_new_flock }
 import ../map/opening
 import ../rules/phrase { spell }
 import ../rules/song
+import ../testing/acting { drag_through, start_a_new_flock }
+import ../testing/page { open_paused }
 
 with test_tabs
 
