@@ -14,7 +14,7 @@ import ./testing/acting { start_a_new_flock }
 import ./testing/looking {
   color_at, develop, difference, is_in_the_open, is_leafy, is_painted, is_yellow,
 }
-import ./testing/page { canvas, open_paused }
+import ./testing/page { canvas, first_listed_phrase, open_paused }
 
 with test_tabs
 
@@ -253,7 +253,7 @@ test "on any upright phone, with any hint, the map has room and no control is cu
 
     tab.tap("Listen")
     tab.tap("A year earlier")
-    tab.press_in(css(".dialects li:first-child .tile:first-child"), "enter")
+    tab.press_in(first_listed_phrase, "enter")
     expect tab.has_text(css(".hint"), "The red thread") and fits_a_phone(tab)
     tab.press("escape")
     tab.tap("Back to today")

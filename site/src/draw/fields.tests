@@ -1,4 +1,4 @@
-import ../map/opening
+import ../map/opening { holly, opening_time }
 import ../rules/credit { singers_by_gift }
 import ../rules/land { Land }
 import ../rules/songbook { syllables_spelled }
@@ -21,7 +21,7 @@ test "a pale border marks every change of song, and no other border" {
 
   // A change in a low note shows even where the birds can't hear it.
   world.set_land(Land { noisy: Set.of(territories.all()) })
-  painted = all(world, Time { day: 6000, seconds: 0 }, none)
+  painted = all(world, opening_time, none)
   tunes = world.flock.owners.map(owner => owner.song.tune())
   changes = territories.all_borders().filter(it => tunes[it.first] != tunes[it.second])
   rest = territories.all_borders().filter(it => tunes[it.first] == tunes[it.second])
@@ -33,7 +33,7 @@ test "a pale border marks every change of song, and no other border" {
 test "just the noisy territories are hatched" {
   set_time_limit(2m)
   world = opening.world()
-  painted = all(world, Time { day: 6000, seconds: 0 }, none)
+  painted = all(world, opening_time, none)
   expect world.land.noisy.size > 10
   for territory in territories.all() {
     // Paint varies smoothly, and a line of hatching has sharp edges.
@@ -53,7 +53,7 @@ test "just the noisy territories are hatched" {
 test "a lesson's singers are gilded, solidly or in stripes, and no other territory is" {
   set_time_limit(2m)
   var world = opening.world()
-  _ = world.teach(4733, :opening, syllables_spelled("tro-wa"))
+  _ = world.teach(holly.ring, :opening, syllables_spelled("tro-wa"))
   for (year, whole, in_part) in [(61, 0, 0), (62, 1, 0), (69, 32, 0), (72, 40, 3), (112, 0, 44)] {
     world.run((year - 1) * 100 - world.today)
     lit = singers_by_gift(world.flock).values().first() else Singers {}

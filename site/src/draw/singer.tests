@@ -73,7 +73,7 @@ test "a singer's bubble hides no badge and no thread, on the opening day or in a
   expect faults_in(island.world, island.landscape.perches) == (0, 0, 0)
 }
 
-test "nor does it for a phrase that was only practiced, wherever the hedges and roads run" {
+test "a singer's bubble hides no path of a phrase that was only practiced, whatever the land" {
   set_time_limit(5m)
   seed = each(1..=4)
   var rng = random.new(seed), landscape = Landscape()

@@ -4,7 +4,7 @@ import ../rules/calendar { days_per_year }
 import ../rules/songbook { syllables_spelled }
 import ../rules/world { World }
 
-pub fn run_into(edit history: History, year: Int) {
+pub fn step_into(edit history: History, year: Int) {
   while history.today.year() < year { history.step() }
 }
 
@@ -24,7 +24,7 @@ test "the last 200 years are kept, counting this one" {
   set_time_limit(2m)
   var history = History(1, Landscape())
   expect years_of(history) == [1]
-  run_into(edit history, 200)
+  step_into(edit history, 200)
   for _ in 0..99 { history.step() }
   expect years_of(history) == List.filled_by(200, k => k + 1)
 

@@ -1,13 +1,10 @@
 import shading { Vec2, vec2 }
 import ../map/landscape { Landscape }
-import ../map/opening
+import ../map/opening { holly, larch }
 import ../rules/ring { Ring }
 import ../rules/songbook { syllables_spelled }
 import ./diary { Groundwork }
-import ./history { run_into }
-
-const holly = 4733
-const larch = 4695
+import ./history { step_into }
 
 fn opening_with_a_lesson(pupil: Ring) -> History {
   var history = opening.history()
@@ -22,28 +19,28 @@ fn standing_in(edit history: History, year: Int) -> List<Standing> {
 
 test "a lesson's line is about the day that's shown" {
   set_time_limit(2m)
-  var history = opening_with_a_lesson(holly)
+  var history = opening_with_a_lesson(holly.ring)
   expect standing_in(edit history, 62) == [:pupil_is_young]
-  run_into(edit history, 113)
+  step_into(edit history, 113)
   expect [60, 61, 62, 69, 72, 112].flat_map(year => standing_in(edit history, year))
     == [:later, :later, :sung(1, 0), :sung(32, 0), :sung(40, 3), :sung(0, 44)]
 }
 
 test "a lesson's last year is the last so far, and outlasts the timeline" {
   set_time_limit(2m)
-  var history = opening_with_a_lesson(larch)
-  run_into(edit history, 270)
+  var history = opening_with_a_lesson(larch.ring)
+  step_into(edit history, 270)
   expect standing_in(edit history, 71) == [:sung(28, 0)]
   expect standing_in(edit history, 88) is [:sung(_, _)]
   expect [89, 271].flat_map(year => standing_in(edit history, year)) == [:last_sung(88); 2]
-  run_into(edit history, 300)
+  step_into(edit history, 300)
   expect [101, 301].flat_map(year => standing_in(edit history, year)) == [:last_sung(88); 2]
 }
 
 test "years that were taken back don't count toward a lesson's last year" {
   set_time_limit(2m)
-  var history = opening_with_a_lesson(larch)
-  run_into(edit history, 100)
+  var history = opening_with_a_lesson(larch.ring)
+  step_into(edit history, 100)
   history.look_at(70)
   history.go_on()
   expect history.today.diary.last_sung.values() == [70]

@@ -1,11 +1,8 @@
-import ../map/opening
+import ../map/opening { burdocks_ring, holly }
 import ./calendar { days_per_year }
 import ./ring { Ring }
 import ./songbook { syllables_spelled }
 import ./world { World }
-
-const holly = 4733
-const burdock = 4721
 
 fn teach(edit world: World, ring: Ring, spelled: Str, part: Part = :opening) -> Gift {
   phrase = world.teach(ring, part, syllables_spelled(spelled)) else panic("it was refused")
@@ -25,7 +22,8 @@ fn sounding_like(world: World, gift: Gift) -> Int {
 
 test "two lessons that sound the same each have their own singers" {
   var world = opening.world()
-  (first, second) = (teach(edit world, holly, "tro-wa"), teach(edit world, burdock, "tro-wa"))
+  (first, second) =
+    (teach(edit world, holly.ring, "tro-wa"), teach(edit world, burdocks_ring, "tro-wa"))
   expect singers_by_gift(world.flock).size == 0
   run_to(edit world, 71)
   expect counts(world, first) == (6, 37) and counts(world, second) == (19, 1)
@@ -34,7 +32,7 @@ test "two lessons that sound the same each have their own singers" {
 
 test "a lesson isn't credited with birds that sang its phrase already" {
   var world = opening.world()
-  gift = teach(edit world, holly, "wee-tree")
+  gift = teach(edit world, holly.ring, "wee-tree")
   run_to(edit world, 62)
   expect counts(world, gift) == (1, 0) and sounding_like(world, gift) == 49
 }

@@ -25,7 +25,7 @@ fn world_after(years: Size, land: Land, seed: Int = 1) -> World {
 }
 
 // Teaches the first young bird that turns up in a territory, and returns its ring.
-fn teach_at(edit world: World, territory: Territory) -> Ring {
+fn teach_first_in(edit world: World, territory: Territory) -> Ring {
   loop {
     pupil = world.youngsters.first_where(youngster => youngster.place() == territory)?.ring
     if pupil is some(ring) and world.teach(ring, :middle, syllables_spelled(lesson)) is not none {
@@ -67,7 +67,7 @@ test "a taught phrase spreads, but only gets past a hedge by a gap" {
   set_time_limit(2m)
   has_gap = each(false, true)
   var world = world_after(20, divided_land(if has_gap { [6, 7] } else { [] }))
-  _ = teach_at(edit world, 6 * territories.columns + 3)
+  _ = teach_first_in(edit world, 6 * territories.columns + 3)
   world.run(12 * days_per_year)
   singers = singers_of_the_lesson(world)
   expect singers.size > 15
@@ -77,14 +77,14 @@ test "a taught phrase spreads, but only gets past a hedge by a gap" {
 test "a lesson outlives its pupil" {
   set_time_limit(2m)
   var world = world_after(20, divided_land(), seed: each(1, 12, 38))
-  _ = teach_at(edit world, 6 * territories.columns + 3)
+  _ = teach_first_in(edit world, 6 * territories.columns + 3)
   world.run(6 * days_per_year)
   expect singers_of_the_lesson(world).size > 3
 }
 
 test "a pupil of the viewer's always settles, and sings what it was taught" {
   var world = world_after(5, Land {}, seed: each(1..6))
-  ring = teach_at(edit world, 100)
+  ring = teach_first_in(edit world, 100)
   while world.youngsters.any(youngster => youngster.ring == ring) { world.step() }
   adult = world.flock.owners.first_where(owner => owner.ring == ring) else panic("it left")
   expect phrase.spell(adult.song.phrase(:middle).syllables) == lesson
@@ -138,7 +138,7 @@ test "a pupil that forgets, however late, can take another lesson, and no bird s
 
 test "an adult can't forget" {
   var world = world_after(5, Land {})
-  ring = teach_at(edit world, 100)
+  ring = teach_first_in(edit world, 100)
   while world.youngsters.any(youngster => youngster.ring == ring) { world.step() }
   before = copy world
   world.forget(ring, :middle)

@@ -1,6 +1,6 @@
 import shading { vec2 }
 import test_tabs { BrowserTab, css, open_blank_tab, open_tab, wait }
-import ../map/opening { near_holly }
+import ../map/opening { holly, near_holly }
 import ../testing/acting {
   choose_year, clear_the_land, drag_through, run_into, start_a_new_flock, teach_at,
 }
@@ -19,8 +19,7 @@ const focused_control = css(":is(button, input):focus")
 test "Escape and Cancel change nothing, and clearing the land keeps the lessons" {
   set_time_limit(10m)
   tab = open_paused()
-  tab.click("Teach")
-  drag_through(tab, [near_holly])
+  teach_at(tab, near_holly)
   before = tab.screen()
   for button in ["New flock", "Clear the land"] {
     for key in ["escape", "enter"] {
@@ -37,7 +36,7 @@ test "Escape and Cancel change nothing, and clearing the land keeps the lessons"
 
   clear_the_land(tab)
   expect land_shown(tab) == Set.of([false])
-  expect tab.texts(css("h2")) == ["Holly ring 4733"]
+  expect tab.texts(css("h2")) == [holly.title]
   expect lessons_shown(tab) == ["Trace the opening tro-wa"]
   for tool in ["Hedge", "Road"] {
     expect tab.is_disabled("Clear the land")
@@ -89,7 +88,7 @@ test "each question says what will go and what will stay, and the keyboard alone
   tab.press("tab")
   tab.press("enter")
   expect tab.texts(css(".year")) == ["Year 1"]
-  expect tab.texts(css(".tools [aria-pressed=true]")) == ["Listen"]
+  expect tool_in_hand(tab) == ["Listen"]
 }
 
 test "each question fits a phone, and a finger can answer it" {

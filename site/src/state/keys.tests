@@ -9,7 +9,8 @@ import ../map/lens { Lens }
 import ../map/opening { opening_time }
 import ../testing/acting { drag_through, point_at }
 import ../testing/looking { color_at, develop, difference, is_leafy, is_paved }
-import ../testing/page { canvas, on_screen, open_paused }
+import ../testing/page { canvas, first_listed_phrase, on_screen, open_paused }
+import ../testing/reading { tool_in_hand }
 
 with test_tabs
 
@@ -17,7 +18,7 @@ test "keys choose a tool, pause, and put a trace away" {
   set_time_limit(10m)
   tab = open_tab("/")
   tab.press("r")
-  expect tab.texts(css(".tools [aria-pressed=true]")) == ["Road"]
+  expect tool_in_hand(tab) == ["Road"]
   expect tab.texts(css(".hint")) == [Tool.road.hint]
 
   tab.press("p")
@@ -25,7 +26,7 @@ test "keys choose a tool, pause, and put a trace away" {
   tab.press("p")
   expect tab.attribute("Play", "aria-pressed") == "true"
 
-  tab.click(css(".dialects li:first-child .tile:first-child"))
+  tab.click(first_listed_phrase)
   expect tab.count(css(".story")) == 1
   tab.press("escape")
   expect tab.count(css(".story")) == 0

@@ -2,7 +2,7 @@ import random
 import shading { vec2 }
 import ../draw/sparrow { Sparrow }
 import ../map/landscape { Landscape }
-import ../map/opening
+import ../map/opening { burdocks_ring, holly, near_holly }
 import ../rules/land { Land }
 import ../rules/songbook { syllables_spelled }
 import ../rules/territories { Territory }
@@ -107,10 +107,11 @@ const tro_wa: Syllables = syllables_spelled("tro-wa")
 test "touches on the ground go to each bird in earshot, nearest first, and are then refused" {
   set_time_limit(2m)
   var world = opening.world()
-  (perches, place) = (opening.landscape().perches, vec2(135, 40))
+  (perches, place) = (opening.landscape().perches, near_holly)
   in_earshot = world.pupils_in_earshot(atlas.territory_at(place) else panic("that's at sea"))
     .sorted_by(bird => (birds.youngster(bird, perches, now(world)).body_center() - place).length())
-  expect in_earshot.size == 11 and in_earshot[..2].map(bird => bird.ring) == [4733, 4721]
+  expect in_earshot.size == 11
+    and in_earshot[..2].map(bird => bird.ring) == [holly.ring, burdocks_ring]
 
   // Lessons for one part don't get in the way of those for the next.
   for part in Part.all {

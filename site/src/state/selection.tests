@@ -13,13 +13,14 @@ import ../testing/acting {
   choose_year, drag_through, go_on_from, run_into, start_a_new_flock, teach_at,
 }
 import ../testing/looking { color_at, develop, difference }
-import ../testing/page { canvas, on_screen, open_paused, slider }
-import ../testing/reading { diary_lines, lessons_shown, timeline_stop, timeline_years }
+import ../testing/page { canvas, first_listed_phrase, on_screen, open_paused, slider }
+import ../testing/reading {
+  diary_lines, hollys_line, lessons_shown, timeline_stop, timeline_years, tool_in_hand,
+}
 
 with test_tabs
 
 const line = css(".diary button")
-const taught = "Year 61 | “tro-wa”, opening, to Holly ring 4733"
 
 fn is_chosen(tab: BrowserTab) -> Bool { tab.attribute(line, "aria-pressed") == "true" }
 
@@ -57,27 +58,27 @@ test "a lesson's line lights just its singers, in whichever year is shown" {
   set_time_limit(10m)
   tab = open_paused()
   teach_at(tab, near_holly)
-  expect diary_lines(tab) == ["{taught} | Holly is still young."]
+  expect diary_lines(tab) == ["{hollys_line} | Holly is still young."]
   run_into(tab, 113)
   tab.click("Hedge")
   tab.click(line)
-  expect tab.texts(css(".tools [aria-pressed=true]")) == ["Listen"]
+  expect tool_in_hand(tab) == ["Listen"]
 
   var world = opening.world()
   choose_year(tab, 61)
-  expect diary_lines(tab) == [taught] and tab.count(css(".diary .later")) == 1
+  expect diary_lines(tab) == [hollys_line] and tab.count(css(".diary .later")) == 1
   expect lit_counts(tab, world) == (0, 0)
-  _ = world.teach(4733, :opening, syllables_spelled("tro-wa"))
+  _ = world.teach(holly.ring, :opening, syllables_spelled("tro-wa"))
   for (year, whole, in_part) in [(62, 1, 0), (69, 32, 0), (72, 40, 3), (112, 0, 44)] {
     choose_year(tab, year)
     world.run((year - 1) * 100 - world.today)
-    expect diary_lines(tab) == ["{taught} | {whole} whole, {in_part} in part"]
+    expect diary_lines(tab) == ["{hollys_line} | {whole} whole, {in_part} in part"]
     expect lit_counts(tab, world) == (whole, in_part)
   }
 
   choose_year(tab, 61)
-  drag_through(tab, [holly])
-  expect tab.texts(css("h2")) == ["Holly ring 4733"] and lessons_shown(tab).is_empty()
+  drag_through(tab, [holly.place])
+  expect tab.texts(css("h2")) == [holly.title] and lessons_shown(tab).is_empty()
 }
 
 test "a lesson stays chosen until Escape, a touch on the map or another tool" {
@@ -92,7 +93,7 @@ test "a lesson stays chosen until Escape, a touch on the map or another tool" {
   tab.click(line)
   tab.press("l")
   drag_through(tab, [vec2(60, 60), vec2(80, 70)])
-  tab.click(css(".dialects li:first-child .tile:first-child"))
+  tab.click(first_listed_phrase)
   tab.click("Close")
   choose_year(tab, 61)
   tab.press("h")
@@ -160,12 +161,12 @@ test "the keyboard alone can go on from year 65, and the lesson spreads as it di
   press_by_keys(tab, "Go on from here")
   press_by_keys(tab, "Go on")
   expect timeline_years(tab) == (1, 65) and timeline_stop(tab) == "Today"
-  expect diary_lines(tab) == ["{taught} | 10 whole, 0 in part"]
+  expect diary_lines(tab) == ["{hollys_line} | 10 whole, 0 in part"]
 
   hurry_into(tab, 72, target => press_by_keys(tab, target))
   tab_to(tab, slider, key: "shift+tab")
   tab.press("left")
-  expect diary_lines(tab) == ["{taught} | 40 whole, 3 in part"]
+  expect diary_lines(tab) == ["{hollys_line} | 40 whole, 3 in part"]
 }
 
 test "a finger can do the same on a phone, with the timeline and the map in view together" {
@@ -195,8 +196,8 @@ test "a finger can do the same on a phone, with the timeline and the map in view
 
   tab.tap("Go on from here")
   tab.tap("Go on")
-  expect diary_lines(tab) == ["{taught} | 10 whole, 0 in part"]
+  expect diary_lines(tab) == ["{hollys_line} | 10 whole, 0 in part"]
   hurry_into(tab, 72, target => tab.tap(target))
   tab.tap("A year earlier")
-  expect diary_lines(tab) == ["{taught} | 40 whole, 3 in part"]
+  expect diary_lines(tab) == ["{hollys_line} | 40 whole, 3 in part"]
 }

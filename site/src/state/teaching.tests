@@ -6,7 +6,7 @@ import ../draw/guides
 import ../draw/palette
 import ../map/atlas
 import ../map/lens { Lens }
-import ../map/opening { holly, near_holly, opening_time }
+import ../map/opening { burdocks_ring, holly, near_holly, opening_time }
 import ../rules/youngster { Youngster }
 import ../testing/acting { clear_the_land, drag_through, point_at, start_a_new_flock, teach_at }
 import ../testing/looking { color_at, develop, difference }
@@ -65,8 +65,7 @@ test "a young bird that's just across a hedge isn't taught, until a gap is cut" 
   clear_the_land(tab)
   tab.click("Hedge")
   drag_through(tab, [vec2(border.x, 1), vec2(border.x, 137)])
-  tab.click("Teach")
-  drag_through(tab, [touch])
+  teach_at(tab, touch)
   heading = tab.texts(css("h2 small"))
   taught =
     chicks.first_where(bird => heading == ["ring {bird.ring}"]) else panic("nobody was taught")
@@ -74,8 +73,7 @@ test "a young bird that's just across a hedge isn't taught, until a gap is cut" 
 
   tab.click("Gap")
   drag_through(tab, [border])
-  tab.click("Teach")
-  drag_through(tab, [touch])
+  teach_at(tab, touch)
   expect tab.texts(css("h2 small")) == ["ring {pupil.ring}"]
 }
 
@@ -83,8 +81,7 @@ test "a touch with no young bird in earshot teaches nobody, and says why" {
   set_time_limit(10m)
   tab = open_paused()
   start_a_new_flock(tab)
-  tab.click("Teach")
-  drag_through(tab, [vec2(40, 95)])
+  teach_at(tab, vec2(40, 95))
   expect tab.is_visible("Only a young bird can learn, and there's none in earshot just now.")
   expect tab.is_visible("Compose a phrase")
 }
@@ -92,9 +89,8 @@ test "a touch with no young bird in earshot teaches nobody, and says why" {
 // Teaches Holly the opening "tro-wa", and then composes "zo-wa".
 fn open_with_holly_taught() -> BrowserTab {
   tab = open_paused()
-  tab.click("Teach")
-  drag_through(tab, [near_holly])
-  expect tab.texts(css("h2")) == ["Holly ring 4733"]
+  teach_at(tab, near_holly)
+  expect tab.texts(css("h2")) == [holly.title]
   tab.click("Teach")
   tab.click("First shape: buzz")
   tab
@@ -102,13 +98,13 @@ fn open_with_holly_taught() -> BrowserTab {
 
 test "a second opening goes to the next bird, and each pupil settles with its own" {
   set_time_limit(10m)
-  (ring, sung) = each((4733, "tro-wa"), (4721, "zo-wa"))
+  (ring, sung) = each((holly.ring, "tro-wa"), (burdocks_ring, "zo-wa"))
   tab = open_with_holly_taught()
   drag_through(tab, [near_holly])
   expect tab.texts(css("h2")) == ["Burdock ring 4721"]
-  if ring == 4733 {
+  if ring == holly.ring {
     tab.press("escape")
-    drag_through(tab, [holly])
+    drag_through(tab, [holly.place])
   }
 
   expect tab.texts(css("h2 small")) == ["ring {ring}"]
@@ -122,14 +118,16 @@ test "a second opening goes to the next bird, and each pupil settles with its ow
 test "a touch on a bird that has an opening is refused, and it can still take a middle" {
   set_time_limit(10m)
   tab = open_with_holly_taught()
-  drag_through(tab, [holly])
-  expect tab.is_visible("Holly, ring 4733, already has your opening “tro-wa”, and keeps it.")
-  expect tab.texts(css(".tools [aria-pressed=true]")) == ["Teach"]
+  drag_through(tab, [holly.place])
+  expect tab.is_visible(
+    "Holly, ring {holly.ring}, already has your opening “tro-wa”, and keeps it."
+  )
+  expect tool_in_hand(tab) == ["Teach"]
   expect tab.texts(css(".spelling")) == ["zo-wa"]
 
   tab.click("middle")
-  drag_through(tab, [holly])
-  expect tab.texts(css("h2")) == ["Holly ring 4733"]
+  drag_through(tab, [holly.place])
+  expect tab.texts(css("h2")) == [holly.title]
   expect lessons_shown(tab) == ["Trace the opening tro-wa", "Trace the middle zo-wa"]
 }
 
@@ -138,8 +136,7 @@ test "eleven openings in one place go to eleven birds, and the twelfth is refuse
   tab = open_paused()
   var taught = Set<Text>()
   for _ in 0..11 {
-    tab.click("Teach")
-    drag_through(tab, [near_holly])
+    teach_at(tab, near_holly)
     taught.add(tab.texts(css("h2 small"))[0])
   }
 
@@ -148,11 +145,11 @@ test "eleven openings in one place go to eleven birds, and the twelfth is refuse
   tab.click("First shape: buzz")
   drag_through(tab, [near_holly])
   expect tab.is_visible("Every young bird in earshot already has one of your openings.")
-  expect tab.texts(css(".tools [aria-pressed=true]")) == ["Teach"]
+  expect tool_in_hand(tab) == ["Teach"]
   expect tab.texts(css(".spelling")) == ["zo-wa"]
 
   tab.click("Listen")
-  drag_through(tab, [holly])
+  drag_through(tab, [holly.place])
   expect lessons_shown(tab) == ["Trace the opening tro-wa"]
 }
 
@@ -162,7 +159,7 @@ test "a touch on Tansy's tail is about Tansy, though Sorrel's middle is nearer" 
   tab = open_paused()
   drag_through(tab, [tail])
   expect tab.texts(css("h2")) == ["Tansy ring 4709"]
-  for (place, pupil) in [(tail, "Tansy ring 4709"), (near_holly, "Holly ring 4733")] {
+  for (place, pupil) in [(tail, "Tansy ring 4709"), (near_holly, holly.title)] {
     teach_at(tab, place)
     expect tab.texts(css("h2")) == [pupil] and lessons_shown(tab) == ["Trace the opening tro-wa"]
   }
@@ -170,17 +167,17 @@ test "a touch on Tansy's tail is about Tansy, though Sorrel's middle is nearer" 
 
 test "a touch on a bird that has given up is refused, and Listen there opens its card" {
   set_time_limit(10m)
-  larch = vec2(114.45, 117.4)
+  leaver = vec2(114.45, 117.4)
   tab = open_paused()
   tab.click("Play")
   wait(420ms)
   tab.click("Pause")
-  teach_at(tab, larch)
+  teach_at(tab, leaver)
   expect diary_lines(tab).is_empty() and tool_in_hand(tab) == ["Teach"]
   expect tab.is_visible("Larch, ring 4654, has given up on finding a territory, and won't learn.")
 
   tab.click("Listen")
-  drag_through(tab, [larch])
+  drag_through(tab, [leaver])
   expect tab.texts(css("h2")) == ["Larch ring 4654"]
 }
 
@@ -195,14 +192,15 @@ fn leads_to(tab: BrowserTab, from: Vec2, bird: Vec2) -> Bool {
 test "the line from the pointer leads to the bird that would be taught the chosen part" {
   set_time_limit(10m)
   (world, perches) = (opening.world(), opening.landscape().perches)
-  bird = world.youngsters.first_where(it => it.ring == 4721) else panic("there's no Burdock")
+  bird =
+    world.youngsters.first_where(it => it.ring == burdocks_ring) else panic("there's no Burdock")
   burdock = birds.youngster(bird, perches, opening_time).body_center()
   tab = open_with_holly_taught()
   for (part, expected) in [("opening", [false, true]), ("middle", [true, false])] {
     tab.click(part)
     point_at(tab, near_holly)
     develop(tab)
-    expect [holly, burdock].map(it => leads_to(tab, near_holly, it)) == expected
+    expect [holly.place, burdock].map(it => leads_to(tab, near_holly, it)) == expected
   }
 }
 
@@ -261,13 +259,13 @@ test "only the newest message shows, for its full time, and no older one is wait
   expect not tab.is_visible(css(".toast button:empty"))
 
   wait(3s)
-  drag_through(tab, [holly])
+  drag_through(tab, [holly.place])
   wait(4s)
   expect tab.count(message) == 1 and tab.has_text(message, "already has your opening")
   wait(2s)
   expect tab.count(message) == 0
 
-  for place in [holly, sea] { drag_through(tab, [place]) }
+  for place in [holly.place, sea] { drag_through(tab, [place]) }
   tab.click("Dismiss")
   expect tab.count(message) == 0
 }

@@ -5,8 +5,8 @@ import ../map/opening
 import ../rules/territories
 import ../testing/acting { choose_year, clear_the_land, drag_through, run_into }
 import ../testing/looking { color_at, develop, difference, is_leafy, land_shown, singers_bubble }
-import ../testing/page { canvas, open_paused, slider }
-import ../testing/reading { is_untouched_year_71, timeline_stop, timeline_years }
+import ../testing/page { canvas, first_listed_phrase, open_paused, slider }
+import ../testing/reading { is_untouched_year_71, timeline_stop, timeline_years, tool_in_hand }
 
 with test_tabs
 
@@ -25,7 +25,7 @@ test "the timeline has years 1 to 61 and Today, each with its own commonest song
   expect tab.texts(css(".dialects h3")) == ["Commonest of 52 songs in year 30"]
   expect tab.texts(css(".dialects .count"))[0] == "32 birds"
   expect tab.texts(css(".chronicle span")) == ["Year 1", "Year 61"]
-  tab.click(css(".dialects li:first-child .tile:first-child"))
+  tab.click(first_listed_phrase)
   expect tab.texts(css(".spelling")) == ["cha-choo ze-tro wee-zoo"]
 
   tab.click("Back to today")
@@ -46,7 +46,7 @@ test "in the past there's only Listen, and a drag plants nothing" {
 
   for key in ["r", "g", "t", "h"] {
     tab.press(key)
-    expect tab.texts(css(".tools [aria-pressed=true]")) == ["Listen"]
+    expect tool_in_hand(tab) == ["Listen"]
   }
 
   (start, end) = atlas.ends_of(territories.border_between(146, 147))
@@ -143,7 +143,7 @@ test "keys and buttons move a year at a time, and the focus is never left on a d
 
   // The page's shortcuts work from the slider.
   tab.press("h")
-  expect tab.texts(css(".tools [aria-pressed=true]")) == ["Hedge"]
+  expect tool_in_hand(tab) == ["Hedge"]
 }
 
 test "Play steps through the past and pauses at Today, and the island then goes on as ever" {
@@ -151,7 +151,7 @@ test "Play steps through the past and pauses at Today, and the island then goes 
   tab = open_paused()
   tab.set_frame_rate(4)
   choose_year(tab, 58)
-  tab.click(css(".dialects li:first-child .tile:first-child"))
+  tab.click(first_listed_phrase)
   tab.click("Play")
   wait(500ms)
   for stop in ["Year 58", "Year 59", "Year 60", "Year 61", "Today", "Today"] {

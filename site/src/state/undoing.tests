@@ -1,6 +1,6 @@
 import shading { Vec2, vec2 }
 import test_tabs { BrowserTab, css, wait }
-import ../map/opening { near_holly }
+import ../map/opening { holly, larch, near_holly }
 import ../testing/acting {
   choose_year, clear_the_land, drag_through, go_on_from, point_at, run_into, start_a_new_flock,
   teach_at,
@@ -10,8 +10,8 @@ import ../testing/looking {
 }
 import ../testing/page { canvas, on_screen, open_paused }
 import ../testing/reading {
-  diary_lines, is_untouched_year_71, is_year_71_with, lessons_shown, marked_years, tip_of_undo,
-  tool_in_hand,
+  diary_lines, hollys_line, is_untouched_year_71, is_year_71_with, lessons_shown, marked_years,
+  tip_of_undo, tool_in_hand,
 }
 
 with test_tabs
@@ -265,10 +265,6 @@ test "a hedge that's undone in a later year is still on the first days that had 
   expect diary_lines(tab) == ["Year 61 | You planted hedges."]
 }
 
-const larch: Vec2 = vec2(109.4, 48.4)
-
-const hollys_line = "Year 61 | “tro-wa”, opening, to Holly ring 4733"
-
 // Some ground in each part of the map, which fades while anything is traced or lit.
 fn ground(tab: BrowserTab) -> List<test_tabs.TestColor> {
   develop(tab)
@@ -303,14 +299,14 @@ fn practiced_songs(tab: BrowserTab) -> List<List<Text>> {
 test "a pupil that forgets is as it was before, and the island goes on as if untouched" {
   set_time_limit(10m)
   tab = open_paused()
-  drag_through(tab, [larch])
+  drag_through(tab, [larch.place])
   (heard, practiced) = (tab.texts(css(".heard span")), practiced_songs(tab))
   expect heard.size == 4 and practiced.size == 1
 
-  teach_at(tab, larch)
+  teach_at(tab, larch.place)
   expect practiced_songs(tab) != practiced and tab.count(css(".story")) == 1
   tab.click("Undo")
-  expect tab.texts(css("h2")) == ["Larch ring 4695"] and tab.count(css(".story")) == 0
+  expect tab.texts(css("h2")) == [larch.title] and tab.count(css(".story")) == 0
   expect tab.texts(css(".heard span")) == heard and practiced_songs(tab) == practiced
   tab.press("escape")
   run_into(tab, 71)
@@ -320,7 +316,7 @@ test "a pupil that forgets is as it was before, and the island goes on as if unt
 test "a pupil that forgets takes another phrase for that part, and keeps it once it has settled" {
   set_time_limit(10m)
   tab = open_paused()
-  teach_at(tab, larch)
+  teach_at(tab, larch.place)
   tab.click("Undo")
   tab.click("Teach")
   for choice in [
@@ -332,8 +328,8 @@ test "a pupil that forgets takes another phrase for that part, and keeps it once
     tab.click(choice)
   }
 
-  drag_through(tab, [larch])
-  taught = "Year 61 | “wee-tree”, opening, to Larch ring 4695"
+  drag_through(tab, [larch.place])
+  taught = "Year 61 | “wee-tree”, opening, to {larch.title}"
   expect lessons_shown(tab) == ["Trace the opening wee-tree"]
   expect diary_lines(tab) == ["{taught} | Larch is still young."]
 
@@ -360,7 +356,7 @@ test "a lesson that's undone while the world runs leaves all else that its pupil
   tab.click("Play")
   wait(1300ms)
   tab.click("Undo")
-  expect tab.texts(css("h2")) == ["Holly ring 4733"] and tab.count(css(".story")) == 0
+  expect tab.texts(css("h2")) == [holly.title] and tab.count(css(".story")) == 0
   expect tab.texts(css(".heard span")) == ["from you", "from Rye", "from Alder"]
   expect lessons_shown(tab) == ["Trace the opening tro-wa"]
   expect diary_lines(tab) == ["{hollys_line} | Holly is still young."]

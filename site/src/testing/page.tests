@@ -6,6 +6,9 @@ import ../map/lens { Lens }
 pub const canvas = css("canvas")
 pub const slider = "Year shown"
 
+// The opening of the commonest song in the notebook's list.
+pub const first_listed_phrase = css(".dialects li:first-child .tile:first-child")
+
 // Opens the page with its world standing still on the opening day. The GPU is slow in a test, so
 // the page only draws when `develop` asks it to.
 pub fn open_paused(has_touch_screen: Bool = false) -> BrowserTab {

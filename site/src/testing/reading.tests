@@ -1,5 +1,6 @@
 // Reading the page's words and controls.
 import test_tabs { BrowserTab, css }
+import ../map/opening { holly }
 import ./page { slider }
 
 pub fn tool_in_hand(tab: BrowserTab) -> List<Text> { tab.texts(css(".tools [aria-pressed=true]")) }
@@ -12,6 +13,9 @@ pub fn lessons_shown(tab: BrowserTab) -> List<Text> {
     tab.name_of(css(".heard > li:nth-child({row + 1}) > .tile"))
   })
 }
+
+// How the diary begins its line for the usual first lesson.
+pub const hollys_line = "Year 61 | “tro-wa”, opening, to {holly.title}"
 
 // The diary's lines, each as its year, its work and any counts.
 pub fn diary_lines(tab: BrowserTab) -> List<Text> {

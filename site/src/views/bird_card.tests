@@ -1,9 +1,8 @@
 import test_tabs { becomes_true, css, wait }
 import ../draw/birds
-import ../draw/timing { Time }
-import ../map/opening
+import ../map/opening { opening_time }
 import ../rules/phrase { spell }
-import ../testing/acting { drag_through }
+import ../testing/acting { drag_through, teach_at }
 import ../testing/page { open_paused }
 
 with test_tabs
@@ -43,7 +42,7 @@ test "a young bird's card lists its tutors, and follows it until it has settled 
   pupil =
     world.youngsters.first_where(it => it.stage == :practicing) else panic("none is practicing")
   tab = open_paused()
-  drag_through(tab, [birds.youngster(pupil, perches, Time { day: 6000, seconds: 0 }).at])
+  drag_through(tab, [birds.youngster(pupil, perches, opening_time).at])
   expect tab.texts(css(".doing")) == ["A young bird, joining what it heard into songs."]
   expect tab.texts(css(".heard span")) == pupil.memory.heard.map(it => "from {name_of(it.tutor)}")
   expect tab.count(css(".practiced li")) == pupil.memory.practiced.size
@@ -65,8 +64,7 @@ test "a lesson on the day of a bird's last visit marks just the viewer's phrase 
     it => it.stage == :practicing and it.turn_began == world.today
   ) else panic("none has just finished listening")
   tab = open_paused()
-  tab.click("Teach")
-  drag_through(tab, [birds.youngster(pupil, perches, Time { day: 6000, seconds: 0 }).at])
+  teach_at(tab, birds.youngster(pupil, perches, opening_time).at)
   expect tab.texts(css("h2 small")) == ["ring {pupil.ring}"]
   expect tab.count(css(".heard [aria-pressed=true]")) == 1
 }
@@ -81,7 +79,7 @@ test "whichever phrase is touched, of all that a bird has heard or been taught, 
     for part in Part.all {
       tab.click("Teach")
       tab.click(part.name)
-      drag_through(tab, [birds.youngster(pupil, perches, Time { day: 6000, seconds: 0 }).at])
+      drag_through(tab, [birds.youngster(pupil, perches, opening_time).at])
     }
 
     // Each gift has a row to itself, and each tutor's song has three phrases.

@@ -1,13 +1,13 @@
 import shading { vec2 }
 import test_tabs { BrowserTab, role, css, wait }
 import ../map/landscape { Landscape }
-import ../map/opening { near_holly }
+import ../map/opening { holly, larch, near_holly }
 import ../testing/acting {
   choose_year, clear_the_land, drag_through, go_on_from, run_into, start_a_new_flock, teach_at,
 }
 import ../testing/looking { color_at, dark_bush_near, develop, is_leafy, is_paved }
 import ../testing/page { open_paused, slider }
-import ../testing/reading { diary_lines, marked_years, timeline_stop, timeline_years }
+import ../testing/reading { diary_lines, hollys_line, marked_years, timeline_stop, timeline_years }
 
 with test_tabs
 
@@ -21,7 +21,7 @@ test "two lessons that sound the same have a line each, with their own singers" 
   choose_year(tab, 71)
   expect diary_lines(tab) == [
     "Year 61 | “tro-wa”, opening, to Burdock ring 4721 | 19 whole, 1 in part",
-    "Year 61 | “tro-wa”, opening, to Holly ring 4733 | 6 whole, 37 in part",
+    "{hollys_line} | 6 whole, 37 in part",
   ]
 
   tab.click(css(".dialects li:has([aria-label='Trace the opening tro-wa']) .tile:first-child"))
@@ -45,7 +45,7 @@ test "a lesson's line leaves out the birds that sang its phrase already" {
   run_into(tab, 62)
   choose_year(tab, 62)
   expect diary_lines(tab)
-    == ["Year 61 | “wee-tree”, opening, to Holly ring 4733 | 1 whole, 0 in part"]
+    == ["Year 61 | “wee-tree”, opening, to {holly.title} | 1 whole, 0 in part"]
   tab.click(css(".dialects li:nth-child(3) .tile:first-child"))
   expect tab.texts(css(".spelling"))[0].starts_with("wee-tree ")
   expect tab.texts(css(".reach")) == ["This opening is sung in 49 territories."]
@@ -104,9 +104,9 @@ test "a year's hedges share a line, and each year shows the land that it began w
 
 test "a lesson's line outlasts the timeline's years, until there's a new flock" {
   set_time_limit(10m)
-  taught = "Year 61 | “tro-wa”, opening, to Larch ring 4695"
+  taught = "Year 61 | “tro-wa”, opening, to {larch.title}"
   tab = open_paused()
-  teach_at(tab, vec2(109.4, 48.4))
+  teach_at(tab, larch.place)
   run_into(tab, 270)
   expect timeline_years(tab) == (71, 270) and marked_years(tab).is_empty()
   expect diary_lines(tab) == ["{taught} | Last sung in year 88."]

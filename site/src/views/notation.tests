@@ -1,12 +1,11 @@
 import shading { vec2 }
 import test_tabs { BrowserTab, css, open_tab }
 import ../draw/birds
-import ../draw/timing { Time }
-import ../map/opening
+import ../map/opening { opening_time }
 import ../rules/song { Song }
 import ../rules/songbook { slips_in }
-import ../testing/acting { drag_through, start_a_new_flock }
-import ../testing/page { open_paused }
+import ../testing/acting { drag_through, start_a_new_flock, teach_at }
+import ../testing/page { first_listed_phrase, open_paused }
 
 with test_tabs
 
@@ -41,11 +40,10 @@ test "the notebook has each syllable's shape and color, and rings just the slips
     bird.stage == :practicing and bird.memory.heard.any(known => slips_in(known.song).has(true))
   }) else panic("no young bird has slipped")
 
-  touch = birds.youngster(pupil, perches, Time { day: 6000, seconds: 0 }).at
+  touch = birds.youngster(pupil, perches, opening_time).at
 
   tab = open_paused()
-  tab.click("Teach")
-  drag_through(tab, [touch])
+  teach_at(tab, touch)
   expect tab.texts(css("h2 small")) == ["ring {pupil.ring}"]
 
   // The viewer's phrase is listed first.
@@ -65,7 +63,7 @@ test "the notebook has each syllable's shape and color, and rings just the slips
 test "the key explains both marks, with or without a bird's card above it" {
   set_time_limit(10m)
   tab = open_tab("/")
-  if each(false, true) { tab.click(css(".dialects li:first-child .tile:first-child")) }
+  if each(false, true) { tab.click(first_listed_phrase) }
   expect tab.texts(css(".key p:has(.slip)")) == ["A circled syllable is a copying slip."]
   expect tab.texts(css(".key p:has(.made-up)")) == ["The first birds' syllables are underlined."]
 }

@@ -5,7 +5,7 @@ import ../map/opening
 import ../rules/phrase { spell }
 import ../rules/song
 import ../testing/acting { drag_through, start_a_new_flock }
-import ../testing/page { open_paused }
+import ../testing/page { first_listed_phrase, open_paused }
 
 with test_tabs
 
@@ -45,7 +45,7 @@ test "sound is off until it's asked for, and a touched phrase then plays without
   expect tab.attribute("Sound", "aria-pressed") == "false"
   tab.click("Sound")
   expect tab.attribute("Sound", "aria-pressed") == "true"
-  tab.click(css(".dialects li:first-child .tile:first-child"))
+  tab.click(first_listed_phrase)
   expect tab.is_visible("How its opening arrived")
 }
 
@@ -53,7 +53,7 @@ test "a touch on the sea puts away a trace that was begun with the Hedge tool in
   set_time_limit(10m)
   tab = open_paused()
   tab.click("Hedge")
-  tab.click(css(".dialects li:first-child .tile:first-child"))
+  tab.click(first_listed_phrase)
   expect tab.count(css(".story")) == 1 and tab.has_text(css(".hint"), "Touch the sea")
   drag_through(tab, [vec2(1, 1)])
   expect tab.count(css(".story")) == 0
