@@ -11,10 +11,11 @@ import ./map/opening { opening_time }
 import ./rules/territories { Border }
 import ./state/tools { Tool }
 import ./testing/acting { start_a_new_flock }
+import ./testing/boxes { fits_across, is_inside, window_of }
 import ./testing/looking {
   color_at, develop, difference, is_in_the_open, is_leafy, is_painted, is_yellow,
 }
-import ./testing/page { canvas, first_listed_phrase, open_paused }
+import ./testing/page { canvas, first_listed_phrase, open_on_a_phone, open_paused }
 
 with test_tabs
 
@@ -177,24 +178,14 @@ test "the world outlasts the loss of the GPU" {
   expect bushes.any(bush => is_leafy(color_at(tab, bush.center)))
 }
 
-test "the page fits a phone" {
+test "the page fits a window that's as narrow as a phone" {
   set_time_limit(10m)
-  tab = open_tab("/")
-  tab.resize(360, 740)
+  tab = open_paused(width: 360, height: 740)
   for target in ["Teach", "Undo", "Faster", "Year shown", "Back to today", "New flock"] {
-    box = tab.bounding_box(target)
-    expect box.x >= 0 and box.x + box.width <= 360
+    expect fits_across(tab.bounding_box(target), window_of(360, 740))
   }
 
-  expect tab.bounding_box(css("canvas")).height > 350
-}
-
-fn open_on_a_phone(width: Int, height: Int) -> BrowserTab {
-  tab = open_blank_tab()
-  tab.add_touch_screen()
-  tab.resize(width, height)
-  tab.visit("/")
-  tab
+  expect tab.bounding_box(canvas).height > 350
 }
 
 test "a small phone has 200 pixels of map with any tool, and a larger one still has 370" {
@@ -211,13 +202,6 @@ test "a small phone has 200 pixels of map with any tool, and a larger one still 
   }
 }
 
-fn is_inside(box: BoundingBox, frame: BoundingBox) -> Bool {
-  box.x >= frame.x - 0.5
-    and box.y >= frame.y - 0.5
-    and box.x + box.width <= frame.x + frame.width + 0.5
-    and box.y + box.height <= frame.y + frame.height + 0.5
-}
-
 // The map has its 200 pixels, and all that's under it is whole, with nothing on top of anything
 // else.
 fn fits_a_phone(tab: BrowserTab) -> Bool {
@@ -227,7 +211,8 @@ fn fits_a_phone(tab: BrowserTab) -> Bool {
   tab.bounding_box(canvas).height >= 200
     and notebook.height >= 100
     and tab.bounding_box(css(".hint")).height < 60
-    and boxes.all(box => is_inside(box, window) and boxes.count(other => box.overlaps(other)) == 1)
+    and boxes.all(box => is_inside(box, window, slack: 0.5))
+    and boxes.all(box => boxes.count(other => box.overlaps(other)) == 1)
     and not tab.overflows_horizontally(controls)
     and not tab.overflows_horizontally(css(".notebook"))
 }
@@ -248,7 +233,7 @@ test "on any upright phone, with any hint, the map has room and no control is cu
     // The notebook scrolls to the end of the composer, and on to the diary.
     for target in ["ending", "New flock"] {
       tab.focus(target)
-      expect is_inside(tab.bounding_box(target), tab.bounding_box(css(".notebook")))
+      expect is_inside(tab.bounding_box(target), tab.bounding_box(css(".notebook")), slack: 0.5)
     }
 
     tab.tap("Listen")

@@ -4,8 +4,9 @@ import ../map/opening { holly, near_holly }
 import ../testing/acting {
   choose_year, clear_the_land, drag_through, run_into, start_a_new_flock, teach_at,
 }
+import ../testing/boxes { is_inside, window_of }
 import ../testing/looking { are_leafy, bush_of, color_at, develop, is_in_the_open, land_shown }
-import ../testing/page { open_paused, slider }
+import ../testing/page { open_on_a_phone, open_paused, slider }
 import ../testing/reading {
   diary_lines, is_untouched_year_71, lessons_shown, timeline_stop, timeline_years, tip_of_undo,
   tool_in_hand,
@@ -93,16 +94,12 @@ test "each question says what will go and what will stay, and the keyboard alone
 
 test "each question fits a phone, and a finger can answer it" {
   set_time_limit(10m)
-  tab = open_blank_tab()
-  tab.add_touch_screen()
-  tab.resize(360, 740)
-  tab.visit("/")
+  tab = open_on_a_phone(360, 740)
   for (button, agree) in [("Clear the land", "Clear it"), ("New flock", "Start again")] {
     for answer in ["Cancel", agree] {
       expect tab.is_enabled(button) and tab.texts(css(".year")) == ["Year 61"]
       tab.tap(button)
-      box = tab.bounding_box(question)
-      expect box.x >= 0 and box.x + box.width <= 360 and box.y >= 0 and box.y + box.height <= 740
+      expect is_inside(tab.bounding_box(question), window_of(360, 740))
       tab.tap(answer)
     }
   }
@@ -241,8 +238,7 @@ test "a double click or tap on Cancel changes nothing, and one on “Start again
 test "whatever lies behind any answer to any question, a second click or tap there does nothing" {
   set_time_limit(20m)
   (width, height, by_finger) = each((1200, 720, false), (320, 568, true), (667, 375, true))
-  tab = open_paused(has_touch_screen: by_finger)
-  tab.resize(width, height)
+  tab = open_paused(width: width, height: height, has_touch_screen: by_finger)
   tab.set_frame_rate(4)
   for (button, agree) in [
     ("Go on from here", "Go on"),

@@ -10,10 +10,11 @@ import ../map/opening { holly, near_holly }
 import ../rules/songbook { syllables_spelled }
 import ../rules/world { World }
 import ../testing/acting {
-  choose_year, drag_through, go_on_from, run_into, start_a_new_flock, teach_at,
+  choose_year, drag_through, go_on_from, run_into, start_a_new_flock, tap_by_finger, teach_at,
 }
+import ../testing/boxes { is_inside, window_of }
 import ../testing/looking { color_at, develop, difference }
-import ../testing/page { canvas, first_listed_phrase, on_screen, open_paused, slider }
+import ../testing/page { canvas, first_listed_phrase, open_on_a_phone, open_paused, slider }
 import ../testing/reading {
   diary_lines, hollys_line, lessons_shown, timeline_stop, timeline_years, tool_in_hand,
 }
@@ -171,13 +172,10 @@ test "the keyboard alone can go on from year 65, and the lesson spreads as it di
 
 test "a finger can do the same on a phone, with the timeline and the map in view together" {
   set_time_limit(10m)
-  tab = open_paused(has_touch_screen: true)
-  tab.resize(390, 800)
-  wait(50ms)
+  tab = open_on_a_phone(390, 800)
+  tab.tap("Show all")
   tab.tap("Teach")
-  (x, y) = on_screen(tab, near_holly)
-  tab.finger_down(canvas, x, y)
-  tab.finger_up()
+  tap_by_finger(tab, near_holly)
   hurry_into(tab, 73, target => tab.tap(target))
   tab.tap(line)
   expect is_chosen(tab)
@@ -190,8 +188,7 @@ test "a finger can do the same on a phone, with the timeline and the map in view
   tab.tap("A year later")
   expect timeline_stop(tab) == "Year 65"
   for target in [canvas, slider, "Go on from here", "Back to today", line] {
-    box = tab.bounding_box(target)
-    expect box.x >= 0 and box.x + box.width <= 390 and box.y >= 0 and box.y + box.height <= 800
+    expect is_inside(tab.bounding_box(target), window_of(390, 800))
   }
 
   tab.tap("Go on from here")

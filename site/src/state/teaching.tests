@@ -9,6 +9,7 @@ import ../map/lens { Lens }
 import ../map/opening { burdocks_ring, holly, near_holly, opening_time }
 import ../rules/youngster { Youngster }
 import ../testing/acting { clear_the_land, drag_through, point_at, start_a_new_flock, teach_at }
+import ../testing/boxes { is_inside }
 import ../testing/looking { color_at, develop, difference }
 import ../testing/page { canvas, open_paused }
 import ../testing/reading { diary_lines, lessons_shown, tool_in_hand }
@@ -242,8 +243,7 @@ test "messages are over the map, and clear of the zoom buttons" {
     (map, messages) = (tab.bounding_box(canvas), tab.bounding_boxes(css(".toast")))
     expect messages.size == 1
     for box in messages {
-      expect box.x >= 0 and box.x + box.width <= map.width
-      expect box.y >= 0 and box.y + box.height <= map.height
+      expect is_inside(box, map)
       expect ["Zoom in", "Zoom out", "Show all"].all(it => not box.overlaps(tab.bounding_box(it)))
     }
   }

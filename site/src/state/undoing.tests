@@ -3,12 +3,13 @@ import test_tabs { BrowserTab, css, wait }
 import ../map/opening { holly, larch, near_holly }
 import ../testing/acting {
   choose_year, clear_the_land, drag_through, go_on_from, point_at, run_into, start_a_new_flock,
-  teach_at,
+  tap_by_finger, teach_at,
 }
+import ../testing/boxes { is_inside, window_of }
 import ../testing/looking {
   are_leafy, brightness_down_from, bush_of, color_at, dark_bush_near, develop, is_paved, land_shown,
 }
-import ../testing/page { canvas, on_screen, open_paused }
+import ../testing/page { canvas, on_screen, open_on_a_phone, open_paused }
 import ../testing/reading {
   diary_lines, hollys_line, is_untouched_year_71, is_year_71_with, lessons_shown, marked_years,
   tip_of_undo, tool_in_hand,
@@ -209,17 +210,14 @@ test "whatever happens in the middle of a drag, one Undo takes back all of it an
 test "on a phone, Undo is in view with the map, and closes a gap that a finger cut" {
   set_time_limit(10m)
   bush = dark_bush_near(vec2(30, 61), opening.landscape())
-  tab = open_paused(has_touch_screen: true)
-  tab.resize(390, 800)
-  wait(50ms)
+  tab = open_on_a_phone(390, 800)
+  tab.tap("Show all")
   tab.tap("Gap")
-  (x, y) = on_screen(tab, vec2(30, 61))
-  tab.finger_down(canvas, x, y)
-  tab.finger_up()
+  tap_by_finger(tab, vec2(30, 61))
   expect are_leafy(tab, [bush]) == [false] and tip_of_undo(tab) == "Take back the gap that you cut"
 
-  for box in [tab.bounding_box(canvas), tab.bounding_box("Undo")] {
-    expect box.x >= 0 and box.x + box.width <= 390 and box.y >= 0 and box.y + box.height <= 800
+  for target in [canvas, "Undo"] {
+    expect is_inside(tab.bounding_box(target), window_of(390, 800))
   }
 
   tab.tap("Undo")

@@ -17,6 +17,12 @@ pub fn drag_through(tab: BrowserTab, places: [Vec2]) {
   tab.pointer_up()
 }
 
+pub fn tap_by_finger(tab: BrowserTab, place: Vec2) {
+  (x, y) = on_screen(tab, place)
+  tab.finger_down(canvas, x, y)
+  tab.finger_up()
+}
+
 // Teaches the phrase that's composed, which is at first the opening "tro-wa".
 pub fn teach_at(tab: BrowserTab, place: Vec2) {
   tab.click("Teach")

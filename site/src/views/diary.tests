@@ -5,6 +5,7 @@ import ../map/opening { holly, larch, near_holly }
 import ../testing/acting {
   choose_year, clear_the_land, drag_through, go_on_from, run_into, start_a_new_flock, teach_at,
 }
+import ../testing/boxes { is_inside, window_of }
 import ../testing/looking { color_at, dark_bush_near, develop, is_leafy, is_paved }
 import ../testing/page { open_paused, slider }
 import ../testing/reading { diary_lines, hollys_line, marked_years, timeline_stop, timeline_years }
@@ -122,18 +123,14 @@ test "a lesson's line outlasts the timeline's years, until there's a new flock" 
   expect timeline_years(tab) == (1, 1) and timeline_stop(tab) == "Today"
 }
 
-fn is_in_window(tab: BrowserTab, target: Str) -> Bool {
-  box = tab.bounding_box(target)
-  box.y >= 0 and box.y + box.height <= 720
-}
-
 test "on a desktop, the diary and the buttons below it are in view on each of the notebook's pages" {
   set_time_limit(10m)
   tab = open_paused()
-  expect is_in_window(tab, css(".diary"))
+  window = window_of(1200, 720)
+  expect is_inside(tab.bounding_box(css(".diary")), window)
   for _ in 0..6 { teach_at(tab, near_holly) }
   for key in ["l", "t", "l"] {
     tab.press(key)
-    expect is_in_window(tab, css(".diary")) and is_in_window(tab, "New flock")
+    expect [css(".diary"), "New flock"].all(it => is_inside(tab.bounding_box(it), window))
   }
 }
