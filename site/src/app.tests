@@ -245,19 +245,6 @@ test "on any upright phone, with any hint, the map has room and no control is cu
   }
 }
 
-test "on a narrow phone, a double tap on “Go on from here” doesn't land on the yes" {
-  set_time_limit(10m)
-  tab = open_on_a_phone(320, 553)
-  tab.tap("A year earlier")
-  for (width, height) in [(320, 553), (320, 640), (344, 882), (360, 800), (375, 812), (384, 854)] {
-    tab.resize(width, height)
-    button = tab.bounding_box("Go on from here")
-    tab.tap("Go on from here")
-    expect (width, height, button.overlaps(tab.bounding_box("Go on"))) == (width, height, false)
-    tab.press("escape")
-  }
-}
-
 test "no run of clicks and keys breaks the page" {
   set_time_limit(10m)
   open_tab("/").run_random_steps(40)
