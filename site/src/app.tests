@@ -7,15 +7,16 @@ import ./draw/notes
 import ./draw/palette
 import ./draw/traffic
 import ./map/atlas
-import ./map/opening { opening_time }
+import ./map/opening { holly, near_holly, opening_time }
 import ./rules/territories { Border }
 import ./state/tools { Tool }
-import ./testing/acting { start_a_new_flock }
+import ./testing/acting { choose_year, go_on_from, run_into, start_a_new_flock, teach_at }
 import ./testing/boxes { fits_across, is_inside, window_of }
 import ./testing/looking {
   color_at, develop, difference, is_in_the_open, is_leafy, is_painted, is_yellow,
 }
 import ./testing/page { canvas, first_listed_phrase, open_on_a_phone, open_paused }
+import ./testing/reading { diary_lines, hollys_line }
 
 with test_tabs
 
@@ -157,6 +158,23 @@ test "syllables fly to young birds, and a new owner's color spreads from its per
   develop(tab)
   new_owner = world.flock.owners[change.territory]
   expect is_painted(color_at(tab, outskirts), palette.wash(new_owner.song.tune()))
+}
+
+test "README.md's example runs as shown" {
+  set_time_limit(10m)
+  tab = open_paused()
+  tab.set_frame_rate(4)
+  tab.click("Play")
+  wait(9s)
+  expect tab.texts(css(".year")) == ["Year 62"]
+  go_on_from(tab, 61)
+  teach_at(tab, near_holly)
+  expect tab.texts(css("h2")) == [holly.title]
+  run_into(tab, 73)
+  for (year, counts) in [(69, "32 whole, 0 in part"), (72, "40 whole, 3 in part")] {
+    choose_year(tab, year)
+    expect diary_lines(tab) == ["{hollys_line} | {counts}"]
+  }
 }
 
 test "a browser with no GPU is told so" {

@@ -6,11 +6,11 @@ import ../draw/palette
 import ../map/atlas
 import ../map/landscape { Landscape }
 import ../map/lens { Lens }
-import ../map/opening { opening_time }
-import ../testing/acting { drag_through, point_at }
+import ../map/opening { holly, larch, near_holly, opening_time }
+import ../testing/acting { click_in_place, drag_through, point_at, press_often }
 import ../testing/looking { color_at, develop, difference, is_leafy, is_paved }
 import ../testing/page { canvas, first_listed_phrase, on_screen, open_paused }
-import ../testing/reading { tool_in_hand }
+import ../testing/reading { diary_lines, lessons_shown, tool_in_hand }
 
 with test_tabs
 
@@ -106,6 +106,21 @@ test "the keyboard alone can follow a young bird or an owner, and teach" {
   _ = steer(tab, at, atlas.home(85))
   tab.press("enter")
   expect tab.texts(css("h2 small")) == ["ring {world.flock.owners[85].ring}"]
+}
+
+test "Enter teaches at the marker, and a click at the mouse, though that hasn't moved since" {
+  set_time_limit(10m)
+  by_keys = each(true, false)
+  tab = open_paused()
+  tab.press("t")
+  tab.focus(canvas)
+  point_at(tab, near_holly)
+  press_often(tab, "left", 13)
+  press_often(tab, "down", 4)
+  if by_keys { tab.press("enter") } else { click_in_place(tab) }
+  pupil = if by_keys { larch } else { holly }
+  expect tab.texts(css("h2")) == [pupil.title]
+    and lessons_shown(tab) == ["Trace the opening tro-wa"]
 }
 
 fn is_marked_at(tab: BrowserTab, pixel: (F64, F64)) -> Bool {
@@ -253,6 +268,21 @@ test "the keys' help makes way for the marker, and a place under a zoom button i
     box = tab.bounding_box(button)
     expect not lens.shows(lens.to_map(box.x + 1, box.y + 1))
   }
+}
+
+test "Enter does nothing under the zoom buttons, and works again once the marker is above them" {
+  set_time_limit(10m)
+  tab = open_paused()
+  tab.press("t")
+  tab.focus(canvas)
+  press_often(tab, "right", 45)
+  press_often(tab, "down", 35)
+  press_often(tab, "enter", 2)
+  expect tab.count(css(".toast")) == 0 and diary_lines(tab).is_empty()
+
+  press_often(tab, "up", 5)
+  tab.press("enter")
+  expect tab.is_visible("Only a young bird can learn, and there's none in earshot just now.")
 }
 
 test "a drag draws only where it goes, when keys, a mouse and a finger take turns" {

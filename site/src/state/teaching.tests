@@ -8,7 +8,9 @@ import ../map/atlas
 import ../map/lens { Lens }
 import ../map/opening { burdocks_ring, holly, near_holly, opening_time }
 import ../rules/youngster { Youngster }
-import ../testing/acting { clear_the_land, drag_through, point_at, start_a_new_flock, teach_at }
+import ../testing/acting {
+  clear_the_land, click_in_place, drag_through, point_at, start_a_new_flock, teach_at,
+}
 import ../testing/boxes { is_inside }
 import ../testing/looking { color_at, develop, difference }
 import ../testing/page { canvas, open_paused }
@@ -166,6 +168,25 @@ test "a touch on Tansy's tail is about Tansy, though Sorrel's middle is nearer" 
   }
 }
 
+test "Listen allows a wider miss of a young bird than Teach does" {
+  set_time_limit(10m)
+  (near_miss, wide_miss) = (vec2(138.4, 34.7), vec2(138.4, 35.3))
+  tab = open_paused()
+  for (place, title) in [(near_miss, holly.title), (wide_miss, "Alder ring 4592")] {
+    drag_through(tab, [place])
+    expect tab.texts(css("h2")) == [title]
+    tab.press("escape")
+    point_at(tab, vec2(1, 1))
+  }
+
+  teach_at(tab, near_holly)
+  teach_at(tab, holly.place)
+  expect tab.has_text(css(".toast"), "already has your opening") and diary_lines(tab).size == 1
+  drag_through(tab, [near_miss])
+  expect tab.texts(css("h2")) == ["Teasel ring 4710"]
+  expect lessons_shown(tab) == ["Trace the opening tro-wa"]
+}
+
 test "a touch on a bird that has given up is refused, and Listen there opens its card" {
   set_time_limit(10m)
   leaver = vec2(114.45, 117.4)
@@ -227,8 +248,7 @@ test "after a zoom, the line leads to the bird that a click then teaches" {
     expect difference(tab.color_at(canvas, x, y), palette.crimson) < 40
   }
 
-  tab.pointer_down()
-  tab.pointer_up()
+  click_in_place(tab)
   expect tab.texts(css("h2")) == ["Bramble ring 4678"]
 }
 

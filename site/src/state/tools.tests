@@ -6,7 +6,7 @@ import ../draw/traffic
 import ../map/landscape { Landscape }
 import ../map/lens { Lens }
 import ../map/opening
-import ../testing/acting { clear_the_land, drag_through, start_a_new_flock }
+import ../testing/acting { clear_the_land, drag_through, press_often, start_a_new_flock }
 import ../testing/looking {
   are_leafy, brightness_down_from, color_at, dark_bush_near, develop, difference, is_in_the_open,
   is_leafy, is_paved,
@@ -49,6 +49,23 @@ test "a drag plants a hedge or lays a road, and a gap removes part of each" {
   expect brightness_down_from(tab, vec2(47, 25)) > hatched + 10
   expect not is_leafy(color_at(tab, last_bush))
   expect not is_paved(tab, kept)
+}
+
+test "a tap lays no road and adds nothing to a hedge, but it can cut a gap and mend it" {
+  set_time_limit(10m)
+  tab = open_paused()
+  for (tool, place) in [("Road", vec2(30, 100)), ("Hedge", vec2(30, 61))] {
+    tab.click(tool)
+    drag_through(tab, [place])
+  }
+
+  expect diary_lines(tab).is_empty() and tab.is_disabled("Undo")
+  for tool in ["Gap", "Hedge"] {
+    tab.click(tool)
+    drag_through(tab, [vec2(30, 61)])
+  }
+
+  expect diary_lines(tab) == ["Year 61 | You planted hedges.", "Year 61 | You cut gaps."]
 }
 
 test "the years pass at the chosen pace, and a new flock starts from the first" {
@@ -97,7 +114,7 @@ test "a zoom in the middle of a drag lays no more road, and one Undo takes what 
   tab.point_at(canvas, x, y)
   tab.pointer_down()
   tab.point_at(canvas, x + 20, y)
-  for _ in 0..2 { tab.press("+") }
+  press_often(tab, "+", 2)
   tab.point_at(canvas, x + 21, y)
   tab.pointer_up()
   expect tab.is_enabled("Zoom out")

@@ -2,8 +2,8 @@ import shading { Vec2, vec2 }
 import test_tabs { BrowserTab, css, wait }
 import ../map/opening { holly, larch, near_holly }
 import ../testing/acting {
-  choose_year, clear_the_land, drag_through, go_on_from, point_at, run_into, start_a_new_flock,
-  tap_by_finger, teach_at,
+  choose_year, clear_the_land, drag_through, go_on_from, point_at, press_often, run_into,
+  start_a_new_flock, tap_by_finger, teach_at,
 }
 import ../testing/boxes { is_inside, window_of }
 import ../testing/looking {
@@ -55,7 +55,7 @@ test "only the latest hedge goes, and what changed nothing since doesn't count" 
   tab.click("Road")
   drag_through(tab, [vec2(30, 30), vec2(31.8, 30)])
   expect tip_of_undo(tab) == "Take back the hedge that you planted"
-  for _ in 0..2 { tab.press("ctrl+z") }
+  press_often(tab, "ctrl+z", 2)
   expect are_leafy(tab, [bush_of(upper), bush_of(lower)]) == [true, false]
   expect diary_lines(tab) == ["Year 61 | You planted hedges."]
   run_into(tab, 71)
@@ -94,7 +94,7 @@ test "a clearing can be undone today, but not in the past, and nothing can after
 
 fn drag_left_by_keys(tab: BrowserTab, presses: Int) {
   tab.key_down("shift")
-  for _ in 0..presses { tab.press("left") }
+  press_often(tab, "left", presses)
   tab.key_up("shift")
 }
 
@@ -124,11 +124,11 @@ test "a drag by keys outlasts the mouse, P and +, and one Undo takes all of it" 
   tab.focus(canvas)
   for between in ["mouse", "p", "+"] {
     tab.key_down("shift")
-    for _ in 0..8 { tab.press("left") }
+    press_often(tab, "left", 8)
     if between == "mouse" { point_at(tab, by_the_mouse[0]) } else { tab.press(between) }
-    for _ in 0..8 { tab.press("left") }
+    press_often(tab, "left", 8)
     tab.key_up("shift")
-    for _ in 0..16 { tab.press("right") }
+    press_often(tab, "right", 16)
     tab.press("0")
     expect are_leafy(tab, [bush_of(by_keys), bush_of(by_the_mouse)]) == [true, false]
     tab.press("ctrl+z")
@@ -142,6 +142,29 @@ test "a drag by keys outlasts the mouse, P and +, and one Undo takes all of it" 
   tab.press("ctrl+z")
   expect diary_lines(tab) == ["Year 61 | You planted hedges."]
   expect are_leafy(tab, [bush_of(by_keys)]) == [false]
+}
+
+test "Enter and Space don't cut a drag by keys in two, but a loss of the focus does" {
+  set_time_limit(10m)
+  between = each("enter", "space", "focus")
+  tab = open_paused()
+  tab.press("h")
+  tab.focus(canvas)
+  tab.key_down("shift")
+  press_often(tab, "left", 8)
+  if between == "focus" {
+    tab.focus("Pause")
+    tab.focus(canvas)
+  } else {
+    tab.press(between)
+  }
+
+  press_often(tab, "left", 8)
+  tab.key_up("shift")
+  expect diary_lines(tab) == ["Year 61 | You planted hedges."]
+  tab.press("ctrl+z")
+  expect diary_lines(tab) == if between == "focus" { ["Year 61 | You planted hedges."] } else { [] }
+  expect tab.is_disabled("Undo")
 }
 
 type Hand = keys | mouse | finger
@@ -160,7 +183,7 @@ fn drag_around(tab: BrowserTab, hand: Hand, between: fn()) {
   for half in 1..=2 {
     if half == 2 { between() }
     match hand {
-      :keys => for _ in 0..3 { tab.press("right") }
+      :keys => press_often(tab, "right", 3)
       :mouse => tab.point_at(canvas, x + F64(half) * 30, y)
       :finger => tab.finger_move(canvas, x + F64(half) * 30, y)
     }

@@ -17,6 +17,16 @@ pub fn drag_through(tab: BrowserTab, places: [Vec2]) {
   tab.pointer_up()
 }
 
+pub fn press_often(tab: BrowserTab, key: Str, times: Int) {
+  for _ in 0..times { tab.press(key) }
+}
+
+// Clicks without moving the mouse.
+pub fn click_in_place(tab: BrowserTab) {
+  tab.pointer_down()
+  tab.pointer_up()
+}
+
 pub fn tap_by_finger(tab: BrowserTab, place: Vec2) {
   (x, y) = on_screen(tab, place)
   tab.finger_down(canvas, x, y)

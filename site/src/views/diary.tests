@@ -3,7 +3,8 @@ import test_tabs { BrowserTab, role, css, wait }
 import ../map/landscape { Landscape }
 import ../map/opening { holly, larch, near_holly }
 import ../testing/acting {
-  choose_year, clear_the_land, drag_through, go_on_from, run_into, start_a_new_flock, teach_at,
+  choose_year, clear_the_land, click_in_place, drag_through, go_on_from, run_into,
+  start_a_new_flock, teach_at,
 }
 import ../testing/boxes { is_inside, window_of }
 import ../testing/looking { color_at, dark_bush_near, develop, is_leafy, is_paved }
@@ -98,8 +99,7 @@ test "a year's hedges share a line, and each year shows the land that it began w
   mark = tab.bounding_box(role(:img, "Your work in year 61"))
   track = tab.bounding_box(slider)
   tab.point_at(slider, mark.x + mark.width / 2 - track.x, track.height / 2)
-  tab.pointer_down()
-  tab.pointer_up()
+  click_in_place(tab)
   expect timeline_stop(tab) == "Year 61"
 }
 

@@ -1,11 +1,12 @@
 import shading { vec2 }
-import test_tabs { css, open_tab }
+import test_tabs { css, open_tab, wait }
 import ../draw/palette
 import ../map/opening
 import ../rules/phrase { spell }
 import ../rules/song
-import ../testing/acting { drag_through, start_a_new_flock }
+import ../testing/acting { drag_through, go_on_from, start_a_new_flock }
 import ../testing/page { first_listed_phrase, open_paused }
+import ../testing/reading { tool_in_hand }
 
 with test_tabs
 
@@ -57,6 +58,21 @@ test "a touch on the sea puts away a trace that was begun with the Hedge tool in
   expect tab.count(css(".story")) == 1 and tab.has_text(css(".hint"), "Touch the sea")
   drag_through(tab, [vec2(1, 1)])
   expect tab.count(css(".story")) == 0
+}
+
+test "a listed song whose last singer has flown says so, and leaves the tool in hand" {
+  set_time_limit(10m)
+  tab = open_paused()
+  go_on_from(tab, 1)
+  tab.set_frame_rate(4)
+  wait(500ms)
+  tab.click("Play")
+  wait(7750ms)
+  tab.click("Pause")
+  tab.click("Hedge")
+  tab.click(css(".dialects li:nth-child(3) .tile:first-child"))
+  expect tab.is_visible("Its last singer has just flown.")
+  expect tab.count(css(".bird")) == 0 and tool_in_hand(tab) == ["Hedge"]
 }
 
 test "the key explains the hatching, and the yellow and the gray birds" {

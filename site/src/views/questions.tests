@@ -1,6 +1,6 @@
 import shading { vec2 }
 import test_tabs { BrowserTab, css, wait }
-import ../testing/acting { choose_year, drag_through }
+import ../testing/acting { choose_year, click_in_place, drag_through }
 import ../testing/looking { are_leafy, bush_of, land_shown }
 import ../testing/page { open_on_a_phone, open_paused }
 import ../testing/reading { diary_lines, tip_of_undo, tool_in_hand }
@@ -21,8 +21,7 @@ fn press_at(tab: BrowserTab, pixel: (F64, F64), by_finger: Bool = false) {
     tab.finger_up()
   } else {
     tab.point_at(css("main"), pixel.0, pixel.1)
-    tab.pointer_down()
-    tab.pointer_up()
+    click_in_place(tab)
   }
 }
 
@@ -87,6 +86,44 @@ test "a double click or tap on Cancel changes nothing, and one on “Start again
   press_twice(tab, "Start again")
   expect tab.texts(css(".year")) == ["Year 1"]
   expect diary_lines(tab).is_empty() and tab.is_disabled("Undo")
+}
+
+// Takes Hedge, and asks to clear the land. Returns the page, and the middle of "Clear it".
+fn open_about_to_clear() -> (BrowserTab, (F64, F64)) {
+  tab = open_paused()
+  tab.set_frame_rate(10)
+  tab.click("Hedge")
+  tab.click("Clear the land")
+  (tab, middle_of(tab, "Clear it"))
+}
+
+test "clicks on an answer's spot do nothing until half a second has passed without one" {
+  set_time_limit(10m)
+  (tab, button) = open_about_to_clear()
+  tab.click("Clear it")
+  for _ in 0..3 {
+    wait(300ms)
+    press_at(tab, button)
+  }
+
+  expect tip_of_undo(tab) == "Take back your clearing of the land"
+  wait(700ms)
+  press_at(tab, button)
+  expect tip_of_undo(tab) == "Take back the hedge that you planted"
+}
+
+test "only a click that's near an answer's spot is shielded, and none after an answer by keys" {
+  set_time_limit(10m)
+  (by_keys, pixels_left, latest_work) = each(
+    (false, 30.0, "your clearing of the land"),
+    (false, 60.0, "the hedge that you planted"),
+    (true, 0.0, "the hedge that you planted"),
+  )
+  (tab, (x, y)) = open_about_to_clear()
+  if by_keys { tab.press_in("Clear it", "enter") } else { tab.click("Clear it") }
+  wait(100ms)
+  press_at(tab, (x - pixels_left, y))
+  expect tip_of_undo(tab) == "Take back {latest_work}"
 }
 
 // With Listen in hand, a touch on the map would open a card. In the smaller windows, the answers
