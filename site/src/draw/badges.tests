@@ -89,8 +89,10 @@ test "both badges are in their own territory, even if a road has moved the perch
   to: (u8, u8),
 ) {
   var rng = random.new(1), landscape = Landscape()
-  landscape.begin_road(vec2(F32(from.0), F32(from.1)) / 255 * atlas.size)
-  landscape.extend_road(vec2(F32(to.0), F32(to.1)) / 255 * atlas.size)
+  landscape.lay_road([
+    vec2(F32(from.0), F32(from.1)) / 255 * atlas.size,
+    vec2(F32(to.0), F32(to.1)) / 255 * atlas.size,
+  ])
   flock = Flock.founded(edit rng)
   for place in territories.all().filter(it => landscape.perches[it] != atlas.home(it)) {
     trail = Trail.of(flock.owners[place].song.phrase(:middle), :middle, [place], flock)

@@ -8,8 +8,10 @@ test "a young bird stands inside its own territory, even if a road has moved the
   ring: u16,
 ) {
   var landscape = Landscape()
-  landscape.begin_road(vec2(F32(from.0), F32(from.1)) / 255 * atlas.size)
-  landscape.extend_road(vec2(F32(to.0), F32(to.1)) / 255 * atlas.size)
+  landscape.lay_road([
+    vec2(F32(from.0), F32(from.1)) / 255 * atlas.size,
+    vec2(F32(to.0), F32(to.1)) / 255 * atlas.size,
+  ])
   for territory in territories.all() {
     bird = Youngster(ring + territory, territory, 0)
     at = youngster(bird, landscape.perches, Time { day: 10, seconds: 0 }).at

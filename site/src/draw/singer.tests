@@ -80,8 +80,7 @@ test "a singer's bubble hides no path of a phrase that was only practiced, whate
   for k in 0..seed * 4 {
     ends = List.filled_by(2, _ => vec2(F32(rng.float()), F32(rng.float())) * atlas.size)
     if k % 4 == 0 {
-      landscape.begin_road(ends[0])
-      landscape.extend_road(ends[1])
+      landscape.lay_road([ends[0], ends[1]])
     } else {
       landscape.plant_hedge(ends[0], ends[1])
     }

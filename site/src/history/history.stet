@@ -123,7 +123,7 @@ pub fn History.reshape(
   take landscape: Landscape,
   is_same_stroke: Bool = false,
 ) -> ignorable Bool {
-  claim result == (old @year_shown is none and not landscape.looks_like(old @today.landscape))
+  claim result == (old @year_shown is none and landscape != old @today.landscape)
   claim if not result { identical(self, old self) }
   claim if result {
     @undoable() == :land(kind) and identical(@today.landscape, landscape)
@@ -137,7 +137,7 @@ pub fn History.reshape(
     }
   }
 
-  if @year_shown is not none or landscape.looks_like(@today.landscape) { return false }
+  if @year_shown is not none or landscape == @today.landscape { return false }
   if not (is_same_stroke and @latest?.work == :land(kind)) {
     @latest = Change { work: :land(kind), before: Frozen.of(@today) }
   }

@@ -53,10 +53,7 @@ fn work(edit history: History, kind: Groundwork, change: fn(edit Landscape)) {
 }
 
 fn lay_road(edit history: History, from: Vec2, to: Vec2) {
-  work(edit history, :roads, (edit it) => {
-    it.begin_road(from)
-    it.extend_road(to)
-  })
+  work(edit history, :roads, (edit it) => it.lay_road([from, to]))
 }
 
 fn entries(history: History) -> List<(Int, Groundwork)> {
@@ -92,7 +89,7 @@ test "what changed nothing leaves no line" {
     syllables_spelled("tro-wa"),
   ) is none
 
-  // A road that's too short for any tarmac can't be seen, and so neither can its digging up.
+  // A road that's too short for any tarmac isn't laid, so there's nothing to dig up.
   lay_road(edit history, vec2(30, 30), vec2(31, 30))
   work(edit history, :gaps, (edit it) => it.cut_gap(vec2(30, 30), vec2(30, 30)))
   expect all(history).is_empty()

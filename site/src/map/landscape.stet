@@ -23,16 +23,7 @@ pub type Landscape {
 
 pub fn Landscape.new() -> Landscape { Landscape {} }
 
-// A drag that's too short to lay any tarmac leaves a road of one point, which doesn't count.
-pub fn Landscape.is_bare(self) -> Bool {
-  @hedges.size == 0 and @roads.all(road => road.points.size < 2)
-}
-
-// Nor does such a road make any difference here.
-pub fn Landscape.looks_like(self, other: Landscape) -> Bool {
-  @hedges == other.hedges
-    and @roads.flat_map(Road.stretches) == other.roads.flat_map(Road.stretches)
-}
+pub fn Landscape.is_bare(self) -> Bool { @hedges.size == 0 and @roads.is_empty() }
 
 // What all of this means to a sparrow.
 pub fn Landscape.land(self) -> Land {
@@ -57,18 +48,27 @@ pub fn Landscape.plant_near(edit self, place: Vec2) {
   }
 }
 
-pub fn Landscape.begin_road(edit self, place: Vec2) {
-  @roads.retain(road => road.points.size > 1)
-  @roads.push(Road { points: [place] })
+// A route that's too short for any tarmac changes nothing.
+pub fn Landscape.lay_road(edit self, route: [Vec2]) {
+  road = Road.along(route) else return
+  stretches = road.stretches()
+  @roads.push(road)
+  @make_way_for(stretches)
 }
 
-// A road breaks through the hedges in its way.
+// Carries on the newest road. The land may have been cleared in the middle of its drag.
 pub fn Landscape.extend_road(edit self, goal: Vec2) {
   if @roads.is_empty() { return }
   edit road = @roads[@roads.size - 1]
   laid_already = road.points.size - 1
   road.extend_toward(goal)
-  for stretch in road.stretches()[laid_already..] {
+  stretches = road.stretches()
+  @make_way_for(stretches[laid_already..])
+}
+
+// A road breaks through the hedges in its way, and owners step aside for it.
+fn Landscape.make_way_for(edit self, stretches: [(Vec2, Vec2)]) {
+  for stretch in stretches {
     @hedges.retain(border => not lines_cross(stretch, atlas.ends_of(border)))
   }
 

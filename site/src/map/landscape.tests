@@ -20,11 +20,6 @@ fn divided() -> Landscape {
   landscape
 }
 
-fn lay_road(edit landscape: Landscape) {
-  landscape.begin_road(west)
-  landscape.extend_road(east)
-}
-
 test "any stroke from coast to coast makes a hedge with no holes" (bends: [(u8, u8); 4]) {
   var landscape = Landscape(), from = vec2(90, -5)
   for (x, y) in bends {
@@ -59,8 +54,8 @@ test "a gap lets birds through, until it's mended" {
 
 test "a road makes a gap in a hedge, whichever came first" {
   var road_last = divided(), road_first = Landscape()
-  lay_road(edit road_last)
-  lay_road(edit road_first)
+  road_last.lay_road([west, east])
+  road_first.lay_road([west, east])
   road_first.plant_hedge(vec2(90, 0), vec2(90, 138))
   expect can_reach(road_last, west, east)
   expect road_first.hedges == road_last.hedges
@@ -68,7 +63,7 @@ test "a road makes a gap in a hedge, whichever came first" {
 
 test "a road is noisy nearby, and goes quiet where it's dug up" {
   var landscape = Landscape()
-  lay_road(edit landscape)
+  landscape.lay_road([west, east])
   (middle, side, far) = (territory_near(90, 70), territory_near(40, 70), territory_near(90, 45))
   expect [middle, side, far].map(it => landscape.land().noisy.has(it)) == [true, true, false]
 
@@ -77,15 +72,26 @@ test "a road is noisy nearby, and goes quiet where it's dug up" {
   expect landscape.roads.size == 2
 }
 
+test "a road is the same whether it's laid at once or carried on bit by bit" (
+  bends: [(u8, u8); 4],
+) {
+  route = bends.map(((x, y)) => vec2(F32(x), F32(y)) / 255 * atlas.size)
+  var at_once = divided(), bit_by_bit = divided()
+  at_once.lay_road([west, east] + route)
+  bit_by_bit.lay_road([west, east])
+  for goal in route { bit_by_bit.extend_road(goal) }
+  expect at_once == bit_by_bit
+}
+
 test "a road that goes nowhere makes no noise" {
   var landscape = Landscape()
-  landscape.begin_road(west)
+  landscape.lay_road([west])
   expect landscape.land().noisy.size == 0
 }
 
 test "birds step aside for a road, and go home when it's gone" {
   var landscape = Landscape()
-  lay_road(edit landscape)
+  landscape.lay_road([west, east])
   expect landscape.perches != Landscape().perches
   expect landscape.perches.all(perch => distance_to_line(perch, west, east - vec2(2, 0)) > 3)
 
@@ -95,16 +101,17 @@ test "birds step aside for a road, and go home when it's gone" {
 
 test "a road doesn't push an owner out of its territory" {
   var landscape = Landscape()
-  landscape.begin_road(vec2(0, 85))
-  landscape.extend_road(vec2(180, 85))
+  landscape.lay_road([vec2(0, 85), vec2(180, 85)])
   expect atlas.territory_at(landscape.perches[144]) == 144
 }
 
 fn roads_through(ends: [((u8, u8), (u8, u8))]) -> Landscape {
   var landscape = Landscape()
   for (from, to) in ends {
-    landscape.begin_road(vec2(F32(from.0), F32(from.1)) / 255 * atlas.size)
-    landscape.extend_road(vec2(F32(to.0), F32(to.1)) / 255 * atlas.size)
+    landscape.lay_road([
+      vec2(F32(from.0), F32(from.1)) / 255 * atlas.size,
+      vec2(F32(to.0), F32(to.1)) / 255 * atlas.size,
+    ])
   }
 
   landscape
@@ -126,7 +133,7 @@ test "an owner only sits on a road if its territory has no room anywhere else" (
   ends: [((u8, u8), (u8, u8)); 3],
 ) {
   landscape = roads_through(ends)
-  points = landscape.roads.filter(road => road.points.size > 1).flat_map(road => road.points)
+  points = landscape.roads.flat_map(road => road.points)
   for territory, perch in landscape.perches {
     spots = atlas.outline(territory).flat_map(corner => {
       List.filled_by(7, tenths => atlas.home(territory).mix(corner, F32(tenths) / 10))
@@ -139,10 +146,9 @@ test "an owner only sits on a road if its territory has no room anywhere else" (
 
 test "the land is bare until it has a hedge or some tarmac" {
   var landscape = Landscape()
-  landscape.begin_road(west)
-  landscape.extend_road(west + vec2(1, 0))
+  landscape.lay_road([west, west + vec2(1, 0)])
   expect landscape.is_bare() and not divided().is_bare()
-  landscape.extend_road(east)
+  landscape.lay_road([west, west + vec2(1, 0), east])
   expect not landscape.is_bare()
   landscape.cut_gap(west, east)
   expect landscape.is_bare()

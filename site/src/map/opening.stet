@@ -24,8 +24,7 @@ pub fn landscape() -> Landscape {
 
   for gap in gaps { drawn.cut_gap(gap - vec2(0, 3), gap + vec2(0, 3)) }
 
-  drawn.begin_road(highway(0))
-  for k in 1..=100 { drawn.extend_road(highway(F32(k) / 100)) }
+  drawn.lay_road(List.filled_by(101, k => highway(F32(k) / 100)))
   drawn
 }
 

@@ -197,9 +197,7 @@ fn draw(from: Vec2, to: Vec2) {
   match @tool {
     :hedge => add_to_stroke(:hedges, (edit it) => it.plant_hedge(from, to))
     :road => add_to_stroke(:roads, (edit it) => {
-      // The island doesn't keep a road until it has some tarmac.
-      if not @has_line_drawn { it.begin_road(@stroke[0]) }
-      it.extend_road(to)
+      if @has_line_drawn { it.extend_road(to) } else { it.lay_road(@stroke) }
     })
     :gap => add_to_stroke(:gaps, (edit it) => it.cut_gap(from, to))
     :listen | :teach => {}
