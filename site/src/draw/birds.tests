@@ -1,6 +1,7 @@
 import ../map/geometry { lines_cross }
 import ../map/landscape { Landscape }
 import ../map/opening
+import ../rules/world { run }
 
 test "a young bird stands inside its own territory, even if a road has moved the perch" (
   from: (u8, u8),
@@ -35,7 +36,7 @@ test "in the first five years on the opening land, no young bird flies through a
   hedges = landscape.hedges.keys().map(atlas.ends_of)
   var world = World(1, landscape.land())
   for _ in 0..50 {
-    world.run(10)
+    run(edit world, 10)
     for bird in world.youngsters.filter(it => it.from != it.place()) {
       track = track_of(bird, landscape.perches)
       for k in 1..track.size {
@@ -49,7 +50,7 @@ test "a hop runs smoothly from one territory into the next, and over no other" (
   set_time_limit(2m)
   landscape = opening.landscape()
   var world = World(seed, landscape.land())
-  world.run(60)
+  run(edit world, 60)
   hopping = world.youngsters.filter(bird => bird.from != bird.place())
   expect hopping.size > 10
   for bird in hopping {

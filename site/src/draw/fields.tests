@@ -3,6 +3,7 @@ import ../rules/credit { singers_by_gift }
 import ../rules/land { Land }
 import ../rules/songbook { syllables_spelled }
 import ../rules/territories { Border }
+import ../rules/world { run_to }
 import ./easel { is_about, painted_at }
 
 // How wide the strip of bare paper is across the middle of a border. The paint's edge wavers, and
@@ -55,7 +56,7 @@ test "a lesson's singers are gilded, solidly or in stripes, and no other territo
   var world = opening.world()
   _ = world.teach(holly.ring, :opening, syllables_spelled("tro-wa"))
   for (year, whole, in_part) in [(61, 0, 0), (62, 1, 0), (69, 32, 0), (72, 40, 3), (112, 0, 44)] {
-    world.run((year - 1) * 100 - world.today)
+    run_to(edit world, year)
     lit = singers_by_gift(world.flock).values().first() else Singers {}
     painted = all(world, Time { day: F64(world.today), seconds: 0 }, none, lit: lit)
     golden = painted.map(field => {

@@ -5,7 +5,7 @@ import ../map/landscape { Landscape }
 import ../map/lens { Lens }
 import ../map/opening
 import ../rules/song { Part }
-import ../rules/world { World }
+import ../rules/world { World, run }
 import ./badges
 import ./palette { crimson }
 import ./threads
@@ -87,7 +87,7 @@ test "a singer's bubble hides no path of a phrase that was only practiced, whate
   }
 
   var world = World(seed, landscape.land())
-  world.run(seed * seed * 400)
+  run(edit world, seed * seed * 400)
   expect faults_in(world, landscape.perches, with_practice: true) == (0, 0, 0)
 }
 

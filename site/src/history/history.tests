@@ -2,7 +2,7 @@ import shading { vec2 }
 import ../map/opening
 import ../rules/calendar { days_per_year }
 import ../rules/songbook { syllables_spelled }
-import ../rules/world { World }
+import ../rules/world { World, run }
 
 pub fn step_into(edit history: History, year: Int) {
   while history.today.year() < year { history.step() }
@@ -11,8 +11,8 @@ pub fn step_into(edit history: History, year: Int) {
 // A World's random numbers can't be compared, but the days that follow from them can.
 fn is_same(one: World, other: World) -> Bool {
   var (first, second) = (one, other)
-  first.run(20)
-  second.run(20)
+  run(edit first, 20)
+  run(edit second, 20)
   first.today == second.today
     and first.flock == second.flock
     and first.youngsters == second.youngsters
@@ -46,7 +46,7 @@ test "each year before the opening is kept as a world that simply ran would have
   for day in history.first_days {
     expect day.world.today == world.today and day.world.census == world.census
     expect day.world.youngsters.map(bird => bird.journey) == world.youngsters.map(it => it.journey)
-    world.run(days_per_year)
+    run(edit world, days_per_year)
   }
 
   expect history.first_days.size == 61
@@ -118,13 +118,13 @@ fn relived(deeds: [Done], day: Int) -> Model {
   var model = Model { world: World(7, Landscape().land()), landscape: Landscape() }
   var standing = List<Deed>()
   for at, done in deeds {
-    model.world.run(done.day - model.world.today)
+    run(edit model.world, done.day - model.world.today)
     expect model.do(done.deed)
     if done.undone_on is none { standing.push(done.deed) }
     undone_on = done.undone_on else continue
     if deeds.get(at + 1) is some(next) and next.deed is :drag_on(_) { continue }
 
-    model.world.run(undone_on - model.world.today)
+    run(edit model.world, undone_on - model.world.today)
     if model.work[0].work is :lesson(gift) { model.world.forget(gift.lesson.pupil, gift.part) }
     model.work.remove_range(0, model.work.size - standing.size)
     model.landscape = Landscape()
@@ -135,7 +135,7 @@ fn relived(deeds: [Done], day: Int) -> Model {
     model.world.set_land(model.landscape.land())
   }
 
-  model.world.run(day - model.world.today)
+  run(edit model.world, day - model.world.today)
   model
 }
 

@@ -1,12 +1,12 @@
 // The opening day, as the tests know it.
 import ../draw/timing { Time }
 import ../rules/ring { Ring }
-import ../rules/world { World }
+import ../rules/world { World, run }
 
 // The opening day's birds, with no years kept. The tests compare the page with this.
 pub fn world() -> World {
   var opening = World(seed, landscape().land())
-  opening.run(years_gone_by * days_per_year)
+  run(edit opening, years_gone_by * days_per_year)
   opening
 }
 

@@ -1,9 +1,9 @@
 import ./land { Land }
-import ./world { World }
+import ./world { World, run }
 
 test "a census counts each territory once, under the song that's sung there" {
   var world = World(1, Land {})
-  world.run(2000)
+  run(edit world, 2000)
   dialects = Census.of(world.flock, 21).dialects
   expect dialects.flat_map(dialect => dialect.singers).sorted() == territories.all()
   expect Set.of(dialects.map(dialect => dialect.tune)).size == dialects.size
@@ -17,9 +17,9 @@ test "the world takes a census as each year begins" {
   set_time_limit(2m)
   var world = World(1, Land {})
   expect world.census.year == 1
-  world.run(6500)
+  run(edit world, 6500)
   taken = Census.of(world.flock, 66)
-  world.run(99)
+  run(edit world, 99)
   expect world.census == taken
 }
 

@@ -2,14 +2,12 @@ import ../map/opening { burdocks_ring, holly }
 import ./calendar { days_per_year }
 import ./ring { Ring }
 import ./songbook { syllables_spelled }
-import ./world { World }
+import ./world { World, run, run_to }
 
 fn teach(edit world: World, ring: Ring, spelled: Str, part: Part = :opening) -> Gift {
   phrase = world.teach(ring, part, syllables_spelled(spelled)) else panic("it was refused")
   Gift { part, syllables: phrase.syllables, lesson: phrase.lesson }
 }
-
-fn run_to(edit world: World, year: Int) { world.run((year - 1) * days_per_year - world.today) }
 
 fn counts(world: World, gift: Gift) -> (Int, Int) {
   singers = singers_by_gift(world.flock).get(gift) else return (0, 0)
@@ -51,7 +49,7 @@ test "each owner is credited as a plain walk back through its tutors would have 
 ) {
   set_time_limit(5m)
   var world = World(5, opening.landscape().land()), gifts = List<Gift>()
-  world.run(days_per_year)
+  run(edit world, days_per_year)
   for (pick, part, is_low) in lessons {
     // They're among a few birds, so that one may be taught the same phrase for two parts.
     bird = copy world.youngsters[pick % 4]
@@ -59,7 +57,7 @@ test "each owner is credited as a plain walk back through its tutors would have 
     gifts.push(teach(edit world, bird.ring, if is_low { "tro-wa" } else { "wee-tree" }, part))
   }
 
-  world.run((years % 10 + 2) * days_per_year)
+  run(edit world, (years % 10 + 2) * days_per_year)
   credited = singers_by_gift(world.flock)
   expect credited.all((gift, _) => gifts.has(gift))
   for gift in gifts {

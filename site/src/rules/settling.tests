@@ -4,7 +4,7 @@ import random { Rng }
 import ./land { Land, Reach }
 import ./song { Tune }
 import ./territories { Border, Territory }
-import ./world { World }
+import ./world { World, run }
 import ./youngster { Youngster }
 
 fn patchy_land(edit rng: Rng) -> Land {
@@ -94,7 +94,7 @@ test "a searching bird makes for the open territory where it will be best unders
   set_time_limit(2m)
   var rng = random.new(1), world = World(1, patchy_land(edit rng)), hops_made = List<Size>()
   for _ in 0..40 {
-    world.run(30)
+    run(edit world, 30)
     for bird in world.youngsters.filter(it => it.stage is :practicing | :searching) {
       var searcher = copy bird
       outcome = searcher.take_turn(world.flock, world.land, world.today, edit rng)

@@ -5,7 +5,7 @@ import ./song { Part }
 import ./songbook { syllables_spelled }
 import ./story
 import ./territories
-import ./world { World }
+import ./world { World, run }
 
 // The viewer teaches bird 0 in territory 0. Each bird then settles one territory further east, and
 // is heard there by the next one, a year later. Bird 3 listens beside a road.
@@ -48,7 +48,7 @@ test "a story tells who began each syllable, and who handed it down" {
 test "in a real world, every trail is unbroken from its source to its singer" {
   set_time_limit(2m)
   var world = World(each(1, 2), Land { noisy: Set.of([100, 101, 102]) })
-  world.run(4000)
+  run(edit world, 4000)
   for territory in territories.all() {
     owner = world.flock.owners[territory]
     for part in Part.all {
@@ -67,7 +67,7 @@ test "in a real world, every trail is unbroken from its source to its singer" {
 test "a trail branches to everyone who sings the same phrase in that part, and to nobody else" {
   set_time_limit(2m)
   var world = World(1, Land {})
-  world.run(1500)
+  run(edit world, 1500)
   owners = world.flock.owners
   for territory in 0..territories.count by 9 {
     part = Part.all[territory / 9 % 3]

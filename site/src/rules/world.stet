@@ -32,17 +32,17 @@ pub type World {
 }
   // A territory only ever passes from an old bird to a young one who's there, and who keeps its
   // best song. Birds that settle on the same day do so in turn, so each neighbor that it `met` is
-  // the one from before or after. `run` is many days, each of which is a `step`.
-  claim every pub method except [run] { has_settled_fairly(old self, self) }
+  // the one from before or after.
+  claim every pub method { has_settled_fairly(old self, self) }
   // A young bird only ever hops to a neighbor, so a hedge stops it.
-  claim every pub method except [run] {
+  claim every pub method {
     every bird in @youngsters {
       (bird.journey.size == 1 and (old @flock).has_yet_to_hatch(bird.ring))
         or any was in old @youngsters { was.ring == bird.ring and bird.has_kept_to(old @land, was) }
     }
   }
   // Apart from the viewer's lessons, it only learns from the adult who owns the place where it is.
-  claim every pub method except [run, teach, forget] {
+  claim every pub method except [teach, forget] {
     every bird in @youngsters {
       (identical(bird.memory, Memory()) and (old @flock).has_yet_to_hatch(bird.ring))
         or any was in old @youngsters { has_learned_fairly(was, bird, old self, self) }
@@ -55,7 +55,7 @@ pub type World {
   }
   // A pupil of the viewer's stays on the map, with every phrase that it was taught, until it has
   // settled with them all in its song, unless the viewer takes one back.
-  claim every pub method except [run, forget] {
+  claim every pub method except [forget] {
     every was in old @youngsters {
       was.memory.gifts.size == 0
         or (any bird in @youngsters { still_has_its_gifts(bird, was) })
@@ -84,14 +84,6 @@ pub fn World.set_land(edit self, land: Land) {
   claim identical(self, World { ..old self, land })
 
   @land = land
-}
-
-pub fn World.run(edit self, days: Size) {
-  for _ in 0..days {
-    invariant @flock.comes_after(old @flock) and identical(@land, old @land)
-
-    @step()
-  }
 }
 
 pub fn World.step(edit self) {

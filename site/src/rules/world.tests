@@ -4,6 +4,15 @@ import ./phrase
 import ./songbook { syllables_spelled }
 import ./territories { cell_of }
 
+pub fn run(edit world: World, days: Size) {
+  for _ in 0..days { world.step() }
+}
+
+// Stops on that year's first day.
+pub fn run_to(edit world: World, year: Int) {
+  run(edit world, (year - 1) * days_per_year - world.today)
+}
+
 const lesson = "troo-chee"
 
 fn is_western(territory: Territory) -> Bool { cell_of(territory).column < 6 }
@@ -20,7 +29,7 @@ fn divided_land(gap_rows: [Int] = []) -> Land {
 
 fn world_after(years: Size, land: Land, seed: Int = 1) -> World {
   var world = World(seed, land)
-  world.run(years * days_per_year)
+  run(edit world, years * days_per_year)
   world
 }
 
@@ -68,7 +77,7 @@ test "a taught phrase spreads, but only gets past a hedge by a gap" {
   has_gap = each(false, true)
   var world = world_after(20, divided_land(if has_gap { [6, 7] } else { [] }))
   _ = teach_first_in(edit world, 6 * territories.columns + 3)
-  world.run(12 * days_per_year)
+  run(edit world, 12 * days_per_year)
   singers = singers_of_the_lesson(world)
   expect singers.size > 15
   expect singers.all(is_western) == not has_gap
@@ -78,7 +87,7 @@ test "a lesson outlives its pupil" {
   set_time_limit(2m)
   var world = world_after(20, divided_land(), seed: each(1, 12, 38))
   _ = teach_first_in(edit world, 6 * territories.columns + 3)
-  world.run(6 * days_per_year)
+  run(edit world, 6 * days_per_year)
   expect singers_of_the_lesson(world).size > 3
 }
 
@@ -122,14 +131,14 @@ test "a pupil that forgets, however late, can take another lesson, and no bird s
   var world = world_after(5, Land {})
   pupil = world.youngsters.last()?.ring else panic("no bird is young")
   expect world.teach(pupil, :middle, syllables_spelled(lesson)) is not none
-  world.run(each(0, 20, 70))
+  run(edit world, each(0, 20, 70))
   world.forget(pupil, :middle)
   if each(false, true) {
     expect world.teach(pupil, :middle, syllables_spelled("zo-wa")) is not none
   }
 
   for _ in 0..30 {
-    world.run(10)
+    run(edit world, 10)
     expect credit.singers_by_gift(world.flock)
       .keys()
       .all(it => phrase.spell(it.syllables) == "zo-wa")
@@ -157,7 +166,7 @@ test "low notes die out where there's traffic, and live on where there's none" {
     if is_western(territory) { world.land.noisy.add(territory) }
   }
 
-  world.run(15 * days_per_year)
+  run(edit world, 15 * days_per_year)
   var low_singers = List<Territory>()
   for territory in 0..territories.count {
     tune = world.flock.owners[territory].song.tune()
@@ -218,11 +227,10 @@ test "a young bird listens to four different adults" {
   expect practiced.count(youngster => youngster.memory.heard.size == 4) * 10 >= practiced.size * 9
 }
 
-// The claims about settling, hopping, copying and pupils leave `run` out.
 test "a run of days is just that many steps" (seed: u8, days: u8) {
   set_time_limit(2m)
   var hurried = World(seed, divided_land([3])), stepped = copy hurried
-  hurried.run(days)
+  run(edit hurried, days)
   for _ in 0..days { stepped.step() }
   expect hurried.today == days
   expect hurried.flock == stepped.flock and hurried.youngsters == stepped.youngsters

@@ -6,13 +6,14 @@ import ../map/opening { burdocks_ring, holly, near_holly }
 import ../rules/land { Land }
 import ../rules/songbook { syllables_spelled }
 import ../rules/territories { Territory }
+import ../rules/world { run }
 
 // A hedge from coast to coast parts these birds into west and east.
 fn divided(x: F32) -> (Landscape, World, Set<Territory>) {
   var landscape = Landscape()
   landscape.plant_hedge(vec2(x, 0), vec2(x, 138))
   var world = World(1, landscape.land())
-  world.run(300)
+  run(edit world, 300)
   (landscape, world, Set.of(territories.all().filter(it => atlas.home(it).x < x)))
 }
 
@@ -94,7 +95,7 @@ test "a touch on any young bird that can learn teaches it, wherever it's drawn" 
   var rng = random.new(seed)
   hedges = territories.all_borders().filter(_ => rng.below(255) < thickness)
   var world = World(seed, Land { hedges: Set.of(hedges) })
-  world.run(60)
+  run(edit world, 60)
   (perches, time) = (Landscape().perches, Time { ..now(world), day: 60 + rng.float() })
   for bird in world.youngsters.filter(it => it.stage != :leaving) {
     touch = birds.youngster(bird, perches, time).body_center()
@@ -132,7 +133,7 @@ test "a touch on the body, head or tail of a bird that has a lesson never goes t
 ) {
   set_time_limit(2m)
   var world = World(seed, Land {})
-  world.run(60)
+  run(edit world, 60)
   (perches, time) = (Landscape().perches, now(world))
   drawn = world.youngsters.map(bird => birds.youngster(bird, perches, time))
   for at, ring in world.youngsters.map(bird => bird.ring) {
@@ -167,7 +168,7 @@ test "a touch on any part of any young bird means it, or a nearer one that's dra
   var world = opening.world(), overlaps = 0, on_leavers = 0
   perches = opening.landscape().perches
   for day in 0..12 {
-    world.run(5)
+    run(edit world, 5)
     _ = world.teach(world.youngsters[day].ring, :opening, tro_wa)
     time = Time { day: F64(world.today) + F64(day) / 12, seconds: F64(day) }
     drawn = world.youngsters.map(bird => (bird, birds.youngster(bird, perches, time)))

@@ -8,7 +8,7 @@ import ../draw/timing { Time }
 import ../map/atlas
 import ../map/opening { holly, near_holly }
 import ../rules/songbook { syllables_spelled }
-import ../rules/world { World }
+import ../rules/world { World, run_to }
 import ../testing/acting {
   choose_year, drag_through, go_on_from, run_into, start_a_new_flock, tap_by_finger, teach_at,
 }
@@ -72,7 +72,7 @@ test "a lesson's line lights just its singers, in whichever year is shown" {
   _ = world.teach(holly.ring, :opening, syllables_spelled("tro-wa"))
   for (year, whole, in_part) in [(62, 1, 0), (69, 32, 0), (72, 40, 3), (112, 0, 44)] {
     choose_year(tab, year)
-    world.run((year - 1) * 100 - world.today)
+    run_to(edit world, year)
     expect diary_lines(tab) == ["{hollys_line} | {whole} whole, {in_part} in part"]
     expect lit_counts(tab, world) == (whole, in_part)
   }
