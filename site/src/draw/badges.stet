@@ -19,7 +19,7 @@ pub fn along(trail: Trail, perches: [Vec2]) -> List<Badge> {
 // square, with its syllable underlined.
 pub fn at_start_of(leg: Leg, perches: [Vec2]) -> List<Badge> {
   leg.beats.map(beat => {
-    center = middle_of_pair(leg.source.lesson.place, perches) + spread * (F32(beat) * 2 - 1)
+    center = middle_of_pair(leg.source.learning.place, perches) + spread * (F32(beat) * 2 - 1)
     (sound, origin) = (leg.source.syllables[beat], leg.source.origins[beat])
     glyph = if origin == :made_up {
       Glyph { ..Glyph.of(sound, center, 1.1), mark: :underlined }

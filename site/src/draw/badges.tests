@@ -3,7 +3,7 @@ import ../map/atlas
 import ../map/landscape { Landscape }
 import ../map/opening
 import ../rules/flock { Flock }
-import ../rules/phrase { Lesson, Phrase, source_of }
+import ../rules/phrase { Learning, Phrase, source_of }
 import ../rules/song { Part }
 import ../rules/songbook { syllables_spelled }
 import ../rules/territories
@@ -44,19 +44,23 @@ test "a badge is ringed if a bird miscopied its syllable, and underlined if a fi
 test "each syllable's badge is where it began, with a gold rim if it's the viewer's" {
   // The viewer teaches a bird in 100. One in 103 loses the low note, and another carries it to 106.
   var rng = random.new(1)
-  gift =
-    Frozen.of(Phrase.taught(syllables_spelled("zoo-tree"), Lesson { pupil: 0, day: 0, place: 100 }))
+  gift = Frozen.of(Phrase.taught(syllables_spelled("zoo-tree"), Learning {
+    ring: 0,
+    day: 0,
+    place: 100,
+  }))
+
   slipped = Frozen.of(
     Phrase.copied(
       gift,
       [100, 101, 102, 103],
-      Lesson { pupil: 1, day: 100, place: 103 },
+      Learning { ring: 1, day: 100, place: 103 },
       true,
       edit rng,
     )
   )
   sung = Frozen.of(
-    Phrase.copied(slipped, [103, 104], Lesson { pupil: 2, day: 200, place: 104 }, false, edit rng)
+    Phrase.copied(slipped, [103, 104], Learning { ring: 2, day: 200, place: 104 }, false, edit rng)
   )
   trail = Trail.of(sung, :opening, [104, 105, 106], Flock.founded(edit rng))
   shown = along(trail, territories.all().map(atlas.home))

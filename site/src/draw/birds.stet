@@ -30,7 +30,7 @@ pub fn all(world: World, perches: [Vec2], time: Time, spotlight: Spotlight?) -> 
   }
 
   for bird in world.youngsters {
-    is_followed = spotlight?.trail.phrase.lesson.pupil == bird.ring
+    is_followed = spotlight?.trail.phrase.learning.ring == bird.ring
     amount = if is_followed { 0 } else { fading(spotlight, bird.place()) }
     found.push(faded(youngster(bird, perches, time), amount))
   }

@@ -1,5 +1,5 @@
 import random
-import ../rules/phrase { Lesson, Origin }
+import ../rules/phrase { Learning, Origin }
 import ../rules/songbook { song_spelled }
 import ../rules/territories
 import ./easel { is_about, painted_at }
@@ -48,10 +48,11 @@ fn underlines_in(sung: Song) -> List<Bool> {
 
 test "every kind of slip is ringed, a first bird's syllable is underlined, and no other is either" {
   var rng = random.new(1)
-  (taught, lesson) = (song_spelled("zoo-tree wa-we chi-so"), Lesson { pupil: 1, day: 1, place: 0 })
-  masked = Phrase.copied(taught.phrase(:opening), [], lesson, true, edit rng)
+  (taught, learning) =
+    (song_spelled("zoo-tree wa-we chi-so"), Learning { ring: 1, day: 1, place: 0 })
+  masked = Phrase.copied(taught.phrase(:opening), [], learning, true, edit rng)
   misheard = List
-      .filled_by(2000, _ => Phrase.copied(taught.phrase(:middle), [], lesson, false, edit rng))
+      .filled_by(2000, _ => Phrase.copied(taught.phrase(:middle), [], learning, false, edit rng))
       .first_where(it => it.origins == [Origin.tutor, :slip(:misheard)])
     else panic("none slipped")
   expect masked.origins == [Origin.slip(:masked), :tutor]
@@ -60,7 +61,7 @@ test "every kind of slip is ringed, a first bird's syllable is underlined, and n
   expect rings_in(mixed) == [true, false, false, true, false, false]
   expect not underlines_in(mixed).has(true)
 
-  first = Song.made_up(lesson, edit rng)
+  first = Song.made_up(learning, edit rng)
   expect not rings_in(first).has(true)
   expect underlines_in(first) == [true, true, true, true, true, true]
 }

@@ -32,7 +32,7 @@ test "the red thread runs unbroken from where a phrase began, by each of its hop
     trail = Trail.of(sung, part, owner.journey, world.flock)
     thread = colored(strokes(trail, perches, 2), crimson)
 
-    beginnings = [source_of(sung, 0).lesson, source_of(sung, 1).lesson].sorted_by(it => it.day)
+    beginnings = [source_of(sung, 0).learning, source_of(sung, 1).learning].sorted_by(it => it.day)
     expect is_at(thread[0].from, perches[beginnings[0].place])
     expect thread.any(piece => is_at(piece.from, perches[beginnings[1].place]))
     expect is_at(thread[thread.size - 1].to, perches[singer])

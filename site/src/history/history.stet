@@ -148,7 +148,7 @@ pub fn History.reshape(
 
 pub fn History.teach(edit self, ring: Ring, part: Part, syllables: Syllables) -> Frozen<Phrase>? {
   claim if result is some(phrase) {
-    @undoable() == :lesson(Gift { part, syllables, lesson: phrase.lesson })
+    @undoable() == :lesson(Gift { part, syllables, learning: phrase.learning })
       and (@latest is some(change) and identical(change.before.value, old @today))
   } else {
     identical(self, old self)
@@ -157,7 +157,7 @@ pub fn History.teach(edit self, ring: Ring, part: Part, syllables: Syllables) ->
   if @year_shown is not none { return none }
   before = Frozen.of(@today)
   taught = try @today.teach(ring, part, syllables)
-  @latest = Change { work: :lesson(Gift { part, syllables, lesson: taught.lesson }), before }
+  @latest = Change { work: :lesson(Gift { part, syllables, learning: taught.learning }), before }
   taught
 }
 
@@ -166,7 +166,7 @@ pub fn History.teach(edit self, ring: Ring, part: Part, syllables: Syllables) ->
 pub fn History.undoable(self) -> Work? {
   claim if @year_shown is none and @latest is some(change) {
     is_too_late = change.work is :lesson(gift)
-      and every bird in @today.world.youngsters { bird.ring != gift.lesson.pupil }
+      and every bird in @today.world.youngsters { bird.ring != gift.learning.ring }
     result == if is_too_late { none } else { some(change.work) }
   } else {
     result is none
@@ -175,7 +175,7 @@ pub fn History.undoable(self) -> Work? {
   if @year_shown is not none { return none }
   work = try @latest?.work
   :lesson(gift) = work else return work
-  if @today.world.youngsters.any(bird => bird.ring == gift.lesson.pupil) { work } else { none }
+  if @today.world.youngsters.any(bird => bird.ring == gift.learning.ring) { work } else { none }
 }
 
 // Only today changes. Any year that has begun since the change stays as it was.
@@ -272,7 +272,7 @@ spec fn is_taken_back(change: Change, was: Island, now: Island) -> Bool {
     and identical(now.world.flock, was.world.flock)
     and now.world.youngsters.size == was.world.youngsters.size
     and every at, bird in was.world.youngsters {
-      if change.work is :lesson(gift) and gift.lesson.pupil == bird.ring {
+      if change.work is :lesson(gift) and gift.learning.ring == bird.ring {
         now.world.youngsters[at].has_forgotten_just(gift.part, bird)
       } else {
         identical(now.world.youngsters[at], bird)

@@ -42,7 +42,7 @@ pub fn Island.teach(edit self, ring: Ring, part: Part, syllables: Syllables) -> 
   claim if result is some(phrase) {
     noted = Entry {
       year: @year(),
-      work: :lesson(Gift { part, syllables: phrase.syllables, lesson: phrase.lesson }),
+      work: :lesson(Gift { part, syllables: phrase.syllables, learning: phrase.learning }),
     }
 
     every entry: Entry {
@@ -55,7 +55,7 @@ pub fn Island.teach(edit self, ring: Ring, part: Part, syllables: Syllables) -> 
   taught = try @world.teach(ring, part, syllables)
   @diary.note(Entry {
     year: @year(),
-    work: :lesson(Gift { part, syllables, lesson: taught.lesson }),
+    work: :lesson(Gift { part, syllables, learning: taught.learning }),
   })
 
   taught
@@ -63,7 +63,7 @@ pub fn Island.teach(edit self, ring: Ring, part: Part, syllables: Syllables) -> 
 
 // The change has to be the latest. What the birds have done since then stays done.
 pub fn Island.without(take self, change: Change) -> Island {
-  if change.work is :lesson(gift) { @world.forget(gift.lesson.pupil, gift.part) }
+  if change.work is :lesson(gift) { @world.forget(gift.learning.ring, gift.part) }
   @world.set_land(change.before.world.land)
   @landscape = change.before.landscape
   @diary.go_back_to(change.before.diary)

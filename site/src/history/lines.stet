@@ -48,6 +48,6 @@ pub fn all(history: History) -> List<Line> {
 // A pupil always settles, and then holds its territory for over a year.
 fn standing_of(gift: Gift, singers: Map<Gift, Singers>, shown: Island) -> Standing {
   if singers.get(gift) is some(found) { return :sung(found.whole.size, found.in_part.size) }
-  if shown.world.youngsters.any(bird => bird.ring == gift.lesson.pupil) { return :pupil_is_young }
+  if shown.world.youngsters.any(bird => bird.ring == gift.learning.ring) { return :pupil_is_young }
   :last_sung(shown.diary.last_sung.get(gift) else panic("no year began with its pupil singing"))
 }

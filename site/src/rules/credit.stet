@@ -1,16 +1,16 @@
 // Who sings what the viewer taught. That goes by descent, and never by sound.
 import ./flock { Flock }
-import ./phrase { Beat, Lesson, Phrase, Syllables, has_come_down, source_of }
+import ./phrase { Beat, Learning, Phrase, Syllables, has_come_down, source_of }
 import ./song { Part }
 import ./territories { Territory }
 
 // One of the viewer's lessons. No bird takes two for a part, so no two are equal.
-pub data Gift { part: Part, syllables: Syllables, lesson: Lesson }
+pub data Gift { part: Part, syllables: Syllables, learning: Learning }
 
 // Whether this is the pupil's own phrase from the lesson. It may have heard a tutor on the same
 // day.
 pub fn Gift.is_taught_in(self, phrase: Phrase, part: Part) -> Bool {
-  part == @part and phrase.lesson == @lesson and phrase.origins.has(:viewer)
+  part == @part and phrase.learning == @learning and phrase.origins.has(:viewer)
 }
 
 // The owners who have both of a lesson's syllables, and those who have just one.
@@ -46,14 +46,14 @@ pub fn singers_by_gift(flock: Flock) -> Map<Gift, Singers> {
 fn gift_behind(sung: Frozen<Phrase>, part: Part, beat: Beat) -> Gift? {
   source = source_of(sung, beat)
   if source.origins[beat] != :viewer { return none }
-  Gift { part, syllables: source.syllables, lesson: source.lesson }
+  Gift { part, syllables: source.syllables, learning: source.learning }
 }
 
 // How many of a lesson's two syllables have come down to a territory's owner.
 pub spec fn syllables_from(gift: Gift, flock: Flock, territory: Territory) -> Int {
   sung = flock.owners[territory].song.phrases[Int(gift.part)]
-  (if has_come_down(sung, 0, gift.lesson, gift.syllables) { 1 } else { 0 })
-    + (if has_come_down(sung, 1, gift.lesson, gift.syllables) { 1 } else { 0 })
+  (if has_come_down(sung, 0, gift.learning, gift.syllables) { 1 } else { 0 })
+    + (if has_come_down(sung, 1, gift.learning, gift.syllables) { 1 } else { 0 })
 }
 
 // How many of the first so many owners have just this many of them.

@@ -6,7 +6,7 @@ import ./world { World, run, run_to }
 
 fn teach(edit world: World, ring: Ring, spelled: Str, part: Part = :opening) -> Gift {
   phrase = world.teach(ring, part, syllables_spelled(spelled)) else panic("it was refused")
-  Gift { part, syllables: phrase.syllables, lesson: phrase.lesson }
+  Gift { part, syllables: phrase.syllables, learning: phrase.learning }
 }
 
 fn counts(world: World, gift: Gift) -> (Int, Int) {
@@ -39,7 +39,7 @@ test "a lesson isn't credited with birds that sang its phrase already" {
 // have sung it.
 fn is_sung_all_the_way(sung: Phrase, beat: Beat, gift: Gift) -> Bool {
   if sung.syllables[beat] != gift.syllables[beat] { return false }
-  model = sung.model else return sung.lesson == gift.lesson
+  model = sung.model else return sung.learning == gift.learning
   is_sung_all_the_way(model, beat, gift)
 }
 

@@ -3,7 +3,7 @@
 import random { Rng }
 import ./calendar { Day, days_per_year }
 import ./land { Land }
-import ./phrase { Lesson }
+import ./phrase { Learning }
 import ./ring { Ring }
 import ./song { Song, in_common, syllables_per_song }
 import ./territories { Territory }
@@ -81,7 +81,7 @@ pub fn Flock.founded(edit rng: Rng) -> Flock {
   for place in 0..territories.count {
     invariant owners.size == place and every at in 0..place { owners[at].ring == at }
 
-    song = Song.made_up(Lesson { pupil: place, day: 0, place }, edit rng)
+    song = Song.made_up(Learning { ring: place, day: 0, place }, edit rng)
     old_from = rng.below(longest_prime)
     owners.push(Adult { ring: place, song, settled_on: 0, old_from, journey: [place] })
   }

@@ -3,7 +3,7 @@ import random { Rng }
 import ./calendar { Day }
 import ./flock { Adult }
 import ./journey { way_from }
-import ./phrase { Lesson, Phrase, syllables_per_phrase }
+import ./phrase { Learning, Phrase, syllables_per_phrase }
 import ./ring { Ring }
 import ./song { Part, Song, per_part }
 
@@ -12,12 +12,12 @@ const rehearsals = 5
 // A tutor's song as the young bird remembers it, slips and all.
 pub data Recollection { tutor: Ring, song: Song }
 
-// Whether this is what came of hearing a tutor in a lesson.
-pub spec fn Recollection.is_of(self, tutor: Adult, lesson: Lesson, is_noisy: Bool) -> Bool {
+// Whether this is what came of hearing a tutor, then and there.
+pub spec fn Recollection.is_of(self, tutor: Adult, learning: Learning, is_noisy: Bool) -> Bool {
   @tutor == tutor.ring and every part: Part {
     learned = @song.phrase(part)
     (learned.model is some(model) and identical(model, tutor.song.phrase(part)))
-      and learned.lesson == lesson
+      and learned.learning == learning
       and every beat in 0..syllables_per_phrase {
         sung = tutor.song.phrase(part).syllables[beat]
         (learned.origins[beat] == :slip(:masked)) == (is_noisy and sung.pitch is :violet | :blue)
@@ -81,13 +81,13 @@ pub fn Memory.new() -> Memory { Memory {} }
 
 pub fn Memory.has_heard(self, tutor: Ring) -> Bool { @heard.any(known => known.tutor == tutor) }
 
-pub fn Memory.listen(edit self, tutor: Adult, lesson: Lesson, is_noisy: Bool, edit rng: Rng) {
+pub fn Memory.listen(edit self, tutor: Adult, learning: Learning, is_noisy: Bool, edit rng: Rng) {
   claim if (old @heard).any(known => known.tutor == tutor.ring) {
     identical(@heard, old @heard)
   } else {
     @heard.size == (old @heard).size + 1
       and identical(@heard[..@heard.size - 1], old @heard)
-      and @heard[@heard.size - 1].is_of(tutor, lesson, is_noisy)
+      and @heard[@heard.size - 1].is_of(tutor, learning, is_noisy)
   }
 
   claim identical(@gifts, old @gifts) and identical(@practiced, old @practiced)
@@ -95,8 +95,8 @@ pub fn Memory.listen(edit self, tutor: Adult, lesson: Lesson, is_noisy: Bool, ed
   if @has_heard(tutor.ring) { return }
   phrases = per_part(part => {
     model = tutor.song.phrase(part)
-    way = way_from(model.lesson.place, tutor.journey)
-    Frozen.of(Phrase.copied(model, way, lesson, is_noisy, edit rng))
+    way = way_from(model.learning.place, tutor.journey)
+    Frozen.of(Phrase.copied(model, way, learning, is_noisy, edit rng))
   })
 
   @heard.push(Recollection { tutor: tutor.ring, song: Song { phrases } })

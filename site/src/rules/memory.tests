@@ -4,7 +4,7 @@ import ./songbook { song_spelled, syllables_spelled }
 // By this day nothing in the songbook is catchy.
 const much_later = 5000
 
-fn lesson_on(day: Day) -> Lesson { Lesson { pupil: 99, day, place: 0 } }
+fn learning_on(day: Day) -> Learning { Learning { ring: 99, day, place: 0 } }
 
 fn tutor_singing(ring: Ring, song: Song) -> Adult {
   Adult { ring, song, settled_on: 0, old_from: 0, journey: [0] }
@@ -13,7 +13,7 @@ fn tutor_singing(ring: Ring, song: Song) -> Adult {
 fn memory_of(songs: [Song], edit rng: Rng) -> Memory {
   var memory = Memory()
   for ring, sung in songs {
-    memory.listen(tutor_singing(ring, sung), lesson_on(much_later), false, edit rng)
+    memory.listen(tutor_singing(ring, sung), learning_on(much_later), false, edit rng)
   }
 
   memory
@@ -24,7 +24,7 @@ fn three_songs() -> List<Song> {
 }
 
 fn fresh_phrase(text: Str) -> Frozen<Phrase> {
-  Frozen.of(Phrase.taught(syllables_spelled(text), lesson_on(much_later)))
+  Frozen.of(Phrase.taught(syllables_spelled(text), learning_on(much_later)))
 }
 
 test "each practiced phrase is one that was heard in the same part of a song" (seed: u32) {
@@ -48,7 +48,7 @@ test "a song can join fragments from all three tutors" {
 
 test "a tutor who's heard twice counts once" {
   var rng = random.new(1), memory = memory_of(three_songs(), edit rng)
-  memory.listen(tutor_singing(1, three_songs()[1]), lesson_on(much_later), false, edit rng)
+  memory.listen(tutor_singing(1, three_songs()[1]), learning_on(much_later), false, edit rng)
   expect memory.heard.map(known => known.tutor) == [0, 1, 2]
 }
 

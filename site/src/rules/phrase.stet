@@ -25,15 +25,15 @@ pub type Slip = misheard | masked
 // The very first birds had nothing to copy, so their syllables are made up.
 pub type Origin = tutor | slip(Slip) | viewer | made_up
 
-// Who learned a phrase, and when and where.
-pub data Lesson { pupil: Ring, day: Day, place: Territory }
+// Which bird learned a phrase, and when and where. That may have been from a tutor or the viewer.
+pub data Learning { ring: Ring, day: Day, place: Territory }
 
 // `model` is the tutor's phrase, and `way` lists the territories that the tutor carried it through
 // to get here. Young birds can't resist a phrase until the day `catchy_until`.
 pub type Phrase {
   pub readonly syllables: Syllables,
   pub readonly origins: [Origin; syllables_per_phrase],
-  pub readonly lesson: Lesson,
+  pub readonly learning: Learning,
   pub readonly model: Frozen<Phrase>? = none,
   pub readonly way: List<Territory> = [],
   pub readonly catchy_until: Day = 0,
@@ -49,22 +49,22 @@ pub type Phrase {
       == (@model is some(model) and model.syllables[beat] != @syllables[beat])
   }
 
-pub fn Phrase.made_up(lesson: Lesson, edit rng: Rng) -> Phrase {
+pub fn Phrase.made_up(learning: Learning, edit rng: Rng) -> Phrase {
   claim result.origins.all(origin => origin == :made_up)
 
   first = Syllable { shape: any_shape(edit rng), pitch: any_pitch(false, edit rng) }
   second = Syllable { shape: any_shape(edit rng), pitch: any_pitch(false, edit rng) }
-  Phrase { syllables: [first, second], origins: [:made_up; syllables_per_phrase], lesson }
+  Phrase { syllables: [first, second], origins: [:made_up; syllables_per_phrase], learning }
 }
 
-pub fn Phrase.taught(syllables: Syllables, lesson: Lesson) -> Phrase {
+pub fn Phrase.taught(syllables: Syllables, learning: Learning) -> Phrase {
   claim result.syllables == syllables and result.origins.all(origin => origin == :viewer)
 
   Phrase {
     syllables,
     origins: [:viewer; syllables_per_phrase],
-    lesson,
-    catchy_until: lesson.day + viewer_fashion_days,
+    learning,
+    catchy_until: learning.day + viewer_fashion_days,
   }
 }
 
@@ -72,12 +72,12 @@ pub fn Phrase.taught(syllables: Syllables, lesson: Lesson) -> Phrase {
 pub fn Phrase.copied(
   model: Frozen<Phrase>,
   way: [Territory],
-  lesson: Lesson,
+  learning: Learning,
   is_noisy: Bool,
   edit rng: Rng,
 ) -> Phrase {
   claim result.model is some(kept) and identical(kept, model)
-  claim result.lesson == lesson and result.way == way
+  claim result.learning == learning and result.way == way
   claim not result.origins.has(:viewer)
   claim if is_noisy { result.syllables.all(syllable => not syllable.pitch.is_low) }
 
@@ -96,8 +96,8 @@ pub fn Phrase.copied(
   ]
 
   sets_a_fashion = origins.has(:slip(:misheard)) and rng.chance(catchy_chance)
-  catchy_until = if sets_a_fashion { lesson.day + slip_fashion_days } else { model.catchy_until }
-  Phrase { syllables: [first, second], origins, lesson, model, way, catchy_until }
+  catchy_until = if sets_a_fashion { learning.day + slip_fashion_days } else { model.catchy_until }
+  Phrase { syllables: [first, second], origins, learning, model, way, catchy_until }
 }
 
 // A bird that loses a note in the traffic still catches its shape, and guesses a higher pitch.
@@ -113,9 +113,9 @@ fn origin_of(heard: Syllable, sung: Syllable, is_noisy: Bool) -> Origin {
 }
 
 // Whether two phrases for one part of a song are the very same, without comparing their histories.
-// The viewer may teach a bird on the day that it hears a tutor, so the lesson alone doesn't say.
+// The viewer may teach a bird on the day that it hears a tutor, so the learning alone doesn't say.
 pub fn Phrase.is_same_as(self, other: Phrase) -> Bool {
-  @lesson == other.lesson and @origins == other.origins
+  @learning == other.learning and @origins == other.origins
 }
 
 // Follows one syllable back from tutor to tutor, to the phrase in which it was first sung.
@@ -123,11 +123,11 @@ pub fn source_of(phrase: Frozen<Phrase>, beat: Beat) -> Frozen<Phrase> {
   claim terminates
   claim result.syllables[beat] == phrase.syllables[beat]
   claim result.origins[beat] is :slip(_) | :viewer | :made_up
-  claim every lesson: Lesson {
+  claim every learning: Learning {
     every taught: Syllables {
-      has_come_down(phrase, beat, lesson, taught)
+      has_come_down(phrase, beat, learning, taught)
         == (result.origins[beat] == :viewer
-          and result.lesson == lesson
+          and result.learning == learning
           and result.syllables == taught)
     }
   }
@@ -136,9 +136,10 @@ pub fn source_of(phrase: Frozen<Phrase>, beat: Beat) -> Frozen<Phrase> {
   while source.origins[beat] == :tutor and source.model is some(model) {
     // Each tutor along the way sang the same syllable.
     invariant source.syllables[beat] == phrase.syllables[beat]
-    invariant every lesson: Lesson {
+    invariant every learning: Learning {
       every taught: Syllables {
-        has_come_down(source, beat, lesson, taught) == has_come_down(phrase, beat, lesson, taught)
+        has_come_down(source, beat, learning, taught)
+          == has_come_down(phrase, beat, learning, taught)
       }
     }
 
@@ -148,12 +149,17 @@ pub fn source_of(phrase: Frozen<Phrase>, beat: Beat) -> Frozen<Phrase> {
   source
 }
 
-// Whether every tutor sang this syllable, all the way back to the viewer's phrase in that lesson.
-pub spec fn has_come_down(phrase: Phrase, beat: Beat, lesson: Lesson, taught: Syllables) -> Bool {
+// Whether every tutor sang this syllable, all the way back to the viewer's phrase in that learning.
+pub spec fn has_come_down(
+  phrase: Phrase,
+  beat: Beat,
+  learning: Learning,
+  taught: Syllables,
+) -> Bool {
   if phrase.model is some(model) {
-    model.syllables[beat] == phrase.syllables[beat] and has_come_down(model, beat, lesson, taught)
+    model.syllables[beat] == phrase.syllables[beat] and has_come_down(model, beat, learning, taught)
   } else {
-    phrase.origins[beat] == :viewer and phrase.lesson == lesson and phrase.syllables == taught
+    phrase.origins[beat] == :viewer and phrase.learning == learning and phrase.syllables == taught
   }
 }
 

@@ -1,6 +1,6 @@
 // A song is three phrases, each of which may have come from a different tutor.
 import random { Rng }
-import ./phrase { Lesson, Phrase, Syllables, syllables_per_phrase }
+import ./phrase { Learning, Phrase, Syllables, syllables_per_phrase }
 import ./syllable { Syllable }
 
 pub const phrases_per_song = 3
@@ -17,8 +17,8 @@ pub data Song { phrases: [Frozen<Phrase>; phrases_per_song] }
 // How a song sounds, apart from its history.
 pub type Tune = [Syllables; phrases_per_song]
 
-pub fn Song.made_up(lesson: Lesson, edit rng: Rng) -> Song {
-  Song { phrases: per_part(_ => Frozen.of(Phrase.made_up(lesson, edit rng))) }
+pub fn Song.made_up(learning: Learning, edit rng: Rng) -> Song {
+  Song { phrases: per_part(_ => Frozen.of(Phrase.made_up(learning, edit rng))) }
 }
 
 pub fn Song.phrase(self, part: Part) -> Frozen<Phrase> { @phrases[Int(part)] }

@@ -1,5 +1,5 @@
 // Songs for tests, written as they're spelled.
-import ./phrase { Lesson, Phrase, Syllables }
+import ./phrase { Learning, Phrase, Syllables }
 import ./song { Song }
 import ./syllable { Pitch, Shape, Syllable }
 
@@ -16,9 +16,9 @@ pub fn syllables_spelled(text: Str) -> Syllables {
 
 // For example, "zoo-tree wa-wa chi-so".
 pub fn song_spelled(text: Str) -> Song {
-  lesson = Lesson { pupil: 0, day: 0, place: 0 }
+  learning = Learning { ring: 0, day: 0, place: 0 }
   phrases =
-    text.words().list().map(word => Frozen.of(Phrase.taught(syllables_spelled(word), lesson)))
+    text.words().list().map(word => Frozen.of(Phrase.taught(syllables_spelled(word), learning)))
   Song { phrases: [phrases[0], phrases[1], phrases[2]] }
 }
 

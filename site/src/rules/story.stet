@@ -23,8 +23,8 @@ pub fn tell(legs: [Leg], phrase: Phrase) -> List<Line> {
   }
 
   if legs.last()?.copies != 0 and phrase.model is some(model) {
-    text = "{name_of(phrase.lesson.pupil)} learned it from {name_of(model.lesson.pupil)}."
-    lines.push(Line { year: year_of(phrase.lesson.day), text })
+    text = "{name_of(phrase.learning.ring)} learned it from {name_of(model.learning.ring)}."
+    lines.push(Line { year: year_of(phrase.learning.day), text })
   }
 
   lines
@@ -40,14 +40,14 @@ fn beginnings(leg: Leg) -> List<Line> {
   }
 
   groups.map(beats => Line {
-    year: year_of(leg.source.lesson.day),
+    year: year_of(leg.source.learning.day),
     syllables: beats.map(beat => (leg.source.syllables[beat], origins[beat])),
     text: beginning(leg.source, beats),
   })
 }
 
 fn beginning(source: Phrase, beats: [Beat]) -> Text {
-  (name, sung) = (name_of(source.lesson.pupil), quote(source, beats))
+  (name, sung) = (name_of(source.learning.ring), quote(source, beats))
   heard = source.model.map(model => quote(model, beats)) else ""
   match source.origins[beats[0]] {
     :viewer => "You taught {sung} to {name}."

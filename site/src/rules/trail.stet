@@ -13,10 +13,15 @@ pub data Leg { source: Frozen<Phrase>, beats: List<Beat>, copies: Size, way: Lis
 // `journey` is that of the bird who learned the phrase.
 pub fn legs_of(phrase: Frozen<Phrase>, journey: [Territory]) -> List<Leg> {
   (first, second) = (source_of(phrase, 0), source_of(phrase, 1))
-  onward = way_from(phrase.lesson.place, journey)
-  if first.lesson == second.lesson { return [leg_between(first, phrase, [0, 1], onward)] }
+  onward = way_from(phrase.learning.place, journey)
+  if first.learning == second.learning { return [leg_between(first, phrase, [0, 1], onward)] }
 
-  (older, newer): (Beat, Beat) = if first.lesson.day < second.lesson.day { (0, 1) } else { (1, 0) }
+  (older, newer): (Beat, Beat) = if first.learning.day < second.learning.day {
+    (0, 1)
+  } else {
+    (1, 0)
+  }
+
   sources = [first, second]
   [
     leg_between(sources[older], sources[newer], [older], []),
@@ -31,7 +36,7 @@ fn leg_between(
   onward: [Territory],
 ) -> Leg {
   var backward = onward.reversed(), copies = 0, current = end
-  while current.lesson != source.lesson and current.model is some(model) {
+  while current.learning != source.learning and current.model is some(model) {
     backward.append(current.way.reversed())
     copies += 1
     current = model

@@ -1,6 +1,6 @@
 import random
 import ./land { Land }
-import ./phrase { Lesson }
+import ./phrase { Learning }
 import ./song { Part }
 import ./songbook { syllables_spelled }
 import ./story
@@ -11,10 +11,10 @@ import ./world { World, run }
 // is heard there by the next one, a year later. Bird 3 listens beside a road.
 fn handed_down(birds: Size) -> Frozen<Phrase> {
   var rng = random.new(1)
-  lesson = Lesson { pupil: 0, day: 0, place: 0 }
-  var latest = Frozen.of(Phrase.taught(syllables_spelled("zoo-tree"), lesson))
+  learning = Learning { ring: 0, day: 0, place: 0 }
+  var latest = Frozen.of(Phrase.taught(syllables_spelled("zoo-tree"), learning))
   for pupil in 1..=birds {
-    next = Lesson { pupil, day: pupil * 100, place: pupil }
+    next = Learning { ring: pupil, day: pupil * 100, place: pupil }
     latest = Frozen.of(Phrase.copied(latest, [pupil - 1, pupil], next, pupil == 3, edit rng))
   }
 
@@ -53,7 +53,7 @@ test "in a real world, every trail is unbroken from its source to its singer" {
     owner = world.flock.owners[territory]
     for part in Part.all {
       legs = legs_of(owner.song.phrase(part), owner.journey)
-      expect legs.all(leg => leg.way[0] == leg.source.lesson.place)
+      expect legs.all(leg => leg.way[0] == leg.source.learning.place)
       expect legs.flat_map(leg => leg.beats).sorted() == [0, 1]
       expect not story.tell(legs, owner.song.phrase(part)).is_empty()
 
@@ -78,7 +78,7 @@ test "a trail branches to everyone who sings the same phrase in that part, and t
     expect trail.branches.filter_map(way => way.last()).sorted() == singers
     for way in trail.branches {
       theirs = owners[way[way.size - 1]].song.phrase(part)
-      newer = [source_of(theirs, 0).lesson, source_of(theirs, 1).lesson].max_by(it => it.day)
+      newer = [source_of(theirs, 0).learning, source_of(theirs, 1).learning].max_by(it => it.day)
       expect way[0] == newer?.place
     }
   }

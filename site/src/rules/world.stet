@@ -5,7 +5,7 @@ import ./census { Census }
 import ./flock { Adult, Flock }
 import ./land { Land }
 import ./memory { Memory }
-import ./phrase { Lesson, Phrase, Syllables }
+import ./phrase { Learning, Phrase, Syllables }
 import ./ring { Ring }
 import ./song { Part }
 import ./territories { Territory }
@@ -208,7 +208,7 @@ pub fn World.teach(edit self, ring: Ring, part: Part, syllables: Syllables) -> F
 
   // The lesson is put down to today and to where the pupil is, and the pupil forgets nothing else.
   claim if result is some(gift) and pupil is some(was) {
-    gift.lesson == Lesson { pupil: ring, day: @today, place: was.place() }
+    gift.learning == Learning { ring: ring, day: @today, place: was.place() }
       and any bird in @youngsters { bird.ring == ring and bird.remembers_all_but(part, was) }
   }
 

@@ -189,9 +189,9 @@ test "every phrase was copied from the adult who owned the place where it was he
   for owner in world.flock.owners.filter(adult => adult.settled_on > 0) {
     for part in Part.all {
       learned = owner.song.phrase(part)
-      (place, day) = (learned.lesson.place, learned.lesson.day)
+      (place, day) = (learned.learning.place, learned.learning.day)
       tutors = [history[day - 1].owners[place], history[day].owners[place]]
-      expect learned.lesson.pupil == owner.ring
+      expect learned.learning.ring == owner.ring
       expect tutors.any(tutor => learned.model == tutor.song.phrase(part))
     }
   }

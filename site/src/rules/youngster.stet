@@ -5,7 +5,7 @@ import ./calendar { Day }
 import ./flock { Adult, Flock, Newcomer }
 import ./land { Land, Reach }
 import ./memory { Memory }
-import ./phrase { Lesson, Phrase, Syllables }
+import ./phrase { Learning, Phrase, Syllables }
 import ./ring { Ring }
 import ./song { Part }
 import ./territories { Territory }
@@ -58,15 +58,15 @@ pub fn Youngster.as_newcomer(self) -> Newcomer {
 pub fn Youngster.teach(edit self, part: Part, syllables: Syllables, today: Day) {
   proved require @stage != :leaving and not @memory.gifts.has(part)
 
-  @memory.accept(part, Frozen.of(Phrase.taught(syllables, @lesson(today))))
+  @memory.accept(part, Frozen.of(Phrase.taught(syllables, @learning(today))))
 }
 
 pub fn Youngster.forget(edit self, part: Part) { @memory.forget(part) }
 
 pub fn Youngster.is_taught(self) -> Bool { @memory.gifts.size > 0 }
 
-fn Youngster.lesson(self, today: Day) -> Lesson {
-  Lesson { pupil: @ring, day: today, place: @place() }
+fn Youngster.learning(self, today: Day) -> Learning {
+  Learning { ring: @ring, day: today, place: @place() }
 }
 
 pub fn Youngster.take_turn(
@@ -95,7 +95,7 @@ pub fn Youngster.take_turn(
 
 fn Youngster.listen(edit self, flock: Flock, land: Land, today: Day, edit rng: Rng) {
   here = @place()
-  @memory.listen(flock.owners[here], @lesson(today), land.noisy.has(here), edit rng)
+  @memory.listen(flock.owners[here], @learning(today), land.noisy.has(here), edit rng)
   if @turns_taken < tutor_visits { return @seek_tutor(flock, land, edit rng) }
   @memory.practice(today, edit rng)
   @stage = :practicing
@@ -170,7 +170,7 @@ pub spec fn Youngster.has_learned_only_from(
         and identical(heard[..heard.size - 1], was.memory.heard)
         and heard[heard.size - 1].is_of(
           tutor,
-          Lesson { pupil: was.ring, day: today, place },
+          Learning { ring: was.ring, day: today, place },
           land.noisy.has(place),
         )))
 }

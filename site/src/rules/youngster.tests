@@ -25,7 +25,7 @@ fn two_dialects(edit rng: Rng) -> Flock {
 // A bird that has practiced the western song, and has strayed just over the border.
 fn stray_westerner(flock: Flock, edit rng: Rng) -> Youngster {
   var bird = Youngster(9999, 96, all_old_by)
-  bird.memory.listen(flock.owners[96], bird.lesson(all_old_by), false, edit rng)
+  bird.memory.listen(flock.owners[96], bird.learning(all_old_by), false, edit rng)
   bird.memory.practice(all_old_by, edit rng)
   Youngster { ..bird, stage: :searching, journey: [96 + 8] }
 }

@@ -19,7 +19,7 @@ fn described(work: Work) -> Text {
     :land(:gaps) => "the gap that you cut"
     :land(:clearing) => "your clearing of the land"
     :lesson(gift) =>
-      "the {gift.part.name} “{spell(gift.syllables)}” that you taught {name_of(gift.lesson.pupil)}"
+      "the {gift.part.name} “{spell(gift.syllables)}” that you taught {name_of(gift.learning.ring)}"
   }
 }
 

@@ -24,7 +24,7 @@ test "an adult's card has its song, what it practiced, and the story of the touc
 
   tab.click(css(".own-song .tile:last-child"))
   ending = adult.song.phrase(:ending)
-  tutor = ending.model?.lesson.pupil else panic("it had no tutor")
+  tutor = ending.model?.learning.ring else panic("it had no tutor")
   singers = world.flock.owners.count(it => it.song.phrase(:ending).syllables == ending.syllables)
   expect tab.attribute(css(".own-song [aria-pressed=true]"), "aria-label")
     == "Trace the ending {spell(ending.syllables)}"

@@ -56,11 +56,11 @@ fn light(gift: Gift) {
 }
 
 view Lesson(gift: Gift, standing: Standing) {
-  pupil = name_of(gift.lesson.pupil)
+  pupil = name_of(gift.learning.ring)
 
   <span class="work">
     "“{spell(gift.syllables)}”, {gift.part.name}, to {pupil} "
-    <small>"ring {gift.lesson.pupil}"</small>
+    <small>"ring {gift.learning.ring}"</small>
   </span>
   <PhraseMark syllables={gift.syllables}/>
   match standing {
