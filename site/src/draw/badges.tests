@@ -44,7 +44,7 @@ test "a badge is ringed if a bird miscopied its syllable, and underlined if a fi
 test "each syllable's badge is where it began, with a gold rim if it's the viewer's" {
   // The viewer teaches a bird in 100. One in 103 loses the low note, and another carries it to 106.
   var rng = random.new(1)
-  gift = Frozen.of(Phrase.taught(syllables_spelled("zoo-tree"), Learning {
+  given = Frozen.of(Phrase.taught(syllables_spelled("zoo-tree"), Learning {
     ring: 0,
     day: 0,
     place: 100,
@@ -52,7 +52,7 @@ test "each syllable's badge is where it began, with a gold rim if it's the viewe
 
   slipped = Frozen.of(
     Phrase.copied(
-      gift,
+      given,
       [100, 101, 102, 103],
       Learning { ring: 1, day: 100, place: 103 },
       true,

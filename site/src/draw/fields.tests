@@ -1,5 +1,5 @@
 import ../map/opening { holly, opening_time }
-import ../rules/credit { singers_by_gift }
+import ../rules/credit { singers_by_lesson }
 import ../rules/land { Land }
 import ../rules/songbook { syllables_spelled }
 import ../rules/territories { Border }
@@ -57,7 +57,7 @@ test "a lesson's singers are gilded, solidly or in stripes, and no other territo
   _ = world.teach(holly.ring, :opening, syllables_spelled("tro-wa"))
   for (year, whole, in_part) in [(61, 0, 0), (62, 1, 0), (69, 32, 0), (72, 40, 3), (112, 0, 44)] {
     run_to(edit world, year)
-    lit = singers_by_gift(world.flock).values().first() else Singers {}
+    lit = singers_by_lesson(world.flock).values().first() else Singers {}
     painted = all(world, Time { day: F64(world.today), seconds: 0 }, none, lit: lit)
     golden = painted.map(field => {
       List

@@ -1,20 +1,22 @@
 // What the viewer has done, and how long each lesson was sung.
-import ../rules/credit { Gift, Singers, singers_by_gift }
+import ../rules/credit { Lesson, Singers, singers_by_lesson }
 import ../rules/flock { Flock }
 
 pub type Groundwork = hedges | roads | gaps | clearing
-pub type Work = lesson(Gift) | land(Groundwork)
+pub type Work = lesson(Lesson) | land(Groundwork)
 pub data Entry { year: Int, work: Work }
 
 // The newest entry is first. `last_sung` has the last year that began with a singer of each lesson.
 pub type Diary {
   pub readonly entries: List<Entry> = [],
-  pub readonly last_sung: Map<Gift, Int> = Map(),
+  pub readonly last_sung: Map<Lesson, Int> = Map(),
 }
 
 pub fn Diary.new() -> Diary { Diary {} }
 
-pub fn Diary.has(self, gift: Gift) -> Bool { @entries.any(entry => entry.work == :lesson(gift)) }
+pub fn Diary.has(self, lesson: Lesson) -> Bool {
+  @entries.any(entry => entry.work == :lesson(lesson))
+}
 
 // More of the same work in a year shares its entry, and brings that to the top.
 pub fn Diary.note(edit self, entry: Entry) {
@@ -31,10 +33,10 @@ pub fn Diary.note(edit self, entry: Entry) {
 pub fn Diary.go_back_to(edit self, earlier: Diary) { @entries = earlier.entries }
 
 pub fn Diary.begin_year(edit self, year: Int, flock: Flock) {
-  for gift, _ in @singers_in(flock) { @last_sung[gift] = year }
+  for lesson, _ in @singers_in(flock) { @last_sung[lesson] = year }
 }
 
 // Tracing every song is only worth its time once there has been a lesson.
-pub fn Diary.singers_in(self, flock: Flock) -> Map<Gift, Singers> {
-  if @entries.any(entry => entry.work is :lesson(_)) { singers_by_gift(flock) } else { Map() }
+pub fn Diary.singers_in(self, flock: Flock) -> Map<Lesson, Singers> {
+  if @entries.any(entry => entry.work is :lesson(_)) { singers_by_lesson(flock) } else { Map() }
 }

@@ -1,6 +1,6 @@
 // The island as it is today, and as it was when each of the last years began.
 import ../map/landscape { Landscape }
-import ../rules/credit { Gift }
+import ../rules/credit { Lesson }
 import ../rules/phrase { Phrase, Syllables }
 import ../rules/ring { Ring }
 import ../rules/song { Part }
@@ -148,7 +148,7 @@ pub fn History.reshape(
 
 pub fn History.teach(edit self, ring: Ring, part: Part, syllables: Syllables) -> Frozen<Phrase>? {
   claim if result is some(phrase) {
-    @undoable() == :lesson(Gift { part, syllables, learning: phrase.learning })
+    @undoable() == :lesson(Lesson { part, syllables, learning: phrase.learning })
       and (@latest is some(change) and identical(change.before.value, old @today))
   } else {
     identical(self, old self)
@@ -157,7 +157,7 @@ pub fn History.teach(edit self, ring: Ring, part: Part, syllables: Syllables) ->
   if @year_shown is not none { return none }
   before = Frozen.of(@today)
   taught = try @today.teach(ring, part, syllables)
-  @latest = Change { work: :lesson(Gift { part, syllables, learning: taught.learning }), before }
+  @latest = Change { work: :lesson(Lesson.of(taught, part)), before }
   taught
 }
 
@@ -165,8 +165,8 @@ pub fn History.teach(edit self, ring: Ring, part: Part, syllables: Syllables) ->
 // pupil has settled.
 pub fn History.undoable(self) -> Work? {
   claim if @year_shown is none and @latest is some(change) {
-    is_too_late = change.work is :lesson(gift)
-      and every bird in @today.world.youngsters { bird.ring != gift.learning.ring }
+    is_too_late = change.work is :lesson(lesson)
+      and every bird in @today.world.youngsters { bird.ring != lesson.learning.ring }
     result == if is_too_late { none } else { some(change.work) }
   } else {
     result is none
@@ -174,8 +174,8 @@ pub fn History.undoable(self) -> Work? {
 
   if @year_shown is not none { return none }
   work = try @latest?.work
-  :lesson(gift) = work else return work
-  if @today.world.youngsters.any(bird => bird.ring == gift.learning.ring) { work } else { none }
+  :lesson(lesson) = work else return work
+  if @today.world.youngsters.any(bird => bird.ring == lesson.pupil()) { work } else { none }
 }
 
 // Only today changes. Any year that has begun since the change stays as it was.
@@ -199,7 +199,7 @@ pub fn History.undo(edit self) {
 }
 
 // A lesson that's undone on its own day leaves no mark either. That has to leave out the hash table
-// of the pupil's gifts, which no code can see, so it can't be a claim of `undo`'s.
+// of the pupil's `taught`, which no code can see, so it can't be a claim of `undo`'s.
 pub proof fn an_undone_lesson_leaves_no_mark(
   history: History,
   ring: Ring,
@@ -216,9 +216,9 @@ pub proof fn an_undone_lesson_leaves_no_mark(
     prove was.size == now.size
     if was.find_where(bird => bird.ring == ring) is some(at) {
       // It's the same bird that was taught and that forgot.
-      prove now[at].ring == ring and not now[at].memory.gifts.has(part)
+      prove now[at].ring == ring and not now[at].memory.taught.has(part)
       prove every other in 0..was.size { other == at or was[other].ring != ring }
-      prove identical(now[at].memory.gifts, was[at].memory.gifts)
+      prove identical(now[at].memory.taught, was[at].memory.taught)
       prove identical(now[at].memory, was[at].memory)
       prove identical(now[at], was[at])
       prove every other in 0..was.size { identical(now[other], was[other]) }
@@ -272,8 +272,8 @@ spec fn is_taken_back(change: Change, was: Island, now: Island) -> Bool {
     and identical(now.world.flock, was.world.flock)
     and now.world.youngsters.size == was.world.youngsters.size
     and every at, bird in was.world.youngsters {
-      if change.work is :lesson(gift) and gift.learning.ring == bird.ring {
-        now.world.youngsters[at].has_forgotten_just(gift.part, bird)
+      if change.work is :lesson(lesson) and lesson.learning.ring == bird.ring {
+        now.world.youngsters[at].has_forgotten_just(lesson.part, bird)
       } else {
         identical(now.world.youngsters[at], bird)
       }

@@ -104,7 +104,7 @@ fn Model.do(edit self, deed: Deed) -> Bool {
     taught = @world.teach(pupil_in(@world, pick), part, syllables) else return false
     @work.insert(0, Entry {
       year,
-      work: :lesson(Gift { part, syllables, learning: taught.learning }),
+      work: :lesson(Lesson { part, syllables, learning: taught.learning }),
     })
   } else {
     if reshaped(@landscape, deed) == @landscape { return false }
@@ -128,7 +128,10 @@ fn relived(deeds: [Done], day: Int) -> Model {
     if deeds.get(at + 1) is some(next) and next.deed is :drag_on(_) { continue }
 
     run(edit model.world, undone_on - model.world.today)
-    if model.work[0].work is :lesson(gift) { model.world.forget(gift.learning.ring, gift.part) }
+    if model.work[0].work is :lesson(lesson) {
+      model.world.forget(lesson.learning.ring, lesson.part)
+    }
+
     model.work.remove_range(0, model.work.size - standing.size)
     model.landscape = Landscape()
     for deed in standing.filter(it => it is not :teach(_, _)) {
@@ -175,8 +178,8 @@ fn Trial.do(edit self, deed: Deed) {
 
 fn Trial.undo(edit self) {
   model = relived(@deeds, @today)
-  is_too_late = model.work.first()?.work is some(:lesson(gift))
-    and not model.world.youngsters.any(bird => bird.ring == gift.learning.ring)
+  is_too_late = model.work.first()?.work is some(:lesson(lesson))
+    and not model.world.youngsters.any(bird => bird.ring == lesson.learning.ring)
   expect @history.undoable()
     == if @latest is none or is_too_late { none } else { model.work[0].work }
   @history.undo()

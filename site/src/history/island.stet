@@ -1,7 +1,7 @@
 // All that there is to see on one day, and all that the days after it depend on.
 import ../map/landscape { Landscape }
 import ../rules/calendar { days_per_year, year_of }
-import ../rules/credit { Gift }
+import ../rules/credit { Lesson }
 import ../rules/phrase { Phrase, Syllables }
 import ../rules/ring { Ring }
 import ../rules/song { Part }
@@ -42,7 +42,7 @@ pub fn Island.teach(edit self, ring: Ring, part: Part, syllables: Syllables) -> 
   claim if result is some(phrase) {
     noted = Entry {
       year: @year(),
-      work: :lesson(Gift { part, syllables: phrase.syllables, learning: phrase.learning }),
+      work: :lesson(Lesson { part, syllables: phrase.syllables, learning: phrase.learning }),
     }
 
     every entry: Entry {
@@ -53,17 +53,13 @@ pub fn Island.teach(edit self, ring: Ring, part: Part, syllables: Syllables) -> 
   }
 
   taught = try @world.teach(ring, part, syllables)
-  @diary.note(Entry {
-    year: @year(),
-    work: :lesson(Gift { part, syllables, learning: taught.learning }),
-  })
-
+  @diary.note(Entry { year: @year(), work: :lesson(Lesson.of(taught, part)) })
   taught
 }
 
 // The change has to be the latest. What the birds have done since then stays done.
 pub fn Island.without(take self, change: Change) -> Island {
-  if change.work is :lesson(gift) { @world.forget(gift.learning.ring, gift.part) }
+  if change.work is :lesson(lesson) { @world.forget(lesson.pupil(), lesson.part) }
   @world.set_land(change.before.world.land)
   @landscape = change.before.landscape
   @diary.go_back_to(change.before.diary)

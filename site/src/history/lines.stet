@@ -1,5 +1,5 @@
 // The diary as it reads on the day that's shown.
-import ../rules/credit { Gift, Singers, owners_with, syllables_from }
+import ../rules/credit { Lesson, Singers, owners_with, syllables_from }
 import ../rules/territories { Territory }
 import ./diary { Entry }
 import ./history { History }
@@ -23,12 +23,12 @@ pub fn all(history: History) -> List<Line> {
   }
 
   claim every line in result {
-    if line.entry.work is :lesson(gift) and line.standing != :later {
+    if line.entry.work is :lesson(lesson) and line.standing != :later {
       if line.standing is :sung(whole, in_part) {
-        whole == owners_with(2, gift, day.world.flock, territories.count)
-          and in_part == owners_with(1, gift, day.world.flock, territories.count)
+        whole == owners_with(2, lesson, day.world.flock, territories.count)
+          and in_part == owners_with(1, lesson, day.world.flock, territories.count)
       } else {
-        every territory: Territory { syllables_from(gift, day.world.flock, territory) == 0 }
+        every territory: Territory { syllables_from(lesson, day.world.flock, territory) == 0 }
       }
     }
   }
@@ -40,14 +40,14 @@ pub fn all(history: History) -> List<Line> {
       return Line { entry, standing: :later }
     }
 
-    :lesson(gift) = entry.work else return Line { entry, standing: :done }
-    Line { entry, standing: standing_of(gift, singers, shown) }
+    :lesson(lesson) = entry.work else return Line { entry, standing: :done }
+    Line { entry, standing: standing_of(lesson, singers, shown) }
   })
 }
 
 // A pupil always settles, and then holds its territory for over a year.
-fn standing_of(gift: Gift, singers: Map<Gift, Singers>, shown: Island) -> Standing {
-  if singers.get(gift) is some(found) { return :sung(found.whole.size, found.in_part.size) }
-  if shown.world.youngsters.any(bird => bird.ring == gift.learning.ring) { return :pupil_is_young }
-  :last_sung(shown.diary.last_sung.get(gift) else panic("no year began with its pupil singing"))
+fn standing_of(lesson: Lesson, singers: Map<Lesson, Singers>, shown: Island) -> Standing {
+  if singers.get(lesson) is some(found) { return :sung(found.whole.size, found.in_part.size) }
+  if shown.world.youngsters.any(bird => bird.ring == lesson.pupil()) { return :pupil_is_young }
+  :last_sung(shown.diary.last_sung.get(lesson) else panic("no year began with its pupil singing"))
 }

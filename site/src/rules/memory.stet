@@ -27,51 +27,51 @@ pub spec fn Recollection.is_of(self, tutor: Adult, learning: Learning, is_noisy:
   }
 }
 
-// `gifts` are the phrases that the viewer has taught it. They only cover parts of the songs in
-// `unaided`, so that a gift can be taken out again and leave no mark.
+// `taught` has its phrases from the viewer's lessons. They only cover parts of the songs in
+// `unaided`, so that one can be taken out again and leave no mark.
 pub type Memory {
   pub readonly heard: List<Recollection> = [],
-  pub readonly gifts: Map<Part, Frozen<Phrase>> = Map(),
+  pub readonly taught: Map<Part, Frozen<Phrase>> = Map(),
   pub readonly practiced: List<Song> = [],
   unaided: List<Song> = [],
 }
-  // Each phrase that it practices is the viewer's gift for that part of the song, or if there's
-  // none, one that it heard in that part.
-  claim every song in @practiced { is_pieced_from(song, @heard, @gifts) }
+  // Each phrase that it practices is the one that it was taught for that part of the song, or if
+  // there's none, one that it heard in that part.
+  claim every song in @practiced { is_pieced_from(song, @heard, @taught) }
   claim every song in @unaided { is_pieced_from(song, @heard, Map()) }
-  claim identical(@practiced, with_gifts(@unaided, @gifts))
-  // A gift is never replaced, and only lost by being taken back.
+  claim identical(@practiced, with_taught(@unaided, @taught))
+  // A taught phrase is never replaced, and only lost by being taken back.
   claim every method except [forget] {
-    every part, gift in old @gifts { identical(@gifts.get(part), some(gift)) }
+    every part, given in old @taught { identical(@taught.get(part), some(given)) }
   }
 
 spec fn is_pieced_from(
   song: Song,
   heard: [Recollection],
-  gifts: Map<Part, Frozen<Phrase>>,
+  taught: Map<Part, Frozen<Phrase>>,
 ) -> Bool {
   every part: Part {
-    if gifts.get(part) is some(gift) {
-      identical(song.phrase(part), gift)
+    if taught.get(part) is some(given) {
+      identical(song.phrase(part), given)
     } else {
       any known in heard { identical(song.phrase(part), known.song.phrase(part)) }
     }
   }
 }
 
-// Whether each of these is one of the songs with the gifts put in, and no song is left out.
-spec fn are_fitted(fitted: [Song], songs: [Song], gifts: Map<Part, Frozen<Phrase>>) -> Bool {
+// Whether each of these is one of the songs with the taught phrases put in, and none is left out.
+spec fn are_fitted(fitted: [Song], songs: [Song], taught: Map<Part, Frozen<Phrase>>) -> Bool {
   (every song in fitted {
     any unaided in songs {
       every part: Part {
-        identical(song.phrase(part), gifts.get(part) else unaided.phrase(part))
+        identical(song.phrase(part), taught.get(part) else unaided.phrase(part))
       }
     }
   })
     and every unaided in songs {
       any song in fitted {
         every part: Part {
-          gifts.has(part) or song.phrase(part).syllables == unaided.phrase(part).syllables
+          taught.has(part) or song.phrase(part).syllables == unaided.phrase(part).syllables
         }
       }
     }
@@ -90,7 +90,7 @@ pub fn Memory.listen(edit self, tutor: Adult, learning: Learning, is_noisy: Bool
       and @heard[@heard.size - 1].is_of(tutor, learning, is_noisy)
   }
 
-  claim identical(@gifts, old @gifts) and identical(@practiced, old @practiced)
+  claim identical(@taught, old @taught) and identical(@practiced, old @practiced)
 
   if @has_heard(tutor.ring) { return }
   phrases = per_part(part => {
@@ -102,25 +102,25 @@ pub fn Memory.listen(edit self, tutor: Adult, learning: Learning, is_noisy: Bool
   @heard.push(Recollection { tutor: tutor.ring, song: Song { phrases } })
 }
 
-// A gift goes into every song that the bird practices, so it's sure to be in the one that's kept.
-pub fn Memory.accept(edit self, part: Part, gift: Frozen<Phrase>) {
-  proved require not @gifts.has(part)
-  claim identical(@gifts.get(part), some(gift)) and identical(@heard, old @heard)
+// A taught phrase goes into every song that's practiced, so it's sure to be in the one that's kept.
+pub fn Memory.accept(edit self, part: Part, given: Frozen<Phrase>) {
+  proved require not @taught.has(part)
+  claim identical(@taught.get(part), some(given)) and identical(@heard, old @heard)
 
-  @gifts[part] = gift
-  @practiced = with_gifts(@unaided, @gifts)
+  @taught[part] = given
+  @practiced = with_taught(@unaided, @taught)
 }
 
 pub fn Memory.forget(edit self, part: Part) {
-  claim not @gifts.has(part)
+  claim not @taught.has(part)
 
-  @gifts.swap_remove(part)
-  @practiced = with_gifts(@unaided, @gifts)
+  @taught.swap_remove(part)
+  @practiced = with_taught(@unaided, @taught)
 }
 
 pub fn Memory.practice(edit self, today: Day, edit rng: Rng) {
   claim @practiced.size > 0
-  claim identical(@heard, old @heard) and identical(@gifts, old @gifts)
+  claim identical(@heard, old @heard) and identical(@taught, old @taught)
 
   var songs = List<Song>()
   for rehearsal in 0..rehearsals {
@@ -130,31 +130,31 @@ pub fn Memory.practice(edit self, today: Day, edit rng: Rng) {
     songs.push(Song { phrases: per_part(part => @recall(part, today, edit rng)) })
   }
 
-  (@practiced, @unaided) = (with_gifts(songs, @gifts), songs)
+  (@practiced, @unaided) = (with_taught(songs, @taught), songs)
 }
 
 // Of songs that then sound the same, only the first is kept.
-fn with_gifts(songs: [Song], gifts: Map<Part, Frozen<Phrase>>) -> List<Song> {
-  claim are_fitted(result, songs, gifts)
+fn with_taught(songs: [Song], taught: Map<Part, Frozen<Phrase>>) -> List<Song> {
+  claim are_fitted(result, songs, taught)
 
   var kept = List<Song>()
   for at, unaided in songs {
-    invariant are_fitted(kept, songs[..at], gifts)
+    invariant are_fitted(kept, songs[..at], taught)
 
     var song = unaided
-    for covered, gift in gifts {
+    for covered, given in taught {
       invariant every part: Part {
         identical(
           song.phrase(part),
           if _rest.has(part) {
             unaided.phrase(part)
           } else {
-            gifts.get(part) else unaided.phrase(part)
+            taught.get(part) else unaided.phrase(part)
           },
         )
       }
 
-      song = song.with_phrase(covered, gift)
+      song = song.with_phrase(covered, given)
     }
 
     if not kept.any(known => known.tune() == song.tune()) { kept.push(song) }
@@ -164,10 +164,10 @@ fn with_gifts(songs: [Song], gifts: Map<Part, Frozen<Phrase>>) -> List<Song> {
 }
 
 // The newest fashion drowns out the rest. Otherwise any tutor's version may come to mind, unless
-// a gift will cover it anyway.
+// a taught phrase will cover it anyway.
 fn Memory.recall(self, part: Part, today: Day, edit rng: Rng) -> Frozen<Phrase> {
   versions = @heard.map(known => known.song.phrase(part))
   catchiest = versions.max_by(version => version.catchy_until) else panic("it has heard nothing")
-  if catchiest.catchy_until > today or @gifts.has(part) { return catchiest }
+  if catchiest.catchy_until > today or @taught.has(part) { return catchiest }
   versions[rng.below(versions.size)]
 }

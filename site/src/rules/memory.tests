@@ -62,7 +62,7 @@ test "a catchy phrase is in every practiced song, until its fashion has passed" 
   expect not later.practiced.all(attempt => song.spell(attempt.tune()).ends_with("chee-chee"))
 }
 
-test "a gift is in every song, whether it comes before practice or after" (
+test "a taught phrase is in every song, whether it comes before practice or after" (
   seed: u32,
   is_early: Bool,
 ) {
@@ -74,7 +74,10 @@ test "a gift is in every song, whether it comes before practice or after" (
   expect memory.practiced.all(attempt => song.spell(attempt.tune()).starts_with("troo-tree "))
 }
 
-test "forgetting a gift brings back the songs that it had made the same" (seed: u32, part: Part) {
+test "forgetting a taught phrase brings back the songs that it had made the same" (
+  seed: u32,
+  part: Part,
+) {
   var rng = random.new(seed), memory = memory_of(three_songs(), edit rng)
   memory.practice(much_later, edit rng)
   memory.accept(if part == :middle { :ending } else { :middle }, fresh_phrase("chee-chee"))
@@ -84,7 +87,7 @@ test "forgetting a gift brings back the songs that it had made the same" (seed: 
   expect memory == before
 }
 
-test "a bird that only ever practiced with a gift fills its place with a phrase that it heard" (
+test "a bird that only ever practiced with a taught phrase fills its place with one that it heard" (
   seed: u32,
 ) {
   var rng = random.new(seed), songs = three_songs()
@@ -97,5 +100,5 @@ test "a bird that only ever practiced with a gift fills its place with a phrase 
   memory.forget(:opening)
   catchiest = memory.heard[1].song.phrase(:opening)
   expect memory.practiced == before.practiced.map(it => it.with_phrase(:opening, catchiest))
-  expect memory.heard == before.heard and memory.gifts.keys() == [:ending]
+  expect memory.heard == before.heard and memory.taught.keys() == [:ending]
 }

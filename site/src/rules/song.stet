@@ -29,7 +29,7 @@ pub fn Song.with_phrase(take self, part: Part, replacement: Frozen<Phrase>) -> S
 }
 
 // Whether its singer learned one of its phrases straight from the viewer.
-pub fn Song.has_a_gift(self) -> Bool { @phrases.any(one => one.origins.has(:viewer)) }
+pub fn Song.has_a_taught_phrase(self) -> Bool { @phrases.any(one => one.origins.has(:viewer)) }
 
 pub fn Song.tune(self) -> Tune {
   [@phrases[0].syllables, @phrases[1].syllables, @phrases[2].syllables]

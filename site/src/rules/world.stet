@@ -57,9 +57,9 @@ pub type World {
   // settled with them all in its song, unless the viewer takes one back.
   claim every pub method except [forget] {
     every was in old @youngsters {
-      was.memory.gifts.size == 0
-        or (any bird in @youngsters { still_has_its_gifts(bird, was) })
-        or sings_its_gifts(@flock.owners[was.place()], was)
+      was.memory.taught.size == 0
+        or (any bird in @youngsters { still_has_all_it_was_taught(bird, was) })
+        or sings_all_it_was_taught(@flock.owners[was.place()], was)
     }
   }
   // An adult's song never changes here either, as it could if the whole flock were replaced.
@@ -112,7 +112,8 @@ pub fn World.step(edit self) {
         was = (old @youngsters)[done]
         heir = @flock.owners[was.place()]
         was.ring == ring
-          and (not was.is_taught() or (sings_its_gifts(heir, was) and heir.old_from > @today))
+          and (not was.is_taught()
+            or (sings_all_it_was_taught(heir, was) and heir.old_from > @today))
       }
     }
 
@@ -144,7 +145,7 @@ fn World.give_turn(edit self, at: Size) -> Bool {
 
   claim if not result and (old @youngsters)[at].is_taught() {
     heir = @flock.owners[(old @youngsters)[at].place()]
-    sings_its_gifts(heir, (old @youngsters)[at]) and heir.old_from > @today
+    sings_all_it_was_taught(heir, (old @youngsters)[at]) and heir.old_from > @today
   }
 
   claim @youngsters[at].ring == (old @youngsters)[at].ring
@@ -196,19 +197,19 @@ pub fn World.teach(edit self, ring: Ring, part: Part, syllables: Syllables) -> F
   spec pupil = (old @youngsters).first_where(youngster => youngster.ring == ring)
 
   claim (result is not none)
-    == (pupil is some(bird) and bird.stage != :leaving and not bird.memory.gifts.has(part))
+    == (pupil is some(bird) and bird.stage != :leaving and not bird.memory.taught.has(part))
   claim if result is none { identical(self, old self) }
-  claim if result is some(gift) {
-    gift.syllables == syllables
-      and gift.origins.all(origin => origin == :viewer)
+  claim if result is some(given) {
+    given.syllables == syllables
+      and given.origins.all(origin => origin == :viewer)
       and any bird in @youngsters {
-        bird.ring == ring and identical(bird.memory.gifts.get(part), some(gift))
+        bird.ring == ring and identical(bird.memory.taught.get(part), some(given))
       }
   }
 
   // The lesson is put down to today and to where the pupil is, and the pupil forgets nothing else.
-  claim if result is some(gift) and pupil is some(was) {
-    gift.learning == Learning { ring: ring, day: @today, place: was.place() }
+  claim if result is some(given) and pupil is some(was) {
+    given.learning == Learning { ring, day: @today, place: was.place() }
       and any bird in @youngsters { bird.ring == ring and bird.remembers_all_but(part, was) }
   }
 
@@ -218,9 +219,9 @@ pub fn World.teach(edit self, ring: Ring, part: Part, syllables: Syllables) -> F
   claim every at, was in old @youngsters { was.ring == ring or identical(@youngsters[at], was) }
 
   at = try @youngsters.find_where(youngster => youngster.ring == ring)
-  if @youngsters[at].stage == :leaving or @youngsters[at].memory.gifts.has(part) { return none }
+  if @youngsters[at].stage == :leaving or @youngsters[at].memory.taught.has(part) { return none }
   @youngsters[at].teach(part, syllables, @today)
-  @youngsters[at].memory.gifts.get(part)
+  @youngsters[at].memory.taught.get(part)
 }
 
 // Takes back a lesson. That's too late once the pupil has settled, and then nothing changes.
@@ -283,12 +284,13 @@ spec fn has_learned_fairly(was: Youngster, bird: Youngster, before: World, after
       or bird.has_learned_only_from(later, before.land, after.today, was))
 }
 
-spec fn still_has_its_gifts(bird: Youngster, was: Youngster) -> Bool {
-  bird.ring == was.ring
-    and every part, gift in was.memory.gifts { identical(bird.memory.gifts.get(part), some(gift)) }
+spec fn still_has_all_it_was_taught(bird: Youngster, was: Youngster) -> Bool {
+  bird.ring == was.ring and every part, given in was.memory.taught {
+    identical(bird.memory.taught.get(part), some(given))
+  }
 }
 
-spec fn sings_its_gifts(heir: Adult, was: Youngster) -> Bool {
+spec fn sings_all_it_was_taught(heir: Adult, was: Youngster) -> Bool {
   heir.ring == was.ring
-    and every part, gift in was.memory.gifts { identical(heir.song.phrase(part), gift) }
+    and every part, given in was.memory.taught { identical(heir.song.phrase(part), given) }
 }

@@ -139,7 +139,7 @@ test "a pupil that forgets, however late, can take another lesson, and no bird s
 
   for _ in 0..30 {
     run(edit world, 10)
-    expect credit.singers_by_gift(world.flock)
+    expect credit.singers_by_lesson(world.flock)
       .keys()
       .all(it => phrase.spell(it.syllables) == "zo-wa")
   }

@@ -38,7 +38,7 @@ pub type Youngster {
   turns_taken: Size = 0,
 } where journey.size > 0
   // The viewer's pupils never give up.
-  claim @stage != :leaving or @memory.gifts.size == 0
+  claim @stage != :leaving or @memory.taught.size == 0
 
 // What becomes of a young bird at the end of its turn.
 pub type Outcome = carries_on | settles | is_gone
@@ -56,14 +56,14 @@ pub fn Youngster.as_newcomer(self) -> Newcomer {
 }
 
 pub fn Youngster.teach(edit self, part: Part, syllables: Syllables, today: Day) {
-  proved require @stage != :leaving and not @memory.gifts.has(part)
+  proved require @stage != :leaving and not @memory.taught.has(part)
 
   @memory.accept(part, Frozen.of(Phrase.taught(syllables, @learning(today))))
 }
 
 pub fn Youngster.forget(edit self, part: Part) { @memory.forget(part) }
 
-pub fn Youngster.is_taught(self) -> Bool { @memory.gifts.size > 0 }
+pub fn Youngster.is_taught(self) -> Bool { @memory.taught.size > 0 }
 
 fn Youngster.learning(self, today: Day) -> Learning {
   Learning { ring: @ring, day: today, place: @place() }
@@ -105,7 +105,7 @@ fn Youngster.listen(edit self, flock: Flock, land: Land, today: Day, edit rng: R
 // its pupil, unheard.
 fn Youngster.seek_tutor(edit self, flock: Flock, land: Land, edit rng: Rng) {
   celebrity = land.neighbors(@place()).first_where(neighbor => {
-    not @journey.has(neighbor) and flock.owners[neighbor].song.has_a_gift()
+    not @journey.has(neighbor) and flock.owners[neighbor].song.has_a_taught_phrase()
   })
 
   if celebrity is some(territory) { @journey.push(territory) } else { @wander(land, edit rng) }
@@ -164,7 +164,7 @@ pub spec fn Youngster.has_learned_only_from(
   was: Youngster,
 ) -> Bool {
   (heard, place) = (@memory.heard, was.place())
-  identical(@memory.gifts, was.memory.gifts)
+  identical(@memory.taught, was.memory.taught)
     and (identical(heard, was.memory.heard)
       or (heard.size == was.memory.heard.size + 1
         and identical(heard[..heard.size - 1], was.memory.heard)
@@ -175,18 +175,18 @@ pub spec fn Youngster.has_learned_only_from(
         )))
 }
 
-// Whether it has all that it had heard, and the viewer's gifts for the other parts of its song.
+// Whether it has all that it had heard, and all it was taught for the other parts of its song.
 pub spec fn Youngster.remembers_all_but(self, part: Part, was: Youngster) -> Bool {
   identical(@memory.heard, was.memory.heard) and every other: Part {
-    other == part or identical(@memory.gifts.get(other), was.memory.gifts.get(other))
+    other == part or identical(@memory.taught.get(other), was.memory.taught.get(other))
   }
 }
 
-// Whether it's as it was, but for having no gift for this part. It still practices each of its
+// Whether it's as it was, but for having no lesson for this part. It still practices each of its
 // songs, with something else there.
 pub spec fn Youngster.has_forgotten_just(self, part: Part, was: Youngster) -> Bool {
   identical(self, Youngster { ..was, memory: @memory })
-    and not @memory.gifts.has(part)
+    and not @memory.taught.has(part)
     and @remembers_all_but(part, was)
     and every before in was.memory.practiced {
       any song in @memory.practiced {

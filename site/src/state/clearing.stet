@@ -45,7 +45,7 @@ pub action ask_to_go_on() {
   )
   if not agrees { return life.set_pace(pace) }
   life.go_on()
-  if selection.lesson is some(gift) and not life.history.today.diary.has(gift) {
+  if selection.lesson is some(lesson) and not life.history.today.diary.has(lesson) {
     selection.drop_lesson()
   }
 

@@ -23,17 +23,17 @@ pub type Choice =
 // A bird that's touched is the only candidate, even if it's in the air over a hedge. Otherwise it's
 // the nearest in earshot of the ground that was touched, of those with no lesson for this part.
 pub fn choose(place: Vec2, part: Part, world: World, perches: [Vec2], time: Time) -> Choice {
-  claim if result is :pupil(bird) { bird.stage != :leaving and not bird.memory.gifts.has(part) }
+  claim if result is :pupil(bird) { bird.stage != :leaving and not bird.memory.taught.has(part) }
 
   if touched(place, body_radius, world, perches, time) is some(bird) {
     if bird.stage == :leaving { return :has_given_up(bird.ring) }
-    gift = bird.memory.gifts.get(part) else return :pupil(bird)
-    return :has_one(bird.ring, gift.syllables)
+    given = bird.memory.taught.get(part) else return :pupil(bird)
+    return :has_one(bird.ring, given.syllables)
   }
 
   in_earshot = world.pupils_in_earshot(atlas.territory_at(place) else return :none_in_earshot)
   if in_earshot.is_empty() { return :none_in_earshot }
-  untaught = in_earshot.filter(bird => not bird.memory.gifts.has(part))
+  untaught = in_earshot.filter(bird => not bird.memory.taught.has(part))
   :pupil(untaught.min_by(bird => distance_to(bird, place, perches, time)) else return :all_have_one)
 }
 

@@ -180,7 +180,7 @@ test "a touch on any part of any young bird means it, or a nearer one that's dra
         (meant, _) = under.min_by(((_, it)) => (it.body_center() - touch).length()) else continue
         choice = choose(touch, :opening, world, perches, time)
         expect ring_in(choice) == meant.ring
-        expect (choice is :pupil(_)) == (meant.stage != :leaving and meant.memory.gifts.size == 0)
+        expect (choice is :pupil(_)) == (meant.stage != :leaving and meant.memory.taught.size == 0)
         if under.size > 1 { overlaps += 1 }
         if meant.stage == :leaving { on_leavers += 1 }
       }

@@ -1,7 +1,7 @@
 // The bird that the viewer is following, the phrase of its that's being traced, and the lesson
 // whose singers are lit.
 import ../rules/bird { Bird, find }
-import ../rules/credit { Gift, Singers, singers_by_gift }
+import ../rules/credit { Lesson, Singers, singers_by_lesson }
 import ../rules/flock { Flock }
 import ../rules/phrase { Phrase }
 import ../rules/ring { Ring }
@@ -29,10 +29,12 @@ fn trail_to(followed: Bird?, choice: Touched?, flock: Flock) -> Trail? {
 
 // A lesson stays chosen from one year to another, and its singers are those of the day that's
 // shown.
-pub var lesson: Gift? = none
-pub live lit = @lesson.map(gift => singers_by_gift(life.world().flock).get(gift) else Singers {})
+pub var lesson: Lesson? = none
 
-tested claim if @lesson is some(gift) { life.history.today.diary.has(gift) }
+pub live lit =
+  @lesson.map(chosen => singers_by_lesson(life.world().flock).get(chosen) else Singers {})
+
+tested claim if @lesson is some(chosen) { life.history.today.diary.has(chosen) }
 
 pub live is_highlighting = @trail is not none or @lesson is not none
 
@@ -46,7 +48,7 @@ pub fn clear() {
 }
 
 // The pupil's card stays open, without the lesson that it has forgotten.
-pub fn put_away(forgotten: Gift) {
+pub fn put_away(forgotten: Lesson) {
   if @lesson == forgotten { drop_lesson() }
   if @touched is some(Touched { part, phrase }) and forgotten.is_taught_in(phrase, part) {
     @touched = none
@@ -55,9 +57,9 @@ pub fn put_away(forgotten: Gift) {
   catch_up()
 }
 
-pub fn choose_lesson(gift: Gift) {
+pub fn choose_lesson(chosen: Lesson) {
   close_card()
-  @lesson = gift
+  @lesson = chosen
 }
 
 pub fn follow(ring: Ring) {

@@ -60,8 +60,8 @@ task show_refusal {
 fn say(text: Str) { (@refusal, @refusals) = (text, @refusals + 1) }
 
 fn teach(ring: Ring) -> Bool {
-  gift = life.teach(ring, @part, @syllables) else return false
+  given = life.teach(ring, @part, @syllables) else return false
   selection.follow(ring)
-  selection.trace_phrase(@part, gift)
+  selection.trace_phrase(@part, given)
   true
 }

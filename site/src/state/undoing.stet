@@ -18,8 +18,8 @@ fn described(work: Work) -> Text {
     :land(:roads) => "the road that you laid"
     :land(:gaps) => "the gap that you cut"
     :land(:clearing) => "your clearing of the land"
-    :lesson(gift) =>
-      "the {gift.part.name} “{spell(gift.syllables)}” that you taught {name_of(gift.learning.ring)}"
+    :lesson(lesson) =>
+      "the {lesson.part.name} “{spell(lesson.syllables)}” that you taught {name_of(lesson.pupil())}"
   }
 }
 
@@ -27,5 +27,5 @@ pub fn undo() {
   work = life.undoable else return
   tools.drop_stroke()
   life.undo()
-  if work is :lesson(gift) { selection.put_away(gift) }
+  if work is :lesson(lesson) { selection.put_away(lesson) }
 }

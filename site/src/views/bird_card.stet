@@ -81,14 +81,14 @@ view Upbringing(youngster: Youngster) {
 
   <h3>"What it has heard"</h3>
   <ul class="songs heard">
-    for part, gift in memory.gifts key part {
-      <li><Tile phrase={gift} part={part}/><span>"from you"</span></li>
+    for part, given in memory.taught key part {
+      <li><Tile phrase={given} part={part}/><span>"from you"</span></li>
     }
     for known in memory.heard key known.tutor {
       <li><SongTiles sung={known.song}/><span>"from {name_of(known.tutor)}"</span></li>
     }
   </ul>
-  if memory.heard.is_empty() and memory.gifts.size == 0 { <p class="aside">"Nothing yet."</p> }
+  if memory.heard.is_empty() and memory.taught.size == 0 { <p class="aside">"Nothing yet."</p> }
   if not memory.practiced.is_empty() {
     <h3>"What it's practicing"</h3>
     <ul class="songs practiced">

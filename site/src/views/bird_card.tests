@@ -82,7 +82,7 @@ test "whichever phrase is touched, of all that a bird has heard or been taught, 
       drag_through(tab, [birds.youngster(pupil, perches, opening_time).at])
     }
 
-    // Each gift has a row to itself, and each tutor's song has three phrases.
+    // Each lesson has a row to itself, and each tutor's song has three phrases.
     for row in 1..=3 + pupil.memory.heard.size {
       for column in 1..=if row <= 3 { 1 } else { 3 } {
         tile = css(".heard li:nth-child({row}) .tile:nth-child({column})")

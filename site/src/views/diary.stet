@@ -1,7 +1,7 @@
 // The notebook's list of what the viewer has done.
 import ../history/diary { Groundwork }
 import ../history/lines { Line, Standing }
-import ../rules/credit { Gift }
+import ../rules/credit { Lesson }
 import ../rules/phrase { spell }
 import ../rules/ring { name_of }
 import ../state/life
@@ -38,31 +38,31 @@ view Row(line: Line) {
         <time>"Year {line.entry.year}"</time>
         <span class="work">{summary(kind)}</span>
       </div>
-      :lesson(gift) => <button
+      :lesson(lesson) => <button
         class="plain line"
-        aria-pressed={selection.lesson == gift}
-        on.click={light(gift)}
+        aria-pressed={selection.lesson == lesson}
+        on.click={light(lesson)}
       >
         <time>"Year {line.entry.year}"</time>
-        <Lesson gift={gift} standing={line.standing}/>
+        <LessonSummary lesson={lesson} standing={line.standing}/>
       </button>
     }
   </li>
 }
 
-fn light(gift: Gift) {
+fn light(lesson: Lesson) {
   tools.choose(:listen)
-  selection.choose_lesson(gift)
+  selection.choose_lesson(lesson)
 }
 
-view Lesson(gift: Gift, standing: Standing) {
-  pupil = name_of(gift.learning.ring)
+view LessonSummary(lesson: Lesson, standing: Standing) {
+  pupil = name_of(lesson.pupil())
 
   <span class="work">
-    "“{spell(gift.syllables)}”, {gift.part.name}, to {pupil} "
-    <small>"ring {gift.learning.ring}"</small>
+    "“{spell(lesson.syllables)}”, {lesson.part.name}, to {pupil} "
+    <small>"ring {lesson.pupil()}"</small>
   </span>
-  <PhraseMark syllables={gift.syllables}/>
+  <PhraseMark syllables={lesson.syllables}/>
   match standing {
     :sung(whole, in_part) => <span class="standing">
       <span class="swatch whole"></span>"{whole} whole, "
