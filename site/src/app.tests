@@ -85,7 +85,7 @@ test "hedges, the road and its cars are drawn where they lie" {
   lanes = points[10..20].map(point => color_at(tab, point + vec2(0.5, 0.5)))
   expect lanes.count(seen => difference(seen, traffic.tarmac) < 5) >= 6
 
-  // A car is three strokes, and its roof is the last of them.
+  // A car is three segments, and its roof is the last of them.
   roofs = traffic.cars(points, 0).chunks(3).map(parts => parts[2])
   expect roofs.size >= 3
   expect roofs.all(

@@ -8,8 +8,8 @@ import ./glyphs { Glyph, mark_of }
 import ./guides
 import ./painting { Painted }
 import ./palette { ink }
+import ./segments { Segment }
 import ./shapes { Layers, rounded_box, taper }
-import ./strokes { Stroke }
 
 const backing: Rgb = srgb(0xfffdf7)
 const plain_tint: Rgb = srgb(0xf3ecdd)
@@ -55,7 +55,7 @@ pub fn Bubble.moved_to(self, center: Vec2) -> Bubble {
 }
 
 // If the tail doesn't reach its bird, a line goes the rest of the way.
-pub fn Bubble.leader(self) -> List<Stroke> {
+pub fn Bubble.leader(self) -> List<Segment> {
   if (@bird - @speaker).length() < tail_gap + 0.1 {
     []
   } else {

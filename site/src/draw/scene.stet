@@ -13,9 +13,9 @@ import ./hedges
 import ./notes
 import ./painting { paint }
 import ./palette
+import ./segments { Segment }
 import ./shore
 import ./spotlight { Spotlight }
-import ./strokes { Stroke }
 import ./threads
 import ./timing { Time }
 import ./traffic
@@ -31,7 +31,7 @@ pub data Scene {
   spotlight: Spotlight?,
   lit: Singers?,
   bubbles: List<Bubble>,
-  guides: List<Stroke>,
+  guides: List<Segment>,
 }
 
 pub fn Scene.draw(self, canvas: HTMLCanvasElement, camera: Camera2d) {
@@ -48,7 +48,7 @@ pub fn Scene.draw(self, canvas: HTMLCanvasElement, camera: Camera2d) {
 fn Scene.paint_land(self, edit pass: RenderPass, pixel: F32) {
   paint(edit pass, sea, pixel)
   paint(edit pass, fields.all(@world, @time, @spotlight, lit: @lit), pixel)
-  paint(edit pass, traffic.strokes(@landscape.roads, @time.seconds), pixel)
+  paint(edit pass, traffic.segments(@landscape.roads, @time.seconds), pixel)
   paint(edit pass, hedges.bushes(@landscape.hedges), pixel)
 }
 
@@ -56,7 +56,7 @@ fn Scene.paint_life(self, edit pass: RenderPass, pixel: F32) {
   perches = @landscape.perches
   if @spotlight is some(traced) {
     paint(edit pass, @bubbles.flat_map(Bubble.leader), pixel)
-    paint(edit pass, threads.strokes(traced.trail, perches, traced.seconds), pixel)
+    paint(edit pass, threads.segments(traced.trail, perches, traced.seconds), pixel)
   }
 
   paint(edit pass, birds.all(@world, perches, @time, @spotlight), pixel)

@@ -29,7 +29,7 @@ fn hides_a_badge(bubble: Bubble, trail: Trail, perches: [Vec2]) -> Bool {
 }
 
 fn hides_the_thread(bubble: Bubble, trail: Trail, perches: [Vec2]) -> Bool {
-  threads.strokes(Trail { ..trail, branches: [] }, perches, 2)
+  threads.segments(Trail { ..trail, branches: [] }, perches, 2)
     .filter(piece => piece.color.rgb() == crimson)
     .any(piece => [piece.from, piece.from.mix(piece.to, 0.5)].any(place => touches(bubble, place)))
 }

@@ -4,7 +4,7 @@ import shading { Rgb, Vec2, fract, saturate, smoothstep, white }
 import ../rules/territories { Territory }
 import ../rules/trail { Leg, Trail }
 import ./palette { crimson, gold }
-import ./strokes { Stroke }
+import ./segments { Segment }
 
 const pieces_per_bend = 6
 const unwinding_seconds: F32 = 1.5
@@ -25,8 +25,8 @@ fn Bend.point(self, along: F32, perches: [Vec2]) -> Vec2 {
   entry.mix(middle, along).mix(middle.mix(exit, along), along)
 }
 
-fn Bend.strokes(self, perches: [Vec2], radius: F32, color: Rgb) -> List<Stroke> {
-  List.filled_by(pieces_per_bend, k => Stroke {
+fn Bend.segments(self, perches: [Vec2], radius: F32, color: Rgb) -> List<Segment> {
+  List.filled_by(pieces_per_bend, k => Segment {
     from: @point(F32(k) / pieces_per_bend, perches),
     to: @point(F32(k + 1) / pieces_per_bend, perches),
     radius,
@@ -35,24 +35,24 @@ fn Bend.strokes(self, perches: [Vec2], radius: F32, color: Rgb) -> List<Stroke> 
 }
 
 // The whole of the red thread.
-pub fn along(legs: [Leg], perches: [Vec2]) -> List<Stroke> {
-  var thread = List<Stroke>()
+pub fn along(legs: [Leg], perches: [Vec2]) -> List<Segment> {
+  var thread = List<Segment>()
   for at, leg in legs {
     // Only one of the syllables came by the older leg, so it's thinner.
     radius: F32 = if at == legs.size - 1 { 0.5 } else { 0.26 }
-    thread.append(bends_of(leg.way).flat_map(bend => bend.strokes(perches, radius, crimson)))
+    thread.append(bends_of(leg.way).flat_map(bend => bend.segments(perches, radius, crimson)))
   }
 
   thread
 }
 
 // `seconds` is how long ago the phrase was touched.
-pub fn strokes(trail: Trail, perches: [Vec2], seconds: F32) -> List<Stroke> {
+pub fn segments(trail: Trail, perches: [Vec2], seconds: F32) -> List<Segment> {
   var thread = along(trail.legs, perches)
   thread.truncate(
     (saturate(seconds / unwinding_seconds) * F32(thread.size)).to_int_clamped(0, thread.size)
   )
-  casing = thread.map(it => Stroke { ..it, radius: it.radius + 0.25, color: white.opaque() })
+  casing = thread.map(it => Segment { ..it, radius: it.radius + 0.25, color: white.opaque() })
   branches(trail, perches, smoothstep(0, unwinding_seconds, seconds))
     + casing
     + thread
@@ -60,27 +60,27 @@ pub fn strokes(trail: Trail, perches: [Vec2], seconds: F32) -> List<Stroke> {
 }
 
 // A branch is thicker where it leads to more birds, as a river is.
-fn branches(trail: Trail, perches: [Vec2], growth: F32) -> List<Stroke> {
+fn branches(trail: Trail, perches: [Vec2], growth: F32) -> List<Segment> {
   var flow = Map<Bend, Int>()
   for way in trail.branches {
     for bend in bends_of(way) { flow.get_or_insert(bend, 0) += 1 }
   }
 
-  var found = List<Stroke>()
+  var found = List<Segment>()
   for bend, birds in flow {
-    found.append(bend.strokes(perches, (0.08 + F32(birds).sqrt() * 0.07) * growth, white))
+    found.append(bend.segments(perches, (0.08 + F32(birds).sqrt() * 0.07) * growth, white))
   }
 
   found
 }
 
-fn beads(thread: [Stroke], seconds: F32) -> List<Stroke> {
-  var found = List<Stroke>()
+fn beads(thread: [Segment], seconds: F32) -> List<Segment> {
+  var found = List<Segment>()
   for first in 0..thread.size by 3 {
     along = fract(seconds * 2.2) * 3
     piece = thread.get(first + along.to_int_clamped(0, 2)) else break
     at = piece.from.mix(piece.to, fract(along))
-    found.push(Stroke { from: at, to: at, radius: piece.radius * 0.62, color: gold.opaque() })
+    found.push(Segment { from: at, to: at, radius: piece.radius * 0.62, color: gold.opaque() })
   }
 
   found

@@ -4,7 +4,9 @@ import ../rules/song { Part }
 
 fn is_at(place: Vec2, expected: Vec2) -> Bool { (place - expected).length() < 0.001 }
 
-fn colored(all: [Stroke], color: Rgb) -> List<Stroke> { all.filter(it => it.color.rgb() == color) }
+fn colored(all: [Segment], color: Rgb) -> List<Segment> {
+  all.filter(it => it.color.rgb() == color)
+}
 
 // Where a way crosses each of its borders.
 fn crossings(way: [Territory], perches: [Vec2]) -> List<Vec2> {
@@ -30,7 +32,7 @@ test "the red thread runs unbroken from where a phrase began, by each of its hop
     (owner, part) = (world.flock.owners[singer], Part.all[singer % 3])
     sung = owner.song.phrase(part)
     trail = Trail.of(sung, part, owner.journey, world.flock)
-    thread = colored(strokes(trail, perches, 2), crimson)
+    thread = colored(segments(trail, perches, 2), crimson)
 
     beginnings = [source_of(sung, 0).learning, source_of(sung, 1).learning].sorted_by(it => it.day)
     expect is_at(thread[0].from, perches[beginnings[0].place])
@@ -55,7 +57,7 @@ test "the thread unwinds from its beginning, and white ones lead to every singer
   (world, perches) = (opening.world(), opening.landscape().perches)
   owner = world.flock.owners[each(20, 163)]
   trail = Trail.of(owner.song.phrase(:ending), :ending, owner.journey, world.flock)
-  (early, whole) = (strokes(trail, perches, 0.7), strokes(trail, perches, 2))
+  (early, whole) = (segments(trail, perches, 0.7), segments(trail, perches, 2))
   (begun, thread) = (colored(early, crimson), colored(whole, crimson))
   expect 0 < begun.size < thread.size and begun == thread[..begun.size]
 

@@ -35,12 +35,12 @@ test "touching a phrase in a bubble draws its path, and fades the places where i
   develop(tab)
 
   // Birds and beads hide some of the thread.
-  thread = threads.strokes(trail, perches, 2)
+  thread = threads.segments(trail, perches, 2)
     .filter(it => it.color.rgb() == palette.crimson and it.radius > 0.4)
   seen = thread[..18].map(it => color_at(tab, it.from))
   expect seen.count(color => difference(color, palette.crimson) < 25) >= 6
 
-  branches = threads.strokes(trail, perches, 2)
+  branches = threads.segments(trail, perches, 2)
     .filter(it => it.color.rgb() == white and 0.2 < it.radius < 0.5)
     .filter(it => thread.all(piece => (piece.from - it.from).length() > 4))
   expect branches[..12].count(it => difference(color_at(tab, it.from), white) < 25) >= 4

@@ -4,8 +4,8 @@ import shading { Vec2 }
 import ../draw/guides
 import ../draw/palette { crimson, ink, paper }
 import ../draw/scene { Scene }
+import ../draw/segments { Segment }
 import ../draw/spotlight { Spotlight }
-import ../draw/strokes { Stroke }
 import ../map/landscape
 import ../map/roads
 import ./life
@@ -31,7 +31,7 @@ pub fn draw(canvas: HTMLCanvasElement) {
 }
 
 // An adult is marked by its bubble. Any other bird gets a ring, even where it was last seen.
-fn followed_ring() -> List<Stroke> {
+fn followed_ring() -> List<Segment> {
   followed = selection.bird else return []
   if selection.has_left {
     return guides.dashed_ring(life.landscape.perches[followed.place()], 2.8, ink)
@@ -41,7 +41,7 @@ fn followed_ring() -> List<Stroke> {
   guides.dashed_ring(listening.where_is(youngster), 2.4, ink)
 }
 
-fn tool_guides() -> List<Stroke> {
+fn tool_guides() -> List<Segment> {
   match (tools.tool, tools.cursor else tools.stroke.last()) {
     (:hedge, _) => guides.line(tools.stroke, paper)
     (:road, some(place)) => guides.dashed_ring(place, roads.noise_reach, ink)
@@ -51,12 +51,12 @@ fn tool_guides() -> List<Stroke> {
   }
 }
 
-fn key_marker() -> List<Stroke> {
+fn key_marker() -> List<Segment> {
   if tools.marker is some(place) { guides.cross(place) } else { [] }
 }
 
 // The bird that a touch would teach gets a ring, with a line to it from the pointer.
-fn pupil_ring(place: Vec2) -> List<Stroke> {
+fn pupil_ring(place: Vec2) -> List<Segment> {
   :pupil(bird) = teaching.choice_at(place) else return []
   pupil = listening.where_is(bird)
   edge = pupil + (place - pupil).normalize_or_zero() * min((place - pupil).length(), 2.6)

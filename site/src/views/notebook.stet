@@ -1,8 +1,8 @@
 // The notebook beside the map.
 import icons { Icon }
 import ../sound/speaker
-import ../state/clearing
 import ../state/life
+import ../state/questions
 import ../state/selection
 import ../state/tools
 import ./bird_card { BirdCard }
@@ -40,7 +40,7 @@ pub view Notebook() {
         class="ghost small"
         data-tip="Remove every hedge and road"
         disabled={life.is_past or life.landscape.is_bare()}
-        on.click={clearing.ask_to_clear_land()}
+        on.click={questions.ask_to_clear_land()}
       >
         <Icon name={icons.eraser}/>
         "Clear the land"
@@ -49,7 +49,7 @@ pub view Notebook() {
         class="ghost small"
         data-tip="Begin again with birds that have never heard a song"
         disabled={life.is_past}
-        on.click={clearing.ask_for_new_flock()}
+        on.click={questions.ask_for_new_flock()}
       >
         <Icon name={icons.egg}/>
         "New flock"

@@ -1,7 +1,7 @@
 // The years that can be looked back on, and then Today.
 import icons { Icon }
-import ../state/clearing
 import ../state/life
+import ../state/questions
 import ../state/travel
 
 pub view Timeline() {
@@ -51,7 +51,7 @@ pub view Timeline() {
     >
       <Icon name={icons.chevron_right}/>
     </button>
-    <button class="small" disabled={not life.is_past} on.click={clearing.ask_to_go_on()}>
+    <button class="small" disabled={not life.is_past} on.click={questions.ask_to_go_on()}>
       "Go on from here"
     </button>
     <button
