@@ -88,6 +88,11 @@ pub fn youngster(bird: Youngster, perches: [Vec2], time: Time) -> Sparrow {
   }
 }
 
+// Where the middle of a young bird's body is drawn, which in a hop is above the ground.
+pub fn middle_of(bird: Youngster, perches: [Vec2], time: Time) -> Vec2 {
+  youngster(bird, perches, time).body_center()
+}
+
 // A straight line could cut a third territory's corner, and seem to go through a hedge. So a hop
 // bends if need be, to cross near the middle of its own border.
 fn along_hop(start: Vec2, end: Vec2, border: Border, share: F32) -> Vec2 {

@@ -10,7 +10,7 @@ import ./timing { Time }
 
 pub fn in_the_air(world: World, perches: [Vec2], time: Time) -> List<Glyph> {
   world.youngsters.flat_map(bird => {
-    head = birds.youngster(bird, perches, time).body_center() - vec2(0, 1)
+    head = birds.middle_of(bird, perches, time) - vec2(0, 1)
     match bird.stage {
       :listening => {
         days = bird.stage.days_per_turn - flight_days

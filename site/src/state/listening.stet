@@ -1,6 +1,5 @@
 // Which songs are showing on the map, and what a touch on one of them does.
 import shading { Vec2 }
-import ../draw/birds
 import ../draw/bubbles { Bubble }
 import ../draw/chorus { Solo }
 import ../draw/singer
@@ -10,13 +9,10 @@ import ../rules/song { Part }
 import ../rules/territories { Territory }
 import ../rules/youngster { Youngster }
 import ../sound/speaker
+import ./finding
 import ./life
-import ./pupils
 import ./selection
 import ./viewport
-
-// How near to a young bird's middle a touch has to be if it misses, in map units.
-const youngster_reach: F32 = 1.6
 
 // The territory whose song is held open by the mouse.
 var hovered: Territory? = none
@@ -81,11 +77,7 @@ pub fn touch(place: Vec2) {
 }
 
 fn youngster_at(place: Vec2) -> Youngster? {
-  pupils.touched(place, youngster_reach, life.world(), life.landscape.perches, life.time())
-}
-
-pub fn where_is(bird: Youngster) -> Vec2 {
-  birds.youngster(bird, life.landscape.perches, life.time()).body_center()
+  finding.touched(place, finding.listen_reach, life.world(), life.landscape.perches, life.time())
 }
 
 // Plays the songs that have begun in view since an earlier moment. Only some birds are heard, or it

@@ -1,5 +1,6 @@
 import random
 import shading { vec2 }
+import ../draw/birds
 import ../draw/sparrow { Sparrow }
 import ../map/landscape { Landscape }
 import ../map/opening { burdocks_ring, holly, near_holly }

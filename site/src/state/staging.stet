@@ -1,6 +1,7 @@
 // Gathers the page's state into a scene to draw.
 import browser
 import shading { Vec2 }
+import ../draw/birds
 import ../draw/guides
 import ../draw/palette { crimson, ink, paper }
 import ../draw/scene { Scene }
@@ -38,7 +39,7 @@ fn followed_ring() -> List<Segment> {
   }
 
   :young(youngster) = followed else return []
-  guides.dashed_ring(listening.where_is(youngster), 2.4, ink)
+  guides.dashed_ring(birds.middle_of(youngster, life.landscape.perches, life.time()), 2.4, ink)
 }
 
 fn tool_guides() -> List<Segment> {
@@ -58,7 +59,7 @@ fn key_marker() -> List<Segment> {
 // The bird that a touch would teach gets a ring, with a line to it from the pointer.
 fn pupil_ring(place: Vec2) -> List<Segment> {
   :pupil(bird) = teaching.choice_at(place) else return []
-  pupil = listening.where_is(bird)
+  pupil = birds.middle_of(bird, life.landscape.perches, life.time())
   edge = pupil + (place - pupil).normalize_or_zero() * min((place - pupil).length(), 2.6)
   guides.dashed_ring(pupil, 2.6, crimson) + guides.line([place, edge], crimson)
 }
