@@ -15,9 +15,26 @@ const backing: Rgb = srgb(0xfffdf7)
 const plain_tint: Rgb = srgb(0xf3ecdd)
 const catchy_tint: Rgb = srgb(0xffe9a3)
 
+// A bubble is a little larger under the mouse than in the chorus, and largest for the singer that
+// the viewer is following.
+pub const chorus_scale: F32 = 1
+pub const hovered_scale: F32 = 1.05
+pub const singer_scale: F32 = 1.25
+
+// These are in the bubble's own units, which are map units at a scale of 1.
 const phrase_width: F32 = 5.3
-const half_size: Vec2 = vec2(phrase_width * 1.5 + 0.35, 3.15)
+pub const half_size: Vec2 = vec2(phrase_width * 1.5 + 0.35, 3.15)
 const shadow_offset: Vec2 = vec2(0.2, 0.5)
+const corner_radius: F32 = 1.9
+
+// Until a bubble is moved, its tail's tip is this far above or below its center.
+const usual_tip: F32 = 4.3
+
+// A tail tapers from a round root, whose middle is `root_inset` inside the box. That's a little
+// less than the root's radius, so that the tail leaves the box at nearly its full width. The odd
+// figure puts an unmoved bubble's root 55% of the way to its tip, as 3.15 - 0.55 * 4.3.
+const root_radius: F32 = 0.9
+const root_inset: F32 = 0.785
 
 // In map units. A tail stops short of its bird, and only stretches a little way to reach it.
 const tail_gap: F32 = 1.9
@@ -40,7 +57,8 @@ pub fn Bubble.of(sung: Song, bird: Vec2, scale: F32, today: Day) -> Bubble {
   upward: F32 = if bird.y < 14 { 1 } else { -1 }
   margin = half_size.x * scale + 1
   speaker = bird + vec2(0, upward * tail_gap)
-  center = vec2(clamp(bird.x, margin, atlas.size.x - margin), speaker.y + upward * 4.3 * scale)
+  center =
+    vec2(clamp(bird.x, margin, atlas.size.x - margin), speaker.y + upward * usual_tip * scale)
   var glyphs = [glyph_for(sung, 0); syllables_per_song]
   for at in 1..syllables_per_song { glyphs[at] = glyph_for(sung, at) }
   tints = per_part(part => tint_for(sung.phrase(part), today))
@@ -64,7 +82,9 @@ pub fn Bubble.leader(self) -> List<Segment> {
 }
 
 // A tail begins just inside the bubble, as near as it can to where it's going.
-fn root_toward(tip: Vec2) -> Vec2 { tip.min(half_size - 0.785).max(-(half_size - 0.785)) }
+fn root_toward(tip: Vec2) -> Vec2 {
+  tip.min(half_size - root_inset).max(-(half_size - root_inset))
+}
 
 fn tint_for(phrase: Phrase, today: Day) -> Rgb {
   if phrase.catchy_until > today { catchy_tint } else { plain_tint }
@@ -95,7 +115,7 @@ pub fn Bubble.highlight(edit self, part: Part) { @highlighted = i32(Int(part)) }
 // The phrase that's at a place on the map, if the bubble is.
 pub fn Bubble.part_at(self, place: Vec2) -> Part? {
   at = (place - @center) / @scale
-  if rounded_box(at, half_size, 1.9) > 0.3 { none } else { Part.all[column_at(at.x, 3)] }
+  if box_at(at) > 0.3 { none } else { Part.all[column_at(at.x, 3)] }
 }
 
 pub fn Bubble.is_on_the_map(self) -> Bool {
@@ -104,9 +124,7 @@ pub fn Bubble.is_on_the_map(self) -> Bool {
 }
 
 // How far a place is from the box that has the phrases, given its offset from the box's center.
-pub fn distance_to_box(offset: Vec2, scale: F32) -> F32 {
-  rounded_box(offset / scale, half_size, 1.9) * scale
-}
+pub fn distance_to_box(offset: Vec2, scale: F32) -> F32 { box_at(offset / scale) * scale }
 
 // How far a place is from anything that's painted, which includes the tail and the shadow.
 pub fn Bubble.distance_to(self, place: Vec2) -> F32 {
@@ -114,12 +132,14 @@ pub fn Bubble.distance_to(self, place: Vec2) -> F32 {
   min(@body_at(at) - 0.13, shadow_at(at)) * @scale
 }
 
+fn box_at(at: Vec2) -> F32 { rounded_box(at, half_size, corner_radius) }
+
 fn Bubble.body_at(self, at: Vec2) -> F32 {
   tip = (@speaker - @center) / @scale
-  min(rounded_box(at, half_size, 1.9), taper(at, root_toward(tip), tip, 0.9, 0.05))
+  min(box_at(at), taper(at, root_toward(tip), tip, root_radius, 0.05))
 }
 
-fn shadow_at(at: Vec2) -> F32 { rounded_box(at - shadow_offset, half_size, 1.9) }
+fn shadow_at(at: Vec2) -> F32 { box_at(at - shadow_offset) }
 
 // Which of so many equal columns a point is in.
 fn column_at(x: F32, columns: Int) -> Int {

@@ -3,7 +3,7 @@
 import shading { Vec2 }
 import ../rules/territories { Territory, cell_of }
 import ../rules/world { World }
-import ./bubbles { Bubble }
+import ./bubbles { Bubble, chorus_scale }
 import ./timing { Time }
 
 const song_seconds = 4.5
@@ -27,7 +27,8 @@ pub data Solo { territory: Territory, bubble: Bubble }
 pub fn solos(world: World, perches: [Vec2], time: Time) -> List<Solo> {
   territories.all().filter_map(territory => {
     progress = try song_progress(territory, time)
-    bubble = Bubble.of(world.flock.owners[territory].song, perches[territory], 1, world.today)
+    sung = world.flock.owners[territory].song
+    bubble = Bubble.of(sung, perches[territory], chorus_scale, world.today)
     Solo { territory, bubble: bubble.while_sung(progress) }
   })
 }

@@ -1,8 +1,8 @@
 // Which songs are showing on the map, and what a touch on one of them does.
 import shading { Vec2 }
-import ../draw/bubbles { Bubble }
+import ../draw/bubble_placing
+import ../draw/bubbles { Bubble, hovered_scale }
 import ../draw/chorus { Solo }
-import ../draw/singer
 import ../draw/timing { Time }
 import ../map/atlas
 import ../rules/song { Part }
@@ -42,13 +42,13 @@ fn followed_solo() -> Solo? {
   followed = try selection.bird
   :grown(adult) = followed else return none
   (territory, perches) = (followed.place(), life.landscape.perches)
-  bubble = singer.bubble_of(adult, territory, selection.trail, perches, life.world().today)
+  bubble = bubble_placing.for_singer(adult, territory, selection.trail, perches, life.world().today)
   Solo { territory, bubble }
 }
 
 fn hovered_solo(territory: Territory) -> Solo {
   (sung, perch) = (life.world().flock.owners[territory].song, life.landscape.perches[territory])
-  Solo { territory, bubble: Bubble.of(sung, perch, 1.05, life.world().today) }
+  Solo { territory, bubble: Bubble.of(sung, perch, hovered_scale, life.world().today) }
 }
 
 fn phrase_at(place: Vec2) -> (Territory, Part)? {

@@ -2,11 +2,11 @@
 import shading { Rgb, Vec2, Vec3, ln, srgb, vec2 }
 import test_tabs { BrowserTab, TestColor, wait }
 import ../draw/birds
+import ../draw/bubble_placing
 import ../draw/bubbles { Bubble }
 import ../draw/chorus
 import ../draw/hedges
 import ../draw/palette
-import ../draw/singer
 import ../draw/traffic
 import ../map/landscape { Landscape }
 import ../map/opening { opening_time }
@@ -102,5 +102,5 @@ pub fn bush_of(stroke: [Vec2]) -> Vec2 {
 pub fn singers_bubble(world: World, perches: [Vec2], home: Territory, traced: Part) -> Bubble {
   owner = world.flock.owners[home]
   trail = Trail.of(owner.song.phrase(traced), traced, owner.journey, world.flock)
-  singer.bubble_of(owner, home, trail, perches, world.today)
+  bubble_placing.for_singer(owner, home, trail, perches, world.today)
 }

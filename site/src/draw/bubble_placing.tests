@@ -56,7 +56,7 @@ fn faults_in(world: World, perches: [Vec2], with_practice: Bool = false) -> (Int
     for sung in songs {
       for part in Part.all {
         trail = Trail.of(sung.phrase(part), part, owner.journey, world.flock)
-        bubble = bubble_of(owner, home, trail, perches, world.today)
+        bubble = for_singer(owner, home, trail, perches, world.today)
         if hides_a_badge(bubble, trail, perches) { faults.0 += 1 }
         if hides_the_thread(bubble, trail, perches) { faults.1 += 1 }
         if not is_easy_to_use(bubble, perches[home]) { faults.2 += 1 }
@@ -97,10 +97,10 @@ test "a bubble stays where it was unless it's in the way, and seldom moves betwe
   var restless = 0
   for home, owner in world.flock.owners {
     usual = Bubble.of(owner.song, perches[home], 1.25, world.today)
-    expect bubble_of(owner, home, none, perches, world.today) == usual
+    expect for_singer(owner, home, none, perches, world.today) == usual
 
     trails = Part.all.map(it => Trail.of(owner.song.phrase(it), it, owner.journey, world.flock))
-    centers = trails.map(trail => bubble_of(owner, home, trail, perches, world.today).center)
+    centers = trails.map(trail => for_singer(owner, home, trail, perches, world.today).center)
     is_from_the_south = trails
       .flat_map(it => it.legs)
       .all(leg => leg.way.all(it => it == home or perches[it].y > perches[home].y + 4))
