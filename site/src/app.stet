@@ -9,6 +9,8 @@ import ./rules/phrase
 import ./rules/world
 import ./state/keys
 import ./state/life
+import ./state/marker
+import ./state/pointer
 import ./state/teaching
 import ./state/tools
 import ./state/undoing
@@ -24,7 +26,7 @@ claim before teaching.teach_near(_) { tools.tool == :teach }
 claim never uses phrase.Phrase.made_up except [world.World.new]
 
 // Only the pointer and the marker touch the map, and the marker only where it's in view.
-claim never uses tools.tap except [tools.lift, tools.tap_marker]
+claim never uses tools.tap except [pointer.lift, marker.tap]
 
 // The land is only cleared, the flock replaced or the later years dropped once the viewer agrees.
 claim before life.clear_land() { dialog.confirm returned true }

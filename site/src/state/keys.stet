@@ -2,7 +2,10 @@
 import shading { Vec2, vec2 }
 import extra/gestures
 import widgets/shortcuts { Command, Listener }
+import ./cursor
+import ./dragging
 import ./life
+import ./marker
 import ./selection
 import ./tools { Tool }
 import ./undoing
@@ -49,17 +52,17 @@ pub fn press_on_map(event: KeyEvent) {
   if event.ctrl or event.alt or event.meta { return }
   if arrow(event.key) is some(way) {
     event.prevent_default()
-    return tools.steer(way * marker_step, is_dragging: event.shift)
+    return marker.steer(way * marker_step, is_dragging: event.shift)
   }
 
   if event.key is "Enter" | " " {
     event.prevent_default()
-    if not event.repeat { tools.tap_marker() }
+    if not event.repeat { marker.tap() }
   } else if gestures.key(event, viewport.lens.width, viewport.lens.height) is some(motion) {
-    tools.zoom_by(motion.scale)
+    cursor.zoom_by(motion.scale)
   }
 }
 
 pub fn lift_on_map(event: KeyEvent) {
-  if not event.shift { tools.end_key_stroke() }
+  if not event.shift { dragging.end(:keys) }
 }

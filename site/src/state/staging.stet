@@ -9,8 +9,11 @@ import ../draw/segments { Segment }
 import ../draw/spotlight { Spotlight }
 import ../map/landscape
 import ../map/roads
+import ./cursor
+import ./dragging
 import ./life
 import ./listening
+import ./marker
 import ./selection
 import ./teaching
 import ./tools
@@ -43,8 +46,8 @@ fn followed_ring() -> List<Segment> {
 }
 
 fn tool_guides() -> List<Segment> {
-  match (tools.tool, tools.cursor else tools.stroke.last()) {
-    (:hedge, _) => guides.line(tools.stroke, paper)
+  match (tools.tool, cursor.place else dragging.latest_place()) {
+    (:hedge, _) => guides.line(dragging.latest_line(), paper)
     (:road, some(place)) => guides.dashed_ring(place, roads.noise_reach, ink)
     (:gap, some(place)) => guides.dashed_ring(place, landscape.gap_radius, ink)
     (:teach, some(place)) => pupil_ring(place)
@@ -53,7 +56,7 @@ fn tool_guides() -> List<Segment> {
 }
 
 fn key_marker() -> List<Segment> {
-  if tools.marker is some(place) { guides.cross(place) } else { [] }
+  if marker.place is some(place) { guides.cross(place) } else { [] }
 }
 
 // The bird that a touch would teach gets a ring, with a line to it from the pointer.

@@ -1,5 +1,6 @@
 import shading { vec2 }
 import test_tabs { BrowserTab, css, open_tab, wait }
+import extra/gestures { Motion }
 import ../draw/hedges
 import ../draw/palette
 import ../draw/traffic

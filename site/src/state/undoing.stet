@@ -2,9 +2,9 @@
 import ../history/diary { Work }
 import ../rules/phrase { spell }
 import ../rules/ring { name_of }
+import ./dragging
 import ./life
 import ./selection
-import ./tools
 
 pub live tip = if life.undoable is some(work) {
   "Take back {described(work)}"
@@ -25,7 +25,7 @@ fn described(work: Work) -> Text {
 
 pub fn undo() {
   work = life.undoable else return
-  tools.drop_stroke()
+  dragging.cut_short()
   life.undo()
   if work is :lesson(lesson) { selection.put_away(lesson) }
 }

@@ -5,9 +5,13 @@ import graphics
 import extra/gestures
 import extra/zoomable/buttons { Buttons }
 import ../map/lens
+import ../state/cursor
+import ../state/dragging
 import ../state/keys
 import ../state/life
 import ../state/listening
+import ../state/marker
+import ../state/pointer
 import ../state/selection
 import ../state/staging
 import ../state/tools
@@ -63,7 +67,7 @@ fn pass_time(seconds: F64) {
 pub view MapCanvas() {
   live scale = viewport.lens.zoom.scale
   live is_marker_high =
-    tools.marker is some(place) and viewport.lens.to_screen(place).1 < help_pixels
+    marker.place is some(place) and viewport.lens.to_screen(place).1 < help_pixels
 
   <div class="map" class.past={life.is_past}>
     <canvas
@@ -73,15 +77,15 @@ pub view MapCanvas() {
       tabindex="0"
       class.drawing={tools.tool.draws()}
       on.mount={@screen = element}
-      on.pointerdown={tools.press(event)}
-      on.pointermove={tools.move(event)}
-      on.pointerup={tools.lift(event)}
-      on.pointercancel={tools.cancel(event)}
-      on.pointerleave={tools.leave()}
-      on.wheel.prevent={tools.follow(gestures.wheel(event, always_zooms: true))}
+      on.pointerdown={pointer.press(event)}
+      on.pointermove={pointer.move(event)}
+      on.pointerup={pointer.lift(event)}
+      on.pointercancel={pointer.cancel(event)}
+      on.pointerleave={pointer.leave()}
+      on.wheel.prevent={cursor.move_view(gestures.wheel(event, always_zooms: true))}
       on.keydown={keys.press_on_map(event)}
       on.keyup={keys.lift_on_map(event)}
-      on.blur={tools.end_key_stroke()}
+      on.blur={dragging.end(:keys)}
     ></canvas>
     <p class="key-help" class.away={@is_marker_high} id="key-help">
       "Arrows move the marker. Enter touches the map, and Shift with an arrow drags."
@@ -90,7 +94,7 @@ pub view MapCanvas() {
     <Buttons
       can_zoom_in={@scale < lens.closest}
       can_zoom_out={@scale > 1}
-      on.zoom={tools.zoom_by(value)}
+      on.zoom={cursor.zoom_by(value)}
     />
     if @has_gpu == false {
       <p class="alert">"This map needs a browser that has WebGPU."</p>
