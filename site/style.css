@@ -6,7 +6,13 @@
   --page: #fdf9ef;
   --rule: #e0d5bc;
   --sepia: #7a4e24;
+  --ink: #3b2f2a;
+  --thread: #b0123c;
+  --tile: #f3ecdd;
+  --catchy: #ffe9a3;
+  --gold: #ffc21f;
   --notebook-width: 330px;
+  --notebook-padding: 18px;
   --radius: 10px;
   --font-size: 14px;
   --font-heading: "Iowan Old Style", "Palatino Linotype", Palatino, Georgia, serif;
@@ -30,6 +36,7 @@ main {
 .map .alert { position: absolute; inset: 40% 1rem auto; margin: auto; width: fit-content; }
 .map.past::after { content: ""; position: absolute; inset: 0; border: 5px solid var(--sepia); box-shadow: inset 0 0 28px #8a5a2b99; pointer-events: none; }
 .map.past canvas { outline-offset: -9px; }
+/* A singer's bubble keeps clear of this, by the size that src/map/lens.stet gives. */
 .past-label { position: absolute; z-index: 1; bottom: 0; left: 0; margin: 0; padding: 4px 14px 4px 12px; border-top-right-radius: 10px; font: italic 18px/1.3 var(--font-heading); color: var(--page); background: var(--sepia); pointer-events: none; }
 
 /* Messages hang from the top of the map, and stop short of the column that has the zoom buttons. */
@@ -46,18 +53,32 @@ main {
 .years input { display: block; width: 100%; height: 26px; margin: 0; touch-action: none; }
 /* The slider's thumb is 16px wide, and its middle stops short of each end. */
 .marks { position: absolute; inset: 0 8px auto; pointer-events: none; }
-.marks span { position: absolute; top: -2px; margin-left: -4px; border: 4px solid transparent; border-top: 8px solid #b0123c; border-bottom: 0; }
+.marks span { position: absolute; top: -2px; margin-left: -4px; border: 4px solid transparent; border-top: 8px solid var(--thread); border-bottom: 0; }
 .years p { display: flex; justify-content: space-between; margin: -3px 0 0; font: italic 13px/1.2 var(--font-heading); pointer-events: none; }
 
 .toolbar { grid-area: toolbar; display: flex; align-items: center; gap: 14px; height: 60px; padding: 0 16px; border-top: 1px solid var(--rule); background: var(--page); }
 .toolbar .segmented, .undo { flex: none; }
 .toolbar [aria-pressed=true] { background: var(--primary); color: var(--primary-foreground); }
-.hint { flex: 1; margin: 0; font-size: 13px; line-height: 1.25; color: var(--muted-foreground); }
 .year { font: italic 18px var(--font-heading); font-variant-numeric: tabular-nums; white-space: nowrap; }
 
-.notebook { grid-area: notebook; display: flex; flex-direction: column; gap: 8px; padding: 12px 18px 8px; overflow-y: auto; border-left: 1px solid var(--rule); background: var(--page); }
+/* The hint keeps room for so many lines, so that the map doesn't change size with the tool. */
+.hint {
+  --lines: 1;
+  flex: 1; min-height: calc(var(--lines) * 1.25em); margin: 0; font-size: 13px; line-height: 1.25; color: var(--muted-foreground);
+
+  /* On a phone it's small, beside the year and the pace. */
+  @media (width <= 760px) { --lines: 3; display: flex; align-items: center; font-size: 11px; }
+
+  /* Where there's no room beside them, it has the toolbar's last row to itself. */
+  @media (width <= 389px), (760px < width <= 1320px) { order: 1; flex-basis: 100%; }
+  @media (width <= 389px), (760px < width <= 960px) { --lines: 2; }
+}
+
+.notebook { grid-area: notebook; display: flex; flex-direction: column; gap: 8px; padding: 12px var(--notebook-padding) 8px; overflow-y: auto; border-left: 1px solid var(--rule); background: var(--page); }
 .notebook h1 { margin: 0; font: italic 25px/1.15 var(--font-heading); }
-.notebook .page { flex: 1; min-height: 160px; margin-inline: -18px; padding-inline: 18px; overflow-y: auto; }
+/* These reach the notebook's edges, with their scroll bar and their rule. */
+.notebook .page, .diary { margin-inline: calc(-1 * var(--notebook-padding)); padding-inline: var(--notebook-padding); }
+.notebook .page { flex: 1; min-height: 160px; overflow-y: auto; }
 .notebook footer { display: flex; justify-content: space-between; margin: auto -10px 0; }
 .notebook footer button { gap: 5px; padding-inline: 8px; }
 
@@ -72,13 +93,13 @@ main {
 .doing { color: var(--muted-foreground); }
 
 .tiles { display: flex; gap: 3px; }
-.notebook .tile { width: 38px; height: auto; min-height: 0; padding: 0; border: 2px solid transparent; border-radius: 9px; background: #f3ecdd; cursor: pointer; }
+.notebook .tile { width: 38px; height: auto; min-height: 0; padding: 0; border: 2px solid transparent; border-radius: 9px; background: var(--tile); cursor: pointer; }
 .notebook .tile:hover { border-color: #cdbf9f; }
-.notebook .tile[aria-pressed=true] { border-color: #b0123c; background: white; }
+.notebook .tile[aria-pressed=true] { border-color: var(--thread); background: white; }
 .phrase { display: block; width: 100%; height: auto; }
 .syllable { display: inline-block; width: 20px; height: 20px; vertical-align: -5px; }
-.slip { fill: none; stroke: #3b2f2a; stroke-width: 1.6; }
-.made-up { fill: #3b2f2a; }
+.slip { fill: none; stroke: var(--ink); stroke-width: 1.6; }
+.made-up { fill: var(--ink); }
 
 .own-song { display: grid; justify-items: center; gap: 4px; margin-top: 12px; }
 .own-song .tile { width: 70px; border-radius: 14px; }
@@ -87,7 +108,7 @@ main {
 .composer .tiles + .tiles { margin-top: 3px; }
 .composer .tiles .tile { display: grid; place-items: center; width: 46px; height: 38px; }
 .composer .syllable { width: 28px; height: 28px; }
-.composer .own-song .tile { border-color: transparent; background: #ffe9a3; cursor: default; }
+.composer .own-song .tile { border-color: transparent; background: var(--catchy); cursor: default; }
 .composer .segmented button { text-transform: capitalize; }
 .notebook .composer .aside { margin-top: 14px; font-size: 13px; }
 
@@ -105,32 +126,32 @@ main {
 .chronicle p { display: flex; justify-content: space-between; font: italic 13px/1.6 var(--font-heading); }
 
 .key p { font-size: 13px; line-height: 1.6; color: var(--muted-foreground); }
-.hatching, .sparrow { fill: none; stroke: #3b2f2a; stroke-linecap: round; stroke-linejoin: round; }
+.hatching, .sparrow { fill: none; stroke: var(--ink); stroke-linecap: round; stroke-linejoin: round; }
 .hatching { stroke-width: 1.4; }
-.swatch.catchy { display: inline-block; width: 20px; height: 16px; border-radius: 5px; background: #ffe9a3; vertical-align: -3px; }
+.swatch.catchy { display: inline-block; width: 20px; height: 16px; border-radius: 5px; background: var(--catchy); vertical-align: -3px; }
 
-.diary { margin-inline: -18px; padding-inline: 18px; border-top: 1px solid var(--rule); }
+.diary { border-top: 1px solid var(--rule); }
 .notebook .diary h3 { margin: 8px 0 2px; }
 .notebook .diary .aside { margin: 0; }
 .diary ol { max-height: 21vh; margin: 0 -10px; padding: 0; overflow-y: auto; list-style: none; font-size: 13px; line-height: 1.35; outline-offset: -2px; }
 .diary li { margin: 0; }
 .diary .line { display: grid; gap: 0; justify-items: start; width: 100%; height: auto; min-height: 0; border-radius: 8px; font: inherit; text-align: left; white-space: normal; outline-offset: -2px; grid-template-columns: minmax(50px, max-content) 1fr; column-gap: 6px; align-items: baseline; padding: 3px 10px; }
-.diary button:hover { background: #f3ecdd; }
-.diary button[aria-pressed=true] { background: #ffe9a3; }
+.diary button:hover { background: var(--tile); }
+.diary button[aria-pressed=true] { background: var(--catchy); }
 .diary .later .line > * { opacity: 0.5; }
 .diary time { font: italic 14px var(--font-heading); white-space: nowrap; }
 .diary small { font-size: 11px; white-space: nowrap; color: var(--muted-foreground); }
 .diary .phrase { grid-column: 1; align-self: center; width: 24px; }
 .diary .standing { align-self: center; font-variant-numeric: tabular-nums; color: var(--muted-foreground); }
 .diary .swatch { display: inline-block; width: 14px; height: 12px; margin-right: 4px; border: 1px solid #8a5a00; border-radius: 4px; vertical-align: -1px; }
-.swatch.whole { background: #ffc21f; }
-.swatch.in-part { background: repeating-linear-gradient(135deg, #ffc21f 0 2.5px, white 2.5px 5px); }
+.swatch.whole { background: var(--gold); }
+.swatch.in-part { background: repeating-linear-gradient(135deg, var(--gold) 0 2.5px, white 2.5px 5px); }
 
 .story { margin: 0; padding: 0; list-style: none; font-size: 13px; line-height: 1.4; }
 .story li { display: grid; grid-template-columns: 70px 1fr; margin: 0; }
 .story time { padding-top: 3px; font: italic 14px var(--font-heading); }
-.story p { position: relative; padding: 3px 0 3px 13px; border-left: 2px solid #b0123c; }
-.story p::before { content: ""; position: absolute; top: 7px; left: -6px; width: 10px; height: 10px; border-radius: 50%; background: #b0123c; }
+.story p { position: relative; padding: 3px 0 3px 13px; border-left: 2px solid var(--thread); }
+.story p::before { content: ""; position: absolute; top: 7px; left: -6px; width: 10px; height: 10px; border-radius: 50%; background: var(--thread); }
 .story .syllable { margin-left: 3px; }
 .story .interval p { border-left-style: dotted; color: var(--muted-foreground); }
 .story .interval p::before { content: none; }
@@ -139,16 +160,11 @@ main {
 @media (max-width: 1320px) {
   .toolbar { flex-wrap: wrap; justify-content: space-between; gap: 6px 12px; height: auto; padding-block: 8px; }
   .year { margin-left: auto; }
-  .hint { order: 1; flex-basis: 100%; min-height: 1.25em; }
 }
 
 @media (max-width: 1100px) {
   .undo { width: 34px; margin-left: -6px; padding: 0; }
   .undo span { display: none; }
-}
-
-@media (max-width: 960px) {
-  .hint { min-height: 2.5em; }
 }
 
 /* The slider gets a row to itself, unless the window is too low to spare one. */
@@ -164,7 +180,6 @@ main {
   .toolbar { padding-inline: 10px; }
   .toolbar .tools { width: calc(100% - 40px); }
   .tools button { flex: 1; gap: 2px; padding-inline: 0; font-size: clamp(11px, 3.4vw, 14px); }
-  .hint { flex: 1 1 0; order: 0; min-height: 3.75em; display: flex; align-items: center; font-size: 11px; }
   .year { font-size: 14px; }
   .notebook { border-left: 0; border-top: 1px solid var(--rule); }
   .notebook .page { flex: none; min-height: 0; overflow-y: visible; }
@@ -176,17 +191,15 @@ main {
   main { grid-template-rows: minmax(200px, 1fr) auto auto minmax(0, 28%); }
 }
 
-/* There's no room for the hint beside the pace, so it gets a row to itself. */
+/* The hint has a row to itself here, so the toolbar's rows close up. */
 @media (max-width: 389px) {
   .toolbar { row-gap: 3px; padding-block: 3px; }
   .year { margin-left: 0; }
-  .hint { flex-basis: 100%; order: 1; min-height: 2.5em; }
 }
 
 /* The timeline's buttons still share a row, and the notebook's still fit. */
 @media (max-width: 359px) {
+  :root { --notebook-padding: 12px; }
   .timeline { column-gap: 4px; }
   .timeline button:not(.icon) { padding-inline: 6px; font-size: 13px; }
-  .notebook { padding-inline: 12px; }
-  .notebook .page, .diary { margin-inline: -12px; padding-inline: 12px; }
 }
