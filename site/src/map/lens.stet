@@ -11,8 +11,8 @@ const buttons_width = 112.0
 const buttons_height = 40.0
 
 // What lies over the whole map's bottom corners in a window of 1200 by 720, in whole map units.
-// Below `covered_below`, style.css's `.past-label` reaches in from the left, and the zoom buttons
-// from the right. views/map.tests measures both on the page.
+// Below `covered_below`, the words of style.css's `.past-label` reach in from the left, and the
+// zoom buttons from the right. views/map.tests measures both on the page.
 pub const covered_below: F32 = 128
 pub const label_right: F32 = 35
 pub const buttons_left: F32 = 164
